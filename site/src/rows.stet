@@ -1,0 +1,126 @@
+// Sorts a practice's strikes into rows, and sets aside the rows that are broken.
+
+pub const most_bells = 16
+pub const most_rows = 100_000
+
+// The longest performances on record took about a day, so this allows two.
+pub const longest_practice_ms = 48 * 60 * 60 * 1000
+
+// The treble, which is the highest bell, is number 1.
+pub type Bell = Int where 1 <= it <= most_bells
+pub type RowNumber = Int where 1 <= it <= most_rows
+
+// Milliseconds since the practice began.
+pub type Time = Int where 0 <= it <= longest_practice_ms
+
+pub table Stroke | word: Str {
+  hand           | "handstroke"
+  back           | "backstroke"
+}
+
+pub data Strike { row: RowNumber, bell: Bell, time: Time }
+
+// Its strikes are in the order that they sounded.
+pub data Row { key number: RowNumber, strikes: List<Strike> }
+
+// Ringing starts at handstroke, so those are the odd rows.
+pub fn stroke_of(number: RowNumber) -> Stroke {
+  if number % 2 == 1 { :hand } else { :back }
+}
+
+pub fn Row.times_heard(self, bell: Bell) -> Int { @strikes.count(strike => strike.bell == bell) }
+
+spec fn holds_each_once(row: Row, bells: [Bell]) -> Bool {
+  row.strikes.size == bells.size
+    and every bell in bells { row.strikes.count(strike => strike.bell == bell) == 1 }
+    and every strike in row.strikes { bells.has(strike.bell) }
+}
+
+fn Row.is_complete(self, bells: [Bell]) -> Bool {
+  claim result == holds_each_once(self, bells)
+
+  @strikes.size == bells.size
+    and bells.all(bell => @times_heard(bell) == 1)
+    and @strikes.all(strike => bells.has(strike.bell))
+}
+
+pub type Practice {
+  pub readonly bells: List<Bell>,
+  pub readonly complete: List<Row>,
+  pub readonly broken: List<Row>,
+}
+  claim every row in @complete { holds_each_once(row, @bells) }
+  claim every row in @broken { not holds_each_once(row, @bells) }
+
+pub fn Practice.new(strikes: [Strike]) -> Practice {
+  // Every row is either kept or set aside, and never both.
+  claim is_permutation(result.complete + result.broken, gather(strikes))
+
+  rows = gather(strikes)
+  bells = bells_in_use(rows)
+  Practice {
+    bells,
+    complete: rows.filter(row => row.is_complete(bells)),
+    broken: rows.filter(row => not row.is_complete(bells)),
+  }
+}
+
+// Returns a row for each number from the first to the last, even one in which nothing was heard.
+fn gather(strikes: [Strike]) -> List<Row> {
+  claim every strike in strikes {
+    any row in result { row.number == strike.row }
+  }
+
+  claim every at, row in result { row.number == result[0].number + at }
+  claim every row in result {
+    is_permutation(row.strikes, strikes.filter(strike => strike.row == row.number))
+  }
+
+  claim every row in result { row.strikes.is_sorted_by(strike => strike.time) }
+
+  numbers = strikes.map(strike => strike.row)
+  first = numbers.min() else return []
+  last = numbers.max() else return []
+
+  var heard = List.filled(last - first + 1, List<Strike>())
+  for strike in strikes { heard[strike.row - first].push(strike) }
+
+  List.filled_by(heard.size, at => Row {
+    number: first + at,
+    strikes: heard[at].sorted_by(strike => strike.time),
+  })
+}
+
+// A bell belongs to the band if it's heard in a tenth of the rows. So one mistyped number breaks
+// only its own row, while a bell that's often missed is still looked for in every row.
+fn bells_in_use(rows: [Row]) -> List<Bell> {
+  rows_heard = rows.count(row => not row.strikes.is_empty())
+  var bells = List<Bell>()
+  for bell in 1..=most_bells {
+    rows_with_bell = rows.count(row => row.times_heard(bell) > 0)
+    if rows_with_bell > 0 and rows_with_bell * 10 >= rows_heard { bells.push(bell) }
+  }
+
+  bells
+}
+
+pub type Fault = silent | missing(Bell) | repeated(Bell, times: Int) | stranger(Bell)
+
+// What's wrong with a row.
+pub fn Row.faults(self, bells: [Bell]) -> List<Fault> {
+  if @strikes.is_empty() { return [:silent] }
+
+  var faults = List<Fault>()
+  for bell in 1..=most_bells {
+    times = @times_heard(bell)
+    if not bells.has(bell) {
+      if times > 0 { faults.push(:stranger(bell)) }
+    } else if times == 0 {
+      faults.push(:missing(bell))
+    } else if times > 1 {
+      faults.push(:repeated(bell, times))
+    }
+  }
+
+  faults
+}

@@ -1,0 +1,67 @@
+// Each row is written as its bells in order, such as "2143", and they strike 200 ms apart.
+fn rung(rows: [Str]) -> List<Strike> {
+  var strikes = List<Strike>()
+  for at, row in rows {
+    for digit in row.bytes {
+      strikes.push(Strike { row: at + 1, bell: Int(digit - '0'), time: strikes.size * 200 })
+    }
+  }
+
+  strikes
+}
+
+fn numbers(rows: [Row]) -> List<RowNumber> { rows.map(row => row.number) }
+
+expect stroke_of(1) == :hand and stroke_of(2) == :back and stroke_of(3) == :hand
+
+test "a row with a bell missing or repeated is set aside, even if it's the right length" {
+  practice = Practice(rung(["1234", "213", "2413", "42313", "4421", "3412"]))
+  expect practice.bells == [1, 2, 3, 4]
+  expect numbers(practice.complete) == [1, 3, 6]
+  expect numbers(practice.broken) == [2, 4, 5]
+  expect practice.broken.map(row => row.faults(practice.bells))
+    == [[:missing(4)], [:repeated(3, 2)], [:missing(3), :repeated(4, 2)]]
+}
+
+test "a row in which nothing was heard is counted as broken" {
+  practice = Practice(rung(["1234", "", "2143"]))
+  expect numbers(practice.broken) == [2]
+  expect practice.broken[0].faults(practice.bells) == [:silent]
+}
+
+test "one mistyped bell breaks only its own row" {
+  practice = Practice(rung(List.filled(10, "1234"[..]) + ["1239"]))
+  expect practice.bells == [1, 2, 3, 4]
+  expect numbers(practice.broken) == [11]
+  expect practice.broken[0].faults(practice.bells) == [:missing(4), :stranger(9)]
+}
+
+test "a bell that's missed in most rows still belongs to the band" {
+  practice = Practice(rung(List.filled(9, "123"[..]) + ["1234"]))
+  expect numbers(practice.complete) == [10]
+}
+
+test "a band may ring the back bells of a larger tower" {
+  practice = Practice(rung(["5678", "6587"]))
+  expect practice.bells == [5, 6, 7, 8] and practice.broken.is_empty()
+}
+
+test "strikes may be listed in any order" {
+  strikes = rung(["1234", "2143", "241"])
+  expect Practice(strikes.reversed()) == Practice(strikes)
+}
+
+test "no strikes make no rows" {
+  practice = Practice([])
+  expect practice.bells.is_empty() and practice.complete.is_empty() and practice.broken.is_empty()
+}
+
+type FewRows = Int where 1 <= it <= 4
+type FewBells = Int where 1 <= it <= 3
+
+test "a row has a fault to show exactly when it's set aside" (heard: List<(FewRows, FewBells)>) {
+  practice = Practice(heard.map(((row, bell)) => Strike { row, bell, time: 0 }))
+  expect practice.complete.all(row => row.faults(practice.bells).is_empty())
+  expect practice.broken.all(row => not row.faults(practice.bells).is_empty())
+  expect (practice.complete + practice.broken).sum(row => row.strikes.size) == heard.size
+}
