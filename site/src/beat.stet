@@ -1,0 +1,150 @@
+// Fits a moving beat to the band's own ringing.
+//
+// Each complete row gets an even beat of its own, which sits where most of its bells struck. Its
+// pace is steadied by the rows on either side, so that a late lead can't tilt the beat toward
+// itself. But they can only choose among paces that the row really rang at, which is why a change
+// of speed is never mistaken for bad striking.
+import ./quartiles { median, quartiles }
+import ./rows { Practice, Row, RowNumber, stroke_of }
+
+// A pause is counted in hundredths of a beat, and by custom it's one whole beat.
+pub const customary_pause = 100
+
+// When a row's first bell is due, and the time from each bell to the next. Both are in
+// microseconds, so that rounding doesn't build up along the row.
+pub data Beat { start_us: Int, pace_us: Int }
+
+// When the bell with this index in the row is due, to the nearest millisecond.
+pub fn Beat.due(self, index: Int) -> Int { (@start_us + index * @pace_us + 500).floor_div(1000) }
+
+// `beats` has one for each complete row, and `pause` is the band's usual one before a handstroke.
+pub data Rhythm { pause: Int, beats: List<Beat> }
+
+spec fn gaps(row: Row) -> [Int] {
+  range_list(1, row.strikes.size).map(at => row.strikes[at].time - row.strikes[at - 1].time)
+}
+
+spec fn shortest_gap(row: Row) -> Int { gaps(row).min() else 0 }
+spec fn longest_gap(row: Row) -> Int { gaps(row).max() else 0 }
+
+// The most that a row's own unevenness can account for, in milliseconds. It's zero for an evenly
+// spaced row, whatever its speed.
+pub spec fn unevenness(row: Row) -> Int {
+  (row.strikes.size - 1) * (longest_gap(row) - shortest_gap(row))
+}
+
+pub spec fn is_fair(beat: Beat, row: Row) -> Bool {
+  every at, strike in row.strikes { (strike.time - beat.due(at)).abs() <= unevenness(row) }
+}
+
+pub fn fit(practice: Practice) -> Rhythm {
+  require practice.bells.size >= 2
+  claim result.beats.size == practice.complete.size
+  claim every at, row in practice.complete { is_fair(result.beats[at], row) }
+
+  outlines = practice.complete.map(outline)
+  pause = usual_pause(outlines, practice.bells.size)
+  beats = List.filled_by(
+    outlines.size,
+    at => beat_of(practice.complete[at], steadied_pace(outlines, at, practice.bells.size, pause)),
+  )
+  Rhythm { pause, beats }
+}
+
+// The beat for a row, at the nearest pace to the suggested one that the row itself bears out.
+fn beat_of(row: Row, suggested_pace_us: Int) -> Beat {
+  require row.strikes.size >= 2
+  claim is_fair(result, row)
+
+  likely = quartiles(paces_within(row))
+  pace_us = suggested_pace_us.clamp(likely.low, likely.high)
+  starts = List.filled_by(row.strikes.size, at => row.strikes[at].time * 1000 - at * pace_us)
+  prove every a in 0..starts.size {
+    every b in 0..starts.size { starts[a] - starts[b] <= unevenness(row) * 1000 }
+  } by {
+    starts_agree(row, pace_us, a, b)
+  }
+
+  Beat { start_us: median(starts), pace_us }
+}
+
+// The pace from each strike in a row to each later one.
+fn paces_within(row: Row) -> List<Int> {
+  claim row.strikes.size < 2 or not result.is_empty()
+  claim every pace in result { shortest_gap(row) * 1000 <= pace <= longest_gap(row) * 1000 }
+
+  var paces = List<Int>()
+  for to in 1..row.strikes.size {
+    for from in 0..to {
+      proof gaps_add_up(row, from, to)
+      paces.push((row.strikes[to].time - row.strikes[from].time) * 1000 / (to - from))
+    }
+  }
+
+  paces
+}
+
+proof fn gaps_add_up(row: Row, from: Int, to: Int) {
+  require 0 <= from <= to < row.strikes.size
+  claim row.strikes[to].time - row.strikes[from].time >= (to - from) * shortest_gap(row)
+  claim row.strikes[to].time - row.strikes[from].time <= (to - from) * longest_gap(row)
+
+  if from < to {
+    gaps_add_up(row, from, to - 1)
+    prove shortest_gap(row) <= gaps(row)[to - 1] <= longest_gap(row)
+  }
+}
+
+proof fn starts_agree(row: Row, pace_us: Int, a: Int, b: Int) {
+  require 0 <= a < row.strikes.size and 0 <= b < row.strikes.size
+  require shortest_gap(row) * 1000 <= pace_us <= longest_gap(row) * 1000
+  claim (row.strikes[a].time - row.strikes[b].time) * 1000 - (a - b) * pace_us
+    <= unevenness(row) * 1000
+
+  gaps_add_up(row, min(a, b), max(a, b))
+}
+
+// Where a row lies and how fast it goes, judging by that row alone.
+data Outline { number: RowNumber, middle_us: Int, pace_us: Int }
+
+fn outline(row: Row) -> Outline {
+  Beat { start_us, pace_us } = beat_of(row, median(paces_within(row)))
+  Outline {
+    number: row.number,
+    middle_us: start_us + pace_us * (row.strikes.size - 1) / 2,
+    pace_us,
+  }
+}
+
+fn usual_pause(outlines: [Outline], bell_count: Int) -> Int {
+  var pauses = List<Int>()
+  for at in 1..outlines.size {
+    (before, row) = (outlines[at - 1], outlines[at])
+    pace_us = (before.pace_us + row.pace_us) / 2
+    if stroke_of(row.number) == :hand and row.number == before.number + 1 and pace_us > 0 {
+      pauses.push((row.middle_us - before.middle_us) * 100 / pace_us - bell_count * 100)
+    }
+  }
+
+  if pauses.is_empty() { customary_pause } else { max(median(pauses), 0) }
+}
+
+// The median of a row's own pace, the pace that led into it and the pace that led out. While the
+// band is changing speed that's the row's own, and otherwise the other two outvote a stray bell.
+fn steadied_pace(outlines: [Outline], at: Int, bell_count: Int, pause: Int) -> Int {
+  row = outlines[at]
+  var paces: List<Int> = [row.pace_us]
+  if outlines.get(at - 1) is some(before) {
+    paces.push(pace_between(before, row, bell_count, pause))
+  }
+
+  if outlines.get(at + 1) is some(after) { paces.push(pace_between(row, after, bell_count, pause)) }
+  median(paces)
+}
+
+// Any broken rows that lie between the two took their share of the time, and of the pauses.
+fn pace_between(from: Outline, to: Outline, bell_count: Int, pause: Int) -> Int {
+  handstrokes = (to.number + 1) / 2 - (from.number + 1) / 2
+  hundredths = (to.number - from.number) * bell_count * 100 + handstrokes * pause
+  (to.middle_us - from.middle_us) * 100 / hundredths
+}

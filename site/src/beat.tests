@@ -1,0 +1,98 @@
+import random
+import ./rows { Strike }
+
+// Rounds, in which `pace` gives the milliseconds that lead up to each strike of the practice.
+fn rounds(bell_count: Int, row_count: Int, pause: Int, pace: fn(Int) -> F64) -> List<Strike> {
+  var strikes = List<Strike>(), time = 1000.0
+  for row in 1..=row_count {
+    for bell in 1..=bell_count {
+      beats = if bell == 1 and row % 2 == 1 { 1.0 + F64(pause) / 100.0 } else { 1.0 }
+      time += pace(strikes.size) * beats
+      strikes.push(Strike { row, bell, time: time.round().to_int_clamped() })
+    }
+  }
+
+  strikes
+}
+
+fn errors(strikes: [Strike]) -> List<Int> {
+  practice = Practice(strikes)
+  beats = fit(practice).beats
+  var found = List<Int>()
+  for at, row in practice.complete {
+    for index, strike in row.strikes { found.push(strike.time - beats[at].due(index)) }
+  }
+
+  found
+}
+
+fn worst_error(strikes: [Strike]) -> Int { errors(strikes).map(error => error.abs()).max() else 0 }
+
+// Moves each strike by a random amount, which is the same for the same strike on every call.
+fn roughened(strikes: [Strike], spread: F64) -> List<Strike> {
+  var rng = random.new(7)
+  strikes.map(strike => {
+    Strike { ..strike, time: strike.time + (rng.normal() * spread).round().to_int_clamped() }
+  })
+}
+
+type BellCount = Int where 4 <= it <= 12
+type Pace = Int where 120 <= it <= 400
+
+test "a band's own pause is measured, and is no fault" {
+  pause = each(0, 80, 100, 150)
+  strikes = rounds(each(5, 8), 10, pause, _ => 200.0)
+  expect fit(Practice(strikes)).pause == pause
+  expect worst_error(strikes) == 0
+}
+
+test "the pause is the customary one until a handstroke has followed a backstroke" {
+  expect fit(Practice(rounds(6, 2, 30, _ => 200.0))).pause == 100
+}
+
+test "each row may be at any speed" (bell_count: BellCount, paces: List<Pace>) {
+  if paces.is_empty() { return }
+  strikes = rounds(bell_count, paces.size, 100, at => F64(paces[at / bell_count]))
+  expect worst_error(strikes) == 0
+  expect fit(Practice(strikes)).beats.map(beat => beat.pace_us) == paces.map(pace => pace * 1000)
+}
+
+test "a band that gains a third in speed, a little at every strike, stays on the beat" {
+  bell_count = each(4..=16)
+  strikes = rounds(bell_count, 40, 100, at => 240.0 - 60.0 * F64(at) / F64(bell_count * 40))
+
+  // The times are rounded, and a row's beat is straight where the ringing curves slightly.
+  expect worst_error(strikes) <= 4
+}
+
+test "speeding up makes a rough band look no rougher" {
+  steady = errors(roughened(rounds(8, 100, 100, _ => 220.0), 20.0))
+  hurried = errors(roughened(rounds(8, 100, 100, at => 220.0 - F64(at / 80) * 6.0), 20.0))
+  expect (hurried.sum(error => error.abs()) - steady.sum(error => error.abs())).abs() < 800 / 4
+}
+
+test "one stray strike takes all the blame, wherever it is in the row" {
+  bell_count = each(5, 6, 8, 12)
+  var strikes = rounds(bell_count, 4, 100, _ => 200.0)
+  (stray, error) = (each(0..strikes.size), each(-90, 60))
+  strikes[stray].time += error
+  expect errors(strikes) == List.filled_by(strikes.size, at => if at == stray { error } else { 0 })
+}
+
+test "a row whose ends are both spread out doesn't tilt the beat" {
+  var strikes = rounds(8, 5, 100, _ => 200.0)
+  strikes[16].time -= 60
+  strikes[23].time += 60
+  expect errors(strikes)[16..24] == [-60, 0, 0, 0, 0, 0, 0, 60]
+}
+
+test "the pace from row to row allows for pauses, and for the rows that were set aside" {
+  row = Outline { number: 1, middle_us: 0, pace_us: 0 }
+  expect pace_between(row, Outline { ..row, number: 2, middle_us: 1200 }, 6, 50) == 200
+  expect pace_between(row, Outline { ..row, number: 3, middle_us: 2500 }, 6, 50) == 200
+  expect pace_between(row, Outline { ..row, number: 6, middle_us: 6200 }, 6, 50) == 200
+}
+
+test "strikes that all have the same time don't stop the fit" {
+  expect worst_error(rounds(4, 4, 100, _ => 0.0)) == 0
+}

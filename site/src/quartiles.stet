@@ -1,0 +1,32 @@
+// The page summarizes by medians and quartiles, so that one wild strike can't sway a figure.
+
+// Half of the values lie from `low` to `high`.
+pub data Quartiles { low: Int, median: Int, high: Int } where low <= median <= high
+
+pub fn quartiles(values: [Int]) -> Quartiles {
+  require not values.is_empty()
+  claim values.has(result.low) and values.has(result.high)
+
+  sorted = values.sorted()
+  last = sorted.size - 1
+  (below, above) = (sorted[last / 2], sorted[sorted.size / 2])
+  Quartiles {
+    low: sorted[sorted.size / 4],
+    median: (below + above) / 2,
+    high: sorted[last - sorted.size / 4],
+  }
+}
+
+pub fn median(values: [Int]) -> Int {
+  require not values.is_empty()
+
+  quartiles(values).median
+}
+
+expect quartiles([7]) == Quartiles { low: 7, median: 7, high: 7 }
+expect quartiles([10, 2]) == Quartiles { low: 2, median: 6, high: 10 }
+expect quartiles([9, 1, 900, 3, 5]) == Quartiles { low: 3, median: 5, high: 9 }
+expect quartiles([80, 70, 60, 50, 40, 30, 20, 10]) == Quartiles { low: 30, median: 45, high: 60 }
+
+// Rounding favors neither early nor late.
+expect median([1, 2]) == 1 and median([-1, -2]) == -1
