@@ -10,12 +10,23 @@ import ./rows { Practice, Row, RowNumber, stroke_of }
 // A pause is counted in hundredths of a beat, and by custom it's one whole beat.
 pub const customary_pause = 100
 
-// When a row's first bell is due, and the time from each bell to the next. Both are in
-// microseconds, so that rounding doesn't build up along the row.
-pub data Beat { start_us: Int, pace_us: Int }
+// When a row's first bell is due, and the time from each bell to the next. If the band changed
+// speed within the row, `change_us` is added to each gap after the bell whose index is `bend`.
+// These are in microseconds, so that rounding doesn't build up along the row.
+pub data Beat { start_us: Int, pace_us: Int, bend: Int = 0, change_us: Int = 0 }
+
+fn Beat.due_us(self, index: Int) -> Int {
+  @start_us + index * @pace_us + max(index - @bend, 0) * @change_us
+}
 
 // When the bell with this index in the row is due, to the nearest millisecond.
-pub fn Beat.due(self, index: Int) -> Int { (@start_us + index * @pace_us + 500).floor_div(1000) }
+pub fn Beat.due(self, index: Int) -> Int { (@due_us(index) + 500).floor_div(1000) }
+
+pub fn Beat.mean_pace_us(self, bell_count: Int) -> Int {
+  require bell_count >= 2
+
+  (@due_us(bell_count - 1) - @start_us) / (bell_count - 1)
+}
 
 // `beats` has one for each complete row, and `pause` is the band's usual one before a handstroke.
 pub data Rhythm { pause: Int, beats: List<Beat> }
@@ -44,10 +55,15 @@ pub fn fit(practice: Practice) -> Rhythm {
 
   outlines = practice.complete.map(outline)
   pause = usual_pause(outlines, practice.bells.size)
-  beats = List.filled_by(
+  even = List.filled_by(
     outlines.size,
     at => beat_of(practice.complete[at], steadied_pace(outlines, at, practice.bells.size, pause)),
   )
+  beats = List.filled_by(even.size, at => {
+    (before, after) = (even[max(at - 1, 0)], even[min(at + 1, even.size - 1)])
+    bent_to_fit(even[at], practice.complete[at], before.pace_us, after.pace_us)
+  })
+
   Rhythm { pause, beats }
 }
 
@@ -58,7 +74,7 @@ fn beat_of(row: Row, suggested_pace_us: Int) -> Beat {
 
   likely = quartiles(paces_within(row))
   pace_us = suggested_pace_us.clamp(likely.low, likely.high)
-  starts = List.filled_by(row.strikes.size, at => row.strikes[at].time * 1000 - at * pace_us)
+  starts = starts_for(Beat { start_us: 0, pace_us }, row)
   prove every a in 0..starts.size {
     every b in 0..starts.size { starts[a] - starts[b] <= unevenness(row) * 1000 }
   } by {
@@ -66,6 +82,42 @@ fn beat_of(row: Row, suggested_pace_us: Int) -> Beat {
   }
 
   Beat { start_us: median(starts), pace_us }
+}
+
+// A band may change speed partway through a row. So this tries beats that begin at the pace of the
+// row before and end at that of the row after, and takes one only if it fits better than `even`.
+fn bent_to_fit(even: Beat, row: Row, pace_before_us: Int, pace_after_us: Int) -> Beat {
+  require row.strikes.size >= 2
+  claim if is_fair(even, row) { is_fair(result, row) }
+
+  worst = misses(even, row).max() else panic("the row has strikes")
+  var best = even, least_total = misses(even, row).sum()
+  for bend in 1..row.strikes.size - 1 {
+    shape = Beat {
+      start_us: 0,
+      pace_us: pace_before_us,
+      bend,
+      change_us: pace_after_us - pace_before_us,
+    }
+
+    bent = Beat { ..shape, start_us: median(starts_for(shape, row)) }
+    missed = misses(bent, row)
+    if missed.sum() < least_total and missed.all(miss => miss <= worst) {
+      (best, least_total) = (bent, missed.sum())
+    }
+  }
+
+  best
+}
+
+// How far each strike is from the beat, in either direction.
+fn misses(beat: Beat, row: Row) -> List<Int> {
+  List.filled_by(row.strikes.size, at => (row.strikes[at].time - beat.due(at)).abs())
+}
+
+// For each strike, the start that would put it exactly on a beat of this shape, which starts at 0.
+fn starts_for(shape: Beat, row: Row) -> List<Int> {
+  List.filled_by(row.strikes.size, at => row.strikes[at].time * 1000 - shape.due_us(at))
 }
 
 // The pace from each strike in a row to each later one.
@@ -108,7 +160,7 @@ proof fn starts_agree(row: Row, pace_us: Int, a: Int, b: Int) {
 data Outline { number: RowNumber, middle_us: Int, pace_us: Int }
 
 fn outline(row: Row) -> Outline {
-  Beat { start_us, pace_us } = beat_of(row, median(paces_within(row)))
+  Beat { start_us, pace_us, .. } = beat_of(row, median(paces_within(row)))
   Outline {
     number: row.number,
     middle_us: start_us + pace_us * (row.strikes.size - 1) / 2,

@@ -54,7 +54,8 @@ test "each row may be at any speed" (bell_count: BellCount, paces: List<Pace>) {
   if paces.is_empty() { return }
   strikes = rounds(bell_count, paces.size, 100, at => F64(paces[at / bell_count]))
   expect worst_error(strikes) == 0
-  expect fit(Practice(strikes)).beats.map(beat => beat.pace_us) == paces.map(pace => pace * 1000)
+  expect fit(Practice(strikes)).beats.map(beat => beat.mean_pace_us(bell_count))
+    == paces.map(pace => pace * 1000)
 }
 
 test "a band that gains a third in speed, a little at every strike, stays on the beat" {
@@ -63,6 +64,20 @@ test "a band that gains a third in speed, a little at every strike, stays on the
 
   // The times are rounded, and a row's beat is straight where the ringing curves slightly.
   expect worst_error(strikes) <= 4
+}
+
+test "a sudden change of speed is no fault, even in the middle of a row" {
+  bell_count = each(4, 6, 8, 12)
+  (lurch_at, new_pace) = (bell_count * 4 + each(0..24), each(150.0, 180.0, 230.0))
+  strikes = rounds(bell_count, 12, 100, at => if at < lurch_at { 200.0 } else { new_pace })
+  expect worst_error(strikes) == 0
+}
+
+test "a sudden change of speed makes a slightly rough band look little rougher" {
+  lurch_at = 48 + each(0..24)
+  strikes = rounds(12, 10, 100, at => if at < lurch_at { 200.0 } else { 175.0 })
+  steady = worst_error(roughened(rounds(12, 10, 100, _ => 200.0), 6.0))
+  expect worst_error(roughened(strikes, 6.0)) <= steady + 12
 }
 
 test "speeding up makes a rough band look no rougher" {
