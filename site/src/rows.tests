@@ -1,14 +1,4 @@
-// Each row is written as its bells in order, such as "2143", and they strike 200 ms apart.
-fn rung(rows: [Str]) -> List<Strike> {
-  var strikes = List<Strike>()
-  for at, row in rows {
-    for digit in row.bytes {
-      strikes.push(Strike { row: at + 1, bell: Int(digit - '0'), time: strikes.size * 200 })
-    }
-  }
-
-  strikes
-}
+import ./helpers { rung }
 
 fn numbers(rows: [Row]) -> List<RowNumber> { rows.map(row => row.number) }
 

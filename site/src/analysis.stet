@@ -1,0 +1,95 @@
+// Judges every strike of a practice against the beat. That happens once, before any filtering, and
+// no other file can make or change an Analysis.
+import ./beat { Beat, unevenness }
+import ./rows { Bell, Practice, Row, RowNumber, Stroke, Time, stroke_of }
+
+// With fewer bells than this, a row has too few strikes to tell a stray one from the beat.
+pub const fewest_bells = 4
+
+// A strike that's further from the beat than this can be heard from the ground.
+pub const stumble_ms = 50
+
+// A strike that has been judged. Its place counts from 1, which is the lead. `after` is the bell
+// that struck just before it, which isn't known for a lead unless the row before was complete.
+pub data Blow { row: RowNumber, bell: Bell, place: Int, after: Bell?, time: Time, due: Int }
+
+pub fn Blow.stroke(self) -> Stroke { stroke_of(@row) }
+
+// In milliseconds. It's negative if the bell was early.
+pub fn Blow.error(self) -> Int { @time - @due }
+
+pub fn Blow.is_stumble(self) -> Bool { @error().abs() > stumble_ms }
+
+pub data JudgedRow { key number: RowNumber, pace_us: Int, blows: List<Blow> }
+
+pub type Analysis {
+  pub readonly practice: Practice,
+  // The band's usual pause before a handstroke, in hundredths of a beat.
+  pub readonly pause: Int,
+  pub readonly rows: List<JudgedRow>,
+  pub readonly blows: List<Blow>,
+}
+  // The complete rows are the ones that are judged, and each is judged fairly.
+  claim @rows.size == @practice.complete.size and @rows.size > 0
+  claim every at, row in @practice.complete { is_judged_fairly(@rows[at], row) }
+  claim @blows == @rows.flat_map(row => row.blows)
+
+spec fn is_judged_fairly(judged: JudgedRow, row: Row) -> Bool {
+  judged.number == row.number
+    and judged.blows.size == row.strikes.size
+    and every at, blow in judged.blows {
+      blow.row == row.number
+        and blow.place == at + 1
+        and blow.bell == row.strikes[at].bell
+        and blow.time == row.strikes[at].time
+        and (blow.time - blow.due).abs() <= unevenness(row)
+    }
+}
+
+pub type CannotJudge = too_few_bells | no_complete_row
+
+pub fn Analysis.new(take practice: Practice) -> Analysis {
+  claim succeeds == (practice.bells.size >= fewest_bells and practice.complete.size > 0)
+  claim if succeeds { result.practice == practice }
+
+  if practice.bells.size < fewest_bells { fail CannotJudge.too_few_bells }
+  if practice.complete.is_empty() { fail CannotJudge.no_complete_row }
+
+  rhythm = beat.fit(practice)
+  rows = List.filled_by(
+    practice.complete.size,
+    at => judge(practice.complete[at], rhythm.beats[at], bell_before(practice.complete, at)),
+  )
+  Analysis { practice, pause: rhythm.pause, blows: rows.flat_map(row => row.blows), rows }
+}
+
+fn judge(row: Row, row_beat: Beat, before: Bell?) -> JudgedRow {
+  blows = List.filled_by(row.strikes.size, at => Blow {
+    row: row.number,
+    bell: row.strikes[at].bell,
+    place: at + 1,
+    after: if at == 0 { before } else { row.strikes[at - 1].bell },
+    time: row.strikes[at].time,
+    due: row_beat.due(at),
+  })
+
+  JudgedRow { number: row.number, pace_us: row_beat.mean_pace_us(blows.size), blows }
+}
+
+// The bell that a row's lead followed.
+fn bell_before(complete: [Row], at: Int) -> Bell? {
+  previous = try complete.get(at - 1)
+  if previous.number + 1 != complete[at].number { return none }
+  previous.strikes.last()?.bell
+}
+
+// The brief's first rule, from the ringers' side: however a band changes its speed from one row to
+// the next, nobody in an evenly spaced row is called early or late.
+pub proof fn even_rows_are_faultless(analysis: Analysis, at: Int, gap: Int) {
+  require 0 <= at < analysis.rows.size
+  require every later in 1..analysis.rows[at].blows.size {
+    analysis.rows[at].blows[later].time - analysis.rows[at].blows[later - 1].time == gap
+  }
+
+  claim every blow in analysis.rows[at].blows { blow.error() == 0 and not blow.is_stumble() }
+}

@@ -1,0 +1,34 @@
+import ./helpers { judged, plain_hunt, rung, rung_with }
+
+test "a blow knows its place, its stroke, the bell that it followed and its error" {
+  analysis =
+    judged(rung_with(plain_hunt, (row, _, bell) => if row == 2 and bell == 6 { -70 } else { 0 }))
+  blow = analysis.rows[1].blows[3]
+  expect blow == Blow { row: 2, bell: 6, place: 4, after: 1, time: 2730, due: 2800 }
+  expect blow.stroke() == :back and blow.error() == -70
+  expect analysis.blows.filter(other => other.error() != 0) == [blow]
+  expect analysis.pause == 100 and analysis.rows.all(row => row.pace_us == 200_000)
+}
+
+test "a lead follows the last bell of the row before, unless that was set aside" {
+  analysis = judged(rung(["1234", "2143", "241", "4231", "4321"]))
+  expect analysis.rows.map(row => row.blows[0].after) == [none, some(4), none, some(1)]
+}
+
+test "the strikes of a broken row aren't judged, and don't move the beat" {
+  rows = ["123456", "214365", "2416335", "426153", "462513"]
+  analysis = judged(rung_with(rows, (row, place, _) => if row == 3 { place * 37 } else { 0 }))
+  expect analysis.blows.size == 24
+  expect analysis.blows.all(blow => blow.row != 3 and blow.error() == 0)
+}
+
+test "a stumble is more than 50 ms from the beat, either way" {
+  stumbles = [-51, -50, 0, 50, 51].map(error => {
+    Blow { row: 1, bell: 1, place: 1, after: none, time: 1000 + error, due: 1000 }.is_stumble()
+  })
+
+  expect stumbles == [true, false, false, false, true]
+}
+
+expect Analysis(Practice(rung(["123", "213"]))) fails CannotJudge.too_few_bells
+expect Analysis(Practice(rung(["123", "234"]))) fails CannotJudge.no_complete_row
