@@ -1,0 +1,56 @@
+// The figures behind the charts.
+import ./analysis { Analysis, Blow }
+import ./filters { Choice, Facet, Filter }
+import ./quartiles { Quartiles, median, quartiles }
+
+// How some strikes went. `errors` is in milliseconds, and `typical_miss` is their median distance
+// from the beat in either direction.
+pub data Summary {
+  count: Int,
+  early: Int,
+  late: Int,
+  stumbles: Int,
+  errors: Quartiles,
+  typical_miss: Int,
+}
+
+// How early or late the strikes usually are.
+pub fn Summary.lean(self) -> Int { @errors.median }
+
+pub fn summarize(blows: [Blow]) -> Summary? {
+  claim (result is none) == blows.is_empty()
+  claim if result is some(summary) {
+    summary.count == blows.size
+      and summary.early == blows.count(blow => blow.time < blow.due)
+      and summary.late == blows.count(blow => blow.time > blow.due)
+      and summary.stumbles == blows.count(blow => (blow.time - blow.due).abs() > 50)
+  }
+
+  if blows.is_empty() { return none }
+  errors = blows.map(blow => blow.error())
+  Summary {
+    count: blows.size,
+    early: blows.count(blow => blow.error() < 0),
+    late: blows.count(blow => blow.error() > 0),
+    stumbles: blows.count(blow => blow.is_stumble()),
+    errors: quartiles(errors),
+    typical_miss: median(errors.map(error => error.abs())),
+  }
+}
+
+// A bar of a chart, or a cell of the grid. It has no summary if there were no such strikes.
+pub data Group { choice: Choice, summary: Summary? }
+
+// A group for each choice of a facet. It keeps to the rest of the filter, so each group shows just
+// what the page would if that one were chosen.
+pub fn break_down(analysis: Analysis, filter: Filter, facet: Facet) -> List<Group> {
+  claim result.map(group => group.choice) == facet.choices(analysis.practice.bells)
+  claim every group in result {
+    group.summary == summarize(filter.narrowed(group.choice).select(analysis.blows))
+  }
+
+  facet.choices(analysis.practice.bells).map(choice => Group {
+    choice,
+    summary: summarize(filter.narrowed(choice).select(analysis.blows)),
+  })
+}
