@@ -1,0 +1,39 @@
+import ./helpers { judged }
+import ./summaries { summarize }
+
+test "the rows that are set aside are those with a mishap" {
+  broken = Sample.all.map(
+    sample => judged(sample.recording().strikes).practice.broken.map(row => Int(row.number))
+  )
+  expect broken == [[41, 118, 119, 187], [23, 24, 57, 88, 89, 90, 141, 166], [], [204]]
+}
+
+test "the fit finds the pause and the pace of a band that has no habits" {
+  band = each(Sample.all).band()
+  steady = Band { ..band, ringers: band.ringers.map(ringer => Ringer { name: "", scatter: 10.0 }) }
+  analysis = judged(steady.ring(1))
+  expect (F64(analysis.pause) - band.pause * 100.0).abs() <= 3.0
+  expect (F64(analysis.rows[1].pace_us) / 1000.0 - band.paces[0]).abs() <= 3.0
+}
+
+// The beat is the band's own, and so it gives a little toward each ringer's habit. That shows most
+// at the lead, where there's nobody on the other side to hold it.
+test "the fit finds most of each ringer's lean, and invents none" {
+  sample = each(Sample.all)
+  analysis = judged(sample.recording().strikes)
+  for at, ringer in sample.band().ringers {
+    blows = ringer.situation.narrowed(:bell(at + 1)).select(analysis.blows)
+    lean = F64(summarize(blows)?.lean() else panic("the situation never came up"))
+    if ringer.lean == 0.0 {
+      expect lean.abs() <= 3.0
+    } else {
+      expect (if ringer.situation.place == 1 { 0.55 } else { 0.7 }) <= lean / ringer.lean <= 1.1
+    }
+  }
+}
+
+test "the runaway band gains almost half in speed, and never stumbles" {
+  analysis = judged(Sample.runaway.recording().strikes)
+  expect analysis.rows[0].pace_us > 245_000 and analysis.rows[175].pace_us < 172_000
+  expect not analysis.blows.any(blow => blow.is_stumble())
+}
