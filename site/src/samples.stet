@@ -101,12 +101,7 @@ fn cathedral_band() -> Band {
       Ringer { name: "Anil", scatter: 10.0, lean: -21.0, situation: Filter { stroke: :back } },
       Ringer { name: "Clare", scatter: 8.0 },
       Ringer { name: "Ben", scatter: 10.0, lean: 28.0, situation: Filter { place: 9 } },
-      Ringer {
-        name: "Freya",
-        scatter: 11.0,
-        lean: 36.0,
-        situation: Filter { stroke: :hand, after: 7 },
-      },
+      Ringer { name: "Freya", scatter: 11.0, lean: 36.0, situation: Filter { after: 7 } },
       Ringer { name: "George", scatter: 7.0 },
     ],
     mishaps: [:doubled(204, 10)],

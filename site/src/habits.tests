@@ -1,0 +1,72 @@
+import ./bands { Band, Ringer }
+import ./helpers { judged, plain_hunt, rung_with }
+import ./samples { Sample }
+
+fn habits_of(analysis: Analysis) -> List<Filter?> {
+  analysis.practice.bells.map(bell => strongest_habit(analysis, bell)?.situation)
+}
+
+// Rings plain hunt this many times over, and moves only the 4, by its row and its place.
+fn habit_of_the_four(repeats: Int, error: fn(Int, Int) -> Int) -> Habit? {
+  strikes = rung_with(plain_hunt.repeat(repeats), (row, place, bell) => if bell == 4 {
+    error(row, place)
+  } else {
+    0
+  })
+
+  strongest_habit(judged(strikes), 4)
+}
+
+test "every habit that was planted in a sample is found, and no other" {
+  sample = each(Sample.all)
+  var planted = List<Filter?>()
+  for at, ringer in sample.band().ringers {
+    planted.push(if ringer.lean == 0.0 { none } else { ringer.situation.narrowed(:bell(at + 1)) })
+  }
+
+  expect habits_of(judged(sample.recording().strikes)) == planted
+}
+
+test "ringers who only scatter are very seldom given a habit" {
+  band = Sample.tuesday.band()
+  var accused = 0
+  for seed in 0..25 {
+    ringers = List.filled_by(8, at => Ringer { name: "", scatter: 10.0 + 5.0 * F64(at) })
+    accused += habits_of(judged(Band { ..band, ringers }.ring(seed)))
+      .count(habit => habit is not none)
+  }
+
+  // That's 200 ringers.
+  expect accused <= 1
+}
+
+test "a habit needs ten strikes, and a lean of 15 ms" {
+  expect habit_of_the_four(4, (_, place) => if place == 1 { 40 } else { 0 }) is none
+  expect habit_of_the_four(5, (_, place) => if place == 1 { 40 } else { 0 })?.situation
+    == Filter { bell: 4, place: 1 }
+  expect habit_of_the_four(5, (_, _) => -14) is none
+  expect habit_of_the_four(5, (_, _) => -15)?.situation == Filter { bell: 4 }
+}
+
+test "a habit is counted on the side that it leans to" {
+  habit =
+    habit_of_the_four(5, (row, _) => if row % 20 == 0 { 10 } else { -30 }) else panic("it has one")
+  expect (habit.summary.lean(), habit.agreeing(), habit.summary.count) == (-30, 57, 60)
+}
+
+test "big errors that go both ways are no habit" {
+  expect habit_of_the_four(10, (row, _) => if (row - 1) / 12 % 3 == 0 { -60 } else { 60 }) is none
+}
+
+test "a steady small habit beats a larger one that comes and goes" {
+  habit = habit_of_the_four(8, (row, place) => {
+    if place == 6 { 40 } else if place != 1 { 0 } else if row <= 24 { 20 } else { -60 }
+  })
+
+  expect habit?.situation == Filter { bell: 4, place: 6 }
+}
+
+test "of two situations that hold the same strikes, the simpler is named" {
+  strikes = rung_with(List.filled(40, "123456"[..]), (_, _, bell) => if bell == 3 { 30 } else { 0 })
+  expect strongest_habit(judged(strikes), 3)?.situation == Filter { bell: 3 }
+}
