@@ -5,7 +5,7 @@ import ./recording { Recording }
 
 pub table Sample | title: Str         | note: Str {
   tuesday        | "Tuesday practice" | "Plain Bob Major. A decent band, with a few old habits."
-  learners       | "Learners' night"  | "Grandsire Doubles. Slow, brave, and all over the place."
+  learners       | "Learners’ night"  | "Grandsire Doubles. Slow, brave, and all over the place."
   runaway        | "The runaway"      | "Stedman Triples. They gallop off together, and strike it beautifully."
   cathedral      | "Cathedral ten"    | "Grandsire Caters. Fine ringing, whose faults take some finding."
 }

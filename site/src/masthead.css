@@ -1,0 +1,67 @@
+.masthead {
+  position: relative;
+  display: flex;
+  flex-wrap: wrap;
+  align-items: center;
+  gap: 0.75rem 1.5rem;
+  padding: 1rem var(--margin) 1rem calc(var(--margin) + 2.4rem);
+  background: var(--belfry);
+  color: var(--on-belfry);
+}
+
+hgroup {
+  margin-right: auto;
+}
+
+h1 {
+  margin: 0;
+  font-size: 1.65rem;
+  line-height: 1.15;
+}
+
+hgroup p {
+  margin: 0.15rem 0 0;
+  color: inherit;
+  font-size: 0.875rem;
+  opacity: 0.75;
+}
+
+/* A bell rope, with the striped woollen grip that ringers call a sally. */
+.rope {
+  position: absolute;
+  inset: 0 auto 0 calc(var(--margin) + 7px);
+  width: 3px;
+  background: #c9b48a;
+}
+
+.sally {
+  position: absolute;
+  inset: 0.9rem -6px auto;
+  height: 3.4rem;
+  border-radius: 8px;
+  background: repeating-linear-gradient(150deg, #d9482b 0 7px, #f7f1e3 7px 14px, #3c82c4 14px 21px);
+}
+
+.practices {
+  display: flex;
+  flex-wrap: wrap;
+  gap: 0.35rem;
+}
+
+.masthead :global(button) {
+  border: 1px solid rgb(255 255 255 / 0.22);
+  border-radius: 2rem;
+  background: none;
+  box-shadow: none;
+  color: inherit;
+}
+
+.masthead :global(button:hover) {
+  background: rgb(255 255 255 / 0.12);
+}
+
+.masthead :global(button[aria-pressed="true"]) {
+  border-color: transparent;
+  background: #ecd9a8;
+  color: #261d12;
+}
