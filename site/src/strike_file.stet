@@ -1,0 +1,108 @@
+// Reads and writes strike times as CSV, with a line for each strike. The ringer may be left out.
+//
+//     row,bell,time_ms,ringer
+//     1,1,0,Maud
+//     1,2,214,Tom
+import csv
+import ./recording { Recording }
+import ./rows { Bell, RowNumber, Strike, Time, most_bells, most_rows }
+
+pub type Problem =
+  | not_csv(line: Int)
+  | no_column(name: Text)
+  | bad_row(line: Int)
+  | bad_bell(line: Int)
+  | bad_time(line: Int)
+  | two_ringers(line: Int, bell: Bell)
+  | no_strikes
+  | too_long
+  | too_fast
+
+pub fn Problem.message(self) -> Text {
+  match self {
+    :not_csv(line) => "Line {line} can’t be read as CSV, with one cell for each heading."
+    :no_column(name) => "The first line has no “{name}” heading. It needs row, bell and time_ms."
+    :bad_row(line) =>
+      "On line {line}, the row should be a number from 1 to {most_rows.with_commas()}."
+    :bad_bell(line) => "On line {line}, the bell should be a number from 1 to {most_bells}."
+    :bad_time(line) => "On line {line}, the time should be a number of milliseconds."
+    :two_ringers(line, bell) => "Line {line} gives bell {bell} a second ringer."
+    :no_strikes => "There are no strikes in it."
+    :too_long => "Its strikes span more than two days, so one of the times must be wrong."
+    :too_fast => "No band rings that fast. Are its times in seconds? They should be milliseconds."
+  }
+}
+
+// Even handbells are several times slower than this.
+const least_mean_gap_ms = 20.0
+
+// A line of the file. Its time is by whichever clock the recorder used.
+data Entry { row: RowNumber, bell: Bell, time_ms: F64 }
+
+pub fn read(title: Str, text: Str) -> Recording {
+  var entries = List<Entry>(), ringers = Map<Bell, Text>()
+  {
+    separator = csv.guess_separator(text)
+    repaired = csv.repair(text, separator)
+    var lines = csv.named_reader(repaired, separator)
+    lines.rename_columns(name => name.trim().lower_ascii())
+    for name in ["row", "bell", "time_ms"] {
+      if not lines.names.has(name) { fail Problem.no_column(name) }
+    }
+
+    while lines.next() {
+      if lines.row.all(cell => cell.is_blank()) { continue }
+      entry = read_entry(lines)
+      entries.push(entry)
+      ringer = csv.unescape_formula(cell(lines, "ringer"))
+      if not ringer.is_empty() and ringers.get_or_insert(entry.bell, ringer) != ringer {
+        fail Problem.two_ringers(lines.line, entry.bell)
+      }
+    }
+  } catch csv.ParseError(error) {
+    fail Problem.not_csv(error.line)
+  }
+
+  note = "{entries.size.with_noun("strike")} from your file."
+  Recording { title, note, strikes: from_first_strike(entries), ringers }
+}
+
+fn cell(lines: csv.Reader, name: Str) -> Str { (lines.get(name) else "").trim() }
+
+fn read_entry(lines: csv.Reader) -> Entry {
+  row = cell(lines, "row").to_int() else fail Problem.bad_row(lines.line)
+  bell = cell(lines, "bell").to_int() else fail Problem.bad_bell(lines.line)
+  time_ms = cell(lines, "time_ms").to_float() else fail Problem.bad_time(lines.line)
+  if not time_ms.is_finite() { fail Problem.bad_time(lines.line) }
+  Entry {
+    row: RowNumber.of(row) else fail Problem.bad_row(lines.line),
+    bell: Bell.of(bell) else fail Problem.bad_bell(lines.line),
+    time_ms,
+  }
+}
+
+fn from_first_strike(entries: [Entry]) -> List<Strike> {
+  if entries.is_empty() { fail Problem.no_strikes }
+  var first = entries[0].time_ms, last = entries[0].time_ms
+  for entry in entries {
+    (first, last) = (min(first, entry.time_ms), max(last, entry.time_ms))
+  }
+
+  if last - first < least_mean_gap_ms * F64(entries.size - 1) { fail Problem.too_fast }
+
+  entries.map(entry => {
+    elapsed = (entry.time_ms - first).round().to_int() else fail Problem.too_long
+    Strike { row: entry.row, bell: entry.bell, time: Time.of(elapsed) else fail Problem.too_long }
+  })
+}
+
+pub fn write(recording: Recording) -> Text {
+  var file = csv.Writer.for_people(',')
+  file.write_row(["row", "bell", "time_ms", "ringer"])
+  for strike in recording.strikes {
+    ringer = recording.ringers.get(strike.bell) else ""
+    file.write_row(["{strike.row}", "{strike.bell}", "{strike.time}", ringer])
+  }
+
+  file.take_text()
+}

@@ -1,0 +1,46 @@
+import ./samples { Sample }
+
+fn read_lines(lines: Str) -> Recording { read("A file", "row,bell,time_ms,ringer\n{lines}") }
+
+test "a sample reads back as it was written, with its clock started at the first strike" {
+  sample = each(Sample.all).recording()
+  start = sample.strikes[0].time
+  back = read("A file", write(sample))
+  expect back.strikes
+    == sample.strikes.map(strike => Strike { ..strike, time: strike.time - start })
+  expect back.ringers == sample.ringers
+}
+
+test "a spreadsheet's habits are forgiven" {
+  text = "\u{feff}Time_ms; Bell ;Row;Notes\r\n1799430000250.6;2;1;x\r\n;;;\r\n\r\n1799430000000; 1 ;1;\r\n"
+  recording = read("A file", text)
+  expect recording.strikes
+    == [Strike { row: 1, bell: 2, time: 251 }, Strike { row: 1, bell: 1, time: 0 }]
+  expect recording.ringers.is_empty()
+}
+
+test "a ringer need only be named once, and may have any name" {
+  recording = read_lines("1,1,0,\n2,1,900,\"=Smith, Jo\"\n3,1,1800,")
+  expect recording.ringers.get(1) == "=Smith, Jo"
+  expect write(recording).contains("'=Smith")
+    and read("", write(recording)).ringers == recording.ringers
+}
+
+expect read("", "") fails Problem.no_column("row")
+expect read("", "row,bell,time\n1,1,0") fails Problem.no_column("time_ms")
+expect read_lines("") fails Problem.no_strikes
+expect read_lines("1,1,0,\n1,2") fails Problem.not_csv(3)
+expect read_lines("0,1,0,") fails Problem.bad_row(2)
+expect read_lines("100001,1,0,") fails Problem.bad_row(2)
+expect read_lines("1,1,0,\n\n1,17,200,") fails Problem.bad_bell(4)
+expect read_lines("1,treble,0,") fails Problem.bad_bell(2)
+expect read_lines("1,1,,") fails Problem.bad_time(2)
+expect read_lines("1,1,1e999,") fails Problem.bad_time(2)
+expect read_lines("1,1,0,Ann\n2,1,900,Bob") fails Problem.two_ringers(3, 1)
+expect read_lines("1,1,0,\n1,2,172800001,") fails Problem.too_long
+expect read_lines("1,1,-1e300,\n1,2,1e300,") fails Problem.too_long
+expect read_lines("1,1,0.0,\n1,2,0.21,\n1,3,0.43,") fails Problem.too_fast
+
+test "any text is read or refused" (text: Text) {
+  _ = read_lines(text) catch _ { return }
+}
