@@ -1,5 +1,8 @@
 // A dashboard that shows which bell is early or late, and in which situation.
 import site
+import uploads
+import widgets/toasts
+import ./files
 import ./masthead { Masthead }
 import ./overview { Overview }
 import ./session
@@ -7,7 +10,7 @@ import ./session
 const config = site.Config { base: "./" }
 
 view Page() {
-  <div class="page">
+  <uploads.DropZone class="page" on.files={files.open(value)}>
     <Masthead/>
     <main>
       <div class="heading">
@@ -18,5 +21,6 @@ view Page() {
         <Overview analysis={session.opened.analysis}/>
       </div>
     </main>
-  </div>
+    <toasts.ToastList/>
+  </uploads.DropZone>
 }

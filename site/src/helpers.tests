@@ -1,3 +1,4 @@
+import test_tabs { BrowserTab, css, open_tab }
 import ./analysis { Analysis }
 import ./rows { Practice, Strike }
 
@@ -28,3 +29,33 @@ pub const plain_hunt: List<Str> = [
   "214365", "241635", "426153", "462513", "645231", "654321",
   "563412", "536142", "351624", "315264", "132546", "123456",
 ]
+
+// Plain hunt rung ten times over, and perfectly except that:
+// - Dot, on the 4, is 40 ms late at every backstroke.
+// - Bob, on the 2, is 70 ms early at the lead in row 1, and in every twelfth row from there.
+// - The 5 isn't heard in row 7, and the 6 is heard twice in row 120.
+pub fn known_strikes() -> List<Strike> {
+  var strikes = rung_with(plain_hunt.repeat(10), (row, _, bell) => {
+    if bell == 4 and row % 2 == 0 { 40 } else if bell == 2 and row % 12 == 1 { -70 } else { 0 }
+  })
+  strikes.retain(strike => not (strike.row == 7 and strike.bell == 5))
+  last = strikes[strikes.size - 1]
+  strikes + [Strike { ..last, time: last.time + 60 }]
+}
+
+pub fn as_csv(strikes: [Strike]) -> Text {
+  names = ["Ann", "Bob", "Cy", "Dot", "Eve", ""]
+  lines = strikes.map(strike => "{strike.row},{strike.bell},{strike.time},{names.get(strike.bell - 1) else ""}")
+  "row,bell,time_ms,ringer\n{lines.join("\n")}"
+}
+
+pub fn drop_file(tab: BrowserTab, name: Str, text: Str) {
+  tab.add_file(name, "text/csv", text.bytes)
+  tab.drop_files(css("h1"), [name])
+}
+
+pub fn open_with(strikes: [Strike]) -> BrowserTab {
+  tab = open_tab("/")
+  drop_file(tab, "known.csv", as_csv(strikes))
+  tab
+}

@@ -42,7 +42,8 @@ hgroup p {
   background: repeating-linear-gradient(150deg, #d9482b 0 7px, #f7f1e3 7px 14px, #3c82c4 14px 21px);
 }
 
-.practices {
+.practices,
+.tools {
   display: flex;
   flex-wrap: wrap;
   gap: 0.35rem;
@@ -54,6 +55,11 @@ hgroup p {
   background: none;
   box-shadow: none;
   color: inherit;
+}
+
+.tools :global(button) {
+  padding-inline: 0.6rem;
+  border-color: transparent;
 }
 
 .masthead :global(button:hover) {

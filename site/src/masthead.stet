@@ -1,4 +1,7 @@
 // The page's title, and the choice of practice.
+import icons { Icon }
+import uploads
+import ./files
 import ./samples { Sample }
 import ./session
 
@@ -9,12 +12,27 @@ pub view Masthead() {
       <h1>"Where the Ringing Stumbles"</h1>
       <p>"Every strike, measured against the band’s own drifting beat."</p>
     </hgroup>
-    <div class="practices" role="group" aria-label="Practice">
-      for sample in Sample.all {
-        <button aria-pressed={session.opened.sample == sample} on.click={session.open_sample(sample)}>
-          {sample.title}
-        </button>
-      }
+    <Practices/>
+    <div class="tools">
+      <uploads.FileButton accept=".csv,.tsv,.txt" multiple={false} on.files={files.open(value)}>
+        <Icon name={icons.folder_open}/>"Open a file"
+      </uploads.FileButton>
+      <button on.click={files.download()}><Icon name={icons.download}/>"Download"</button>
     </div>
   </header>
+}
+
+view Practices() {
+  <div class="practices" role="group" aria-label="Practice">
+    for sample in Sample.all {
+      <button aria-pressed={session.opened.sample == sample} on.click={session.open_sample(sample)}>
+        {sample.title}
+      </button>
+    }
+    if session.own_file is some(file) {
+      <button aria-pressed={session.opened.sample is none} on.click={session.open_file(file)}>
+        "Your file"
+      </button>
+    }
+  </div>
 }

@@ -1,0 +1,50 @@
+// Opens the ringing master's own file, and downloads the practice that's open.
+import browser
+import widgets/toasts
+import ./analysis { Analysis, CannotJudge, fewest_bells }
+import ./rows { Practice }
+import ./session { Opened }
+import ./strike_file
+
+// The most rows that a practice can have fit well within this.
+const largest_file_bytes = 50_000_000
+
+pub action open(chosen: List<File>) {
+  restart if running
+
+  file = chosen.first() else return
+  name = Files.name(file)
+  if chosen.size > 1 { return refuse("those files", "Open one at a time.") }
+  if Files.size(file) > largest_file_bytes { return refuse(name, "It’s larger than 50 MB.") }
+  bytes = await Files.read_bytes(file) else return refuse(name, "The browser couldn’t read it.")
+
+  // An old spreadsheet's accents may not be UTF-8. That spoils only a name, so it's let through.
+  recording = strike_file.read(name, bytes.utf8_lossy()) catch problem {
+    return refuse(name, problem.message())
+  }
+
+  analysis = Analysis(Practice(recording.strikes)) catch reason {
+    return refuse(name, explain(reason))
+  }
+
+  session.open_file(Opened { sample: none, recording, analysis })
+}
+
+fn explain(reason: CannotJudge) -> Text {
+  match reason {
+    :too_few_bells => "It takes at least {fewest_bells} bells to find a beat."
+    :no_complete_row => "None of its rows holds each bell exactly once."
+  }
+}
+
+fn refuse(name: Str, reason: Str) {
+  toasts.show("Couldn’t open {name}. {reason}", kind: :error, duration: 20s)
+}
+
+pub fn download() {
+  title = session.opened.recording.title
+  name = if title.lower_ascii().ends_with(".csv") { title } else { "{title}.csv" }
+
+  // Excel needs the byte-order mark to read accents.
+  Files.download(File(["\u{feff}", strike_file.write(session.opened.recording)], name))
+}

@@ -1,0 +1,50 @@
+import test_tabs { css, open_tab }
+import ./helpers { as_csv, drop_file, known_strikes, open_with, rung }
+
+with test_tabs
+
+test "a file is opened, and its figures are those that were put in it" {
+  tab = open_with(known_strikes())
+  expect tab.texts(css(".heading h2")) == ["known.csv"]
+
+  // 10 of the 708 strikes in complete rows are stumbles.
+  expect tab.texts(css(".overview dd")) == [
+    "98%", "10 stumbles of over 50 ms", "0 ms", "early or late",
+    "200 → 200 ms", "bell to bell, start to finish", "1.0 beats", "the custom is one",
+    "118", "2 set aside",
+  ]
+}
+
+test "a file can be chosen with the button, and returned to after a sample" {
+  tab = open_tab("/")
+  tab.add_file("mine.csv", "text/csv", as_csv(rung(["1234"])).bytes)
+  tab.type(css("input[type=file]"), "mine.csv")
+  expect tab.texts(css(".practices [aria-pressed=true]")) == ["Your file"]
+  tab.click("Cathedral ten")
+  expect tab.texts(css(".heading h2")) == ["Cathedral ten"]
+  tab.click("Your file")
+  expect tab.texts(css(".heading h2")) == ["mine.csv"]
+}
+
+test "a file that can't be used is explained, and leaves the practice as it was" {
+  (text, reason) = each(
+    ("row,bell,time_ms\n1,1,soon", "On line 2, the time should be a number of milliseconds."),
+    (as_csv(rung(["123"])), "It takes at least 4 bells to find a beat."),
+    (as_csv(rung(["123", "234"])), "None of its rows holds each bell exactly once."),
+  )
+  tab = open_tab("/")
+  drop_file(tab, "bad.csv", text)
+  expect tab.is_visible("Couldn’t open bad.csv. {reason}")
+  expect tab.texts(css(".heading h2")) == ["Tuesday practice"]
+}
+
+test "a download opens again with the same figures" {
+  tab = open_tab("/")
+  figures = tab.texts(css(".overview dd"))
+  tab.click("Download")
+  saved = tab.downloads()[0]
+  expect saved.name == "Tuesday practice.csv"
+  drop_file(tab, "again.csv", saved.body.utf8_lossy())
+  expect tab.texts(css(".heading h2")) == ["again.csv"]
+  expect tab.texts(css(".overview dd")) == figures
+}
