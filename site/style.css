@@ -56,8 +56,55 @@ main {
   font-size: 0.875rem;
 }
 
+.dashboard {
+  display: grid;
+  grid-template-columns: var(--side) minmax(0, 1fr);
+  align-items: start;
+  gap: 1rem;
+}
+
+.charts {
+  display: grid;
+  grid-column: -2;
+  grid-template-columns: minmax(0, 1fr);
+  gap: 0.75rem;
+}
+
+.panel {
+  min-width: 0;
+  padding: 0.85rem 1rem;
+  border: 1px solid var(--border);
+  border-radius: var(--radius);
+  background: var(--card);
+}
+
+.panel h3 {
+  margin: 0;
+  font: 600 1.05rem/1.3 var(--font-heading);
+}
+
+.hint {
+  margin: 0.1rem 0 0.6rem;
+  color: var(--muted-foreground);
+  font-size: 0.8rem;
+}
+
+/* These set --tone, which is the color of whatever shows an error. */
+.early {
+  --tone: var(--early);
+}
+
+.late {
+  --tone: var(--late);
+}
+
+.on_beat {
+  --tone: var(--on-beat);
+}
+
 @media (max-width: 66rem) {
-  .heading {
+  .heading,
+  .dashboard {
     grid-template-columns: minmax(0, 1fr);
   }
 }

@@ -2,7 +2,10 @@
 import site
 import uploads
 import widgets/toasts
+import widgets/tooltips
 import ./files
+import ./filter_bar { FilterBar }
+import ./lean_charts { LeanCharts }
 import ./masthead { Masthead }
 import ./overview { Overview }
 import ./session
@@ -10,7 +13,7 @@ import ./session
 const config = site.Config { base: "./" }
 
 view Page() {
-  <uploads.DropZone class="page" on.files={files.open(value)}>
+  <uploads.DropZone class="page" on.keydown.escape={session.clear_filter()} on.files={files.open(value)}>
     <Masthead/>
     <main>
       <div class="heading">
@@ -20,7 +23,14 @@ view Page() {
         </hgroup>
         <Overview analysis={session.opened.analysis}/>
       </div>
+      <div class="dashboard">
+        <div class="charts">
+          <FilterBar/>
+          <LeanCharts/>
+        </div>
+      </div>
     </main>
     <toasts.ToastList/>
+    <tooltips.Tooltips/>
   </uploads.DropZone>
 }

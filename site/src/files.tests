@@ -1,5 +1,5 @@
 import test_tabs { css, open_tab }
-import ./helpers { as_csv, drop_file, known_strikes, open_with, rung }
+import ./helpers { as_csv, choose_file, known_strikes, open_with, rung }
 
 with test_tabs
 
@@ -15,10 +15,10 @@ test "a file is opened, and its figures are those that were put in it" {
   ]
 }
 
-test "a file can be chosen with the button, and returned to after a sample" {
+test "a file can be dropped on the page, and returned to after a sample" {
   tab = open_tab("/")
   tab.add_file("mine.csv", "text/csv", as_csv(rung(["1234"])).bytes)
-  tab.type(css("input[type=file]"), "mine.csv")
+  tab.drop_files(css("h1"), ["mine.csv"])
   expect tab.texts(css(".practices [aria-pressed=true]")) == ["Your file"]
   tab.click("Cathedral ten")
   expect tab.texts(css(".heading h2")) == ["Cathedral ten"]
@@ -33,7 +33,7 @@ test "a file that can't be used is explained, and leaves the practice as it was"
     (as_csv(rung(["123", "234"])), "None of its rows holds each bell exactly once."),
   )
   tab = open_tab("/")
-  drop_file(tab, "bad.csv", text)
+  choose_file(tab, "bad.csv", text)
   expect tab.is_visible("Couldn’t open bad.csv. {reason}")
   expect tab.texts(css(".heading h2")) == ["Tuesday practice"]
 }
@@ -44,7 +44,7 @@ test "a download opens again with the same figures" {
   tab.click("Download")
   saved = tab.downloads()[0]
   expect saved.name == "Tuesday practice.csv"
-  drop_file(tab, "again.csv", saved.body.utf8_lossy())
+  choose_file(tab, "again.csv", saved.body.utf8_lossy())
   expect tab.texts(css(".heading h2")) == ["again.csv"]
   expect tab.texts(css(".overview dd")) == figures
 }

@@ -49,13 +49,19 @@ pub fn as_csv(strikes: [Strike]) -> Text {
   "row,bell,time_ms,ringer\n{lines.join("\n")}"
 }
 
-pub fn drop_file(tab: BrowserTab, name: Str, text: Str) {
+pub fn choose_file(tab: BrowserTab, name: Str, text: Str) {
   tab.add_file(name, "text/csv", text.bytes)
-  tab.drop_files(css("h1"), [name])
+  tab.type(css("input[type=file]"), name)
 }
 
 pub fn open_with(strikes: [Strike]) -> BrowserTab {
   tab = open_tab("/")
-  drop_file(tab, "known.csv", as_csv(strikes))
+  choose_file(tab, "known.csv", as_csv(strikes))
   tab
+}
+
+pub fn style_of(tab: BrowserTab, selector: Str, property: Str) -> Text {
+  style = tab.attribute(css(selector), "style") else panic("the element has no style")
+  (_, some(rest)) = style.cut_text("{property}:") else panic("the style has no such property")
+  rest.cut(';').0.trim()
 }

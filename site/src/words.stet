@@ -1,4 +1,6 @@
 // How the page puts figures and situations into words.
+import ./filters { Choice }
+import ./summaries { Summary }
 
 // Rounds down, so that 100% always means all of them.
 pub fn percent(part: Int, whole: Int) -> Text {
@@ -11,5 +13,57 @@ pub fn pace_ms(pace_us: Int) -> Int { (pace_us + 500).floor_div(1000) }
 
 pub fn beats(hundredths: Int) -> Text { "{(F64(hundredths) / 100.0).to_fixed(1)} beats" }
 
+pub fn ordinal(place: Int) -> Text {
+  match place {
+    1 => "1st"
+    2 => "2nd"
+    3 => "3rd"
+    else => "{place}th"
+  }
+}
+
+pub fn signed(error: Int) -> Text {
+  if error > 0 { "+{error}" } else if error < 0 { "−{-error}" } else { "0" }
+}
+
+pub fn timing(error: Int) -> Text {
+  if error > 0 {
+    "{error} ms late"
+  } else if error < 0 {
+    "{-error} ms early"
+  } else {
+    "on the beat"
+  }
+}
+
+// A choice as it reads in a sentence.
+pub fn phrase(choice: Choice) -> Text {
+  match choice {
+    :bell(bell) => "bell {bell}"
+    :stroke(stroke) => "at {stroke.word}"
+    :place(1) => "when leading"
+    :place(place) => "in {ordinal(place)} place"
+    :after(bell) => "after bell {bell}"
+  }
+}
+
+// A choice as it's labeled on a chart whose title says which facet it is.
+pub fn label(choice: Choice) -> Text {
+  match choice {
+    :bell(bell) | :after(bell) => "{bell}"
+    :stroke(:hand) => "Hand"
+    :stroke(:back) => "Back"
+    :place(1) => "Lead"
+    :place(place) => ordinal(place)
+  }
+}
+
+pub fn verdict(summary: Summary?) -> Text {
+  found = summary else return "no strikes"
+  "{found.count.with_noun("strike")}, usually {timing(found.lean())}, {found.stumbles.with_noun("stumble")}"
+}
+
+expect [-3, 0, 12].map(signed) == ["−3", "0", "+12"]
+expect [2, 3, 11, 12].map(ordinal) == ["2nd", "3rd", "11th", "12th"]
 expect percent(1999, 2000) == "99%" and percent(7, 7) == "100%"
 expect pace_ms(203_500) == 204 and beats(86) == "0.9 beats"

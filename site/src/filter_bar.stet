@@ -1,0 +1,25 @@
+// Says which strikes the charts are showing, and lets each choice be taken back.
+import icons { Icon }
+import ./session
+import ./words
+
+pub view FilterBar() {
+  live choices = session.filter.choices()
+
+  <div class="filter-bar" tabindex="-1">
+    if @choices.is_empty() {
+      <strong>"The whole band"</strong>
+    }
+    for choice in @choices key words.phrase(choice) {
+      <button class="choice" aria-label="Remove: {words.phrase(choice)}" on.click={session.toggle(choice)}>
+        {words.phrase(choice)}<Icon name={icons.x}/>
+      </button>
+    }
+    <span class="verdict" role="status">{words.verdict(session.summary)}</span>
+    if @choices.is_empty() {
+      <span class="prompt">"Click a habit or a bar to narrow it down"</span>
+    } else {
+      <button class="small ghost clear" on.click={session.clear_filter()}>"Show everything"</button>
+    }
+  </div>
+}

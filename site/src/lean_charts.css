@@ -1,0 +1,120 @@
+.leans {
+  display: grid;
+  grid-template-columns: repeat(auto-fit, minmax(13rem, 1fr));
+  gap: 0.75rem 1.25rem;
+}
+
+.lean {
+  --name: 2.3rem;
+  --figure: 2.1rem;
+}
+
+.by-bell {
+  --name: 4.3rem;
+}
+
+.axis {
+  display: grid;
+  grid-template-columns: 1fr 1fr;
+  gap: 0.8rem;
+  padding: 0 calc(var(--figure) + 0.3rem) 0 calc(var(--name) + 0.3rem);
+  font-size: 0.7rem;
+  font-weight: 600;
+}
+
+.axis span {
+  color: var(--tone);
+}
+
+.axis .early {
+  text-align: right;
+}
+
+.lean-row {
+  display: grid;
+  grid-template-columns: var(--name) 1fr var(--figure);
+  align-items: center;
+  gap: 0;
+  width: 100%;
+  height: 1.6rem;
+  min-height: 0;
+  padding: 0 0.3rem;
+  border-radius: 5px;
+  font-size: 0.82rem;
+  text-align: left;
+  cursor: pointer;
+}
+
+.lean-row:hover {
+  background: var(--secondary);
+}
+
+.lean-row[aria-pressed="true"] {
+  background: var(--selected);
+  box-shadow: inset 0 0 0 1.5px var(--foreground);
+}
+
+.has-choice .lean-row[aria-pressed="false"] .track {
+  opacity: 0.45;
+}
+
+.name {
+  overflow: hidden;
+  font-weight: 600;
+  text-overflow: ellipsis;
+  white-space: nowrap;
+}
+
+.name small {
+  color: var(--muted-foreground);
+  font-size: inherit;
+  font-weight: 400;
+}
+
+.figure {
+  font-variant-numeric: tabular-nums;
+  text-align: right;
+}
+
+.track {
+  position: relative;
+  height: 100%;
+  background: linear-gradient(var(--input), var(--input)) center / 1px 100% no-repeat;
+}
+
+.bar,
+.whisker {
+  position: absolute;
+  top: 50%;
+  translate: 0 -50%;
+}
+
+.bar {
+  height: 0.85rem;
+  border-radius: 2px;
+  background: var(--tone);
+}
+
+.whisker {
+  height: 0.4rem;
+  border-inline: 1px solid;
+  background: linear-gradient(currentColor, currentColor) center / 100% 1px no-repeat;
+  opacity: 0.6;
+}
+
+.hint {
+  margin: 0.5rem 0 0;
+}
+
+@media (prefers-reduced-motion: no-preference) {
+  .bar,
+  .whisker {
+    transition: left 0.25s, right 0.25s, background-color 0.25s;
+  }
+}
+
+@media (pointer: coarse) {
+  .lean-row {
+    height: 2.1rem;
+  }
+}
