@@ -65,7 +65,6 @@ main {
 
 .charts {
   display: grid;
-  grid-column: -2;
   grid-template-columns: minmax(0, 1fr);
   gap: 0.75rem;
 }

@@ -5,6 +5,7 @@ import widgets/toasts
 import widgets/tooltips
 import ./files
 import ./filter_bar { FilterBar }
+import ./habit_list { HabitList }
 import ./lean_charts { LeanCharts }
 import ./masthead { Masthead }
 import ./overview { Overview }
@@ -24,6 +25,7 @@ view Page() {
         <Overview analysis={session.opened.analysis}/>
       </div>
       <div class="dashboard">
+        <HabitList/>
         <div class="charts">
           <FilterBar/>
           <LeanCharts/>

@@ -43,4 +43,9 @@ fn show(take next: Opened) {
 
 pub fn toggle(choice: Choice) { @filter = @filter.toggled(choice) }
 
+// Goes straight to a situation, or back to the whole band if it's the one that's showing.
+pub fn toggle_filter(situation: Filter) {
+  @filter = if @filter == situation { Filter {} } else { situation }
+}
+
 pub fn clear_filter() { @filter = Filter {} }

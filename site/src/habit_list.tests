@@ -1,0 +1,37 @@
+import test_tabs { css, open_tab }
+import ./helpers { known_strikes, open_with }
+
+with test_tabs
+
+test "each ringer is named with their habit, and how often it showed" {
+  tab = open_with(known_strikes())
+  expect tab.texts(css(".who")) == ["Ann", "Bob", "Cy", "Dot", "Eve", "Bell 6"]
+  expect tab.texts(css(".early .what")) == ["Early at handstroke when leading"]
+  expect tab.texts(css("#habit-2 small")) == ["Usually by 70 ms · 10 times in 10"]
+  expect tab.texts(css(".late .what")) == ["Late at backstroke"]
+  expect tab.texts(css("#habit-4 small")) == ["Usually by 40 ms · 59 times in 59"]
+  expect tab.texts(css("#habit-1 .what")) == ["No clear habit"]
+}
+
+test "a habit filters the charts to its own strikes, and a second click goes back" {
+  tab = open_with(known_strikes())
+  tab.click("after bell 1")
+  tab.click(css("#habit-4"))
+  expect tab.texts(css(".choice")) == ["bell 4", "at backstroke"]
+  expect tab.texts(css(".verdict")) == ["59 strikes, usually 40 ms late, 0 stumbles"]
+  tab.click(css("#habit-4"))
+  expect tab.is_visible("The whole band")
+  tab.click(css("#habit-1"))
+  expect tab.texts(css(".choice")) == ["bell 1"]
+}
+
+test "the list follows the practice, and not the filter" {
+  tab = open_tab("/")
+  tab.click("at handstroke")
+  expect tab.texts(css(".what")) == [
+    "Early when leading", "No clear habit", "Early throughout", "Late at backstroke",
+    "Late after bell 8", "No clear habit", "Early at handstroke", "Late in 8th place",
+  ]
+  tab.click("The runaway")
+  expect tab.texts(css(".what")) == List.filled(8, "No clear habit")
+}
