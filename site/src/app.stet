@@ -10,6 +10,7 @@ import ./lean_charts { LeanCharts }
 import ./masthead { Masthead }
 import ./overview { Overview }
 import ./session
+import ./timeline { Timeline }
 
 const config = site.Config { base: "./" }
 
@@ -29,6 +30,7 @@ view Page() {
         <div class="charts">
           <FilterBar/>
           <LeanCharts/>
+          <Timeline/>
         </div>
       </div>
     </main>

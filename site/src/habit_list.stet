@@ -10,7 +10,7 @@ import ./words
 pub view HabitList() {
   <section class="panel habits">
     <h3>"Each ringer’s habit"</h3>
-    <p class="hint">"The most consistent one, over the whole practice."</p>
+    <p class="hint">"The most consistent in this practice."</p>
     <ul>
       for bell in session.opened.analysis.practice.bells {
         <li><Ringer bell={bell}/></li>

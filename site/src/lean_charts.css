@@ -4,6 +4,12 @@
   gap: 0.75rem 1.25rem;
 }
 
+.pair {
+  display: grid;
+  grid-template-rows: auto 1fr;
+  gap: 0.5rem;
+}
+
 .lean {
   --name: 2.3rem;
   --figure: 2.1rem;

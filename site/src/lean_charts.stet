@@ -1,5 +1,6 @@
 // Four bar charts of how early or late the strikes are. Clicking a bar filters all the others.
 import ./filters { Choice, Facet }
+import ./histogram { Histogram }
 import ./quartiles { Quartiles }
 import ./scales { Scale, tone }
 import ./session
@@ -12,7 +13,10 @@ pub view LeanCharts() {
       <LeanChart facet={:bell} title="Bell"/>
       <LeanChart facet={:place} title="Position in the row"/>
       <LeanChart facet={:after} title="Bell it followed"/>
-      <LeanChart facet={:stroke} title="Stroke"/>
+      <div class="pair">
+        <LeanChart facet={:stroke} title="Stroke"/>
+        <Histogram/>
+      </div>
     </div>
     <p class="hint">
       "Each bar is the usual (median) error in milliseconds, and its whisker spans the middle half of the strikes."

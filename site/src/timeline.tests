@@ -1,0 +1,65 @@
+import test_tabs { BrowserTab, css, open_tab }
+import ./helpers { known_strikes, open_with, style_of }
+import ./rows { Strike }
+
+with test_tabs
+
+fn path(tab: BrowserTab, selector: Str) -> Text {
+  tab.attribute(css(selector), "d") else panic("that's no path")
+}
+
+// The known practice has 120 rows, which are 10 units wide, and each millisecond is a unit high.
+test "each selected strike is drawn at its own row, place and error" {
+  tab = open_with(known_strikes())
+  expect path(tab, ".stumbles.early") == List.filled_by(10, at => "M{at * 120 + 1} 150h0").join("")
+  expect path(tab, ".stumbles.late") == ""
+  tab.click("bell 4")
+  tab.click("in 6th place")
+  expect path(tab, ".dots.late:not(.stumbles)")
+    == List.filled_by(10, at => "M{at * 120 + 99} 40h0").join("")
+  expect path(tab, ".stumbles.early") == ""
+  expect tab.attribute(css(".clean"), "y") == "30"
+    and tab.attribute(css(".clean"), "height") == "100"
+}
+
+test "the histogram counts the selected strikes" {
+  tab = open_with(known_strikes())
+  tab.click("bell 2")
+  expect tab.count(css(".bin.has-strikes")) == 2
+  expect tab.attribute(css(".early.has-strikes"), "data-tip") == "10 strikes at about −72 ms"
+  expect tab.attribute(css(".on_beat.has-strikes"), "data-tip") == "108 strikes at about 0 ms"
+  expect style_of(tab, ".early.has-strikes", "height") == "9%"
+}
+
+test "a band that speeds up is drawn speeding up, and is faultless" {
+  var strikes = List<Strike>(), time = 0
+  for at, pace in [250, 250, 250, 250, 220, 220, 180, 180, 180, 180] {
+    if at % 2 == 0 { time += pace }
+    for bell in 1..=6 {
+      time += pace
+      if at != 2 or bell != 1 { strikes.push(Strike { row: at + 1, bell, time }) }
+    }
+  }
+
+  tab = open_with(strikes)
+  expect tab.texts(css(".pace-labels span")) == ["170 ms", "260 ms"]
+  expect path(tab, ".pace-line")
+    == "M60 142h0L180 142M420 142h0L540 88L660 88L780 17L900 17L1020 17L1140 17"
+
+  // A pause is measured by the mean pace of the rows on either side, which gives 0.87, 0.8 and 1.
+  expect tab.texts(css(".overview .value")) == ["100%", "0 ms", "235 → 180 ms", "0.9 beats", "9"]
+  expect tab.count(css(".bin.has-strikes")) == 1
+}
+
+test "filtering moves neither the beat nor any strike's dot" {
+  tab = open_tab("/")
+  pace = path(tab, ".pace-line")
+  figures = tab.texts(css(".overview dd"))
+  late_stumbles = Set.of(path(tab, ".stumbles.late").split('M').list())
+  for choice in ["at backstroke", "bell 4", "in 3rd place"] {
+    tab.click(choice)
+    expect path(tab, ".pace-line") == pace and tab.texts(css(".overview dd")) == figures
+    remaining = path(tab, ".stumbles.late")
+    expect not remaining.is_empty() and remaining.split('M').all(dot => late_stumbles.has(dot))
+  }
+}
