@@ -5,6 +5,7 @@ import widgets/toasts
 import widgets/tooltips
 import ./files
 import ./filter_bar { FilterBar }
+import ./grid { Grid }
 import ./habit_list { HabitList }
 import ./lean_charts { LeanCharts }
 import ./masthead { Masthead }
@@ -28,6 +29,7 @@ view Page() {
       <div class="dashboard">
         <HabitList/>
         <div class="charts">
+          <Grid/>
           <FilterBar/>
           <LeanCharts/>
           <Timeline/>

@@ -17,7 +17,7 @@ pub view FilterBar() {
     }
     <span class="verdict" role="status">{words.verdict(session.summary)}</span>
     if @choices.is_empty() {
-      <span class="prompt">"Click a habit or a bar to narrow it down"</span>
+      <span class="prompt">"Click a habit, a square or a bar to narrow it down"</span>
     } else {
       <button class="small ghost clear" on.click={session.clear_filter()}>"Show everything"</button>
     }

@@ -12,7 +12,7 @@ pub view Timeline() {
   <section class="panel">
     <h3>"From start to finish"</h3>
     <p class="hint">
-      "The band’s own pace, and a dot for each strike’s error. Stumbles fall outside the pale band."
+      "The band’s own pace, and a dot for each strike’s error. Stumbles fall outside the shading."
     </p>
     <div class="timeline">
       <PaceChart/>
