@@ -3,6 +3,7 @@ import site
 import uploads
 import widgets/toasts
 import widgets/tooltips
+import ./close_up { CloseUp }
 import ./files
 import ./filter_bar { FilterBar }
 import ./grid { Grid }
@@ -33,6 +34,9 @@ view Page() {
           <FilterBar/>
           <LeanCharts/>
           <Timeline/>
+          <div class="details">
+            <CloseUp/>
+          </div>
         </div>
       </div>
     </main>

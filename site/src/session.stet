@@ -1,6 +1,8 @@
 // The page's state: which practice is open, and which of its strikes are being looked at.
 import ./analysis { Analysis }
 import ./filters { Choice, Filter }
+import ./passages
+import ./plots { Span }
 import ./recording { Recording }
 import ./rows { Practice }
 import ./samples { Sample }
@@ -21,6 +23,13 @@ pub live selected = @filter.select(@opened.analysis.blows)
 pub live summary = summarize(@selected)
 pub live scale = Scale(@opened.analysis)
 
+pub live span = Span(@opened.analysis)
+
+// Until someone moves the close-up, it goes to wherever the selected strikes are roughest.
+pub var chosen_start: Int? = none
+pub live passage_start = @chosen_start else passages.roughest(@selected, @span)
+pub live passage = passages.lines(@opened.analysis, @passage_start)
+
 // Only opening a practice fits a beat, so no click on a filter can.
 fn prepare(sample: Sample) -> Opened {
   recording = sample.recording()
@@ -35,10 +44,11 @@ pub fn open_file(file: Opened) {
   show(file)
 }
 
-// The filter is cleared, since the next practice may not have the bells that it names.
+// The next practice may not have the bells or the rows that were being looked at.
 fn show(take next: Opened) {
   @opened = next
   clear_filter()
+  follow_roughest()
 }
 
 pub fn toggle(choice: Choice) { @filter = @filter.toggled(choice) }
@@ -49,3 +59,7 @@ pub fn toggle_filter(situation: Filter) {
 }
 
 pub fn clear_filter() { @filter = Filter {} }
+
+pub fn move_passage(row: Int) { @chosen_start = passages.start_near(row, @span) }
+
+pub fn follow_roughest() { @chosen_start = none }

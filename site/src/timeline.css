@@ -1,4 +1,5 @@
 .timeline {
+  position: relative;
   display: grid;
   grid-template-columns: auto minmax(0, 1fr);
   grid-template-rows: 4rem 9.5rem auto;
@@ -30,6 +31,29 @@ svg {
   width: 100%;
   height: 100%;
   overflow: visible;
+}
+
+.scrubber {
+  position: absolute;
+  inset: 0;
+  grid-area: 1 / 2 / 3 / 3;
+  cursor: ew-resize;
+  touch-action: pan-y;
+  user-select: none;
+}
+
+.window {
+  position: absolute;
+  inset-block: -3px;
+  min-width: 4px;
+  border: 1.5px solid var(--primary-text);
+  border-radius: 4px;
+  background: rgb(220 170 60 / 0.14);
+}
+
+input:focus-visible + .window {
+  outline: 2px solid var(--ring);
+  outline-offset: 2px;
 }
 
 .pace {

@@ -1,25 +1,61 @@
 // The practice from start to finish: the beat that was fitted, and each strike's error against it.
 import ./analysis { Blow, stumble_ms }
 import ./filters { Filter }
-import ./plots { PaceRange, Span }
+import ./passages
+import ./plots { PaceRange }
 import ./scales { Tone, tone }
 import ./session
 import ./words
-
-live span = Span(session.opened.analysis)
 
 pub view Timeline() {
   <section class="panel">
     <h3>"From start to finish"</h3>
     <p class="hint">
-      "The band’s own pace, and a dot for each strike’s error. Stumbles fall outside the shading."
+      "The band’s own pace, and a dot for each strike’s error. Stumbles fall outside the shading. Click or drag to see any rows close up."
     </p>
     <div class="timeline">
       <PaceChart/>
       <ErrorChart/>
-      <div class="row-numbers"><span>"Row {@span.first}"</span><span>"Row {@span.last}"</span></div>
+      <Scrubber/>
+      <div class="row-numbers"><span>"Row {session.span.first}"</span><span>"Row {session.span.last}"</span></div>
     </div>
   </section>
+}
+
+// Lies over both charts, and marks the rows that are shown close up. The slider is for the keyboard.
+view Scrubber() {
+  var is_dragging = false
+  live rows = F64(session.span.size())
+
+  fn center_on(pointer: PointerEvent) {
+    row = session.span.first + (pointer.x / pointer.width * @rows).round().to_int_clamped()
+    session.move_passage(row - passages.length / 2)
+  }
+
+  <div
+    class="scrubber"
+    on.click={center_on(event)}
+    on.pointerdown={@is_dragging = event.button == 0}
+    on.pointermove={if @is_dragging { center_on(event) }}
+    on.pointerup={@is_dragging = false}
+    on.pointercancel={@is_dragging = false}
+  >
+    <input
+      type="range"
+      class="sr-only"
+      aria-label="Rows shown close up"
+      min={session.span.first}
+      max={passages.last_start(session.span)}
+      step="2"
+      value={session.passage_start}
+      on.input={session.move_passage(value)}
+    />
+    <div
+      class="window"
+      style.left="{F64(session.passage_start - session.span.first) * 100.0 / @rows}%"
+      style.width="{F64(session.passage.size) * 100.0 / @rows}%"
+    ></div>
+  </div>
 }
 
 view PaceChart() {
@@ -29,7 +65,7 @@ view PaceChart() {
     <span>"{@range.quickest} ms"</span><strong>"faster ↑"</strong><span>"{@range.slowest} ms"</span>
   </div>
   <Plot class="pace" aria-label="The pace of each row">
-    <path class="pace-line" d={plots.pace_line(session.opened.analysis, @span, @range)}/>
+    <path class="pace-line" d={plots.pace_line(session.opened.analysis, session.span, @range)}/>
   </Plot>
 }
 
@@ -58,7 +94,7 @@ view ErrorChart() {
 }
 
 fn dots(blows: [Blow]) -> Text {
-  plots.dots(blows, session.opened.analysis.practice.bells.size, @span, session.scale)
+  plots.dots(blows, session.opened.analysis.practice.bells.size, session.span, session.scale)
 }
 
 view Plot(children: view(), ...svg) {

@@ -1,0 +1,79 @@
+header {
+  display: flex;
+  align-items: center;
+  gap: 0.3rem;
+}
+
+header h3 {
+  margin-right: auto;
+}
+
+svg {
+  display: block;
+  width: 100%;
+  max-height: 27rem;
+  overflow: visible;
+  font-size: 12px;
+}
+
+text {
+  dominant-baseline: central;
+  text-anchor: middle;
+}
+
+.row-number,
+.reason {
+  fill: var(--muted-foreground);
+}
+
+.row-number {
+  text-anchor: start;
+}
+
+.beat {
+  stroke: var(--input);
+  opacity: 0.6;
+}
+
+.blue-line {
+  fill: none;
+  stroke: var(--early);
+  stroke-linejoin: round;
+  stroke-width: 2;
+  opacity: 0.55;
+}
+
+.set-aside {
+  fill: var(--muted);
+  stroke: var(--input);
+  stroke-dasharray: 3 3;
+}
+
+.disc circle {
+  fill: color-mix(in srgb, var(--tone) 16%, var(--card));
+  stroke: var(--tone);
+  stroke-width: 1.5;
+}
+
+.disc text {
+  fill: var(--foreground);
+  font-weight: 600;
+}
+
+.is-stumble circle {
+  fill: var(--tone);
+}
+
+.is-stumble text {
+  fill: var(--card);
+}
+
+.is-left-out circle {
+  fill: var(--card);
+  stroke: var(--border);
+}
+
+.is-left-out text {
+  fill: var(--muted-foreground);
+  font-weight: 400;
+}

@@ -1,0 +1,124 @@
+// A dozen rows as ringers write them, down the page, with each bell drawn where it really struck.
+import icons { Icon }
+import ./analysis { Blow, JudgedRow }
+import ./passages { Line }
+import ./rows { stroke_of }
+import ./scales { tone }
+import ./session
+import ./words
+
+const margin = 64.0
+const beat_width = 56.0
+const row_height = 30
+
+pub view CloseUp() {
+  live start = session.passage_start
+
+  <section class="panel" id="close-up">
+    <header>
+      <h3>"Rows {@start} to {@start + session.passage.size - 1}"</h3>
+      <button
+        class="small"
+        aria-pressed={session.chosen_start is none}
+        on.click={session.follow_roughest()}
+      >
+        "Roughest"
+      </button>
+      <button
+        class="small icon"
+        aria-label="Earlier rows"
+        disabled={@start == session.span.first}
+        on.click={session.move_passage(@start - passages.length)}
+      >
+        <Icon name={icons.chevron_left}/>
+      </button>
+      <button
+        class="small icon"
+        aria-label="Later rows"
+        disabled={@start == passages.last_start(session.span)}
+        on.click={session.move_passage(@start + passages.length)}
+      >
+        <Icon name={icons.chevron_right}/>
+      </button>
+    </header>
+    <p class="hint">
+      "The upright lines are the beat. An early bell falls to the left, and a late one to the right."
+    </p>
+    <Rows/>
+  </section>
+}
+
+view Rows() {
+  live bell_count = session.opened.analysis.practice.bells.size
+  live width = margin + beat_width * F64(@bell_count)
+  live height = session.passage.size * row_height
+
+  <svg viewBox="0 0 {@width} {@height}" role="img" aria-label="The rows, strike by strike">
+    for place in 1..=@bell_count {
+      <path class="beat" d="M{beat_x(place)} 0V{@height}"/>
+    }
+    if session.filter.bell is some(bell) { <path class="blue-line" d={blue_line(bell)}/> }
+    for line in session.passage key line.number() {
+      <g class="line" transform="translate(0 {row_y(line.number())})">
+        <Row line={line} width={@width}/>
+      </g>
+    }
+  </svg>
+}
+
+view Row(line: Line, width: F64) {
+  <text class="row-number" x="0">
+    "{line.number()} {if stroke_of(line.number()) == :hand { "H" } else { "B" }}"
+  </text>
+  match line {
+    :judged(row) => for blow in row.blows key blow.bell {
+      <Disc blow={blow} x={strike_x(blow, row)}/>
+    }
+    :set_aside(row) => {
+      <rect class="set-aside" x={margin} y="-11" width={width - margin} height="22" rx="5"/>
+      <text class="reason" x={(margin + width) / 2.0}>
+        "Set aside: {row.strikes.size.with_noun("strike")} heard"
+      </text>
+    }
+  }
+}
+
+view Disc(blow: Blow, x: F64) {
+  <g
+    class="disc {tone(blow.error()).name}"
+    class.is-stumble={blow.is_stumble()}
+    class.is-left-out={not session.filter.matches(blow)}
+    transform="translate({x} 0)"
+    data-tip="Bell {blow.bell} in row {blow.row}: {words.timing(blow.error())}"
+  >
+    <circle r="11"/>
+    <text>"{blow.bell}"</text>
+  </g>
+}
+
+fn beat_x(place: Int) -> F64 { margin + beat_width * (F64(place) - 0.5) }
+
+fn row_y(number: Int) -> Int {
+  (number - session.passage_start) * row_height + row_height / 2
+}
+
+// An error is drawn to the same scale as the beat, up to half a beat either way.
+fn strike_x(blow: Blow, row: JudgedRow) -> F64 {
+  beats = F64(blow.error()) * 1000.0 / F64(max(row.pace_us, 1))
+  (beat_x(blow.place) + beat_width * beats.clamp(-0.5, 0.5)).round_to(1)
+}
+
+// Ringers learn a method by the path of their own bell through the rows, and call it the blue line.
+fn blue_line(bell: Int) -> Text {
+  var path = "", pen = "M"
+  for line in session.passage {
+    if line is :judged(row) and row.blows.first_where(blow => blow.bell == bell) is some(blow) {
+      path.add("{pen}{strike_x(blow, row)} {row_y(row.number)}")
+      pen = "L"
+    } else {
+      pen = "M"
+    }
+  }
+
+  path
+}

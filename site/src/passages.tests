@@ -1,0 +1,32 @@
+import ./helpers { judged, known_strikes, plain_hunt, rung_with }
+
+test "a passage starts at handstroke, and stays within the practice" {
+  span = Span { first: 2, last: 41 }
+  expect [-5, 2, 3, 4, 29, 30, 99].map(row => start_near(row, span)) == [2, 2, 3, 3, 29, 30, 30]
+  expect start_near(4, Span { first: 1, last: 5 }) == 1
+}
+
+test "the roughest passage is the one with the most error, early or late" {
+  analysis = judged(rung_with(plain_hunt.repeat(5), (row, place, _) => {
+    if place != 3 {
+      0
+    } else if row == 5 {
+      80
+    } else if row == 31 {
+      50
+    } else if row == 42 {
+      -50
+    } else {
+      0
+    }
+  }))
+
+  expect roughest(analysis.blows, Span(analysis)) == 31
+  expect roughest([], Span(analysis)) == 1
+}
+
+test "a passage keeps its broken rows in their places" {
+  passage = lines(judged(known_strikes()), 5)
+  expect passage.map(line => line.number()) == List.filled_by(12, at => at + 5)
+  expect passage.filter(line => line is :set_aside(_)).map(line => line.number()) == [7]
+}
