@@ -69,6 +69,13 @@ main {
   gap: 0.75rem;
 }
 
+.details {
+  display: grid;
+  grid-template-columns: minmax(0, 4fr) minmax(0, 3fr);
+  align-items: start;
+  gap: 0.75rem;
+}
+
 .panel {
   min-width: 0;
   padding: 0.85rem 1rem;
@@ -103,6 +110,7 @@ main {
 
 @media (max-width: 66rem) {
   .heading,
+  .details,
   .dashboard {
     grid-template-columns: minmax(0, 1fr);
   }

@@ -12,6 +12,7 @@ import ./lean_charts { LeanCharts }
 import ./masthead { Masthead }
 import ./overview { Overview }
 import ./session
+import ./set_aside { SetAside }
 import ./timeline { Timeline }
 
 const config = site.Config { base: "./" }
@@ -36,6 +37,7 @@ view Page() {
           <Timeline/>
           <div class="details">
             <CloseUp/>
+            <SetAside/>
           </div>
         </div>
       </div>

@@ -1,0 +1,74 @@
+// Lists the broken rows, and says what's wrong with each.
+import fields
+import extra/data_table
+import ./passages
+import ./rows { Fault, Row }
+import ./session
+
+data Entry { row: Int, heard: Text, reason: Text }
+Entry is fields.Fields
+
+// A badly mislabeled file can put thousands of strikes in one row.
+const most_bells_shown = 20
+
+fn entry_for(row: Row) -> Entry {
+  bells = row.strikes.first_items(most_bells_shown).map(strike => "{strike.bell}").join(" ")
+  Entry {
+    row: row.number,
+    heard: if row.strikes.size > most_bells_shown { "{bells} …" } else { bells },
+    reason: row.faults(session.opened.analysis.practice.bells).map(describe).join(", "),
+  }
+}
+
+fn describe(fault: Fault) -> Text {
+  match fault {
+    :silent => "nothing heard"
+    :missing(bell) => "no {bell}"
+    :repeated(bell, 2) => "{bell} twice"
+    :repeated(bell, times) => "{bell} heard {times} times"
+    :stranger(bell) => "{bell} isn’t in the band"
+  }
+}
+
+fn show_close_up(row: Int) {
+  session.move_passage(row - passages.length / 2 + 1)
+  Window.scroll_into_view("close-up")
+}
+
+pub view SetAside() {
+  live entries = session.opened.analysis.practice.broken.map(entry_for)
+  live columns = [
+    data_table.column("row", "Row"),
+    data_table.column("heard", "Bells heard", sortable: false),
+    data_table.column("reason", "Why"),
+  ]
+  live table = data_table.table(@entries, entry => "{entry.row}", @columns, is_paged: false)
+
+  <section class="panel" id="set-aside">
+    <h3>"{@entries.size.with_noun("row")} set aside"</h3>
+    <p class="hint">
+      "A row is judged only if it holds each bell exactly once. The others count toward no figure or habit."
+    </p>
+    <data_table.Table
+      table={@table}
+      label="Rows set aside"
+      empty="Every row was complete."
+      cards={false}
+      style.max-height="22.5rem"
+    >
+      view cell(entry, field) {
+        if field == "row" {
+          <button
+            class="link"
+            aria-label="Show row {entry.row}"
+            on.click={show_close_up(entry.row)}
+          >
+            "{entry.row}"
+          </button>
+        } else {
+          {@table.cell_text(entry, field)}
+        }
+      }
+    </data_table.Table>
+  </section>
+}

@@ -1,0 +1,27 @@
+import test_tabs { css, open_tab }
+import ./helpers { known_strikes, open_with, rung }
+
+with test_tabs
+
+test "each broken row is listed with what was heard, and can be seen close up" {
+  tab = open_with(known_strikes())
+  expect tab.texts(css("#set-aside h3")) == ["2 rows set aside"]
+  expect tab.texts(css("#set-aside td"))
+    == ["7", "6 3 4 1 2", "no 5", "120", "1 2 3 4 5 6 6", "6 twice"]
+  tab.click("Show row 120")
+  expect tab.texts(css("#close-up h3")) == ["Rows 109 to 120"]
+  expect tab.texts(css(".reason")) == ["Set aside: 7 strikes heard"]
+}
+
+test "every kind of fault is put into words" {
+  tab = open_with(rung(List.filled(12, "1234"[..]) + ["", "1119"]))
+  expect tab.texts(css("#set-aside td:last-child"))
+    == ["nothing heard", "1 heard 3 times, no 2, no 3, no 4, 9 isn’t in the band"]
+}
+
+test "a practice with no broken row says so" {
+  tab = open_tab("/")
+  expect not tab.is_visible("Every row was complete.")
+  tab.click("The runaway")
+  expect tab.is_visible("Every row was complete.") and tab.is_visible("0 rows set aside")
+}
