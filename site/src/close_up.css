@@ -77,3 +77,18 @@ text {
   fill: var(--muted-foreground);
   font-weight: 400;
 }
+
+.is-sounding circle {
+  scale: 1.35;
+  fill: #f0c455;
+}
+
+.is-sounding text {
+  fill: #261d12;
+}
+
+@media (prefers-reduced-motion: no-preference) {
+  .disc:not(.is-sounding) circle {
+    transition: scale 0.5s, fill 0.5s;
+  }
+}

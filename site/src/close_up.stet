@@ -1,6 +1,7 @@
 // A dozen rows as ringers write them, down the page, with each bell drawn where it really struck.
 import icons { Icon }
 import ./analysis { Blow, JudgedRow }
+import ./listening { ListenButtons }
 import ./passages { Line }
 import ./rows { stroke_of }
 import ./scales { tone }
@@ -45,6 +46,7 @@ pub view CloseUp() {
       "The upright lines are the beat. An early bell falls to the left, and a late one to the right."
     </p>
     <Rows/>
+    <ListenButtons/>
   </section>
 }
 
@@ -87,6 +89,7 @@ view Disc(blow: Blow, x: F64) {
   <g
     class="disc {tone(blow.error()).name}"
     class.is-stumble={blow.is_stumble()}
+    class.is-sounding={listening.sounding is some(note) and note.row == blow.row and note.bell == blow.bell}
     class.is-left-out={not session.filter.matches(blow)}
     transform="translate({x} 0)"
     data-tip="Bell {blow.bell} in row {blow.row}: {words.timing(blow.error())}"
