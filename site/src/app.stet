@@ -18,7 +18,11 @@ import ./timeline { Timeline }
 const config = site.Config { base: "./" }
 
 view Page() {
-  <uploads.DropZone class="page" on.keydown.escape={session.clear_filter()} on.files={files.open(value)}>
+  <uploads.DropZone
+    class="page"
+    on.keydown.escape={session.clear_filter()}
+    on.files={files.open(value)}
+  >
     <Masthead/>
     <main>
       <div class="heading">

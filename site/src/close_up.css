@@ -5,7 +5,12 @@ header {
 }
 
 header h3 {
-  margin-right: auto;
+  flex: 1;
+}
+
+header [aria-pressed="true"] {
+  background: var(--selected);
+  box-shadow: inset 0 0 0 1.5px var(--foreground);
 }
 
 svg {

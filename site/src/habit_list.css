@@ -66,3 +66,13 @@ small {
   color: var(--muted-foreground);
   font-size: 0.75rem;
 }
+
+/* Beside the charts, the list stays in view, so that a habit can be chosen from anywhere. */
+@media (width > 66rem) {
+  .habits {
+    position: sticky;
+    top: 0.5rem;
+    max-height: calc(100dvh - 1rem);
+    overflow-y: auto;
+  }
+}

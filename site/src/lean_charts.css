@@ -1,7 +1,23 @@
+section {
+  container-type: inline-size;
+}
+
 .leans {
   display: grid;
-  grid-template-columns: repeat(auto-fit, minmax(13rem, 1fr));
-  gap: 0.75rem 1.25rem;
+  grid-template-columns: minmax(0, 1fr);
+  gap: 0.75rem 1.1rem;
+}
+
+@container (width > 26rem) {
+  .leans {
+    grid-template-columns: 1fr 1fr;
+  }
+}
+
+@container (width > 48rem) {
+  .leans {
+    grid-template-columns: 1.2fr 1fr 1fr 1fr;
+  }
 }
 
 .pair {

@@ -3,7 +3,7 @@
   display: flex;
   flex-wrap: wrap;
   align-items: center;
-  gap: 0.75rem 1.5rem;
+  gap: 0.6rem 1rem;
   padding: 1rem var(--margin) 1rem calc(var(--margin) + 2.4rem);
   background: var(--belfry);
   color: var(--on-belfry);
@@ -49,7 +49,7 @@ hgroup p {
   gap: 0.35rem;
 }
 
-.masthead :global(button) {
+.masthead > div > :global(button) {
   border: 1px solid rgb(255 255 255 / 0.22);
   border-radius: 2rem;
   background: none;
@@ -57,16 +57,16 @@ hgroup p {
   color: inherit;
 }
 
-.tools :global(button) {
+.masthead > .tools > :global(button) {
   padding-inline: 0.6rem;
   border-color: transparent;
 }
 
-.masthead :global(button:hover) {
+.masthead > div > :global(button:hover) {
   background: rgb(255 255 255 / 0.12);
 }
 
-.masthead :global(button[aria-pressed="true"]) {
+.masthead > div > :global(button[aria-pressed="true"]) {
   border-color: transparent;
   background: #ecd9a8;
   color: #261d12;

@@ -2,6 +2,7 @@
 import icons { Icon }
 import uploads
 import ./files
+import ./help { HelpButton }
 import ./samples { Sample }
 import ./session
 
@@ -17,7 +18,10 @@ pub view Masthead() {
       <uploads.FileButton accept=".csv,.tsv,.txt" multiple={false} on.files={files.open(value)}>
         <Icon name={icons.folder_open}/>"Open a file"
       </uploads.FileButton>
-      <button on.click={files.download()}><Icon name={icons.download}/>"Download"</button>
+      <button aria-label="Download" data-tip="Download these strike times" on.click={files.download()}>
+        <Icon name={icons.download}/>
+      </button>
+      <HelpButton/>
     </div>
   </header>
 }

@@ -38,7 +38,7 @@ fn show_close_up(row: Int) {
 pub view SetAside() {
   live entries = session.opened.analysis.practice.broken.map(entry_for)
   live columns = [
-    data_table.column("row", "Row"),
+    data_table.column("row", "Row", width: 76),
     data_table.column("heard", "Bells heard", sortable: false),
     data_table.column("reason", "Why"),
   ]
@@ -47,7 +47,7 @@ pub view SetAside() {
   <section class="panel" id="set-aside">
     <h3>"{@entries.size.with_noun("row")} set aside"</h3>
     <p class="hint">
-      "A row is judged only if it holds each bell exactly once. The others count toward no figure or habit."
+      "A row is judged only if it holds each bell exactly once. The others don’t affect the beat, the charts or the habits."
     </p>
     <data_table.Table
       table={@table}

@@ -75,9 +75,9 @@ view ErrorChart() {
   live everyone = dots(session.opened.analysis.blows)
 
   <div class="labels error-labels">
-    <strong class="late">"{session.scale.reach} late"</strong>
+    <strong class="late">"{session.scale.reach}+ late"</strong>
     <span>"on beat"</span>
-    <strong class="early">"{session.scale.reach} early"</strong>
+    <strong class="early">"{session.scale.reach}+ early"</strong>
   </div>
   <Plot class="errors" aria-label="The error of each strike: {words.verdict(session.summary)}">
     <rect class="clean" y={@top} width={plots.width} height={plots.height - 2 * @top}/>

@@ -1,0 +1,7 @@
+section :global(td) {
+  white-space: normal;
+}
+
+section :global(tr) {
+  --row-background: var(--card);
+}
