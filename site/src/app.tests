@@ -41,3 +41,23 @@ test "every practice fits a phone and a small laptop" {
     expect not tab.overflows_horizontally(css("html"))
   }
 }
+
+test "a file with wild times, or with a huge gap in its rows, is still drawn" {
+  text = each(
+    "1,1,0\n1,2,0\n1,3,0\n1,4,172800000\n2,1,172800000\n2,2,5\n2,3,90000000\n2,4,1",
+    "1,1,500\n1,2,500\n1,3,500\n1,4,500\n2,1,0\n2,2,0\n2,3,0\n2,4,0\n3,4,9\n3,3,9\n3,2,9\n3,1,9",
+    "2,1,0\n2,2,200\n2,3,400\n2,16,600\n5000,1,800",
+  )
+  tab = open_tab("/")
+  choose_file(tab, "odd.csv", "row,bell,time_ms\n{text}")
+  tab.click("bell 1")
+  tab.click("Hear it on the beat")
+  expect tab.texts(css(".heading h2")) == ["odd.csv"]
+  expect tab.count(css(".panel")) == 6 and tab.count(css(".ringer")) == 4
+  expect tab.count(css(".disc")) >= 4 and tab.count(css(".bin")) == 21
+}
+
+test "the page survives being used at random" {
+  set_time_limit(120s)
+  open_tab("/").run_random_steps(80)
+}

@@ -6,7 +6,7 @@ import ./words
 pub view FilterBar() {
   live choices = session.filter.choices()
 
-  <div class="filter-bar" tabindex="-1">
+  <div class="filter-bar" id="filter-bar" tabindex="-1">
     if @choices.is_empty() {
       <strong>"The whole band"</strong>
     }

@@ -28,7 +28,7 @@ view Ringer(bell: Bell) {
     class="plain ringer {tone(@lean).name}"
     id="habit-{bell}"
     aria-pressed={session.filter == @situation}
-    on.click={session.toggle_filter(@situation)}
+    on.click={show(@situation)}
   >
     <span class="bell">"{bell}"</span>
     <span class="story">
@@ -44,6 +44,14 @@ view Ringer(bell: Bell) {
       }
     </span>
   </button>
+}
+
+// On a narrow screen the charts are below the list, where a change would go unseen.
+fn show(situation: Filter) {
+  session.toggle_filter(situation)
+  if session.filter == situation and Window.matches_media("(max-width: 66rem)") {
+    Window.scroll_to("filter-bar")
+  }
 }
 
 fn describe(habit: Habit) -> Text {

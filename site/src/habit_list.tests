@@ -1,4 +1,4 @@
-import test_tabs { css, open_tab }
+import test_tabs { css, open_tab, wait }
 import ./helpers { known_strikes, open_with }
 
 with test_tabs
@@ -34,4 +34,12 @@ test "the list follows the practice, and not the filter" {
   ]
   tab.click("The runaway")
   expect tab.texts(css(".what")) == List.filled(8, "No clear habit")
+}
+
+test "on a phone, a habit brings its charts into view" {
+  tab = open_tab("/")
+  tab.resize(390, 800)
+  tab.click(css("#habit-4"))
+  wait(1s)
+  expect 0.0 <= tab.bounding_box(css(".by-bell")).y < 400.0
 }
