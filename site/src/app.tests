@@ -1,5 +1,6 @@
 import test_tabs { css, open_tab }
-import ./helpers { choose_file }
+import ./bands { Band }
+import ./helpers { choose_file, open_with }
 import ./samples { Sample }
 
 with test_tabs
@@ -60,4 +61,15 @@ test "a file with wild times, or with a huge gap in its rows, is still drawn" {
 test "the page survives being used at random" {
   set_time_limit(120s)
   open_tab("/").run_random_steps(80)
+}
+
+test "a whole peal of three hours can be opened and filtered" {
+  set_time_limit(120s)
+  tab = open_with(Band { ..Sample.cathedral.band(), courses: 40 }.ring(1))
+  expect tab.texts(css(".overview .value"))[4] == "5,047"
+  tab.click(css("#habit-9"))
+  expect tab.texts(css(".choice")) == ["bell 9", "after bell 7"]
+  tab.click("Show everything")
+  tab.click("Later rows")
+  expect tab.is_visible("The whole band")
 }
