@@ -43,7 +43,10 @@ pub fn Band.ring(self, seed: Int) -> List<Strike> {
       blow = Blow { row, bell, place: index + 1, after, time: 0, due: 0 }
       time = (clock + @ringers[bell - 1].error(blow, edit rng)).round().to_int_clamped()
       if not @mishaps.has(:missed(row, bell)) { strikes.push(Strike { row, bell, time }) }
-      if @mishaps.has(:doubled(row, bell)) { strikes.push(Strike { row, bell, time: time + bounce_ms }) }
+      if @mishaps.has(:doubled(row, bell)) {
+        strikes.push(Strike { row, bell, time: time + bounce_ms })
+      }
+
       after = bell
     }
   }

@@ -5,7 +5,7 @@
 // itself. But they can only choose among paces that the row really rang at, which is why a change
 // of speed is never mistaken for bad striking.
 import ./quartiles { median, quartiles }
-import ./rows { Practice, Row, RowNumber, stroke_of }
+import ./rows { Practice, Row, RowNumber, Strike, stroke_of }
 
 // A pause is counted in hundredths of a beat, and by custom it's one whole beat.
 pub const customary_pause = 100
@@ -60,8 +60,10 @@ pub fn fit(practice: Practice) -> Rhythm {
     at => beat_of(practice.complete[at], steadied_pace(outlines, at, practice.bells.size, pause)),
   )
   beats = List.filled_by(even.size, at => {
-    (before, after) = (even[max(at - 1, 0)], even[min(at + 1, even.size - 1)])
-    bent_to_fit(even[at], practice.complete[at], before.pace_us, after.pace_us)
+    row = practice.complete[at]
+    before = even.get(at - 1)?.pace_us else pace_at_end(row.strikes.first_items(3), even[at])
+    after = even.get(at + 1)?.pace_us else pace_at_end(row.strikes.last_items(3), even[at])
+    bent_to_fit(even[at], row, before, after)
   })
 
   Rhythm { pause, beats }
@@ -108,6 +110,13 @@ fn bent_to_fit(even: Beat, row: Row, pace_before_us: Int, pace_after_us: Int) ->
   }
 
   best
+}
+
+// The first and last rows lack a neighbor, so the strikes at that end stand in for it. It takes two
+// gaps to outvote the row's even beat, since one alone may be a stray bell.
+fn pace_at_end(strikes: [Strike], even: Beat) -> Int {
+  gaps_us = List.filled_by(strikes.size - 1, at => (strikes[at + 1].time - strikes[at].time) * 1000)
+  median(gaps_us + [even.pace_us])
 }
 
 // How far each strike is from the beat, in either direction.
@@ -185,13 +194,15 @@ fn usual_pause(outlines: [Outline], bell_count: Int) -> Int {
 // band is changing speed that's the row's own, and otherwise the other two outvote a stray bell.
 fn steadied_pace(outlines: [Outline], at: Int, bell_count: Int, pause: Int) -> Int {
   row = outlines[at]
-  var paces: List<Int> = [row.pace_us]
-  if outlines.get(at - 1) is some(before) {
-    paces.push(pace_between(before, row, bell_count, pause))
-  }
 
-  if outlines.get(at + 1) is some(after) { paces.push(pace_between(row, after, bell_count, pause)) }
-  median(paces)
+  // One neighbor alone would drag the first or last row of a band that's changing speed.
+  before = outlines.get(at - 1) else return row.pace_us
+  after = outlines.get(at + 1) else return row.pace_us
+  median([
+    pace_between(before, row, bell_count, pause),
+    row.pace_us,
+    pace_between(row, after, bell_count, pause),
+  ])
 }
 
 // Any broken rows that lie between the two took their share of the time, and of the pauses.

@@ -1,5 +1,4 @@
 import random
-import ./rows { Strike }
 
 // Rounds, in which `pace` gives the milliseconds that lead up to each strike of the practice.
 fn rounds(bell_count: Int, row_count: Int, pause: Int, pace: fn(Int) -> F64) -> List<Strike> {
@@ -71,6 +70,28 @@ test "a sudden change of speed is no fault, even in the middle of a row" {
   (lurch_at, new_pace) = (bell_count * 4 + each(0..24), each(150.0, 180.0, 230.0))
   strikes = rounds(bell_count, 12, 100, at => if at < lurch_at { 200.0 } else { new_pace })
   expect worst_error(strikes) == 0
+}
+
+test "a sudden change in the first or last row is no fault, given two gaps at each pace" {
+  bell_count = each(6, 8, 12)
+  lurch_at = each(0, 3) * bell_count + each(3..=bell_count - 2)
+  strikes = rounds(bell_count, 4, 100, at => if at < lurch_at { 200.0 } else { 160.0 })
+  expect worst_error(strikes) == 0
+}
+
+type Gain = Int where 0 <= it <= 3
+
+test "a band that gains speed by fits and starts never stumbles" (
+  bell_count: BellCount,
+  gains: List<Gain>,
+) {
+  // Each gap is up to 3 ms shorter than the one before, from very slow to very fast.
+  strikes = rounds(bell_count, 8, 100, at => F64(420 - gains.repeat(at).first_items(at).sum()))
+  expect worst_error(strikes) <= 50
+}
+
+test "a band that trebles its speed in eight rows doesn't stumble" {
+  expect worst_error(rounds(each(4..=12), 8, 100, at => F64(420 - 3 * at))) <= 50
 }
 
 test "a sudden change of speed makes a slightly rough band look little rougher" {

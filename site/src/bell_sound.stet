@@ -5,13 +5,13 @@ import ./score { Note }
 
 // The tones that a founder tunes a bell to. The tierce is a minor third, which is what makes it
 // sound like a bell.
-table Partial | ratio: F64 | volume: F64 | seconds: F64 {
-  hum           | 0.5 | 0.35 | 2.6
-  prime         | 1.0 | 0.4  | 1.6
-  tierce        | 1.2 | 0.4  | 1.2
-  nominal       | 2.0 | 1.0  | 1.0
-  superquint    | 3.0 | 0.45 | 0.45
-  upper_octave  | 4.15 | 0.3  | 0.2
+table Partial  | ratio: F64 | volume: F64 | seconds: F64 {
+  hum          | 0.5        | 0.35        | 2.6
+  prime        | 1.0        | 0.4         | 1.6
+  tierce       | 1.2        | 0.4         | 1.2
+  nominal      | 2.0        | 1.0         | 1.0
+  superquint   | 3.0        | 0.45        | 0.45
+  upper_octave | 4.15       | 0.3         | 0.2
 }
 
 // This gives the browser time to get ready, so that the first notes aren't hurried.

@@ -89,7 +89,9 @@ view Disc(blow: Blow, x: F64) {
   <g
     class="disc {tone(blow.error()).name}"
     class.is-stumble={blow.is_stumble()}
-    class.is-sounding={listening.sounding is some(note) and note.row == blow.row and note.bell == blow.bell}
+    class.is-sounding={
+      listening.sounding is some(note) and note.row == blow.row and note.bell == blow.bell
+    }
     class.is-left-out={not session.filter.matches(blow)}
     transform="translate({x} 0)"
     data-tip="Bell {blow.bell} in row {blow.row}: {words.timing(blow.error())}"

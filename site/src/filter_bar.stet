@@ -11,7 +11,11 @@ pub view FilterBar() {
       <strong>"The whole band"</strong>
     }
     for choice in @choices key words.phrase(choice) {
-      <button class="choice" aria-label="Remove: {words.phrase(choice)}" on.click={session.toggle(choice)}>
+      <button
+        class="choice"
+        aria-label="Remove: {words.phrase(choice)}"
+        on.click={session.toggle(choice)}
+      >
         {words.phrase(choice)}<Icon name={icons.x}/>
       </button>
     }

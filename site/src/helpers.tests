@@ -38,6 +38,7 @@ pub fn known_strikes() -> List<Strike> {
   var strikes = rung_with(plain_hunt.repeat(10), (row, _, bell) => {
     if bell == 4 and row % 2 == 0 { 40 } else if bell == 2 and row % 12 == 1 { -70 } else { 0 }
   })
+
   strikes.retain(strike => not (strike.row == 7 and strike.bell == 5))
   last = strikes[strikes.size - 1]
   strikes + [Strike { ..last, time: last.time + 60 }]
@@ -45,7 +46,9 @@ pub fn known_strikes() -> List<Strike> {
 
 pub fn as_csv(strikes: [Strike]) -> Text {
   names = ["Ann", "Bob", "Cy", "Dot", "Eve", ""]
-  lines = strikes.map(strike => "{strike.row},{strike.bell},{strike.time},{names.get(strike.bell - 1) else ""}")
+  lines = strikes.map(
+    strike => "{strike.row},{strike.bell},{strike.time},{names.get(strike.bell - 1) else ""}"
+  )
   "row,bell,time_ms,ringer\n{lines.join("\n")}"
 }
 

@@ -12,7 +12,11 @@ pub view Histogram() {
 
   <div class="histogram">
     <h3>"Spread"</h3>
-    <div class="bins" role="img" aria-label="The spread of errors: {words.verdict(session.summary)}">
+    <div
+      class="bins"
+      role="img"
+      aria-label="The spread of errors: {words.verdict(session.summary)}"
+    >
       for at, count in @counts key at {
         error = (at - plots.bins_each_side) * @width
         beyond = if at == 0 or at == @counts.size - 1 { " or beyond" } else { "" }

@@ -18,7 +18,11 @@ pub view Masthead() {
       <uploads.FileButton accept=".csv,.tsv,.txt" multiple={false} on.files={files.open(value)}>
         <Icon name={icons.folder_open}/>"Open a file"
       </uploads.FileButton>
-      <button aria-label="Download" data-tip="Download these strike times" on.click={files.download()}>
+      <button
+        aria-label="Download"
+        data-tip="Download these strike times"
+        on.click={files.download()}
+      >
         <Icon name={icons.download}/>
       </button>
       <HelpButton/>

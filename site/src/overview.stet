@@ -14,11 +14,16 @@ pub view Overview(analysis: Analysis) {
   live last_pace = words.pace_ms(median(@paces.last_items(rows_at_each_end)))
 
   <dl class="overview">
-    <Figure name="Clean strikes" value={words.percent(@summary.count - @summary.stumbles, @summary.count)}>
+    <Figure
+      name="Clean strikes"
+      value={words.percent(@summary.count - @summary.stumbles, @summary.count)}
+    >
       "{@summary.stumbles.with_noun("stumble")} of over {stumble_ms} ms"
     </Figure>
     <Figure name="Typical miss" value="{@summary.typical_miss} ms">"early or late"</Figure>
-    <Figure name="Pace" value="{@first_pace} → {@last_pace} ms">"bell to bell, start to finish"</Figure>
+    <Figure name="Pace" value="{@first_pace} → {@last_pace} ms">
+      "bell to bell, start to finish"
+    </Figure>
     <Figure name="Handstroke pause" value={words.beats(analysis.pause)}>"the custom is one"</Figure>
     <Figure name="Rows judged" value={analysis.rows.size.with_commas()}>
       "{analysis.practice.broken.size.with_commas()} set aside"

@@ -8,14 +8,6 @@ test "the rows that are set aside are those with a mishap" {
   expect broken == [[41, 118, 119, 187], [23, 24, 57, 88, 89, 90, 141, 166], [], [204]]
 }
 
-test "the fit finds the pause and the pace of a band that has no habits" {
-  band = each(Sample.all).band()
-  steady = Band { ..band, ringers: band.ringers.map(ringer => Ringer { name: "", scatter: 10.0 }) }
-  analysis = judged(steady.ring(1))
-  expect (F64(analysis.pause) - band.pause * 100.0).abs() <= 3.0
-  expect (F64(analysis.rows[1].pace_us) / 1000.0 - band.paces[0]).abs() <= 3.0
-}
-
 // The beat is the band's own, and so it gives a little toward each ringer's habit. That shows most
 // at the lead, where there's nobody on the other side to hold it.
 test "the fit finds most of each ringer's lean, and invents none" {

@@ -17,12 +17,15 @@ pub view Timeline() {
       <PaceChart/>
       <ErrorChart/>
       <Scrubber/>
-      <div class="row-numbers"><span>"Row {session.span.first}"</span><span>"Row {session.span.last}"</span></div>
+      <div class="row-numbers">
+        <span>"Row {session.span.first}"</span><span>"Row {session.span.last}"</span>
+      </div>
     </div>
   </section>
 }
 
-// Lies over both charts, and marks the rows that are shown close up. The slider is for the keyboard.
+// Lies over both charts, and marks the rows that are shown close up. The slider is for the
+// keyboard.
 view Scrubber() {
   var is_dragging = false
   live rows = F64(session.span.size())
