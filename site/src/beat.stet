@@ -145,6 +145,7 @@ fn paces_within(row: Row) -> List<Int> {
   paces
 }
 
+// The time from one strike to a later one is the sum of the gaps between them.
 proof fn gaps_add_up(row: Row, from: Int, to: Int) {
   require 0 <= from <= to < row.strikes.size
   claim row.strikes[to].time - row.strikes[from].time >= (to - from) * shortest_gap(row)
@@ -156,6 +157,7 @@ proof fn gaps_add_up(row: Row, from: Int, to: Int) {
   }
 }
 
+// At any pace that the row bears out, two of its strikes nearly agree about when it started.
 proof fn starts_agree(row: Row, pace_us: Int, a: Int, b: Int) {
   require 0 <= a < row.strikes.size and 0 <= b < row.strikes.size
   require shortest_gap(row) * 1000 <= pace_us <= longest_gap(row) * 1000

@@ -1,5 +1,5 @@
 import test_tabs { BrowserTab, css }
-import ./helpers { known_strikes, open_with, rung, style_of }
+import ./helpers { known_strikes, open_with, plain_hunt, rung, rung_with, style_of }
 
 with test_tabs
 
@@ -27,10 +27,14 @@ test "the chosen bell has its blue line, which breaks at a row that's set aside"
 }
 
 test "the close-up goes to the filter's roughest rows, until it's moved by hand" {
-  tab = open_with(known_strikes())
+  tab = open_with(rung_with(plain_hunt.repeat(5), (row, _, bell) => {
+    if (row, bell) == (2, 1) { 80 } else if (row, bell) == (36, 4) { 30 } else { 0 }
+  }))
+
+  expect title(tab) == "Rows 1 to 12"
   tab.click("bell 4")
-  tab.click("in 4th place")
-  tab.click("Later rows")
+  expect title(tab) == "Rows 25 to 36"
+  tab.click("Earlier rows")
   expect title(tab) == "Rows 13 to 24"
   tab.click("Show everything")
   expect title(tab) == "Rows 13 to 24"

@@ -1,5 +1,5 @@
 import test_tabs { BrowserTab, css }
-import ./helpers { known_strikes, open_with }
+import ./helpers { known_strikes, open_with, style_of }
 
 with test_tabs
 
@@ -18,6 +18,12 @@ test "each square has the usual error of its own bell in its own situation" {
   expect line(tab, :after, 4)[3] == ""
   expect tab.attribute(css("[aria-label='Bell 4 at backstroke'].late"), "data-tip")
     == "Bell 4 at backstroke: 59 strikes, usually 40 ms late, 0 stumbles"
+}
+
+test "a square's color is as strong as its error, either way" {
+  tab = open_with(known_strikes())
+  expect style_of(tab, "[aria-label='Bell 4 at backstroke'].late", "--strength") == "50%"
+  expect style_of(tab, "[aria-label='Bell 2 when leading'].early", "--strength") == "44%"
 }
 
 test "a square replaces the filter with its own, and the grid goes on showing the whole practice" {

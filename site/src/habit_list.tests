@@ -1,5 +1,5 @@
 import test_tabs { css, open_tab, wait }
-import ./helpers { known_strikes, open_with }
+import ./helpers { known_strikes, open_with, plain_hunt, rung_with, wobbly_strikes }
 
 with test_tabs
 
@@ -11,6 +11,20 @@ test "each ringer is named with their habit, and how often it showed" {
   expect tab.texts(css(".late .what")) == ["Late at backstroke"]
   expect tab.texts(css("#habit-4 small")) == ["Usually by 40 ms · 59 times in 59"]
   expect tab.texts(css("#habit-1 .what")) == ["No clear habit"]
+}
+
+test "a ringer who misses both ways has no habit, but does have a typical miss" {
+  tab = open_with(wobbly_strikes())
+  expect tab.texts(css(".what")) == List.filled(6, "No clear habit")
+  expect tab.texts(css(".ringer small"))[1..3] == ["Typical miss 30 ms", "Typical miss 0 ms"]
+}
+
+test "the strikes that went against a habit aren't counted for it" {
+  tab = open_with(rung_with(plain_hunt.repeat(5), (row, _, bell) => {
+    if bell != 3 { 0 } else if row % 20 == 0 { 10 } else { -30 }
+  }))
+
+  expect tab.texts(css("#habit-3 small")) == ["Usually by 30 ms · 57 times in 60"]
 }
 
 test "a habit filters the charts to its own strikes, and a second click goes back" {

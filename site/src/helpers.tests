@@ -44,6 +44,13 @@ pub fn known_strikes() -> List<Strike> {
   strikes + [Strike { ..last, time: last.time + 60 }]
 }
 
+// Forty rows of rounds, in which all but the 3 and the 4 miss by 30 ms, as often early as late.
+pub fn wobbly_strikes() -> List<Strike> {
+  rung_with(List.filled(40, "123456"[..]), (row, place, _) => {
+    [30, -30, 0, 0, -30, 30][place - 1] * (if row % 4 < 2 { 1 } else { -1 })
+  })
+}
+
 pub fn as_csv(strikes: [Strike]) -> Text {
   names = ["Ann", "Bob", "Cy", "Dot", "Eve", ""]
   lines = strikes.map(

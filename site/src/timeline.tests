@@ -1,5 +1,5 @@
 import test_tabs { BrowserTab, css, open_tab }
-import ./helpers { known_strikes, open_with, style_of }
+import ./helpers { known_strikes, open_with, style_of, wobbly_strikes }
 import ./rows { Strike }
 
 with test_tabs
@@ -20,6 +20,17 @@ test "each selected strike is drawn at its own row, place and error" {
   expect path(tab, ".stumbles.early") == ""
   expect tab.attribute(css(".clean"), "y") == "30"
     and tab.attribute(css(".clean"), "height") == "100"
+}
+
+test "a rougher practice gets a wider scale, which no filter changes" {
+  tab = open_with(wobbly_strikes())
+  expect tab.texts(css(".overview .value"))[..2] == ["100%", "30 ms"]
+  tab.click("bell 3")
+  expect tab.texts(css(".error-labels strong")) == ["160+ late", "160+ early"]
+
+  // All 240 strikes stay in the background, behind the 40 that are selected.
+  expect path(tab, ".others").bytes.count(byte => byte == 'M') == 240
+  expect path(tab, ".dots.on_beat:not(.stumbles)").bytes.count(byte => byte == 'M') == 40
 }
 
 test "the histogram counts the selected strikes" {
