@@ -13,7 +13,7 @@ test "the page opens on a practice, and another can be chosen" {
   tab.click("The runaway")
   expect tab.texts(css(".practices [aria-pressed=true]")) == ["The runaway"]
   expect tab.texts(css(".overview .value"))[0] == "100%"
-  expect tab.is_visible("0 stumbles of over 50 ms") and tab.is_visible("0 set aside")
+  expect tab.is_visible("0 stumbles over 50 ms") and tab.is_visible("0 set aside")
 }
 
 test "the help opens, and Escape closes it without clearing the filter" {

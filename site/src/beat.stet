@@ -2,8 +2,8 @@
 //
 // Each complete row gets an even beat of its own, which sits where most of its bells struck. Its
 // pace is steadied by the rows on either side, so that a late lead can't tilt the beat toward
-// itself. But they can only choose among paces that the row really rang at, which is why a change
-// of speed is never mistaken for bad striking.
+// itself. But they can only choose among paces that the row really rang at, which is why a row
+// that's evenly spaced is faultless at any speed. Last, the beat may bend once within the row.
 import ./quartiles { median, quartiles }
 import ./rows { Practice, Row, RowNumber, Strike, stroke_of }
 

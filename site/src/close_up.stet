@@ -43,7 +43,7 @@ pub view CloseUp() {
       </button>
     </header>
     <p class="hint">
-      "The upright lines are the beat. An early bell falls to the left, and a late one to the right."
+      "The upright lines are the beat, with early bells to the left and late ones to the right. A solid disc is a stumble."
     </p>
     <Rows/>
     <ListenButtons/>

@@ -9,7 +9,7 @@ test "a file is opened, and its figures are those that were put in it" {
 
   // 10 of the 708 strikes in complete rows are stumbles.
   expect tab.texts(css(".overview dd")) == [
-    "98%", "10 stumbles of over 50 ms", "0 ms", "early or late",
+    "98%", "10 stumbles over 50 ms", "0 ms", "early or late",
     "200 → 200 ms", "bell to bell, start to finish", "1.0 beats", "the custom is one",
     "118", "2 set aside",
   ]

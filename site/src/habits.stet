@@ -15,8 +15,8 @@ pub fn Habit.agreeing(self) -> Int {
   if @summary.lean() < 0 { @summary.early } else { @summary.late }
 }
 
-// How hard the habit would be to put down to chance. It's the square of the lean times the square
-// root of the count, scaled down by how many strikes went the other way.
+// How hard the habit would be to put down to chance. It grows with the size of the lean, with the
+// number of strikes, and with how few of them went the other way.
 fn Habit.evidence(self) -> Int {
   require @summary.count > 0
 

@@ -18,7 +18,7 @@ pub view Overview(analysis: Analysis) {
       name="Clean strikes"
       value={words.percent(@summary.count - @summary.stumbles, @summary.count)}
     >
-      "{@summary.stumbles.with_noun("stumble")} of over {stumble_ms} ms"
+      "{@summary.stumbles.with_noun("stumble")} over {stumble_ms} ms"
     </Figure>
     <Figure name="Typical miss" value="{@summary.typical_miss} ms">"early or late"</Figure>
     <Figure name="Pace" value="{@first_pace} → {@last_pace} ms">

@@ -39,8 +39,8 @@ pub view SetAside() {
   live entries = session.opened.analysis.practice.broken.map(entry_for)
   live columns = [
     data_table.column("row", "Row", width: 76),
-    data_table.column("heard", "Bells heard", sortable: false),
-    data_table.column("reason", "Why"),
+    data_table.column("heard", "Bells heard", sortable: false, width: 156),
+    data_table.column("reason", "Why", width: 96),
   ]
   live table = data_table.table(@entries, entry => "{entry.row}", @columns, is_paged: false)
 
