@@ -3,7 +3,7 @@ import icons { Icon }
 import ./analysis { Blow, JudgedRow }
 import ./listening { ListenButtons }
 import ./passages { Line }
-import ./rows { stroke_of }
+import ./rows { Fault, stroke_of }
 import ./scales { tone }
 import ./session
 import ./words
@@ -79,10 +79,15 @@ view Row(line: Line, width: F64) {
     :set_aside(row) => {
       <rect class="set-aside" x={margin} y="-11" width={width - margin} height="22" rx="5"/>
       <text class="reason" x={(margin + width) / 2.0}>
-        "Set aside: {row.strikes.size.with_noun("strike")} heard"
+        "Set aside: {reason(row.faults(session.opened.analysis.practice.bells))}"
       </text>
     }
   }
+}
+
+// There's only room to spell out a couple of faults.
+fn reason(faults: [Fault]) -> Text {
+  if faults.size > 2 { "{faults.size} faults" } else { faults.map(words.fault).join(", ") }
 }
 
 view Disc(blow: Blow, x: F64) {

@@ -10,7 +10,7 @@ test "each bell is drawn beside its beat by as much as it missed" {
   expect title(tab) == "Rows 1 to 12"
   expect tab.texts(css(".disc"))[..12].join("") == "214365241635"
   expect tab.texts(css(".row-number"))[..2] == ["1 H", "2 B"]
-  expect tab.texts(css(".reason")) == ["Set aside: 5 strikes heard"]
+  expect tab.texts(css(".reason")) == ["Set aside: no 5"]
 
   // A beat of 200 ms is 56 wide, and the first is at 92.
   expect tab.attribute(css(".disc.is-stumble.early"), "transform") == "translate(72.4 0)"

@@ -2,8 +2,9 @@
 import fields
 import extra/data_table
 import ./passages
-import ./rows { Fault, Row }
+import ./rows { Row }
 import ./session
+import ./words
 
 data Entry { row: Int, heard: Text, reason: Text }
 Entry is fields.Fields
@@ -16,17 +17,7 @@ fn entry_for(row: Row) -> Entry {
   Entry {
     row: row.number,
     heard: if row.strikes.size > most_bells_shown { "{bells} …" } else { bells },
-    reason: row.faults(session.opened.analysis.practice.bells).map(describe).join(", "),
-  }
-}
-
-fn describe(fault: Fault) -> Text {
-  match fault {
-    :silent => "nothing heard"
-    :missing(bell) => "no {bell}"
-    :repeated(bell, 2) => "{bell} twice"
-    :repeated(bell, times) => "{bell} heard {times} times"
-    :stranger(bell) => "{bell} isn’t in the band"
+    reason: row.faults(session.opened.analysis.practice.bells).map(words.fault).join(", "),
   }
 }
 

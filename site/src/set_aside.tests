@@ -10,13 +10,15 @@ test "each broken row is listed with what was heard, and can be seen close up" {
     == ["7", "6 3 4 1 2", "no 5", "120", "1 2 3 4 5 6 6", "6 twice"]
   tab.click("Show row 120")
   expect tab.texts(css("#close-up h3")) == ["Rows 109 to 120"]
-  expect tab.texts(css(".reason")) == ["Set aside: 7 strikes heard"]
+  expect tab.texts(css(".reason")) == ["Set aside: 6 twice"]
 }
 
 test "every kind of fault is put into words" {
   tab = open_with(rung(List.filled(12, "1234"[..]) + ["", "1119"]))
   expect tab.texts(css("#set-aside td:last-child"))
     == ["nothing heard", "1 heard 3 times, no 2, no 3, no 4, 9 isn’t in the band"]
+  tab.click("Show row 14")
+  expect tab.texts(css(".reason")) == ["Set aside: nothing heard", "Set aside: 5 faults"]
 }
 
 test "a practice with no broken row says so" {

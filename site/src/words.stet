@@ -1,5 +1,6 @@
 // How the page puts figures and situations into words.
 import ./filters { Choice }
+import ./rows { Fault }
 import ./summaries { Summary }
 
 // Rounds down, so that 100% always means all of them.
@@ -55,6 +56,16 @@ pub fn label(choice: Choice) -> Text {
     :stroke(:back) => "Back"
     :place(1) => "Lead"
     :place(place) => ordinal(place)
+  }
+}
+
+pub fn fault(found: Fault) -> Text {
+  match found {
+    :silent => "nothing heard"
+    :missing(bell) => "no {bell}"
+    :repeated(bell, 2) => "{bell} twice"
+    :repeated(bell, times) => "{bell} heard {times} times"
+    :stranger(bell) => "{bell} isn’t in the band"
   }
 }
 
