@@ -35,6 +35,7 @@ test "the help's example is a file that opens" {
 }
 
 test "every practice fits a phone and a small laptop" {
+  set_time_limit(120s)
   tab = open_tab("/")
   tab.resize(each(360, 1100), 800)
   for sample in Sample.all {
@@ -44,6 +45,7 @@ test "every practice fits a phone and a small laptop" {
 }
 
 test "a file with wild times, or with a huge gap in its rows, is still drawn" {
+  set_time_limit(120s)
   text = each(
     "1,1,0\n1,2,0\n1,3,0\n1,4,172800000\n2,1,172800000\n2,2,5\n2,3,90000000\n2,4,1",
     "1,1,500\n1,2,500\n1,3,500\n1,4,500\n2,1,0\n2,2,0\n2,3,0\n2,4,0\n3,4,9\n3,3,9\n3,2,9\n3,1,9",

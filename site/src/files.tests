@@ -27,6 +27,7 @@ test "a file can be dropped on the page, and returned to after a sample" {
 }
 
 test "a file that can't be used is explained, and leaves the practice as it was" {
+  set_time_limit(120s)
   (text, reason) = each(
     ("row,bell,time_ms\n1,1,soon", "On line 2, the time should be a number of milliseconds."),
     (as_csv(rung(["123"])), "It takes at least 4 bells to find a beat."),

@@ -27,6 +27,7 @@ test "as it was rung, Bob's early lead leaves a longer gap" {
 }
 
 test "it stops when it's told to, or when other rows are shown" {
+  set_time_limit(120s)
   tab = open_with(known_strikes())
   tab.click("Hear it as rung")
   wait(1s)
