@@ -13,6 +13,20 @@ test "each ringer is named with their habit, and how often it showed" {
   expect tab.texts(css("#habit-1 .what")) == ["No clear habit"]
 }
 
+test "when the back bells drag, the page blames just them, and shows the others' pace and pause" {
+  tab = open_with(rung_with(List.filled(60, "123456"[..]), (_, _, bell) => if bell >= 5 {
+    60
+  } else {
+    0
+  }))
+
+  expect tab.texts(css(".what"))
+    == List<Text>.filled(4, "No clear habit") + List<Text>.filled(2, "Late throughout")
+  expect tab.texts(css(".late small")) == List.filled(2, "Usually by 60 ms · 60 times in 60")
+  expect tab.texts(css(".overview .value"))[2..4] == ["200 → 200 ms", "1.0 beats"]
+  expect tab.is_visible("120 stumbles over 50 ms")
+}
+
 test "a ringer who misses both ways has no habit, but does have a typical miss" {
   tab = open_with(wobbly_strikes())
   expect tab.texts(css(".what")) == List.filled(6, "No clear habit")

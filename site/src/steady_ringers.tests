@@ -1,0 +1,127 @@
+// While most of the band keeps the beat, a ringer who keeps it isn't blamed for another's habit.
+import random
+import ./analysis { Analysis, Blow }
+import ./filters { Filter }
+import ./habits { strongest_habit }
+import ./helpers { judged }
+import ./quartiles { median }
+import ./rows { Bell, Strike }
+import ./summaries { summarize }
+
+// A bell strikes `ms` late in one situation.
+data Fault { bell: Bell, ms: Int, situation: Filter = Filter {} }
+
+// The first `working` bells ring Plain Bob, and the rest stay behind, so with none it's rounds. The
+// pace changes evenly at every strike, and `scatter` is a standard deviation.
+data Touch {
+  bell_count: Int = 6,
+  working: Int = 0,
+  row_count: Int = 60,
+  first_pace: Int = 280,
+  last_pace: Int = 280,
+  pause: Int = 100,
+  scatter: F64 = 0.0,
+  faults: List<Fault> = [],
+}
+
+fn late(bells: [Bell], ms: Int) -> List<Fault> { bells.map(bell => Fault { bell, ms }) }
+
+fn Touch.rows(self) -> List<List<Bell>> {
+  var rows = List<List<Bell>>(), row: List<Bell> = List.filled_by(@bell_count, at => at + 1)
+  for change in 1..=@row_count {
+    rows.push(row)
+    if @working == 0 { continue }
+    staying = if change % (2 * @working) == 0 { 2 } else { 1 - change % 2 }
+    for at in staying..@working - 1 by 2 { row.swap(at, at + 1) }
+  }
+
+  rows
+}
+
+fn Touch.pace_at(self, strike: Int) -> F64 {
+  F64(@first_pace) + F64((@last_pace - @first_pace) * strike) / F64(@row_count * @bell_count)
+}
+
+fn Touch.true_error(self, blow: Blow) -> Int {
+  @faults
+    .filter(fault => fault.bell == blow.bell and fault.situation.matches(blow))
+    .sum(fault => fault.ms)
+}
+
+fn Touch.ring(self, seed: Int = 0) -> List<Strike> {
+  var rng = random.new(seed), strikes = List<Strike>(), clock = 0.0
+  for at, bells in @rows() {
+    for index, bell in bells {
+      beats = if index == 0 and at % 2 == 0 { 1.0 + F64(@pause) / 100.0 } else { 1.0 }
+      clock += @pace_at(strikes.size) * beats
+      after = strikes.last()?.bell
+      error = @true_error(Blow { row: at + 1, bell, place: index + 1, after, time: 0, due: 0 })
+      time = (clock + rng.normal() * @scatter).round().to_int_clamped() + error
+      strikes.push(Strike { row: at + 1, bell, time })
+    }
+  }
+
+  strikes
+}
+
+fn usual_error(analysis: Analysis, filter: Filter) -> Int {
+  summarize(filter.select(analysis.blows))?.lean() else panic("the situation never came up")
+}
+
+test "a touch is rung at the times, and in the order, that a ringer would expect" {
+  strikes = Touch { faults: late([5, 6], 60) }.ring()
+  expect strikes[..13].map(strike => strike.time - strikes[0].time)
+    == [0, 280, 560, 840, 1180, 1460, 1680, 1960, 2240, 2520, 2860, 3140, 3640]
+  expect Touch { working: 5 }.rows()[10] == [1, 3, 5, 2, 4, 6]
+  expect Touch { working: 6 }.rows()[12] == [1, 3, 5, 2, 6, 4]
+}
+
+test "in rounds, just the bells that are out are named, at the size of their errors" {
+  touch = each(
+    Touch { faults: late([5, 6], 60) },
+    Touch { faults: late([1], -50) + late([6], 50) },
+    Touch { bell_count: 4, faults: late([4], 60) },
+    Touch { bell_count: 8, faults: late([6, 7, 8], 60) },
+    Touch { first_pace: 300, last_pace: 240, faults: late([5, 6], 60) },
+    Touch { first_pace: 300, last_pace: 240 },
+  )
+  analysis = judged(touch.ring())
+  for bell in analysis.practice.bells {
+    truth = touch.faults.first_where(fault => fault.bell == bell)?.ms else 0
+    habit = strongest_habit(analysis, bell)?.situation
+    expect habit == (if truth == 0 { none } else { some(Filter { bell }) })
+    expect (usual_error(analysis, Filter { bell }) - truth).abs() <= 3
+    expect truth != 0 or not analysis.blows.any(blow => blow.bell == bell and blow.is_stumble())
+  }
+
+  expect 95 < analysis.pause < 105
+  if touch.first_pace == 280 {
+    expect analysis.rows.all(row => (row.pace_us - 280_000).abs() <= 1000)
+  }
+}
+
+test "two bells that are always 60 ms late nearly always stumble" {
+  expect judged(Touch { faults: late([5, 6], 60) }.ring()).blows.count(blow => blow.is_stumble())
+    >= 110
+}
+
+test "in a band that scatters, the late bells are always named, and the others seldom" {
+  set_time_limit(120s)
+  touch = each(
+    Touch { working: 5, row_count: 120, scatter: 15.0, faults: late([6], 60) },
+    Touch { working: 6, row_count: 120, scatter: 15.0, faults: late([5, 6], 60) },
+    Touch { scatter: 15.0, faults: late([5, 6], 60) },
+  )
+  practices = List.filled_by(100, seed => judged(touch.ring(seed: seed)))
+  for Fault { bell, .. } in touch.faults {
+    expect practices.all(analysis => (strongest_habit(analysis, bell)?.summary.lean() else 0) > 0)
+    expect 50 <= median(practices.map(analysis => usual_error(analysis, Filter { bell }))) <= 70
+  }
+
+  blameless =
+    practices[0].practice.bells.filter(bell => touch.faults.all(fault => fault.bell != bell))
+  blamed =
+    practices.count(analysis => blameless.any(bell => strongest_habit(analysis, bell) is not none))
+  expect blamed <= 10
+  expect 95 <= median(practices.map(analysis => analysis.pause)) <= 105
+}
