@@ -5,7 +5,7 @@ import ./filters { Filter }
 import ./habits { strongest_habit }
 import ./helpers { judged }
 import ./quartiles { median }
-import ./rows { Bell, Strike }
+import ./rows { Bell, Strike, Stroke }
 import ./summaries { summarize }
 
 // A bell strikes `ms` late in one situation.
@@ -26,6 +26,10 @@ data Touch {
 
 fn late(bells: [Bell], ms: Int) -> List<Fault> { bells.map(bell => Fault { bell, ms }) }
 
+fn Touch.blameless(self) -> List<Bell> {
+  @rows()[0].filter(bell => @faults.all(fault => fault.bell != bell))
+}
+
 fn Touch.rows(self) -> List<List<Bell>> {
   var rows = List<List<Bell>>(), row: List<Bell> = List.filled_by(@bell_count, at => at + 1)
   for change in 1..=@row_count {
@@ -42,21 +46,30 @@ fn Touch.pace_at(self, strike: Int) -> F64 {
   F64(@first_pace) + F64((@last_pace - @first_pace) * strike) / F64(@row_count * @bell_count)
 }
 
-fn Touch.true_error(self, blow: Blow) -> Int {
-  @faults
-    .filter(fault => fault.bell == blow.bell and fault.situation.matches(blow))
-    .sum(fault => fault.ms)
+// The error with which each strike is rung, row by row, before any scatter.
+fn Touch.true_errors(self) -> List<List<Int>> {
+  var errors = List<List<Int>>(), after: Bell? = none
+  for at, bells in @rows() {
+    errors.push([])
+    for index, bell in bells {
+      blow = Blow { row: at + 1, bell, place: index + 1, after, time: 0, due: 0 }
+      fault = @faults.first_where(fault => fault.bell == bell and fault.situation.matches(blow))
+      errors[at].push(fault?.ms else 0)
+      after = bell
+    }
+  }
+
+  errors
 }
 
 fn Touch.ring(self, seed: Int = 0) -> List<Strike> {
+  errors = @true_errors()
   var rng = random.new(seed), strikes = List<Strike>(), clock = 0.0
   for at, bells in @rows() {
     for index, bell in bells {
       beats = if index == 0 and at % 2 == 0 { 1.0 + F64(@pause) / 100.0 } else { 1.0 }
       clock += @pace_at(strikes.size) * beats
-      after = strikes.last()?.bell
-      error = @true_error(Blow { row: at + 1, bell, place: index + 1, after, time: 0, due: 0 })
-      time = (clock + rng.normal() * @scatter).round().to_int_clamped() + error
+      time = (clock + rng.normal() * @scatter).round().to_int_clamped() + errors[at][index]
       strikes.push(Strike { row: at + 1, bell, time })
     }
   }
@@ -118,10 +131,112 @@ test "in a band that scatters, the late bells are always named, and the others s
     expect 50 <= median(practices.map(analysis => usual_error(analysis, Filter { bell }))) <= 70
   }
 
-  blameless =
-    practices[0].practice.bells.filter(bell => touch.faults.all(fault => fault.bell != bell))
+  blameless = touch.blameless()
   blamed =
     practices.count(analysis => blameless.any(bell => strongest_habit(analysis, bell) is not none))
   expect blamed <= 10
   expect 95 <= median(practices.map(analysis => analysis.pause)) <= 105
+}
+
+type BellCount = Int where 4 <= it <= 16
+type Pace = Int where 240 <= it <= 300
+type Pause = Int where 0 <= it <= 150
+type Miss = Int where 20 <= it <= 100
+type Pick = Int where 0 <= it < 16
+type Pattern = rounds | changes | covered
+
+// A habit that suits any band, whose size its picks are wrapped to.
+type When = always | stroke(Stroke) | place(Pick) | after(Pick)
+data DrawnFault { bell: Pick, is_early: Bool, size: Miss, when: When }
+
+// Any band in which more than half of the bells keep the beat.
+data DrawnTouch {
+  bell_count: BellCount,
+  pattern: Pattern,
+  first_pace: Pace,
+  last_pace: Pace,
+  pause: Pause,
+  faults: List<DrawnFault>,
+}
+
+fn DrawnTouch.touch(self) -> Touch {
+  var faults = List<Fault>()
+  for drawn in @faults.first_items((@bell_count - 1) / 2) {
+    var bell = drawn.bell % @bell_count + 1
+    while faults.any(fault => fault.bell == bell) { bell = bell % @bell_count + 1 }
+    situation = match drawn.when {
+      :always => Filter {}
+      :stroke(stroke) => Filter { stroke }
+      :place(pick) => Filter { place: pick % @bell_count + 1 }
+      :after(pick) => Filter { after: pick % @bell_count + 1 }
+    }
+
+    faults.push(Fault {
+      bell,
+      ms: if drawn.is_early { -drawn.size } else { drawn.size },
+      situation,
+    })
+  }
+
+  working = match @pattern {
+    :rounds => 0
+    :changes => @bell_count
+    :covered => @bell_count - 1
+  }
+
+  Touch {
+    bell_count: @bell_count,
+    working,
+    first_pace: @first_pace,
+    last_pace: @last_pace,
+    pause: @pause,
+    faults,
+  }
+}
+
+type RowPick = Int where 1 <= it <= 60
+
+// The furthest that any bell's usual error, at either stroke, is from the one that it rang with.
+fn worst_misreading(analysis: Analysis, touch: Touch) -> Int {
+  truth = touch.true_errors()
+  var worst = 0
+  for _, blows in analysis.blows.group_by(blow => (blow.bell, blow.stroke())) {
+    misreadings = blows.map(blow => blow.error() - truth[blow.row - 1][blow.place - 1])
+    worst = max(worst, median(misreadings).abs())
+  }
+
+  worst
+}
+
+test "whichever few bells are out, the others are blameless, and set the pace and the pause" (
+  drawn: DrawnTouch,
+  broken: List<RowPick>,
+) {
+  touch = drawn.touch()
+  heard =
+    touch.ring().filter(strike => strike.bell != 1 or not broken.first_items(10).has(strike.row))
+  analysis = judged(heard)
+  expect worst_misreading(analysis, touch) <= 3
+  for bell in touch.blameless() {
+    expect strongest_habit(analysis, bell) is none
+    expect not analysis.blows.any(blow => blow.bell == bell and blow.is_stumble())
+  }
+
+  expect (analysis.pause - touch.pause).abs() <= 3
+  pace_misses = analysis.rows.map(row => {
+    middle = (row.number - 1) * touch.bell_count + touch.bell_count / 2
+    (row.pace_us - (touch.pace_at(middle) * 1000.0).to_int_clamped()).abs()
+  })
+
+  expect median(pace_misses) <= 1000
+}
+
+test "whichever few bells are out in a band that scatters, each usually reads as it was rung" (
+  drawn: DrawnTouch,
+  seed: u16,
+) {
+  touch = Touch { ..drawn.touch(), row_count: 240, scatter: 10.0 }
+  analysis = judged(touch.ring(seed: seed))
+  expect worst_misreading(analysis, touch) <= 10
+  expect (analysis.pause - touch.pause).abs() <= 8
 }
