@@ -1,7 +1,7 @@
 // Judges every strike of a practice against the beat. That happens once, before any filtering, and
 // no other file can make or change an Analysis.
-import ./beat { Beat, unevenness }
-import ./rows { Bell, Practice, Row, RowNumber, Stroke, Time, stroke_of }
+import ./beat { Beat, times_of, unevenness }
+import ./rows { Bell, Practice, Row, RowNumber, Stroke, Time, bell_before, stroke_of }
 
 // With fewer bells than this, a row has too few strikes to tell a stray one from the beat.
 pub const fewest_bells = 4
@@ -42,7 +42,7 @@ spec fn is_judged_fairly(judged: JudgedRow, row: Row) -> Bool {
         and blow.place == at + 1
         and blow.bell == row.strikes[at].bell
         and blow.time == row.strikes[at].time
-        and (blow.time - blow.due).abs() <= unevenness(row)
+        and (blow.time - blow.due).abs() <= unevenness(times_of(row))
     }
 }
 
@@ -56,31 +56,23 @@ pub fn Analysis.new(take practice: Practice) -> Analysis {
   if practice.complete.is_empty() { fail CannotJudge.no_complete_row }
 
   rhythm = beat.fit(practice)
-  rows = List.filled_by(
-    practice.complete.size,
-    at => judge(practice.complete[at], rhythm.beats[at], bell_before(practice.complete, at)),
-  )
+  rows =
+    List.filled_by(practice.complete.size, at => judge(practice.complete, at, rhythm.beats[at]))
   Analysis { practice, pause: rhythm.pause, blows: rows.flat_map(row => row.blows), rows }
 }
 
-fn judge(row: Row, row_beat: Beat, before: Bell?) -> JudgedRow {
-  blows = List.filled_by(row.strikes.size, at => Blow {
+fn judge(complete: [Row], at: Int, row_beat: Beat) -> JudgedRow {
+  row = complete[at]
+  blows = List.filled_by(row.strikes.size, index => Blow {
     row: row.number,
-    bell: row.strikes[at].bell,
-    place: at + 1,
-    after: if at == 0 { before } else { row.strikes[at - 1].bell },
-    time: row.strikes[at].time,
-    due: row_beat.due(at),
+    bell: row.strikes[index].bell,
+    place: index + 1,
+    after: bell_before(complete, at, index),
+    time: row.strikes[index].time,
+    due: row_beat.due(index),
   })
 
   JudgedRow { number: row.number, pace_us: row_beat.mean_pace_us(blows.size), blows }
-}
-
-// The bell that a row's lead followed.
-fn bell_before(complete: [Row], at: Int) -> Bell? {
-  previous = try complete.get(at - 1)
-  if previous.number + 1 != complete[at].number { return none }
-  previous.strikes.last()?.bell
 }
 
 // The brief's first rule, from the ringers' side: however a band changes its speed from one row to
@@ -92,4 +84,8 @@ pub proof fn even_rows_are_faultless(analysis: Analysis, at: Int, gap: Int) {
   }
 
   claim every blow in analysis.rows[at].blows { blow.error() == 0 and not blow.is_stumble() }
+
+  times = times_of(analysis.practice.complete[at])
+  prove every index, blow in analysis.rows[at].blows { blow.time == times[index] }
+  prove unevenness(times) == 0
 }

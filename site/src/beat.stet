@@ -1,14 +1,13 @@
 // Fits a moving beat to the band's own ringing.
 //
-// Each complete row gets an even beat of its own, which sits where most of its bells struck. Its
-// pace is steadied by the rows on either side, so that a late lead can't tilt the beat toward
-// itself. But they can only choose among paces that the row really rang at, which is why a row
-// that's evenly spaced is faultless at any speed. Last, the beat may bend once within the row.
-import ./quartiles { median, quartiles }
-import ./rows { Practice, Row, RowNumber, Strike, stroke_of }
-
-// A pause is counted in hundredths of a beat, and by custom it's one whole beat.
-pub const customary_pause = 100
+// First each bell's usual lean is taken off its strikes, so that the beat doesn't give toward it.
+// Then each complete row gets an even beat of its own, which sits where most of its bells struck.
+// Its pace is steadied by the rows on either side, so that a late lead can't tilt the beat toward
+// itself, and it may bend once within the row. Last, the row as it was rung has to bear the beat
+// out, which is why a row that's evenly spaced is faultless at any speed.
+import ./leans
+import ./quartiles { median, median_slope, quartiles }
+import ./rows { Practice, Row, RowNumber, customary_pause, longest_practice_ms, span, stroke_of }
 
 // When a row's first bell is due, and the time from each bell to the next. If the band changed
 // speed within the row, `change_us` is added to each gap after the bell whose index is `bend`.
@@ -31,56 +30,89 @@ pub fn Beat.mean_pace_us(self, bell_count: Int) -> Int {
 // `beats` has one for each complete row, and `pause` is the band's usual one before a handstroke.
 pub data Rhythm { pause: Int, beats: List<Beat> }
 
-spec fn gaps(row: Row) -> [Int] {
-  range_list(1, row.strikes.size).map(at => row.strikes[at].time - row.strikes[at - 1].time)
+// A strike's time, in milliseconds. Taking off its lean can move it outside the practice, and in a
+// file of wild times far outside.
+pub type Instant = Int where -10_000 * longest_practice_ms <= it <= 10_000 * longest_practice_ms
+
+pub fn times_of(row: Row) -> List<Instant> {
+  claim result.size == row.strikes.size
+  claim every at, strike in row.strikes { result[at] == strike.time }
+
+  row.strikes.map(strike => strike.time)
 }
 
-spec fn shortest_gap(row: Row) -> Int { gaps(row).min() else 0 }
-spec fn longest_gap(row: Row) -> Int { gaps(row).max() else 0 }
+spec fn gaps(times: [Instant]) -> [Int] {
+  range_list(1, times.size).map(at => times[at] - times[at - 1])
+}
+
+spec fn shortest_gap(times: [Instant]) -> Int { gaps(times).min() else 0 }
+spec fn longest_gap(times: [Instant]) -> Int { gaps(times).max() else 0 }
 
 // The most that a row's own unevenness can account for, in milliseconds. It's zero for an evenly
 // spaced row, whatever its speed.
-pub spec fn unevenness(row: Row) -> Int {
-  (row.strikes.size - 1) * (longest_gap(row) - shortest_gap(row))
+pub spec fn unevenness(times: [Instant]) -> Int {
+  (times.size - 1) * (longest_gap(times) - shortest_gap(times))
 }
 
-pub spec fn is_fair(beat: Beat, row: Row) -> Bool {
-  every at, strike in row.strikes { (strike.time - beat.due(at)).abs() <= unevenness(row) }
+pub spec fn is_fair(beat: Beat, times: [Instant]) -> Bool {
+  every at, time in times { (time - beat.due(at)).abs() <= unevenness(times) }
 }
 
 pub fn fit(practice: Practice) -> Rhythm {
   require practice.bells.size >= 2
   claim result.beats.size == practice.complete.size
-  claim every at, row in practice.complete { is_fair(result.beats[at], row) }
+  claim every at, row in practice.complete { is_fair(result.beats[at], times_of(row)) }
 
-  outlines = practice.complete.map(outline)
+  usual = leans.measure(practice.complete)
+  unleaned =
+    List.filled_by(usual.size, at => without_leans(times_of(practice.complete[at]), usual[at]))
+  outlines =
+    List.filled_by(unleaned.size, at => outline(practice.complete[at].number, unleaned[at]))
   pause = usual_pause(outlines, practice.bells.size)
   even = List.filled_by(
     outlines.size,
-    at => beat_of(practice.complete[at], steadied_pace(outlines, at, practice.bells.size, pause)),
+    at => beat_of(unleaned[at], steadied_pace(outlines, at, practice.bells.size, pause)),
   )
-  beats = List.filled_by(even.size, at => {
-    row = practice.complete[at]
-    before = even.get(at - 1)?.pace_us else pace_at_end(row.strikes.first_items(3), even[at])
-    after = even.get(at + 1)?.pace_us else pace_at_end(row.strikes.last_items(3), even[at])
-    bent_to_fit(even[at], row, before, after)
+  beats = List.filled_by(practice.complete.size, at => {
+    times = unleaned[at]
+    before = even.get(at - 1)?.pace_us else pace_at_end(times.first_items(3), even[at])
+    after = even.get(at + 1)?.pace_us else pace_at_end(times.last_items(3), even[at])
+    borne_out(bent_to_fit(even[at], times, before, after), times_of(practice.complete[at]))
   })
 
   Rhythm { pause, beats }
 }
 
-// The beat for a row, at the nearest pace to the suggested one that the row itself bears out.
-fn beat_of(row: Row, suggested_pace_us: Int) -> Beat {
-  require row.strikes.size >= 2
-  claim is_fair(result, row)
+// When each bell would have struck without its lean.
+fn without_leans(times: [Instant], row_leans: [Int]) -> List<Instant> {
+  List.filled_by(times.size, at => times[at] - row_leans[at])
+}
 
-  likely = quartiles(paces_within(row))
+// A bell doesn't lean in every row. So if allowing for the leans finds more fault with a row than
+// its own gaps can account for, it gets the beat of its times as they were rung.
+fn borne_out(beat: Beat, times: [Instant]) -> Beat {
+  require times.size >= 2
+  claim is_fair(result, times)
+
+  gap_sizes = List.filled_by(times.size - 1, at => times[at + 1] - times[at])
+  (some(shortest), some(longest)) = (gap_sizes.min(), gap_sizes.max()) else panic("it has gaps")
+  most = gap_sizes.size * (longest - shortest)
+  prove gap_sizes == gaps(times)
+  if misses(beat, times).all(miss => miss <= most) { beat } else { beat_of(times, beat.pace_us) }
+}
+
+// The beat for a row, at the nearest pace to the suggested one that the row itself bears out.
+fn beat_of(times: [Instant], suggested_pace_us: Int) -> Beat {
+  require times.size >= 2
+  claim is_fair(result, times)
+
+  likely = quartiles(paces_within(times))
   pace_us = suggested_pace_us.clamp(likely.low, likely.high)
-  starts = starts_for(Beat { start_us: 0, pace_us }, row)
+  starts = starts_for(Beat { start_us: 0, pace_us }, times)
   prove every a in 0..starts.size {
-    every b in 0..starts.size { starts[a] - starts[b] <= unevenness(row) * 1000 }
+    every b in 0..starts.size { starts[a] - starts[b] <= unevenness(times) * 1000 }
   } by {
-    starts_agree(row, pace_us, a, b)
+    starts_agree(times, pace_us, a, b)
   }
 
   Beat { start_us: median(starts), pace_us }
@@ -88,13 +120,13 @@ fn beat_of(row: Row, suggested_pace_us: Int) -> Beat {
 
 // A band may change speed partway through a row. So this tries beats that begin at the pace of the
 // row before and end at that of the row after, and takes one only if it fits better than `even`.
-fn bent_to_fit(even: Beat, row: Row, pace_before_us: Int, pace_after_us: Int) -> Beat {
-  require row.strikes.size >= 2
-  claim if is_fair(even, row) { is_fair(result, row) }
+fn bent_to_fit(even: Beat, times: [Instant], pace_before_us: Int, pace_after_us: Int) -> Beat {
+  require times.size >= 2
+  claim if is_fair(even, times) { is_fair(result, times) }
 
-  worst = misses(even, row).max() else panic("the row has strikes")
-  var best = even, least_total = misses(even, row).sum()
-  for bend in 1..row.strikes.size - 1 {
+  worst = misses(even, times).max() else panic("the row has strikes")
+  var best = even, least_total = misses(even, times).sum()
+  for bend in 1..times.size - 1 {
     shape = Beat {
       start_us: 0,
       pace_us: pace_before_us,
@@ -102,8 +134,8 @@ fn bent_to_fit(even: Beat, row: Row, pace_before_us: Int, pace_after_us: Int) ->
       change_us: pace_after_us - pace_before_us,
     }
 
-    bent = Beat { ..shape, start_us: median(starts_for(shape, row)) }
-    missed = misses(bent, row)
+    bent = Beat { ..shape, start_us: median(starts_for(shape, times)) }
+    missed = misses(bent, times)
     if missed.sum() < least_total and missed.all(miss => miss <= worst) {
       (best, least_total) = (bent, missed.sum())
     }
@@ -114,31 +146,33 @@ fn bent_to_fit(even: Beat, row: Row, pace_before_us: Int, pace_after_us: Int) ->
 
 // The first and last rows lack a neighbor, so the strikes at that end stand in for it. It takes two
 // gaps to outvote the row's even beat, since one alone may be a stray bell.
-fn pace_at_end(strikes: [Strike], even: Beat) -> Int {
-  gaps_us = List.filled_by(strikes.size - 1, at => (strikes[at + 1].time - strikes[at].time) * 1000)
+fn pace_at_end(times: [Instant], even: Beat) -> Int {
+  gaps_us = List.filled_by(times.size - 1, at => (times[at + 1] - times[at]) * 1000)
   median(gaps_us + [even.pace_us])
 }
 
 // How far each strike is from the beat, in either direction.
-fn misses(beat: Beat, row: Row) -> List<Int> {
-  List.filled_by(row.strikes.size, at => (row.strikes[at].time - beat.due(at)).abs())
+fn misses(beat: Beat, times: [Instant]) -> List<Int> {
+  List.filled_by(times.size, at => (times[at] - beat.due(at)).abs())
 }
 
 // For each strike, the start that would put it exactly on a beat of this shape, which starts at 0.
-fn starts_for(shape: Beat, row: Row) -> List<Int> {
-  List.filled_by(row.strikes.size, at => row.strikes[at].time * 1000 - shape.due_us(at))
+fn starts_for(shape: Beat, times: [Instant]) -> List<Int> {
+  List.filled_by(times.size, at => times[at] * 1000 - shape.due_us(at))
 }
 
 // The pace from each strike in a row to each later one.
-fn paces_within(row: Row) -> List<Int> {
-  claim row.strikes.size < 2 or not result.is_empty()
-  claim every pace in result { shortest_gap(row) * 1000 <= pace <= longest_gap(row) * 1000 }
+fn paces_within(times: [Instant]) -> List<Int> {
+  claim times.size < 2 or not result.is_empty()
+  claim every pace in result {
+    shortest_gap(times) * 1000 <= pace <= longest_gap(times) * 1000
+  }
 
   var paces = List<Int>()
-  for to in 1..row.strikes.size {
+  for to in 1..times.size {
     for from in 0..to {
-      proof gaps_add_up(row, from, to)
-      paces.push((row.strikes[to].time - row.strikes[from].time) * 1000 / (to - from))
+      proof gaps_add_up(times, from, to)
+      paces.push((times[to] - times[from]) * 1000 / (to - from))
     }
   }
 
@@ -146,37 +180,33 @@ fn paces_within(row: Row) -> List<Int> {
 }
 
 // The time from one strike to a later one is the sum of the gaps between them.
-proof fn gaps_add_up(row: Row, from: Int, to: Int) {
-  require 0 <= from <= to < row.strikes.size
-  claim row.strikes[to].time - row.strikes[from].time >= (to - from) * shortest_gap(row)
-  claim row.strikes[to].time - row.strikes[from].time <= (to - from) * longest_gap(row)
+proof fn gaps_add_up(times: [Instant], from: Int, to: Int) {
+  require 0 <= from <= to < times.size
+  claim times[to] - times[from] >= (to - from) * shortest_gap(times)
+  claim times[to] - times[from] <= (to - from) * longest_gap(times)
 
   if from < to {
-    gaps_add_up(row, from, to - 1)
-    prove shortest_gap(row) <= gaps(row)[to - 1] <= longest_gap(row)
+    gaps_add_up(times, from, to - 1)
+    prove shortest_gap(times) <= gaps(times)[to - 1] <= longest_gap(times)
   }
 }
 
 // At any pace that the row bears out, two of its strikes nearly agree about when it started.
-proof fn starts_agree(row: Row, pace_us: Int, a: Int, b: Int) {
-  require 0 <= a < row.strikes.size and 0 <= b < row.strikes.size
-  require shortest_gap(row) * 1000 <= pace_us <= longest_gap(row) * 1000
-  claim (row.strikes[a].time - row.strikes[b].time) * 1000 - (a - b) * pace_us
-    <= unevenness(row) * 1000
+proof fn starts_agree(times: [Instant], pace_us: Int, a: Int, b: Int) {
+  require 0 <= a < times.size and 0 <= b < times.size
+  require shortest_gap(times) * 1000 <= pace_us <= longest_gap(times) * 1000
+  claim (times[a] - times[b]) * 1000 - (a - b) * pace_us <= unevenness(times) * 1000
 
-  gaps_add_up(row, min(a, b), max(a, b))
+  gaps_add_up(times, min(a, b), max(a, b))
 }
 
 // Where a row lies and how fast it goes, judging by that row alone.
 data Outline { number: RowNumber, middle_us: Int, pace_us: Int }
 
-fn outline(row: Row) -> Outline {
-  Beat { start_us, pace_us, .. } = beat_of(row, median(paces_within(row)))
-  Outline {
-    number: row.number,
-    middle_us: start_us + pace_us * (row.strikes.size - 1) / 2,
-    pace_us,
-  }
+fn outline(number: RowNumber, times: [Instant]) -> Outline {
+  pace_us = median_slope(List.filled_by(times.size, at => (at, times[at] * 1000)))
+  start_us = median(starts_for(Beat { start_us: 0, pace_us }, times))
+  Outline { number, middle_us: start_us + pace_us * (times.size - 1) / 2, pace_us }
 }
 
 fn usual_pause(outlines: [Outline], bell_count: Int) -> Int {
@@ -207,9 +237,6 @@ fn steadied_pace(outlines: [Outline], at: Int, bell_count: Int, pause: Int) -> I
   ])
 }
 
-// Any broken rows that lie between the two took their share of the time, and of the pauses.
 fn pace_between(from: Outline, to: Outline, bell_count: Int, pause: Int) -> Int {
-  handstrokes = (to.number + 1) / 2 - (from.number + 1) / 2
-  hundredths = (to.number - from.number) * bell_count * 100 + handstrokes * pause
-  (to.middle_us - from.middle_us) * 100 / hundredths
+  (to.middle_us - from.middle_us) * 100 / span(from.number, to.number, bell_count, pause)
 }

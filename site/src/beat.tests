@@ -1,4 +1,5 @@
 import random
+import ./rows { Strike }
 
 // Rounds, in which `pace` gives the milliseconds that lead up to each strike of the practice.
 fn rounds(bell_count: Int, row_count: Int, pause: Int, pace: fn(Int) -> F64) -> List<Strike> {
@@ -107,6 +108,49 @@ test "speeding up makes a rough band look no rougher" {
   expect (hurried.sum(error => error.abs()) - steady.sum(error => error.abs())).abs() < 800 / 4
 }
 
+test "a band that speeds up at the same point in every whole pull doesn't stumble" {
+  bell_count = each(6, 9, 12)
+  lurch_at = each(0..2 * bell_count)
+  strikes = rounds(bell_count, 20, 100, at => F64(420 - 25 * ((at + lurch_at) / (2 * bell_count))))
+  expect worst_error(strikes) <= 50
+}
+
+// Makes the last few bells 60 ms late, in the rows that `is_dragging` picks.
+fn dragged(strikes: [Strike], from_bell: Int, is_dragging: fn(Int) -> Bool) -> List<Strike> {
+  strikes.map(strike => if strike.bell >= from_bell and is_dragging(strike.row) {
+    Strike { ..strike, time: strike.time + 60 }
+  } else {
+    strike
+  })
+}
+
+fn moves(from: [Strike], to: [Strike]) -> List<Int> {
+  List.filled_by(from.size, at => to[at].time - from[at].time)
+}
+
+test "dragging bells take all the blame in a short practice, or in part of a long one" {
+  bell_count = each(4, 6, 8, 12)
+  (row_count, last_dragged) = each((1, 1), (4, 4), (60, 10), (60, 30), (60, 50))
+  even = rounds(bell_count, row_count, 100, _ => 200.0)
+  strikes = dragged(even, bell_count / 2 + 2, row => row <= last_dragged)
+  expect errors(strikes) == moves(even, strikes)
+  expect fit(Practice(strikes)).pause == 100
+}
+
+test "dragging bells take all the blame, and no more, through a sudden change of speed" {
+  lurch_at = 240 + each(0..16)
+  even = rounds(8, 60, 100, at => if at < lurch_at { 280.0 } else { 230.0 })
+  strikes = dragged(even, 6, _ => true)
+  expect errors(strikes) == moves(even, strikes)
+}
+
+test "an evenly spaced row is faultless at its own speed, among rows that drag" {
+  pace = each(150.0, 200.0, 260.0)
+  strikes =
+    dragged(rounds(5, 40, 100, at => if at / 5 == 20 { pace } else { 200.0 }), 4, row => row != 21)
+  expect errors(strikes)[95..110] == [0, 0, 0, 60, 60, 0, 0, 0, 0, 0, 0, 0, 0, 60, 60]
+}
+
 test "one stray strike takes all the blame, wherever it is in the row" {
   bell_count = each(5, 6, 8, 12)
   var strikes = rounds(bell_count, 4, 100, _ => 200.0)
@@ -131,4 +175,20 @@ test "the pace from row to row allows for pauses, and for the rows that were set
 
 test "strikes that all have the same time don't stop the fit" {
   expect worst_error(rounds(4, 4, 100, _ => 0.0)) == 0
+}
+
+type Wild = first | soon | last
+
+test "wild times don't stop the fit, even when they recur as if they were habits" (
+  bell_count: BellCount,
+  times: List<Wild>,
+) {
+  if times.is_empty() { return }
+  strikes = List.filled_by(bell_count * 24, at => Strike {
+    row: at / bell_count + 1,
+    bell: at % bell_count + 1,
+    time: [0, 200, longest_practice_ms][Int(times[at % times.size])],
+  })
+
+  expect errors(strikes).size == strikes.size
 }

@@ -56,7 +56,7 @@ pub fn strongest_habit(analysis: Analysis, bell: Bell) -> Habit? {
   errors = (try summarize(blows)).errors
   candidates = situations(bell, analysis.practice.bells)
     .filter_map(situation => Habit { situation, summary: try summarize(situation.select(blows)) })
-  convincing = candidates.filter(habit => habit.is_convincing(errors.high - errors.low))
+  convincing = candidates.filter(habit => habit.is_convincing(errors.spread()))
   convincing.max_by(habit => habit.merit())
 }
 

@@ -3,6 +3,8 @@
 // Half of the values lie from `low` to `high`.
 pub data Quartiles { low: Int, median: Int, high: Int } where low <= median <= high
 
+pub fn Quartiles.spread(self) -> Int { @high - @low }
+
 pub fn quartiles(values: [Int]) -> Quartiles {
   require not values.is_empty()
   claim values.has(result.low) and values.has(result.high)
@@ -23,6 +25,21 @@ pub fn median(values: [Int]) -> Int {
   quartiles(values).median
 }
 
+// The slope of the line that most of the points lie on. Each point has a vote, which is the median
+// of the slopes from it to the others. No two points may have the same x.
+pub fn median_slope(points: [(Int, Int)]) -> Int {
+  require points.size >= 2
+
+  median(points.map(((x, y)) => {
+    var slopes = List<Int>()
+    for (other_x, other_y) in points {
+      if other_x != x { slopes.push((other_y - y) / (other_x - x)) }
+    }
+
+    median(slopes)
+  }))
+}
+
 expect quartiles([7]) == Quartiles { low: 7, median: 7, high: 7 }
 expect quartiles([10, 2]) == Quartiles { low: 2, median: 6, high: 10 }
 expect quartiles([9, 1, 900, 3, 5]) == Quartiles { low: 3, median: 5, high: 9 }
@@ -30,3 +47,6 @@ expect quartiles([80, 70, 60, 50, 40, 30, 20, 10]) == Quartiles { low: 30, media
 
 // Rounding favors neither early nor late.
 expect median([1, 2]) == 1 and median([-1, -2]) == -1
+
+// Two late points at the end don't tilt the other four.
+expect median_slope([(0, 0), (1, 280), (2, 560), (3, 840), (4, 1180), (5, 1460)]) == 280

@@ -28,7 +28,25 @@ pub fn stroke_of(number: RowNumber) -> Stroke {
   if number % 2 == 1 { :hand } else { :back }
 }
 
+// A pause is counted in hundredths of a beat, and by custom it's one whole beat.
+pub const customary_pause = 100
+
+// From the start of one row to the start of a later one, in hundredths of a beat. Any broken rows
+// that lie between the two took their share of the time, and of the pauses.
+pub fn span(from: RowNumber, to: RowNumber, bell_count: Int, pause: Int) -> Int {
+  handstrokes = (to + 1) / 2 - (from + 1) / 2
+  (to - from) * bell_count * 100 + handstrokes * pause
+}
+
 pub fn Row.times_heard(self, bell: Bell) -> Int { @strikes.count(strike => strike.bell == bell) }
+
+// The bell that a strike followed, which isn't known for a lead unless the row before was complete.
+pub fn bell_before(complete: [Row], at: Int, index: Int) -> Bell? {
+  if index > 0 { return complete[at].strikes[index - 1].bell }
+  previous = try complete.get(at - 1)
+  if previous.number + 1 != complete[at].number { return none }
+  previous.strikes.last()?.bell
+}
 
 spec fn holds_each_once(row: Row, bells: [Bell]) -> Bool {
   row.strikes.size == bells.size

@@ -8,9 +8,7 @@ test "the rows that are set aside are those with a mishap" {
   expect broken == [[41, 118, 119, 187], [23, 24, 57, 88, 89, 90, 141, 166], [], [204]]
 }
 
-// The beat is the band's own, and so it gives a little toward each ringer's habit. That shows most
-// at the lead, where there's nobody on the other side to hold it.
-test "the fit finds most of each ringer's lean, and invents none" {
+test "the fit finds nearly all of each ringer's lean, and invents none" {
   sample = each(Sample.all)
   analysis = judged(sample.recording().strikes)
   for at, ringer in sample.band().ringers {
@@ -19,7 +17,7 @@ test "the fit finds most of each ringer's lean, and invents none" {
     if ringer.lean == 0.0 {
       expect lean.abs() <= 3.0
     } else {
-      expect (if ringer.situation.place == 1 { 0.55 } else { 0.7 }) <= lean / ringer.lean <= 1.1
+      expect 0.8 <= lean / ringer.lean <= 1.1
     }
   }
 }

@@ -138,6 +138,41 @@ test "in a band that scatters, the late bells are always named, and the others s
   expect 95 <= median(practices.map(analysis => analysis.pause)) <= 105
 }
 
+test "the late bells are found even when every row at one stroke is broken" {
+  touch = Touch { row_count: 120, scatter: 15.0, faults: late([5, 6], 60) }
+  broken = each(0, 1)
+  heard =
+    touch.ring(seed: each(0..5)).filter(strike => strike.bell != 1 or strike.row % 2 != broken)
+  expect worst_misreading(judged(heard), touch) <= 10
+}
+
+test "a band that leaves a gap before its backstrokes is seldom given a habit for it" {
+  blamed = List.filled_by(50, seed => seed).count(seed => {
+    strikes = Touch { scatter: 15.0 }.ring(seed: seed)
+    analysis =
+      judged(strikes.map(strike => Strike { ..strike, time: strike.time + strike.row / 2 * 60 }))
+    analysis.practice.bells.any(bell => strongest_habit(analysis, bell) is not none)
+  })
+
+  expect blamed <= 5
+}
+
+// These are the figures that the README gives.
+test "a small habit reads small only while it's hard to tell from the scatter" {
+  set_time_limit(120s)
+  (ms, scatter, row_count, reading) = each(
+    (10, 0.0, 60, 10),
+    (30, 15.0, 60, 29),
+    (20, 15.0, 60, 16),
+    (10, 15.0, 60, 1),
+    (10, 15.0, 600, 9),
+  )
+  touch = Touch { row_count, scatter, faults: late([5, 6], ms) }
+  readings =
+    List.filled_by(50, seed => usual_error(judged(touch.ring(seed: seed)), Filter { bell: 6 }))
+  expect (median(readings) - reading).abs() <= 2
+}
+
 type BellCount = Int where 4 <= it <= 16
 type Pace = Int where 240 <= it <= 300
 type Pause = Int where 0 <= it <= 150

@@ -1,0 +1,176 @@
+// Measures how far each bell usually leans from the majority that keeps the beat, so that the beat
+// can be fitted without giving toward anyone's habit.
+//
+// One row can't show that. With a little scatter, two late bells at the back look just like a
+// slower pace. But a late bell takes no longer than the others to come round again, so this takes a
+// rough beat from that, and looks over the whole practice for the bells that agree about it.
+import ./quartiles { median, median_slope, quartiles }
+import ./rows { Bell, Row, Stroke, bell_before, customary_pause, span, stroke_of }
+
+// Each stroke is measured apart, so this is half of the strikes that a habit needs.
+const fewest_strikes = 5
+
+// Many situations are tried, so a lean has to be this many times what luck usually gives.
+const least_evidence = 3.5
+
+// A strike, and how late it was for the rough beat. `at` counts complete rows, and `index` the
+// strikes of its row, both from 0. `lurch_us` is how late it could seem with no fault of its own,
+// if the band's change of speed around that row came all at once.
+data Reading { at: Int, index: Int, bell: Bell, after: Bell?, error_us: Int, lurch_us: Int }
+
+// For each strike of each complete row, how many milliseconds late its bell usually is in that
+// situation. It's 0 unless the lean is clear.
+pub fn measure(complete: [Row]) -> List<List<Int>> {
+  marks = pace_marks(complete)
+  var leans = complete.map(row => List.filled(row.strikes.size, 0))
+  for stroke in Stroke.all {
+    at_stroke =
+      List.filled_by(complete.size, at => at).filter(at => stroke_of(complete[at].number) == stroke)
+    if at_stroke.size < fewest_strikes { continue }
+    rough = at_stroke.map(at => read_roughly(complete, at, marks))
+    for _, own in leveled(rough, steady_bells(rough)).group_by(reading => reading.bell) {
+      for lean in clear_leans(own) {
+        for reading in lean.readings { leans[reading.at][reading.index] = lean.ms }
+      }
+    }
+  }
+
+  leans
+}
+
+// The band's pace as it reached a strike, counting from the first strike of row 1.
+data Mark { strike: Int, pace_us: Int }
+
+// No pause comes between a handstroke and its backstroke, so those pairs give the pace alone. If
+// hardly any is whole, every row is paired with the next, and the pause is taken as customary.
+fn pace_marks(complete: [Row]) -> List<Mark> {
+  var whole_pulls = List<Mark>(), all = List<Mark>()
+  for at in 1..complete.size {
+    (from, to) = (complete[at - 1], complete[at])
+    mark = mark_between(from, to)
+    all.push(mark)
+    if stroke_of(from.number) == :hand and to.number == from.number + 1 { whole_pulls.push(mark) }
+  }
+
+  if whole_pulls.size >= fewest_strikes { whole_pulls } else { all }
+}
+
+// The pace at which most bells came round from one complete row to the other.
+fn mark_between(from: Row, to: Row) -> Mark {
+  bell_count = from.strikes.size
+  hundredths = span(from.number, to.number, bell_count, customary_pause)
+  paces = List.filled_by(bell_count, index => {
+    strike = from.strikes[index]
+    next = to.strikes.find_where(other => other.bell == strike.bell) else panic("it's complete")
+    (to.strikes[next].time - strike.time) * 100_000 / (hundredths + (next - index) * 100)
+  })
+
+  Mark { strike: (from.number + to.number - 1) * bell_count / 2, pace_us: median(paces) }
+}
+
+// The pace changes evenly from each mark to the next.
+fn pace_at(marks: [Mark], strike: Int) -> Int {
+  require not marks.is_empty()
+
+  next = marks.partition_point(mark => mark.strike < strike)
+  to = marks.get(next) else return marks[next - 1].pace_us
+  from = marks.get(next - 1) else return to.pace_us
+  from.pace_us + (to.pace_us - from.pace_us) * (strike - from.strike) / (to.strike - from.strike)
+}
+
+// The rough beat goes at the pace of the marks, and starts where the row's bells have it start.
+fn read_roughly(complete: [Row], at: Int, marks: [Mark]) -> List<Reading> {
+  row = complete[at]
+  bell_count = row.strikes.size
+  lead = (row.number - 1) * bell_count
+  var due_us = 0, starts = List<Int>()
+  for index, strike in row.strikes {
+    due_us += pace_at(marks, lead + index)
+    starts.push(strike.time * 1000 - due_us)
+  }
+
+  start_us = median(starts)
+
+  // After a sudden change of speed, the smaller part of a row misses the beat of the larger by that
+  // change at each gap. So it's the strikes furthest from the middle that could seem worst.
+  change_us = pace_at(marks, lead + 3 * bell_count) - pace_at(marks, lead - 2 * bell_count)
+  List.filled_by(starts.size, index => Reading {
+    at,
+    index,
+    bell: row.strikes[index].bell,
+    after: bell_before(complete, at, index),
+    error_us: starts[index] - start_us,
+    lurch_us: change_us * ((2 * index - bell_count + 1).abs() + 1) / 2,
+  })
+}
+
+fn errors(readings: [Reading]) -> List<Int> { readings.map(reading => reading.error_us) }
+
+// The bare majority of the bells that keep closest to one beat. A bell is judged by nearly its
+// worst miss, so that one with a habit in just one place is left out too.
+fn steady_bells(rough: [List<Reading>]) -> List<Bell> {
+  by_bell = rough.flat_map(row => row).group_by(reading => reading.bell)
+  agreed_us = middle_of_majority(by_bell.map((_, own) => median(errors(own))))
+  ranked = by_bell.map((bell, own) => {
+    misses = own.map(reading => (reading.error_us - agreed_us).abs()).sorted()
+    (misses[misses.size * 7 / 8], bell)
+  })
+
+  ranked.sorted()[..=ranked.size / 2].map(((_, bell)) => bell)
+}
+
+// The median of the bare majority of the values that lie closest together.
+fn middle_of_majority(values: [Int]) -> Int {
+  sorted = values.sorted()
+  half = sorted.size / 2
+  widths = List.filled_by(sorted.size - half, at => sorted[at + half] - sorted[at])
+  first = widths.find_min_by(width => width) else panic("there are values")
+  median(sorted[first..=first + half])
+}
+
+// Moves the rough beat onto the steady bells. It's tilted to fit them too, since a band may ring
+// one stroke quicker than the other, or leave a gap before its backstrokes.
+fn leveled(rough: [List<Reading>], steady: [Bell]) -> List<Reading> {
+  keeping = rough.map(row => row.filter(reading => steady.has(reading.bell)))
+  tilt_us =
+    median(keeping.map(row => median_slope(row.map(reading => (reading.index, reading.error_us)))))
+  var readings = List<Reading>()
+  for at, row in rough {
+    start_us = median(keeping[at].map(reading => reading.error_us - reading.index * tilt_us))
+    for reading in row {
+      readings.push(Reading {
+        ..reading,
+        error_us: reading.error_us - reading.index * tilt_us - start_us,
+      })
+    }
+  }
+
+  readings
+}
+
+data Lean { ms: Int, readings: List<Reading> }
+
+// One bell's leans at one stroke: throughout, in each place and after each bell. The strongest
+// comes last, so that it has the say over a strike that's in several.
+fn clear_leans(own: [Reading]) -> List<Lean> {
+  spread_us = quartiles(errors(own)).spread()
+  by_place = own.group_by(reading => reading.index).values()
+  by_bell_before = own.group_by(reading => reading.after).values()
+  (by_place + by_bell_before + [own])
+    .filter_map(readings => clear_lean(readings, spread_us))
+    .sorted_by(lean => i128(lean.ms) * lean.ms * lean.readings.size)
+}
+
+// Luck moves a median by about the spread of its values over the root of their number. A few may
+// lie close together by luck too, so they count as no tighter than all of that bell's strikes.
+fn clear_lean(readings: [Reading], bell_spread_us: Int) -> Lean? {
+  if readings.size < fewest_strikes { return none }
+  usual = quartiles(errors(readings))
+  luck_us = F64(max(usual.spread(), bell_spread_us)) / F64(readings.size).sqrt()
+  if F64(usual.median.abs()) <= least_evidence * luck_us { return none }
+
+  // A band that gains speed at the same point in every row isn't leaning.
+  lurch_us = median(readings.map(reading => reading.lurch_us))
+  if min(lurch_us, 0) <= usual.median <= max(lurch_us, 0) { return none }
+  Lean { ms: (usual.median + 500).floor_div(1000), readings }
+}
