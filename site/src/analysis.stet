@@ -86,6 +86,5 @@ pub proof fn even_rows_are_faultless(analysis: Analysis, at: Int, gap: Int) {
   claim every blow in analysis.rows[at].blows { blow.error() == 0 and not blow.is_stumble() }
 
   times = times_of(analysis.practice.complete[at])
-  prove every index, blow in analysis.rows[at].blows { blow.time == times[index] }
   prove unevenness(times) == 0
 }
