@@ -108,10 +108,12 @@ test "speeding up makes a rough band look no rougher" {
   expect (hurried.sum(error => error.abs()) - steady.sum(error => error.abs())).abs() < 800 / 4
 }
 
-test "a band that speeds up at the same point in every whole pull doesn't stumble" {
-  bell_count = each(6, 9, 12)
-  lurch_at = each(0..2 * bell_count)
-  strikes = rounds(bell_count, 20, 100, at => F64(420 - 25 * ((at + lurch_at) / (2 * bell_count))))
+test "a band that speeds up at the same point again and again doesn't stumble" {
+  (bell_count, rows_apart) = (each(6, 9, 12), each(2, 4))
+  period = bell_count * rows_apart
+  lurch_at = each(0..period)
+  strikes =
+    rounds(bell_count, 11 * rows_apart, 100, at => F64(420 - 25 * ((at + lurch_at) / period)))
   expect worst_error(strikes) <= 50
 }
 

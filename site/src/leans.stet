@@ -91,16 +91,19 @@ fn read_roughly(complete: [Row], at: Int, marks: [Mark]) -> List<Reading> {
 
   start_us = median(starts)
 
+  // The marks on either side of this row are a row before and a row after the nearest pause.
+  hand_lead = row.number / 2 * 2 * bell_count
+  change_us = pace_at(marks, hand_lead + bell_count) - pace_at(marks, hand_lead - bell_count)
+
   // After a sudden change of speed, the smaller part of a row misses the beat of the larger by that
   // change at each gap. So it's the strikes furthest from the middle that could seem worst.
-  change_us = pace_at(marks, lead + 3 * bell_count) - pace_at(marks, lead - 2 * bell_count)
   List.filled_by(starts.size, index => Reading {
     at,
     index,
     bell: row.strikes[index].bell,
     after: bell_before(complete, at, index),
     error_us: starts[index] - start_us,
-    lurch_us: change_us * ((2 * index - bell_count + 1).abs() + 1) / 2,
+    lurch_us: change_us * ((2 * index - bell_count + 1).abs() + 3) / 2,
   })
 }
 
@@ -169,8 +172,12 @@ fn clear_lean(readings: [Reading], bell_spread_us: Int) -> Lean? {
   luck_us = F64(max(usual.spread(), bell_spread_us)) / F64(readings.size).sqrt()
   if F64(usual.median.abs()) <= least_evidence * luck_us { return none }
 
-  // A band that gains speed at the same point in every row isn't leaning.
-  lurch_us = median(readings.map(reading => reading.lurch_us))
-  if min(lurch_us, 0) <= usual.median <= max(lurch_us, 0) { return none }
+  // A band that gains speed at the same point again and again isn't leaning.
+  side = if usual.median < 0 { -1 } else { 1 }
+  worse_half = readings.filter(reading => side * reading.error_us >= side * usual.median)
+  if side * usual.median <= side * median(worse_half.map(reading => reading.lurch_us)) {
+    return none
+  }
+
   Lean { ms: (usual.median + 500).floor_div(1000), readings }
 }

@@ -146,6 +146,18 @@ test "the late bells are found even when every row at one stroke is broken" {
   expect worst_misreading(judged(heard), touch) <= 10
 }
 
+test "a gradual change of speed doesn't hide small habits at the ends of a long row" {
+  touch = Touch {
+    bell_count: 13,
+    first_pace: 240,
+    last_pace: 291,
+    pause: 1,
+    faults: late([1, 2, 13], 20),
+  }
+
+  expect worst_misreading(judged(touch.ring()), touch) <= 3
+}
+
 test "a band that leaves a gap before its backstrokes is seldom given a habit for it" {
   blamed = List.filled_by(50, seed => seed).count(seed => {
     strikes = Touch { scatter: 15.0 }.ring(seed: seed)
