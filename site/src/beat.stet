@@ -69,10 +69,12 @@ pub fn fit(practice: Practice) -> Rhythm {
   outlines =
     List.filled_by(unleaned.size, at => outline(practice.complete[at].number, unleaned[at]))
   pause = usual_pause(outlines, practice.bells.size)
-  even = List.filled_by(
-    outlines.size,
-    at => beat_of(unleaned[at], steadied_pace(outlines, at, practice.bells.size, pause)),
-  )
+  even = List.filled_by(outlines.size, at => {
+    steadied = beat_of(unleaned[at], steadied_pace(outlines, at, practice.bells.size, pause))
+    if outlines.size == 1 or 0 < at < outlines.size - 1 { return steadied }
+    settled(steadied, unleaned[at], outlines[if at == 0 { 1 } else { at - 1 }].pace_us)
+  })
+
   beats = List.filled_by(practice.complete.size, at => {
     times = unleaned[at]
     before = even.get(at - 1)?.pace_us else pace_at_end(times.first_items(3), even[at])
@@ -118,6 +120,14 @@ fn beat_of(times: [Instant], suggested_pace_us: Int) -> Beat {
   Beat { start_us: median(starts), pace_us }
 }
 
+// Two stray bells can nearly line up with a third, and the first or last row has too few neighbors
+// to outvote them. So it takes the pace of the row beside it, if most of its bells fit that twice
+// as well.
+fn settled(own: Beat, times: [Instant], neighbor_pace_us: Int) -> Beat {
+  other = placed(Beat { start_us: 0, pace_us: neighbor_pace_us }, times)
+  if 2 * median(misses(other, times)) <= median(misses(own, times)) { other } else { own }
+}
+
 // A band may change speed partway through a row. So this tries beats that begin at the pace of the
 // row before and end at that of the row after, and takes one only if it fits better than `even`.
 fn bent_to_fit(even: Beat, times: [Instant], pace_before_us: Int, pace_after_us: Int) -> Beat {
@@ -134,7 +144,7 @@ fn bent_to_fit(even: Beat, times: [Instant], pace_before_us: Int, pace_after_us:
       change_us: pace_after_us - pace_before_us,
     }
 
-    bent = Beat { ..shape, start_us: median(starts_for(shape, times)) }
+    bent = placed(shape, times)
     missed = misses(bent, times)
     if missed.sum() < least_total and missed.all(miss => miss <= worst) {
       (best, least_total) = (bent, missed.sum())
@@ -154,6 +164,11 @@ fn pace_at_end(times: [Instant], even: Beat) -> Int {
 // How far each strike is from the beat, in either direction.
 fn misses(beat: Beat, times: [Instant]) -> List<Int> {
   List.filled_by(times.size, at => (times[at] - beat.due(at)).abs())
+}
+
+// A beat of this shape, which starts at 0, moved to where most of the row's bells struck.
+fn placed(shape: Beat, times: [Instant]) -> Beat {
+  Beat { ..shape, start_us: median(starts_for(shape, times)) }
 }
 
 // For each strike, the start that would put it exactly on a beat of this shape, which starts at 0.
@@ -205,7 +220,7 @@ data Outline { number: RowNumber, middle_us: Int, pace_us: Int }
 
 fn outline(number: RowNumber, times: [Instant]) -> Outline {
   pace_us = median_slope(List.filled_by(times.size, at => (at, times[at] * 1000)))
-  start_us = median(starts_for(Beat { start_us: 0, pace_us }, times))
+  start_us = placed(Beat { start_us: 0, pace_us }, times).start_us
   Outline { number, middle_us: start_us + pace_us * (times.size - 1) / 2, pace_us }
 }
 

@@ -91,6 +91,12 @@ test "a band that gains speed by fits and starts never stumbles" (
   expect worst_error(strikes) <= 50
 }
 
+test "a band that's gaining speed fast doesn't give its first row the pace of its second" {
+  gains: List<Int> = [0, 1, 2, 3, 3, 2, 3, 1, 0, 0]
+  strikes = rounds(12, 8, 100, at => F64(420 - gains.repeat(at).first_items(at).sum()))
+  expect worst_error(strikes) <= 50
+}
+
 test "a band that trebles its speed in eight rows doesn't stumble" {
   expect worst_error(rounds(each(4..=12), 8, 100, at => F64(420 - 3 * at))) <= 50
 }
@@ -159,6 +165,14 @@ test "one stray strike takes all the blame, wherever it is in the row" {
   (stray, error) = (each(0..strikes.size), each(-90, 60))
   strikes[stray].time += error
   expect errors(strikes) == List.filled_by(strikes.size, at => if at == stray { error } else { 0 })
+}
+
+test "a first or last row that nearly fits a second beat takes the band's" {
+  var strikes = rounds(5, 6, 100, _ => 200.0)
+  lead = each(0, 25)
+  strikes[lead + 2].time += 26
+  strikes[lead + 3].time += 52
+  expect errors(strikes)[lead..lead + 5] == [0, 0, 26, 52, 0]
 }
 
 test "a row whose ends are both spread out doesn't tilt the beat" {
