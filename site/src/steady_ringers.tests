@@ -1,93 +1,11 @@
 // While most of the band keeps the beat, a ringer who keeps it isn't blamed for another's habit.
-import random
-import ./analysis { Analysis, Blow }
+import ./analysis { Analysis }
 import ./filters { Filter }
 import ./habits { strongest_habit }
 import ./helpers { judged }
 import ./quartiles { median }
-import ./rows { Bell, Strike, Stroke }
-import ./summaries { summarize }
-
-// A bell strikes `ms` late in one situation.
-data Fault { bell: Bell, ms: Int, situation: Filter = Filter {} }
-
-// The first `working` bells ring Plain Bob, and the rest stay behind, so with none it's rounds. The
-// pace changes evenly at every strike, and `scatter` is a standard deviation.
-data Touch {
-  bell_count: Int = 6,
-  working: Int = 0,
-  row_count: Int = 60,
-  first_pace: Int = 280,
-  last_pace: Int = 280,
-  pause: Int = 100,
-  scatter: F64 = 0.0,
-  faults: List<Fault> = [],
-}
-
-fn late(bells: [Bell], ms: Int) -> List<Fault> { bells.map(bell => Fault { bell, ms }) }
-
-fn Touch.blameless(self) -> List<Bell> {
-  @rows()[0].filter(bell => @faults.all(fault => fault.bell != bell))
-}
-
-fn Touch.rows(self) -> List<List<Bell>> {
-  var rows = List<List<Bell>>(), row: List<Bell> = List.filled_by(@bell_count, at => at + 1)
-  for change in 1..=@row_count {
-    rows.push(row)
-    if @working == 0 { continue }
-    staying = if change % (2 * @working) == 0 { 2 } else { 1 - change % 2 }
-    for at in staying..@working - 1 by 2 { row.swap(at, at + 1) }
-  }
-
-  rows
-}
-
-fn Touch.pace_at(self, strike: Int) -> F64 {
-  F64(@first_pace) + F64((@last_pace - @first_pace) * strike) / F64(@row_count * @bell_count)
-}
-
-// The error with which each strike is rung, row by row, before any scatter.
-fn Touch.true_errors(self) -> List<List<Int>> {
-  var errors = List<List<Int>>(), after: Bell? = none
-  for at, bells in @rows() {
-    errors.push([])
-    for index, bell in bells {
-      blow = Blow { row: at + 1, bell, place: index + 1, after, time: 0, due: 0 }
-      fault = @faults.first_where(fault => fault.bell == bell and fault.situation.matches(blow))
-      errors[at].push(fault?.ms else 0)
-      after = bell
-    }
-  }
-
-  errors
-}
-
-fn Touch.ring(self, seed: Int = 0) -> List<Strike> {
-  errors = @true_errors()
-  var rng = random.new(seed), strikes = List<Strike>(), clock = 0.0
-  for at, bells in @rows() {
-    for index, bell in bells {
-      beats = if index == 0 and at % 2 == 0 { 1.0 + F64(@pause) / 100.0 } else { 1.0 }
-      clock += @pace_at(strikes.size) * beats
-      time = (clock + rng.normal() * @scatter).round().to_int_clamped() + errors[at][index]
-      strikes.push(Strike { row: at + 1, bell, time })
-    }
-  }
-
-  strikes
-}
-
-fn usual_error(analysis: Analysis, filter: Filter) -> Int {
-  summarize(filter.select(analysis.blows))?.lean() else panic("the situation never came up")
-}
-
-test "a touch is rung at the times, and in the order, that a ringer would expect" {
-  strikes = Touch { faults: late([5, 6], 60) }.ring()
-  expect strikes[..13].map(strike => strike.time - strikes[0].time)
-    == [0, 280, 560, 840, 1180, 1460, 1680, 1960, 2240, 2520, 2860, 3140, 3640]
-  expect Touch { working: 5 }.rows()[10] == [1, 3, 5, 2, 4, 6]
-  expect Touch { working: 6 }.rows()[12] == [1, 3, 5, 2, 6, 4]
-}
+import ./rows { Strike, Stroke }
+import ./touches { Fault, Touch, late, usual_error }
 
 test "in rounds, just the bells that are out are named, at the size of their errors" {
   touch = each(
