@@ -1,5 +1,6 @@
 import test_tabs { css, open_tab, wait }
 import ./helpers { known_strikes, open_with, plain_hunt, rung_with, wobbly_strikes }
+import ./touches { Touch }
 
 with test_tabs
 
@@ -25,6 +26,13 @@ test "when the back bells drag, the page blames just them, and shows the others'
   expect tab.texts(css(".late small")) == List.filled(2, "Usually by 60 ms · 60 times in 60")
   expect tab.texts(css(".overview .value"))[2..4] == ["200 → 200 ms", "1.0 beats"]
   expect tab.is_visible("120 stumbles over 50 ms")
+}
+
+test "when the whole band hurries its backstrokes, the page blames nobody, and shows their pause" {
+  touch = Touch { bell_count: 8, working: 8, row_count: 224, hurry: 20, scatter: 15.0 }
+  tab = open_with(touch.ring())
+  expect tab.texts(css(".what")) == List.filled(8, "No clear habit")
+  expect tab.texts(css(".overview .value"))[3] == "1.0 beats"
 }
 
 test "a ringer who misses both ways has no habit, but does have a typical miss" {

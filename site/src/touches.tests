@@ -9,13 +9,15 @@ import ./summaries { summarize }
 pub data Fault { bell: Bell, ms: Int, situation: Filter = Filter {} }
 
 // The first `working` bells ring Plain Bob, and the rest stay behind, so with none it's rounds. The
-// pace changes evenly at every strike, and `scatter` is a standard deviation.
+// pace changes evenly at every strike, and each gap at backstroke is `hurry` ms shorter than that.
+// `scatter` is a standard deviation.
 pub data Touch {
   bell_count: Int = 6,
   working: Int = 0,
   row_count: Int = 60,
   first_pace: Int = 280,
   last_pace: Int = 280,
+  hurry: Int = 0,
   pause: Int = 100,
   scatter: F64 = 0.0,
   faults: List<Fault> = [],
@@ -40,7 +42,9 @@ fn Touch.rows(self) -> List<List<Bell>> {
 }
 
 pub fn Touch.pace_at(self, strike: Int) -> F64 {
-  F64(@first_pace) + F64((@last_pace - @first_pace) * strike) / F64(@row_count * @bell_count)
+  is_backstroke = strike / @bell_count % 2 == 1
+  F64(if is_backstroke { @first_pace - @hurry } else { @first_pace })
+    + F64((@last_pace - @first_pace) * strike) / F64(@row_count * @bell_count)
 }
 
 // The error with which each strike is rung, row by row, before any scatter.
@@ -84,4 +88,10 @@ test "a touch is rung at the times, and in the order, that a ringer would expect
     == [0, 280, 560, 840, 1180, 1460, 1680, 1960, 2240, 2520, 2860, 3140, 3640]
   expect Touch { working: 5 }.rows()[10] == [1, 3, 5, 2, 4, 6]
   expect Touch { working: 6 }.rows()[12] == [1, 3, 5, 2, 6, 4]
+}
+
+test "a touch that hurries its backstrokes has a handstroke's pause" {
+  strikes = Touch { bell_count: 8, hurry: 10 }.ring()
+  expect [1, 7, 8, 9, 15, 16].map(at => strikes[at].time - strikes[0].time)
+    == [280, 1960, 2230, 2500, 4120, 4680]
 }

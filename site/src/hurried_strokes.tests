@@ -1,0 +1,76 @@
+// A pace that the band keeps together at one stroke is part of its beat.
+import ./analysis { Analysis }
+import ./filters { Filter }
+import ./habits { strongest_habit }
+import ./helpers { judged }
+import ./quartiles { median }
+import ./rows { Stroke }
+import ./touches { Fault, Touch, usual_error }
+
+const major = Touch { bell_count: 8, working: 8, row_count: 224, hurry: 10 }
+
+const maximus = Touch {
+  bell_count: 12,
+  working: 12,
+  row_count: 264,
+  first_pace: 200,
+  last_pace: 200,
+  hurry: 10,
+}
+
+fn hundred_practices(touch: Touch) -> List<Analysis> {
+  List.filled_by(100, seed => judged(Touch { ..touch, scatter: 15.0 }.ring(seed: seed)))
+}
+
+// In how many of the practices a bell that has no habit is given one.
+fn wrongly_blamed(practices: [Analysis], touch: Touch) -> Int {
+  blameless = touch.blameless()
+  practices.count(analysis => blameless.any(bell => strongest_habit(analysis, bell) is not none))
+}
+
+test "a band that rings one stroke quicker is seldom given a habit, and its rows aren't tilted" {
+  set_time_limit(120s)
+  touch = each(
+    major,
+    Touch { working: 6, row_count: 120, hurry: 15 },
+    Touch { working: 5, row_count: 120, first_pace: 265, last_pace: 265, hurry: -15 },
+    maximus,
+    Touch { ..major, last_pace: 240 },
+  )
+  practices = hundred_practices(touch)
+  expect wrongly_blamed(practices, touch) <= 10
+  for stroke in Stroke.all {
+    for place in [1, touch.bell_count] {
+      usual = practices.map(analysis => usual_error(analysis, Filter { stroke, place }))
+      expect median(usual).abs() <= 4
+    }
+  }
+}
+
+test "twelve bells that hurry their backstrokes seldom stumble" {
+  set_time_limit(120s)
+  stumbles =
+    hundred_practices(maximus).map(analysis => analysis.blows.count(blow => blow.is_stumble()))
+  expect median(stumbles) <= 8
+}
+
+test "a ringer who's out in one place or at one stroke is named, and isn't taken for the pace" {
+  set_time_limit(120s)
+  at_hand = Filter { stroke: :hand }
+  touch = each(
+    Touch { ..major, faults: [Fault { bell: 3, ms: -50, situation: Filter { place: 1 } }] },
+    Touch {
+      faults: [
+        Fault { bell: 1, ms: -50, situation: at_hand },
+        Fault { bell: 6, ms: 50, situation: at_hand },
+      ],
+    },
+  )
+  practices = hundred_practices(touch)
+  expect wrongly_blamed(practices, touch) <= 10
+  for fault in touch.faults {
+    sizes = practices.filter_map(analysis => strongest_habit(analysis, fault.bell)?.summary.lean())
+    expect sizes.size == 100 and sizes.all(size => size * fault.ms > 0)
+    expect 40 <= median(sizes).abs() <= 60
+  }
+}
