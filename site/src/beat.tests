@@ -73,6 +73,19 @@ test "a sudden change of speed is no fault, even in the middle of a row" {
   expect worst_error(strikes) == 0
 }
 
+// How much a band that hurries its backstrokes takes off the gap before this strike.
+fn hurried(at: Int, bell_count: Int, hurry: Int) -> F64 { F64(at / bell_count % 2 * hurry) }
+
+test "a sudden change of speed is no fault in a band that rings one stroke quicker" {
+  (bell_count, hurry) = (each(4, 6, 8, 12), each(-15, 30))
+  (lurch_at, new_pace) = (bell_count * 4 + each(0..24), each(150.0, 230.0))
+  strikes = rounds(bell_count, 12, 100, at => {
+    (if at < lurch_at { 200.0 } else { new_pace }) - hurried(at, bell_count, hurry)
+  })
+
+  expect worst_error(strikes) == 0
+}
+
 test "a sudden change in the first or last row is no fault, given two gaps at each pace" {
   bell_count = each(6, 8, 12)
   lurch_at = each(0, 3) * bell_count + each(3..=bell_count - 2)
@@ -112,6 +125,24 @@ test "speeding up makes a rough band look no rougher" {
   steady = errors(roughened(rounds(8, 100, 100, _ => 220.0), 20.0))
   hurried = errors(roughened(rounds(8, 100, 100, at => 220.0 - F64(at / 80) * 6.0), 20.0))
   expect (hurried.sum(error => error.abs()) - steady.sum(error => error.abs())).abs() < 800 / 4
+}
+
+type Hurry = Int where -40 <= it <= 40
+
+// Each spell of forty rows has a hurry of its own.
+test "hurrying a stroke makes a rough band look no rougher, even if it comes and goes" (
+  bell_count: BellCount,
+  spells: (Hurry, Hurry, Hurry),
+) {
+  hurries = [spells.0, spells.1, spells.2]
+  even = rounds(bell_count, 120, 100, _ => 220.0)
+  uneven = rounds(bell_count, 120, 100, at => {
+    220.0 - hurried(at, bell_count, hurries[at / bell_count / 40])
+  })
+
+  total_miss =
+    [even, uneven].map(strikes => errors(roughened(strikes, 15.0)).sum(error => error.abs()))
+  expect (total_miss[1] - total_miss[0]).abs() < even.size / 2
 }
 
 test "a band that speeds up at the same point again and again doesn't stumble" {

@@ -5,7 +5,7 @@ import ./habits { strongest_habit }
 import ./helpers { judged }
 import ./quartiles { median }
 import ./rows { Stroke }
-import ./touches { Fault, Touch, usual_error }
+import ./touches { Fault, Touch, late, usual_error }
 
 const major = Touch { bell_count: 8, working: 8, row_count: 224, hurry: 10 }
 
@@ -72,5 +72,27 @@ test "a ringer who's out in one place or at one stroke is named, and isn't taken
     sizes = practices.filter_map(analysis => strongest_habit(analysis, fault.bell)?.summary.lean())
     expect sizes.size == 100 and sizes.all(size => size * fault.ms > 0)
     expect 40 <= median(sizes).abs() <= 60
+  }
+}
+
+test "the pace of a stroke doesn't hide small habits at the back in rounds, or pass them on" {
+  set_time_limit(120s)
+  situation = each(Filter {}, Filter { stroke: :hand }, Filter { stroke: :back })
+  faults = late([5, 6], 30).map(fault => Fault { ..fault, situation })
+  touch = Touch { hurry: each(-15, 15), faults }
+  practices = hundred_practices(touch)
+  expect wrongly_blamed(practices, touch) <= 10
+  for Fault { bell, .. } in faults {
+    usual = practices.map(analysis => usual_error(analysis, situation.narrowed(:bell(bell))))
+    expect 27 <= median(usual) <= 33
+  }
+}
+
+test "a stroke keeps its own pace even when every row at the other is broken" {
+  (broken, heard) = each((0, Stroke.hand), (1, Stroke.back))
+  strikes = Touch { ..maximus, scatter: 15.0 }.ring(seed: each(0..5))
+  analysis = judged(strikes.filter(strike => strike.bell != 1 or strike.row % 2 != broken))
+  for place in [1, 12] {
+    expect usual_error(analysis, Filter { stroke: heard, place }).abs() <= 4
   }
 }

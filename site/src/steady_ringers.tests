@@ -105,6 +105,7 @@ test "a small habit reads small only while it's hard to tell from the scatter" {
 
 type BellCount = Int where 4 <= it <= 16
 type Pace = Int where 240 <= it <= 300
+type Hurry = Int where -40 <= it <= 40
 type Pause = Int where 0 <= it <= 150
 type Miss = Int where 20 <= it <= 100
 type Pick = Int where 0 <= it < 16
@@ -114,12 +115,13 @@ type Pattern = rounds | changes | covered
 type When = always | stroke(Stroke) | place(Pick) | after(Pick)
 data DrawnFault { bell: Pick, is_early: Bool, size: Miss, when: When }
 
-// Any band in which more than half of the bells keep the beat.
+// Any band in which more than half of the bells keep the beat, with either stroke the quicker.
 data DrawnTouch {
   bell_count: BellCount,
   pattern: Pattern,
   first_pace: Pace,
   last_pace: Pace,
+  hurry: Hurry?,
   pause: Pause,
   faults: List<DrawnFault>,
 }
@@ -154,6 +156,7 @@ fn DrawnTouch.touch(self) -> Touch {
     working,
     first_pace: @first_pace,
     last_pace: @last_pace,
+    hurry: @hurry else 0,
     pause: @pause,
     faults,
   }
@@ -204,4 +207,18 @@ test "whichever few bells are out in a band that scatters, each usually reads as
   analysis = judged(touch.ring(seed: seed))
   expect worst_misreading(analysis, touch) <= 10
   expect (analysis.pause - touch.pause).abs() <= 8
+}
+
+// A tilted beat favors no bell in changes, so this goes by place. A bell's habit may be a place's
+// too, which is why it's the misreadings that are compared.
+test "in a band that scatters, no place reads early or late for the pace of its stroke" (
+  drawn: DrawnTouch,
+  seed: u16,
+) {
+  touch = Touch { ..drawn.touch(), row_count: 240, scatter: 10.0 }
+  truth = touch.true_errors()
+  for _, blows in judged(touch.ring(seed: seed)).blows
+      .group_by(blow => (blow.place, blow.stroke())) {
+    expect median(blows.map(blow => blow.error() - truth[blow.row - 1][blow.place - 1])).abs() <= 10
+  }
 }
