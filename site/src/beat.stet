@@ -2,10 +2,11 @@
 //
 // First each bell's usual lean is taken off its strikes, so that the beat doesn't give toward it.
 // Then each complete row gets an even beat of its own, which sits where most of its bells struck.
-// Its pace is steadied by the rows on either side, so that a late lead can't tilt the beat toward
-// itself, and it may bend once within the row. Last, the row as it was rung has to bear the beat
-// out, which is why a row that's evenly spaced is faultless at any speed.
+// Its pace is steadied by the rows on either side, allowing for the band's lilt, so that a late
+// lead can't tilt the beat toward itself, and it may bend once within the row. Last, the row as it
+// was rung has to bear the beat out, which is why an evenly spaced row is faultless at any speed.
 import ./leans
+import ./lilts
 import ./quartiles { median, median_slope, quartiles }
 import ./rows { Practice, Row, RowNumber, customary_pause, longest_practice_ms, span, stroke_of }
 
@@ -66,19 +67,22 @@ pub fn fit(practice: Practice) -> Rhythm {
   usual = leans.measure(practice.complete)
   unleaned =
     List.filled_by(usual.size, at => without_leans(times_of(practice.complete[at]), usual[at]))
-  outlines =
-    List.filled_by(unleaned.size, at => outline(practice.complete[at].number, unleaned[at]))
+  outlines = outlines_of(practice.complete, unleaned)
   pause = usual_pause(outlines, practice.bells.size)
   even = List.filled_by(outlines.size, at => {
-    steadied = beat_of(unleaned[at], steadied_pace(outlines, at, practice.bells.size, pause))
+    has_leans = usual[at].any(lean => lean != 0)
+    steadied =
+      beat_of(unleaned[at], steadied_pace(outlines, at, practice.bells.size, pause, has_leans))
     if outlines.size == 1 or 0 < at < outlines.size - 1 { return steadied }
-    settled(steadied, unleaned[at], outlines[if at == 0 { 1 } else { at - 1 }].pace_us)
+    neighbor = outlines[if at == 0 { 1 } else { at - 1 }]
+    settled(steadied, unleaned[at], neighbor.pace_us - neighbor.lilt_us + outlines[at].lilt_us)
   })
 
   beats = List.filled_by(practice.complete.size, at => {
     times = unleaned[at]
-    before = even.get(at - 1)?.pace_us else pace_at_end(times.first_items(3), even[at])
-    after = even.get(at + 1)?.pace_us else pace_at_end(times.last_items(3), even[at])
+    before =
+      pace_beside(even, outlines, at, at - 1) else pace_at_end(times.first_items(3), even[at])
+    after = pace_beside(even, outlines, at, at + 1) else pace_at_end(times.last_items(3), even[at])
     borne_out(bent_to_fit(even[at], times, before, after), times_of(practice.complete[at]))
   })
 
@@ -122,8 +126,9 @@ fn beat_of(times: [Instant], suggested_pace_us: Int) -> Beat {
 
 // Two stray bells can nearly line up with a third, and the first or last row has too few neighbors
 // to outvote them. So it takes the pace of the row beside it, if most of its bells fit that twice
-// as well.
+// as well and its own isn't perfect.
 fn settled(own: Beat, times: [Instant], neighbor_pace_us: Int) -> Beat {
+  if misses(own, times).sum() == 0 { return own }
   other = placed(Beat { start_us: 0, pace_us: neighbor_pace_us }, times)
   if 2 * median(misses(other, times)) <= median(misses(own, times)) { other } else { own }
 }
@@ -152,6 +157,11 @@ fn bent_to_fit(even: Beat, times: [Instant], pace_before_us: Int, pace_after_us:
   }
 
   best
+}
+
+// The pace that the row at `beside` would have had at the stroke of the row at `at`.
+fn pace_beside(even: [Beat], outlines: [Outline], at: Int, beside: Int) -> Int? {
+  (try even.get(beside)).pace_us - outlines[beside].lilt_us + outlines[at].lilt_us
 }
 
 // The first and last rows lack a neighbor, so the strikes at that end stand in for it. It takes two
@@ -215,22 +225,32 @@ proof fn starts_agree(times: [Instant], pace_us: Int, a: Int, b: Int) {
   gaps_add_up(times, min(a, b), max(a, b))
 }
 
-// Where a row lies and how fast it goes, judging by that row alone.
-data Outline { number: RowNumber, middle_us: Int, pace_us: Int }
+// Where a row lies and how fast it goes, judging by that row alone. `lilt_us` is the part of its
+// pace that the band adds at that stroke, and takes off at the other.
+data Outline { number: RowNumber, middle_us: Int, pace_us: Int, lilt_us: Int = 0 }
 
-fn outline(number: RowNumber, times: [Instant]) -> Outline {
-  pace_us = median_slope(List.filled_by(times.size, at => (at, times[at] * 1000)))
-  start_us = placed(Beat { start_us: 0, pace_us }, times).start_us
-  Outline { number, middle_us: start_us + pace_us * (times.size - 1) / 2, pace_us }
+fn outlines_of(complete: [Row], unleaned: [List<Instant>]) -> List<Outline> {
+  paces_us =
+    unleaned.map(times => median_slope(List.filled_by(times.size, at => (at, times[at] * 1000))))
+  lilts_us = lilts.measure(complete, paces_us)
+  List.filled_by(complete.size, at => {
+    (times, pace_us) = (unleaned[at], paces_us[at])
+    start_us = placed(Beat { start_us: 0, pace_us }, times).start_us
+    middle_us = start_us + pace_us * (times.size - 1) / 2
+    Outline { number: complete[at].number, middle_us, pace_us, lilt_us: lilts_us[at] }
+  })
 }
 
+// The pause is counted in the beats of the handstroke that it leads into.
 fn usual_pause(outlines: [Outline], bell_count: Int) -> Int {
   var pauses = List<Int>()
   for at in 1..outlines.size {
     (before, row) = (outlines[at - 1], outlines[at])
     pace_us = (before.pace_us + row.pace_us) / 2
-    if stroke_of(row.number) == :hand and row.number == before.number + 1 and pace_us > 0 {
-      pauses.push((row.middle_us - before.middle_us) * 100 / pace_us - bell_count * 100)
+    beat_us = pace_us + row.lilt_us
+    if stroke_of(row.number) == :hand and row.number == before.number + 1 and beat_us > 0 {
+      gap_us = row.middle_us - before.middle_us - (bell_count - 1) * pace_us
+      pauses.push(gap_us * 100 / beat_us - 100)
     }
   }
 
@@ -239,19 +259,36 @@ fn usual_pause(outlines: [Outline], bell_count: Int) -> Int {
 
 // The median of a row's own pace, the pace that led into it and the pace that led out. While the
 // band is changing speed that's the row's own, and otherwise the other two outvote a stray bell.
-fn steadied_pace(outlines: [Outline], at: Int, bell_count: Int, pause: Int) -> Int {
+fn steadied_pace(
+  outlines: [Outline],
+  at: Int,
+  bell_count: Int,
+  pause: Int,
+  has_leans: Bool,
+) -> Int {
   row = outlines[at]
 
   // One neighbor alone would drag the first or last row of a band that's changing speed.
   before = outlines.get(at - 1) else return row.pace_us
   after = outlines.get(at + 1) else return row.pace_us
+
+  // With the other stroke broken on both sides, there's no telling its share of the time. So the
+  // rows' own paces are used, unless they'd just bring back any error in a lean.
+  is_alone = [before, after].all(other => stroke_of(other.number) == stroke_of(row.number))
+  if is_alone and not has_leans { return median([before.pace_us, row.pace_us, after.pace_us]) }
+
   median([
-    pace_between(before, row, bell_count, pause),
+    pace_between(before, row, bell_count, pause) + row.lilt_us,
     row.pace_us,
-    pace_between(row, after, bell_count, pause),
+    pace_between(row, after, bell_count, pause) + row.lilt_us,
   ])
 }
 
+// The mean of the two strokes' paces, from the middle of one row to the middle of a later one.
 fn pace_between(from: Outline, to: Outline, bell_count: Int, pause: Int) -> Int {
-  (to.middle_us - from.middle_us) * 100 / span(from.number, to.number, bell_count, pause)
+  // The strokes' lilts cancel, except in the pauses and in a gap that leads into the other stroke.
+  hand_lilt_us = if stroke_of(to.number) == :hand { to.lilt_us } else { -to.lilt_us }
+  more_at_hand = span(from.number, to.number, 0, pause) + 100 * (to.number % 2 - from.number % 2)
+  without_lilt = i128(to.middle_us - from.middle_us) * 100 - i128(more_at_hand) * hand_lilt_us
+  Int(without_lilt / span(from.number, to.number, bell_count, pause))
 }

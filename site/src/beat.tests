@@ -28,9 +28,11 @@ fn errors(strikes: [Strike]) -> List<Int> {
 
 fn worst_error(strikes: [Strike]) -> Int { errors(strikes).map(error => error.abs()).max() else 0 }
 
+fn total_miss(strikes: [Strike]) -> Int { errors(strikes).sum(error => error.abs()) }
+
 // Moves each strike by a random amount, which is the same for the same strike on every call.
-fn roughened(strikes: [Strike], spread: F64) -> List<Strike> {
-  var rng = random.new(7)
+fn roughened(strikes: [Strike], spread: F64, seed: Int = 7) -> List<Strike> {
+  var rng = random.new(seed)
   strikes.map(strike => {
     Strike { ..strike, time: strike.time + (rng.normal() * spread).round().to_int_clamped() }
   })
@@ -140,9 +142,12 @@ test "hurrying a stroke makes a rough band look no rougher, even if it comes and
     220.0 - hurried(at, bell_count, hurries[at / bell_count / 40])
   })
 
-  total_miss =
-    [even, uneven].map(strikes => errors(roughened(strikes, 15.0)).sum(error => error.abs()))
-  expect (total_miss[1] - total_miss[0]).abs() < even.size / 2
+  // Luck can give a lean to either band, so it takes several practices to compare them.
+  extra = List.filled_by(5, seed => {
+    total_miss(roughened(uneven, 15.0, seed: seed)) - total_miss(roughened(even, 15.0, seed: seed))
+  })
+
+  expect median(extra).abs() < even.size / 2
 }
 
 test "a band that speeds up at the same point again and again doesn't stumble" {
@@ -220,22 +225,42 @@ test "the pace from row to row allows for pauses, and for the rows that were set
   expect pace_between(row, Outline { ..row, number: 6, middle_us: 6200 }, 6, 50) == 200
 }
 
+test "the pace from row to row is the mean of the two strokes' paces" {
+  // Six bells at 210 and 190, with a pause of half a beat.
+  hand = Outline { number: 1, middle_us: 525, pace_us: 210, lilt_us: 10 }
+  back = Outline { number: 2, middle_us: 1715, pace_us: 190, lilt_us: -10 }
+  next = Outline { ..hand, number: 3, middle_us: 3030 }
+  expect pace_between(hand, back, 6, 50) == 200
+  expect pace_between(back, next, 6, 50) == 200
+  expect pace_between(hand, next, 6, 50) == 200
+}
+
 test "strikes that all have the same time don't stop the fit" {
   expect worst_error(rounds(4, 4, 100, _ => 0.0)) == 0
 }
 
 type Wild = first | soon | last
 
+fn wild_strikes(bell_count: Int, times: [Wild]) -> List<Strike> {
+  List.filled_by(bell_count * 24, at => Strike {
+    row: at / bell_count + 1,
+    bell: at % bell_count + 1,
+    time: [0, 200, longest_practice_ms][Int(times[at % times.size])],
+  })
+}
+
 test "wild times don't stop the fit, even when they recur as if they were habits" (
   bell_count: BellCount,
   times: List<Wild>,
 ) {
   if times.is_empty() { return }
-  strikes = List.filled_by(bell_count * 24, at => Strike {
-    row: at / bell_count + 1,
-    bell: at % bell_count + 1,
-    time: [0, 200, longest_practice_ms][Int(times[at % times.size])],
-  })
+  expect errors(wild_strikes(bell_count, times)).size == bell_count * 24
+}
 
-  expect errors(strikes).size == strikes.size
+test "wild times that give a vast pause and a vast lilt don't stop the fit" {
+  times: List<Wild> = [
+    :last, :last, :soon, :last, :last, :last, :soon, :soon, :last, :soon,
+    :first, :first, :first, :first, :first, :first, :last, :soon, :last, :soon,
+  ]
+  expect errors(wild_strikes(5, times)).size == 120
 }

@@ -27,7 +27,7 @@ view Help(on.close) {
     <h3>"The beat"</h3>
     <p>
       "There’s no metronome. Each row’s beat sits where most of its bells struck, at a pace that’s steadied by the rows on either side. "
-      "So a band can speed up together without blame, as “The runaway” does. "
+      "So a band can speed up together without blame, as “The runaway” does, or ring one stroke quicker than the other. "
       "A ringer who’s usually early or late doesn’t pull the beat along, so long as more than half of the bells keep to it. "
       "A strike that’s more than {stumble_ms} ms from the beat is a stumble. "
       "The beat is fitted once, to every complete row, and filtering never moves it."

@@ -96,3 +96,12 @@ test "a stroke keeps its own pace even when every row at the other is broken" {
     expect usual_error(analysis, Filter { stroke: heard, place }).abs() <= 4
   }
 }
+
+test "one wild strike doesn't upset the pace of a stroke, or the habits behind it" {
+  touch = Touch { working: each(0, 5), hurry: each(-15, 15), faults: late([5, 6], 30) }
+  var strikes = touch.ring()
+  strikes[each(120..132)].time += 20_000
+  analysis = judged(strikes)
+  expect [1, 2, 3, 4, 5, 6].map(bell => usual_error(analysis, Filter { bell }))
+    == [0, 0, 0, 0, 30, 30]
+}

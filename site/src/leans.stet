@@ -4,7 +4,8 @@
 // One row can't show that. With a little scatter, two late bells at the back look just like a
 // slower pace. But a late bell takes no longer than the others to come round again, so this takes a
 // rough beat from that, and looks over the whole practice for the bells that agree about it.
-import ./quartiles { median, median_slope, quartiles }
+import ./quartiles { closest_majority, median, median_slope, quartiles }
+import ./rough_lilt { more_at_hand }
 import ./rows { Bell, Row, Stroke, bell_before, customary_pause, span, stroke_of }
 
 // Each stroke is measured apart, so this is half of the strikes that a habit needs.
@@ -16,18 +17,16 @@ const least_evidence = 3.5
 // A strike, and how late it was for the rough beat. `at` counts complete rows, and `index` the
 // strikes of its row, both from 0. `lurch_us` is how late it could seem with no fault of its own,
 // if the band's change of speed around that row came all at once.
-data Reading { at: Int, index: Int, bell: Bell, after: Bell?, error_us: Int, lurch_us: Int }
+pub data Reading { at: Int, index: Int, bell: Bell, after: Bell?, error_us: Int, lurch_us: Int }
 
 // For each strike of each complete row, how many milliseconds late its bell usually is in that
 // situation. It's 0 unless the lean is clear.
 pub fn measure(complete: [Row]) -> List<List<Int>> {
-  marks = pace_marks(complete)
+  // It takes one reading to find the band's lilt, and another to allow for it.
+  lilt_us = rough_lilt.measure(read_strokes(complete, 0))
   var leans = complete.map(row => List.filled(row.strikes.size, 0))
-  for stroke in Stroke.all {
-    at_stroke =
-      List.filled_by(complete.size, at => at).filter(at => stroke_of(complete[at].number) == stroke)
-    if at_stroke.size < fewest_strikes { continue }
-    rough = at_stroke.map(at => read_roughly(complete, at, marks))
+  for rough in read_strokes(complete, lilt_us) {
+    if rough.is_empty() { continue }
     for _, own in leveled(rough, steady_bells(rough)).group_by(reading => reading.bell) {
       for lean in clear_leans(own) {
         for reading in lean.readings { leans[reading.at][reading.index] = lean.ms }
@@ -43,26 +42,30 @@ data Mark { strike: Int, pace_us: Int }
 
 // No pause comes between a handstroke and its backstroke, so those pairs give the pace alone. If
 // hardly any is whole, every row is paired with the next, and the pause is taken as customary.
-fn pace_marks(complete: [Row]) -> List<Mark> {
+fn pace_marks(complete: [Row], lilt_us: Int) -> List<Mark> {
   var whole_pulls = List<Mark>(), all = List<Mark>()
   for at in 1..complete.size {
     (from, to) = (complete[at - 1], complete[at])
-    mark = mark_between(from, to)
+    is_whole_pull = stroke_of(from.number) == :hand and to.number == from.number + 1
+    mark = mark_between(from, to, if is_whole_pull { lilt_us } else { 0 })
     all.push(mark)
-    if stroke_of(from.number) == :hand and to.number == from.number + 1 { whole_pulls.push(mark) }
+    if is_whole_pull { whole_pulls.push(mark) }
   }
 
   if whole_pulls.size >= fewest_strikes { whole_pulls } else { all }
 }
 
-// The pace at which most bells came round from one complete row to the other.
-fn mark_between(from: Row, to: Row) -> Mark {
+// The pace at which most bells came round from one complete row to the other. A lilt can be taken
+// off only if the two are a whole pull.
+fn mark_between(from: Row, to: Row, lilt_us: Int) -> Mark {
   bell_count = from.strikes.size
   hundredths = span(from.number, to.number, bell_count, customary_pause)
   paces = List.filled_by(bell_count, index => {
     strike = from.strikes[index]
     next = to.strikes.find_where(other => other.bell == strike.bell) else panic("it's complete")
-    (to.strikes[next].time - strike.time) * 100_000 / (hundredths + (next - index) * 100)
+    lap_us =
+      (to.strikes[next].time - strike.time) * 1000 - lilt_us * more_at_hand(index, next, bell_count)
+    lap_us * 100 / (hundredths + (next - index) * 100)
   })
 
   Mark { strike: (from.number + to.number - 1) * bell_count / 2, pace_us: median(paces) }
@@ -78,14 +81,28 @@ fn pace_at(marks: [Mark], strike: Int) -> Int {
   from.pace_us + (to.pace_us - from.pace_us) * (strike - from.strike) / (to.strike - from.strike)
 }
 
-// The rough beat goes at the pace of the marks, and starts where the row's bells have it start.
-fn read_roughly(complete: [Row], at: Int, marks: [Mark]) -> List<Reading> {
+// The handstroke rows and then the backstroke rows, with none at a stroke that has too few to show
+// a lean. The rough beat adds `lilt_us` to each handstroke gap, and takes it off at backstroke.
+fn read_strokes(complete: [Row], lilt_us: Int) -> List<List<List<Reading>>> {
+  marks = pace_marks(complete, lilt_us)
+  Stroke.all.map(stroke => {
+    at_stroke =
+      List.filled_by(complete.size, at => at).filter(at => stroke_of(complete[at].number) == stroke)
+    if at_stroke.size < fewest_strikes { return [] }
+    extra_us = if stroke == :hand { lilt_us } else { -lilt_us }
+    at_stroke.map(at => read_roughly(complete, at, marks, extra_us))
+  })
+}
+
+// The rough beat goes at the pace of the marks plus `extra_us`, and starts where the row's bells
+// have it start.
+fn read_roughly(complete: [Row], at: Int, marks: [Mark], extra_us: Int) -> List<Reading> {
   row = complete[at]
   bell_count = row.strikes.size
   lead = (row.number - 1) * bell_count
   var due_us = 0, starts = List<Int>()
   for index, strike in row.strikes {
-    due_us += pace_at(marks, lead + index)
+    due_us += pace_at(marks, lead + index) + extra_us
     starts.push(strike.time * 1000 - due_us)
   }
 
@@ -113,7 +130,7 @@ fn errors(readings: [Reading]) -> List<Int> { readings.map(reading => reading.er
 // worst miss, so that one with a habit in just one place is left out too.
 fn steady_bells(rough: [List<Reading>]) -> List<Bell> {
   by_bell = rough.flat_map(row => row).group_by(reading => reading.bell)
-  agreed_us = middle_of_majority(by_bell.map((_, own) => median(errors(own))))
+  agreed_us = median(closest_majority(by_bell.map((_, own) => median(errors(own)))))
   ranked = by_bell.map((bell, own) => {
     misses = own.map(reading => (reading.error_us - agreed_us).abs()).sorted()
     (misses[misses.size * 7 / 8], bell)
@@ -122,17 +139,8 @@ fn steady_bells(rough: [List<Reading>]) -> List<Bell> {
   ranked.sorted()[..=ranked.size / 2].map(((_, bell)) => bell)
 }
 
-// The median of the bare majority of the values that lie closest together.
-fn middle_of_majority(values: [Int]) -> Int {
-  sorted = values.sorted()
-  half = sorted.size / 2
-  widths = List.filled_by(sorted.size - half, at => sorted[at + half] - sorted[at])
-  first = widths.find_min_by(width => width) else panic("there are values")
-  median(sorted[first..=first + half])
-}
-
-// Moves the rough beat onto the steady bells. It's tilted to fit them too, since a band may ring
-// one stroke quicker than the other, or leave a gap before its backstrokes.
+// Moves the rough beat onto the steady bells. It's tilted to fit them too, since the lilt is only
+// rough, and a band may leave a gap before its backstrokes.
 fn leveled(rough: [List<Reading>], steady: [Bell]) -> List<Reading> {
   keeping = rough.map(row => row.filter(reading => steady.has(reading.bell)))
   tilt_us =

@@ -25,6 +25,21 @@ pub fn median(values: [Int]) -> Int {
   quartiles(values).median
 }
 
+pub fn mean(values: [Int]) -> Int {
+  require not values.is_empty()
+
+  Int(values.sum(value => i128(value)) / values.size)
+}
+
+// The bare majority of the values that lie closest together.
+pub fn closest_majority(values: [Int]) -> List<Int> {
+  sorted = values.sorted()
+  half = sorted.size / 2
+  widths = List.filled_by(sorted.size - half, at => sorted[at + half] - sorted[at])
+  first = widths.find_min_by(width => width) else panic("there are values")
+  sorted[first..=first + half]
+}
+
 // The slope of the line that most of the points lie on. Each point has a vote, which is the median
 // of the slopes from it to the others. No two points may have the same x.
 pub fn median_slope(points: [(Int, Int)]) -> Int {
@@ -47,6 +62,9 @@ expect quartiles([80, 70, 60, 50, 40, 30, 20, 10]) == Quartiles { low: 30, media
 
 // Rounding favors neither early nor late.
 expect median([1, 2]) == 1 and median([-1, -2]) == -1
+
+expect mean([0, 0, 30]) == 10 and mean([Int.max_value(); 2]) == Int.max_value()
+expect closest_majority([60, 0, 61, 2, -1]) == [-1, 0, 2]
 
 // Two late points at the end don't tilt the other four.
 expect median_slope([(0, 0), (1, 280), (2, 560), (3, 840), (4, 1180), (5, 1460)]) == 280

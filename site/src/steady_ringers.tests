@@ -76,6 +76,36 @@ test "a gradual change of speed doesn't hide small habits at the ends of a long 
   expect worst_misreading(judged(touch.ring()), touch) <= 3
 }
 
+test "two bells in five that are out aren't taken for a quicker stroke, or hidden by one" {
+  (at_hand, at_back) = (Filter { stroke: :hand }, Filter { stroke: :back })
+  touch = each(
+    Touch { faults: late([5], 20) + [Fault { bell: 3, ms: 20, situation: at_back }] },
+    Touch { working: 4, faults: late([1], -20) + late([2], 85) },
+    Touch { working: 4, faults: [1, 2].map(bell => Fault { bell, ms: 20, situation: at_hand }) },
+  )
+  rung = Touch { ..touch, bell_count: 5, hurry: each(-12, 0, 4, 12) }
+  heard = rung.ring().filter(strike => strike.bell != 1 or not 2 <= strike.row <= 4)
+  expect worst_misreading(judged(each(rung.ring(), heard)), rung) <= 3
+}
+
+test "bells that are out at one stroke, in a band that hurries one and gains speed, read truly" {
+  faults = [(2, -54), (3, -54), (4, 42), (5, 58)].map(((bell, ms)) => {
+    Fault { bell, ms, situation: Filter { stroke: :hand } }
+  })
+
+  touch = Touch {
+    bell_count: 11,
+    working: 11,
+    first_pace: 300,
+    last_pace: 244,
+    hurry: -10,
+    pause: 0,
+    faults,
+  }
+
+  expect worst_misreading(judged(touch.ring()), touch) <= 3
+}
+
 test "a band that leaves a gap before its backstrokes is seldom given a habit for it" {
   blamed = List.filled_by(50, seed => seed).count(seed => {
     strikes = Touch { scatter: 15.0 }.ring(seed: seed)
