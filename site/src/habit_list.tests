@@ -1,5 +1,6 @@
 import test_tabs { css, open_tab, wait }
 import ./helpers { known_strikes, open_with, plain_hunt, rung_with, wobbly_strikes }
+import ./rows { Strike }
 import ./touches { Touch }
 
 with test_tabs
@@ -33,6 +34,26 @@ test "when the whole band hurries its backstrokes, the page blames nobody, and s
   tab = open_with(touch.ring())
   expect tab.texts(css(".what")) == List.filled(8, "No clear habit")
   expect tab.texts(css(".overview .value"))[3] == "1.0 beats"
+}
+
+test "two changes of speed a row apart give nobody a stumble or a habit" {
+  var strikes = List<Strike>(), time = 0
+  for at in 0..160 {
+    pace = if at < 84 { 260 } else if at < 92 { 220 } else { 180 }
+    if at > 0 {
+      time += if at % 16 == 0 { 2 * pace } else { pace }
+    }
+
+    strikes.push(Strike { row: at / 8 + 1, bell: at % 8 + 1, time })
+  }
+
+  expect strikes[80..96].map(strike => strike.time) == [
+    22100, 22360, 22620, 22880, 23100, 23320, 23540, 23760,
+    23980, 24200, 24420, 24640, 24820, 25000, 25180, 25360,
+  ]
+  tab = open_with(strikes)
+  expect tab.is_visible("0 stumbles over 50 ms")
+  expect tab.texts(css(".what")) == List.filled(8, "No clear habit")
 }
 
 test "a ringer who misses both ways has no habit, but does have a typical miss" {
