@@ -40,6 +40,7 @@ fn roughened(strikes: [Strike], spread: F64, seed: Int = 7) -> List<Strike> {
 
 type BellCount = Int where 4 <= it <= 12
 type Pace = Int where 120 <= it <= 400
+type Hurry = Int where -40 <= it <= 40
 
 test "a band's own pause is measured, and is no fault" {
   pause = each(0, 80, 100, 150)
@@ -88,6 +89,41 @@ test "a sudden change of speed is no fault in a band that rings one stroke quick
   expect worst_error(strikes) == 0
 }
 
+type Jump = Int where 0 <= it <= 50
+type Pick = Int where 0 <= it < 12
+
+// A sudden change of speed, at the strike of its row that's picked.
+data Lurch { pick: Pick, ms: Jump }
+
+test "sudden changes of speed in row after row are no fault, if they all go the same way" (
+  bell_count: BellCount,
+  lurches: (Lurch, Lurch, Lurch),
+  is_gaining: Bool,
+  hurry: Hurry?,
+) {
+  first_row = each(10, 11)
+  strikes = rounds(bell_count, 30, 100, at => {
+    var changed = 0
+    for later, lurch in [lurches.0, lurches.1, lurches.2] {
+      if at >= (first_row + later) * bell_count + lurch.pick % bell_count { changed += lurch.ms }
+    }
+
+    F64(if is_gaining { 330 - changed } else { 180 + changed })
+      - hurried(at, bell_count, hurry else 0)
+  })
+
+  expect worst_error(strikes) == 0
+}
+
+test "a stray strike near a sudden change of speed makes nobody else stumble" {
+  bell_count = each(6, 8, 12)
+  lurch_at = bell_count * 10 + each(0..bell_count)
+  var strikes = rounds(bell_count, 24, 100, at => if at < lurch_at { 280.0 } else { 240.0 })
+  stray = bell_count * 9 + each(0..bell_count * 3)
+  strikes[stray].time += each(-70, 70)
+  for at, error in errors(strikes) { expect at == stray or error.abs() <= 50 }
+}
+
 test "a sudden change in the first or last row is no fault, given two gaps at each pace" {
   bell_count = each(6, 8, 12)
   lurch_at = each(0, 3) * bell_count + each(3..=bell_count - 2)
@@ -128,8 +164,6 @@ test "speeding up makes a rough band look no rougher" {
   hurried = errors(roughened(rounds(8, 100, 100, at => 220.0 - F64(at / 80) * 6.0), 20.0))
   expect (hurried.sum(error => error.abs()) - steady.sum(error => error.abs())).abs() < 800 / 4
 }
-
-type Hurry = Int where -40 <= it <= 40
 
 // Each spell of forty rows has a hurry of its own.
 test "hurrying a stroke makes a rough band look no rougher, even if it comes and goes" (
