@@ -139,16 +139,45 @@ fn bent_to_fit(even: Beat, times: [Instant], pace_before_us: Int, pace_after_us:
   require times.size >= 2
   claim if is_fair(even, times) { is_fair(result, times) }
 
+  change_us = pace_after_us - pace_before_us
+  bends = List.filled_by(times.size - 2, at => at + 1)
+  all_the_way = best_fit(even, times, bends.map(bend => Beat {
+    start_us: 0,
+    pace_us: pace_before_us,
+    bend,
+    change_us,
+  }))
+
+  // If the rows beside this one changed speed too, it makes only part of the change between them.
+  // Such a beat could also give toward a stray bell. So it's tried only if the change could explain
+  // every miss, and it has to fit a third better.
+  missed = misses(all_the_way, times)
+  if missed.any(miss => miss * 1000 > change_us.abs() * times.size) { return all_the_way }
+  part_way = best_fit(
+    even,
+    times,
+    bends.map(bend => bent_part_way(times, bend, pace_before_us, pace_after_us)),
+  )
+  if 3 * misses(part_way, times).sum() < 2 * missed.sum() { part_way } else { all_the_way }
+}
+
+// The row's own pace on each side of the bend, as far as those lie on the way from the pace before
+// to the pace after.
+fn bent_part_way(times: [Instant], bend: Int, pace_before_us: Int, pace_after_us: Int) -> Beat {
+  last = times.size - 1
+  first_us = median([pace_before_us, (times[bend] - times[0]) * 1000 / bend, pace_after_us])
+  second_us = median([first_us, (times[last] - times[bend]) * 1000 / (last - bend), pace_after_us])
+  Beat { start_us: 0, pace_us: first_us, bend, change_us: second_us - first_us }
+}
+
+// Whichever of `even` and these shapes misses least in all, without adding to the worst miss.
+fn best_fit(even: Beat, times: [Instant], shapes: [Beat]) -> Beat {
+  require times.size >= 2
+  claim if is_fair(even, times) { is_fair(result, times) }
+
   worst = misses(even, times).max() else panic("the row has strikes")
   var best = even, least_total = misses(even, times).sum()
-  for bend in 1..times.size - 1 {
-    shape = Beat {
-      start_us: 0,
-      pace_us: pace_before_us,
-      bend,
-      change_us: pace_after_us - pace_before_us,
-    }
-
+  for shape in shapes {
     bent = placed(shape, times)
     missed = misses(bent, times)
     if missed.sum() < least_total and missed.all(miss => miss <= worst) {
