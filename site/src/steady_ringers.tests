@@ -117,6 +117,16 @@ test "a band that leaves a gap before its backstrokes is seldom given a habit fo
   expect blamed <= 5
 }
 
+// This is a limit that the README gives.
+test "when the band waits for a slow bell in rounds, the bell before it can be named instead" {
+  analysis = judged(Touch {}.ring().map(strike => {
+    waits = if strike.bell >= 2 { strike.row } else { strike.row - 1 }
+    Strike { ..strike, time: strike.time + waits * 60 }
+  }))
+
+  expect analysis.practice.bells.filter(bell => strongest_habit(analysis, bell) is not none) == [1]
+}
+
 // These are the figures that the README gives.
 test "a small habit reads small only while it's hard to tell from the scatter" {
   set_time_limit(120s)
