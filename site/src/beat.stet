@@ -175,12 +175,13 @@ fn best_fit(even: Beat, times: [Instant], shapes: [Beat]) -> Beat {
   require times.size >= 2
   claim if is_fair(even, times) { is_fair(result, times) }
 
-  worst = misses(even, times).max() else panic("the row has strikes")
-  var best = even, least_total = misses(even, times).sum()
+  missed_evenly = misses(even, times)
+  worst = missed_evenly.max() else panic("the row has strikes")
+  var best = even, least_total = missed_evenly.sum()
   for shape in shapes {
     bent = placed(shape, times)
     missed = misses(bent, times)
-    if missed.sum() < least_total and missed.all(miss => miss <= worst) {
+    if missed.all(miss => miss <= worst) and missed.sum() < least_total {
       (best, least_total) = (bent, missed.sum())
     }
   }

@@ -105,3 +105,17 @@ test "one wild strike doesn't upset the pace of a stroke, or the habits behind i
   expect [1, 2, 3, 4, 5, 6].map(bell => usual_error(analysis, Filter { bell }))
     == [0, 0, 0, 0, 30, 30]
 }
+
+test "the pace of a stroke doesn't hide small habits in a long practice either" {
+  touch = Touch {
+    row_count: each(601, 2000),
+    hurry: each(-15, 15),
+    scatter: 15.0,
+    faults: late([5, 6], 30),
+  }
+
+  analysis = judged(touch.ring())
+  for bell in 1..=6 {
+    expect (usual_error(analysis, Filter { bell }) - (if bell >= 5 { 30 } else { 0 })).abs() <= 3
+  }
+}

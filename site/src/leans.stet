@@ -14,6 +14,9 @@ const fewest_strikes = 5
 // Many situations are tried, so a lean has to be this many times what luck usually gives.
 const least_evidence = 3.5
 
+// This many rows give the lilt well enough to measure leans by, so a peal needn't be read twice.
+const rows_for_lilt = 600
+
 // A strike, and how late it was for the rough beat. `at` counts complete rows, and `index` the
 // strikes of its row, both from 0. `lurch_us` is how late it could seem with no fault of its own,
 // if the band's change of speed around that row came all at once.
@@ -23,7 +26,8 @@ pub data Reading { at: Int, index: Int, bell: Bell, after: Bell?, error_us: Int,
 // situation. It's 0 unless the lean is clear.
 pub fn measure(complete: [Row]) -> List<List<Int>> {
   // It takes one reading to find the band's lilt, and another to allow for it.
-  lilt_us = rough_lilt.measure(read_strokes(complete, 0))
+  middle = complete[max(complete.size - rows_for_lilt, 0) / 2..].first_items(rows_for_lilt)
+  lilt_us = rough_lilt.measure(read_strokes(middle, 0))
   var leans = complete.map(row => List.filled(row.strikes.size, 0))
   for rough in read_strokes(complete, lilt_us) {
     if rough.is_empty() { continue }
