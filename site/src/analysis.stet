@@ -31,10 +31,10 @@ pub type Analysis {
 }
   // The complete rows are the ones that are judged, and each is judged fairly.
   claim @rows.size == @practice.complete.size and @rows.size > 0
-  claim every at, row in @practice.complete { is_judged_fairly(@rows[at], row) }
+  claim every at, row in @practice.complete { is_judged_fairly(@rows[at], row, @practice.complete) }
   claim @blows == @rows.flat_map(row => row.blows)
 
-spec fn is_judged_fairly(judged: JudgedRow, row: Row) -> Bool {
+spec fn is_judged_fairly(judged: JudgedRow, row: Row, complete: [Row]) -> Bool {
   judged.number == row.number
     and judged.blows.size == row.strikes.size
     and every at, blow in judged.blows {
@@ -42,7 +42,21 @@ spec fn is_judged_fairly(judged: JudgedRow, row: Row) -> Bool {
         and blow.place == at + 1
         and blow.bell == row.strikes[at].bell
         and blow.time == row.strikes[at].time
+        and (if at > 0 {
+          blow.after == row.strikes[at - 1].bell
+        } else {
+          follows_row_before(blow, complete)
+        })
         and (blow.time - blow.due).abs() <= unevenness(times_of(row))
+    }
+}
+
+// A lead follows the last bell of the row that's numbered one less. If that row was broken or
+// skipped, it follows no bell at all, however many complete rows came earlier.
+spec fn follows_row_before(lead: Blow, complete: [Row]) -> Bool {
+  (lead.after is not none) == complete.any(row => row.number == lead.row - 1)
+    and every row in complete {
+      if row.number == lead.row - 1 { lead.after == row.strikes.last()?.bell }
     }
 }
 

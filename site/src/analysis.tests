@@ -1,4 +1,5 @@
 import ./helpers { judged, plain_hunt, rung, rung_with }
+import ./rows { Strike }
 
 test "a blow knows its place, its stroke, the bell that it followed and its error" {
   analysis =
@@ -13,6 +14,18 @@ test "a blow knows its place, its stroke, the bell that it followed and its erro
 test "a lead follows the last bell of the row before, unless that was set aside" {
   analysis = judged(rung(["1234", "2143", "241", "4231", "4321"]))
   expect analysis.rows.map(row => row.blows[0].after) == [none, some(4), none, some(1)]
+}
+
+test "a lead follows no bell after a skipped row, or at the start of a file that begins late" {
+  strikes = rung(["1234", "2143", "2413", "", "4321", "3412"]).filter(strike => strike.row > 1)
+  expect judged(strikes).rows.map(row => row.blows[0].after) == [none, some(3), none, some(1)]
+}
+
+test "a bell follows the one that sounded before it, and in a clash the one that's listed first" {
+  strikes =
+    [(4, 600), (3, 200), (1, 0), (2, 200)].map(((bell, time)) => Strike { row: 1, bell, time })
+  expect judged(strikes).blows.map(blow => (blow.bell, blow.after else 0))
+    == [(1, 0), (3, 1), (2, 3), (4, 2)]
 }
 
 test "the strikes of a broken row aren't judged, and don't move the beat" {

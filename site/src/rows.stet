@@ -69,6 +69,11 @@ pub type Practice {
 }
   claim every row in @complete { holds_each_once(row, @bells) }
   claim every row in @broken { not holds_each_once(row, @bells) }
+  // The complete rows are in order, and each has its strikes in the order that they sounded.
+  claim every later, row in @complete {
+    every earlier in 0..later { @complete[earlier].number < row.number }
+  }
+  claim every row in @complete { row.strikes.is_sorted_by(strike => strike.time) }
 
 pub fn Practice.new(strikes: [Strike]) -> Practice {
   // Every row is either kept or set aside, and never both.
