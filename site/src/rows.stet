@@ -67,6 +67,9 @@ pub type Practice {
   pub readonly complete: List<Row>,
   pub readonly broken: List<Row>,
 }
+  claim every later, bell in @bells {
+    every earlier in 0..later { @bells[earlier] < bell }
+  }
   claim every row in @complete { holds_each_once(row, @bells) }
   claim every row in @broken { not holds_each_once(row, @bells) }
   // The complete rows are in order, and each has its strikes in the order that they sounded.
@@ -78,6 +81,12 @@ pub type Practice {
 pub fn Practice.new(strikes: [Strike]) -> Practice {
   // Every row is either kept or set aside, and never both.
   claim is_permutation(result.complete + result.broken, gather(strikes))
+
+  // None is lost or made up: there's one for each number from the first that was heard to the last.
+  spec numbers = strikes.map(strike => strike.row)
+  claim result.complete.size + result.broken.size
+    == (numbers.max() else 0) - (numbers.min() else 1) + 1
+  claim every bell: Bell { result.bells.has(bell) == is_in_use(bell, gather(strikes)) }
 
   rows = gather(strikes)
   bells = bells_in_use(rows)
@@ -95,6 +104,8 @@ fn gather(strikes: [Strike]) -> List<Row> {
   }
 
   claim every at, row in result { row.number == result[0].number + at }
+  claim result.first()?.number == strikes.map(strike => strike.row).min()
+  claim result.last()?.number == strikes.map(strike => strike.row).max()
   claim every row in result {
     is_permutation(row.strikes, strikes.filter(strike => strike.row == row.number))
   }
@@ -116,10 +127,24 @@ fn gather(strikes: [Strike]) -> List<Row> {
 
 // A bell belongs to the band if it's heard in a tenth of the rows. So one mistyped number breaks
 // only its own row, while a bell that's often missed is still looked for in every row.
+spec fn is_in_use(bell: Bell, rows: [Row]) -> Bool {
+  with_bell = rows.count(row => row.strikes.any(strike => strike.bell == bell))
+  with_bell > 0 and 10 * with_bell >= rows.count(row => row.strikes.size > 0)
+}
+
 fn bells_in_use(rows: [Row]) -> List<Bell> {
+  claim every bell: Bell { result.has(bell) == is_in_use(bell, rows) }
+  claim every later, bell in result {
+    every earlier in 0..later { result[earlier] < bell }
+  }
+
   rows_heard = rows.count(row => not row.strikes.is_empty())
   var bells = List<Bell>()
   for bell in 1..=most_bells {
+    invariant every other: Bell {
+      bells.has(other) == (other < bell and is_in_use(other, rows))
+    }
+
     rows_with_bell = rows.count(row => row.times_heard(bell) > 0)
     if rows_with_bell > 0 and rows_with_bell * 10 >= rows_heard { bells.push(bell) }
   }
@@ -129,12 +154,37 @@ fn bells_in_use(rows: [Row]) -> List<Bell> {
 
 pub type Fault = silent | missing(Bell) | repeated(Bell, times: Int) | stranger(Bell)
 
+spec fn has_fault(row: Row, bells: [Bell], fault: Fault) -> Bool {
+  match fault {
+    :silent => row.strikes.size == 0
+    :missing(bell) => row.strikes.size > 0
+      and bells.has(bell)
+      and row.strikes.count(strike => strike.bell == bell) == 0
+    :repeated(bell, times) =>
+      bells.has(bell) and times > 1 and row.strikes.count(strike => strike.bell == bell) == times
+    :stranger(bell) => not bells.has(bell) and row.strikes.count(strike => strike.bell == bell) > 0
+  }
+}
+
+spec fn bell_at_fault(fault: Fault) -> Int {
+  match fault {
+    :silent => 0
+    :missing(bell) | :repeated(bell, _) | :stranger(bell) => bell
+  }
+}
+
 // What's wrong with a row.
 pub fn Row.faults(self, bells: [Bell]) -> List<Fault> {
+  claim every fault: Fault { result.has(fault) == has_fault(self, bells, fault) }
+
   if @strikes.is_empty() { return [:silent] }
 
   var faults = List<Fault>()
   for bell in 1..=most_bells {
+    invariant every fault: Fault {
+      faults.has(fault) == (bell_at_fault(fault) < bell and has_fault(self, bells, fault))
+    }
+
     times = @times_heard(bell)
     if not bells.has(bell) {
       if times > 0 { faults.push(:stranger(bell)) }

@@ -31,6 +31,11 @@ test "a bell that's missed in most rows still belongs to the band" {
   expect numbers(practice.complete) == [10]
 }
 
+test "a bell belongs to the band from a tenth of the rows in which anything was heard" {
+  expect Practice(rung(["12345"] + List.filled(10, "1234"[..]))).bells == [1, 2, 3, 4]
+  expect Practice(rung(["12345", ""] + List.filled(9, "1234"[..]))).bells == [1, 2, 3, 4, 5]
+}
+
 test "a band may ring the back bells of a larger tower" {
   practice = Practice(rung(["5678", "6587"]))
   expect practice.bells == [5, 6, 7, 8] and practice.broken.is_empty()
