@@ -5,18 +5,61 @@ pub data Quartiles { low: Int, median: Int, high: Int } where low <= median <= h
 
 pub fn Quartiles.spread(self) -> Int { @high - @low }
 
+// Whether the value would be at this index if the values were put in order.
+spec fn has_rank(value: Int, rank: Int, values: [Int]) -> Bool {
+  values.count(other => other < value) <= rank < values.count(other => other <= value)
+}
+
+// The middle value, or the mean of the middle two, rounded toward zero.
+pub spec fn is_median(middle: Int, values: [Int]) -> Bool {
+  any below in values {
+    any above in values {
+      has_rank(below, (values.size - 1) / 2, values)
+        and has_rank(above, values.size / 2, values)
+        and middle == (below + above) / 2
+    }
+  }
+}
+
+pub spec fn are_quartiles(found: Quartiles, values: [Int]) -> Bool {
+  has_rank(found.low, values.size / 4, values)
+    and is_median(found.median, values)
+    and has_rank(found.high, values.size - 1 - values.size / 4, values)
+}
+
 pub fn quartiles(values: [Int]) -> Quartiles {
   require not values.is_empty()
   claim values.has(result.low) and values.has(result.high)
+  claim are_quartiles(result, values)
+
+  // At least half of the values reach the median, from either side.
+  claim 2 * values.count(value => value >= result.median) >= values.size
+  claim 2 * values.count(value => value <= result.median) >= values.size
 
   sorted = values.sorted()
   last = sorted.size - 1
   (below, above) = (sorted[last / 2], sorted[sorted.size / 2])
+  prove every rank, value in sorted { has_rank(value, rank, values) } by {
+    index_is_rank(sorted, rank)
+  }
+
   Quartiles {
     low: sorted[sorted.size / 4],
     median: (below + above) / 2,
     high: sorted[last - sorted.size / 4],
   }
+}
+
+proof fn index_is_rank(sorted: [Int], rank: Int) {
+  require 0 <= rank < sorted.size
+  require every later in 0..sorted.size {
+    every earlier in 0..later { sorted[earlier] <= sorted[later] }
+  }
+
+  claim has_rank(sorted[rank], rank, sorted)
+
+  prove sorted[rank..].count(other => other < sorted[rank]) == 0
+  prove sorted[..rank + 1].count(other => other <= sorted[rank]) == rank + 1
 }
 
 pub fn median(values: [Int]) -> Int {

@@ -1,7 +1,7 @@
 // The figures behind the charts.
 import ./analysis { Analysis, Blow }
 import ./filters { Choice, Facet, Filter }
-import ./quartiles { Quartiles, median, quartiles }
+import ./quartiles { Quartiles, are_quartiles, is_median, median, quartiles }
 
 // How some strikes went. `errors` is in milliseconds, and `typical_miss` is their median distance
 // from the beat in either direction.
@@ -24,6 +24,17 @@ pub fn summarize(blows: [Blow]) -> Summary? {
       and summary.early == blows.count(blow => blow.time < blow.due)
       and summary.late == blows.count(blow => blow.time > blow.due)
       and summary.stumbles == blows.count(blow => (blow.time - blow.due).abs() > 50)
+  }
+
+  claim if result is some(summary) {
+    are_quartiles(summary.errors, blows.map(blow => blow.time - blow.due))
+      and is_median(summary.typical_miss, blows.map(blow => (blow.time - blow.due).abs()))
+  }
+
+  // "Usually" never overstates: at least half of the strikes were that late, or that early.
+  claim if result is some(summary) {
+    2 * blows.count(blow => blow.time - blow.due >= summary.lean()) >= blows.size
+      and 2 * blows.count(blow => blow.time - blow.due <= summary.lean()) >= blows.size
   }
 
   if blows.is_empty() { return none }
