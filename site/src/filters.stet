@@ -7,7 +7,29 @@ import ./rows { Bell, Stroke }
 pub type Facet = bell | stroke | place | after
 pub type Choice = bell(Bell) | stroke(Stroke) | place(Int) | after(Bell)
 
+spec fn facet_of(choice: Choice) -> Facet {
+  match choice {
+    :bell(_) => :bell
+    :stroke(_) => :stroke
+    :place(_) => :place
+    :after(_) => :after
+  }
+}
+
+// Whether a band of these bells could ring a strike of which the choice is true.
+spec fn could_arise(choice: Choice, bells: [Bell]) -> Bool {
+  match choice {
+    :bell(bell) | :after(bell) => bells.has(bell)
+    :stroke(_) => true
+    :place(place) => 1 <= place <= bells.size
+  }
+}
+
 pub fn Facet.choices(self, bells: [Bell]) -> List<Choice> {
+  claim every choice: Choice {
+    result.has(choice) == (facet_of(choice) == self and could_arise(choice, bells))
+  }
+
   match self {
     :bell => bells.map(bell => Choice.bell(bell))
     :stroke => Stroke.all.map(stroke => Choice.stroke(stroke))
@@ -22,6 +44,15 @@ pub data Filter {
   stroke: Stroke? = none,
   place: Int? = none,
   after: Bell? = none,
+}
+
+spec fn is_chosen(filter: Filter, choice: Choice) -> Bool {
+  match choice {
+    :bell(bell) => filter.bell == some(bell)
+    :stroke(stroke) => filter.stroke == some(stroke)
+    :place(place) => filter.place == some(place)
+    :after(bell) => filter.after == some(bell)
+  }
 }
 
 pub fn Filter.matches(self, blow: Blow) -> Bool {
@@ -43,6 +74,8 @@ spec fn is_true_of(choice: Choice, blow: Blow) -> Bool {
 }
 
 pub fn Filter.choices(self) -> List<Choice> {
+  claim every choice: Choice { result.has(choice) == is_chosen(self, choice) }
+
   var chosen = List<Choice>()
   if @bell is some(bell) { chosen.push(:bell(bell)) }
   if @stroke is some(stroke) { chosen.push(:stroke(stroke)) }
@@ -51,10 +84,23 @@ pub fn Filter.choices(self) -> List<Choice> {
   chosen
 }
 
-pub fn Filter.has(self, choice: Choice) -> Bool { @narrowed(choice) == self }
+pub fn Filter.has(self, choice: Choice) -> Bool {
+  claim result == is_chosen(self, choice)
+
+  @narrowed(choice) == self
+}
 
 // The choice replaces any other of its facet.
 pub fn Filter.narrowed(self, choice: Choice) -> Filter {
+  claim every other: Choice {
+    is_chosen(result, other)
+      == (if facet_of(other) == facet_of(choice) {
+        other == choice
+      } else {
+        is_chosen(self, other)
+      })
+  }
+
   match choice {
     :bell(bell) => Filter { ..self, bell }
     :stroke(stroke) => Filter { ..self, stroke }
@@ -66,6 +112,11 @@ pub fn Filter.narrowed(self, choice: Choice) -> Filter {
 // What a click does: it makes a choice, or takes it back if it's been made.
 pub fn Filter.toggled(self, choice: Choice) -> Filter {
   claim result.has(choice) == not @has(choice)
+  claim every other: Choice {
+    if other != choice {
+      is_chosen(result, other) == (is_chosen(self, other) and facet_of(other) != facet_of(choice))
+    }
+  }
 
   if not @has(choice) { return @narrowed(choice) }
   match choice {
