@@ -19,6 +19,7 @@ pub fn Habit.agreeing(self) -> Int {
 // number of strikes, and with how few of them went the other way.
 fn Habit.evidence(self) -> Int {
   require @summary.count > 0
+  claim if @summary.lean() != 0 { result == weight(@summary) }
 
   // A lean of over ten seconds is a slip of the pen, and its square could overflow.
   lean = min(@summary.lean().abs(), 10_000)
@@ -30,6 +31,9 @@ fn Habit.evidence(self) -> Int {
 // lead would be told so only of whichever stroke happened to look worse.
 fn Habit.merit(self) -> Int {
   require @summary.count > 0
+  claim if @summary.lean() != 0 and @situation.bell is not none {
+    result == weight_per_choice(self)
+  }
 
   @evidence() / max(@situation.choices().size, 1)
 }
@@ -43,6 +47,46 @@ fn Habit.is_convincing(self, spread: Int) -> Bool {
     and @evidence() >= 9 * min(spread, 10_000) * min(spread, 10_000)
 }
 
+// A bell is tried at either stroke or both, and within that in any one place or after any one bell.
+spec fn is_tried(situation: Filter, bell: Bell, bells: [Bell]) -> Bool {
+  situation.bell == bell and match (situation.place, situation.after) {
+    (none, none) => true
+    (some(place), none) => 1 <= place <= bells.size
+    (none, some(after)) => bells.has(after)
+    else => false
+  }
+}
+
+spec fn on_its_side(summary: Summary) -> Int {
+  if summary.errors.median > 0 { summary.late } else { summary.early }
+}
+
+// The square of the lean, times the square of the majority that shares its side, over the count.
+spec fn weight(summary: Summary) -> Int {
+  size = min(summary.errors.median.abs(), 10_000)
+  majority = on_its_side(summary) - (summary.count - on_its_side(summary))
+  size * majority / max(summary.count, 1) * size * majority
+}
+
+spec fn weight_per_choice(habit: Habit) -> Int {
+  opaque
+
+  Filter { stroke, place, after, .. } = habit.situation
+  weight(habit.summary)
+    / (1 + Int(stroke is not none) + Int(place is not none) + Int(after is not none))
+}
+
+// `overall` describes all of that bell's strikes.
+spec fn stands_out(summary: Summary, overall: Summary) -> Bool {
+  opaque
+
+  spread = min(overall.errors.high - overall.errors.low, 10_000)
+  summary.count >= 10
+    and summary.errors.median.abs() >= 15
+    and on_its_side(summary) * 4 >= summary.count * 3
+    and weight(summary) >= 9 * spread * spread
+}
+
 pub fn strongest_habit(analysis: Analysis, bell: Bell) -> Habit? {
   claim if result is some(habit) {
     habit.situation.bell == bell
@@ -52,27 +96,86 @@ pub fn strongest_habit(analysis: Analysis, bell: Bell) -> Habit? {
       and habit.agreeing() * 4 >= habit.summary.count * 3
   }
 
+  // If any situation stands out, a habit is named, and none that stands out is stronger.
+  spec own = blows_of(analysis, bell)
+  claim if result is some(habit) {
+    is_tried(habit.situation, bell, analysis.practice.bells)
+      and summarize(own) is some(overall)
+      and stands_out(habit.summary, overall)
+  }
+
+  claim every rival: Habit {
+    if is_tried(rival.situation, bell, analysis.practice.bells)
+        and rival.summary == summarize(rival.situation.select(own))
+        and summarize(own) is some(overall)
+        and stands_out(rival.summary, overall) {
+      result is some(habit) and weight_per_choice(habit) >= weight_per_choice(rival)
+    }
+  }
+
   blows = blows_of(analysis, bell)
-  errors = (try summarize(blows)).errors
+  overall = try summarize(blows)
   candidates = situations(bell, analysis.practice.bells)
     .filter_map(situation => Habit { situation, summary: try summarize(situation.select(blows)) })
-  convincing = candidates.filter(habit => habit.is_convincing(errors.spread()))
+  prove every rival: Habit {
+    if is_tried(rival.situation, bell, analysis.practice.bells)
+        and rival.summary == summarize(rival.situation.select(blows)) {
+      candidates.has(rival)
+    }
+  }
+
+  strongest(candidates, overall)
+}
+
+fn strongest(candidates: [Habit], overall: Summary) -> Habit? {
+  proved require every habit in candidates { habit.situation.bell is not none }
+  claim if result is some(habit) { candidates.has(habit) and stands_out(habit.summary, overall) }
+  claim every rival in candidates {
+    if stands_out(rival.summary, overall) {
+      result is some(habit) and weight_per_choice(habit) >= weight_per_choice(rival)
+    }
+  }
+
+  convincing = candidates.filter(habit => habit.is_convincing(overall.errors.spread()))
+  prove every habit in convincing { habit.merit() == weight_per_choice(habit) }
   convincing.max_by(habit => habit.merit())
 }
 
-fn blows_of(analysis: Analysis, bell: Bell) -> List<Blow> { Filter { bell }.select(analysis.blows) }
+fn blows_of(analysis: Analysis, bell: Bell) -> List<Blow> {
+  claim result == analysis.blows.filter(blow => blow.bell == bell)
+
+  Filter { bell }.select(analysis.blows)
+}
 
 // The simplest come first, so that they win any tie.
 fn situations(bell: Bell, bells: [Bell]) -> List<Filter> {
-  claim every situation in result { situation.bell == bell }
+  claim every situation in result { is_tried(situation, bell, bells) }
+  claim every situation: Filter {
+    if is_tried(situation, bell, bells) { result.has(situation) }
+  }
 
   by_stroke: List<Filter> = [
     Filter { bell },
     Filter { bell, stroke: :hand },
     Filter { bell, stroke: :back },
   ]
-  by_stroke + by_stroke.flat_map(base => {
-    List.filled_by(bells.size, at => Filter { ..base, place: at + 1 })
-      + bells.map(after => Filter { ..base, after })
-  })
+  by_stroke + by_stroke.flat_map(base => within(base, bells))
+}
+
+// The same situation in each place, and after each bell.
+fn within(base: Filter, bells: [Bell]) -> List<Filter> {
+  claim every situation in result {
+    (situation.place is some(place)
+        and 1 <= place <= bells.size
+        and situation == Filter { ..base, place })
+      or (situation.after is some(after)
+        and bells.has(after)
+        and situation == Filter { ..base, after })
+  }
+
+  claim every place in 1..=bells.size { result.has(Filter { ..base, place }) }
+  claim every after in bells { result.has(Filter { ..base, after }) }
+
+  List.filled_by(bells.size, at => Filter { ..base, place: at + 1 })
+    + bells.map(after => Filter { ..base, after })
 }
