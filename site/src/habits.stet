@@ -179,3 +179,48 @@ fn within(base: Filter, bells: [Bell]) -> List<Filter> {
   List.filled_by(bells.size, at => Filter { ..base, place: at + 1 })
     + bells.map(after => Filter { ..base, after })
 }
+
+// What the list says of a ringer is true of their own strikes, counted afresh.
+pub proof fn a_named_habit_is_real(analysis: Analysis, bell: Bell, habit: Habit) {
+  require strongest_habit(analysis, bell) == habit
+
+  spec strikes = habit.situation.select(blows_of(analysis, bell))
+  spec usual_ms = habit.summary.lean()
+  claim strikes.size == habit.summary.count and strikes.size >= 10 and usual_ms.abs() >= 15
+  claim if usual_ms > 0 {
+    habit.agreeing() == strikes.count(blow => blow.time > blow.due)
+      and 2 * strikes.count(blow => blow.time - blow.due >= usual_ms) >= strikes.size
+  } else {
+    habit.agreeing() == strikes.count(blow => blow.time < blow.due)
+      and 2 * strikes.count(blow => blow.time - blow.due <= usual_ms) >= strikes.size
+  }
+}
+
+// A fault that anybody could hear isn't passed over. That's one that shows every time, in ten
+// strikes or more, by at least 15 ms and by at least the width of the middle half of that bell's
+// errors.
+pub proof fn a_plain_habit_is_not_missed(
+  analysis: Analysis,
+  bell: Bell,
+  plain: Habit,
+  overall: Summary,
+  least_ms: Int,
+) {
+  require is_tried(plain.situation, bell, analysis.practice.bells)
+
+  spec strikes = plain.situation.select(blows_of(analysis, bell))
+
+  require plain.summary == summarize(strikes) and overall == summarize(blows_of(analysis, bell))
+  require strikes.size >= 10 and least_ms >= 15 and least_ms >= overall.errors.spread()
+  require strikes.all(blow => blow.time - blow.due >= least_ms)
+    or strikes.all(blow => blow.due - blow.time >= least_ms)
+
+  claim if strongest_habit(analysis, bell) returns named { named is not none }
+
+  prove plain.summary.lean().abs() >= least_ms
+  prove on_its_side(plain.summary) == plain.summary.count
+  prove weight(plain.summary)
+    == min(plain.summary.lean().abs(), 10_000) * min(plain.summary.lean().abs(), 10_000)
+      * plain.summary.count
+  prove stands_out(plain.summary, overall)
+}

@@ -66,6 +66,15 @@ test "a steady small habit beats a larger one that comes and goes" {
   expect habit?.situation == Filter { bell: 4, place: 6 }
 }
 
+test "of two habits that are equally steady, the larger is named" {
+  ((larger, smaller), side) = (each((1, 6), (6, 1)), each(-1, 1))
+  habit = habit_of_the_four(8, (_, place) => {
+    if place == larger { side * 41 } else if place == smaller { side * -40 } else { 0 }
+  })
+
+  expect habit?.situation == Filter { bell: 4, place: larger }
+}
+
 test "of two situations that hold the same strikes, the simpler is named" {
   strikes = rung_with(List.filled(40, "123456"[..]), (_, _, bell) => if bell == 3 { 30 } else { 0 })
   expect strongest_habit(judged(strikes), 3)?.situation == Filter { bell: 3 }
