@@ -3,6 +3,7 @@ import site
 import uploads
 import widgets/toasts
 import widgets/tooltips
+import ./beat
 import ./close_up { CloseUp }
 import ./files
 import ./filter_bar { FilterBar }
@@ -11,11 +12,17 @@ import ./habit_list { HabitList }
 import ./lean_charts { LeanCharts }
 import ./masthead { Masthead }
 import ./overview { Overview }
+import ./practices
 import ./session
 import ./set_aside { SetAside }
 import ./timeline { Timeline }
 
 const config = site.Config { base: "./" }
+
+// Filtering never moves the beat. Once the page has loaded, no handler, chart or task fits a beat
+// or changes the open practice, apart from the buttons that choose one, and opening a file.
+claim never uses beat.fit except [practices.prepare_first, masthead.Practices, files.open]
+claim never uses practices.show except [masthead.Practices, files.open]
 
 view Page() {
   <uploads.DropZone
@@ -27,10 +34,10 @@ view Page() {
     <main>
       <div class="heading">
         <hgroup>
-          <h2>{session.opened.recording.title}</h2>
-          <p>{session.opened.recording.note}</p>
+          <h2>{practices.opened.recording.title}</h2>
+          <p>{practices.opened.recording.note}</p>
         </hgroup>
-        <Overview analysis={session.opened.analysis}/>
+        <Overview analysis={practices.opened.analysis}/>
       </div>
       <div class="dashboard">
         <HabitList/>

@@ -1,4 +1,4 @@
-import test_tabs { css, open_tab }
+import test_tabs { BrowserTab, css, open_tab }
 import ./bands { Band }
 import ./helpers { choose_file, open_with }
 import ./samples { Sample }
@@ -14,6 +14,36 @@ test "the page opens on a practice, and another can be chosen" {
   expect tab.texts(css(".practices [aria-pressed=true]")) == ["The runaway"]
   expect tab.texts(css(".overview .value"))[0] == "100%"
   expect tab.is_visible("0 stumbles over 50 ms") and tab.is_visible("0 set aside")
+}
+
+// All that the page says or draws of the beat itself.
+fn beat_shown(tab: BrowserTab) -> List<Text?> {
+  discs = List.filled_by(8, at => css("#close-up .line:last-of-type .disc:nth-of-type({at + 1})"))
+  discs.map(disc => tab.attribute(disc, "data-tip"))
+    + discs.map(disc => tab.attribute(disc, "transform"))
+    + [tab.attribute(css(".pace-line"), "d"), some(tab.texts(css(".overview dd")).join(", "))]
+}
+
+test "no kind of click on a filter moves the beat that's shown" {
+  set_time_limit(120s)
+  tab = open_tab("/")
+
+  // The close-up follows the filter until it's been moved.
+  tab.type("Rows shown close up", "21")
+  before = beat_shown(tab)
+  expect before.all(shown => shown is not none)
+  for control in [
+    "bell 4", "at backstroke", "in 3rd place", "after bell 2", "Remove: bell 4",
+    "Bell 5 after bell 8", "Show everything",
+  ] {
+    tab.click(control)
+    expect beat_shown(tab) == before
+  }
+
+  tab.click(css("#habit-1"))
+  expect beat_shown(tab) == before
+  tab.press("escape")
+  expect beat_shown(tab) == before
 }
 
 test "the help opens, and Escape closes it without clearing the filter" {

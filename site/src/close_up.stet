@@ -3,6 +3,7 @@ import icons { Icon }
 import ./analysis { Blow, JudgedRow }
 import ./listening { ListenButtons }
 import ./passages { Line }
+import ./practices
 import ./rows { Fault, stroke_of }
 import ./scales { tone }
 import ./session
@@ -51,7 +52,7 @@ pub view CloseUp() {
 }
 
 view Rows() {
-  live bell_count = session.opened.analysis.practice.bells.size
+  live bell_count = practices.opened.analysis.practice.bells.size
   live width = margin + beat_width * F64(@bell_count)
   live height = session.passage.size * row_height
 
@@ -79,7 +80,7 @@ view Row(line: Line, width: F64) {
     :set_aside(row) => {
       <rect class="set-aside" x={margin} y="-11" width={width - margin} height="22" rx="5"/>
       <text class="reason" x={(margin + width) / 2.0}>
-        "Set aside: {reason(row.faults(session.opened.analysis.practice.bells))}"
+        "Set aside: {reason(row.faults(practices.opened.analysis.practice.bells))}"
       </text>
     }
   }

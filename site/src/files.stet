@@ -2,8 +2,8 @@
 import browser
 import widgets/toasts
 import ./analysis { Analysis, CannotJudge, fewest_bells }
+import ./practices { Opened }
 import ./rows { Practice }
-import ./session { Opened }
 import ./strike_file
 
 // The most rows that a practice can have fit well within this.
@@ -27,7 +27,7 @@ pub action open(chosen: List<File>) {
     return refuse(name, explain(reason))
   }
 
-  session.open_file(Opened { sample: none, recording, analysis })
+  practices.open_file(Opened { sample: none, recording, analysis })
 }
 
 fn explain(reason: CannotJudge) -> Text {
@@ -42,9 +42,9 @@ fn refuse(name: Str, reason: Str) {
 }
 
 pub fn download() {
-  title = session.opened.recording.title
+  title = practices.opened.recording.title
   name = if title.lower_ascii().ends_with(".csv") { title } else { "{title}.csv" }
 
   // Excel needs the byte-order mark to read accents.
-  Files.download(File(["\u{feff}", strike_file.write(session.opened.recording)], name))
+  Files.download(File(["\u{feff}", strike_file.write(practices.opened.recording)], name))
 }

@@ -1,6 +1,7 @@
 // Four bar charts of how early or late the strikes are. Clicking a bar filters all the others.
 import ./filters { Choice, Facet }
 import ./histogram { Histogram }
+import ./practices
 import ./quartiles { Quartiles }
 import ./scales { Scale, tone }
 import ./session
@@ -25,7 +26,7 @@ pub view LeanCharts() {
 }
 
 view LeanChart(facet: Facet, title: Str) {
-  live groups = break_down(session.opened.analysis, session.filter, facet)
+  live groups = break_down(practices.opened.analysis, session.filter, facet)
   live has_choice = @groups.any(group => session.filter.has(group.choice))
 
   <div class="lean by-{facet.name}" class.has-choice={@has_choice} role="group" aria-label={title}>
@@ -61,7 +62,7 @@ view LeanRow(group: Group) {
 
 fn ringer_of(choice: Choice) -> Text {
   :bell(bell) = choice else return ""
-  name = session.opened.recording.ringers.get(bell) else return ""
+  name = practices.opened.recording.ringers.get(bell) else return ""
   " {name}"
 }
 

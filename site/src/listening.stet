@@ -1,6 +1,7 @@
 // Plays the rows that are shown close up, as they were rung or as they should have been.
 import icons { Icon }
 import ./bell_sound
+import ./practices
 import ./score { Note, Version }
 import ./session
 
@@ -16,7 +17,7 @@ action play(version: Version) {
   notes = score.notes(session.passage, version)
   bell_sound.ring(
     notes,
-    session.opened.analysis.practice.bells.max() else panic("a band has bells"),
+    practices.opened.analysis.practice.bells.max() else panic("a band has bells"),
   )
   (@playing, @sounding) = (version, none)
   start = Clock.monotonic() + bell_sound.lead_in

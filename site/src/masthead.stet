@@ -3,8 +3,8 @@ import icons { Icon }
 import uploads
 import ./files
 import ./help { HelpButton }
+import ./practices
 import ./samples { Sample }
-import ./session
 
 pub view Masthead() {
   <header class="masthead">
@@ -33,12 +33,15 @@ pub view Masthead() {
 view Practices() {
   <div class="practices" role="group" aria-label="Practice">
     for sample in Sample.all {
-      <button aria-pressed={session.opened.sample == sample} on.click={session.open_sample(sample)}>
+      <button
+        aria-pressed={practices.opened.sample == sample}
+        on.click={practices.open_sample(sample)}
+      >
         {sample.title}
       </button>
     }
-    if session.own_file is some(file) {
-      <button aria-pressed={session.opened.sample is none} on.click={session.open_file(file)}>
+    if practices.own_file is some(file) {
+      <button aria-pressed={practices.opened.sample is none} on.click={practices.open_file(file)}>
         "Your file"
       </button>
     }

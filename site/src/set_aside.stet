@@ -2,6 +2,7 @@
 import fields
 import extra/data_table
 import ./passages
+import ./practices
 import ./rows { Row }
 import ./session
 import ./words
@@ -17,7 +18,7 @@ fn entry_for(row: Row) -> Entry {
   Entry {
     row: row.number,
     heard: if row.strikes.size > most_bells_shown { "{bells} …" } else { bells },
-    reason: row.faults(session.opened.analysis.practice.bells).map(words.fault).join(", "),
+    reason: row.faults(practices.opened.analysis.practice.bells).map(words.fault).join(", "),
   }
 }
 
@@ -27,7 +28,7 @@ fn show_close_up(row: Int) {
 }
 
 pub view SetAside() {
-  live entries = session.opened.analysis.practice.broken.map(entry_for)
+  live entries = practices.opened.analysis.practice.broken.map(entry_for)
   live columns = [
     data_table.column("row", "Row", width: 76),
     data_table.column("heard", "Bells heard", sortable: false, width: 156),
