@@ -115,17 +115,6 @@ test "sudden changes of speed in row after row are no fault, if they all go the 
   expect worst_error(strikes) == 0
 }
 
-// These are the figures that the README gives.
-test "a change of speed that's taken back in the next row can be marked" {
-  (bell_count, worst) = each((8, 120), (12, 200))
-  worst_errors = List.filled_by(bell_count * bell_count, pick => {
-    (from, to) = (10 * bell_count + pick / bell_count, 11 * bell_count + pick % bell_count)
-    worst_error(rounds(bell_count, 24, 100, at => if from <= at < to { 220.0 } else { 260.0 }))
-  })
-
-  expect worst_errors.max() == worst
-}
-
 test "a stray strike near a sudden change of speed makes nobody else stumble" {
   bell_count = each(6, 8, 12)
   lurch_at = bell_count * 10 + each(0..bell_count)
@@ -150,6 +139,14 @@ test "a band that gains speed by fits and starts never stumbles" (
 ) {
   // Each gap is up to 3 ms shorter than the one before, from very slow to very fast.
   strikes = rounds(bell_count, 8, 100, at => F64(420 - gains.repeat(at).first_items(at).sum()))
+  expect worst_error(strikes) <= 50
+}
+
+test "a band that loses speed by fits and starts never stumbles" (
+  bell_count: BellCount,
+  losses: List<Gain>,
+) {
+  strikes = rounds(bell_count, 8, 100, at => F64(130 + losses.repeat(at).first_items(at).sum()))
   expect worst_error(strikes) <= 50
 }
 

@@ -117,32 +117,6 @@ test "a band that leaves a gap before its backstrokes is seldom given a habit fo
   expect blamed <= 5
 }
 
-// This is a limit that the README gives.
-test "when the band waits for a slow bell in rounds, the bell before it can be named instead" {
-  analysis = judged(Touch {}.ring().map(strike => {
-    waits = if strike.bell >= 2 { strike.row } else { strike.row - 1 }
-    Strike { ..strike, time: strike.time + waits * 60 }
-  }))
-
-  expect analysis.practice.bells.filter(bell => strongest_habit(analysis, bell) is not none) == [1]
-}
-
-// These are the figures that the README gives.
-test "a small habit reads small only while it's hard to tell from the scatter" {
-  set_time_limit(120s)
-  (ms, scatter, row_count, reading) = each(
-    (10, 0.0, 60, 10),
-    (30, 15.0, 60, 29),
-    (20, 15.0, 60, 16),
-    (10, 15.0, 60, 1),
-    (10, 15.0, 600, 9),
-  )
-  touch = Touch { row_count, scatter, faults: late([5, 6], ms) }
-  readings =
-    List.filled_by(50, seed => usual_error(judged(touch.ring(seed: seed)), Filter { bell: 6 }))
-  expect (median(readings) - reading).abs() <= 2
-}
-
 type BellCount = Int where 4 <= it <= 16
 type Pace = Int where 240 <= it <= 300
 type Hurry = Int where -40 <= it <= 40

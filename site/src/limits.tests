@@ -1,0 +1,177 @@
+// Where README.md admits that the fit falls short, these say by just how much. They're exact, so
+// that no change can make one worse unnoticed. If a change makes one better, mend README.md too.
+import ./analysis { Analysis }
+import ./filters { Filter }
+import ./habits { strongest_habit }
+import ./helpers { judged }
+import ./quartiles { median }
+import ./rows { Bell, Strike }
+import ./touches { Touch, late, usual_error }
+
+// Rounds in perfect step, in which `pace` gives the milliseconds that lead up to each strike.
+fn in_step(bell_count: Int, row_count: Int, pace: fn(Int) -> Int) -> Analysis {
+  var strikes = List<Strike>(), time = 0
+  for at in 0..bell_count * row_count {
+    time += pace(at) * (if at % (2 * bell_count) == 0 { 2 } else { 1 })
+    strikes.push(Strike { row: at / bell_count + 1, bell: at % bell_count + 1, time })
+  }
+
+  judged(strikes)
+}
+
+// The worst error in any of the practices, and their stumbles in all.
+fn harm_done(practices: [Analysis]) -> (Int, Int) {
+  blows = practices.flat_map(analysis => analysis.blows)
+  (blows.map(blow => blow.error().abs()).max() else 0, blows.count(blow => blow.is_stumble()))
+}
+
+// A practice for each pair of strikes, in these two rows, at which the gaps could change.
+fn changing_twice(bell_count: Int, rows: (Int, Int), changes_ms: (Int, Int)) -> List<Analysis> {
+  List.filled_by(bell_count * bell_count, pick => {
+    first = (rows.0 - 1) * bell_count + pick / bell_count
+    second = (rows.1 - 1) * bell_count + pick % bell_count
+    in_step(
+      bell_count,
+      24,
+      at => 260 + Int(at >= first) * changes_ms.0 + Int(at >= second) * changes_ms.1,
+    )
+  })
+}
+
+test "a change of speed that's taken back in the next row can be marked" {
+  (bell_count, row, worst, stumbles) =
+    each((8, 11, 120, 32), (8, 12, 120, 35), (12, 11, 200, 198), (12, 12, 200, 198))
+  ms = each(-40, 40)
+  expect harm_done(changing_twice(bell_count, (row, row + 1), (ms, -ms))) == (worst, stumbles)
+}
+
+test "two changes of speed in one row can be marked, even if they go the same way" {
+  (bell_count, worst, stumbles) = each((8, 40, 0), (12, 80, 16))
+  (row, ms) = (each(11, 12), each(-40, 40))
+  expect harm_done(changing_twice(bell_count, (row, row), (ms, ms))) == (worst, stumbles)
+}
+
+test "a sudden gain in each of twelve rows running leaves small errors, and no stumble" {
+  (bell_count, worst) = each((8, 15), (12, 20))
+  practices = List.filled_by(bell_count, index => {
+    in_step(bell_count, 16, at => 420 - 20 * ((at - index) / bell_count - 1).clamp(0, 12))
+  })
+
+  expect harm_done(practices) == (worst, 0)
+}
+
+test "a change of speed at the very first or last gap is marked as one stray bell" {
+  (from, stray, error) = each((2, 0, -40), (79, 79, -40))
+  analysis = in_step(8, 10, at => if at < from { 260 } else { 220 })
+  expect analysis.blows.map(blow => blow.error())
+    == List.filled_by(80, at => if at == stray { error } else { 0 })
+}
+
+fn named_bells(analysis: Analysis) -> List<Bell> {
+  analysis.practice.bells.filter(bell => strongest_habit(analysis, bell) is not none)
+}
+
+fn usual_errors(analysis: Analysis) -> List<Int> {
+  analysis.practice.bells.map(bell => usual_error(analysis, Filter { bell }))
+}
+
+test "when the band waits for a slow bell in rounds, others can be named, by no more than the wait" {
+  (slow, named, errors) = each<(Int, List<Bell>, List<Int>)>(
+    (1, [], [0, 0, 0, 0, 0, 0]),
+    (2, [1], [-60, 0, 0, 0, 0, 0]),
+    (3, [3, 4], [4, -10, 37, 23, 10, -4]),
+    (4, [4, 5, 6], [0, 0, 0, 60, 60, 60]),
+    (5, [5, 6], [0, 0, 0, 0, 60, 60]),
+    (6, [6], [0, 0, 0, 0, 0, 60]),
+  )
+  analysis = judged(Touch {}.ring().map(strike => {
+    waits = if strike.bell >= slow { strike.row } else { strike.row - 1 }
+    Strike { ..strike, time: strike.time + waits * 60 }
+  }))
+
+  expect named_bells(analysis) == named and usual_errors(analysis) == errors
+}
+
+test "a small habit reads small only while it's hard to tell from the scatter" {
+  set_time_limit(120s)
+  (ms, scatter, row_count, reading) = each(
+    (10, 0.0, 60, 10),
+    (30, 15.0, 60, 29),
+    (20, 15.0, 60, 16),
+    (10, 15.0, 60, 1),
+    (10, 15.0, 600, 9),
+  )
+  touch = Touch { row_count, scatter, faults: late([5, 6], ms) }
+  readings = List.filled_by(
+    24_000 / row_count,
+    seed => usual_error(judged(touch.ring(seed: seed)), Filter { bell: 6 }),
+  )
+  expect median(readings) == reading
+}
+
+fn is_in_spell(row: Int) -> Bool { 19 <= row <= 42 and row % 2 == 1 }
+
+test "two late bells pull the beat toward them, if they're late in under half of the practice" {
+  set_time_limit(120s)
+  practices = List.filled_by(
+    200,
+    seed => judged(Touch { scatter: 15.0 }.ring(seed: seed).map(strike => {
+      Strike {
+        ..strike,
+        time: strike.time + (if strike.bell >= 5 and is_in_spell(strike.row) { 60 } else { 0 }),
+      }
+    })),
+  )
+
+  readings = [1, 2, 3, 4, 5, 6].map(bell => median(practices.map(analysis => {
+    in_spell = analysis.blows.filter(blow => blow.bell == bell and is_in_spell(blow.row))
+    median(in_spell.map(blow => blow.error()))
+  })))
+
+  expect readings == [1, -4, -11, -21, 29, 19]
+  expect practices.count(analysis => named_bells(analysis).any(bell => bell < 5)) == 1
+}
+
+test "with every row at one stroke broken, a lilt can pass habits on to steady ringers" {
+  set_time_limit(120s)
+  (hurry, broken, blamed) = each((15, 1, 69), (-15, 0, 61), (15, 0, 0), (-15, 1, 0))
+  touch = Touch { row_count: 120, hurry, scatter: 15.0, faults: late([5, 6], 30) }
+  practices = List.filled_by(100, seed => {
+    judged(touch.ring(seed: seed).filter(strike => strike.bell != 1 or strike.row % 2 != broken))
+  })
+
+  expect practices.count(analysis => named_bells(analysis).any(bell => bell < 5)) == blamed
+}
+
+// How late the backstroke leads read in these rows, when just those take 20 ms off each backstroke
+// gap.
+fn lead_in_lilt(row_count: Int, first: Int, last: Int) -> Int {
+  touch = Touch { bell_count: 8, working: 8, row_count, scatter: 15.0 }
+  errors = List.filled_by(50, seed => seed).flat_map(seed => {
+    var strikes = touch.ring(seed: seed), gained = 0
+    for edit strike in strikes {
+      if strike.row % 2 == 0 and first <= strike.row <= last { gained += 20 }
+      strike.time -= gained
+    }
+
+    leads = Filter { stroke: :back, place: 1 }.select(judged(strikes).blows)
+    leads.filter(blow => first <= blow.row <= last).map(blow => blow.error())
+  })
+
+  median(errors)
+}
+
+test "a lilt is only partly allowed for in a spell of twenty rows or fewer" {
+  set_time_limit(120s)
+  expect [10, 20, 22, 40].map(spell => lead_in_lilt(120, 41, 40 + spell)) == [14, 9, 4, 1]
+}
+
+test "a lilt is allowed for in a practice of seven rows, but not of six" {
+  expect [6, 7].map(row_count => lead_in_lilt(row_count, 1, row_count)) == [8, 0]
+}
+
+test "a bell that's so far out that it changes places makes a different row, and both are marked" {
+  analysis = judged(Touch { faults: late([3], 330) }.ring())
+  expect analysis.rows[0].blows.map(blow => blow.bell) == [1, 2, 4, 3, 5, 6]
+  expect usual_errors(analysis) == [0, 0, 50, 280, 0, 0]
+}
