@@ -1,5 +1,6 @@
 import test_tabs { css, open_tab }
 import ./helpers { as_csv, choose_file, known_strikes, open_with, rung }
+import ./rows { Strike }
 
 with test_tabs
 
@@ -48,4 +49,29 @@ test "a download opens again with the same figures" {
   choose_file(tab, "again.csv", saved.body.utf8_lossy())
   expect tab.texts(css(".heading h2")) == ["again.csv"]
   expect tab.texts(css(".overview dd")) == figures
+}
+
+test "a file opens with sixteen bells, a row numbered 100,000 and two days of ringing" {
+  set_time_limit(120s)
+  strikes = List.filled_by(32, at => Strike {
+    row: 99_999 + at / 16,
+    bell: at % 16 + 1,
+    time: if at < 16 { at * 200 } else { 172_800_000 - (31 - at) * 200 },
+  })
+
+  tab = open_with(strikes)
+  expect tab.count(css(".ringer")) == 16
+  expect tab.texts(css(".row-numbers span")) == ["Row 99999", "Row 100000"]
+  expect tab.is_visible("0 stumbles over 50 ms") and tab.is_visible("0 set aside")
+}
+
+test "two files at once are refused, and leave the practice as it was" {
+  tab = open_tab("/")
+  for name in ["one.csv", "two.csv"] {
+    tab.add_file(name, "text/csv", as_csv(rung(["1234"])).bytes)
+  }
+
+  tab.drop_files(css("h1"), ["one.csv", "two.csv"])
+  expect tab.is_visible("Couldn’t open those files. Open one at a time.")
+  expect tab.texts(css(".heading h2")) == ["Tuesday practice"]
 }

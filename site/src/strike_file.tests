@@ -11,6 +11,13 @@ test "a sample reads back as it was written, with its clock started at the first
   expect back.ringers == sample.ringers
 }
 
+test "any strikes read back as they were written, in any order" (strikes: List<Strike>) {
+  // The first and last moments that a file can have are always among them.
+  ends = [Strike { row: 1, bell: 1, time: 0 }, Strike { row: 100_000, bell: 16, time: 172_800_000 }]
+  recording = Recording { title: "", note: "", strikes: strikes + ends, ringers: Map() }
+  expect read("", write(recording)).strikes == recording.strikes
+}
+
 test "a spreadsheet's habits are forgiven" {
   text = "\u{feff}Time_ms; Bell ;Row;Notes\r\n1799430000250.6;2;1;x\r\n;;;\r\n\r\n1799430000000; 1 ;1;\r\n"
   recording = read("A file", text)
