@@ -7,8 +7,10 @@
 // was rung has to bear the beat out, which is why an evenly spaced row is faultless at any speed.
 import ./leans
 import ./lilts
-import ./quartiles { median, median_slope, quartiles }
+import ./quartiles { common_is_between_quartiles, median, median_slope, quartiles }
 import ./rows { Practice, Row, RowNumber, customary_pause, longest_practice_ms, span, stroke_of }
+
+part proofs/beat
 
 // When a row's first bell is due, and the time from each bell to the next. If the band changed
 // speed within the row, `change_us` is added to each gap after the bell whose index is `bend`.
@@ -59,6 +61,29 @@ pub spec fn is_fair(beat: Beat, times: [Instant]) -> Bool {
   every at, time in times { (time - beat.due(at)).abs() <= unevenness(times) }
 }
 
+pub spec fn is_on(beat: Beat, times: [Instant], at: Int) -> Bool {
+  0 <= at < times.size and times[at] * 1000 == beat.start_us + at * beat.pace_us
+}
+
+// How many of a row's strikes before this index fall exactly on an even beat.
+pub spec fn on_beat(beat: Beat, times: [Instant], end: Int) -> Int {
+  range_list(0, end).count(at => is_on(beat, times, at))
+}
+
+// Whether the beat is an even one, which more than half of the row's strikes fall exactly on.
+pub spec fn is_kept(beat: Beat, times: [Instant]) -> Bool {
+  beat.bend == 0 and beat.change_us == 0 and 2 * on_beat(beat, times, times.size) > times.size
+}
+
+// Whether a shape, which starts at 0, goes at the beat's pace all the way.
+spec fn goes_like(shape: Beat, beat: Beat) -> Bool {
+  shape.start_us == 0 and shape.pace_us == beat.pace_us and shape.change_us == 0
+}
+
+spec fn pairs_on_beat(beat: Beat, times: [Instant], end: Int) -> Int {
+  on_beat(beat, times, end) * (on_beat(beat, times, end) - 1) / 2
+}
+
 pub fn fit(practice: Practice) -> Rhythm {
   require practice.bells.size >= 2
   claim result.beats.size == practice.complete.size
@@ -99,6 +124,7 @@ fn without_leans(times: [Instant], row_leans: [Int]) -> List<Instant> {
 fn borne_out(beat: Beat, times: [Instant]) -> Beat {
   require times.size >= 2
   claim is_fair(result, times)
+  claim if is_kept(beat, times) { result == beat }
 
   gap_sizes = List.filled_by(times.size - 1, at => times[at + 1] - times[at])
   (some(shortest), some(longest)) = (gap_sizes.min(), gap_sizes.max()) else panic("it has gaps")
@@ -111,8 +137,19 @@ fn borne_out(beat: Beat, times: [Instant]) -> Beat {
 fn beat_of(times: [Instant], suggested_pace_us: Int) -> Beat {
   require times.size >= 2
   claim is_fair(result, times)
+  claim every kept: Beat {
+    if is_kept(kept, times) and kept.pace_us == suggested_pace_us { result == kept }
+  }
 
-  likely = quartiles(paces_within(times))
+  paces = paces_within(times)
+  likely = quartiles(paces)
+  prove every kept: Beat {
+    if is_kept(kept, times) { likely.low <= kept.pace_us <= likely.high }
+  } by {
+    most_pairs(on_beat(kept, times, times.size), times.size)
+    common_is_between_quartiles(paces, likely, kept.pace_us)
+  }
+
   pace_us = suggested_pace_us.clamp(likely.low, likely.high)
   starts = starts_for(Beat { start_us: 0, pace_us }, times)
   prove every a in 0..starts.size {
@@ -128,6 +165,8 @@ fn beat_of(times: [Instant], suggested_pace_us: Int) -> Beat {
 // to outvote them. So it takes the pace of the row beside it, if most of its bells fit that twice
 // as well and its own isn't perfect.
 fn settled(own: Beat, times: [Instant], neighbor_pace_us: Int) -> Beat {
+  claim if is_kept(own, times) and own.pace_us == neighbor_pace_us { result == own }
+
   if misses(own, times).sum() == 0 { return own }
   other = placed(Beat { start_us: 0, pace_us: neighbor_pace_us }, times)
   if 2 * median(misses(other, times)) <= median(misses(own, times)) { other } else { own }
@@ -138,6 +177,11 @@ fn settled(own: Beat, times: [Instant], neighbor_pace_us: Int) -> Beat {
 fn bent_to_fit(even: Beat, times: [Instant], pace_before_us: Int, pace_after_us: Int) -> Beat {
   require times.size >= 2
   claim if is_fair(even, times) { is_fair(result, times) }
+  claim if is_kept(even, times)
+      and pace_before_us == even.pace_us
+      and pace_after_us == even.pace_us {
+    result == even
+  }
 
   change_us = pace_after_us - pace_before_us
   bends = List.filled_by(times.size - 2, at => at + 1)
@@ -153,6 +197,7 @@ fn bent_to_fit(even: Beat, times: [Instant], pace_before_us: Int, pace_after_us:
   // every miss, and it has to fit a third better.
   missed = misses(all_the_way, times)
   if missed.any(miss => miss * 1000 > change_us.abs() * times.size) { return all_the_way }
+  prove if change_us == 0 { missed.sum() == 0 }
   part_way = best_fit(
     even,
     times,
@@ -174,6 +219,7 @@ fn bent_part_way(times: [Instant], bend: Int, pace_before_us: Int, pace_after_us
 fn best_fit(even: Beat, times: [Instant], shapes: [Beat]) -> Beat {
   require times.size >= 2
   claim if is_fair(even, times) { is_fair(result, times) }
+  claim if is_kept(even, times) and shapes.all(shape => goes_like(shape, even)) { result == even }
 
   missed_evenly = misses(even, times)
   worst = missed_evenly.max() else panic("the row has strikes")
@@ -181,6 +227,7 @@ fn best_fit(even: Beat, times: [Instant], shapes: [Beat]) -> Beat {
   for shape in shapes {
     bent = placed(shape, times)
     missed = misses(bent, times)
+    prove if is_kept(even, times) and goes_like(shape, even) { missed == missed_evenly }
     if missed.all(miss => miss <= worst) and missed.sum() < least_total {
       (best, least_total) = (bent, missed.sum())
     }
@@ -208,11 +255,23 @@ fn misses(beat: Beat, times: [Instant]) -> List<Int> {
 
 // A beat of this shape, which starts at 0, moved to where most of the row's bells struck.
 fn placed(shape: Beat, times: [Instant]) -> Beat {
+  claim every kept: Beat {
+    if is_kept(kept, times) and goes_like(shape, kept) {
+      result == Beat { ..kept, bend: shape.bend }
+    }
+  }
+
   Beat { ..shape, start_us: median(starts_for(shape, times)) }
 }
 
 // For each strike, the start that would put it exactly on a beat of this shape, which starts at 0.
 fn starts_for(shape: Beat, times: [Instant]) -> List<Int> {
+  claim every kept: Beat {
+    if goes_like(shape, kept) {
+      result.count(start => start == kept.start_us) == on_beat(kept, times, times.size)
+    }
+  }
+
   List.filled_by(times.size, at => times[at] * 1000 - shape.due_us(at))
 }
 
@@ -223,9 +282,27 @@ fn paces_within(times: [Instant]) -> List<Int> {
     shortest_gap(times) * 1000 <= pace <= longest_gap(times) * 1000
   }
 
+  // Any two strikes that are on one beat give its pace.
+  claim result.size * 2 == times.size * (times.size - 1)
+  claim every beat: Beat {
+    result.count(pace => pace == beat.pace_us) >= pairs_on_beat(beat, times, times.size)
+  }
+
   var paces = List<Int>()
   for to in 1..times.size {
+    invariant paces.size * 2 == to * (to - 1)
+    invariant every beat: Beat {
+      paces.count(pace => pace == beat.pace_us) >= pairs_on_beat(beat, times, to)
+    }
+
     for from in 0..to {
+      invariant paces.size * 2 == to * (to - 1) + from * 2
+      invariant every beat: Beat {
+        paces.count(pace => pace == beat.pace_us)
+          >= pairs_on_beat(beat, times, to)
+            + (if is_on(beat, times, to) { on_beat(beat, times, from) } else { 0 })
+      }
+
       proof gaps_add_up(times, from, to)
       paces.push((times[to] - times[from]) * 1000 / (to - from))
     }

@@ -50,6 +50,14 @@ pub fn quartiles(values: [Int]) -> Quartiles {
   }
 }
 
+pub proof fn common_is_between_quartiles(values: [Int], found: Quartiles, common: Int) {
+  require are_quartiles(found, values) and 4 * values.count(value => value == common) > values.size
+  claim found.low <= common <= found.high
+
+  counts_overlap(values, value => value == common, value => value >= found.low)
+  counts_overlap(values, value => value == common, value => value <= found.high)
+}
+
 proof fn index_is_rank(sorted: [Int], rank: Int) {
   require 0 <= rank < sorted.size
   require every later in 0..sorted.size {
@@ -64,6 +72,14 @@ proof fn index_is_rank(sorted: [Int], rank: Int) {
 
 pub fn median(values: [Int]) -> Int {
   require not values.is_empty()
+
+  // A value that more than half of them have is the median, whatever the rest are.
+  claim every common: Int {
+    if 2 * values.count(value => value == common) > values.size { result == common }
+  } by {
+    counts_overlap(values, value => value == common, value => value >= result)
+    counts_overlap(values, value => value == common, value => value <= result)
+  }
 
   quartiles(values).median
 }
