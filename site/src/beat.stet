@@ -7,8 +7,9 @@
 // was rung has to bear the beat out, which is why an evenly spaced row is faultless at any speed.
 import ./leans
 import ./lilts
-import ./quartiles { common_is_between_quartiles, median, median_slope, quartiles }
+import ./quartiles { common_is_between_quartiles, is_on_line, median, median_slope, quartiles }
 import ./rows { Practice, Row, RowNumber, customary_pause, longest_practice_ms, span, stroke_of }
+import ./steady_beat { SteadyBeat }
 
 part proofs/beat
 
@@ -337,21 +338,69 @@ proof fn starts_agree(times: [Instant], pace_us: Int, a: Int, b: Int) {
 data Outline { number: RowNumber, middle_us: Int, pace_us: Int, lilt_us: Int = 0 }
 
 fn outlines_of(complete: [Row], unleaned: [List<Instant>]) -> List<Outline> {
-  paces_us =
-    unleaned.map(times => median_slope(List.filled_by(times.size, at => (at, times[at] * 1000))))
+  claim result.size == complete.size
+  claim every at, row in complete { result[at].number == row.number }
+  claim every steady: SteadyBeat {
+    if unleaned.size == complete.size
+        and every at, row in complete { keeps(steady, row.number, unleaned[at]) } {
+      every outline in result { is_true_to(outline, steady) }
+    }
+  }
+
+  paces_us = unleaned.map(times => own_pace(times))
   lilts_us = lilts.measure(complete, paces_us)
   List.filled_by(complete.size, at => {
-    (times, pace_us) = (unleaned[at], paces_us[at])
-    start_us = placed(Beat { start_us: 0, pace_us }, times).start_us
-    middle_us = start_us + pace_us * (times.size - 1) / 2
-    Outline { number: complete[at].number, middle_us, pace_us, lilt_us: lilts_us[at] }
+    outline_of(complete[at].number, unleaned[at], paces_us[at], lilts_us[at])
   })
+}
+
+fn own_pace(times: [Instant]) -> Int {
+  claim every kept: Beat {
+    if is_well_kept(kept, times) { result == kept.pace_us }
+  }
+
+  points = List.filled_by(times.size, at => (at, times[at] * 1000))
+  prove every kept: Beat {
+    points.count(point => is_on_line(point, kept.start_us, kept.pace_us))
+      == on_beat(kept, times, times.size)
+  }
+
+  median_slope(points)
+}
+
+fn outline_of(number: RowNumber, times: [Instant], pace_us: Int, lilt_us: Int) -> Outline {
+  claim result.number == number
+  claim every steady: SteadyBeat {
+    if keeps(steady, number, times) and pace_us == steady.pace * 1000 and lilt_us == 0 {
+      is_true_to(result, steady)
+    }
+  }
+
+  start_us = placed(Beat { start_us: 0, pace_us }, times).start_us
+  Outline { number, middle_us: start_us + pace_us * (times.size - 1) / 2, pace_us, lilt_us }
 }
 
 // The pause is counted in the beats of the handstroke that it leads into.
 fn usual_pause(outlines: [Outline], bell_count: Int) -> Int {
+  claim every steady: SteadyBeat {
+    if bell_count == steady.bell_count
+        and outlines.all(outline => is_true_to(outline, steady))
+        and (steady.pause == 100
+          or any at in 1..outlines.size { leads_into_handstroke(outlines, at) }) {
+      result == steady.pause
+    }
+  }
+
   var pauses = List<Int>()
   for at in 1..outlines.size {
+    invariant every steady: SteadyBeat {
+      if bell_count == steady.bell_count and outlines.all(outline => is_true_to(outline, steady)) {
+        pauses.count(pause => pause == steady.pause) == pauses.size and every earlier in 1..at {
+          if leads_into_handstroke(outlines, earlier) { pauses.size > 0 }
+        }
+      }
+    }
+
     (before, row) = (outlines[at - 1], outlines[at])
     pace_us = (before.pace_us + row.pace_us) / 2
     beat_us = pace_us + row.lilt_us
@@ -373,6 +422,17 @@ fn steadied_pace(
   pause: Int,
   has_leans: Bool,
 ) -> Int {
+  claim every steady: SteadyBeat {
+    if bell_count == steady.bell_count
+        and pause == steady.pause
+        and outlines.all(outline => is_true_to(outline, steady))
+        and every later in 1..outlines.size {
+          outlines[later - 1].number < outlines[later].number
+        } {
+      result == steady.pace * 1000
+    }
+  }
+
   row = outlines[at]
 
   // One neighbor alone would drag the first or last row of a band that's changing speed.
@@ -393,6 +453,18 @@ fn steadied_pace(
 
 // The mean of the two strokes' paces, from the middle of one row to the middle of a later one.
 fn pace_between(from: Outline, to: Outline, bell_count: Int, pause: Int) -> Int {
+  claim every steady: SteadyBeat {
+    if bell_count == steady.bell_count
+        and pause == steady.pause
+        and from.number < to.number
+        and is_true_to(from, steady)
+        and is_true_to(to, steady) {
+      result == steady.pace * 1000
+    }
+  } by {
+    span_is_true(steady, from.number, to.number)
+  }
+
   // The strokes' lilts cancel, except in the pauses and in a gap that leads into the other stroke.
   hand_lilt_us = if stroke_of(to.number) == :hand { to.lilt_us } else { -to.lilt_us }
   more_at_hand = span(from.number, to.number, 0, pause) + 100 * (to.number % 2 - from.number % 2)

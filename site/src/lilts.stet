@@ -14,12 +14,20 @@ const fewest_steps = 3
 // Given the pace of each complete row, how much slower its stroke goes than the mean of the two.
 pub fn measure(complete: [Row], paces_us: [Int]) -> List<Int> {
   require paces_us.size == complete.size
+  claim result.size == complete.size
+
+  // A band that keeps one pace has no lilt.
+  claim if paces_us.all(pace_us => pace_us == paces_us[0]) { result.all(lilt_us => lilt_us == 0) }
 
   List.filled_by(complete.size, at => {
     first = max(min(at - rows_measured / 2, complete.size - rows_measured), 0)
     stroke = stroke_of(complete[at].number)
     var steps_in = List<Int>(), steps_out = List<Int>()
     for to in first + 1..min(first + rows_measured, complete.size) {
+      invariant if paces_us.all(pace_us => pace_us == paces_us[0]) {
+        steps_in.all(step_us => step_us == 0)
+      }
+
       if stroke_of(complete[to].number) == stroke_of(complete[to - 1].number) { continue }
       step_us = paces_us[to] - paces_us[to - 1]
       if stroke_of(complete[to].number) == stroke {
@@ -33,6 +41,10 @@ pub fn measure(complete: [Row], paces_us: [Int]) -> List<Int> {
 
     // A band that only gains speed, or only loses it, steps the same way into a stroke and out.
     (in_us, out_us) = (median(steps_in), median(steps_out))
+    prove if steps_in.all(step_us => step_us == 0) {
+      steps_in.count(step_us => step_us == 0) == steps_in.size and in_us == 0
+    }
+
     if not (in_us < 0 < out_us or out_us < 0 < in_us) { return 0 }
 
     // Any change of speed cancels here, and each step is twice the distance from the mean.

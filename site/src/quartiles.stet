@@ -104,14 +104,68 @@ pub fn closest_majority(values: [Int]) -> List<Int> {
 pub fn median_slope(points: [(Int, Int)]) -> Int {
   require points.size >= 2
 
-  median(points.map(((x, y)) => {
-    var slopes = List<Int>()
-    for (other_x, other_y) in points {
-      if other_x != x { slopes.push((other_y - y) / (other_x - x)) }
+  // It's exact if the points on a line outnumber the rest by two. That's claimed just for points
+  // that are numbered from 0.
+  claim every start: Int {
+    every slope: Int {
+      if (every at, point in points { point.0 == at })
+          and 2 * points.count(point => is_on_line(point, start, slope)) >= points.size + 2 {
+        result == slope
+      }
+    }
+  }
+
+  votes = points.map(point => median(slopes_from(point, points)))
+  prove every start: Int {
+    every slope: Int {
+      if (every at, point in points { point.0 == at })
+          and 2 * points.count(point => is_on_line(point, start, slope)) >= points.size + 2 {
+        votes.count(vote => vote == slope) >= points.count(point => is_on_line(point, start, slope))
+      }
+    }
+  } by {
+    prove every at, point in points { points.count(other => other.0 == point.0) == 1 }
+    prove every at, point in points {
+      if is_on_line(point, start, slope) { votes[at] == slope }
+    }
+  }
+
+  median(votes)
+}
+
+pub spec fn is_on_line(point: (Int, Int), start: Int, slope: Int) -> Bool {
+  point.1 == start + point.0 * slope
+}
+
+fn slopes_from(point: (Int, Int), points: [(Int, Int)]) -> List<Int> {
+  spec level = points.count(other => other.0 == point.0)
+  claim result.size == points.size - level
+  claim every start: Int {
+    every slope: Int {
+      if is_on_line(point, start, slope) {
+        result.count(found => found == slope)
+          >= points.count(other => is_on_line(other, start, slope)) - level
+      }
+    }
+  }
+
+  (x, y) = point
+  var slopes = List<Int>()
+  for at, (other_x, other_y) in points {
+    invariant slopes.size == at - points[..at].count(other => other.0 == x)
+    invariant every start: Int {
+      every slope: Int {
+        if is_on_line(point, start, slope) {
+          slopes.count(found => found == slope)
+            >= points[..at].count(other => is_on_line(other, start, slope)) - (at - slopes.size)
+        }
+      }
     }
 
-    median(slopes)
-  }))
+    if other_x != x { slopes.push((other_y - y) / (other_x - x)) }
+  }
+
+  slopes
 }
 
 expect quartiles([7]) == Quartiles { low: 7, median: 7, high: 7 }
