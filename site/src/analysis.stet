@@ -1,7 +1,9 @@
 // Judges every strike of a practice against the beat. That happens once, before any filtering, and
 // no other file can make or change an Analysis.
 import ./beat { Beat, times_of, unevenness }
+import ./leans
 import ./rows { Bell, Practice, Row, RowNumber, Stroke, Time, bell_before, stroke_of }
+import ./steady_beat { SteadyBeat }
 
 // With fewer bells than this, a row has too few strikes to tell a stray one from the beat.
 pub const fewest_bells = 4
@@ -60,11 +62,25 @@ spec fn follows_row_before(lead: Blow, complete: [Row]) -> Bool {
     }
 }
 
+spec fn is_judged_by(judged: JudgedRow, steady: SteadyBeat) -> Bool {
+  judged.pace_us == steady.pace * 1000
+    and every index, blow in judged.blows { blow.due == steady.due(judged.number, index) }
+}
+
 pub type CannotJudge = too_few_bells | no_complete_row
 
 pub fn Analysis.new(take practice: Practice) -> Analysis {
   claim succeeds == (practice.bells.size >= fewest_bells and practice.complete.size > 0)
   claim if succeeds { result.practice == practice }
+
+  // While most of the band keeps one steady beat, each strike is judged against just that beat. So
+  // a ringer who keeps it has no error, and one who doesn't has all of their own and no more.
+  claim every steady: SteadyBeat {
+    if succeeds and steady.is_kept(practice.complete, leans.measure(practice.complete)) {
+      result.pause == steady.pause
+        and every at in 1..result.rows.size - 1 { is_judged_by(result.rows[at], steady) }
+    }
+  }
 
   if practice.bells.size < fewest_bells { fail CannotJudge.too_few_bells }
   if practice.complete.is_empty() { fail CannotJudge.no_complete_row }
@@ -76,6 +92,10 @@ pub fn Analysis.new(take practice: Practice) -> Analysis {
 }
 
 fn judge(complete: [Row], at: Int, row_beat: Beat) -> JudgedRow {
+  claim every steady: SteadyBeat {
+    if row_beat == beat.beat_in_row(steady, complete[at].number) { is_judged_by(result, steady) }
+  }
+
   row = complete[at]
   blows = List.filled_by(row.strikes.size, index => Blow {
     row: row.number,

@@ -85,34 +85,103 @@ spec fn pairs_on_beat(beat: Beat, times: [Instant], end: Int) -> Int {
   on_beat(beat, times, end) * (on_beat(beat, times, end) - 1) / 2
 }
 
+// The part of a steady beat that falls in one row.
+pub spec fn beat_in_row(steady: SteadyBeat, number: RowNumber) -> Beat {
+  Beat { start_us: steady.due(number, 0) * 1000, pace_us: steady.pace * 1000 }
+}
+
 pub fn fit(practice: Practice) -> Rhythm {
   require practice.bells.size >= 2
   claim result.beats.size == practice.complete.size
   claim every at, row in practice.complete { is_fair(result.beats[at], times_of(row)) }
 
+  // Who takes the blame: a steady beat that most of the band keeps is the one that's fitted. The
+  // first and last rows are left out, since stray bells there can pass for a change of speed.
+  claim every steady: SteadyBeat {
+    if steady.is_kept(practice.complete, leans.measure(practice.complete)) {
+      result.pause == steady.pause and every at in 1..practice.complete.size - 1 {
+        result.beats[at] == beat_in_row(steady, practice.complete[at].number)
+      }
+    }
+  }
+
   usual = leans.measure(practice.complete)
   unleaned =
     List.filled_by(usual.size, at => without_leans(times_of(practice.complete[at]), usual[at]))
+  prove every steady: SteadyBeat {
+    if steady.is_kept(practice.complete, usual) {
+      every at, row in practice.complete {
+        keeps(steady, row.number, unleaned[at]) and keeps(steady, row.number, times_of(row))
+      }
+    }
+  } by {
+    prove every at, row in practice.complete {
+      keeps(steady, row.number, unleaned[at]) and keeps(steady, row.number, times_of(row))
+    } by {
+      kept_with_or_without_leans(steady, row, usual[at], times_of(row), unleaned[at])
+    }
+  }
+
   outlines = outlines_of(practice.complete, unleaned)
   pause = usual_pause(outlines, practice.bells.size)
+  prove every steady: SteadyBeat {
+    if steady.is_kept(practice.complete, usual) {
+      are_steady(outlines, steady, practice.bells.size, pause)
+    }
+  }
+
   even = List.filled_by(outlines.size, at => {
     has_leans = usual[at].any(lean => lean != 0)
-    steadied =
-      beat_of(unleaned[at], steadied_pace(outlines, at, practice.bells.size, pause, has_leans))
-    if outlines.size == 1 or 0 < at < outlines.size - 1 { return steadied }
-    neighbor = outlines[if at == 0 { 1 } else { at - 1 }]
-    settled(steadied, unleaned[at], neighbor.pace_us - neighbor.lilt_us + outlines[at].lilt_us)
+    even_beat(unleaned[at], outlines, at, practice.bells.size, pause, has_leans)
   })
 
+  prove every steady: SteadyBeat {
+    if steady.is_kept(practice.complete, usual) {
+      every at, row in practice.complete { even[at] == beat_in_row(steady, row.number) }
+    }
+  }
+
   beats = List.filled_by(practice.complete.size, at => {
-    times = unleaned[at]
-    before =
-      pace_beside(even, outlines, at, at - 1) else pace_at_end(times.first_items(3), even[at])
-    after = pace_beside(even, outlines, at, at + 1) else pace_at_end(times.last_items(3), even[at])
-    borne_out(bent_to_fit(even[at], times, before, after), times_of(practice.complete[at]))
+    borne_out(bent_beat(unleaned[at], even, outlines, at), times_of(practice.complete[at]))
   })
 
   Rhythm { pause, beats }
+}
+
+// The beat of the row at `at`, before it's allowed to bend.
+fn even_beat(
+  times: [Instant],
+  outlines: [Outline],
+  at: Int,
+  bell_count: Int,
+  pause: Int,
+  has_leans: Bool,
+) -> Beat {
+  claim every steady: SteadyBeat {
+    if are_steady(outlines, steady, bell_count, pause)
+        and keeps(steady, outlines[at].number, times) {
+      result == beat_in_row(steady, outlines[at].number)
+    }
+  }
+
+  steadied = beat_of(times, steadied_pace(outlines, at, bell_count, pause, has_leans))
+  if outlines.size == 1 or 0 < at < outlines.size - 1 { return steadied }
+  neighbor = outlines[if at == 0 { 1 } else { at - 1 }]
+  settled(steadied, times, neighbor.pace_us - neighbor.lilt_us + outlines[at].lilt_us)
+}
+
+// The even beat of the row at `at`, bent if need be from the pace before it to the pace after.
+fn bent_beat(times: [Instant], even: [Beat], outlines: [Outline], at: Int) -> Beat {
+  claim if 0 < at < even.size - 1
+      and is_kept(even[at], times)
+      and even.all(beat => beat.pace_us == even[at].pace_us)
+      and outlines.all(outline => outline.lilt_us == 0) {
+    result == even[at]
+  }
+
+  before = pace_beside(even, outlines, at, at - 1) else pace_at_end(times.first_items(3), even[at])
+  after = pace_beside(even, outlines, at, at + 1) else pace_at_end(times.last_items(3), even[at])
+  bent_to_fit(even[at], times, before, after)
 }
 
 // When each bell would have struck without its lean.
@@ -423,14 +492,7 @@ fn steadied_pace(
   has_leans: Bool,
 ) -> Int {
   claim every steady: SteadyBeat {
-    if bell_count == steady.bell_count
-        and pause == steady.pause
-        and outlines.all(outline => is_true_to(outline, steady))
-        and every later in 1..outlines.size {
-          outlines[later - 1].number < outlines[later].number
-        } {
-      result == steady.pace * 1000
-    }
+    if are_steady(outlines, steady, bell_count, pause) { result == steady.pace * 1000 }
   }
 
   row = outlines[at]

@@ -1,5 +1,6 @@
 // Where README.md admits that the fit falls short, these say by just how much. They're exact, so
 // that no change can make one worse unnoticed. If a change makes one better, mend README.md too.
+import random
 import ./analysis { Analysis }
 import ./filters { Filter }
 import ./habits { strongest_habit }
@@ -130,6 +131,35 @@ test "two late bells pull the beat toward them, if they're late in under half of
 
   expect readings == [1, -4, -11, -21, 29, 19]
   expect practices.count(analysis => named_bells(analysis).any(bell => bell < 5)) == 1
+}
+
+// In each row but the first and last, one of the first few bells strays by up to 130 ms. Of 1,000
+// such practices, this gives how many have a strike that's misread, and the worst misreading.
+fn misread_among_strays(touch: Touch, straying: Int) -> (Int, Int) {
+  rung = touch.ring()
+  misreadings = List.filled_by(1000, seed => {
+    var rng = random.new(seed), heard = copy rung
+    for row in 2..touch.row_count {
+      bell = 1 + rng.below(straying)
+      at = rung.find_where(strike => strike.row == row and strike.bell == bell)
+        else panic("it was rung")
+      heard[at].time += rng.below(261) - 130
+    }
+
+    blows = judged(heard).blows
+    List.filled_by(rung.size, at => (blows[at].due - rung[at].time).abs()).max() else 0
+  })
+
+  (misreadings.count(ms => ms > 0), misreadings.max() else 0)
+}
+
+test "strays in every row can pass for a lean, most of all if every bell takes a turn" {
+  set_time_limit(120s)
+  expect [
+    misread_among_strays(Touch { bell_count: 5, working: 5, row_count: 24 }, 1),
+    misread_among_strays(Touch { bell_count: 4, row_count: 24 }, 4),
+    misread_among_strays(Touch { bell_count: 6, row_count: 24 }, 6),
+  ] == [(10, 1), (86, 51), (0, 0)]
 }
 
 test "with every row at one stroke broken, a lilt can pass habits on to steady ringers" {

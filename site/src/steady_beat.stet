@@ -24,7 +24,7 @@ pub spec fn SteadyBeat.is_kept_in(self, row: Row, leans: [Int]) -> Bool {
 // Every complete row keeps the beat. A pause that isn't the customary one also has to be heard at
 // least once, between two complete rows.
 pub spec fn SteadyBeat.is_kept(self, complete: [Row], leans: [List<Int>]) -> Bool {
-  leans.size == complete.size
+  leans.size == complete.size > 0
     and every at, row in complete { @is_kept_in(row, leans[at]) }
     and (@pause == 100 or any at in 1..complete.size {
       complete[at].number % 2 == 1 and complete[at - 1].number == complete[at].number - 1
