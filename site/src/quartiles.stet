@@ -72,6 +72,7 @@ proof fn index_is_rank(sorted: [Int], rank: Int) {
 
 pub fn median(values: [Int]) -> Int {
   require not values.is_empty()
+  claim is_median(result, values)
 
   // A value that more than half of them have is the median, whatever the rest are.
   claim every common: Int {

@@ -117,7 +117,14 @@ fn gather(strikes: [Strike]) -> List<Row> {
   last = numbers.max() else return []
 
   var heard = List.filled(last - first + 1, List<Strike>())
-  for strike in strikes { heard[strike.row - first].push(strike) }
+  for done, strike in strikes {
+    invariant heard.size == last - first + 1
+    invariant every at, in_row in heard {
+      in_row == strikes[..done].filter(other => other.row == first + at)
+    }
+
+    heard[strike.row - first].push(strike)
+  }
 
   List.filled_by(heard.size, at => Row {
     number: first + at,

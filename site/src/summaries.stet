@@ -39,13 +39,21 @@ pub fn summarize(blows: [Blow]) -> Summary? {
 
   if blows.is_empty() { return none }
   errors = blows.map(blow => blow.error())
+  misses = errors.map(error => error.abs())
+  usual = quartiles(errors)
+  prove misses == blows.map(blow => (blow.time - blow.due).abs())
+  prove errors == blows.map(blow => blow.time - blow.due)
+  prove errors.count(error => error >= usual.median)
+    == blows.count(blow => blow.time - blow.due >= usual.median)
+  prove errors.count(error => error <= usual.median)
+    == blows.count(blow => blow.time - blow.due <= usual.median)
   Summary {
     count: blows.size,
     early: blows.count(blow => blow.error() < 0),
     late: blows.count(blow => blow.error() > 0),
     stumbles: blows.count(blow => blow.is_stumble()),
-    errors: quartiles(errors),
-    typical_miss: median(errors.map(error => error.abs())),
+    errors: usual,
+    typical_miss: median(misses),
   }
 }
 
