@@ -41,10 +41,6 @@ pub fn measure(complete: [Row], paces_us: [Int]) -> List<Int> {
 
     // A band that only gains speed, or only loses it, steps the same way into a stroke and out.
     (in_us, out_us) = (median(steps_in), median(steps_out))
-    prove if steps_in.all(step_us => step_us == 0) {
-      steps_in.count(step_us => step_us == 0) == steps_in.size and in_us == 0
-    }
-
     if not (in_us < 0 < out_us or out_us < 0 < in_us) { return 0 }
 
     // Any change of speed cancels here, and each step is twice the distance from the mean.

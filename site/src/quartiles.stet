@@ -54,6 +54,7 @@ pub proof fn common_is_between_quartiles(values: [Int], found: Quartiles, common
   require are_quartiles(found, values) and 4 * values.count(value => value == common) > values.size
   claim found.low <= common <= found.high
 
+  // There are too many of it to lie wholly below the low quartile, or above the high one.
   counts_overlap(values, value => value == common, value => value >= found.low)
   counts_overlap(values, value => value == common, value => value <= found.high)
 }
@@ -65,9 +66,6 @@ proof fn index_is_rank(sorted: [Int], rank: Int) {
   }
 
   claim has_rank(sorted[rank], rank, sorted)
-
-  prove sorted[rank..].count(other => other < sorted[rank]) == 0
-  prove sorted[..rank + 1].count(other => other <= sorted[rank]) == rank + 1
 }
 
 pub fn median(values: [Int]) -> Int {
@@ -78,6 +76,7 @@ pub fn median(values: [Int]) -> Int {
   claim every common: Int {
     if 2 * values.count(value => value == common) > values.size { result == common }
   } by {
+    // A majority overlaps each half.
     counts_overlap(values, value => value == common, value => value >= result)
     counts_overlap(values, value => value == common, value => value <= result)
   }
@@ -154,14 +153,6 @@ fn slopes_from(point: (Int, Int), points: [(Int, Int)]) -> List<Int> {
   var slopes = List<Int>()
   for at, (other_x, other_y) in points {
     invariant slopes.size == at - points[..at].count(other => other.0 == x)
-    invariant every start: Int {
-      every slope: Int {
-        if is_on_line(point, start, slope) {
-          slopes.count(found => found == slope)
-            >= points[..at].count(other => is_on_line(other, start, slope)) - (at - slopes.size)
-        }
-      }
-    }
 
     if other_x != x { slopes.push((other_y - y) / (other_x - x)) }
   }

@@ -42,11 +42,6 @@ pub fn summarize(blows: [Blow]) -> Summary? {
   misses = errors.map(error => error.abs())
   usual = quartiles(errors)
   prove misses == blows.map(blow => (blow.time - blow.due).abs())
-  prove errors == blows.map(blow => blow.time - blow.due)
-  prove errors.count(error => error >= usual.median)
-    == blows.count(blow => blow.time - blow.due >= usual.median)
-  prove errors.count(error => error <= usual.median)
-    == blows.count(blow => blow.time - blow.due <= usual.median)
   Summary {
     count: blows.size,
     early: blows.count(blow => blow.error() < 0),
