@@ -76,7 +76,7 @@ fn usual_errors(analysis: Analysis) -> List<Int> {
   analysis.practice.bells.map(bell => usual_error(analysis, Filter { bell }))
 }
 
-test "when the band waits for a slow bell in rounds, others can be named, by no more than the wait" {
+test "when the band waits for a slow bell in rounds, others can be named instead" {
   (slow, named, errors) = each<(Int, List<Bell>, List<Int>)>(
     (1, [], [0, 0, 0, 0, 0, 0]),
     (2, [1], [-60, 0, 0, 0, 0, 0]),

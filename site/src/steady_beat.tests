@@ -56,7 +56,7 @@ test "bells that stray take all of the blame, while the steady ones outnumber th
   }
 }
 
-test "one gap that's too long or too short makes no error larger than itself, and none in another row" {
+test "one uneven gap makes no error larger than itself, and none in another row" {
   (bell_count, ms) = (each(4..=16), each(-60, 60))
   (row, index, is_made_up) = (each(11, 12), each(1..bell_count), each(false, true))
   var strikes = Touch { bell_count, row_count: 24 }.ring()
