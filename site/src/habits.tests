@@ -58,6 +58,16 @@ test "big errors that go both ways are no habit" {
   expect habit_of_the_four(10, (row, _) => if (row - 1) / 12 % 3 == 0 { -60 } else { 60 }) is none
 }
 
+test "a bell that's late at one stroke and early at the other has a habit" {
+  habit = habit_of_the_four(5, (row, _) => if row % 2 == 1 { 70 } else { -60 })
+  expect habit?.situation == Filter { bell: 4, stroke: :hand }
+}
+
+test "a bell that's early at the front and late at the back has a habit" {
+  habit = habit_of_the_four(10, (_, place) => [-60, -60, 0, 0, 60, 70][place - 1])
+  expect habit?.situation == Filter { bell: 4, place: 6 }
+}
+
 test "a steady small habit beats a larger one that comes and goes" {
   habit = habit_of_the_four(8, (row, place) => {
     if place == 6 { 40 } else if place != 1 { 0 } else if row <= 24 { 20 } else { -60 }
