@@ -198,7 +198,8 @@ pub proof fn a_named_habit_is_real(analysis: Analysis, bell: Bell, habit: Habit)
 
 // A fault that anybody could hear isn't passed over. That's one that shows every time, in ten
 // strikes or more, by at least 15 ms and by at least the width of the middle half of that bell's
-// errors.
+// errors. Three times the width for just those strikes will do too, so nothing that a bell does in
+// other situations can hide a fault that's always much the same size.
 pub proof fn a_plain_habit_is_not_missed(
   analysis: Analysis,
   bell: Bell,
@@ -211,13 +212,22 @@ pub proof fn a_plain_habit_is_not_missed(
   spec strikes = plain.situation.select(blows_of(analysis, bell))
 
   require plain.summary == summarize(strikes) and overall == summarize(blows_of(analysis, bell))
-  require strikes.size >= 10 and least_ms >= 15 and least_ms >= overall.errors.spread()
+  require strikes.size >= 10 and least_ms >= 15
+  require least_ms >= overall.errors.spread() or least_ms >= 3 * plain.summary.errors.spread()
   require strikes.all(blow => blow.time - blow.due >= least_ms)
     or strikes.all(blow => blow.due - blow.time >= least_ms)
 
   claim if strongest_habit(analysis, bell) returns named { named is not none }
 
   prove plain.summary.lean().abs() >= least_ms
+  prove if strikes.all(blow => blow.time - blow.due >= least_ms) {
+    plain.summary.lean() > 0 and plain.summary.late == strikes.size
+  }
+
+  prove if strikes.all(blow => blow.due - blow.time >= least_ms) {
+    plain.summary.lean() < 0 and plain.summary.early == strikes.size
+  }
+
   prove on_its_side(plain.summary) == plain.summary.count
   prove weight(plain.summary)
     == min(plain.summary.lean().abs(), 10_000) * min(plain.summary.lean().abs(), 10_000)
