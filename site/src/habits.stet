@@ -39,8 +39,11 @@ fn Habit.merit(self) -> Int {
 }
 
 // Among the many situations that are tried, a few will lean by luck, and more so for a ringer who
-// scatters. `spread` is the width of the middle half of all that ringer's errors.
-fn Habit.is_convincing(self, spread: Int) -> Bool {
+// scatters. `bell_spread` is the width of the middle half of all that ringer's errors.
+fn Habit.is_convincing(self, bell_spread: Int) -> Bool {
+  // That width takes in their habits too, so this situation's own may stand in for it. It's trebled
+  // because a few strikes can lie close together by luck.
+  spread = min(bell_spread, 3 * @summary.errors.spread())
   @summary.count >= fewest_strikes
     and @summary.lean().abs() >= least_lean_ms
     and @agreeing() * 4 >= @summary.count * 3
@@ -80,7 +83,9 @@ spec fn weight_per_choice(habit: Habit) -> Int {
 spec fn stands_out(summary: Summary, overall: Summary) -> Bool {
   opaque
 
-  spread = min(overall.errors.high - overall.errors.low, 10_000)
+  narrower =
+    min(overall.errors.high - overall.errors.low, 3 * (summary.errors.high - summary.errors.low))
+  spread = min(narrower, 10_000)
   summary.count >= 10
     and summary.errors.median.abs() >= 15
     and on_its_side(summary) * 4 >= summary.count * 3
