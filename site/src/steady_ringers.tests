@@ -56,6 +56,23 @@ test "in a band that scatters, the late bells are always named, and the others s
   expect 95 <= median(practices.map(analysis => analysis.pause)) <= 105
 }
 
+test "two bells that are early at the front and late at the back don't pass that on" {
+  set_time_limit(120s)
+  faults = [3, 4].flat_map(bell => [(1, -60), (2, -60), (5, 60), (6, 60)].map(((place, ms)) => {
+    Fault { bell, ms, situation: Filter { place } }
+  }))
+
+  touch = Touch { working: 6, row_count: 120, scatter: 15.0, faults }
+  practices = List.filled_by(100, seed => judged(touch.ring(seed: seed)))
+  blameless = touch.blameless()
+  blamed =
+    practices.count(analysis => blameless.any(bell => strongest_habit(analysis, bell) is not none))
+  expect blamed <= 10
+
+  leads = practices.map(analysis => usual_error(analysis, Filter { bell: 3, place: 1 }))
+  expect -63 <= median(leads) <= -57
+}
+
 test "the late bells are found even when every row at one stroke is broken" {
   touch = Touch { row_count: 120, scatter: 15.0, faults: late([5, 6], 60) }
   broken = each(0, 1)
