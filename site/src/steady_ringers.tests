@@ -253,3 +253,39 @@ test "in a band that scatters, no place reads early or late for the pace of its 
     expect median(blows.map(blow => blow.error() - truth[blow.row - 1][blow.place - 1])).abs() <= 10
   }
 }
+
+data DrawnLean { is_early: Bool, size: Miss }
+
+// A ringer who has a habit in each quarter of the row, or after each quarter of the bells.
+data Erratic { bell: Pick, leans: (DrawnLean, DrawnLean, DrawnLean, DrawnLean) }
+
+fn Erratic.faults(self, bell_count: Int, goes_by_place: Bool) -> List<Fault> {
+  List.filled_by(bell_count, at => {
+    lean = [@leans.0, @leans.1, @leans.2, @leans.3][at * 4 / bell_count]
+    Fault {
+      bell: @bell % bell_count + 1,
+      ms: if lean.is_early { -lean.size } else { lean.size },
+      situation: if goes_by_place { Filter { place: at + 1 } } else { Filter { after: at + 1 } },
+    }
+  })
+}
+
+test "however many habits a few bells have, each usually reads as it was rung" (
+  bell_count: BellCount,
+  erratic: List<Erratic>,
+  goes_by_place: Bool,
+  seed: u16,
+) {
+  set_time_limit(120s)
+  faults = erratic.first_items((bell_count - 1) / 2)
+    .flat_map(ringer => ringer.faults(bell_count, goes_by_place))
+
+  // In more scatter than this, two habits of nearly one size can't be told apart.
+  touch = Touch { bell_count, working: bell_count, row_count: 240, scatter: 5.0, faults }
+  truth = touch.true_errors()
+  for (_, ms), blows in judged(touch.ring(seed: seed)).blows
+      .group_by(blow => (blow.bell, truth[blow.row - 1][blow.place - 1])) {
+    // Scatter alone can move the median of a few strikes.
+    expect blows.size < 30 or (median(blows.map(blow => blow.error())) - ms).abs() <= 10
+  }
+}
