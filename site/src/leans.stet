@@ -165,23 +165,44 @@ fn leveled(rough: [List<Reading>], steady: [Bell]) -> List<Reading> {
 
 data Lean { ms: Int, readings: List<Reading> }
 
-// One bell's leans at one stroke: throughout, in each place and after each bell. The strongest
-// comes last, so that it has the say over a strike that's in several.
+// One bell's leans at one stroke: throughout, and then in each place and after each bell that
+// clearly differs from that. The last has the say over a strike that's in several, so those that
+// differ most come last.
 fn clear_leans(own: [Reading]) -> List<Lean> {
   spread_us = quartiles(errors(own)).spread()
-  by_place = own.group_by(reading => reading.index).values()
-  by_bell_before = own.group_by(reading => reading.after).values()
-  (by_place + by_bell_before + [own])
-    .filter_map(readings => clear_lean(readings, spread_us))
+  usual_ms = clear_lean(own, spread_us)?.ms else 0
+  rest = own.map(reading => Reading { ..reading, error_us: reading.error_us - usual_ms * 1000 })
+  by_place = rest.group_by(reading => reading.index).values()
+  by_bell_before = rest.group_by(reading => reading.after).values()
+  exceptions = [by_place, by_bell_before]
+    .flat_map(situations => clear_leans_among(situations, spread_us))
     .sorted_by(lean => i128(lean.ms) * lean.ms * lean.readings.size)
+    .map(lean => Lean { ..lean, ms: usual_ms + lean.ms })
+  [Lean { ms: usual_ms, readings: own }] + exceptions
+}
+
+// The spread of all a bell's strikes takes in its leans, so several of them could hide each other.
+// Its steps within each situation don't, and from scatter alone the spread is under two of those.
+fn clear_leans_among(situations: [List<Reading>], spread_us: Int) -> List<Lean> {
+  tried = situations.filter(readings => readings.size >= fewest_strikes)
+  if tried.is_empty() { return [] }
+
+  // Times are rounded to the millisecond, so a smaller step than that means nothing.
+  step_us = max(median(tried.flat_map(readings => steps_us(readings))), 1000)
+  scatter_us = min(spread_us, 2 * step_us)
+  tried.filter_map(readings => clear_lean(readings, scatter_us))
+}
+
+// How much the error changed from each of these strikes to the next.
+fn steps_us(readings: [Reading]) -> List<Int> {
+  List.filled_by(readings.size - 1, at => (readings[at + 1].error_us - readings[at].error_us).abs())
 }
 
 // Luck moves a median by about the spread of its values over the root of their number. A few may
-// lie close together by luck too, so they count as no tighter than all of that bell's strikes.
-fn clear_lean(readings: [Reading], bell_spread_us: Int) -> Lean? {
-  if readings.size < fewest_strikes { return none }
+// lie close together by luck too, so they count as no tighter than that bell's scatter.
+fn clear_lean(readings: [Reading], scatter_us: Int) -> Lean? {
   usual = quartiles(errors(readings))
-  luck_us = F64(max(usual.spread(), bell_spread_us)) / F64(readings.size).sqrt()
+  luck_us = F64(max(usual.spread(), scatter_us)) / F64(readings.size).sqrt()
   if F64(usual.median.abs()) <= least_evidence * luck_us { return none }
 
   // A band that gains speed at the same point again and again isn't leaning.
