@@ -73,6 +73,22 @@ test "two bells that are early at the front and late at the back don't pass that
   expect -63 <= median(leads) <= -57
 }
 
+test "bells that drag for most of a practice, and then mend it, read as on the beat" {
+  set_time_limit(120s)
+  mended = List.filled_by(20, seed => seed).flat_map(seed => {
+    strikes = Touch { row_count: 120, scatter: 15.0 }.ring(seed: seed).map(strike => {
+      is_late = strike.bell >= 5 and strike.row <= 100
+      Strike { ..strike, time: strike.time + (if is_late { 60 } else { 0 }) }
+    })
+
+    judged(strikes).blows.filter(blow => blow.row > 100)
+  })
+
+  for _, blows in mended.group_by(blow => blow.bell) {
+    expect median(blows.map(blow => blow.error())).abs() <= 3
+  }
+}
+
 test "the late bells are found even when every row at one stroke is broken" {
   touch = Touch { row_count: 120, scatter: 15.0, faults: late([5, 6], 60) }
   broken = each(0, 1)
