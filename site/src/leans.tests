@@ -1,5 +1,6 @@
+import ./filters { Filter }
 import ./rows { Practice, Strike }
-import ./touches { Touch }
+import ./touches { Fault, Touch }
 
 // The leans that are measured for each row of rounds on six, when the 6 is 60 ms late at first.
 fn leans_with_late_tenor(row_count: Int, last_late_row: Int) -> List<List<Int>> {
@@ -19,5 +20,45 @@ test "a lean needs five strikes at its stroke" {
 
 test "a lean is allowed for if it's there in over half of the practice, and not in under half" {
   expect leans_with_late_tenor(60, 28) == List.filled(60, [0, 0, 0, 0, 0, 0])
-  expect leans_with_late_tenor(60, 32) == List.filled(60, [0, 0, 0, 0, 0, 60])
+  expect leans_with_late_tenor(60, 32)[..32] == List.filled(32, [0, 0, 0, 0, 0, 60])
+}
+
+// The leans that are measured when the fault is there in all but one spell of rows.
+fn leans_around_spell(touch: Touch, fault: Fault, first: Int, length: Int) -> List<List<Int>> {
+  (faulty, mended) = (Touch { ..touch, faults: [fault] }.ring(), touch.ring())
+  strikes = faulty.filter(strike => not first <= strike.row < first + length)
+    + mended.filter(strike => first <= strike.row < first + length)
+  measure(Practice(strikes).complete)
+}
+
+type BellCount = Int where 4 <= it <= 16
+type Pick = Int where 0 <= it < 16
+type Miss = Int where 20 <= it <= 100
+type SpellStart = Int where 1 <= it <= 70
+type SpellLength = Int where 20 <= it <= 50
+
+test "no lean is allowed for in a spell when the ringer doesn't have it" (
+  bell_count: BellCount,
+  is_in_changes: Bool,
+  pick: Pick,
+  size: Miss,
+  first: SpellStart,
+  length: SpellLength,
+) {
+  touch = Touch { bell_count, working: if is_in_changes { bell_count } else { 0 }, row_count: 120 }
+  fault = Fault {
+    bell: pick % bell_count + 1,
+    ms: each(-size, size),
+    situation: each(Filter {}, Filter { stroke: :back }),
+  }
+
+  leans = leans_around_spell(touch, fault, first, length)
+  expect leans[first - 1..].first_items(length) == List.filled(length, List.filled(bell_count, 0))
+  expect leans.any(row => row.has(fault.ms))
+}
+
+test "a spell is found even among leans of slightly different sizes" {
+  touch = Touch { bell_count: 5, working: 5, row_count: 120 }
+  fault = Fault { bell: 3, ms: -89, situation: Filter { stroke: :back } }
+  expect leans_around_spell(touch, fault, 5, 20)[4..24] == List.filled(20, [0, 0, 0, 0, 0])
 }
