@@ -14,6 +14,12 @@ const fewest_strikes = 5
 // Many situations are tried, so a lean has to be this many times what luck usually gives.
 const least_evidence = 3.5
 
+// Times are rounded to the millisecond, so even faultless ringing can seem to scatter this much.
+const least_scatter_us = 2000
+
+// A lean has lapsed wherever it's gone from most of this many strikes running.
+const strikes_for_lapse = 9
+
 // This many rows give the lilt well enough to measure leans by, so a peal needn't be read twice.
 const rows_for_lilt = 600
 
@@ -23,7 +29,7 @@ const rows_for_lilt = 600
 pub data Reading { at: Int, index: Int, bell: Bell, after: Bell?, error_us: Int, lurch_us: Int }
 
 // For each strike of each complete row, how many milliseconds late its bell usually is in that
-// situation. It's 0 unless the lean is clear.
+// situation. It's 0 unless the lean is clear, and hasn't lapsed.
 pub fn measure(complete: [Row]) -> List<List<Int>> {
   // It takes one reading to find the band's lilt, and another to allow for it.
   middle = complete[max(complete.size - rows_for_lilt, 0) / 2..].first_items(rows_for_lilt)
@@ -34,6 +40,11 @@ pub fn measure(complete: [Row]) -> List<List<Int>> {
     for _, own in leveled(rough, steady_bells(rough)).group_by(reading => reading.bell) {
       for lean in clear_leans(own) {
         for reading in lean.readings { leans[reading.at][reading.index] = lean.ms }
+      }
+
+      for side in [-1, 1] {
+        leaning = own.filter(reading => leans[reading.at][reading.index].sign() == side)
+        for reading in lapsed(leaning, leans) { leans[reading.at][reading.index] = 0 }
       }
     }
   }
@@ -187,15 +198,14 @@ fn clear_leans_among(situations: [List<Reading>], spread_us: Int) -> List<Lean> 
   tried = situations.filter(readings => readings.size >= fewest_strikes)
   if tried.is_empty() { return [] }
 
-  // Times are rounded to the millisecond, so a smaller step than that means nothing.
-  step_us = max(median(tried.flat_map(readings => steps_us(readings))), 1000)
-  scatter_us = min(spread_us, 2 * step_us)
+  step_us = median(tried.flat_map(readings => steps(errors(readings))))
+  scatter_us = max(min(spread_us, 2 * step_us), least_scatter_us)
   tried.filter_map(readings => clear_lean(readings, scatter_us))
 }
 
-// How much the error changed from each of these strikes to the next.
-fn steps_us(readings: [Reading]) -> List<Int> {
-  List.filled_by(readings.size - 1, at => (readings[at + 1].error_us - readings[at].error_us).abs())
+// How far each value is from the next.
+fn steps(values: [Int]) -> List<Int> {
+  List.filled_by(values.size - 1, at => (values[at + 1] - values[at]).abs())
 }
 
 // Luck moves a median by about the spread of its values over the root of their number. A few may
@@ -213,4 +223,25 @@ fn clear_lean(readings: [Reading], scatter_us: Int) -> Lean? {
   }
 
   Lean { ms: (usual.median + 500).floor_div(1000), readings }
+}
+
+// A ringer may mend a habit, or come to it late. Of one bell's strikes that lean the same way,
+// these are the ones in any spell that's clearly nearer to the beat than to their leans.
+fn lapsed(leaning: [Reading], leans: [List<Int>]) -> List<Reading> {
+  if leaning.size < strikes_for_lapse { return [] }
+  from_beat_us = errors(leaning)
+  from_lean_us = leaning.map(reading => reading.error_us - leans[reading.at][reading.index] * 1000)
+
+  // A lapse would widen the spread too, so luck goes by the usual step, which is smaller by √2.
+  luck_us = F64(median(steps(from_lean_us))) * (2.0 / F64(strikes_for_lapse)).sqrt()
+  var found = List<Reading>()
+  for nth, reading in leaning {
+    first = (nth - strikes_for_lapse / 2).clamp(0, leaning.size - strikes_for_lapse)
+    off_lean_us = median(from_lean_us[first..first + strikes_for_lapse]).abs()
+    if F64(off_lean_us) <= least_evidence * luck_us { continue }
+    off_beat_us = median(from_beat_us[first..first + strikes_for_lapse]).abs()
+    if off_beat_us < off_lean_us { found.push(reading) }
+  }
+
+  found
 }
