@@ -131,6 +131,18 @@ test "a sudden change in the first or last row is no fault, given two gaps at ea
   expect worst_error(strikes) == 0
 }
 
+// Touches of twelve rows of rounds, between which the band stands for five minutes.
+fn with_stands(bell_count: Int, touch_count: Int, pace: fn(Int) -> F64) -> List<Strike> {
+  rounds(bell_count, 12 * touch_count, 100, pace).map(strike => {
+    Strike { ..strike, time: strike.time + (strike.row - 1) / 12 * 300_000 }
+  })
+}
+
+test "a band that pulls off slowly after a stand, and speeds up in that row, is faultless" {
+  strikes = with_stands(8, 2, at => if 96 <= at < 100 { 260.0 } else { 220.0 })
+  expect worst_error(strikes) == 0
+}
+
 type Gain = Int where 0 <= it <= 3
 
 test "a band that gains speed by fits and starts never stumbles" (
