@@ -143,6 +143,27 @@ test "a band that pulls off slowly after a stand, and speeds up in that row, is 
   expect worst_error(strikes) == 0
 }
 
+type TouchRow = Int where 0 <= it < 12
+
+// A touch in perfect step, with one sudden change of speed.
+data LurchingTouch { pace: Pace, row: TouchRow, lurch: Lurch, is_gaining: Bool }
+
+fn LurchingTouch.pace_at(self, at: Int, bell_count: Int) -> F64 {
+  if at < @row * bell_count + @lurch.pick % bell_count { return F64(@pace) }
+  F64(if @is_gaining { @pace - @lurch.ms } else { @pace + @lurch.ms })
+}
+
+test "a touch is judged as it would be alone, whatever was rung before or after a stand" (
+  bell_count: BellCount,
+  drawn: (LurchingTouch, LurchingTouch, LurchingTouch),
+) {
+  (touches, length) = ([drawn.0, drawn.1, drawn.2], 12 * bell_count)
+  together = with_stands(bell_count, 3, at => touches[at / length].pace_at(at % length, bell_count))
+  expect errors(together) == touches.flat_map(touch => {
+    errors(rounds(bell_count, 12, 100, at => touch.pace_at(at, bell_count)))
+  })
+}
+
 type Gain = Int where 0 <= it <= 3
 
 test "a band that gains speed by fits and starts never stumbles" (
