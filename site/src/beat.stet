@@ -122,8 +122,9 @@ pub fn fit(practice: Practice) -> Rhythm {
     }
   }
 
-  outlines = outlines_of(practice.complete, unleaned)
-  pause = usual_pause(outlines, practice.bells.size)
+  unparted = outlines_of(practice.complete, unleaned)
+  pause = usual_pause(unparted, practice.bells.size)
+  outlines = parted_at_stands(unparted, practice.bells.size, pause)
   prove every steady: SteadyBeat {
     if steady.is_kept(practice.complete, usual) {
       are_steady(outlines, steady, practice.bells.size, pause)
@@ -165,8 +166,9 @@ fn even_beat(
   }
 
   steadied = beat_of(times, steadied_pace(outlines, at, bell_count, pause, has_leans))
-  if outlines.size == 1 or 0 < at < outlines.size - 1 { return steadied }
-  neighbor = outlines[if at == 0 { 1 } else { at - 1 }]
+  (is_first, is_last) = (starts_touch(outlines, at), ends_touch(outlines, at))
+  if is_first == is_last { return steadied }
+  neighbor = outlines[if is_first { at + 1 } else { at - 1 }]
   settled(steadied, times, neighbor.pace_us - neighbor.lilt_us + outlines[at].lilt_us)
 }
 
@@ -175,12 +177,23 @@ fn bent_beat(times: [Instant], even: [Beat], outlines: [Outline], at: Int) -> Be
   claim if 0 < at < even.size - 1
       and is_kept(even[at], times)
       and even.all(beat => beat.pace_us == even[at].pace_us)
-      and outlines.all(outline => outline.lilt_us == 0) {
+      and outlines.size == even.size
+      and outlines.all(outline => outline.lilt_us == 0 and not outline.is_after_stand) {
     result == even[at]
   }
 
-  before = pace_beside(even, outlines, at, at - 1) else pace_at_end(times.first_items(3), even[at])
-  after = pace_beside(even, outlines, at, at + 1) else pace_at_end(times.last_items(3), even[at])
+  before = if starts_touch(outlines, at) {
+    pace_at_end(times.first_items(3), even[at])
+  } else {
+    pace_beside(even, outlines, at, at - 1)
+  }
+
+  after = if ends_touch(outlines, at) {
+    pace_at_end(times.last_items(3), even[at])
+  } else {
+    pace_beside(even, outlines, at, at + 1)
+  }
+
   bent_to_fit(even[at], times, before, after)
 }
 
@@ -231,9 +244,9 @@ fn beat_of(times: [Instant], suggested_pace_us: Int) -> Beat {
   Beat { start_us: median(starts), pace_us }
 }
 
-// Two stray bells can nearly line up with a third, and the first or last row has too few neighbors
-// to outvote them. So it takes the pace of the row beside it, if most of its bells fit that twice
-// as well and its own isn't perfect.
+// Two stray bells can nearly line up with a third, and a touch's first or last row has too few
+// neighbors to outvote them. So it takes the pace of the row beside it, if most of its bells fit
+// that twice as well and its own isn't perfect.
 fn settled(own: Beat, times: [Instant], neighbor_pace_us: Int) -> Beat {
   claim if is_kept(own, times) and own.pace_us == neighbor_pace_us { result == own }
 
@@ -307,12 +320,12 @@ fn best_fit(even: Beat, times: [Instant], shapes: [Beat]) -> Beat {
 }
 
 // The pace that the row at `beside` would have had at the stroke of the row at `at`.
-fn pace_beside(even: [Beat], outlines: [Outline], at: Int, beside: Int) -> Int? {
-  (try even.get(beside)).pace_us - outlines[beside].lilt_us + outlines[at].lilt_us
+fn pace_beside(even: [Beat], outlines: [Outline], at: Int, beside: Int) -> Int {
+  even[beside].pace_us - outlines[beside].lilt_us + outlines[at].lilt_us
 }
 
-// The first and last rows lack a neighbor, so the strikes at that end stand in for it. It takes two
-// gaps to outvote the row's even beat, since one alone may be a stray bell.
+// A touch's first and last rows lack a neighbor, so the strikes at that end stand in for it. It
+// takes two gaps to outvote the row's even beat, since one alone may be a stray bell.
 fn pace_at_end(times: [Instant], even: Beat) -> Int {
   gaps_us = List.filled_by(times.size - 1, at => (times[at + 1] - times[at]) * 1000)
   median(gaps_us + [even.pace_us])
@@ -404,7 +417,36 @@ proof fn starts_agree(times: [Instant], pace_us: Int, a: Int, b: Int) {
 
 // Where a row lies and how fast it goes, judging by that row alone. `lilt_us` is the part of its
 // pace that the band adds at that stroke, and takes off at the other.
-data Outline { number: RowNumber, middle_us: Int, pace_us: Int, lilt_us: Int = 0 }
+data Outline {
+  number: RowNumber,
+  middle_us: Int,
+  pace_us: Int,
+  lilt_us: Int = 0,
+  is_after_stand: Bool = false,
+}
+
+// A touch is a spell of ringing with no stand in it.
+fn starts_touch(outlines: [Outline], at: Int) -> Bool { at == 0 or outlines[at].is_after_stand }
+
+fn ends_touch(outlines: [Outline], at: Int) -> Bool {
+  at == outlines.size - 1 or outlines[at + 1].is_after_stand
+}
+
+// The band stood if it took over twice as long to reach a row as its pace and pause account for.
+// The pace before a stand says nothing of the pace after it.
+fn parted_at_stands(outlines: [Outline], bell_count: Int, pause: Int) -> List<Outline> {
+  claim result.size == outlines.size
+  claim every steady: SteadyBeat {
+    if are_steady(outlines, steady, bell_count, pause) { result == outlines }
+  }
+
+  List.filled_by(outlines.size, at => {
+    row = outlines[at]
+    before = outlines.get(at - 1) else return row
+    slower_us = max(before.pace_us, row.pace_us)
+    Outline { ..row, is_after_stand: pace_between(before, row, bell_count, pause) > 2 * slower_us }
+  })
+}
 
 fn outlines_of(complete: [Row], unleaned: [List<Instant>]) -> List<Outline> {
   claim result.size == complete.size
@@ -498,8 +540,8 @@ fn steadied_pace(
   row = outlines[at]
 
   // One neighbor alone would drag the first or last row of a band that's changing speed.
-  before = outlines.get(at - 1) else return row.pace_us
-  after = outlines.get(at + 1) else return row.pace_us
+  if starts_touch(outlines, at) or ends_touch(outlines, at) { return row.pace_us }
+  (before, after) = (outlines[at - 1], outlines[at + 1])
 
   // With the other stroke broken on both sides, there's no telling its share of the time. So the
   // rows' own paces are used, unless they'd just bring back any error in a lean.

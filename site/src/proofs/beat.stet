@@ -19,6 +19,7 @@ spec fn keeps(steady: SteadyBeat, number: RowNumber, times: [Instant]) -> Bool {
 spec fn is_true_to(outline: Outline, steady: SteadyBeat) -> Bool {
   outline.pace_us == steady.pace * 1000
     and outline.lilt_us == 0
+    and not outline.is_after_stand
     and outline.middle_us
       == steady.due(outline.number, 0) * 1000 + steady.pace * 500 * (steady.bell_count - 1)
 }
