@@ -40,6 +40,12 @@ test "a file that can't be used is explained, and leaves the practice as it was"
   expect tab.texts(css(".heading h2")) == ["Tuesday practice"]
 }
 
+test "a short file with one mistyped bell opens, with that row set aside" {
+  tab = open_with(rung(List.filled(9, "1234"[..]) + ["1239"]))
+  expect tab.texts(css(".heading h2")) == ["known.csv"]
+  expect tab.texts(css("#set-aside td")) == ["10", "1 2 3 9", "no 4, 9 isn’t in the band"]
+}
+
 test "a download opens again with the same figures" {
   tab = open_tab("/")
   figures = tab.texts(css(".overview dd"))
