@@ -1,4 +1,5 @@
 import ./helpers { rung }
+import ./touches { Touch }
 
 fn numbers(rows: [Row]) -> List<RowNumber> { rows.map(row => row.number) }
 
@@ -59,4 +60,26 @@ test "a row has a fault to show exactly when it's set aside" (heard: List<(FewRo
   expect practice.complete.all(row => row.faults(practice.bells).is_empty())
   expect practice.broken.all(row => not row.faults(practice.bells).is_empty())
   expect (practice.complete + practice.broken).sum(row => row.strikes.size) == heard.size
+}
+
+type BellCount = Int where 4 <= it <= 12
+type RowCount = Int where 3 <= it <= 40
+type Stranger = Int where 13 <= it <= 16
+data Slip { row: u8, bell: u8, typed: Stranger }
+
+test "mistyped bells break just their own rows, so long as most rows have none" (
+  bell_count: BellCount,
+  row_count: RowCount,
+  slips: List<Slip>,
+) {
+  var strikes = Touch { bell_count, row_count }.ring(), spoiled = Set<RowNumber>()
+  for slip in slips.first_items((row_count - 1) / 2) {
+    edit strike = strikes[Int(slip.row) % row_count * bell_count + Int(slip.bell) % bell_count]
+    strike.bell = slip.typed
+    spoiled.add(strike.row)
+  }
+
+  practice = Practice(strikes)
+  expect practice.bells == List.filled_by(bell_count, at => at + 1)
+  expect Set.of(numbers(practice.broken)) == spoiled
 }
