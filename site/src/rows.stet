@@ -86,10 +86,10 @@ pub fn Practice.new(strikes: [Strike]) -> Practice {
   spec numbers = strikes.map(strike => strike.row)
   claim result.complete.size + result.broken.size
     == (numbers.max() else 0) - (numbers.min() else 1) + 1
-  claim every bell: Bell { result.bells.has(bell) == is_in_use(bell, gather(strikes)) }
+  claim result.bells == band_of(gather(strikes))
 
   rows = gather(strikes)
-  bells = bells_in_use(rows)
+  bells = band_of(rows)
   Practice {
     bells,
     complete: rows.filter(row => row.is_complete(bells)),
@@ -132,28 +132,54 @@ fn gather(strikes: [Strike]) -> List<Row> {
   })
 }
 
-// A bell belongs to the band if it's heard in a tenth of the rows. So one mistyped number breaks
-// only its own row, while a bell that's often missed is still looked for in every row.
-spec fn is_in_use(bell: Bell, rows: [Row]) -> Bool {
-  with_bell = rows.count(row => row.strikes.any(strike => strike.bell == bell))
-  with_bell > 0 and 10 * with_bell >= rows.count(row => row.strikes.size > 0)
+// A bell belongs to the band if it's heard in a tenth of the rows, so that one which is often
+// missed is still looked for in every row. But a mistyped number may be heard that often too, and
+// then no row is complete. In that case it's the bells that are heard in most rows, if they make
+// one.
+fn band_of(rows: [Row]) -> List<Bell> {
+  spec often = bells_heard_in(:a_tenth, rows)
+  spec mostly = bells_heard_in(:most, rows)
+  spec only_most_make_a_row = mostly.size > 0
+    and rows.any(row => holds_each_once(row, mostly))
+    and not rows.any(row => holds_each_once(row, often))
+  claim result == (if only_most_make_a_row { mostly } else { often })
+
+  loosely = bells_heard_in(:a_tenth, rows)
+  if rows.any(row => row.is_complete(loosely)) { return loosely }
+  strictly = bells_heard_in(:most, rows)
+  if not strictly.is_empty() and rows.any(row => row.is_complete(strictly)) {
+    strictly
+  } else {
+    loosely
+  }
 }
 
-fn bells_in_use(rows: [Row]) -> List<Bell> {
-  claim every bell: Bell { result.has(bell) == is_in_use(bell, rows) }
+type Share = a_tenth | most
+
+spec fn is_heard_in(share: Share, bell: Bell, rows: [Row]) -> Bool {
+  with_bell = rows.count(row => row.strikes.any(strike => strike.bell == bell))
+  with_any = rows.count(row => row.strikes.size > 0)
+  match share {
+    :a_tenth => with_bell > 0 and 10 * with_bell >= with_any
+    :most => 2 * with_bell > with_any
+  }
+}
+
+fn bells_heard_in(share: Share, rows: [Row]) -> List<Bell> {
+  claim every bell: Bell { result.has(bell) == is_heard_in(share, bell, rows) }
   claim every later, bell in result {
     every earlier in 0..later { result[earlier] < bell }
   }
 
   rows_heard = rows.count(row => not row.strikes.is_empty())
+  fewest_rows = if share == :most { rows_heard / 2 + 1 } else { max(rows_heard.ceil_div(10), 1) }
   var bells = List<Bell>()
   for bell in 1..=most_bells {
     invariant every other: Bell {
-      bells.has(other) == (other < bell and is_in_use(other, rows))
+      bells.has(other) == (other < bell and is_heard_in(share, other, rows))
     }
 
-    rows_with_bell = rows.count(row => row.times_heard(bell) > 0)
-    if rows_with_bell > 0 and rows_with_bell * 10 >= rows_heard { bells.push(bell) }
+    if rows.count(row => row.times_heard(bell) > 0) >= fewest_rows { bells.push(bell) }
   }
 
   bells

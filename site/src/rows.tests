@@ -37,6 +37,10 @@ test "a bell belongs to the band from a tenth of the rows in which anything was 
   expect Practice(rung(["12345", ""] + List.filled(9, "1234"[..]))).bells == [1, 2, 3, 4, 5]
 }
 
+test "a silent row isn't complete, even if no bell is heard in most rows" {
+  expect Practice(rung(["12", "", "34"])).complete.is_empty()
+}
+
 test "a band may ring the back bells of a larger tower" {
   practice = Practice(rung(["5678", "6587"]))
   expect practice.bells == [5, 6, 7, 8] and practice.broken.is_empty()
