@@ -48,6 +48,11 @@ expect read_lines("1,1,0,\n1,2,172800001,") fails Problem.too_long
 expect read_lines("1,1,-1e300,\n1,2,1e300,") fails Problem.too_long
 expect read_lines("1,1,0.0,\n1,2,0.21,\n1,3,0.43,") fails Problem.too_fast
 
+test "times in seconds are refused, even with a long rest between two touches" {
+  lines = "1,1,0,\n1,2,0.21,\n1,3,0.43,\n1,4,0.64,\n2,1,600,\n2,2,600.2,\n2,3,600.5,\n2,4,600.6,"
+  expect read_lines(lines) fails Problem.too_fast
+}
+
 test "any text is read or refused" (text: Text) {
   _ = read_lines(text) catch _ { return }
 }
