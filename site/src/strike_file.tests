@@ -53,6 +53,23 @@ test "times in seconds are refused, even with a long rest between two touches" {
   expect read_lines(lines) fails Problem.too_fast
 }
 
+type Gap = Int where 100 <= it <= 500
+type Rest = Int where 0 <= it <= 10_000_000
+
+test "ringing is read in milliseconds and refused in seconds, however long the band rests" (
+  gap: Gap,
+  rests: List<Rest>,
+  is_reversed: Bool,
+) {
+  // The band rests after each of its first few rows.
+  var times = List.filled_by(48, at => at * gap + rests.first_items(at / 4).sum())
+  if is_reversed { times.reverse() }
+  expect read_lines(times.map(time => "1,1,{time}.5,").join("\n")).strikes.size == 48
+  expect read_lines(
+    times.map(time => "1,1,{F64(time) / 1000.0},").join("\n")
+  ) fails Problem.too_fast
+}
+
 test "any text is read or refused" (text: Text) {
   _ = read_lines(text) catch _ { return }
 }
