@@ -83,17 +83,21 @@ fn read_entry(lines: csv.Reader) -> Entry {
 
 fn from_first_strike(entries: [Entry]) -> List<Strike> {
   if entries.is_empty() { fail Problem.no_strikes }
-  var first = entries[0].time_ms, last = entries[0].time_ms
-  for entry in entries {
-    (first, last) = (min(first, entry.time_ms), max(last, entry.time_ms))
-  }
-
-  if last - first < least_mean_gap_ms * F64(entries.size - 1) { fail Problem.too_fast }
+  var times_ms = entries.map(entry => entry.time_ms)
+  times_ms.sort_with((earlier, later) => earlier < later)
+  if is_too_fast(times_ms) { fail Problem.too_fast }
 
   entries.map(entry => {
-    elapsed = (entry.time_ms - first).round().to_int() else fail Problem.too_long
+    elapsed = (entry.time_ms - times_ms[0]).round().to_int() else fail Problem.too_long
     Strike { row: entry.row, bell: entry.bell, time: Time.of(elapsed) else fail Problem.too_long }
   })
+}
+
+// One long rest can raise the mean gap, so times in seconds are also known by their fractions.
+fn is_too_fast(sorted_ms: [F64]) -> Bool {
+  gaps_ms = List.filled_by(sorted_ms.size - 1, at => sorted_ms[at + 1] - sorted_ms[at])
+  gaps_ms.sum() < least_mean_gap_ms * F64(gaps_ms.size)
+    or 2 * gaps_ms.count(gap_ms => 0.0 < gap_ms < 1.0) > gaps_ms.size
 }
 
 pub fn write(recording: Recording) -> Text {
