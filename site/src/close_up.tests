@@ -42,6 +42,15 @@ test "the close-up goes to the filter's roughest rows, until it's moved by hand"
   expect title(tab) == "Rows 1 to 12" and tab.is_disabled("Earlier rows")
 }
 
+test "paging back from the end skips no row" {
+  tab = open_with(rung(List.filled(25, "1234"[..])))
+  tab.click("Later rows")
+  tab.click("Later rows")
+  expect title(tab) == "Rows 14 to 25"
+  tab.click("Earlier rows")
+  expect title(tab) == "Rows 3 to 14"
+}
+
 test "the timeline moves the close-up, and shows where it is" {
   tab = open_with(known_strikes())
   tab.type("Rows shown close up", "61")
