@@ -30,7 +30,7 @@ pub view CloseUp() {
         class="small icon"
         aria-label="Earlier rows"
         disabled={@start == session.span.first}
-        on.click={session.move_passage(@start - passages.length)}
+        on.click={session.move_passage(passages.earlier(@start, session.span))}
       >
         <Icon name={icons.chevron_left}/>
       </button>
@@ -38,7 +38,7 @@ pub view CloseUp() {
         class="small icon"
         aria-label="Later rows"
         disabled={@start == passages.last_start(session.span)}
-        on.click={session.move_passage(@start + passages.length)}
+        on.click={session.move_passage(passages.later(@start, session.span))}
       >
         <Icon name={icons.chevron_right}/>
       </button>

@@ -17,6 +17,21 @@ pub fn start_near(row: Int, span: Span) -> Int {
   max(if row % 2 == 0 { row - 1 } else { row }, span.first)
 }
 
+// Paging either way moves on, until it reaches that end of the practice, and skips no row.
+pub fn earlier(start: Int, span: Span) -> Int {
+  require span.first <= start <= last_start(span)
+  claim start - length <= result and (result < start or start == span.first)
+
+  start_near(start - length, span)
+}
+
+pub fn later(start: Int, span: Span) -> Int {
+  require span.first <= start <= last_start(span)
+  claim result <= start + length and (start < result or start == last_start(span))
+
+  start_near(start + length, span)
+}
+
 // The start of the passage in which these strikes miss the beat by the most in all.
 pub fn roughest(blows: [Blow], span: Span) -> Int {
   var missed_by_row = List.filled(span.size(), 0)
