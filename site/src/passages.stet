@@ -22,7 +22,8 @@ pub fn earlier(start: Int, span: Span) -> Int {
   require span.first <= start <= last_start(span)
   claim start - length <= result and (result < start or start == span.first)
 
-  start_near(start - length, span)
+  // This rounds down to a handstroke, so it goes back one row less.
+  start_near(start - length + 1, span)
 }
 
 pub fn later(start: Int, span: Span) -> Int {
