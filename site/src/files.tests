@@ -46,6 +46,20 @@ test "a short file with one mistyped bell opens, with that row set aside" {
   expect tab.texts(css("#set-aside td")) == ["10", "1 2 3 9", "no 4, 9 isn’t in the band"]
 }
 
+test "a ringer's name keeps its accents, in each encoding that a spreadsheet saves" {
+  set_time_limit(120s)
+  (before, after) = ("row,bell,time_ms,ringer\n1,1,0,Si", "\n1,2,200,\n1,3,400,\n1,4,600,")
+  text = "{before}ân O’Hare{after}"
+  var utf16: List<u8> = [0xff, 0xfe]
+  for char in text.chars { utf16.put_le16(u16(Int(char))) }
+  windows_1252 = concat([before, [0xe2], "n O", [0x92], "Hare", after])
+
+  tab = open_tab("/")
+  tab.add_file("names.csv", "text/csv", each(concat(["\u{feff}", text]), windows_1252, utf16))
+  tab.drop_files(css("h1"), ["names.csv"])
+  expect tab.texts(css(".who"))[0] == "Siân O’Hare"
+}
+
 test "a download opens again with the same figures" {
   tab = open_tab("/")
   figures = tab.texts(css(".overview dd"))
