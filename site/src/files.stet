@@ -17,9 +17,7 @@ pub action open(chosen: List<File>) {
   if chosen.size > 1 { return refuse("those files", "Open one at a time.") }
   if Files.size(file) > largest_file_bytes { return refuse(name, "It’s larger than 50 MB.") }
   bytes = await Files.read_bytes(file) else return refuse(name, "The browser couldn’t read it.")
-
-  // An old spreadsheet's accents may not be UTF-8. That spoils only a name, so it's let through.
-  recording = strike_file.read(name, bytes.utf8_lossy()) catch problem {
+  recording = strike_file.read(name, decode(bytes)) catch problem {
     return refuse(name, problem.message())
   }
 
@@ -28,6 +26,13 @@ pub action open(chosen: List<File>) {
   }
 
   practices.open_file(Opened { sample: none, recording, analysis })
+}
+
+// A spreadsheet marks its UTF-16, and often its UTF-8. Its other files are usually Windows-1252.
+fn decode(bytes: [u8]) -> Text {
+  if bytes.starts_with("\u{feff}") or bytes.utf8() is not none { return bytes.utf8_lossy() }
+  TextDecoder(if bytes.starts_with([0xff, 0xfe]) { "utf-16le" } else { "windows-1252" })
+    .decode(bytes)
 }
 
 fn explain(reason: CannotJudge) -> Text {

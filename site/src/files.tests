@@ -60,6 +60,14 @@ test "a ringer's name keeps its accents, in each encoding that a spreadsheet sav
   expect tab.texts(css(".who"))[0] == "Siân O’Hare"
 }
 
+test "a file that's marked as UTF-8 opens even if a name in it is damaged" {
+  tab = open_tab("/")
+  lines = "\u{feff}row,bell,time_ms,ringer\n1,1,0,Siân\n1,2,200,\n1,3,400,\n1,4,600,Zo"
+  tab.add_file("names.csv", "text/csv", concat([lines, [0xeb]]))
+  tab.drop_files(css("h1"), ["names.csv"])
+  expect tab.texts(css(".who")) == ["Siân", "Bell 2", "Bell 3", "Zo\u{fffd}"]
+}
+
 test "a download opens again with the same figures" {
   tab = open_tab("/")
   figures = tab.texts(css(".overview dd"))
