@@ -1,4 +1,4 @@
-import test_tabs { BrowserTab, css }
+import test_tabs { BrowserTab, css, role, wait }
 import ./helpers { known_strikes, open_with, plain_hunt, rung, rung_with, style_of }
 
 with test_tabs
@@ -49,6 +49,21 @@ test "paging back from the end skips no row" {
   expect title(tab) == "Rows 14 to 25"
   tab.click("Earlier rows")
   expect title(tab) == "Rows 3 to 14"
+}
+
+test "the keyboard can find out each strike's error" {
+  tab = open_with(known_strikes())
+  tab.focus("Later rows")
+  tab.press("tab")
+  wait(1s)
+  expect tab.texts(role(:tooltip)) == ["Bell 2 in row 1: 70 ms early"]
+
+  // Row 7 was set aside, so the 37th strike leads row 8.
+  for _ in 0..36 { tab.press("right") }
+  wait(1s)
+  expect tab.texts(role(:tooltip)) == ["Bell 5 in row 8: on the beat"]
+  tab.press("tab")
+  expect tab.is_focused("Hear it as rung")
 }
 
 test "the timeline moves the close-up, and shows where it is" {

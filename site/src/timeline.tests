@@ -1,4 +1,4 @@
-import test_tabs { BrowserTab, css, open_tab }
+import test_tabs { BrowserTab, css, open_tab, role, wait }
 import ./helpers { known_strikes, open_with, style_of, wobbly_strikes }
 import ./rows { Strike }
 
@@ -40,6 +40,18 @@ test "the histogram counts the selected strikes" {
   expect tab.attribute(css(".early.has-strikes"), "data-tip") == "10 strikes at about −72 ms"
   expect tab.attribute(css(".on_beat.has-strikes"), "data-tip") == "108 strikes at about 0 ms"
   expect style_of(tab, ".early.has-strikes", "height") == "9%"
+}
+
+test "the keyboard can find out the count in each of the histogram's bins" {
+  tab = open_with(known_strikes())
+  tab.click("bell 2")
+  tab.focus("at backstroke")
+  tab.press("tab")
+  tab.press("right")
+  wait(1s)
+  expect tab.texts(role(:tooltip)) == ["10 strikes at about −72 ms"]
+  tab.press("tab")
+  expect tab.is_focused("Rows shown close up")
 }
 
 test "a band that speeds up is drawn speeding up, and is faultless" {
