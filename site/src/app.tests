@@ -46,6 +46,12 @@ test "no kind of click on a filter moves the beat that's shown" {
   expect beat_shown(tab) == before
 }
 
+test "whatever has a tooltip can take the keyboard's focus" {
+  tab = open_tab("/")
+  expect tab.count(css("[data-tip]")) > 0
+  expect tab.count(css("[data-tip]:not(button):not([tabindex])")) == 0
+}
+
 test "the help opens, and Escape closes it without clearing the filter" {
   tab = open_tab("/")
   tab.click("bell 2")
