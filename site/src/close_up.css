@@ -54,6 +54,10 @@ text {
   stroke-dasharray: 3 3;
 }
 
+.disc:focus:not(:focus-visible) {
+  outline: none;
+}
+
 .disc circle {
   fill: color-mix(in srgb, var(--tone) 16%, var(--card));
   stroke: var(--tone);

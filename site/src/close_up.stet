@@ -1,6 +1,7 @@
 // A dozen rows as ringers write them, down the page, with each bell drawn where it really struck.
 import icons { Icon }
 import ./analysis { Blow, JudgedRow }
+import ./arrow_keys { Stop }
 import ./listening { ListenButtons }
 import ./passages { Line }
 import ./practices
@@ -55,27 +56,33 @@ view Rows() {
   live bell_count = practices.opened.analysis.practice.bells.size
   live width = margin + beat_width * F64(@bell_count)
   live height = session.passage.size * row_height
+  live blows = session.passage.flat_map(line => if line is :judged(row) { row.blows } else { [] })
 
-  <svg viewBox="0 0 {@width} {@height}" role="img" aria-label="The rows, strike by strike">
+  <svg viewBox="0 0 {@width} {@height}" role="group" aria-label="The rows, strike by strike">
     for place in 1..=@bell_count {
       <path class="beat" d="M{beat_x(place)} 0V{@height}"/>
     }
     if session.filter.bell is some(bell) { <path class="blue-line" d={blue_line(bell)}/> }
     for line in session.passage key line.number() {
       <g class="line" transform="translate(0 {row_y(line.number())})">
-        <Row line={line} width={@width}/>
+        <Row line={line} width={@width} shown={@blows}/>
       </g>
     }
   </svg>
 }
 
-view Row(line: Line, width: F64) {
+view Row(line: Line, width: F64, shown: [Blow]) {
   <text class="row-number" x="0">
     "{line.number()} {if stroke_of(line.number()) == :hand { "H" } else { "B" }}"
   </text>
   match line {
     :judged(row) => for blow in row.blows key blow.bell {
-      <Disc blow={blow} x={strike_x(blow, row)}/>
+      nth = shown.find(blow) else panic("its row is shown")
+      <Disc
+        blow={blow}
+        x={strike_x(blow, row)}
+        stop={Stop { chart: "disc", nth, count: shown.size }}
+      />
     }
     :set_aside(row) => {
       <rect class="set-aside" x={margin} y="-11" width={width - margin} height="22" rx="5"/>
@@ -91,7 +98,9 @@ fn reason(faults: [Fault]) -> Text {
   if faults.size > 2 { "{faults.size} faults" } else { faults.map(words.fault).join(", ") }
 }
 
-view Disc(blow: Blow, x: F64) {
+view Disc(blow: Blow, x: F64, stop: Stop) {
+  live tip = "Bell {blow.bell} in row {blow.row}: {words.timing(blow.error())}"
+
   <g
     class="disc {tone(blow.error()).name}"
     class.is-stumble={blow.is_stumble()}
@@ -100,7 +109,12 @@ view Disc(blow: Blow, x: F64) {
     }
     class.is-left-out={not session.filter.matches(blow)}
     transform="translate({x} 0)"
-    data-tip="Bell {blow.bell} in row {blow.row}: {words.timing(blow.error())}"
+    role="img"
+    aria-label={@tip}
+    data-tip={@tip}
+    id={stop.id()}
+    tabindex={stop.tabindex()}
+    on.keydown={stop.move_focus(event)}
   >
     <circle r="11"/>
     <text>"{blow.bell}"</text>

@@ -17,6 +17,11 @@
   background: var(--tone);
 }
 
+.bin:focus-visible {
+  z-index: 1;
+  outline: 2px solid var(--ring);
+}
+
 .has-strikes {
   min-height: 2px;
 }

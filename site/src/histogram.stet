@@ -1,5 +1,6 @@
 // The spread of the selected strikes' errors.
 import ./analysis { stumble_ms }
+import ./arrow_keys { Stop }
 import ./plots
 import ./scales { tone }
 import ./session
@@ -14,15 +15,22 @@ pub view Histogram() {
     <h3>"Spread"</h3>
     <div
       class="bins"
-      role="img"
+      role="group"
       aria-label="The spread of errors: {words.verdict(session.summary)}"
     >
       for at, count in @counts key at {
         error = (at - plots.bins_each_side) * @width
         beyond = if at == 0 or at == @counts.size - 1 { " or beyond" } else { "" }
+        tip = "{count.with_noun("strike")} at about {words.signed(error)} ms{beyond}"
+        stop = Stop { chart: "bin", nth: at, count: @counts.size }
         <div
           class="bin {tone(error).name}"
-          data-tip="{count.with_noun("strike")} at about {words.signed(error)} ms{beyond}"
+          role="img"
+          aria-label={tip}
+          data-tip={tip}
+          id={stop.id()}
+          tabindex={stop.tabindex()}
+          on.keydown={stop.move_focus(event)}
           style.height="{count * 100 / @tallest}%"
           class.has-strikes={count > 0}
         ></div>
