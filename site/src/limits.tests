@@ -7,7 +7,7 @@ import ./habits { strongest_habit }
 import ./helpers { judged }
 import ./quartiles { median }
 import ./rows { Bell, Strike }
-import ./touches { Touch, late, usual_error }
+import ./touches { Fault, Touch, late, usual_error }
 
 // Rounds in perfect step, in which `pace` gives the milliseconds that lead up to each strike.
 fn in_step(bell_count: Int, row_count: Int, pace: fn(Int) -> Int) -> Analysis {
@@ -76,6 +76,20 @@ fn usual_errors(analysis: Analysis) -> List<Int> {
   analysis.practice.bells.map(bell => usual_error(analysis, Filter { bell }))
 }
 
+test "a pace that swings to and fro within every whole pull can give the end bells habits" {
+  (bell_count, swing_ms, named) = each<(Int, F64, List<Bell>)>(
+    (6, 30.0, []),
+    (8, 10.0, []),
+    (8, 30.0, [1, 8]),
+    (12, 10.0, [1, 12]),
+  )
+  analysis = in_step(bell_count, 120, at => {
+    250 + (swing_ms * (3.1416 * F64(at) / F64(bell_count)).sin()).round().to_int_clamped()
+  })
+
+  expect named_bells(analysis) == named and harm_done([analysis]).1 == 0
+}
+
 test "when the band waits for a slow bell in rounds, others can be named instead" {
   (slow, named, errors) = each<(Int, List<Bell>, List<Int>)>(
     (1, [], [0, 0, 0, 0, 0, 0]),
@@ -131,6 +145,42 @@ test "two late bells pull the beat toward them, if they're late in under half of
 
   expect readings == [1, -4, -11, -21, 29, 19]
   expect practices.count(analysis => named_bells(analysis).any(bell => bell < 5)) == 1
+}
+
+test "a habit that's mended for under ten rows is still partly read into them" {
+  set_time_limit(120s)
+  (mended_rows, reading) = each((8, 26), (20, 0))
+  errors = List.filled_by(50, seed => seed).flat_map(seed => {
+    strikes = Touch { row_count: 120, scatter: 15.0 }.ring(seed: seed).map(strike => {
+      is_late = strike.bell >= 5 and strike.row <= 120 - mended_rows
+      Strike { ..strike, time: strike.time + (if is_late { 60 } else { 0 }) }
+    })
+
+    Filter { bell: 6 }.select(judged(strikes).blows)
+      .last_items(mended_rows)
+      .map(blow => blow.error())
+  })
+
+  expect median(errors) == reading
+}
+
+test "two small habits at one end of five bells can pass for a lilt" {
+  set_time_limit(120s)
+  touch = Touch {
+    bell_count: 5,
+    row_count: 240,
+    first_pace: 240,
+    last_pace: 240,
+    pause: 0,
+    scatter: 10.0,
+    faults: late([1], 23) + [Fault { bell: 2, ms: 20, situation: Filter { stroke: :hand } }],
+  }
+
+  missed = List.filled_by(200, seed => seed).filter(seed => {
+    usual_error(judged(touch.ring(seed: seed)), Filter { bell: 1, stroke: :hand }) < 10
+  })
+
+  expect missed == [25, 110, 116, 141, 144, 167]
 }
 
 // In each row but the first and last, one of the first few bells strays by up to 130 ms. Of 1,000
@@ -204,4 +254,12 @@ test "a bell that's so far out that it changes places makes a different row, and
   analysis = judged(Touch { faults: late([3], 330) }.ring())
   expect analysis.rows[0].blows.map(blow => blow.bell) == [1, 2, 4, 3, 5, 6]
   expect usual_errors(analysis) == [0, 0, 50, 280, 0, 0]
+}
+
+test "one time that's wildly out can make every bell in its row stumble" {
+  var strikes = Touch {}.ring()
+  strikes[63].time += 20_000
+  analysis = judged(strikes)
+  expect analysis.rows[10].blows.map(blow => blow.error()) == [-83, -112, -140, 112, 83, 19_215]
+  expect harm_done([analysis]).1 == 6
 }
