@@ -121,6 +121,20 @@ test "two bells in five that are out aren't taken for a quicker stroke, or hidde
   expect worst_misreading(judged(each(rung.ring(), heard)), rung) <= 3
 }
 
+test "two bells in five that nearly line up with a third aren't taken for a quicker stroke" {
+  touch = Touch {
+    bell_count: 5,
+    row_count: 240,
+    first_pace: 240,
+    last_pace: 240,
+    pause: 0,
+    scatter: 10.0,
+    faults: late([1], 23) + [Fault { bell: 2, ms: 20, situation: Filter { stroke: :hand } }],
+  }
+
+  expect worst_misreading(judged(touch.ring(seed: 116)), touch) <= 10
+}
+
 test "bells that are out at one stroke, in a band that hurries one and gains speed, read truly" {
   faults = [(2, -54), (3, -54), (4, 42), (5, 58)].map(((bell, ms)) => {
     Fault { bell, ms, situation: Filter { stroke: :hand } }
