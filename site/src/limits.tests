@@ -112,7 +112,7 @@ test "a small habit reads small only while it's hard to tell from the scatter" {
   (ms, scatter, row_count, reading) = each(
     (10, 0.0, 60, 10),
     (30, 15.0, 60, 29),
-    (20, 15.0, 60, 16),
+    (20, 15.0, 60, 17),
     (10, 15.0, 60, 1),
     (10, 15.0, 600, 9),
   )
@@ -180,7 +180,7 @@ test "two small habits at one end of five bells can pass for a lilt" {
     usual_error(judged(touch.ring(seed: seed)), Filter { bell: 1, stroke: :hand }) < 10
   })
 
-  expect missed == [25, 110, 116, 141, 144, 167]
+  expect missed == [141]
 }
 
 // In each row but the first and last, one of the first few bells strays by up to 130 ms. Of 1,000
@@ -209,7 +209,7 @@ test "strays in every row can pass for a lean, most of all if every bell takes a
     misread_among_strays(Touch { bell_count: 5, working: 5, row_count: 24 }, 1),
     misread_among_strays(Touch { bell_count: 4, row_count: 24 }, 4),
     misread_among_strays(Touch { bell_count: 6, row_count: 24 }, 6),
-  ] == [(10, 1), (86, 51), (0, 0)]
+  ] == [(5, 1), (82, 38), (0, 0)]
 }
 
 test "with every row at one stroke broken, a lilt can pass habits on to steady ringers" {

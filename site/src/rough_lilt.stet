@@ -7,6 +7,10 @@ import ./leans { Reading }
 import ./quartiles { closest_majority, mean, median }
 import ./rows { Bell }
 
+// A lilt that suits different bells at each stroke is easier to find by luck than one that suits
+// the same bells at both. So it has to fit this many times better.
+const changed_majority_cost = 4
+
 // How much slower than the mean the handstrokes go. It's 0 unless some whole pull was heard.
 pub fn measure(by_stroke: [List<List<Reading>>]) -> Int {
   if by_stroke.any(rows => rows.is_empty()) { return 0 }
@@ -29,7 +33,10 @@ pub fn measure(by_stroke: [List<List<Reading>>]) -> Int {
   best = candidates.min_by(lilt_us => {
     // Whatever a lilt leaves of the laps is the rough beat's own error, at both strokes.
     off_us = median(laps.map(lap => lap.late_us - lilt_us * lap.more_at_hand / 100)) / laps.size
-    misfit(at_hand, off_us + lilt_us) + misfit(at_back, off_us - lilt_us)
+    (hand_tilt_us, back_tilt_us) = (off_us + lilt_us, off_us - lilt_us)
+    by_any_bells = misfit(at_hand, hand_tilt_us) + misfit(at_back, back_tilt_us)
+    by_same_bells = shared_misfit(at_hand, hand_tilt_us, at_back, back_tilt_us)
+    min(by_same_bells, by_any_bells * changed_majority_cost)
   })
 
   best else panic("there are candidates")
@@ -85,6 +92,10 @@ fn laps_between(hand: [Reading], back: [Reading]) -> List<Lap> {
 // mean in hundredths, and `wander` the variance of that, which is 0 for a bell that never moves.
 data Course { index: Int, wander: Int, late_us: Int, slope_us: Int }
 
+fn Course.late_for(self, tilt_us: Int) -> Int { @late_us - @index * tilt_us / 100 }
+
+fn Course.aslant(self, tilt_us: Int) -> i128 { squared(@slope_us - tilt_us) * @wander / 10_000 }
+
 fn courses(rows: [List<Reading>]) -> Map<Bell, Course> {
   var points = Map<Bell, List<(Int, Int)>>()
   for row in rows {
@@ -107,10 +118,41 @@ fn course_through(points: [(Int, Int)]) -> Course {
 // How far a bare majority of the bells are from keeping one beat with this tilt, as a sum of
 // squares.
 fn misfit(by_bell: Map<Bell, Course>, tilt_us: Int) -> i128 {
-  lates_us = closest_majority(by_bell.map((_, own) => own.late_us - own.index * tilt_us / 100))
+  lates_us = closest_majority(by_bell.map((_, own) => own.late_for(tilt_us)))
   agreed_us = mean(lates_us)
-  aslant = by_bell.map((_, own) => squared(own.slope_us - tilt_us) * own.wander / 10_000)
+  aslant = by_bell.map((_, own) => own.aslant(tilt_us))
   lates_us.sum(late_us => squared(late_us - agreed_us)) + aslant.sorted()[..lates_us.size].sum()
+}
+
+// How late one bell is for the tilted beat at each stroke, and how far it runs across them.
+data Standing { hand_us: Int, back_us: Int, aslant: i128 }
+
+fn Standing.misfit(self, hand_us: Int, back_us: Int) -> i128 {
+  squared(@hand_us - hand_us) + squared(@back_us - back_us) + @aslant
+}
+
+// The misfit at both strokes, when the majority has to be the same bells at each.
+fn shared_misfit(
+  at_hand: Map<Bell, Course>,
+  hand_tilt_us: Int,
+  at_back: Map<Bell, Course>,
+  back_tilt_us: Int,
+) -> i128 {
+  standings = at_hand.map((bell, hand) => Standing {
+    hand_us: hand.late_for(hand_tilt_us),
+    back_us: at_back[bell].late_for(back_tilt_us),
+    aslant: hand.aslant(hand_tilt_us) + at_back[bell].aslant(back_tilt_us),
+  })
+
+  misfits = standings.map(keeper => {
+    nearest = standings.sorted_by(other => other.misfit(keeper.hand_us, keeper.back_us))
+    majority = nearest[..=nearest.size / 2]
+    hand_us = mean(majority.map(own => own.hand_us))
+    back_us = mean(majority.map(own => own.back_us))
+    majority.sum(own => own.misfit(hand_us, back_us))
+  })
+
+  misfits.min() else panic("there are bells")
 }
 
 fn squared(value: Int) -> i128 { i128(value) * value }
