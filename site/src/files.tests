@@ -40,6 +40,21 @@ test "a file that can't be used is explained, and leaves the practice as it was"
   expect tab.texts(css(".heading h2")) == ["Tuesday practice"]
 }
 
+test "a file that has no row left for its silences is refused, in words that are true of it" {
+  set_time_limit(120s)
+  slow = rung(List.filled(10, "123456"[..]))
+    .map(strike => { Strike { ..strike, time: strike.time / 200 * 2500 } })
+
+  // The row that has no silence here lacks some bells instead.
+  mixed = slow.filter(strike => strike.row != 4 or strike.bell == 1)
+  tab = open_tab("/")
+  choose_file(tab, "slow.csv", as_csv(each(slow, mixed)))
+  expect tab.is_visible(
+    "Couldn’t open slow.csv. Every row that holds each bell exactly once has a silence of over 2 seconds in it."
+  )
+  expect tab.texts(css(".heading h2")) == ["Tuesday practice"]
+}
+
 test "a short file with one mistyped bell opens, with that row set aside" {
   tab = open_with(rung(List.filled(9, "1234"[..]) + ["1239"]))
   expect tab.texts(css(".heading h2")) == ["known.csv"]

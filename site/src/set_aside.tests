@@ -1,5 +1,5 @@
 import test_tabs { css, open_tab }
-import ./helpers { known_strikes, open_with, rung }
+import ./helpers { known_strikes, open_with, rung, rung_with }
 
 with test_tabs
 
@@ -19,6 +19,21 @@ test "every kind of fault is put into words" {
     == ["nothing heard", "1 heard 3 times, no 2, no 3, no 4, 9 isn’t in the band"]
   tab.click("Show row 14")
   expect tab.texts(css(".reason")) == ["Set aside: nothing heard", "Set aside: 5 faults"]
+}
+
+test "a silence is given as a reason, beside any others" {
+  rows = List.filled(10, "1234"[..]) + ["1234", "124"]
+  tab = open_with(rung_with(rows, (row, _, bell) => if row > 10 and bell == 2 {
+    20_000
+  } else {
+    0
+  }))
+
+  expect tab.texts(css("#set-aside td"))
+    == ["11", "1 3 4 2", "19,600 ms of silence", "12", "1 4 2", "no 3, 19,800 ms of silence"]
+  expect tab.texts(css(".reason"))
+    == ["Set aside: 19,600 ms of silence", "Set aside: no 3, 19,800 ms of silence"]
+  expect tab.is_visible("0 stumbles over 50 ms") and tab.is_visible("2 set aside")
 }
 
 test "a practice with no broken row says so" {

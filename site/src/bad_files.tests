@@ -1,0 +1,59 @@
+// A slip in a file costs just the row that it's in, and gets nobody marked.
+import ./analysis { Analysis }
+import ./helpers { judged }
+import ./rows { Strike }
+import ./touches { Touch }
+
+// Faultless rounds on six, 250 ms apart, from time 0.
+fn rounds(row_count: Int) -> List<Strike> {
+  strikes = Touch { row_count, first_pace: 250, last_pace: 250 }.ring()
+  strikes.map(strike => Strike { ..strike, time: strike.time - strikes[0].time })
+}
+
+fn retimed(strikes: [Strike], wrong: Strike) -> List<Strike> {
+  strikes.map(strike => if (strike.row, strike.bell) == (wrong.row, wrong.bell) {
+    wrong
+  } else {
+    strike
+  })
+}
+
+fn set_aside(analysis: Analysis) -> List<Int> {
+  analysis.practice.broken.map(row => Int(row.number))
+}
+
+fn is_faultless(analysis: Analysis) -> Bool { analysis.blows.all(blow => blow.error() == 0) }
+
+expect rounds(60)[60..66].map(strike => strike.time) == [16250, 16500, 16750, 17000, 17250, 17500]
+
+test "a row with one wildly wrong time is set aside, and the next lead follows no bell" {
+  analysis = judged(retimed(rounds(60), Strike { row: 11, bell: 4, time: 37_000 }))
+  expect set_aside(analysis) == [11] and analysis.rows.size == 59 and is_faultless(analysis)
+  expect analysis.rows[10].number == 12 and analysis.rows[10].blows[0].after is none
+}
+
+test "a wrong time may be far too early, or in the last row" {
+  early = retimed(rounds(60), Strike { row: 11, bell: 4, time: 7000 })
+  analysis = judged(retimed(early, Strike { row: 60, bell: 4, time: 117_000 }))
+  expect set_aside(analysis) == [11, 60] and is_faultless(analysis)
+}
+
+test "a row may have a silence of two seconds, and no more" {
+  kept = judged(retimed(rounds(60), Strike { row: 11, bell: 6, time: 19_250 }))
+  expect set_aside(kept).is_empty()
+  expect kept.blows
+      .filter(blow => blow.is_stumble())
+      .map(blow => (blow.row, blow.bell, blow.error()))
+    == [(11, 6, 1750)]
+
+  broken = judged(retimed(rounds(60), Strike { row: 11, bell: 6, time: 19_251 }))
+  expect set_aside(broken) == [11] and is_faultless(broken)
+}
+
+test "a rest between two rows is no silence in either" {
+  analysis = judged(rounds(60).map(strike => {
+    Strike { ..strike, time: strike.time + (if strike.row >= 31 { 300_000 } else { 0 }) }
+  }))
+
+  expect set_aside(analysis).is_empty() and is_faultless(analysis)
+}
