@@ -57,3 +57,32 @@ test "a rest between two rows is no silence in either" {
 
   expect set_aside(analysis).is_empty() and is_faultless(analysis)
 }
+
+type BellCount = Int where 4 <= it <= 16
+type RowCount = Int where 2 <= it <= 40
+
+// This is further than it takes to leave the longest row by two seconds.
+type FarOut = Int where 6300 <= it <= 80_000_000
+data WrongTime { row: u8, bell: u8, ms: FarOut, is_early: Bool }
+
+test "times that are far out cost just their own rows, and get nobody marked" (
+  bell_count: BellCount,
+  row_count: RowCount,
+  is_in_changes: Bool,
+  wrong_times: List<WrongTime>,
+) {
+  working = if is_in_changes { bell_count } else { 0 }
+  rung = Touch { bell_count, working, row_count }.ring()
+  var strikes = rung.map(strike => Strike { ..strike, time: strike.time + 80_000_000 })
+  var spoiled = Set<Int>()
+  for wrong in wrong_times.first_items(min(row_count, bell_count) - 1) {
+    at = Int(wrong.row) % row_count * bell_count + Int(wrong.bell) % bell_count
+    strikes[at].time =
+      rung[at].time + 80_000_000 + (if wrong.is_early { -wrong.ms } else { wrong.ms })
+    spoiled.add(strikes[at].row)
+  }
+
+  analysis = judged(strikes)
+  expect Set.of(set_aside(analysis)) == spoiled and is_faultless(analysis)
+  expect analysis.rows.size == row_count - spoiled.size
+}

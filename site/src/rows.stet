@@ -54,6 +54,15 @@ spec fn holds_each_once(row: Row, bells: [Bell]) -> Bool {
     and every strike in row.strikes { bells.has(strike.bell) }
 }
 
+// The time from each of a row's strikes to the next.
+spec fn silences(row: Row) -> [Int] {
+  range_list(1, row.strikes.size).map(at => row.strikes[at].time - row.strikes[at - 1].time)
+}
+
+spec fn can_be_judged(row: Row, bells: [Bell]) -> Bool {
+  holds_each_once(row, bells) and every ms in silences(row) { ms <= 2000 }
+}
+
 fn Row.is_complete(self, bells: [Bell]) -> Bool {
   claim result == holds_each_once(self, bells)
 
@@ -70,13 +79,14 @@ pub type Practice {
   claim every later, bell in @bells {
     every earlier in 0..later { @bells[earlier] < bell }
   }
-  claim every row in @complete { holds_each_once(row, @bells) }
-  claim every row in @broken { not holds_each_once(row, @bells) }
-  // The complete rows are in order, and each has its strikes in the order that they sounded.
+  claim every row in @complete { can_be_judged(row, @bells) }
+  claim every row in @broken { not can_be_judged(row, @bells) }
+  // The complete rows are in order, and every row has its strikes in the order that they sounded.
   claim every later, row in @complete {
     every earlier in 0..later { @complete[earlier].number < row.number }
   }
   claim every row in @complete { row.strikes.is_sorted_by(strike => strike.time) }
+  claim every row in @broken { row.strikes.is_sorted_by(strike => strike.time) }
 
 pub fn Practice.new(strikes: [Strike]) -> Practice {
   // Every row is either kept or set aside, and never both.
