@@ -67,11 +67,18 @@ spec fn is_judged_by(judged: JudgedRow, steady: SteadyBeat) -> Bool {
     and every index, blow in judged.blows { blow.due == steady.due(judged.number, index) }
 }
 
-pub type CannotJudge = too_few_bells | no_complete_row
+pub type CannotJudge = too_few_bells | no_row_with_each_bell | long_silences
 
 pub fn Analysis.new(take practice: Practice) -> Analysis {
   claim succeeds == (practice.bells.size >= fewest_bells and practice.complete.size > 0)
   claim if succeeds { result.practice == practice }
+
+  // The reason for a refusal is true of the practice.
+  spec given = old practice
+  spec has_row_with_each_bell = given.broken.any(row => row.has_each_once(given.bells))
+  claim if fails :too_few_bells { given.bells.size < fewest_bells }
+  claim if fails :no_row_with_each_bell { given.complete.is_empty() and not has_row_with_each_bell }
+  claim if fails :long_silences { given.complete.is_empty() and has_row_with_each_bell }
 
   // While most of the band keeps one steady beat, each strike is judged against just that beat. So
   // a ringer who keeps it has no error, and one who doesn't has all of their own and no more.
@@ -83,7 +90,13 @@ pub fn Analysis.new(take practice: Practice) -> Analysis {
   }
 
   if practice.bells.size < fewest_bells { fail CannotJudge.too_few_bells }
-  if practice.complete.is_empty() { fail CannotJudge.no_complete_row }
+  if practice.complete.is_empty() {
+    if practice.broken.any(row => row.has_each_once(practice.bells)) {
+      fail CannotJudge.long_silences
+    }
+
+    fail CannotJudge.no_row_with_each_bell
+  }
 
   rhythm = beat.fit(practice)
   rows =

@@ -44,4 +44,4 @@ test "a stumble is more than 50 ms from the beat, either way" {
 }
 
 expect Analysis(Practice(rung(["123", "213"]))) fails CannotJudge.too_few_bells
-expect Analysis(Practice(rung(["123", "234"]))) fails CannotJudge.no_complete_row
+expect Analysis(Practice(rung(["123", "234"]))) fails CannotJudge.no_row_with_each_bell

@@ -83,7 +83,8 @@ test "every practice fits a phone and a small laptop" {
 test "a file with wild times, or with a huge gap in its rows, is still drawn" {
   set_time_limit(120s)
   text = each(
-    "1,1,0\n1,2,0\n1,3,0\n1,4,172800000\n2,1,172800000\n2,2,5\n2,3,90000000\n2,4,1",
+    "1,1,0\n1,2,0\n1,3,0\n1,4,172800000\n2,1,172800000\n2,2,5\n2,3,90000000\n2,4,1\n3,1,7\n3,2,7\n3,3,7\n3,4,2007",
+    "1,1,172798000\n1,2,172800000\n1,3,172800000\n1,4,172800000\n2,1,4001\n2,2,2001\n2,3,1\n2,4,0",
     "1,1,500\n1,2,500\n1,3,500\n1,4,500\n2,1,0\n2,2,0\n2,3,0\n2,4,0\n3,4,9\n3,3,9\n3,2,9\n3,1,9",
     "2,1,0\n2,2,200\n2,3,400\n2,16,600\n5000,1,800",
   )

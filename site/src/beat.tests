@@ -1,5 +1,5 @@
 import random
-import ./rows { Strike }
+import ./rows { Strike, longest_silence_ms }
 
 // Rounds, in which `pace` gives the milliseconds that lead up to each strike of the practice.
 fn rounds(bell_count: Int, row_count: Int, pause: Int, pace: fn(Int) -> F64) -> List<Strike> {
@@ -324,12 +324,35 @@ fn wild_strikes(bell_count: Int, times: [Wild]) -> List<Strike> {
   })
 }
 
+// Each row starts at its first wild time, and the rest give gaps as wild as a judged row can have.
+fn wild_rows(bell_count: Int, times: [Wild]) -> List<Strike> {
+  var strikes = wild_strikes(bell_count, times), clock = 0
+  for edit strike in strikes {
+    clock = if strike.bell == 1 {
+      min(strike.time, longest_practice_ms - bell_count * longest_silence_ms)
+    } else {
+      clock + min(strike.time, longest_silence_ms)
+    }
+
+    strike.time = clock
+  }
+
+  strikes
+}
+
 test "wild times don't stop the fit, even when they recur as if they were habits" (
   bell_count: BellCount,
   times: List<Wild>,
 ) {
   if times.is_empty() { return }
-  expect errors(wild_strikes(bell_count, times)).size == bell_count * 24
+  expect errors(wild_rows(bell_count, times)).size == bell_count * 24
+
+  strikes = wild_strikes(bell_count, times)
+  unbroken = strikes.chunks(bell_count).list().count(row => {
+    row.count(strike => strike.time == longest_practice_ms) % bell_count == 0
+  })
+
+  expect errors(strikes).size == bell_count * unbroken
 }
 
 test "wild times that give a vast pause and a vast lilt don't stop the fit" {
@@ -337,5 +360,6 @@ test "wild times that give a vast pause and a vast lilt don't stop the fit" {
     :last, :last, :soon, :last, :last, :last, :soon, :soon, :last, :soon,
     :first, :first, :first, :first, :first, :first, :last, :soon, :last, :soon,
   ]
-  expect errors(wild_strikes(5, times)).size == 120
+  expect errors(wild_rows(5, times)).size == 120
+  expect errors(wild_strikes(5, times)).size == 30
 }

@@ -3,7 +3,7 @@ import browser
 import widgets/toasts
 import ./analysis { Analysis, CannotJudge, fewest_bells }
 import ./practices { Opened }
-import ./rows { Practice }
+import ./rows { Practice, longest_silence_ms }
 import ./strike_file
 
 // The most rows that a practice can have fit well within this.
@@ -38,7 +38,8 @@ fn decode(bytes: [u8]) -> Text {
 fn explain(reason: CannotJudge) -> Text {
   match reason {
     :too_few_bells => "It takes at least {fewest_bells} bells to find a beat."
-    :no_complete_row => "None of its rows holds each bell exactly once."
+    :no_row_with_each_bell => "None of its rows holds each bell exactly once."
+    :long_silences => "Every row that holds each bell exactly once has a silence of over {longest_silence_ms / 1000} seconds in it."
   }
 }
 

@@ -100,7 +100,7 @@ test "a stroke keeps its own pace even when every row at the other is broken" {
 test "one wild strike doesn't upset the pace of a stroke, or the habits behind it" {
   touch = Touch { working: each(0, 5), hurry: each(-15, 15), faults: late([5, 6], 30) }
   var strikes = touch.ring()
-  strikes[each(120..132)].time += 20_000
+  strikes[each(120..132)].time += each(1900, 20_000)
   analysis = judged(strikes)
   expect [1, 2, 3, 4, 5, 6].map(bell => usual_error(analysis, Filter { bell }))
     == [0, 0, 0, 0, 30, 30]

@@ -256,10 +256,13 @@ test "a bell that's so far out that it changes places makes a different row, and
   expect usual_errors(analysis) == [0, 0, 50, 280, 0, 0]
 }
 
-test "one time that's wildly out can make every bell in its row stumble" {
+test "one time that's too near to leave a long silence can make every bell in its row stumble" {
   var strikes = Touch {}.ring()
-  strikes[63].time += 20_000
+  strikes[63].time += 2560
   analysis = judged(strikes)
-  expect analysis.rows[10].blows.map(blow => blow.error()) == [-83, -112, -140, 112, 83, 19_215]
+  expect analysis.rows[10].blows.map(blow => blow.error()) == [-83, -112, -140, 112, 83, 1775]
   expect harm_done([analysis]).1 == 6
+
+  strikes[63].time += 1
+  expect harm_done([judged(strikes)]) == (0, 0)
 }

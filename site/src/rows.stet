@@ -6,6 +6,9 @@ pub const most_rows = 100_000
 // The longest performances on record took about a day, so this allows two.
 pub const longest_practice_ms = 48 * 60 * 60 * 1000
 
+// A longer silence within a row means that one of its times is wrong.
+pub const longest_silence_ms = 2000
+
 // The treble, which is the highest bell, is number 1.
 pub type Bell = Int where 1 <= it <= most_bells
 pub type RowNumber = Int where 1 <= it <= most_rows
@@ -63,12 +66,29 @@ spec fn can_be_judged(row: Row, bells: [Bell]) -> Bool {
   holds_each_once(row, bells) and every ms in silences(row) { ms <= 2000 }
 }
 
-fn Row.is_complete(self, bells: [Bell]) -> Bool {
+pub fn Row.has_each_once(self, bells: [Bell]) -> Bool {
   claim result == holds_each_once(self, bells)
 
   @strikes.size == bells.size
     and bells.all(bell => @times_heard(bell) == 1)
     and @strikes.all(strike => bells.has(strike.bell))
+}
+
+// The row's longest silence, if that's long enough to break it.
+fn Row.long_silence(self) -> Int? {
+  claim (result is none) == every ms in silences(self) { ms <= 2000 }
+  claim if result is some(ms) { silences(self).max() == ms }
+
+  if @strikes.is_empty() { return none }
+  gaps = List.filled_by(@strikes.size - 1, at => @strikes[at + 1].time - @strikes[at].time)
+  longest = try gaps.max()
+  if longest > longest_silence_ms { longest } else { none }
+}
+
+fn Row.is_complete(self, bells: [Bell]) -> Bool {
+  claim result == can_be_judged(self, bells)
+
+  @has_each_once(bells) and @long_silence() is none
 }
 
 pub type Practice {
@@ -144,8 +164,8 @@ fn gather(strikes: [Strike]) -> List<Row> {
 
 // A bell belongs to the band if it's heard in a tenth of the rows, so that one which is often
 // missed is still looked for in every row. But a mistyped number may be heard that often too, and
-// then no row is complete. In that case it's the bells that are heard in most rows, if they make
-// one.
+// then no row holds each bell once. In that case it's the bells that are heard in most rows, if
+// some row holds those. A row's silences make no difference here.
 fn band_of(rows: [Row]) -> List<Bell> {
   spec often = bells_heard_in(:a_tenth, rows)
   spec mostly = bells_heard_in(:most, rows)
@@ -155,9 +175,9 @@ fn band_of(rows: [Row]) -> List<Bell> {
   claim result == (if only_most_make_a_row { mostly } else { often })
 
   loosely = bells_heard_in(:a_tenth, rows)
-  if rows.any(row => row.is_complete(loosely)) { return loosely }
+  if rows.any(row => row.has_each_once(loosely)) { return loosely }
   strictly = bells_heard_in(:most, rows)
-  if not strictly.is_empty() and rows.any(row => row.is_complete(strictly)) {
+  if not strictly.is_empty() and rows.any(row => row.has_each_once(strictly)) {
     strictly
   } else {
     loosely
@@ -195,7 +215,12 @@ fn bells_heard_in(share: Share, rows: [Row]) -> List<Bell> {
   bells
 }
 
-pub type Fault = silent | missing(Bell) | repeated(Bell, times: Int) | stranger(Bell)
+pub type Fault =
+  | silent
+  | missing(Bell)
+  | repeated(Bell, times: Int)
+  | stranger(Bell)
+  | long_silence(ms: Int)
 
 spec fn has_fault(row: Row, bells: [Bell], fault: Fault) -> Bool {
   match fault {
@@ -206,6 +231,7 @@ spec fn has_fault(row: Row, bells: [Bell], fault: Fault) -> Bool {
     :repeated(bell, times) =>
       bells.has(bell) and times > 1 and row.strikes.count(strike => strike.bell == bell) == times
     :stranger(bell) => not bells.has(bell) and row.strikes.count(strike => strike.bell == bell) > 0
+    :long_silence(ms) => ms > 2000 and silences(row).max() == ms
   }
 }
 
@@ -213,6 +239,7 @@ spec fn bell_at_fault(fault: Fault) -> Int {
   match fault {
     :silent => 0
     :missing(bell) | :repeated(bell, _) | :stranger(bell) => bell
+    :long_silence(_) => most_bells + 1
   }
 }
 
@@ -238,5 +265,6 @@ pub fn Row.faults(self, bells: [Bell]) -> List<Fault> {
     }
   }
 
+  if @long_silence() is some(ms) { faults.push(:long_silence(ms)) }
   faults
 }

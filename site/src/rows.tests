@@ -1,4 +1,4 @@
-import ./helpers { rung }
+import ./helpers { rung, rung_with }
 import ./touches { Touch }
 
 fn numbers(rows: [Row]) -> List<RowNumber> { rows.map(row => row.number) }
@@ -41,6 +41,16 @@ test "a silent row isn't complete, even if no bell is heard in most rows" {
   expect Practice(rung(["12", "", "34"])).complete.is_empty()
 }
 
+test "the bells of a row that has a long silence still count as heard" {
+  strikes = rung_with(List.filled(3, "12345"[..]) + List.filled(17, "1234"[..]), (_, _, bell) => {
+    if bell == 5 { 9000 } else { 0 }
+  })
+
+  practice = Practice(strikes)
+  expect practice.bells == [1, 2, 3, 4, 5] and practice.complete.is_empty()
+  expect practice.broken[0].faults(practice.bells) == [:long_silence(9200)]
+}
+
 test "a band may ring the back bells of a larger tower" {
   practice = Practice(rung(["5678", "6587"]))
   expect practice.bells == [5, 6, 7, 8] and practice.broken.is_empty()
@@ -59,8 +69,18 @@ test "no strikes make no rows" {
 type FewRows = Int where 1 <= it <= 4
 type FewBells = Int where 1 <= it <= 3
 
-test "a row has a fault to show exactly when it's set aside" (heard: List<(FewRows, FewBells)>) {
-  practice = Practice(heard.map(((row, bell)) => Strike { row, bell, time: 0 }))
+type Soon = Int where 0 <= it <= 4500
+
+test "a row has a fault to show exactly when it's set aside" (
+  heard: List<(FewRows, FewBells, Soon)>,
+) {
+  is_timed = each(false, true)
+  practice = Practice(heard.map(((row, bell, time)) => Strike {
+    row,
+    bell,
+    time: if is_timed { time } else { 0 },
+  }))
+
   expect practice.complete.all(row => row.faults(practice.bells).is_empty())
   expect practice.broken.all(row => not row.faults(practice.bells).is_empty())
   expect (practice.complete + practice.broken).sum(row => row.strikes.size) == heard.size

@@ -3,7 +3,7 @@ import fields
 import extra/data_table
 import ./passages
 import ./practices
-import ./rows { Row }
+import ./rows { Row, longest_silence_ms }
 import ./session
 import ./words
 
@@ -39,7 +39,7 @@ pub view SetAside() {
   <section class="panel" id="set-aside">
     <h3>"{@entries.size.with_noun("row")} set aside"</h3>
     <p class="hint">
-      "A row is judged only if it holds each bell exactly once. The others don’t affect the beat, the charts or the habits."
+      "A row is judged only if it holds each bell exactly once, with no silence of over {longest_silence_ms / 1000} seconds in it. The others don’t affect the beat, the charts or the habits."
     </p>
     <data_table.Table
       table={@table}

@@ -66,6 +66,7 @@ pub fn fault(found: Fault) -> Text {
     :repeated(bell, 2) => "{bell} twice"
     :repeated(bell, times) => "{bell} heard {times} times"
     :stranger(bell) => "{bell} isn’t in the band"
+    :long_silence(ms) => "{ms.with_commas()} ms of silence"
   }
 }
 
