@@ -58,6 +58,29 @@ test "a rest between two rows is no silence in either" {
   expect set_aside(analysis).is_empty() and is_faultless(analysis)
 }
 
+// A 7 is heard 100 ms after the 3 in each of these rows.
+fn with_seven(strikes: [Strike], rows: [Int]) -> List<Strike> {
+  threes = strikes.filter(strike => strike.bell == 3 and rows.has(strike.row))
+  strikes + threes.map(three => Strike { ..three, bell: 7, time: three.time + 100 })
+}
+
+test "a stray bell in a short file sets aside just the rows that it's heard in" {
+  (row_count, rows) = each<(Int, List<Int>)>((10, [2]), (20, [2, 9]))
+  analysis = judged(with_seven(rounds(row_count), rows))
+  bells = analysis.practice.bells
+  expect bells == [1, 2, 3, 4, 5, 6] and set_aside(analysis) == rows and is_faultless(analysis)
+  expect analysis.practice.broken.all(row => row.faults(bells) == [:stranger(7)])
+}
+
+test "a bell that's heard in just three rows, or in just half of them, is still in the band" {
+  (row_count, last_heard) = each((20, 3), (4, 2))
+  practice = judged(
+    rounds(row_count).filter(strike => strike.bell != 3 or strike.row <= last_heard)
+  ).practice
+  expect practice.bells == [1, 2, 3, 4, 5, 6] and practice.broken.size == row_count - last_heard
+  expect practice.broken.all(row => row.faults(practice.bells) == [:missing(3)])
+}
+
 type BellCount = Int where 4 <= it <= 16
 type RowCount = Int where 2 <= it <= 40
 
