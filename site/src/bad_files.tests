@@ -109,3 +109,24 @@ test "times that are far out cost just their own rows, and get nobody marked" (
   expect Set.of(set_aside(analysis)) == spoiled and is_faultless(analysis)
   expect analysis.rows.size == row_count - spoiled.size
 }
+
+type SmallBand = Int where 4 <= it <= 12
+type ShortFile = Int where 5 <= it <= 24
+data Stray { row: u8, after: u8 }
+
+test "bells that are heard once or twice cost just their own rows, and get nobody marked" (
+  bell_count: SmallBand,
+  row_count: ShortFile,
+  strays: List<Stray>,
+) {
+  var strikes = Touch { bell_count, row_count }.ring(), spoiled = Set<Int>()
+  for nth, stray in strays.first_items(min(row_count - 1, 8)) {
+    before = strikes[Int(stray.row) % row_count * bell_count + Int(stray.after) % bell_count]
+    strikes.push(Strike { row: before.row, bell: 13 + nth / 2, time: before.time + 100 })
+    spoiled.add(before.row)
+  }
+
+  analysis = judged(strikes)
+  expect analysis.practice.bells == List.filled_by(bell_count, at => at + 1)
+  expect Set.of(set_aside(analysis)) == spoiled and is_faultless(analysis)
+}

@@ -118,6 +118,12 @@ pub fn Practice.new(strikes: [Strike]) -> Practice {
     == (numbers.max() else 0) - (numbers.min() else 1) + 1
   claim result.bells == band_of(gather(strikes))
 
+  // However the band is found, a stray can't join it, and a bell that most rows have isn't left out.
+  claim every bell in result.bells { not is_stray(bell, gather(strikes)) }
+  claim every bell: Bell {
+    if is_heard_in(:most, bell, gather(strikes)) { result.bells.has(bell) }
+  }
+
   rows = gather(strikes)
   bells = band_of(rows)
   Practice {
@@ -186,9 +192,18 @@ fn band_of(rows: [Row]) -> List<Bell> {
 
 type Share = a_tenth | most
 
+spec fn rows_with(bell: Bell, rows: [Row]) -> Int {
+  rows.count(row => row.strikes.any(strike => strike.bell == bell))
+}
+
+spec fn rows_with_any(rows: [Row]) -> Int { rows.count(row => row.strikes.size > 0) }
+
+spec fn is_stray(bell: Bell, rows: [Row]) -> Bool {
+  rows_with(bell, rows) < 3 and 2 * rows_with(bell, rows) < rows_with_any(rows)
+}
+
 spec fn is_heard_in(share: Share, bell: Bell, rows: [Row]) -> Bool {
-  with_bell = rows.count(row => row.strikes.any(strike => strike.bell == bell))
-  with_any = rows.count(row => row.strikes.size > 0)
+  (with_bell, with_any) = (rows_with(bell, rows), rows_with_any(rows))
   match share {
     :a_tenth => with_bell > 0 and 10 * with_bell >= with_any
     :most => 2 * with_bell > with_any
