@@ -52,7 +52,7 @@ pub fn bell_before(complete: [Row], at: Int, index: Int) -> Bell? {
 }
 
 spec fn holds_each_once(row: Row, bells: [Bell]) -> Bool {
-  row.strikes.size == bells.size
+  row.strikes.size == bells.size > 0
     and every bell in bells { row.strikes.count(strike => strike.bell == bell) == 1 }
     and every strike in row.strikes { bells.has(strike.bell) }
 }
@@ -69,7 +69,7 @@ spec fn can_be_judged(row: Row, bells: [Bell]) -> Bool {
 pub fn Row.has_each_once(self, bells: [Bell]) -> Bool {
   claim result == holds_each_once(self, bells)
 
-  @strikes.size == bells.size
+  @strikes.size == bells.size > 0
     and bells.all(bell => @times_heard(bell) == 1)
     and @strikes.all(strike => bells.has(strike.bell))
 }
@@ -118,7 +118,8 @@ pub fn Practice.new(strikes: [Strike]) -> Practice {
     == (numbers.max() else 0) - (numbers.min() else 1) + 1
   claim result.bells == band_of(gather(strikes))
 
-  // However the band is found, a stray can't join it, and a bell that most rows have isn't left out.
+  // However the band is found, a stray can't join it, and a bell that most rows have isn't left
+  // out.
   claim every bell in result.bells { not is_stray(bell, gather(strikes)) }
   claim every bell: Bell {
     if is_heard_in(:most, bell, gather(strikes)) { result.bells.has(bell) }
@@ -168,29 +169,27 @@ fn gather(strikes: [Strike]) -> List<Row> {
   })
 }
 
-// A bell belongs to the band if it's heard in a tenth of the rows, so that one which is often
-// missed is still looked for in every row. But a mistyped number may be heard that often too, and
-// then no row holds each bell once. In that case it's the bells that are heard in most rows, if
-// some row holds those. A row's silences make no difference here.
+// A bell that's heard in fewer rows than this is a stray, unless those are half of the rows.
+const fewest_rows_for_bell = 3
+
+// A bell belongs to the band if it's no stray and is heard in a tenth of the rows, so that one
+// which is often missed is still looked for in every row. But a mistyped number may be heard that
+// often too, and then no row holds each bell once. In that case it's the bells that are heard in
+// most rows, if some row holds those. A row's silences make no difference here.
 fn band_of(rows: [Row]) -> List<Bell> {
-  spec often = bells_heard_in(:a_tenth, rows)
+  spec often = bells_heard_in(:enough, rows)
   spec mostly = bells_heard_in(:most, rows)
-  spec only_most_make_a_row = mostly.size > 0
-    and rows.any(row => holds_each_once(row, mostly))
+  spec only_most_make_a_row = rows.any(row => holds_each_once(row, mostly))
     and not rows.any(row => holds_each_once(row, often))
   claim result == (if only_most_make_a_row { mostly } else { often })
 
-  loosely = bells_heard_in(:a_tenth, rows)
+  loosely = bells_heard_in(:enough, rows)
   if rows.any(row => row.has_each_once(loosely)) { return loosely }
   strictly = bells_heard_in(:most, rows)
-  if not strictly.is_empty() and rows.any(row => row.has_each_once(strictly)) {
-    strictly
-  } else {
-    loosely
-  }
+  if rows.any(row => row.has_each_once(strictly)) { strictly } else { loosely }
 }
 
-type Share = a_tenth | most
+type Share = enough | most
 
 spec fn rows_with(bell: Bell, rows: [Row]) -> Int {
   rows.count(row => row.strikes.any(strike => strike.bell == bell))
@@ -205,7 +204,7 @@ spec fn is_stray(bell: Bell, rows: [Row]) -> Bool {
 spec fn is_heard_in(share: Share, bell: Bell, rows: [Row]) -> Bool {
   (with_bell, with_any) = (rows_with(bell, rows), rows_with_any(rows))
   match share {
-    :a_tenth => with_bell > 0 and 10 * with_bell >= with_any
+    :enough => with_bell > 0 and 10 * with_bell >= with_any and not is_stray(bell, rows)
     :most => 2 * with_bell > with_any
   }
 }
@@ -217,7 +216,11 @@ fn bells_heard_in(share: Share, rows: [Row]) -> List<Bell> {
   }
 
   rows_heard = rows.count(row => not row.strikes.is_empty())
-  fewest_rows = if share == :most { rows_heard / 2 + 1 } else { max(rows_heard.ceil_div(10), 1) }
+  fewest_rows = match share {
+    :enough => max(rows_heard.ceil_div(10), rows_heard.ceil_div(2).clamp(1, fewest_rows_for_bell))
+    :most => rows_heard / 2 + 1
+  }
+
   var bells = List<Bell>()
   for bell in 1..=most_bells {
     invariant every other: Bell {

@@ -28,17 +28,34 @@ test "one mistyped bell breaks only its own row" {
 }
 
 test "a bell that's missed in most rows still belongs to the band" {
-  practice = Practice(rung(List.filled(9, "123"[..]) + ["1234"]))
-  expect numbers(practice.complete) == [10]
+  practice = Practice(rung(List.filled(27, "123"[..]) + List.filled(3, "1234"[..])))
+  expect numbers(practice.complete) == [28, 29, 30]
+}
+
+// The size of the band, when a silent row parts the rows that have a fifth bell from the rest.
+fn band_size(with_fifth: Int, without: Int) -> Int {
+  rows = List.filled(with_fifth, "12345"[..]) + [""] + List.filled(without, "1234"[..])
+  Practice(rung(rows)).bells.size
 }
 
 test "a bell belongs to the band from a tenth of the rows in which anything was heard" {
-  expect Practice(rung(["12345"] + List.filled(10, "1234"[..]))).bells == [1, 2, 3, 4]
-  expect Practice(rung(["12345", ""] + List.filled(9, "1234"[..]))).bells == [1, 2, 3, 4, 5]
+  expect band_size(3, 28) == 4 and band_size(3, 27) == 5
 }
 
-test "a silent row isn't complete, even if no bell is heard in most rows" {
+test "a bell that's heard in under three rows belongs to the band only if those are half" {
+  expect band_size(1, 2) == 4 and band_size(1, 1) == 5
+  expect band_size(2, 3) == 4 and band_size(2, 2) == 5
+  expect band_size(1, 9) == 4 and band_size(2, 18) == 4
+}
+
+test "a stray doesn't drive out a bell that's often missed" {
+  rows = List.filled(3, "12345"[..]) + List.filled(6, "1234"[..]) + ["12349"]
+  expect Practice(rung(rows)).bells == [1, 2, 3, 4, 5]
+}
+
+test "a silent row isn't complete, even if no bell is heard in most rows, or all are strays" {
   expect Practice(rung(["12", "", "34"])).complete.is_empty()
+  expect Practice(rung(["12", "", "34", "56"])).complete.is_empty()
 }
 
 test "the bells of a row that has a long silence still count as heard" {
