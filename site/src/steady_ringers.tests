@@ -89,6 +89,26 @@ test "bells that drag for most of a practice, and then mend it, read as on the b
   }
 }
 
+test "two bells that tire for a spell read as late there, and the others as steady" {
+  set_time_limit(120s)
+  (row_count, spell) = each((60, (19, 42)), (120, (41, 90)))
+  at_hand = Filter { stroke: :hand }
+  faults = [5, 6].map(bell => Fault { bell, ms: 60, situation: at_hand })
+  touch = Touch { row_count, first_pace: 260, last_pace: 260, scatter: 15.0, faults, spell }
+  practices = List.filled_by(100, seed => judged(touch.ring(seed: seed)))
+  readings = [1, 2, 3, 4, 5, 6].map(bell => median(practices.map(analysis => {
+    blows = at_hand.narrowed(:bell(bell)).select(analysis.blows)
+    median(blows.filter(blow => touch.is_in_spell(blow.row)).map(blow => blow.error()))
+  })))
+
+  expect 35 <= readings[4] <= 65 and 27 <= readings[5] <= 65
+  expect readings[..4].all(ms => ms.abs() <= 18)
+  blameless = touch.blameless()
+  blamed =
+    practices.count(analysis => blameless.any(bell => strongest_habit(analysis, bell) is not none))
+  expect blamed <= 5
+}
+
 test "the late bells are found even when every row at one stroke is broken" {
   touch = Touch { row_count: 120, scatter: 15.0, faults: late([5, 6], 60) }
   broken = each(0, 1)

@@ -2,7 +2,7 @@
 import random
 import ./analysis { Analysis, Blow }
 import ./filters { Filter }
-import ./rows { Bell, Strike }
+import ./rows { Bell, Strike, most_rows }
 import ./summaries { summarize }
 
 // A bell strikes `ms` late in one situation.
@@ -10,7 +10,7 @@ pub data Fault { bell: Bell, ms: Int, situation: Filter = Filter {} }
 
 // The first `working` bells ring Plain Bob, and the rest stay behind, so with none it's rounds. The
 // pace changes evenly at every strike, and each gap at backstroke is `hurry` ms shorter than that.
-// `scatter` is a standard deviation.
+// `scatter` is a standard deviation. The faults last from the first row of `spell` to its last.
 pub data Touch {
   bell_count: Int = 6,
   working: Int = 0,
@@ -21,7 +21,10 @@ pub data Touch {
   pause: Int = 100,
   scatter: F64 = 0.0,
   faults: List<Fault> = [],
+  spell: (Int, Int) = (1, most_rows),
 }
+
+pub fn Touch.is_in_spell(self, row: Int) -> Bool { @spell.0 <= row <= @spell.1 }
 
 pub fn late(bells: [Bell], ms: Int) -> List<Fault> { bells.map(bell => Fault { bell, ms }) }
 
@@ -55,7 +58,7 @@ pub fn Touch.true_errors(self) -> List<List<Int>> {
     for index, bell in bells {
       blow = Blow { row: at + 1, bell, place: index + 1, after, time: 0, due: 0 }
       fault = @faults.first_where(fault => fault.bell == bell and fault.situation.matches(blow))
-      errors[at].push(fault?.ms else 0)
+      errors[at].push(if @is_in_spell(at + 1) { fault?.ms else 0 } else { 0 })
       after = bell
     }
   }
