@@ -339,3 +339,53 @@ test "however many habits a few bells have, each usually reads as it was rung" (
     expect blows.size < 30 or (median(blows.map(blow => blow.error())) - ms).abs() <= 10
   }
 }
+
+type PlainMiss = Int where 60 <= it <= 100
+type SpellStart = Int where 1 <= it <= 100
+type SpellLength = Int where 20 <= it <= 60
+
+test "when up to a third of the bells are plainly out for a spell, each usually reads there as it was rung" (
+  drawn: DrawnTouch,
+  size: PlainMiss,
+  stroke: Stroke?,
+  first: SpellStart,
+  length: SpellLength,
+  seed: u16,
+) {
+  set_time_limit(120s)
+  band = drawn.touch()
+  faults = band.faults.first_items(band.bell_count / 3).map(fault => {
+    Fault { ..fault, ms: fault.ms.sign() * size, situation: Filter { stroke } }
+  })
+
+  touch = Touch {
+    ..band,
+    row_count: 120,
+    scatter: 10.0,
+    faults,
+    spell: (first, first + length - 1),
+  }
+
+  truth = touch.true_errors()
+
+  // One spell has too few strikes to outweigh the scatter.
+  blows = List
+    .filled_by(5, nth => judged(touch.ring(seed: Int(seed) * 5 + nth)).blows)
+    .flat_map(all => all.filter(blow => touch.is_in_spell(blow.row)))
+  for _, own in blows.group_by(blow => (blow.bell, blow.stroke())) {
+    expect median(own.map(blow => blow.error() - truth[blow.row - 1][blow.place - 1])).abs() <= 15
+  }
+}
+
+test "whichever few bells are out for a spell, the others are blameless" (
+  drawn: DrawnTouch,
+  first: SpellStart,
+  length: SpellLength,
+) {
+  touch = Touch { ..drawn.touch(), row_count: 120, spell: (first, first + length - 1) }
+  analysis = judged(touch.ring())
+  for bell in touch.blameless() {
+    expect strongest_habit(analysis, bell) is none
+    expect not analysis.blows.any(blow => blow.bell == bell and blow.is_stumble())
+  }
+}
