@@ -7,6 +7,7 @@
 import ./quartiles { closest_majority, median, median_slope, quartiles }
 import ./rough_lilt { more_at_hand }
 import ./rows { Bell, Row, Stroke, bell_before, customary_pause, span, stroke_of }
+import ./spells { passing_leans }
 
 // Each stroke is measured apart, so this is half of the strikes that a habit needs.
 const fewest_strikes = 5
@@ -17,8 +18,8 @@ const least_evidence = 3.5
 // Times are rounded to the millisecond, so even faultless ringing can seem to scatter this much.
 const least_scatter_us = 2000
 
-// A lean has lapsed wherever it's gone from most of this many strikes running.
-const strikes_for_lapse = 9
+// A lean comes or goes wherever it does so for most of this many strikes running.
+pub const strikes_in_spell = 9
 
 // This many rows give the lilt well enough to measure leans by, so a peal needn't be read twice.
 const rows_for_lilt = 600
@@ -28,16 +29,24 @@ const rows_for_lilt = 600
 // if the band's change of speed around that row came all at once.
 pub data Reading { at: Int, index: Int, bell: Bell, after: Bell?, error_us: Int, lurch_us: Int }
 
+pub fn Reading.less(self, late_us: Int) -> Reading {
+  Reading { ..self, error_us: @error_us - late_us }
+}
+
 // For each strike of each complete row, how many milliseconds late its bell usually is in that
-// situation. It's 0 unless the lean is clear, and hasn't lapsed.
+// situation, or in that spell. It's 0 unless the lean is clear, and hasn't lapsed.
 pub fn measure(complete: [Row]) -> List<List<Int>> {
   // It takes one reading to find the band's lilt, and another to allow for it.
   middle = complete[max(complete.size - rows_for_lilt, 0) / 2..].first_items(rows_for_lilt)
   lilt_us = rough_lilt.measure(read_strokes(middle, 0))
   var leans = complete.map(row => List.filled(row.strikes.size, 0))
-  for rough in read_strokes(complete, lilt_us) {
-    if rough.is_empty() { continue }
-    for _, own in leveled(rough, steady_bells(rough)).group_by(reading => reading.bell) {
+  var by_stroke = read_strokes(complete, lilt_us).map(rough => {
+    if rough.is_empty() { return [] }
+    leveled(rough, steady_bells(rough)).group_by(reading => reading.bell).values()
+  })
+
+  for edit by_bell in by_stroke {
+    for edit own in by_bell {
       for lean in clear_leans(own) {
         for reading in lean.readings { leans[reading.at][reading.index] = lean.ms }
       }
@@ -46,6 +55,15 @@ pub fn measure(complete: [Row]) -> List<List<Int>> {
         leaning = own.filter(reading => leans[reading.at][reading.index].sign() == side)
         for reading in lapsed(leaning, leans) { leans[reading.at][reading.index] = 0 }
       }
+
+      // What's left may still show a lean that lasts for just a spell.
+      for edit reading in own { reading.error_us -= leans[reading.at][reading.index] * 1000 }
+    }
+  }
+
+  for stroke, by_bell in by_stroke {
+    for (reading, lean_us) in passing_leans(by_bell, by_stroke[1 - stroke]) {
+      leans[reading.at][reading.index] += (lean_us + 500).floor_div(1000)
     }
   }
 
@@ -139,7 +157,7 @@ fn read_roughly(complete: [Row], at: Int, marks: [Mark], extra_us: Int) -> List<
   })
 }
 
-fn errors(readings: [Reading]) -> List<Int> { readings.map(reading => reading.error_us) }
+pub fn errors(readings: [Reading]) -> List<Int> { readings.map(reading => reading.error_us) }
 
 // The bare majority of the bells that keep closest to one beat. A bell is judged by nearly its
 // worst miss, so that one with a habit in just one place is left out too.
@@ -182,7 +200,7 @@ data Lean { ms: Int, readings: List<Reading> }
 fn clear_leans(own: [Reading]) -> List<Lean> {
   spread_us = quartiles(errors(own)).spread()
   usual_ms = clear_lean(own, spread_us)?.ms else 0
-  rest = own.map(reading => Reading { ..reading, error_us: reading.error_us - usual_ms * 1000 })
+  rest = own.map(reading => reading.less(usual_ms * 1000))
   by_place = rest.group_by(reading => reading.index).values()
   by_bell_before = rest.group_by(reading => reading.after).values()
   exceptions = [by_place, by_bell_before]
@@ -214,32 +232,36 @@ fn clear_lean(readings: [Reading], scatter_us: Int) -> Lean? {
   usual = quartiles(errors(readings))
   luck_us = F64(max(usual.spread(), scatter_us)) / F64(readings.size).sqrt()
   if F64(usual.median.abs()) <= least_evidence * luck_us { return none }
-
-  // A band that gains speed at the same point again and again isn't leaning.
-  side = if usual.median < 0 { -1 } else { 1 }
-  worse_half = readings.filter(reading => side * reading.error_us >= side * usual.median)
-  if side * usual.median <= side * median(worse_half.map(reading => reading.lurch_us)) {
-    return none
-  }
-
+  if could_be_lurch(readings, usual.median) { return none }
   Lean { ms: (usual.median + 500).floor_div(1000), readings }
+}
+
+// A band that gains speed at the same point again and again isn't leaning.
+pub fn could_be_lurch(readings: [Reading], usual_us: Int) -> Bool {
+  side = if usual_us < 0 { -1 } else { 1 }
+  worse_half = readings.filter(reading => side * reading.error_us >= side * usual_us)
+  side * usual_us <= side * median(worse_half.map(reading => reading.lurch_us))
+}
+
+// How far luck moves the median of a spell of these errors. A lean that comes or goes would widen
+// their spread, so this goes by the usual step, which is smaller by √2.
+pub fn luck_in_spell(errors_us: [Int]) -> F64 {
+  F64(median(steps(errors_us))) * (2.0 / F64(strikes_in_spell)).sqrt()
 }
 
 // A ringer may mend a habit, or come to it late. Of one bell's strikes that lean the same way,
 // these are the ones in any spell that's clearly nearer to the beat than to their leans.
 fn lapsed(leaning: [Reading], leans: [List<Int>]) -> List<Reading> {
-  if leaning.size < strikes_for_lapse { return [] }
+  if leaning.size < strikes_in_spell { return [] }
   from_beat_us = errors(leaning)
   from_lean_us = leaning.map(reading => reading.error_us - leans[reading.at][reading.index] * 1000)
-
-  // A lapse would widen the spread too, so luck goes by the usual step, which is smaller by √2.
-  luck_us = F64(median(steps(from_lean_us))) * (2.0 / F64(strikes_for_lapse)).sqrt()
+  luck_us = luck_in_spell(from_lean_us)
   var found = List<Reading>()
   for nth, reading in leaning {
-    first = (nth - strikes_for_lapse / 2).clamp(0, leaning.size - strikes_for_lapse)
-    off_lean_us = median(from_lean_us[first..first + strikes_for_lapse]).abs()
+    first = (nth - strikes_in_spell / 2).clamp(0, leaning.size - strikes_in_spell)
+    off_lean_us = median(from_lean_us[first..first + strikes_in_spell]).abs()
     if F64(off_lean_us) <= least_evidence * luck_us { continue }
-    off_beat_us = median(from_beat_us[first..first + strikes_for_lapse]).abs()
+    off_beat_us = median(from_beat_us[first..first + strikes_in_spell]).abs()
     if off_beat_us < off_lean_us { found.push(reading) }
   }
 

@@ -18,9 +18,12 @@ test "a lean needs five strikes at its stroke" {
   expect leans_with_late_tenor(10, 10) == List.filled(10, [0, 0, 0, 0, 0, 60])
 }
 
-test "a lean is allowed for if it's there in over half of the practice, and not in under half" {
-  expect leans_with_late_tenor(60, 28) == List.filled(60, [0, 0, 0, 0, 0, 0])
-  expect leans_with_late_tenor(60, 32)[..32] == List.filled(32, [0, 0, 0, 0, 0, 60])
+test "a lean is allowed for just where it lasts, if that's five strikes at its stroke" {
+  expect leans_with_late_tenor(60, 8) == List.filled(60, [0, 0, 0, 0, 0, 0])
+  rows = each(10, 28, 32)
+  leans = leans_with_late_tenor(60, rows)
+  expect leans[..rows] == List.filled(rows, [0, 0, 0, 0, 0, 60])
+  expect leans[rows..] == List.filled(60 - rows, [0, 0, 0, 0, 0, 0])
 }
 
 // The leans that are measured when the fault is there in all but one spell of rows.

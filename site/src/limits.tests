@@ -6,7 +6,7 @@ import ./filters { Filter }
 import ./habits { strongest_habit }
 import ./helpers { judged }
 import ./quartiles { median }
-import ./rows { Bell, Strike }
+import ./rows { Bell, Strike, Stroke }
 import ./touches { Fault, Touch, late, usual_error }
 
 // Rounds in perfect step, in which `pace` gives the milliseconds that lead up to each strike.
@@ -124,27 +124,60 @@ test "a small habit reads small only while it's hard to tell from the scatter" {
   expect median(readings) == reading
 }
 
-fn is_in_spell(row: Int) -> Bool { 19 <= row <= 42 and row % 2 == 1 }
-
-test "two late bells pull the beat toward them, if they're late in under half of the practice" {
-  set_time_limit(120s)
-  practices = List.filled_by(
-    200,
-    seed => judged(Touch { scatter: 15.0 }.ring(seed: seed).map(strike => {
-      Strike {
-        ..strike,
-        time: strike.time + (if strike.bell >= 5 and is_in_spell(strike.row) { 60 } else { 0 }),
-      }
-    })),
-  )
-
-  readings = [1, 2, 3, 4, 5, 6].map(bell => median(practices.map(analysis => {
-    in_spell = analysis.blows.filter(blow => blow.bell == bell and is_in_spell(blow.row))
-    median(in_spell.map(blow => blow.error()))
+// Each bell's usual reading over the handstrokes of the spell, and in how many of 200 practices a
+// steady bell is named.
+fn read_in_spell(touch: Touch) -> (List<Int>, Int) {
+  practices = List.filled_by(200, seed => judged(touch.ring(seed: seed)))
+  readings = practices[0].practice.bells.map(bell => median(practices.map(analysis => {
+    own = Filter { bell, stroke: :hand }.select(analysis.blows)
+    median(own.filter(blow => touch.is_in_spell(blow.row)).map(blow => blow.error()))
   })))
 
-  expect readings == [1, -4, -11, -21, 29, 19]
-  expect practices.count(analysis => named_bells(analysis).any(bell => bell < 5)) == 1
+  blameless = touch.blameless()
+  (readings, practices.count(analysis => named_bells(analysis).any(bell => blameless.has(bell))))
+}
+
+fn late_at(stroke: Stroke, bells: [Bell], ms: Int) -> List<Fault> {
+  bells.map(bell => Fault { bell, ms, situation: Filter { stroke } })
+}
+
+const tiring = Touch { scatter: 15.0, spell: (19, 42) }
+
+test "a habit that lasts for a spell reads small only while it's hard to tell from the scatter" {
+  set_time_limit(120s)
+  (ms, readings, blamed) = each<(Int, List<Int>, Int)>(
+    (60, [0, 0, 0, -1, 57, 57], 0),
+    (30, [0, -1, -3, -6, 17, 13], 1),
+    (20, [0, -1, -2, -5, 7, 4], 1),
+  )
+  expect read_in_spell(Touch { ..tiring, faults: late_at(:hand, [5, 6], ms) }) == (readings, blamed)
+}
+
+test "a spell pulls the beat if it's short, mirrored at the other stroke or has a bare majority" {
+  set_time_limit(120s)
+  faults = late_at(:hand, [5, 6], 60)
+  (touch, readings, blamed) = each<(Touch, List<Int>, Int)>(
+    (Touch { ..tiring, faults, spell: (19, 26) }, [-1, -3, -10, -14, 40, 35], 0),
+    (
+      Touch { ..tiring, faults: faults + late_at(:back, [5, 6], -60) },
+      [2, -3, -11, -23, 25, 13],
+      1,
+    ),
+    (
+      Touch { ..tiring, faults: late_at(:hand, [1, 2, 3], -60), bell_count: 7 },
+      [-27, -36, -39, 12, 7, 1, 0],
+      0,
+    ),
+  )
+  expect read_in_spell(touch) == (readings, blamed)
+}
+
+test "spells of different bells that fill half of a practice can leave a small false lean" {
+  first = Touch { row_count: 120, faults: late([5, 6], 60), spell: (21, 50) }
+  second = Touch { row_count: 120, faults: late([1, 2], -60), spell: (51, 80) }
+  analysis = judged(first.ring()[..50 * 6] + second.ring()[50 * 6..])
+  expect analysis.rows[50..80].map(row => row.blows.map(blow => blow.error()))
+    == List.filled(30, [-52, -52, 8, 8, 8, 8])
 }
 
 test "a habit that's mended for under ten rows is still partly read into them" {

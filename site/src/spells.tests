@@ -1,0 +1,73 @@
+import ./helpers { judged }
+import ./leans
+import ./rows { Practice, Strike }
+import ./touches { Touch, late }
+
+fn leans_of(strikes: [Strike]) -> List<List<Int>> { leans.measure(Practice(strikes).complete) }
+
+test "a short spell is found in a long practice, whichever bells were the steadiest before" {
+  touch = Touch {
+    row_count: 600,
+    faults: late(each([1, 2], [3, 4], [5, 6]), 60),
+    spell: (301, 324),
+  }
+
+  expect leans_of(touch.ring()) == touch.true_errors()
+}
+
+test "ringers may tire in turn, so that no majority is steady throughout" {
+  first = Touch { row_count: 120, faults: late([5, 6], 60), spell: (27, 50) }
+  second = Touch { row_count: 120, faults: late([1, 2], -60), spell: (51, 74) }
+  strikes = first.ring()[..50 * 6] + second.ring()[50 * 6..]
+  expect judged(strikes).rows.map(row => row.blows.map(blow => blow.error()))
+    == first.true_errors()[..50] + second.true_errors()[50..]
+}
+
+test "a habit that grows for a spell is allowed for at both of its sizes" {
+  strikes = Touch { faults: late([5, 6], 60), spell: (19, 42) }.ring().map(strike => {
+    Strike { ..strike, time: strike.time + (if strike.bell >= 5 { 30 } else { 0 }) }
+  })
+
+  expect leans_of(strikes).map(row => row[5])
+    == List.filled(18, 30) + List.filled(24, 90) + List.filled(18, 30)
+}
+
+// The band keeps in step, and `extra` gives what it adds to the gap before each strike of the
+// spell.
+fn repaced(touch: Touch, extra: fn(Int) -> Int) -> List<Strike> {
+  var strikes = touch.ring(), added = 0
+  for at in 0..strikes.size {
+    if touch.is_in_spell(strikes[at].row) { added += extra(at) }
+    strikes[at].time += added
+  }
+
+  strikes
+}
+
+type BellCount = Int where 4 <= it <= 16
+type Hurry = Int where -40 <= it <= 40
+type SpellStart = Int where 1 <= it <= 70
+type SpellLength = Int where 10 <= it <= 50
+
+test "a pace that the band keeps at one stroke for a spell is nobody's lean" (
+  bell_count: BellCount,
+  is_in_changes: Bool,
+  hurry: Hurry,
+  first: SpellStart,
+  length: SpellLength,
+) {
+  working = if is_in_changes { bell_count } else { 0 }
+  touch = Touch { bell_count, working, row_count: 120, spell: (first, first + length - 1) }
+  strikes = repaced(touch, at => -hurry * (at / bell_count % 2))
+  expect leans_of(strikes) == List.filled(120, List.filled(bell_count, 0))
+}
+
+test "a pace that swings within every whole pull of a spell makes nobody stumble" {
+  (bell_count, swing_ms) = each((6, 30.0), (8, 30.0), (12, 10.0))
+  phase = F64(each(0..8)) / 4.0
+  strikes = repaced(Touch { bell_count, row_count: 120, spell: (41, 70) }, at => {
+    (swing_ms * (3.1416 * (F64(at) / F64(bell_count) + phase)).sin()).round().to_int_clamped()
+  })
+
+  expect not judged(strikes).blows.any(blow => blow.is_stumble())
+}
