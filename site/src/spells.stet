@@ -82,16 +82,23 @@ fn shapes(by_bell: [List<Reading>]) -> List<Shape> {
   count = by_bell.size
   tilt = List.filled_by(count, index => 2 * index - count + 1)
   bow = tilt.map(from_middle => 3 * from_middle * from_middle - count * count + 1)
+  (tilt_weights, bow_weights) = (weights_for(tilt), weights_for(bow))
   List.filled_by(by_bell[0].size, nth => Shape {
     at: by_bell[0][nth].at,
-    tilt_us: share_at_end(by_bell, nth, tilt),
-    bow_us: share_at_end(by_bell, nth, bow),
+    tilt_us: weighed(by_bell, nth, tilt_weights),
+    bow_us: weighed(by_bell, nth, bow_weights),
   })
 }
 
-fn share_at_end(by_bell: [List<Reading>], nth: Int, curve: [Int]) -> Int {
-  together = by_bell.sum(readings => i128(readings[nth].error_us) * curve[readings[nth].index])
-  Int(together * curve[curve.size - 1] / max(curve.sum(height => height * height), 1))
+// What each strike's error adds to the end of a curve of this shape that's fitted to its row.
+fn weights_for(curve: [Int]) -> List<F64> {
+  // The bow of two bells is flat.
+  squares = max(curve.sum(height => height * height), 1)
+  curve.map(height => F64(height * curve[curve.size - 1]) / F64(squares))
+}
+
+fn weighed(by_bell: [List<Reading>], nth: Int, weights: [F64]) -> Int {
+  by_bell.sum(own => F64(own[nth].error_us) * weights[own[nth].index]).to_int_clamped()
 }
 
 // How far the band's own pace could be moving the end bells in a spell. Late bells misshape just
