@@ -90,6 +90,21 @@ test "a pace that swings to and fro within every whole pull can give the end bel
   expect named_bells(analysis) == named and harm_done([analysis]).1 == 0
 }
 
+test "a swing that's quickest or slowest between the rows can make the end bells stumble" {
+  analysis = in_step(6, 120, at => {
+    250 + (30.0 * (3.1416 * F64(at) / 6.0).cos()).round().to_int_clamped()
+  })
+
+  expect harm_done([analysis]) == (81, 120)
+}
+
+test "luck passes for a habit now and then in a very short practice" {
+  set_time_limit(120s)
+  touch = Touch { row_count: 24, scatter: 15.0 }
+  practices = List.filled_by(1000, seed => judged(touch.ring(seed: seed)))
+  expect practices.count(analysis => not named_bells(analysis).is_empty()) == 26
+}
+
 test "when the band waits for a slow bell in rounds, others can be named instead" {
   (slow, named, errors) = each<(Int, List<Bell>, List<Int>)>(
     (1, [], [0, 0, 0, 0, 0, 0]),
