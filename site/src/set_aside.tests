@@ -34,6 +34,7 @@ test "a silence is given as a reason, beside any others" {
   expect tab.texts(css(".reason"))
     == ["Set aside: 19,600 ms of silence", "Set aside: no 3, 19,800 ms of silence"]
   expect tab.is_visible("0 stumbles over 50 ms") and tab.is_visible("2 set aside")
+  expect tab.texts(css("#set-aside .hint"))[0].contains("with no silence of over 2 seconds")
 }
 
 test "a practice with no broken row says so" {
