@@ -49,7 +49,7 @@ type Hurry = Int where -40 <= it <= 40
 type SpellStart = Int where 1 <= it <= 70
 type SpellLength = Int where 10 <= it <= 50
 
-test "a pace that the band keeps at one stroke for a spell is nobody's lean" (
+test "a pace that the band keeps at one stroke for a spell isn't taken for tired bells" (
   bell_count: BellCount,
   is_in_changes: Bool,
   hurry: Hurry,
@@ -59,7 +59,18 @@ test "a pace that the band keeps at one stroke for a spell is nobody's lean" (
   working = if is_in_changes { bell_count } else { 0 }
   touch = Touch { bell_count, working, row_count: 120, spell: (first, first + length - 1) }
   strikes = repaced(touch, at => -hurry * (at / bell_count % 2))
-  expect leans_of(strikes) == List.filled(120, List.filled(bell_count, 0))
+  expect judged(strikes).blows.all(blow => blow.error() == 0)
+
+  // In changes a bell may meet some situation mostly in the spell, as in the next test.
+  most_ms = if is_in_changes { 25 } else { 0 }
+  expect leans_of(strikes).all(row => row.all(lean => lean.abs() <= most_ms))
+}
+
+test "a situation that comes up mostly in a spell of lilt can seem to lean, and nobody is marked" {
+  touch = Touch { bell_count: 13, working: 13, row_count: 120, spell: (52, 101) }
+  strikes = repaced(touch, at => 40 * (at / 13 % 2))
+  expect leans_of(strikes).flat_map(row => row.map(lean => lean.abs())).max() == 23
+  expect judged(strikes).blows.all(blow => blow.error() == 0)
 }
 
 test "a pace that swings within every whole pull of a spell makes nobody stumble" {
