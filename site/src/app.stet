@@ -34,10 +34,10 @@ view Page() {
     <main>
       <div class="heading">
         <hgroup>
-          <h2>{practices.opened.recording.title}</h2>
-          <p>{practices.opened.recording.note}</p>
+          <h2>{practices.opened.title}</h2>
+          <p>{practices.opened.note}</p>
         </hgroup>
-        <Overview analysis={practices.opened.analysis}/>
+        <Overview analysis={practices.analysis}/>
       </div>
       <div class="dashboard">
         <HabitList/>

@@ -53,7 +53,7 @@ pub view CloseUp() {
 }
 
 view Rows() {
-  live bell_count = practices.opened.analysis.practice.bells.size
+  live bell_count = practices.analysis.practice.bells.size
   live width = margin + beat_width * F64(@bell_count)
   live height = session.passage.size * row_height
   live blows = session.passage.flat_map(line => if line is :judged(row) { row.blows } else { [] })
@@ -87,7 +87,7 @@ view Row(line: Line, width: F64, shown: [Blow]) {
     :set_aside(row) => {
       <rect class="set-aside" x={margin} y="-11" width={width - margin} height="22" rx="5"/>
       <text class="reason" x={(margin + width) / 2.0}>
-        "Set aside: {reason(row.faults(practices.opened.analysis.practice.bells))}"
+        "Set aside: {reason(row.faults(practices.analysis.practice.bells))}"
       </text>
     }
   }

@@ -1,10 +1,10 @@
 // Opens the ringing master's own file, and downloads the practice that's open.
 import browser
 import widgets/toasts
-import ./analysis { Analysis, CannotJudge, fewest_bells }
+import ./nights { Touch }
 import ./practices { Opened }
-import ./rows { Practice, longest_silence_ms }
 import ./strike_file
+import ./words
 
 // The most rows that a practice can have fit well within this.
 const largest_file_bytes = 50_000_000
@@ -21,11 +21,10 @@ pub action open(chosen: List<File>) {
     return refuse(name, problem.message())
   }
 
-  analysis = Analysis(Practice(recording.strikes)) catch reason {
-    return refuse(name, explain(reason))
-  }
-
-  practices.open_file(Opened { sample: none, recording, analysis })
+  note = "{recording.strike_count().with_noun("strike")} from your file."
+  touch = Touch(recording)
+  if touch.outcome is :refused(reason, _) { return refuse(name, words.reason(reason)) }
+  practices.open_file(Opened { sample: none, title: name, note, touch })
 }
 
 // A spreadsheet marks its UTF-16, and often its UTF-8. Its other files are usually Windows-1252.
@@ -35,22 +34,14 @@ fn decode(bytes: [u8]) -> Text {
     .decode(bytes)
 }
 
-fn explain(reason: CannotJudge) -> Text {
-  match reason {
-    :too_few_bells => "It takes at least {fewest_bells} bells to find a beat."
-    :no_row_with_each_bell => "None of its rows holds each bell exactly once."
-    :long_silences => "Every row that holds each bell exactly once has a silence of over {longest_silence_ms / 1000} seconds in it."
-  }
-}
-
 fn refuse(name: Str, reason: Str) {
   toasts.show("Couldn’t open {name}. {reason}", kind: :error, duration: 20s)
 }
 
 pub fn download() {
-  title = practices.opened.recording.title
+  title = practices.opened.title
   name = if title.lower_ascii().ends_with(".csv") { title } else { "{title}.csv" }
 
   // Excel needs the byte-order mark to read accents.
-  Files.download(File(["\u{feff}", strike_file.write(practices.opened.recording)], name))
+  Files.download(File(["\u{feff}", strike_file.write(practices.opened.touch.recording)], name))
 }

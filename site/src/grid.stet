@@ -27,7 +27,7 @@ pub view Grid() {
 }
 
 view Block(facet: Facet, title: Str) {
-  live bells = practices.opened.analysis.practice.bells
+  live bells = practices.analysis.practice.bells
   live choices = facet.choices(@bells)
 
   <div class="block grid-{facet.name}" style.flex-grow="{@choices.size + 1}">
@@ -41,7 +41,7 @@ view Block(facet: Facet, title: Str) {
 }
 
 view Line(bell: Bell, facet: Facet) {
-  live groups = break_down(practices.opened.analysis, Filter { bell }, facet)
+  live groups = break_down(practices.analysis, Filter { bell }, facet)
 
   <div class="line" class.is-chosen={session.filter.bell == bell}>
     <span class="bell">"{bell}"</span>

@@ -13,7 +13,7 @@ pub view HabitList() {
     <h3>"Each ringer’s habit"</h3>
     <p class="hint">"The most consistent in this practice."</p>
     <ul>
-      for bell in practices.opened.analysis.practice.bells {
+      for bell in practices.analysis.practice.bells {
         <li><Ringer bell={bell}/></li>
       }
     </ul>
@@ -21,7 +21,7 @@ pub view HabitList() {
 }
 
 view Ringer(bell: Bell) {
-  live habit = strongest_habit(practices.opened.analysis, bell)
+  live habit = strongest_habit(practices.analysis, bell)
   live situation = @habit?.situation else Filter { bell }
   live lean = @habit?.summary.lean() else 0
 
@@ -33,7 +33,7 @@ view Ringer(bell: Bell) {
   >
     <span class="bell">"{bell}"</span>
     <span class="story">
-      <span class="who">{practices.opened.recording.ringers.get(bell) else "Bell {bell}"}</span>
+      <span class="who">{practices.ringers.get(bell) else "Bell {bell}"}</span>
       if @habit is some(habit) {
         <span class="what">{describe(habit)}</span>
         <small>
@@ -62,6 +62,6 @@ fn describe(habit: Habit) -> Text {
 }
 
 fn typical_miss(bell: Bell) -> Int {
-  blows = Filter { bell }.select(practices.opened.analysis.blows)
+  blows = Filter { bell }.select(practices.analysis.blows)
   summarize(blows)?.typical_miss else panic("every complete row has this bell")
 }

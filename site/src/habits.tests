@@ -24,7 +24,7 @@ test "every habit that was planted in a sample is found, and no other" {
     planted.push(if ringer.lean == 0.0 { none } else { ringer.situation.narrowed(:bell(at + 1)) })
   }
 
-  expect habits_of(judged(sample.recording().strikes)) == planted
+  expect habits_of(judged(sample.strikes())) == planted
 }
 
 test "ringers who only scatter are very seldom given a habit" {

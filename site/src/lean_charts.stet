@@ -26,7 +26,7 @@ pub view LeanCharts() {
 }
 
 view LeanChart(facet: Facet, title: Str) {
-  live groups = break_down(practices.opened.analysis, session.filter, facet)
+  live groups = break_down(practices.analysis, session.filter, facet)
   live has_choice = @groups.any(group => session.filter.has(group.choice))
 
   <div class="lean by-{facet.name}" class.has-choice={@has_choice} role="group" aria-label={title}>
@@ -62,7 +62,7 @@ view LeanRow(group: Group) {
 
 fn ringer_of(choice: Choice) -> Text {
   :bell(bell) = choice else return ""
-  name = practices.opened.recording.ringers.get(bell) else return ""
+  name = practices.ringers.get(bell) else return ""
   " {name}"
 }
 

@@ -1,15 +1,21 @@
 // Which practice is open. Only this file can change that, and app.stet claims which of the page's
 // controls may ask it to. So keep anything to do with the filter out of here.
-import ./analysis { Analysis }
-import ./recording { Recording }
-import ./rows { Practice }
+import ./nights { Touch }
 import ./samples { Sample }
 import ./session
 
 // `sample` is none for a practice that came from a file.
-pub data Opened { sample: Sample?, recording: Recording, analysis: Analysis }
+pub data Opened { sample: Sample?, title: Text, note: Text, touch: Touch }
 
 pub var opened = prepare_first()
+
+// What the dashboard shows.
+pub live ringers = @opened.touch.recording.ringers
+
+pub live analysis = match @opened.touch.outcome {
+  :judged(analysis) => analysis
+  :refused(_, _) => panic("only a judged touch is shown")
+}
 
 // The last file that was opened is kept, so that it can be compared with the samples.
 pub var own_file: Opened? = none
@@ -18,9 +24,7 @@ pub var own_file: Opened? = none
 fn prepare_first() -> Opened { prepare(:tuesday) }
 
 fn prepare(sample: Sample) -> Opened {
-  recording = sample.recording()
-  analysis = Analysis(Practice(recording.strikes)) catch _ { panic("every sample can be judged") }
-  Opened { sample, recording, analysis }
+  Opened { sample, title: sample.title, note: sample.note, touch: Touch(sample.recording()) }
 }
 
 pub fn open_sample(sample: Sample) { show(prepare(sample)) }

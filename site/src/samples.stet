@@ -2,6 +2,7 @@
 import ./bands { Band, Ringer }
 import ./filters { Filter }
 import ./recording { Recording }
+import ./rows { Strike }
 
 pub table Sample | title: Str         | note: Str {
   tuesday        | "Tuesday practice" | "Plain Bob Major. A decent band, with a few old habits."
@@ -19,12 +20,13 @@ pub fn Sample.band(self) -> Band {
   }
 }
 
+pub fn Sample.strikes(self) -> List<Strike> { @band().ring(1 + Int(self)) }
+
 pub fn Sample.recording(self) -> Recording {
   band = @band()
   Recording {
-    title: @title,
-    note: @note,
-    strikes: band.ring(1 + Int(self)),
+    name: @title,
+    times: :usable(@strikes()),
     ringers: Map.of(band.method.rounds(), bell => (bell, band.ringers[bell - 1].name)),
   }
 }

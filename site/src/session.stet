@@ -8,16 +8,16 @@ import ./summaries { summarize }
 
 pub var filter = Filter {}
 
-pub live selected = @filter.select(practices.opened.analysis.blows)
+pub live selected = @filter.select(practices.analysis.blows)
 pub live summary = summarize(@selected)
-pub live scale = Scale(practices.opened.analysis)
+pub live scale = Scale(practices.analysis)
 
-pub live span = Span(practices.opened.analysis)
+pub live span = Span(practices.analysis)
 
 // Until someone moves the close-up, it goes to wherever the selected strikes are roughest.
 pub var chosen_start: Int? = none
 pub live passage_start = @chosen_start else passages.roughest(@selected, @span)
-pub live passage = passages.lines(practices.opened.analysis, @passage_start)
+pub live passage = passages.lines(practices.analysis, @passage_start)
 
 pub fn toggle(choice: Choice) { @filter = @filter.toggled(choice) }
 

@@ -4,7 +4,7 @@
 //     1,1,0,Maud
 //     1,2,214,Tom
 import csv
-import ./recording { Recording }
+import ./recording { BadTimes, Entry, Recording, Times }
 import ./rows { Bell, RowNumber, Strike, Time, most_bells, most_rows }
 
 pub type Problem =
@@ -14,9 +14,6 @@ pub type Problem =
   | bad_bell(line: Int)
   | bad_time(line: Int)
   | two_ringers(line: Int, bell: Bell)
-  | no_strikes
-  | too_long
-  | too_fast
 
 pub fn Problem.message(self) -> Text {
   match self {
@@ -27,19 +24,13 @@ pub fn Problem.message(self) -> Text {
     :bad_bell(line) => "On line {line}, the bell should be a number from 1 to {most_bells}."
     :bad_time(line) => "On line {line}, the time should be a number of milliseconds."
     :two_ringers(line, bell) => "Line {line} gives bell {bell} a second ringer."
-    :no_strikes => "There are no strikes in it."
-    :too_long => "Its strikes span more than two days, so one of the times must be wrong."
-    :too_fast => "No band rings that fast. Are its times in seconds? They should be milliseconds."
   }
 }
 
 // Even handbells are several times slower than this.
 const least_mean_gap_ms = 20.0
 
-// A line of the file. Its time is by whichever clock the recorder used.
-data Entry { row: RowNumber, bell: Bell, time_ms: F64 }
-
-pub fn read(title: Str, text: Str) -> Recording {
+pub fn read(file_name: Str, text: Str) -> Recording {
   var entries = List<Entry>(), ringers = Map<Bell, Text>()
   {
     separator = csv.guess_separator(text)
@@ -63,8 +54,7 @@ pub fn read(title: Str, text: Str) -> Recording {
     fail Problem.not_csv(error.line)
   }
 
-  note = "{entries.size.with_noun("strike")} from your file."
-  Recording { title, note, strikes: from_first_strike(entries), ringers }
+  Recording { name: file_name, times: times_of(entries), ringers }
 }
 
 fn cell(lines: csv.Reader, name: Str) -> Str { (lines.get(name) else "").trim() }
@@ -81,15 +71,19 @@ fn read_entry(lines: csv.Reader) -> Entry {
   }
 }
 
+fn times_of(entries: [Entry]) -> Times {
+  :usable(from_first_strike(entries) catch fault { return :unusable(fault, entries) })
+}
+
 fn from_first_strike(entries: [Entry]) -> List<Strike> {
-  if entries.is_empty() { fail Problem.no_strikes }
+  if entries.is_empty() { fail BadTimes.no_strikes }
   var times_ms = entries.map(entry => entry.time_ms)
   times_ms.sort_with((earlier, later) => earlier < later)
-  if is_too_fast(times_ms) { fail Problem.too_fast }
+  if is_too_fast(times_ms) { fail BadTimes.too_fast }
 
   entries.map(entry => {
-    elapsed = (entry.time_ms - times_ms[0]).round().to_int() else fail Problem.too_long
-    Strike { row: entry.row, bell: entry.bell, time: Time.of(elapsed) else fail Problem.too_long }
+    elapsed = (entry.time_ms - times_ms[0]).round().to_int() else fail BadTimes.too_long
+    Strike { row: entry.row, bell: entry.bell, time: Time.of(elapsed) else fail BadTimes.too_long }
   })
 }
 
@@ -103,10 +97,19 @@ fn is_too_fast(sorted_ms: [F64]) -> Bool {
 pub fn write(recording: Recording) -> Text {
   var file = csv.Writer.for_people(',')
   file.write_row(["row", "bell", "time_ms", "ringer"])
-  for strike in recording.strikes {
-    ringer = recording.ringers.get(strike.bell) else ""
-    file.write_row(["{strike.row}", "{strike.bell}", "{strike.time}", ringer])
-  }
+  for_each_strike(recording, (row, bell, time) => {
+    file.write_row(["{row}", "{bell}", time, recording.ringers.get(bell) else ""])
+  })
 
   file.take_text()
+}
+
+// Gives each strike's row and bell, and its time as it's to be written.
+fn for_each_strike(recording: Recording, visit: fn(RowNumber, Bell, Text)) {
+  match recording.times {
+    :usable(strikes) => for strike in strikes { visit(strike.row, strike.bell, "{strike.time}") }
+    :unusable(_, entries) => for entry in entries {
+      visit(entry.row, entry.bell, "{entry.time_ms}")
+    }
+  }
 }

@@ -63,20 +63,20 @@ view Scrubber() {
 }
 
 view PaceChart() {
-  live range = PaceRange(practices.opened.analysis)
+  live range = PaceRange(practices.analysis)
 
   <div class="labels pace-labels">
     <span>"{@range.quickest} ms"</span><strong>"faster ↑"</strong><span>"{@range.slowest} ms"</span>
   </div>
   <Plot class="pace" aria-label="The pace of each row">
-    <path class="pace-line" d={plots.pace_line(practices.opened.analysis, session.span, @range)}/>
+    <path class="pace-line" d={plots.pace_line(practices.analysis, session.span, @range)}/>
   </Plot>
 }
 
 view ErrorChart() {
   live top = plots.error_y(stumble_ms, session.scale)
   live middle = plots.height / 2
-  live everyone = dots(practices.opened.analysis.blows)
+  live everyone = dots(practices.analysis.blows)
 
   <div class="labels error-labels">
     <strong class="late">"{session.scale.reach}+ late"</strong>
@@ -98,7 +98,7 @@ view ErrorChart() {
 }
 
 fn dots(blows: [Blow]) -> Text {
-  plots.dots(blows, practices.opened.analysis.practice.bells.size, session.span, session.scale)
+  plots.dots(blows, practices.analysis.practice.bells.size, session.span, session.scale)
 }
 
 view Plot(children: view(), ...svg) {

@@ -1,6 +1,8 @@
 // How the page puts figures and situations into words.
+import ./analysis { fewest_bells }
 import ./filters { Choice }
-import ./rows { Fault }
+import ./nights { Reason }
+import ./rows { Fault, longest_silence_ms }
 import ./summaries { Summary }
 
 // Rounds down, so that 100% always means all of them.
@@ -67,6 +69,20 @@ pub fn fault(found: Fault) -> Text {
     :repeated(bell, times) => "{bell} heard {times} times"
     :stranger(bell) => "{bell} isn’t in the band"
     :long_silence(ms) => "{ms.with_commas()} ms of silence"
+  }
+}
+
+// Why a touch can't be judged.
+pub fn reason(found: Reason) -> Text {
+  match found {
+    :bad_times(:no_strikes) => "There are no strikes in it."
+    :bad_times(:too_long) =>
+      "Its strikes span more than two days, so one of the times must be wrong."
+    :bad_times(:too_fast) =>
+      "No band rings that fast. Are its times in seconds? They should be milliseconds."
+    :bad_rows(:too_few_bells) => "It takes at least {fewest_bells} bells to find a beat."
+    :bad_rows(:no_row_with_each_bell) => "None of its rows holds each bell exactly once."
+    :bad_rows(:long_silences) => "Every row that holds each bell exactly once has a silence of over {longest_silence_ms / 1000} seconds in it."
   }
 }
 
