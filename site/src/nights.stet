@@ -1,7 +1,9 @@
-// Judges each touch of a night by itself.
+// A night is one touch or several, and each is judged by itself.
 import ./analysis { Analysis, CannotJudge }
-import ./recording { BadTimes, Recording }
-import ./rows { Bell, Practice }
+import ./recording { BadTimes, Recording, Times }
+import ./rows { Bell, Practice, most_rows }
+
+pub const most_touches = 100
 
 pub type Reason = bad_times(BadTimes) | bad_rows(CannotJudge)
 
@@ -22,7 +24,15 @@ pub fn Touch.new(take recording: Recording) -> Touch {
   Touch { outcome: judge(recording.times), recording }
 }
 
-fn judge(times: recording.Times) -> Outcome {
+fn judge(times: Times) -> Outcome {
+  claim if result is :judged(analysis) {
+    times is :usable(strikes) and analysis == Analysis(Practice(strikes))
+  }
+
+  claim if times is :usable(strikes) and Analysis(Practice(strikes)) returns alone {
+    result == :judged(alone)
+  }
+
   match times {
     :unusable(fault, _) => :refused(:bad_times(fault), bells: [])
     :usable(strikes) => {
@@ -33,6 +43,8 @@ fn judge(times: recording.Times) -> Outcome {
   }
 }
 
+pub fn Touch.is_judged(self) -> Bool { @outcome is :judged(_) }
+
 pub fn Touch.rows_judged(self) -> Int {
   if @outcome is :judged(analysis) { analysis.rows.size } else { 0 }
 }
@@ -41,4 +53,49 @@ pub fn Touch.rows_set_aside(self) -> Int {
   claim result >= 0 and result + @rows_judged() == @recording.row_count()
 
   if @outcome is :judged(analysis) { analysis.practice.broken.size } else { @recording.row_count() }
+}
+
+pub type Night { pub readonly touches: List<Touch> }
+  claim @touches.size <= most_touches and @touches.any(touch => touch.is_judged())
+
+// `nothing_to_judge` has the first touch's name, and its reason.
+pub type Refusal = too_many_touches | too_many_rows | nothing_to_judge(name: Text, Reason)
+
+pub fn Night.new(take recordings: List<Recording>) -> Night {
+  require not recordings.is_empty()
+
+  spec given = old recordings
+  spec row_count = given.sum(recording => recording.row_count())
+  claim succeeds
+    == (given.size <= 100
+      and row_count <= 100_000
+      and given.any(recording => judge(recording.times) is :judged(_)))
+  claim if fails :too_many_touches { given.size > 100 }
+  claim if fails :too_many_rows { row_count > 100_000 }
+
+  // No touch is lost, and each keeps its own strikes and ringers.
+  claim if succeeds {
+    result.touches.size == given.size
+      and every at, touch in result.touches { identical(touch.recording, given[at]) }
+  }
+
+  // These come first, since judging takes time and memory for every row.
+  if recordings.size > most_touches { fail Refusal.too_many_touches }
+  if recordings.sum(recording => recording.row_count()) > most_rows { fail Refusal.too_many_rows }
+
+  var touches = List<Touch>()
+  for recording in take recordings { touches.push(Touch(recording)) }
+  if touches[0].outcome is :refused(reason, _) and not touches.any(touch => touch.is_judged()) {
+    fail Refusal.nothing_to_judge(touches[0].recording.name, reason)
+  }
+
+  Night { touches }
+}
+
+pub fn Night.rows_judged(self) -> Int { @touches.sum(touch => touch.rows_judged()) }
+
+pub fn Night.rows_set_aside(self) -> Int {
+  claim result + @rows_judged() == @touches.sum(touch => touch.recording.row_count())
+
+  @touches.sum(touch => touch.rows_set_aside())
 }
