@@ -17,10 +17,11 @@ pub action open(chosen: List<File>) {
   if chosen.size > 1 { return refuse("those files", "Open one at a time.") }
   if Files.size(file) > largest_file_bytes { return refuse(name, "It’s larger than 50 MB.") }
   bytes = await Files.read_bytes(file) else return refuse(name, "The browser couldn’t read it.")
-  recording = strike_file.read(name, decode(bytes)) catch problem {
+  recordings = strike_file.read(name, decode(bytes)) catch problem {
     return refuse(name, problem.message())
   }
 
+  [recording] = recordings else return refuse(name, "Open one touch at a time.")
   note = "{recording.strike_count().with_noun("strike")} from your file."
   touch = Touch(recording)
   if touch.outcome is :refused(reason, _) { return refuse(name, words.reason(reason)) }
@@ -43,5 +44,5 @@ pub fn download() {
   name = if title.lower_ascii().ends_with(".csv") { title } else { "{title}.csv" }
 
   // Excel needs the byte-order mark to read accents.
-  Files.download(File(["\u{feff}", strike_file.write(practices.opened.touch.recording)], name))
+  Files.download(File(["\u{feff}", strike_file.write([practices.opened.touch.recording])], name))
 }
