@@ -1,0 +1,46 @@
+// Made-up nights for the tests, as the lines of a file.
+import ./night_files { NamedFile }
+import ./nights { Night }
+import ./rows { Strike }
+import ./touches { Fault, Touch }
+
+pub const band: List<Text> = ["Ann", "Ben", "Cat", "Dan", "Eve", "Fay", "Gus", "Hal"]
+
+// The usual band, with the ringers of two bells on each other's ropes.
+pub fn swapped(bell: Int, other: Int) -> List<Text> {
+  var ringers = copy band
+  ringers.swap(bell - 1, other - 1)
+  ringers
+}
+
+// Rounds at 250 ms from bell to bell, with a pause of one beat.
+pub fn rounds(row_count: Int, bell_count: Int = 6, faults: List<Fault> = []) -> List<Strike> {
+  Touch { bell_count, row_count, first_pace: 250, last_pace: 250, faults }.ring()
+}
+
+// A touch's clock starts at its first strike. `ringers` starts with whoever has the 1.
+pub fn lines(touch: Str, strikes: [Strike], ringers: [Text] = band) -> List<Text> {
+  strikes.map(strike => {
+    "{touch},{strike.row},{strike.bell},{strike.time - strikes[0].time},{ringers.get(strike.bell - 1) else ""}"
+  })
+}
+
+pub fn file_of(night: [Text]) -> Text { "touch,row,bell,time_ms,ringer\n{night.join("\n")}" }
+
+// The same lines as a file with no touch heading.
+pub fn lone_file_of(touch: [Text]) -> Text {
+  "row,bell,time_ms,ringer\n{touch.map(line => line.cut(',').1 else "").join("\n")}"
+}
+
+pub fn night_of(night: [Text]) -> Night {
+  night_files.read([NamedFile { name: "night.csv", text: file_of(night) }])
+}
+
+pub fn six() -> List<Text> { lines("Six", rounds(120)) }
+
+// The 3 isn't heard in row 5.
+pub fn eight() -> List<Text> {
+  lines("Eight", rounds(40, bell_count: 8).filter(strike => (strike.row, strike.bell) != (5, 3)))
+}
+
+pub fn three(touch: Str = "Three") -> List<Text> { lines(touch, rounds(10, bell_count: 3)) }
