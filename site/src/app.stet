@@ -11,11 +11,13 @@ import ./grid { Grid }
 import ./habit_list { HabitList }
 import ./lean_charts { LeanCharts }
 import ./masthead { Masthead }
+import ./night_page { BackButton, NightPage }
 import ./overview { Overview }
 import ./practices
 import ./session
 import ./set_aside { SetAside }
 import ./timeline { Timeline }
+import ./touch_table
 
 const config = site.Config { base: "./" }
 
@@ -23,6 +25,14 @@ const config = site.Config { base: "./" }
 // or changes the open practice, apart from the buttons that choose one, and opening a file.
 claim never uses beat.fit except [practices.prepare_first, masthead.Practices, files.open]
 claim never uses practices.show except [masthead.Practices, files.open]
+
+// Choosing a touch only shows a beat that was fitted already, and no filter can choose one.
+claim never uses practices.show_touch except [
+  masthead.Practices,
+  files.open,
+  touch_table.TouchTable,
+  night_page.go_back,
+]
 
 view Page() {
   <uploads.DropZone
@@ -32,28 +42,40 @@ view Page() {
   >
     <Masthead/>
     <main>
-      <div class="heading">
-        <hgroup>
-          <h2>{practices.opened.title}</h2>
-          <p>{practices.opened.note}</p>
-        </hgroup>
-        <Overview analysis={practices.analysis}/>
-      </div>
-      <div class="dashboard">
-        <HabitList/>
-        <div class="charts">
-          <Grid/>
-          <FilterBar/>
-          <LeanCharts/>
-          <Timeline/>
-          <div class="details">
-            <CloseUp/>
-            <SetAside/>
-          </div>
-        </div>
-      </div>
+      if practices.chosen_touch is some(at) { <Dashboard at={at}/> } else { <NightPage/> }
     </main>
     <toasts.ToastList/>
     <tooltips.Tooltips/>
   </uploads.DropZone>
+}
+
+view Dashboard(at: Int) {
+  live is_lone = practices.opened.night.is_lone()
+
+  if not @is_lone { <BackButton/> }
+  <div class="heading">
+    <hgroup>
+      if @is_lone {
+        <h2>{practices.opened.title}</h2>
+        <p>{practices.opened.note}</p>
+      } else {
+        <h2>{practices.opened.night.touches[at].recording.name}</h2>
+        <p>"Touch {at + 1} of {practices.opened.night.touches.size} · {practices.opened.title}"</p>
+      }
+    </hgroup>
+    <Overview analysis={practices.analysis}/>
+  </div>
+  <div class="dashboard">
+    <HabitList/>
+    <div class="charts">
+      <Grid/>
+      <FilterBar/>
+      <LeanCharts/>
+      <Timeline/>
+      <div class="details">
+        <CloseUp/>
+        <SetAside/>
+      </div>
+    </div>
+  </div>
 }

@@ -1,31 +1,48 @@
-// Opens the ringing master's own file, and downloads the practice that's open.
+// Opens the ringing master's own files, and downloads the practice that's open.
 import browser
 import widgets/toasts
-import ./nights { Touch }
+import ./night_files { NamedFile }
 import ./practices { Opened }
 import ./strike_file
-import ./words
 
-// The most rows that a practice can have fit well within this.
-const largest_file_bytes = 50_000_000
+// The most rows that a night can have fit well within this.
+const largest_night_bytes = 50_000_000
 
 pub action open(chosen: List<File>) {
   restart if running
 
-  file = chosen.first() else return
-  name = Files.name(file)
-  if chosen.size > 1 { return refuse("those files", "Open one at a time.") }
-  if Files.size(file) > largest_file_bytes { return refuse(name, "It’s larger than 50 MB.") }
-  bytes = await Files.read_bytes(file) else return refuse(name, "The browser couldn’t read it.")
-  recordings = strike_file.read(name, decode(bytes)) catch problem {
-    return refuse(name, problem.message())
+  first = chosen.first() else return
+  is_one = chosen.size == 1
+  subject = if is_one { Files.name(first) } else { "those files" }
+  if chosen.sum(file => Files.size(file)) > largest_night_bytes {
+    return refuse(
+      subject,
+      if is_one { "It’s larger than 50 MB." } else { "They come to over 50 MB." },
+    )
   }
 
-  [recording] = recordings else return refuse(name, "Open one touch at a time.")
-  note = "{recording.strike_count().with_noun("strike")} from your file."
-  touch = Touch(recording)
-  if touch.outcome is :refused(reason, _) { return refuse(name, words.reason(reason)) }
-  practices.open_file(Opened { sample: none, title: name, note, touch })
+  var files = List<NamedFile>()
+  for file in chosen {
+    name = Files.name(file)
+    bytes = await Files.read_bytes(file) else return refuse(name, "The browser couldn’t read it.")
+    files.push(NamedFile { name, text: decode(bytes) })
+  }
+
+  night = night_files.read(files) catch refused {
+    return refuse(refused.file else subject, refused.why)
+  }
+
+  strikes = night.touches.sum(touch => touch.recording.strike_count()).with_noun("strike")
+  practices.open_file(Opened {
+    sample: none,
+    title: if is_one { subject } else { "Your night" },
+    note: if is_one {
+      "{strikes} from your file."
+    } else {
+      "{strikes} from your {chosen.size} files."
+    },
+    night,
+  })
 }
 
 // A spreadsheet marks its UTF-16, and often its UTF-8. Its other files are usually Windows-1252.
@@ -44,5 +61,15 @@ pub fn download() {
   name = if title.lower_ascii().ends_with(".csv") { title } else { "{title}.csv" }
 
   // Excel needs the byte-order mark to read accents.
-  Files.download(File(["\u{feff}", strike_file.write([practices.opened.touch.recording])], name))
+  file = File(
+    ["\u{feff}", strike_file.write(practices.opened.night.touches.map(touch => touch.recording))],
+    name,
+  )
+  Files.download(file)
+  if Files.size(file) > largest_night_bytes {
+    toasts.show(
+      "{name} is larger than 50 MB, so it can’t be opened here. Keep your own files too.",
+      duration: 20s,
+    )
+  }
 }

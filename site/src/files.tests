@@ -107,14 +107,3 @@ test "a file opens with sixteen bells, a row numbered 100,000 and two days of ri
   expect tab.texts(css(".row-numbers span")) == ["Row 99999", "Row 100000"]
   expect tab.is_visible("0 stumbles over 50 ms") and tab.is_visible("0 set aside")
 }
-
-test "two files at once are refused, and leave the practice as it was" {
-  tab = open_tab("/")
-  for name in ["one.csv", "two.csv"] {
-    tab.add_file(name, "text/csv", as_csv(rung(["1234"])).bytes)
-  }
-
-  tab.drop_files(css("h1"), ["one.csv", "two.csv"])
-  expect tab.is_visible("Couldn’t open those files. Open one at a time.")
-  expect tab.texts(css(".heading h2")) == ["Tuesday practice"]
-}

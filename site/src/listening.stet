@@ -35,7 +35,7 @@ fn stop() {
 
 // What's heard is always what's shown.
 task stop_when_the_rows_change {
-  restart on session.passage
+  restart on session.passage, practices.chosen_touch
 
   stop()
 }

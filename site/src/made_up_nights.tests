@@ -1,4 +1,6 @@
 // Made-up nights for the tests, as the lines of a file.
+import test_tabs { BrowserTab, css, open_tab }
+import ./helpers { choose_file }
 import ./night_files { NamedFile }
 import ./nights { Night }
 import ./rows { Strike }
@@ -34,6 +36,17 @@ pub fn lone_file_of(touch: [Text]) -> Text {
 
 pub fn night_of(night: [Text]) -> Night {
   night_files.read([NamedFile { name: "night.csv", text: file_of(night) }])
+}
+
+pub fn open_night(night: [Text]) -> BrowserTab {
+  tab = open_tab("/")
+  choose_file(tab, "night.csv", file_of(night))
+  tab
+}
+
+pub fn drop(tab: BrowserTab, files: [(Text, Text)]) {
+  for (name, text) in files { tab.add_file(name, "text/csv", text.bytes) }
+  tab.drop_files(css("h1"), files.map(file => file.0[..]))
 }
 
 pub fn six() -> List<Text> { lines("Six", rounds(120)) }

@@ -7,7 +7,7 @@ import ./practices
 import ./samples { Sample }
 
 pub view Masthead() {
-  <header class="masthead">
+  <header class="masthead" id="top">
     <div class="rope" aria-hidden="true"><div class="sally"></div></div>
     <hgroup>
       <h1>"Where the Ringing Stumbles"</h1>
@@ -15,7 +15,7 @@ pub view Masthead() {
     </hgroup>
     <Practices/>
     <div class="tools">
-      <uploads.FileButton accept=".csv,.tsv,.txt" multiple={false} on.files={files.open(value)}>
+      <uploads.FileButton accept=".csv,.tsv,.txt" on.files={files.open(value)}>
         <Icon name={icons.folder_open}/>"Open a file"
       </uploads.FileButton>
       <button

@@ -45,6 +45,13 @@ fn judge(times: Times) -> Outcome {
 
 pub fn Touch.is_judged(self) -> Bool { @outcome is :judged(_) }
 
+pub fn Touch.bells(self) -> List<Bell> {
+  match @outcome {
+    :judged(analysis) => analysis.practice.bells
+    :refused(_, bells) => bells
+  }
+}
+
 pub fn Touch.rows_judged(self) -> Int {
   if @outcome is :judged(analysis) { analysis.rows.size } else { 0 }
 }
@@ -90,6 +97,12 @@ pub fn Night.new(take recordings: List<Recording>) -> Night {
   }
 
   Night { touches }
+}
+
+pub fn Night.is_lone(self) -> Bool { @touches.size == 1 }
+
+pub fn Night.first_judged(self) -> Int {
+  @touches.find_where(touch => touch.is_judged()) else panic("a night has a judged touch")
 }
 
 pub fn Night.rows_judged(self) -> Int { @touches.sum(touch => touch.rows_judged()) }

@@ -1,30 +1,36 @@
-// Which practice is open. Only this file can change that, and app.stet claims which of the page's
-// controls may ask it to. So keep anything to do with the filter out of here.
-import ./nights { Touch }
+// Which practice is open, and which of its touches. Only this file can change those, and app.stet
+// claims which of the page's controls may ask it to. So keep anything to do with the filter out of
+// here.
+import ./nights { Night }
 import ./samples { Sample }
 import ./session
 
-// `sample` is none for a practice that came from a file.
-pub data Opened { sample: Sample?, title: Text, note: Text, touch: Touch }
+// `sample` is none for a practice that came from files.
+pub data Opened { sample: Sample?, title: Text, note: Text, night: Night }
 
 pub var opened = prepare_first()
 
-// What the dashboard shows.
-pub live ringers = @opened.touch.recording.ringers
-
-pub live analysis = match @opened.touch.outcome {
-  :judged(analysis) => analysis
-  :refused(_, _) => panic("only a judged touch is shown")
-}
-
 // The last file that was opened is kept, so that it can be compared with the samples.
 pub var own_file: Opened? = none
+
+// The position of the touch that the dashboard shows. It's none while the whole night is showing.
+pub var chosen_touch: Int? = 0
+
+// The dashboard's figures always have a judged touch to be about, even while they're out of sight.
+live touch_at = @chosen_touch else @opened.night.first_judged()
+pub live ringers = @opened.night.touches[@touch_at].recording.ringers
+
+pub live analysis = match @opened.night.touches[@touch_at].outcome {
+  :judged(analysis) => analysis
+  :refused(_, _) => panic("only a judged touch can be chosen")
+}
 
 // It has a name so that the claims in app.stet can let the page fit a beat as it loads.
 fn prepare_first() -> Opened { prepare(:tuesday) }
 
 fn prepare(sample: Sample) -> Opened {
-  Opened { sample, title: sample.title, note: sample.note, touch: Touch(sample.recording()) }
+  night = Night([sample.recording()]) catch _ { panic("every sample can be judged") }
+  Opened { sample, title: sample.title, note: sample.note, night }
 }
 
 pub fn open_sample(sample: Sample) { show(prepare(sample)) }
@@ -34,9 +40,15 @@ pub fn open_file(file: Opened) {
   show(file)
 }
 
-// The next practice may not have the bells or the rows that were being looked at.
 fn show(take next: Opened) {
   @opened = next
+  session.forget_night()
+  show_touch(if @opened.night.is_lone() { 0 } else { none })
+}
+
+// The next touch may not have the bells or the rows that were being looked at.
+pub fn show_touch(at: Int?) {
+  @chosen_touch = at
   session.clear_filter()
   session.follow_roughest()
 }

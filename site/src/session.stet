@@ -1,4 +1,4 @@
-// Which of the open practice's strikes are being looked at.
+// Which of the open practice's strikes are being looked at, and how its night is laid out.
 import ./filters { Choice, Filter }
 import ./passages
 import ./plots { Span }
@@ -31,3 +31,10 @@ pub fn clear_filter() { @filter = Filter {} }
 pub fn move_passage(row: Int) { @chosen_start = passages.start_near(row, @span) }
 
 pub fn follow_roughest() { @chosen_start = none }
+
+// The column that the table of touches is sorted by, which is kept while a touch is showing.
+pub var touch_order = ""
+
+pub fn order_touches(sort: Str) { @touch_order = sort }
+
+pub fn forget_night() { @touch_order = "" }

@@ -17,6 +17,9 @@ pub data Summary {
 // How early or late the strikes usually are.
 pub fn Summary.lean(self) -> Int { @errors.median }
 
+// Rounds down, so that 100 always means all of them.
+pub fn Summary.clean_percent(self) -> Int { (@count - @stumbles) * 100 / @count }
+
 pub fn summarize(blows: [Blow]) -> Summary? {
   claim (result is none) == blows.is_empty()
   claim if result is some(summary) {

@@ -32,3 +32,10 @@ test "a chart keeps to the other facets' choices, and shows the alternatives to 
   expect by_stroke.map(group => group.summary?.lean() else -1) == [0, 40]
   expect break_down(analysis, filter, :after)[3].summary is none
 }
+
+test "the share of clean strikes is 100% only if all of them are" {
+  errors = Quartiles { low: 0, median: 0, high: 0 }
+  summary = Summary { count: 2000, early: 0, late: 1, stumbles: 1, errors, typical_miss: 0 }
+  expect summary.clean_percent() == 99
+  expect Summary { ..summary, count: 7, stumbles: 0 }.clean_percent() == 100
+}

@@ -2,14 +2,19 @@
 import ./analysis { fewest_bells }
 import ./filters { Choice }
 import ./nights { Reason }
-import ./rows { Fault, longest_silence_ms }
+import ./rows { Bell, Fault, longest_silence_ms }
 import ./summaries { Summary }
 
-// Rounds down, so that 100% always means all of them.
-pub fn percent(part: Int, whole: Int) -> Text {
-  require whole > 0
+// How many bells there are and which, as in "6 (1–5, 8)". They have to be in order.
+pub fn bells(band: [Bell]) -> Text {
+  if band.is_empty() { return "" }
+  runs = band.filter(bell => not band.any(other => other == bell - 1)).map(first => {
+    var last: Int = first
+    while band.any(other => other == last + 1) { last += 1 }
+    if last == first { "{first}" } else { "{first}–{last}" }
+  })
 
-  "{part * 100 / whole}%"
+  "{band.size} ({runs.join(", ")})"
 }
 
 pub fn pace_ms(pace_us: Int) -> Int { (pace_us + 500).floor_div(1000) }
@@ -93,5 +98,5 @@ pub fn verdict(summary: Summary?) -> Text {
 
 expect [-3, 0, 12].map(signed) == ["−3", "0", "+12"]
 expect [2, 3, 11, 12].map(ordinal) == ["2nd", "3rd", "11th", "12th"]
-expect percent(1999, 2000) == "99%" and percent(7, 7) == "100%"
+expect bells([1, 2, 3, 5, 15, 16]) == "6 (1–3, 5, 15–16)"
 expect pace_ms(203_500) == 204 and beats(86) == "0.9 beats"

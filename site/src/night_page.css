@@ -1,0 +1,4 @@
+.back {
+  justify-self: start;
+  margin-bottom: -0.4rem;
+}

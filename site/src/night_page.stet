@@ -1,0 +1,40 @@
+// A night of several touches, and the way from it to each one's dashboard and back.
+import icons { Icon }
+import ./filters { Filter }
+import ./overview { NightOverview }
+import ./practices
+import ./session
+import ./touch_table { TouchTable }
+
+// The id of the button that opened the touch, which has the focus again on the way back.
+var opened_from: Text = ""
+
+pub fn open_touch(at: Int, filter: Filter, from: Str) {
+  practices.show_touch(at)
+  session.toggle_filter(filter)
+  @opened_from = from
+  Window.scroll_to("top")
+  Window.focus("back")
+}
+
+fn go_back() {
+  practices.show_touch(none)
+  Window.focus(@opened_from)
+}
+
+pub view NightPage() {
+  <div class="heading">
+    <hgroup>
+      <h2>{practices.opened.title}</h2>
+      <p>{practices.opened.note}</p>
+    </hgroup>
+    <NightOverview night={practices.opened.night}/>
+  </div>
+  <TouchTable/>
+}
+
+pub view BackButton() {
+  <button class="small back" id="back" on.click={go_back()}>
+    <Icon name={icons.arrow_left}/>"Back to the night"
+  </button>
+}

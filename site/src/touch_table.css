@@ -1,0 +1,16 @@
+section :global(tr) {
+  --row-background: var(--card);
+}
+
+button,
+strong {
+  font-weight: 600;
+  text-align: left;
+  white-space: normal;
+  overflow-wrap: anywhere;
+}
+
+small {
+  display: block;
+  color: var(--muted-foreground);
+}

@@ -1,0 +1,113 @@
+// Lists the night's touches with their figures. Choosing one opens its dashboard.
+import fields
+import extra/data_table
+import ./filters { Filter }
+import ./night_page
+import ./nights { Touch }
+import ./overview { end_paces }
+import ./practices
+import ./session
+import ./summaries { summarize }
+import ./words
+
+// A touch that wasn't judged has a reason in place of its last four figures.
+data Entry {
+  number: Int,
+  name: Text,
+  bells: Text,
+  judged: Int,
+  set_aside: Int,
+  reason: Text? = none,
+  clean_percent: Int? = none,
+  typical_miss: Int? = none,
+  first_pace: Int? = none,
+  last_pace: Int? = none,
+}
+
+Entry is fields.Fields
+
+fn entry_for(touch: Touch, number: Int) -> Entry {
+  entry = Entry {
+    number,
+    name: touch.recording.name,
+    bells: words.bells(touch.bells()),
+    judged: touch.rows_judged(),
+    set_aside: touch.rows_set_aside(),
+  }
+
+  match touch.outcome {
+    :refused(reason, _) => Entry { ..entry, reason: words.reason(reason) }
+    :judged(analysis) => {
+      summary = summarize(analysis.blows) else panic("an analysis has strikes")
+      (first_pace, last_pace) = end_paces(analysis)
+      clean_percent = summary.clean_percent()
+      Entry { ..entry, clean_percent, typical_miss: summary.typical_miss, first_pace, last_pace }
+    }
+  }
+}
+
+// This outlasts the view, so that coming back from a touch doesn't sum up the night again.
+live entries = List.filled_by(practices.opened.night.touches.size, at => {
+  entry_for(practices.opened.night.touches[at], at + 1)
+})
+
+pub view TouchTable() {
+  live columns = [
+    data_table.column("number", "No.", cell_class: "wide-only"),
+    data_table.column("name", "Touch", cell_class: "wrap"),
+    data_table.column("bells", "Bells"),
+    data_table.column("judged", "Rows judged"),
+    data_table.column("set_aside", "Set aside"),
+    data_table.column("clean_percent", "Clean strikes"),
+    data_table.column("typical_miss", "Typical miss"),
+    data_table.column("first_pace", "Pace"),
+  ]
+
+  // They're all on one page.
+  live query = data_table.Query { sort: session.touch_order, page_size: nights.most_touches }
+  live table = data_table.table(
+    @entries,
+    entry => "{entry.number}",
+    @columns,
+    @query,
+    on.query: session.order_touches(value.sort),
+  )
+
+  <section class="panel" id="touches">
+    <h3>"The touches"</h3>
+    <p class="hint">"Each is judged against its own beat. Choose one for its dashboard."</p>
+    <data_table.Table table={@table} label="Touches">
+      view cell(entry, field) {
+        if field == "name" { <Name entry={entry}/> } else { {figure(entry, field) else "—"} }
+      }
+    </data_table.Table>
+  </section>
+}
+
+view Name(entry: Entry) {
+  if entry.reason is some(reason) {
+    <strong>{entry.name}</strong>
+    <small>"Not judged. {reason}"</small>
+  } else {
+    <button
+      class="link row-link"
+      id="touch-{entry.number}"
+      on.click={night_page.open_touch(entry.number - 1, Filter {}, "touch-{entry.number}")}
+    >
+      {entry.name}
+    </button>
+  }
+}
+
+fn figure(entry: Entry, field: Str) -> Text? {
+  match field {
+    "number" => "{entry.number}"
+    "bells" => if entry.bells.is_empty() { none } else { entry.bells }
+    "judged" => entry.judged.with_commas()
+    "set_aside" => entry.set_aside.with_commas()
+    "clean_percent" => "{try entry.clean_percent}%"
+    "typical_miss" => "{try entry.typical_miss} ms"
+    "first_pace" => "{try entry.first_pace} → {try entry.last_pace} ms"
+    else => panic("the table has no such column")
+  }
+}
