@@ -7,7 +7,8 @@ import ./summaries { Summary, summarize }
 pub const fewest_strikes = 10
 pub const least_lean_ms = 15
 
-// `situation` names the bell too, so it selects just the strikes that `summary` describes.
+// `situation` selects, from one ringer's strikes, just those that `summary` describes. Within a
+// touch it names their bell too.
 pub data Habit { situation: Filter, summary: Summary }
 
 // How many of the strikes fell on the side that they lean to.
@@ -31,11 +32,10 @@ fn Habit.evidence(self) -> Int {
 // lead would be told so only of whichever stroke happened to look worse.
 fn Habit.merit(self) -> Int {
   require @summary.count > 0
-  claim if @summary.lean() != 0 and @situation.bell is not none {
-    result == weight_per_choice(self)
-  }
+  claim if @summary.lean() != 0 { result == weight_per_choice(self) }
 
-  @evidence() / max(@situation.choices().size, 1)
+  // The ringer counts as one choice, whether or not they kept to one bell.
+  @evidence() / (1 + Filter { ..@situation, bell: none }.choices().size)
 }
 
 // Among the many situations that are tried, a few will lean by luck, and more so for a ringer who
@@ -50,8 +50,9 @@ fn Habit.is_convincing(self, bell_spread: Int) -> Bool {
     and @evidence() >= 9 * min(spread, 10_000) * min(spread, 10_000)
 }
 
-// A bell is tried at either stroke or both, and within that in any one place or after any one bell.
-spec fn is_tried(situation: Filter, bell: Bell, bells: [Bell]) -> Bool {
+// A ringer is tried at either stroke or both, and within that in any one place or after any one
+// bell.
+spec fn is_tried(situation: Filter, bell: Bell?, bells: [Bell]) -> Bool {
   situation.bell == bell and match (situation.place, situation.after) {
     (none, none) => true
     (some(place), none) => 1 <= place <= bells.size
@@ -101,30 +102,37 @@ pub fn strongest_habit(analysis: Analysis, bell: Bell) -> Habit? {
       and habit.agreeing() * 4 >= habit.summary.count * 3
   }
 
-  // If any situation stands out, a habit is named, and none that stands out is stronger.
-  spec own = blows_of(analysis, bell)
-  claim if result is some(habit) {
-    is_tried(habit.situation, bell, analysis.practice.bells)
-      and summarize(own) is some(overall)
-      and stands_out(habit.summary, overall)
-  }
+  claim is_strongest(result, blows_of(analysis, bell), bell, analysis.practice.bells)
 
-  claim every rival: Habit {
-    if is_tried(rival.situation, bell, analysis.practice.bells)
-        and rival.summary == summarize(rival.situation.select(own))
-        and summarize(own) is some(overall)
-        and stands_out(rival.summary, overall) {
-      result is some(habit) and weight_per_choice(habit) >= weight_per_choice(rival)
+  strongest_in(blows_of(analysis, bell), bell, analysis.practice.bells)
+}
+
+// If any situation stands out, a habit is named, and none that stands out is stronger.
+pub spec fn is_strongest(named: Habit?, own: [Blow], bell: Bell?, bells: [Bell]) -> Bool {
+  (if named is some(habit) { is_contender(habit, own, bell, bells) }) and every rival: Habit {
+    if is_contender(rival, own, bell, bells) {
+      named is some(habit) and weight_per_choice(habit) >= weight_per_choice(rival)
     }
   }
+}
 
-  blows = blows_of(analysis, bell)
-  overall = try summarize(blows)
-  candidates = situations(bell, analysis.practice.bells)
-    .filter_map(situation => Habit { situation, summary: try summarize(situation.select(blows)) })
+spec fn is_contender(habit: Habit, own: [Blow], bell: Bell?, bells: [Bell]) -> Bool {
+  is_tried(habit.situation, bell, bells)
+    and habit.summary == summarize(habit.situation.select(own))
+    and summarize(own) is some(overall)
+    and stands_out(habit.summary, overall)
+}
+
+// `own` is all of one ringer's strikes. They're on `bell`, or on any of `bells` if that's none.
+pub fn strongest_in(own: [Blow], bell: Bell?, bells: [Bell]) -> Habit? {
+  claim is_strongest(result, own, bell, bells)
+
+  overall = try summarize(own)
+  candidates = situations(bell, bells)
+    .filter_map(situation => Habit { situation, summary: try summarize(situation.select(own)) })
   prove every rival: Habit {
-    if is_tried(rival.situation, bell, analysis.practice.bells)
-        and rival.summary == summarize(rival.situation.select(blows)) {
+    if is_tried(rival.situation, bell, bells)
+        and rival.summary == summarize(rival.situation.select(own)) {
       candidates.has(rival)
     }
   }
@@ -133,7 +141,6 @@ pub fn strongest_habit(analysis: Analysis, bell: Bell) -> Habit? {
 }
 
 fn strongest(candidates: [Habit], overall: Summary) -> Habit? {
-  proved require every habit in candidates { habit.situation.bell is not none }
   claim if result is some(habit) { candidates.has(habit) and stands_out(habit.summary, overall) }
   claim every rival in candidates {
     if stands_out(rival.summary, overall) {
@@ -153,7 +160,7 @@ fn blows_of(analysis: Analysis, bell: Bell) -> List<Blow> {
 }
 
 // The simplest come first, so that they win any tie.
-fn situations(bell: Bell, bells: [Bell]) -> List<Filter> {
+fn situations(bell: Bell?, bells: [Bell]) -> List<Filter> {
   claim every situation in result { is_tried(situation, bell, bells) }
   claim every situation: Filter {
     if is_tried(situation, bell, bells) { result.has(situation) }

@@ -1,5 +1,6 @@
 // Made-up nights for the tests, as the lines of a file.
 import test_tabs { BrowserTab, css, open_tab }
+import ./filters { Filter }
 import ./helpers { choose_file }
 import ./night_files { NamedFile }
 import ./nights { Night }
@@ -57,3 +58,10 @@ pub fn eight() -> List<Text> {
 }
 
 pub fn three(touch: Str = "Three") -> List<Text> { lines(touch, rounds(10, bell_count: 3)) }
+
+// Ben is 60 ms late at every handstroke of two short touches, on the 2 and then on the 5.
+pub fn ben_moves(in_second: [Text] = swapped(2, 5)) -> List<Text> {
+  situation = Filter { stroke: :hand }
+  lines("A", rounds(12, faults: [Fault { bell: 2, ms: 60, situation }]))
+    + lines("B", rounds(12, faults: [Fault { bell: 5, ms: 60, situation }]), in_second)
+}

@@ -1,5 +1,5 @@
 // A night is one touch or several, and each is judged by itself.
-import ./analysis { Analysis, CannotJudge }
+import ./analysis { Analysis, Blow, CannotJudge }
 import ./recording { BadTimes, Recording, Times }
 import ./rows { Bell, Practice, most_rows }
 
@@ -51,6 +51,13 @@ pub fn Touch.bells(self) -> List<Bell> {
     :refused(_, bells) => bells
   }
 }
+
+// The strikes that were judged.
+pub fn Touch.blows(self) -> [Blow] {
+  if @outcome is :judged(analysis) { analysis.blows[..] } else { [] }
+}
+
+pub fn Touch.ringer_of(self, bell: Bell) -> read Text? { @recording.ringers.get(bell) }
 
 pub fn Touch.rows_judged(self) -> Int {
   if @outcome is :judged(analysis) { analysis.rows.size } else { 0 }

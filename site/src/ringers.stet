@@ -1,0 +1,87 @@
+// Follows each ringer through a night, on whichever bells they rang.
+import extra/text_order
+import ./analysis { Blow }
+import ./filters { Filter }
+import ./habits { Habit, is_strongest, strongest_in }
+import ./nights { Night, Touch }
+import ./rows { Bell, most_bells }
+import ./summaries { Summary, summarize }
+
+const every_bell: List<Bell> = List.filled_by(most_bells, at => at + 1)
+
+// The judged strikes of whichever bells had this ringer in each touch.
+spec fn rung_by(name: Str, night: Night) -> [Blow] {
+  night.touches.flat_map(touch => touch.blows().filter(blow => touch.ringer_of(blow.bell) == name))
+}
+
+pub fn blows_of(name: Str, night: Night) -> List<Blow> {
+  claim result == rung_by(name, night)
+
+  night.touches.flat_map(touch => blows_in(touch, name))
+}
+
+fn blows_in(touch: Touch, name: Str) -> List<Blow> {
+  claim result == touch.blows().filter(blow => touch.ringer_of(blow.bell) == name)
+
+  // Each touch may have a band of its own, so those that they sat out aren't searched.
+  bells = bells_of(name, touch)
+  if bells.is_empty() { return [] }
+  touch.blows().filter(blow => bells.has(blow.bell))
+}
+
+// A ringer may have two, as on handbells.
+fn bells_of(name: Str, touch: Touch) -> List<Bell> {
+  claim every bell: Bell { result.has(bell) == (touch.ringer_of(bell) == name) }
+
+  every_bell.filter(bell => touch.ringer_of(bell) == name)
+}
+
+// Everyone who's named, even if none of their strikes was judged, in order of name.
+pub fn names(night: Night) -> List<Text> {
+  found = Set.of(night.touches.flat_map(touch => touch.recording.ringers.values()))
+  found.keys().sorted_by(name => (text_order.sort_key(name), copy name))
+}
+
+pub fn unnamed_strikes(night: Night) -> Int {
+  night.touches.sum(touch => touch.blows().count(blow => touch.ringer_of(blow.bell) is none))
+}
+
+// Its situation names no bell. A place or a bell that they never met has no strikes, so trying all
+// sixteen does no harm.
+pub fn habit_of(name: Str, night: Night) -> Habit? {
+  claim is_strongest(result, rung_by(name, night), none, every_bell)
+
+  strongest_in(blows_of(name, night), none, every_bell)
+}
+
+// How a ringer did on one bell in one touch, which is given by its position in the night. `filter`
+// picks out the strikes that `summary` describes, and there may be none.
+pub data Turn { touch: Int, bell: Bell, filter: Filter, summary: Summary? }
+
+pub fn turns(name: Str, night: Night, situation: Filter) -> List<Turn> {
+  // There's one for just each touch and bell that they rang.
+  claim every turn in result {
+    0 <= turn.touch < night.touches.size
+      and night.touches[turn.touch].ringer_of(turn.bell) == name
+      and turn.filter == Filter { ..situation, bell: turn.bell }
+      and turn.summary == summarize(turn.filter.select(night.touches[turn.touch].blows()))
+  }
+
+  claim every at, touch in night.touches {
+    every bell: Bell {
+      if touch.ringer_of(bell) == name {
+        result.any(turn => turn.touch == at and turn.bell == bell)
+      }
+    }
+  }
+
+  var found = List<Turn>()
+  for at, touch in night.touches {
+    for bell in bells_of(name, touch) {
+      filter = Filter { ..situation, bell }
+      found.push(Turn { touch: at, bell, filter, summary: summarize(filter.select(touch.blows())) })
+    }
+  }
+
+  found
+}
