@@ -14,6 +14,7 @@ import ./masthead { Masthead }
 import ./night_page { BackButton, NightPage }
 import ./overview { Overview }
 import ./practices
+import ./ringer_list
 import ./session
 import ./set_aside { SetAside }
 import ./timeline { Timeline }
@@ -31,6 +32,7 @@ claim never uses practices.show_touch except [
   masthead.Practices,
   files.open,
   touch_table.TouchTable,
+  ringer_list.Line,
   night_page.go_back,
 ]
 

@@ -32,19 +32,30 @@ view Ringer(bell: Bell) {
     on.click={show(@situation)}
   >
     <span class="bell">"{bell}"</span>
-    <span class="story">
-      <span class="who">{practices.ringers.get(bell) else "Bell {bell}"}</span>
-      if @habit is some(habit) {
-        <span class="what">{describe(habit)}</span>
-        <small>
-          "Usually by {@lean.abs()} ms · {habit.agreeing()} times in {habit.summary.count}"
-        </small>
-      } else {
-        <span class="what">"No clear habit"</span>
-        <small>"Typical miss {typical_miss(bell)} ms"</small>
-      }
-    </span>
+    <HabitStory
+      who={practices.ringers.get(bell) else "Bell {bell}"}
+      habit={@habit}
+      typical_miss={if @habit is none { typical_miss(bell) } else { none }}
+    />
   </button>
+}
+
+// `typical_miss` is shown if there's no habit. A ringer with no judged strikes has neither.
+pub view HabitStory(who: Str, habit: Habit?, typical_miss: Int?) {
+  <span class="story {tone(habit?.summary.lean() else 0).name}">
+    <span class="who">{who}</span>
+    if habit is some(named) {
+      <span class="what">{describe(named)}</span>
+      <small>
+        "Usually by {named.summary.lean().abs()} ms · {named.agreeing()} times in {named.summary.count}"
+      </small>
+    } else if typical_miss is some(ms) {
+      <span class="what">"No clear habit"</span>
+      <small>"Typical miss {ms} ms"</small>
+    } else {
+      <span class="what">"No judged strikes"</span>
+    }
+  </span>
 }
 
 // On a narrow screen the charts are below the list, where a change would go unseen.
@@ -57,8 +68,7 @@ fn show(situation: Filter) {
 
 fn describe(habit: Habit) -> Text {
   side = if habit.summary.lean() < 0 { "Early" } else { "Late" }
-  phrases = Filter { ..habit.situation, bell: none }.choices().map(words.phrase)
-  if phrases.is_empty() { "{side} throughout" } else { "{side} {phrases.join(" ")}" }
+  "{side} {words.situation(habit.situation) else "throughout"}"
 }
 
 fn typical_miss(bell: Bell) -> Int {

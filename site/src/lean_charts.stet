@@ -66,7 +66,7 @@ fn ringer_of(choice: Choice) -> Text {
   " {name}"
 }
 
-view Bar(errors: Quartiles, scale: Scale) {
+pub view Bar(errors: Quartiles, scale: Scale) {
   <span
     class="bar {tone(errors.median).name}"
     style.left="{scale.across(min(errors.median, 0))}%"

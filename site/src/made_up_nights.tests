@@ -4,7 +4,8 @@ import ./filters { Filter }
 import ./helpers { choose_file }
 import ./night_files { NamedFile }
 import ./nights { Night }
-import ./rows { Strike }
+import ./ringers { band_of }
+import ./rows { Bell, Strike }
 import ./touches { Fault, Touch }
 
 pub const band: List<Text> = ["Ann", "Ben", "Cat", "Dan", "Eve", "Fay", "Gus", "Hal"]
@@ -39,6 +40,14 @@ pub fn night_of(night: [Text]) -> Night {
   night_files.read([NamedFile { name: "night.csv", text: file_of(night) }])
 }
 
+// Each habit, as whose it is, its situation, its size, and so many times in so many.
+pub fn habits_in(night: Night) -> List<(Text, Filter, Int, Int, Int)> {
+  band_of(night).filter_map(ringer => {
+    habit = try ringer.habit()
+    (ringer.name, habit.situation, habit.summary.lean(), habit.agreeing(), habit.summary.count)
+  })
+}
+
 pub fn open_night(night: [Text]) -> BrowserTab {
   tab = open_tab("/")
   choose_file(tab, "night.csv", file_of(night))
@@ -64,4 +73,14 @@ pub fn ben_moves(in_second: [Text] = swapped(2, 5)) -> List<Text> {
   situation = Filter { stroke: :hand }
   lines("A", rounds(12, faults: [Fault { bell: 2, ms: 60, situation }]))
     + lines("B", rounds(12, faults: [Fault { bell: 5, ms: 60, situation }]), in_second)
+}
+
+// Rounds in which a bell is 40 ms late at every backstroke.
+pub fn dragging(bell: Bell, row_count: Int = 40) -> List<Strike> {
+  rounds(row_count, faults: [Fault { bell, ms: 40, situation: Filter { stroke: :back } }])
+}
+
+// The 4 drags for Dan in A, and for Cat in B.
+pub fn odd_four(second_rows: Int = 40) -> List<Text> {
+  lines("A", dragging(4)) + lines("B", dragging(4, row_count: second_rows), swapped(3, 4))
 }

@@ -3,7 +3,9 @@ import icons { Icon }
 import ./filters { Filter }
 import ./overview { NightOverview }
 import ./practices
+import ./ringer_list { RingerList }
 import ./session
+import ./suspect_list { SuspectList }
 import ./touch_table { TouchTable }
 
 // The id of the button that opened the touch, which has the focus again on the way back.
@@ -30,7 +32,11 @@ pub view NightPage() {
     </hgroup>
     <NightOverview night={practices.opened.night}/>
   </div>
-  <TouchTable/>
+  <div class="night">
+    <TouchTable/>
+    <RingerList/>
+    <SuspectList/>
+  </div>
 }
 
 pub view BackButton() {

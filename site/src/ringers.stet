@@ -4,17 +4,27 @@ import ./analysis { Blow }
 import ./filters { Filter }
 import ./habits { Habit, is_strongest, strongest_in }
 import ./nights { Night, Touch }
-import ./rows { Bell, most_bells }
+import ./rows { Bell, every_bell }
 import ./summaries { Summary, summarize }
 
-const every_bell: List<Bell> = List.filled_by(most_bells, at => at + 1)
+// `blows` is all of their judged strikes.
+pub data Ringer { name: Text, blows: List<Blow> }
+
+pub fn band_of(night: Night) -> List<Ringer> {
+  claim result.map(ringer => ringer.name) == names(night)
+
+  // A strike counts for whoever rang that bell in that touch, and nobody else.
+  claim every ringer in result { ringer.blows == rung_by(ringer.name, night) }
+
+  names(night).map(name => Ringer { name, blows: blows_of(name, night) })
+}
 
 // The judged strikes of whichever bells had this ringer in each touch.
 spec fn rung_by(name: Str, night: Night) -> [Blow] {
   night.touches.flat_map(touch => touch.blows().filter(blow => touch.ringer_of(blow.bell) == name))
 }
 
-pub fn blows_of(name: Str, night: Night) -> List<Blow> {
+fn blows_of(name: Str, night: Night) -> List<Blow> {
   claim result == rung_by(name, night)
 
   night.touches.flat_map(touch => blows_in(touch, name))
@@ -37,7 +47,17 @@ fn bells_of(name: Str, touch: Touch) -> List<Bell> {
 }
 
 // Everyone who's named, even if none of their strikes was judged, in order of name.
-pub fn names(night: Night) -> List<Text> {
+fn names(night: Night) -> List<Text> {
+  claim every name: Text {
+    result.has(name) == any touch in night.touches {
+      any bell: Bell { touch.ringer_of(bell) == name }
+    }
+  }
+
+  claim every later, name in result {
+    every earlier in 0..later { result[earlier] != name }
+  }
+
   found = Set.of(night.touches.flat_map(touch => touch.recording.ringers.values()))
   found.keys().sorted_by(name => (text_order.sort_key(name), copy name))
 }
@@ -48,10 +68,10 @@ pub fn unnamed_strikes(night: Night) -> Int {
 
 // Its situation names no bell. A place or a bell that they never met has no strikes, so trying all
 // sixteen does no harm.
-pub fn habit_of(name: Str, night: Night) -> Habit? {
-  claim is_strongest(result, rung_by(name, night), none, every_bell)
+pub fn Ringer.habit(self) -> Habit? {
+  claim is_strongest(result, @blows, none, every_bell)
 
-  strongest_in(blows_of(name, night), none, every_bell)
+  strongest_in(@blows, none, every_bell)
 }
 
 // How a ringer did on one bell in one touch, which is given by its position in the night. `filter`

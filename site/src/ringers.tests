@@ -1,15 +1,9 @@
 import ./habits { strongest_habit }
-import ./made_up_nights { band, ben_moves, eight, lines, night_of, rounds, six, swapped, three }
+import ./made_up_nights {
+  band, ben_moves, eight, habits_in, lines, night_of, rounds, six, swapped, three,
+}
 import ./samples { Sample }
 import ./touches { late }
-
-// Each habit, as whose it is, its situation, its size, and so many times in so many.
-pub fn habits_in(night: Night) -> List<(Text, Filter, Int, Int, Int)> {
-  names(night).filter_map(name => {
-    habit = try habit_of(name, night)
-    (name, habit.situation, habit.summary.lean(), habit.agreeing(), habit.summary.count)
-  })
-}
 
 fn turns_of(name: Str, night: Night, situation: Filter) -> List<(Int, Int, Int?, Int?)> {
   turns(name, night, situation)
@@ -58,9 +52,10 @@ test "a ringer who keeps to one bell has the habit that the bell has" {
   night = Night([each(Sample.all).recording()])
   :judged(analysis) = night.touches[0].outcome else panic("every sample can be judged")
   for bell, name in night.touches[0].recording.ringers {
-    expect habit_of(name, night) == strongest_habit(analysis, bell).map(habit => {
-      Habit { ..habit, situation: Filter { ..habit.situation, bell: none } }
-    })
+    expect Ringer { name, blows: blows_of(name, night) }.habit()
+      == strongest_habit(analysis, bell).map(habit => {
+        Habit { ..habit, situation: Filter { ..habit.situation, bell: none } }
+      })
   }
 }
 

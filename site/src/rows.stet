@@ -11,6 +11,7 @@ pub const longest_silence_ms = 2000
 
 // The treble, which is the highest bell, is number 1.
 pub type Bell = Int where 1 <= it <= most_bells
+pub const every_bell: List<Bell> = List.filled_by(most_bells, at => at + 1)
 pub type RowNumber = Int where 1 <= it <= most_rows
 
 // Milliseconds since the practice began.

@@ -1,6 +1,6 @@
 // How an error is placed and colored on a chart.
 import ./analysis { Analysis }
-import ./quartiles { median }
+import ./quartiles { Quartiles, median }
 
 // A chart runs from `reach` milliseconds early to as many late. That depends on the whole practice
 // and not on the filter, so a bar that looks longer after a click is longer.
@@ -9,6 +9,11 @@ pub data Scale { reach: Int } where reach > 0
 pub fn Scale.new(analysis: Analysis) -> Scale {
   typical_miss = median(analysis.blows.map(blow => blow.error().abs()))
   Scale { reach: max(typical_miss * 5, 80).round_up(20) }
+}
+
+// One that has room for each of these bars and its whisker.
+pub fn Scale.around(bars: [Quartiles]) -> Scale {
+  Scale { reach: max(bars.map(bar => max(-bar.low, bar.high)).max() else 0, 80) }
 }
 
 // From -1 for the earliest that a chart can show, to 1 for the latest.

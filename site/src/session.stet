@@ -1,5 +1,6 @@
 // Which of the open practice's strikes are being looked at, and how its night is laid out.
 import ./filters { Choice, Filter }
+import ./findings { Findings }
 import ./passages
 import ./plots { Span }
 import ./practices
@@ -37,4 +38,12 @@ pub var touch_order = ""
 
 pub fn order_touches(sort: Str) { @touch_order = sort }
 
-pub fn forget_night() { @touch_order = "" }
+pub live findings = Findings(practices.opened.night)
+
+pub var chosen_ringer: Text? = none
+
+pub fn toggle_ringer(name: Str) {
+  @chosen_ringer = if @chosen_ringer == name { none } else { name }
+}
+
+pub fn forget_night() { (@touch_order, @chosen_ringer) = ("", none) }

@@ -1,6 +1,6 @@
 // How the page puts figures and situations into words.
 import ./analysis { fewest_bells }
-import ./filters { Choice }
+import ./filters { Choice, Filter }
 import ./nights { Reason }
 import ./rows { Bell, Fault, longest_silence_ms }
 import ./summaries { Summary }
@@ -53,6 +53,12 @@ pub fn phrase(choice: Choice) -> Text {
     :place(place) => "in {ordinal(place)} place"
     :after(bell) => "after bell {bell}"
   }
+}
+
+// All that a filter says apart from the bell, if that's anything.
+pub fn situation(filter: Filter) -> Text? {
+  phrases = Filter { ..filter, bell: none }.choices().map(phrase)
+  if phrases.is_empty() { none } else { phrases.join(" ") }
 }
 
 // A choice as it's labeled on a chart whose title says which facet it is.

@@ -1,0 +1,98 @@
+// Finds the bells that seem to be odd-struck, since everyone who rang them was out in the same way.
+import ./analysis { Blow }
+import ./filters { Filter }
+import ./habits { Habit, fewest_strikes, least_lean_ms }
+import ./ringers { Ringer }
+import ./rows { Bell, Stroke, every_bell }
+import ./summaries { Summary, summarize }
+
+pub type Side = early | late
+
+// A ringer who has enough strikes on a bell at a stroke to say how it goes.
+pub data Witness { name: Text, summary: Summary }
+
+pub data Suspect { bell: Bell, stroke: Stroke, side: Side, witnesses: List<Witness> }
+
+spec fn leans_to(side: Side, summary: Summary) -> Bool {
+  match side {
+    :early => summary.errors.median <= -15 and 4 * summary.early >= 3 * summary.count
+    :late => summary.errors.median >= 15 and 4 * summary.late >= 3 * summary.count
+  }
+}
+
+spec fn is_suspect(suspect: Suspect, band: [Ringer]) -> Bool {
+  suspect.witnesses == witnesses(suspect.bell, suspect.stroke, band)
+    and suspect.witnesses.size >= 2
+    and every witness in suspect.witnesses { leans_to(suspect.side, witness.summary) }
+}
+
+pub fn find(band: [Ringer]) -> List<Suspect> {
+  claim every suspect: Suspect { result.has(suspect) == is_suspect(suspect, band) }
+
+  every_bell.flat_map(bell => Stroke.all.filter_map(stroke => suspect_at(bell, stroke, band)))
+}
+
+fn suspect_at(bell: Bell, stroke: Stroke, band: [Ringer]) -> Suspect? {
+  claim every suspect: Suspect {
+    (result == suspect)
+      == (suspect.bell == bell and suspect.stroke == stroke and is_suspect(suspect, band))
+  }
+
+  found = witnesses(bell, stroke, band)
+  if found.size < 2 { return none }
+  side = side_of(found[0].summary)
+  if not found.all(witness => is_out(side, witness.summary)) { return none }
+  Suspect { bell, stroke, side, witnesses: found }
+}
+
+fn witnesses(bell: Bell, stroke: Stroke, band: [Ringer]) -> List<Witness> {
+  spec there = Filter { bell, stroke }
+  claim result.size == band.count(ringer => there.select(ringer.blows).size >= 10)
+  claim every witness: Witness {
+    result.has(witness) == any ringer in band {
+      ringer.name == witness.name
+        and witness.summary == summarize(there.select(ringer.blows))
+        and witness.summary.count >= 10
+    }
+  }
+
+  band.filter_map(ringer => {
+    summary = try summarize(Filter { bell, stroke }.select(ringer.blows))
+    if summary.count >= fewest_strikes { Witness { name: ringer.name, summary } } else { none }
+  })
+}
+
+fn side_of(summary: Summary) -> Side {
+  if summary.lean() < 0 { :early } else { :late }
+}
+
+fn is_out(side: Side, summary: Summary) -> Bool {
+  claim result == leans_to(side, summary)
+
+  agreeing = if side == :early { summary.early } else { summary.late }
+  side_of(summary) == side
+    and summary.lean().abs() >= least_lean_ms
+    and agreeing * 4 >= summary.count * 3
+}
+
+spec fn is_explained(blow: Blow, habit: Habit, suspects: [Suspect]) -> Bool {
+  any suspect in suspects {
+    suspect.bell == blow.bell
+      and suspect.stroke == blow.stroke()
+      and (suspect.side == :early) == (habit.summary.errors.median < 0)
+  }
+}
+
+// `own` is all of that ringer's strikes.
+pub fn may_be_the_bell(habit: Habit, own: [Blow], suspects: [Suspect]) -> Bool {
+  spec strikes = habit.situation.select(own)
+  claim result == (2 * strikes.count(blow => is_explained(blow, habit, suspects)) >= strikes.size)
+
+  side = side_of(habit.summary)
+  blows = habit.situation.select(own)
+  explained = blows.count(blow => suspects.any(suspect => {
+    suspect.bell == blow.bell and suspect.stroke == blow.stroke() and suspect.side == side
+  }))
+
+  2 * explained >= blows.size
+}
