@@ -70,6 +70,15 @@ test "the help's example is a file that opens" {
   expect tab.texts(css(".who")) == ["Maud", "Tom", "Priya", "Arthur"]
 }
 
+test "the help's example of a night opens too" {
+  tab = open_tab("/")
+  tab.click("How it works")
+  example = tab.texts(css("pre"))[1].replace(" ", "\n")
+  tab.click("Close")
+  choose_file(tab, "example.csv", example)
+  expect tab.texts(css("#touches td button")) == ["First", "Second"]
+}
+
 test "every practice fits a phone and a small laptop" {
   set_time_limit(120s)
   tab = open_tab("/")

@@ -54,6 +54,13 @@ pub fn Band.ring(self, seed: Int) -> List<Strike> {
   strikes
 }
 
+// Who has each bell, apart from any ringer with no name.
+pub fn Band.names(self) -> Map<Bell, Text> {
+  Map
+    .of(@method.rounds(), bell => (bell, @ringers[bell - 1].name))
+    .filter((_, name) => not name.is_empty())
+}
+
 fn Band.rows(self) -> List<List<Bell>> {
   List.filled(opening_rounds, @method.rounds())
     + @method.plain_course().repeat(@courses)

@@ -34,7 +34,7 @@ pub action open(chosen: List<File>) {
 
   strikes = night.touches.sum(touch => touch.recording.strike_count()).with_noun("strike")
   practices.open_file(Opened {
-    sample: none,
+    source: :files,
     title: if is_one { subject } else { "Your night" },
     note: if is_one {
       "{strikes} from your file."

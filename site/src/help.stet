@@ -3,6 +3,7 @@ import icons { Icon }
 import widgets/dialog
 import ./analysis { stumble_ms }
 import ./habits { fewest_strikes, least_lean_ms }
+import ./nights { most_touches }
 
 pub view HelpButton() {
   var is_open = false
@@ -40,9 +41,31 @@ view Help(on.close) {
     </p>
     <h3>"Your own ringing"</h3>
     <p>
-      "The four practices here are made up. To look at another, open or drop a CSV file with a line for each strike. "
+      "The practices here are made up. To look at another, open or drop a CSV file with a line for each strike. "
       "Odd rows are handstrokes, and the ringer may be left out. The file stays on your device."
     </p>
     <pre>"row,bell,time_ms,ringer\n1,1,0,Maud\n1,2,214,Tom\n1,3,409,Priya\n1,4,622,Arthur"</pre>
+    <h3>"A whole night"</h3>
+    <p>
+      "A night is up to {most_touches} touches. Open several files together, or give one file a “touch” heading. "
+      "Each touch has its own row numbers, clock, band and ringers, and is judged just as it would be alone. "
+      "Keep the same number for each bell all night, and the same name for each ringer."
+    </p>
+    <pre>
+      "touch,row,bell,time_ms,ringer\n"
+      "First,1,1,0,Maud\nFirst,1,2,214,Tom\nFirst,1,3,409,Priya\nFirst,1,4,622,Arthur\n"
+      "Second,1,1,0,Tom\nSecond,1,2,205,Maud\nSecond,1,3,418,Priya\nSecond,1,4,611,Arthur"
+    </pre>
+    <p>
+      "A ringer’s habit of the night comes from all of their strikes, on any bell, with places counted from the lead. "
+      "Choose a ringer to see it touch by touch. Download saves the whole night as one file."
+    </p>
+    <h3>"The ringer or the bell?"</h3>
+    <p>
+      "An odd-struck bell is early or late at one stroke, whoever rings it. "
+      "A bell is suspect at a stroke if at least two ringers had {fewest_strikes} strikes on it there, and every such ringer was usually {least_lean_ms} ms or more out on the same side, three times in four. "
+      "A habit is marked “may be the bell” if at least half of its strikes were on a bell and stroke that’s suspect on that side. "
+      "Ringers who share a fault can make a true bell suspect, so try a steady ringer on it."
+    </p>
   </dialog.Dialog>
 }

@@ -4,6 +4,7 @@ import uploads
 import ./files
 import ./help { HelpButton }
 import ./practices
+import ./sample_night
 import ./samples { Sample }
 
 pub view Masthead() {
@@ -34,14 +35,20 @@ view Practices() {
   <div class="practices" role="group" aria-label="Practice">
     for sample in Sample.all {
       <button
-        aria-pressed={practices.opened.sample == sample}
+        aria-pressed={practices.opened.source == :sample(sample)}
         on.click={practices.open_sample(sample)}
       >
         {sample.title}
       </button>
     }
+    <button
+      aria-pressed={practices.opened.source == :sample_night}
+      on.click={practices.open_sample_night()}
+    >
+      {sample_night.title}
+    </button>
     if practices.own_file is some(file) {
-      <button aria-pressed={practices.opened.sample is none} on.click={practices.open_file(file)}>
+      <button aria-pressed={practices.opened.source == :files} on.click={practices.open_file(file)}>
         "Your file"
       </button>
     }

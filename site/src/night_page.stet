@@ -15,8 +15,11 @@ pub fn open_touch(at: Int, filter: Filter, from: Str) {
   practices.show_touch(at)
   session.toggle_filter(filter)
   @opened_from = from
-  Window.scroll_to("top")
-  Window.focus("back")
+
+  // On a narrow screen the charts are far down the page, where a filter would go unseen.
+  is_out_of_sight = filter != Filter {} and Window.matches_media("(max-width: 66rem)")
+  Window.scroll_to(if is_out_of_sight { "filter-bar" } else { "top" })
+  Window.focus(if is_out_of_sight { "filter-bar" } else { "back" })
 }
 
 fn go_back() {

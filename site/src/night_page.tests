@@ -8,7 +8,7 @@ import ./rows { Strike }
 with test_tabs
 
 fn table_of(tab: BrowserTab) -> List<Text> {
-  tab.texts(css("#touches td")).chunks(8).map(cells => cells.join(" | "))
+  tab.texts(css("#touches td")).chunks(7).map(cells => cells.join(" | "))
 }
 
 fn totals(tab: BrowserTab) -> List<Text> { tab.texts(css(".overview .value"))[..3] }
@@ -17,9 +17,9 @@ test "a night opens on its touches, and its download reopens the same" {
   set_time_limit(120s)
   tab = open_night(six() + eight() + three())
   expected: List<Text> = [
-    "1 | Six | 6 (1–6) | 120 | 0 | 100% | 0 ms | 250 → 250 ms",
-    "2 | Eight | 8 (1–8) | 39 | 1 | 100% | 0 ms | 250 → 250 ms",
-    "3 | Three Not judged. It takes at least 4 bells to find a beat. | 3 (1–3) | 0 | 10 | — | — | —",
+    "Six | 6 (1–6) | 120 | 0 | 100% | 0 ms | 250 → 250 ms",
+    "Eight | 8 (1–8) | 39 | 1 | 100% | 0 ms | 250 → 250 ms",
+    "Three Not judged. It takes at least 4 bells to find a beat. | 3 (1–3) | 0 | 10 | — | — | —",
   ]
   expect table_of(tab) == expected and totals(tab) == ["3", "159", "11"]
 
@@ -53,7 +53,7 @@ test "a touch has the dashboard that it has alone, and the keyboard finds its wa
   alone = tab.texts(css(".overview, .dashboard"))
 
   choose_file(tab, "more.csv", file_of(three() + eight() + known))
-  expect table_of(tab)[2] == "3 | Known | 6 (1–6) | 118 | 2 | 98% | 0 ms | 200 → 200 ms"
+  expect table_of(tab)[2] == "Known | 6 (1–6) | 118 | 2 | 98% | 0 ms | 200 → 200 ms"
   tab.click("Eight")
   tab.click("bell 8")
   tab.click("Later rows")

@@ -2,11 +2,13 @@
 // claims which of the page's controls may ask it to. So keep anything to do with the filter out of
 // here.
 import ./nights { Night }
+import ./sample_night
 import ./samples { Sample }
 import ./session
 
-// `sample` is none for a practice that came from files.
-pub data Opened { sample: Sample?, title: Text, note: Text, night: Night }
+pub type Source = sample(Sample) | sample_night | files
+
+pub data Opened { source: Source, title: Text, note: Text, night: Night }
 
 pub var opened = prepare_first()
 
@@ -30,10 +32,15 @@ fn prepare_first() -> Opened { prepare(:tuesday) }
 
 fn prepare(sample: Sample) -> Opened {
   night = Night([sample.recording()]) catch _ { panic("every sample can be judged") }
-  Opened { sample, title: sample.title, note: sample.note, night }
+  Opened { source: :sample(sample), title: sample.title, note: sample.note, night }
 }
 
 pub fn open_sample(sample: Sample) { show(prepare(sample)) }
+
+pub fn open_sample_night() {
+  night = Night(sample_night.recordings()) catch _ { panic("every sample can be judged") }
+  show(Opened { source: :sample_night, title: sample_night.title, note: sample_night.note, night })
+}
 
 pub fn open_file(file: Opened) {
   @own_file = file

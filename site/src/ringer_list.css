@@ -32,11 +32,14 @@ button:enabled:hover {
 }
 
 .ringer {
-  display: flex;
+  display: grid;
+  grid-template-columns: minmax(0, 1fr) auto;
+  row-gap: 0.15rem;
 }
 
-.ringer > :global(.story) {
-  flex: 1;
+.badge {
+  grid-row: 2;
+  justify-self: start;
 }
 
 .turns {

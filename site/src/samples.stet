@@ -23,12 +23,7 @@ pub fn Sample.band(self) -> Band {
 pub fn Sample.strikes(self) -> List<Strike> { @band().ring(1 + Int(self)) }
 
 pub fn Sample.recording(self) -> Recording {
-  band = @band()
-  Recording {
-    name: @title,
-    times: :usable(@strikes()),
-    ringers: Map.of(band.method.rounds(), bell => (bell, band.ringers[bell - 1].name)),
-  }
+  Recording { name: @title, times: :usable(@strikes()), ringers: @band().names() }
 }
 
 fn tuesday_band() -> Band {

@@ -10,6 +10,11 @@ strong {
   overflow-wrap: anywhere;
 }
 
+button {
+  color: var(--primary-text);
+  text-decoration: underline;
+}
+
 small {
   display: block;
   color: var(--muted-foreground);

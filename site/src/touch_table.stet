@@ -53,7 +53,6 @@ live entries = List.filled_by(practices.opened.night.touches.size, at => {
 
 pub view TouchTable() {
   live columns = [
-    data_table.column("number", "No.", cell_class: "wide-only"),
     data_table.column("name", "Touch", cell_class: "wrap"),
     data_table.column("bells", "Bells"),
     data_table.column("judged", "Rows judged"),
@@ -76,7 +75,7 @@ pub view TouchTable() {
   <section class="panel" id="touches">
     <h3>"The touches"</h3>
     <p class="hint">"Each is judged against its own beat. Choose one for its dashboard."</p>
-    <data_table.Table table={@table} label="Touches">
+    <data_table.Table table={@table} label="Touches" class="in-pane">
       view cell(entry, field) {
         if field == "name" { <Name entry={entry}/> } else { {figure(entry, field) else "—"} }
       }
@@ -101,7 +100,6 @@ view Name(entry: Entry) {
 
 fn figure(entry: Entry, field: Str) -> Text? {
   match field {
-    "number" => "{entry.number}"
     "bells" => if entry.bells.is_empty() { none } else { entry.bells }
     "judged" => entry.judged.with_commas()
     "set_aside" => entry.set_aside.with_commas()
