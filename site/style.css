@@ -70,8 +70,8 @@ main {
 }
 
 .details {
-  display: grid;
-  grid-template-columns: minmax(0, 4fr) minmax(0, 3fr);
+  display: flex;
+  flex-wrap: wrap;
   align-items: start;
   gap: 0.75rem;
 }
@@ -110,7 +110,6 @@ main {
 
 @media (max-width: 66rem) {
   .heading,
-  .details,
   .dashboard {
     grid-template-columns: minmax(0, 1fr);
   }

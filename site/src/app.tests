@@ -2,6 +2,7 @@ import test_tabs { BrowserTab, css, open_tab }
 import ./bands { Band }
 import ./helpers { choose_file, open_with }
 import ./samples { Sample }
+import ./touches { Touch }
 
 with test_tabs
 
@@ -87,6 +88,24 @@ test "every practice fits a phone and a small laptop" {
     tab.click(sample.title)
     expect not tab.overflows_horizontally(css("html"))
   }
+}
+
+test "at 1280 wide the masthead's buttons keep to one line, even with a file open" {
+  set_time_limit(120s)
+  tab = open_with(Touch {}.ring())
+  tab.resize(1280, 800)
+  lines = ["Tuesday practice", "Your file", "How it works"].map(name => tab.bounding_box(name).y)
+  expect lines.all(y => (y - lines[0]).abs() < 2.0)
+}
+
+test "on sixteen bells the close-up can be read, and the whole habit list shows" {
+  set_time_limit(120s)
+  tab = open_with(Touch { bell_count: 16 }.ring())
+  tab.resize(each(360, 1100, 1280), 800)
+  expect tab.bounding_box(css("#disc-0 circle")).width >= 18.0
+  expect not tab.overflows_horizontally(css("html"))
+  (list, last) = (tab.bounding_box(css(".habits")), tab.bounding_box(css("#habit-16")))
+  expect last.y + last.height <= list.y + list.height
 }
 
 test "a file with wild times, or with a huge gap in its rows, is still drawn" {

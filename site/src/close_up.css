@@ -1,3 +1,15 @@
+/* On many bells it takes a line of its own, and the rows that were set aside go below. */
+section {
+  flex: 4 1 max(30rem, var(--readable-width) + 2.5rem);
+}
+
+/* The padding leaves room for a late disc in the last place. */
+.rows {
+  margin-inline: -1rem;
+  padding: 2px 1rem;
+  overflow-x: auto;
+}
+
 header {
   display: flex;
   align-items: center;
@@ -16,6 +28,7 @@ header [aria-pressed="true"] {
 svg {
   display: block;
   width: 100%;
+  min-width: var(--readable-width);
   max-height: 27rem;
   overflow: visible;
   font-size: 12px;

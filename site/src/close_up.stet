@@ -17,7 +17,7 @@ const row_height = 30
 pub view CloseUp() {
   live start = session.passage_start
 
-  <section class="panel" id="close-up">
+  <section class="panel" id="close-up" style.--readable-width="{readable_width()}px">
     <header>
       <h3>"Rows {@start} to {@start + session.passage.size - 1}"</h3>
       <button
@@ -47,14 +47,22 @@ pub view CloseUp() {
     <p class="hint">
       "The upright lines are the beat, with early bells to the left and late ones to the right. A solid disc is a stumble."
     </p>
-    <Rows/>
+    <div class="rows"><Rows/></div>
     <ListenButtons/>
   </section>
 }
 
+fn full_width(bell_count: Int) -> F64 { margin + beat_width * F64(bell_count) }
+
+// Up to eight bells shrink to fit a phone. More would be too small to read, so they scroll instead.
+fn readable_width() -> F64 {
+  bell_count = practices.analysis.practice.bells.size
+  if bell_count <= 8 { 0.0 } else { (0.85 * full_width(bell_count)).round() }
+}
+
 view Rows() {
   live bell_count = practices.analysis.practice.bells.size
-  live width = margin + beat_width * F64(@bell_count)
+  live width = full_width(@bell_count)
   live height = session.passage.size * row_height
   live blows = session.passage.flat_map(line => if line is :judged(row) { row.blows } else { [] })
 

@@ -67,9 +67,10 @@ small {
   font-size: 0.75rem;
 }
 
-/* Beside the charts, the list stays in view, so that a habit can be chosen from anywhere. */
+/* Beside the charts, a short list stays in view, so that a habit can be chosen from anywhere. A
+   long one scrolls with the page, so that none of it is cut off. */
 @media (width > 66rem) {
-  .habits {
+  .is-short {
     position: sticky;
     top: 0.5rem;
     max-height: calc(100dvh - 1rem);

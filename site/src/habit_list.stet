@@ -8,8 +8,14 @@ import ./session
 import ./summaries { summarize }
 import ./words
 
+// A laptop's window has room for about this many ringers.
+const most_in_view = 10
+
 pub view HabitList() {
-  <section class="panel habits">
+  <section
+    class="panel habits"
+    class.is-short={practices.analysis.practice.bells.size <= most_in_view}
+  >
     <h3>"Each ringer’s habit"</h3>
     <p class="hint">"The most consistent in this practice."</p>
     <ul>

@@ -13,6 +13,22 @@ hgroup {
   margin-right: auto;
 }
 
+/* Where one line is too short for everything, the title has the first and the buttons the second. */
+@media (width < 97rem) {
+  .masthead {
+    justify-content: space-between;
+    padding-block: 0.75rem;
+  }
+
+  hgroup {
+    display: flex;
+    flex-basis: 100%;
+    flex-wrap: wrap;
+    align-items: baseline;
+    column-gap: 1rem;
+  }
+}
+
 h1 {
   margin: 0;
   font-size: 1.65rem;

@@ -12,7 +12,9 @@ pub view Timeline() {
   <section class="panel">
     <h3>"From start to finish"</h3>
     <p class="hint">
-      "The band’s own pace, and a dot for each strike’s error. Stumbles fall outside the shading. Click or drag to see any rows close up."
+      "The band’s own pace, and a dot for each strike’s error. Stumbles fall outside the shading. "
+      "A zigzag in the pace means that the band rings one stroke quicker than the other, which is nobody’s error. "
+      "Click or drag to see any rows close up."
     </p>
     <div class="timeline">
       <PaceChart/>

@@ -86,3 +86,8 @@ test "filtering moves neither the beat nor any strike's dot" {
     expect not remaining.is_empty() and remaining.split('M').all(dot => late_stumbles.has(dot))
   }
 }
+
+test "the timeline says what a zigzag in the pace means" {
+  expect open_with(known_strikes())
+    .has_text(css(".panel:has(.timeline) .hint"), "A zigzag in the pace means")
+}
