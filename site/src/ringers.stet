@@ -58,8 +58,16 @@ fn names(night: Night) -> List<Text> {
     every earlier in 0..later { result[earlier] != name }
   }
 
-  found = Set.of(night.touches.flat_map(touch => touch.recording.ringers.values()))
+  found = Set.of(night.touches.flat_map(touch => names_in(touch)))
   found.keys().sorted_by(name => (text_order.sort_key(name), copy name))
+}
+
+fn names_in(touch: Touch) -> List<Text> {
+  claim every name: Text {
+    result.has(name) == any bell: Bell { touch.ringer_of(bell) == name }
+  }
+
+  every_bell.filter_map(bell => copy touch.ringer_of(bell))
 }
 
 pub fn unnamed_strikes(night: Night) -> Int {
@@ -104,4 +112,31 @@ pub fn turns(name: Str, night: Night, situation: Filter) -> List<Turn> {
   }
 
   found
+}
+
+// Nobody answers for a strike that another ringer made, or that has no name, or that wasn't judged.
+pub proof fn nobody_takes_anothers_strike(night: Night, ringer: Ringer, blow: Blow) {
+  require band_of(night).has(ringer) and ringer.blows.has(blow)
+  claim any touch in night.touches {
+    touch.outcome is :judged(analysis)
+      and analysis.blows.has(blow)
+      and touch.recording.ringers.get(blow.bell) == ringer.name
+  }
+}
+
+// What the list says of a ringer's night is true of their own strikes, counted afresh.
+pub proof fn a_nights_habit_is_real(ringer: Ringer, habit: Habit) {
+  require is_strongest(habit, ringer.blows, none, every_bell)
+
+  spec strikes = habit.situation.select(ringer.blows)
+  spec usual_ms = habit.summary.lean()
+  claim strikes.size == habit.summary.count and strikes.size >= 10 and usual_ms.abs() >= 15
+  claim 4 * habit.agreeing() >= 3 * strikes.size
+  claim if usual_ms > 0 {
+    habit.agreeing() == strikes.count(blow => blow.time > blow.due)
+      and 2 * strikes.count(blow => blow.time - blow.due >= usual_ms) >= strikes.size
+  } else {
+    habit.agreeing() == strikes.count(blow => blow.time < blow.due)
+      and 2 * strikes.count(blow => blow.time - blow.due <= usual_ms) >= strikes.size
+  }
 }

@@ -29,7 +29,18 @@ spec fn is_suspect(suspect: Suspect, band: [Ringer]) -> Bool {
 pub fn find(band: [Ringer]) -> List<Suspect> {
   claim every suspect: Suspect { result.has(suspect) == is_suspect(suspect, band) }
 
-  every_bell.flat_map(bell => Stroke.all.filter_map(stroke => suspect_at(bell, stroke, band)))
+  every_bell.flat_map(bell => suspects_on(bell, band))
+}
+
+fn suspects_on(bell: Bell, band: [Ringer]) -> List<Suspect> {
+  claim every suspect: Suspect {
+    result.has(suspect) == (suspect.bell == bell and is_suspect(suspect, band))
+  }
+
+  var found = List<Suspect>()
+  if suspect_at(bell, :hand, band) is some(suspect) { found.push(suspect) }
+  if suspect_at(bell, :back, band) is some(suspect) { found.push(suspect) }
+  found
 }
 
 fn suspect_at(bell: Bell, stroke: Stroke, band: [Ringer]) -> Suspect? {
@@ -95,4 +106,21 @@ pub fn may_be_the_bell(habit: Habit, own: [Blow], suspects: [Suspect]) -> Bool {
   }))
 
   2 * explained >= blows.size
+}
+
+// A bell isn't blamed if anyone has shown, over ten strikes, that it can be struck on the beat.
+pub proof fn a_true_ringer_clears_a_bell(
+  band: [Ringer],
+  ringer: Ringer,
+  suspect: Suspect,
+  summary: Summary,
+) {
+  require band.has(ringer) and find(band).has(suspect)
+  require summary
+    == summarize(Filter { bell: suspect.bell, stroke: suspect.stroke }.select(ringer.blows))
+  claim summary.count < 10 or summary.lean().abs() >= 15
+
+  prove if summary.count >= 10 {
+    suspect.witnesses.has(Witness { name: ringer.name, summary })
+  }
 }
