@@ -157,3 +157,48 @@ test "a habit that shows eight times in a touch is found over six, and nobody el
   // These are the figures that README.md gives.
   expect (sizes.size, median(sizes), wrong) == (100, 49, 0)
 }
+
+type RowCount = Int where 1 <= it <= 14
+
+// Each rope has one of four ringers, or nobody. A bell may be heard twice in the first row.
+data Drawn { row_count: RowCount, ropes: List<u8>, is_on_eight: Bool, is_spoiled: Bool }
+
+fn Drawn.ringers(self) -> List<Text> {
+  @ropes.first_items(if @is_on_eight { 8 } else { 6 })
+    .map(rope => if rope % 5 == 4 { "" } else { copy band[rope % 5] })
+}
+
+fn Drawn.rows_judged(self) -> Int { @row_count + 2 - Int(@is_spoiled) }
+
+test "every judged strike is counted once, for its ringer or as having no name" (
+  first: Drawn,
+  others: List<Drawn>,
+) {
+  drawn = [first] + others.first_items(4)
+  night = night_of(
+    List
+      .filled_by(drawn.size, at => {
+        strikes =
+          rounds(drawn[at].row_count + 2, bell_count: if drawn[at].is_on_eight { 8 } else { 6 })
+        lines(
+          "T{at}",
+          strikes + (if drawn[at].is_spoiled { strikes[..1] } else { [] }),
+          drawn[at].ringers(),
+        )
+      })
+      .flat_map(touch => touch)
+  )
+
+  found = Findings(night)
+  expect found.ringers.map(finding => finding.name)
+    == band.filter(name => drawn.any(touch => touch.ringers().has(name)))
+  for finding in found.ringers {
+    ropes = drawn.map(touch => touch.ringers().count(name => name == finding.name))
+    expect finding.overall?.count
+      == List.filled_by(drawn.size, at => ropes[at] * drawn[at].rows_judged()).sum()
+    expect ringers.turns(finding.name, night, Filter {}).size == ropes.sum()
+  }
+
+  expect found.unnamed_strikes + found.ringers.sum(finding => finding.overall?.count else 0)
+    == drawn.sum(touch => touch.rows_judged() * (if touch.is_on_eight { 8 } else { 6 }))
+}

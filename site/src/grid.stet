@@ -15,7 +15,7 @@ pub view Grid() {
       <p class="hint">
         "The usual error in ms, " <strong class="early">"early"</strong> " or "
         <strong class="late">"late"</strong>
-        ", over the whole practice. Small print rests on fewer than {fewest_strikes} strikes."
+        ", over the whole {practices.noun}. Small print rests on fewer than {fewest_strikes} strikes."
       </p>
     </header>
     <div class="blocks">

@@ -17,7 +17,7 @@ pub view HabitList() {
     class.is-short={practices.analysis.practice.bells.size <= most_in_view}
   >
     <h3>"Each ringer’s habit"</h3>
-    <p class="hint">"The most consistent in this practice."</p>
+    <p class="hint">"The most consistent in this {practices.noun}."</p>
     <ul>
       for bell in practices.analysis.practice.bells {
         <li><Ringer bell={bell}/></li>

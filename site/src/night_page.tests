@@ -50,7 +50,7 @@ test "a touch has the dashboard that it has alone, and the keyboard finds its wa
   known = lines("Known", known_strikes())
   tab = open_night(known)
   expect tab.texts(css(".heading h2")) == ["night.csv"] and not tab.is_visible("Back to the night")
-  alone = tab.texts(css(".overview, .dashboard"))
+  alone = tab.texts(css(".overview, .dashboard")).map(text => text.replace("practice", "touch"))
 
   choose_file(tab, "more.csv", file_of(three() + eight() + known))
   expect table_of(tab)[2] == "Known | 6 (1–6) | 118 | 2 | 98% | 0 ms | 200 → 200 ms"
@@ -136,4 +136,16 @@ test "files that come to over 50 MB between them are refused" {
   text = "\n".repeat(25_000_001)
   drop(tab, [("1.csv", text), ("2.csv", text)])
   expect tab.is_visible("Couldn’t open those files. They come to over 50 MB.")
+}
+
+test "a download that's too large to open again says so" {
+  set_time_limit(120s)
+  tab = open_tab("/")
+
+  // A touch's name is written on each of its 720 lines.
+  drop(tab, [("n".repeat(70_000), lone_file_of(six())), ("other.csv", lone_file_of(eight()))])
+  tab.click("Download")
+  expect tab.is_visible(
+    "Your night.csv is larger than 50 MB, so it can’t be opened here. Keep your own files too."
+  )
 }

@@ -27,6 +27,9 @@ pub live analysis = match @opened.night.touches[@touch_at].outcome {
   :refused(_, _) => panic("only a judged touch can be chosen")
 }
 
+// What the dashboard calls the ringing that it covers.
+pub live noun = if @opened.night.is_lone() { "practice" } else { "touch" }
+
 // It has a name so that the claims in app.stet can let the page fit a beat as it loads.
 fn prepare_first() -> Opened { prepare(:tuesday) }
 
