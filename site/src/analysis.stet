@@ -1,6 +1,7 @@
 // Judges every strike of a practice against the beat. That happens once, before any filtering, and
 // no other file can make or change an Analysis.
 import ./beat { Beat, times_of, unevenness }
+import ./changes { Changes }
 import ./leans
 import ./rows { Bell, Practice, Row, RowNumber, Stroke, Time, bell_before, stroke_of }
 import ./steady_beat { SteadyBeat }
@@ -30,11 +31,14 @@ pub type Analysis {
   pub readonly pause: Int,
   pub readonly rows: List<JudgedRow>,
   pub readonly blows: List<Blow>,
+  // It's none if every complete row is rounds.
+  pub readonly changes: Changes?,
 }
   // The complete rows are the ones that are judged, and each is judged fairly.
   claim @rows.size == @practice.complete.size and @rows.size > 0
   claim every at, row in @practice.complete { is_judged_fairly(@rows[at], row, @practice.complete) }
   claim @blows == @rows.flat_map(row => row.blows)
+  claim @changes == changes.find(@practice.complete)
 
 spec fn is_judged_fairly(judged: JudgedRow, row: Row, complete: [Row]) -> Bool {
   judged.number == row.number
@@ -101,7 +105,13 @@ pub fn Analysis.new(take practice: Practice) -> Analysis {
   rhythm = beat.fit(practice)
   rows =
     List.filled_by(practice.complete.size, at => judge(practice.complete, at, rhythm.beats[at]))
-  Analysis { practice, pause: rhythm.pause, blows: rows.flat_map(row => row.blows), rows }
+  Analysis {
+    changes: changes.find(practice.complete),
+    practice,
+    pause: rhythm.pause,
+    blows: rows.flat_map(row => row.blows),
+    rows,
+  }
 }
 
 fn judge(complete: [Row], at: Int, row_beat: Beat) -> JudgedRow {

@@ -11,10 +11,14 @@ pub data Fault { bell: Bell, ms: Int, situation: Filter = Filter {} }
 // The first `working` bells ring Plain Bob, and the rest stay behind, so with none it's rounds. The
 // pace changes evenly at every strike, and each gap at backstroke is `hurry` ms shorter than that.
 // `scatter` is a standard deviation. The faults last from the first row of `spell` to its last.
+// The method starts after `opening_rounds` rows, and the last `closing_rounds` repeat the row
+// before.
 pub data Touch {
   bell_count: Int = 6,
   working: Int = 0,
   row_count: Int = 60,
+  opening_rounds: Int = 1,
+  closing_rounds: Int = 0,
   first_pace: Int = 280,
   last_pace: Int = 280,
   hurry: Int = 0,
@@ -22,6 +26,16 @@ pub data Touch {
   scatter: F64 = 0.0,
   faults: List<Fault> = [],
   spell: (Int, Int) = (1, most_rows),
+}
+
+// Twenty rows of rounds, two plain courses in rows 21 to 140, and four more of rounds.
+pub const bob_minor = Touch {
+  working: 6,
+  row_count: 144,
+  opening_rounds: 20,
+  closing_rounds: 4,
+  first_pace: 250,
+  last_pace: 250,
 }
 
 pub fn Touch.is_in_spell(self, row: Int) -> Bool { @spell.0 <= row <= @spell.1 }
@@ -34,9 +48,10 @@ pub fn Touch.blameless(self) -> List<Bell> {
 
 fn Touch.rows(self) -> List<List<Bell>> {
   var rows = List<List<Bell>>(), row: List<Bell> = List.filled_by(@bell_count, at => at + 1)
-  for change in 1..=@row_count {
+  for number in 1..=@row_count {
     rows.push(row)
-    if @working == 0 { continue }
+    change = number - @opening_rounds + 1
+    if @working == 0 or change < 1 or number >= @row_count - @closing_rounds { continue }
     staying = if change % (2 * @working) == 0 { 2 } else { 1 - change % 2 }
     for at in staying..@working - 1 by 2 { row.swap(at, at + 1) }
   }
