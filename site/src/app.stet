@@ -4,6 +4,7 @@ import uploads
 import widgets/toasts
 import widgets/tooltips
 import ./beat
+import ./changes_switch { ChangesSwitch }
 import ./close_up { CloseUp }
 import ./files
 import ./filter_bar { FilterBar }
@@ -12,7 +13,7 @@ import ./habit_list { HabitList }
 import ./lean_charts { LeanCharts }
 import ./masthead { Masthead }
 import ./night_page { BackButton, NightPage }
-import ./overview { Overview }
+import ./overview { LeftOut, Overview }
 import ./practices
 import ./ringer_list
 import ./session
@@ -53,8 +54,12 @@ view Page() {
 
 view Dashboard(at: Int) {
   live is_lone = practices.opened.night.is_lone()
+  live has_figures = changes_switch.scope.keeps_any(practices.analysis)
 
   if not @is_lone { <BackButton/> }
+  <ChangesSwitch>
+    <LeftOut analysis={practices.analysis} scope={changes_switch.scope}/>
+  </ChangesSwitch>
   <div class="heading">
     <hgroup>
       if @is_lone {
@@ -65,14 +70,14 @@ view Dashboard(at: Int) {
         <p>"Touch {at + 1} of {practices.opened.night.touches.size} · {practices.opened.title}"</p>
       }
     </hgroup>
-    <Overview analysis={practices.analysis}/>
+    <Overview analysis={practices.analysis} scope={changes_switch.scope}/>
   </div>
   <div class="dashboard">
     <HabitList/>
     <div class="charts">
-      <Grid/>
+      if @has_figures { <Grid/> }
       <FilterBar/>
-      <LeanCharts/>
+      if @has_figures { <LeanCharts/> }
       <Timeline/>
       <div class="details">
         <CloseUp/>

@@ -1,4 +1,5 @@
 // A map of the whole practice, with a square for each bell in each situation.
+import ./changes_switch
 import ./filters { Facet, Filter }
 import ./habits { fewest_strikes }
 import ./practices
@@ -9,13 +10,19 @@ import ./summaries { Group, break_down }
 import ./words
 
 pub view Grid() {
+  live extent = if changes_switch.scope == :every_row {
+    "whole {practices.noun}"
+  } else {
+    "changes"
+  }
+
   <section class="panel">
     <header>
       <h3>"Which bell, and when"</h3>
       <p class="hint">
         "The usual error in ms, " <strong class="early">"early"</strong> " or "
         <strong class="late">"late"</strong>
-        ", over the whole {practices.noun}. Small print rests on fewer than {fewest_strikes} strikes."
+        ", over the {@extent}. Small print rests on fewer than {fewest_strikes} strikes."
       </p>
     </header>
     <div class="blocks">
@@ -41,7 +48,7 @@ view Block(facet: Facet, title: Str) {
 }
 
 view Line(bell: Bell, facet: Facet) {
-  live groups = break_down(practices.analysis, Filter { bell }, facet)
+  live groups = break_down(practices.analysis, changes_switch.scope, Filter { bell }, facet)
 
   <div class="line" class.is-chosen={session.filter.bell == bell}>
     <span class="bell">"{bell}"</span>

@@ -1,4 +1,5 @@
 // Names each ringer's most consistent habit. Clicking one filters the charts to it.
+import ./changes_switch
 import ./filters { Filter }
 import ./habits { Habit, strongest_habit }
 import ./practices
@@ -12,12 +13,18 @@ import ./words
 const most_in_view = 10
 
 pub view HabitList() {
+  live extent = if changes_switch.scope == :every_row {
+    "this {practices.noun}"
+  } else {
+    "the changes"
+  }
+
   <section
     class="panel habits"
     class.is-short={practices.analysis.practice.bells.size <= most_in_view}
   >
     <h3>"Each ringer’s habit"</h3>
-    <p class="hint">"The most consistent in this {practices.noun}."</p>
+    <p class="hint">"The most consistent in {@extent}."</p>
     <ul>
       for bell in practices.analysis.practice.bells {
         <li><Ringer bell={bell}/></li>
@@ -27,7 +34,7 @@ pub view HabitList() {
 }
 
 view Ringer(bell: Bell) {
-  live habit = strongest_habit(practices.analysis, bell)
+  live habit = strongest_habit(practices.analysis, bell, scope: changes_switch.scope)
   live situation = @habit?.situation else Filter { bell }
   live lean = @habit?.summary.lean() else 0
 
@@ -46,7 +53,7 @@ view Ringer(bell: Bell) {
   </button>
 }
 
-// `typical_miss` is shown if there's no habit. A ringer with no judged strikes has neither.
+// `typical_miss` is shown if there's no habit. A ringer with no strikes that count has neither.
 pub view HabitStory(who: Str, habit: Habit?, typical_miss: Int?) {
   <span class="story {tone(habit?.summary.lean() else 0).name}">
     <span class="who">{who}</span>
@@ -58,6 +65,8 @@ pub view HabitStory(who: Str, habit: Habit?, typical_miss: Int?) {
     } else if typical_miss is some(ms) {
       <span class="what">"No clear habit"</span>
       <small>"Typical miss {ms} ms"</small>
+    } else if changes_switch.scope == :changes_only {
+      <span class="what">"No strikes in changes"</span>
     } else {
       <span class="what">"No judged strikes"</span>
     }
@@ -77,7 +86,6 @@ fn describe(habit: Habit) -> Text {
   "{side} {words.situation(habit.situation) else "throughout"}"
 }
 
-fn typical_miss(bell: Bell) -> Int {
-  blows = Filter { bell }.select(practices.analysis.blows)
-  summarize(blows)?.typical_miss else panic("every complete row has this bell")
+fn typical_miss(bell: Bell) -> Int? {
+  summarize(changes_switch.scope.select(practices.analysis, Filter { bell }))?.typical_miss
 }

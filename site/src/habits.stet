@@ -2,6 +2,7 @@
 import ./analysis { Analysis, Blow }
 import ./filters { Filter }
 import ./rows { Bell }
+import ./scopes { Scope, counted }
 import ./summaries { Summary, summarize }
 
 pub const fewest_strikes = 10
@@ -93,18 +94,18 @@ spec fn stands_out(summary: Summary, overall: Summary) -> Bool {
     and weight(summary) >= 9 * spread * spread
 }
 
-pub fn strongest_habit(analysis: Analysis, bell: Bell) -> Habit? {
+pub fn strongest_habit(analysis: Analysis, bell: Bell, scope: Scope = :every_row) -> Habit? {
   claim if result is some(habit) {
     habit.situation.bell == bell
-      and habit.summary == summarize(habit.situation.select(blows_of(analysis, bell)))
+      and habit.summary == summarize(habit.situation.select(blows_of(analysis, bell, scope)))
       and habit.summary.count >= 10
       and habit.summary.lean().abs() >= 15
       and habit.agreeing() * 4 >= habit.summary.count * 3
   }
 
-  claim is_strongest(result, blows_of(analysis, bell), bell, analysis.practice.bells)
+  claim is_strongest(result, blows_of(analysis, bell, scope), bell, analysis.practice.bells)
 
-  strongest_in(blows_of(analysis, bell), bell, analysis.practice.bells)
+  strongest_in(blows_of(analysis, bell, scope), bell, analysis.practice.bells)
 }
 
 // If any situation stands out, a habit is named, and none that stands out is stronger.
@@ -153,10 +154,10 @@ fn strongest(candidates: [Habit], overall: Summary) -> Habit? {
   convincing.max_by(habit => habit.merit())
 }
 
-fn blows_of(analysis: Analysis, bell: Bell) -> List<Blow> {
-  claim result == analysis.blows.filter(blow => blow.bell == bell)
+fn blows_of(analysis: Analysis, bell: Bell, scope: Scope) -> List<Blow> {
+  claim result == counted(analysis, scope).filter(blow => blow.bell == bell)
 
-  Filter { bell }.select(analysis.blows)
+  scope.select(analysis, Filter { bell })
 }
 
 // The simplest come first, so that they win any tie.
@@ -193,10 +194,10 @@ fn within(base: Filter, bells: [Bell]) -> List<Filter> {
 }
 
 // What the list says of a ringer is true of their own strikes, counted afresh.
-pub proof fn a_named_habit_is_real(analysis: Analysis, bell: Bell, habit: Habit) {
-  require strongest_habit(analysis, bell) == habit
+pub proof fn a_named_habit_is_real(analysis: Analysis, bell: Bell, scope: Scope, habit: Habit) {
+  require strongest_habit(analysis, bell, scope: scope) == habit
 
-  spec strikes = habit.situation.select(blows_of(analysis, bell))
+  spec strikes = habit.situation.select(blows_of(analysis, bell, scope))
   spec usual_ms = habit.summary.lean()
   claim strikes.size == habit.summary.count and strikes.size >= 10 and usual_ms.abs() >= 15
   claim if usual_ms > 0 {
@@ -215,21 +216,23 @@ pub proof fn a_named_habit_is_real(analysis: Analysis, bell: Bell, habit: Habit)
 pub proof fn a_plain_habit_is_not_missed(
   analysis: Analysis,
   bell: Bell,
+  scope: Scope,
   plain: Habit,
   overall: Summary,
   least_ms: Int,
 ) {
   require is_tried(plain.situation, bell, analysis.practice.bells)
 
-  spec strikes = plain.situation.select(blows_of(analysis, bell))
+  spec strikes = plain.situation.select(blows_of(analysis, bell, scope))
 
-  require plain.summary == summarize(strikes) and overall == summarize(blows_of(analysis, bell))
+  require plain.summary == summarize(strikes)
+    and overall == summarize(blows_of(analysis, bell, scope))
   require strikes.size >= 10 and least_ms >= 15
   require least_ms >= overall.errors.spread() or least_ms >= 3 * plain.summary.errors.spread()
   require strikes.all(blow => blow.time - blow.due >= least_ms)
     or strikes.all(blow => blow.due - blow.time >= least_ms)
 
-  claim if strongest_habit(analysis, bell) returns named { named is not none }
+  claim if strongest_habit(analysis, bell, scope: scope) returns named { named is not none }
 
   prove plain.summary.lean().abs() >= least_ms
   prove if strikes.all(blow => blow.time - blow.due >= least_ms) {

@@ -1,4 +1,5 @@
 // Four bar charts of how early or late the strikes are. Clicking a bar filters all the others.
+import ./changes_switch
 import ./filters { Choice, Facet }
 import ./histogram { Histogram }
 import ./practices
@@ -26,7 +27,7 @@ pub view LeanCharts() {
 }
 
 view LeanChart(facet: Facet, title: Str) {
-  live groups = break_down(practices.analysis, session.filter, facet)
+  live groups = break_down(practices.analysis, changes_switch.scope, session.filter, facet)
   live has_choice = @groups.any(group => session.filter.has(group.choice))
 
   <div class="lean by-{facet.name}" class.has-choice={@has_choice} role="group" aria-label={title}>

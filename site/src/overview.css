@@ -5,9 +5,14 @@
   margin: 0;
 }
 
-.overview > div {
+.overview > div,
+.no-changes {
   padding-left: 0.8rem;
   border-left: 2px solid var(--border);
+}
+
+.no-changes p {
+  margin: 0;
 }
 
 dt {

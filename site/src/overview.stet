@@ -2,6 +2,7 @@
 import ./analysis { Analysis, stumble_ms }
 import ./nights { Night }
 import ./quartiles { median }
+import ./scopes { Scope }
 import ./summaries { summarize }
 import ./words
 
@@ -9,17 +10,37 @@ import ./words
 const rows_at_each_end = 6
 
 // In milliseconds, at the start and at the finish.
-pub fn end_paces(analysis: Analysis) -> (Int, Int) {
-  paces = analysis.rows.map(row => row.pace_us)
+pub fn end_paces(analysis: Analysis, scope: Scope) -> (Int, Int) {
+  require scope.keeps_any(analysis)
+
+  paces = analysis.rows.filter_map(row => if scope.keeps(analysis, row.number) {
+    row.pace_us
+  } else {
+    none
+  })
+
   (
     words.pace_ms(median(paces.first_items(rows_at_each_end))),
     words.pace_ms(median(paces.last_items(rows_at_each_end))),
   )
 }
 
-pub view Overview(analysis: Analysis) {
-  live summary = summarize(analysis.blows) else panic("an analysis has strikes")
-  live paces = end_paces(analysis)
+pub view Overview(analysis: Analysis, scope: Scope) {
+  if scope.keeps_any(analysis) {
+    <Figures analysis={analysis} scope={scope}/>
+  } else {
+    <div class="no-changes">
+      <p class="value">"No changes"</p>
+      <p class="hint">
+        "Every complete row is rounds. Turn off “Changes only” to see its figures."
+      </p>
+    </div>
+  }
+}
+
+view Figures(analysis: Analysis, scope: Scope) {
+  live summary = summarize(scope.select(analysis)) else panic("some strikes count")
+  live paces = end_paces(analysis, scope)
 
   <dl class="overview">
     <Figure name="Clean strikes" value="{@summary.clean_percent()}%">
@@ -28,10 +49,23 @@ pub view Overview(analysis: Analysis) {
     <Figure name="Typical miss" value="{@summary.typical_miss} ms">"early or late"</Figure>
     <Figure name="Pace" value="{@paces.0} → {@paces.1} ms">"bell to bell, start to finish"</Figure>
     <Figure name="Handstroke pause" value={words.beats(analysis.pause)}>"the custom is one"</Figure>
-    <Figure name="Rows judged" value={analysis.rows.size.with_commas()}>
-      "{analysis.practice.broken.size.with_commas()} set aside"
+    <Figure name="Rows judged" value={scope.rows_judged(analysis).with_commas()}>
+      "{scope.rows_set_aside(analysis).with_commas()} set aside"
     </Figure>
   </dl>
+}
+
+pub view LeftOut(analysis: Analysis, scope: Scope) {
+  live broken = analysis.practice.broken.size - scope.rows_set_aside(analysis)
+
+  {words.left_out(scope.rows_left_out(analysis), @broken)}
+  if analysis.changes is some(found) {
+    if found.first == found.last {
+      " The only change is row {found.first}."
+    } else {
+      " The changes are rows {found.first} to {found.last}."
+    }
+  }
 }
 
 pub view NightOverview(night: Night) {

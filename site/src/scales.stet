@@ -1,13 +1,16 @@
 // How an error is placed and colored on a chart.
 import ./analysis { Analysis }
 import ./quartiles { Quartiles, median }
+import ./scopes { Scope }
 
-// A chart runs from `reach` milliseconds early to as many late. That depends on the whole practice
-// and not on the filter, so a bar that looks longer after a click is longer.
+// A chart runs from `reach` milliseconds early to as many late. That depends on all the strikes
+// that count and not on the filter, so a bar that looks longer after a click is longer.
 pub data Scale { reach: Int } where reach > 0
 
-pub fn Scale.new(analysis: Analysis) -> Scale {
-  typical_miss = median(analysis.blows.map(blow => blow.error().abs()))
+pub fn Scale.new(analysis: Analysis, scope: Scope) -> Scale {
+  // A touch that's left out whole still has its timeline to draw.
+  shown = if scope.keeps_any(analysis) { scope } else { Scope.every_row }
+  typical_miss = median(shown.select(analysis).map(blow => blow.error().abs()))
   Scale { reach: max(typical_miss * 5, 80).round_up(20) }
 }
 

@@ -21,10 +21,14 @@ pub spec fn counted(analysis: Analysis, scope: Scope) -> [Blow] {
   }
 }
 
-pub fn Scope.select(self, analysis: Analysis, filter: Filter) -> List<Blow> {
+pub fn Scope.select(self, analysis: Analysis, filter: Filter = Filter {}) -> List<Blow> {
   claim result == counted(analysis, self).filter(blow => filter.matches(blow))
 
   analysis.blows.filter(blow => filter.matches(blow) and @keeps(analysis, blow.row))
+}
+
+pub fn Scope.keeps_any(self, analysis: Analysis) -> Bool {
+  self == :every_row or analysis.changes is not none
 }
 
 pub fn Scope.rows_judged(self, analysis: Analysis) -> Int {

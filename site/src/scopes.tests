@@ -8,7 +8,7 @@ fn tally(scope: Scope, analysis: Analysis) -> (Int, Int, Int) {
 }
 
 fn strike_counts(analysis: Analysis) -> List<Int> {
-  Scope.all.map(scope => scope.select(analysis, Filter {}).size)
+  Scope.all.map(scope => scope.select(analysis).size)
 }
 
 test "the tests' touch of Plain Bob Minor has the rows that a ringer would expect" {
@@ -82,8 +82,8 @@ test "the switch keeps what's left once both ends are trimmed by hand" (
   }
 
   kept = analysis.blows.filter(blow => left.has(blow.row))
-  expect Scope.changes_only.select(analysis, Filter {}) == kept
+  expect Scope.changes_only.select(analysis) == kept
   expect tally(:changes_only, analysis)
     == (kept.size / 4, left.size - kept.size / 4, drawn.size - left.size)
-  expect Scope.every_row.select(analysis, Filter {}) == analysis.blows
+  expect Scope.every_row.select(analysis) == analysis.blows
 }

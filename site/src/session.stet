@@ -1,4 +1,5 @@
 // Which of the open practice's strikes are being looked at, and how its night is laid out.
+import ./changes_switch
 import ./filters { Choice, Filter }
 import ./findings { Findings }
 import ./passages
@@ -9,9 +10,9 @@ import ./summaries { summarize }
 
 pub var filter = Filter {}
 
-pub live selected = @filter.select(practices.analysis.blows)
+pub live selected = changes_switch.scope.select(practices.analysis, @filter)
 pub live summary = summarize(@selected)
-pub live scale = Scale(practices.analysis)
+pub live scale = Scale(practices.analysis, changes_switch.scope)
 
 pub live span = Span(practices.analysis)
 

@@ -2,6 +2,7 @@
 import ./analysis { Analysis, Blow }
 import ./filters { Choice, Facet, Filter }
 import ./quartiles { Quartiles, are_quartiles, is_median, median, quartiles }
+import ./scopes { Scope, counted }
 
 // How some strikes went. `errors` is in milliseconds, and `typical_miss` is their median distance
 // from the beat in either direction.
@@ -60,14 +61,16 @@ pub data Group { choice: Choice, summary: Summary? }
 
 // A group for each choice of a facet. It keeps to the rest of the filter, so each group shows just
 // what the page would if that one were chosen.
-pub fn break_down(analysis: Analysis, filter: Filter, facet: Facet) -> List<Group> {
+pub fn break_down(analysis: Analysis, scope: Scope, filter: Filter, facet: Facet) -> List<Group> {
   claim result.map(group => group.choice) == facet.choices(analysis.practice.bells)
   claim every group in result {
-    group.summary == summarize(filter.narrowed(group.choice).select(analysis.blows))
+    group.summary == summarize(
+      counted(analysis, scope).filter(blow => filter.narrowed(group.choice).matches(blow))
+    )
   }
 
   facet.choices(analysis.practice.bells).map(choice => Group {
     choice,
-    summary: summarize(filter.narrowed(choice).select(analysis.blows)),
+    summary: summarize(scope.select(analysis, filter.narrowed(choice))),
   })
 }

@@ -26,11 +26,11 @@ test "a chart keeps to the other facets' choices, and shows the alternatives to 
   analysis =
     judged(rung_with(plain_hunt, (row, _, bell) => if bell == 4 and row % 2 == 0 { 40 } else { 0 }))
   filter = Filter { bell: 4, stroke: :back }
-  by_bell = break_down(analysis, filter, :bell)
+  by_bell = break_down(analysis, :every_row, filter, :bell)
   expect by_bell.map(group => group.summary?.lean() else -1) == [0, 0, 0, 40, 0, 0]
-  by_stroke = break_down(analysis, filter, :stroke)
+  by_stroke = break_down(analysis, :every_row, filter, :stroke)
   expect by_stroke.map(group => group.summary?.lean() else -1) == [0, 40]
-  expect break_down(analysis, filter, :after)[3].summary is none
+  expect break_down(analysis, :every_row, filter, :after)[3].summary is none
 }
 
 test "the share of clean strikes is 100% only if all of them are" {

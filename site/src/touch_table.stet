@@ -39,7 +39,7 @@ fn entry_for(touch: Touch, number: Int) -> Entry {
     :refused(reason, _) => Entry { ..entry, reason: words.reason(reason) }
     :judged(analysis) => {
       summary = summarize(analysis.blows) else panic("an analysis has strikes")
-      (first_pace, last_pace) = end_paces(analysis)
+      (first_pace, last_pace) = end_paces(analysis, :every_row)
       clean_percent = summary.clean_percent()
       Entry { ..entry, clean_percent, typical_miss: summary.typical_miss, first_pace, last_pace }
     }

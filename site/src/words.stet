@@ -97,6 +97,12 @@ pub fn reason(found: Reason) -> Text {
   }
 }
 
+// `broken` is how many of those rows were set aside as well.
+pub fn left_out(row_count: Int, broken: Int) -> Text {
+  aside = if broken > 0 { ", including {broken.with_commas()} set aside" } else { "" }
+  "{row_count.with_noun("row")} left out{aside}."
+}
+
 pub fn verdict(summary: Summary?) -> Text {
   found = summary else return "no strikes"
   "{found.count.with_noun("strike")}, usually {timing(found.lean())}, {found.stumbles.with_noun("stumble")}"
