@@ -121,6 +121,7 @@ test "a touch with no changes opens, says so and lists its ringers" {
   choose_file(tab, "B.csv", file)
   expect tab.is_visible("No changes") and text_of(tab, ".left-out") == "40 rows left out."
   expect tab.count(css(".overview, .square, .bar, .bin")) == 0
+  expect tab.count(css(".line.faded .disc")) == 72 and tab.count(css(".faded .dots")) == 6
   expect text_of(tab, ".who") == "Ann | Ben | Dan | Cat | Eve | Fay"
   expect tab.texts(css(".what")) == List.filled(6, "No strikes in changes")
   tab.click("Changes only")

@@ -67,6 +67,10 @@ text {
   stroke-dasharray: 3 3;
 }
 
+.faded {
+  opacity: 0.4;
+}
+
 .disc:focus:not(:focus-visible) {
   outline: none;
 }

@@ -72,7 +72,11 @@ view Rows() {
     }
     if session.filter.bell is some(bell) { <path class="blue-line" d={blue_line(bell)}/> }
     for line in session.passage key line.number() {
-      <g class="line" transform="translate(0 {row_y(line.number())})">
+      <g
+        class="line"
+        class.faded={session.is_left_out(line.number())}
+        transform="translate(0 {row_y(line.number())})"
+      >
         <Row line={line} width={@width} shown={@blows}/>
       </g>
     }
@@ -107,7 +111,8 @@ fn reason(faults: [Fault]) -> Text {
 }
 
 view Disc(blow: Blow, x: F64, stop: Stop) {
-  live tip = "Bell {blow.bell} in row {blow.row}: {words.timing(blow.error())}"
+  live aside = if session.is_left_out(blow.row) { " (left out)" } else { "" }
+  live tip = "Bell {blow.bell} in row {blow.row}: {words.timing(blow.error())}{@aside}"
 
   <g
     class="disc {tone(blow.error()).name}"

@@ -98,3 +98,21 @@ test "a practice of one row is shown whole, wherever the last one was left" {
   expect title(tab) == "Rows 1 to 1"
   expect tab.is_disabled("Earlier rows") and tab.is_disabled("Later rows")
 }
+
+test "with changes only, the roughest rows are in the changes, and the rounds are faded" {
+  set_time_limit(120s)
+  rows = List.filled(20, "123456"[..]) + plain_hunt.repeat(3)
+  tab = open_with(rung_with(rows, (row, place, _) => {
+    if (row, place) == (18, 3) { 80 } else if (row, place) == (40, 3) { 30 } else { 0 }
+  }))
+
+  expect title(tab) == "Rows 7 to 18" and tab.count(css(".line.faded")) == 0
+  tab.click("Changes only")
+  expect title(tab) == "Rows 29 to 40" and tab.count(css(".line.faded")) == 0
+  tab.click("Earlier rows")
+  expect tab.texts(css(".faded .row-number")) == ["17 H", "18 B", "19 H", "20 B"]
+  expect tab.attribute(css(".faded .is-stumble"), "data-tip")
+    == "Bell 3 in row 18: 80 ms late (left out)"
+  tab.click("Roughest")
+  expect title(tab) == "Rows 29 to 40"
+}

@@ -2,6 +2,7 @@
 import ./analysis { Analysis, Blow, JudgedRow }
 import ./plots { Span }
 import ./rows { Row }
+import ./scopes { Scope }
 
 pub const length = 12
 
@@ -46,6 +47,12 @@ pub fn roughest(blows: [Blow], span: Span) -> Int {
   }
 
   best
+}
+
+// The same, but it starts within the rows that count unless that would take it past the last row.
+pub fn roughest_in(blows: [Blow], analysis: Analysis, scope: Scope, span: Span) -> Int {
+  (:changes_only, some(found)) = (scope, analysis.changes) else return roughest(blows, span)
+  min(roughest(blows, Span { first: found.first, last: found.last }), last_start(span))
 }
 
 pub type Line = judged(JudgedRow) | set_aside(Row)

@@ -1,4 +1,4 @@
-import ./helpers { judged, known_strikes, plain_hunt, rung_with }
+import ./helpers { judged, known_strikes, plain_hunt, rung, rung_with }
 
 test "a passage starts at handstroke, and stays within the practice" {
   span = Span { first: 2, last: 41 }
@@ -29,4 +29,18 @@ test "a passage keeps its broken rows in their places" {
   passage = lines(judged(known_strikes()), 5)
   expect passage.map(line => line.number()) == List.filled_by(12, at => at + 5)
   expect passage.filter(line => line is :set_aside(_)).map(line => line.number()) == [7]
+}
+
+test "with changes only, the roughest passage is sought in the changes, and stays within the touch" {
+  (opening, changes, closing, start) =
+    each((20, 24, 20, 21), (21, 2, 20, 22), (20, 2, 1, 12), (2, 2, 2, 1), (20, 0, 0, 1))
+  analysis = judged(
+    rung(
+      List.filled(opening, "1234"[..])
+        + List.filled(changes, "2143"[..])
+        + List.filled(closing, "1234"[..])
+    )
+  )
+  scope = Scope.changes_only
+  expect roughest_in(scope.select(analysis), analysis, scope, Span(analysis)) == start
 }

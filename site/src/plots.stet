@@ -1,5 +1,5 @@
 // Works out the shapes of the histogram and the timeline.
-import ./analysis { Analysis, Blow }
+import ./analysis { Analysis, Blow, JudgedRow }
 import ./rows { RowNumber }
 import ./scales { Scale }
 import ./words
@@ -76,11 +76,11 @@ pub fn PaceRange.new(analysis: Analysis) -> PaceRange {
 }
 
 // An SVG path through the pace of each judged row, with a gap wherever rows were set aside.
-pub fn pace_line(analysis: Analysis, span: Span, range: PaceRange) -> Text {
+pub fn pace_line(judged: [JudgedRow], span: Span, range: PaceRange) -> Text {
   var path = ""
-  for at, row in analysis.rows {
+  for at, row in judged {
     y = (row.pace_us - range.quickest * 1000) * height / ((range.slowest - range.quickest) * 1000)
-    is_joined = at > 0 and analysis.rows[at - 1].number + 1 == row.number
+    is_joined = at > 0 and judged[at - 1].number + 1 == row.number
     path.add(
       if is_joined { "L{span.x(row.number, 0.5)} {y}" } else { "M{span.x(row.number, 0.5)} {y}h0" }
     )

@@ -18,8 +18,10 @@ pub live span = Span(practices.analysis)
 
 // Until someone moves the close-up, it goes to wherever the selected strikes are roughest.
 pub var chosen_start: Int? = none
-pub live passage_start = @chosen_start else passages.roughest(@selected, @span)
+pub live passage_start = @chosen_start else passages.roughest_in(@selected, practices.analysis, changes_switch.scope, @span)
 pub live passage = passages.lines(practices.analysis, @passage_start)
+
+pub fn is_left_out(row: Int) -> Bool { not changes_switch.scope.keeps(practices.analysis, row) }
 
 pub fn toggle(choice: Choice) { @filter = @filter.toggled(choice) }
 

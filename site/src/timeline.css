@@ -101,3 +101,7 @@ path {
   stroke-width: 5.5;
   opacity: 1;
 }
+
+.faded {
+  opacity: 0.3;
+}

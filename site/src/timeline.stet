@@ -1,5 +1,6 @@
 // The practice from start to finish: the beat that was fitted, and each strike's error against it.
 import ./analysis { Blow, stumble_ms }
+import ./changes_switch
 import ./filters { Filter }
 import ./passages
 import ./plots { PaceRange }
@@ -15,6 +16,7 @@ pub view Timeline() {
       "The band’s own pace, and a dot for each strike’s error. Stumbles fall outside the shading. "
       "A zigzag in the pace means that the band rings one stroke quicker than the other, which is nobody’s error. "
       "Click or drag to see any rows close up."
+      if changes_switch.scope == :changes_only { " The faded rows are left out." }
     </p>
     <div class="timeline">
       <PaceChart/>
@@ -66,12 +68,19 @@ view Scrubber() {
 
 view PaceChart() {
   live range = PaceRange(practices.analysis)
+  live kept = practices.analysis.rows.filter(row => not session.is_left_out(row.number))
 
   <div class="labels pace-labels">
     <span>"{@range.quickest} ms"</span><strong>"faster ↑"</strong><span>"{@range.slowest} ms"</span>
   </div>
   <Plot class="pace" aria-label="The pace of each row">
-    <path class="pace-line" d={plots.pace_line(practices.analysis, session.span, @range)}/>
+    if changes_switch.scope == :changes_only {
+      <path
+        class="pace-line faded"
+        d={plots.pace_line(practices.analysis.rows, session.span, @range)}
+      />
+    }
+    <path class="pace-line" d={plots.pace_line(@kept, session.span, @range)}/>
   </Plot>
 }
 
@@ -79,6 +88,7 @@ view ErrorChart() {
   live top = plots.error_y(stumble_ms, session.scale)
   live middle = plots.height / 2
   live everyone = dots(practices.analysis.blows)
+  live left_out = practices.analysis.blows.filter(blow => session.is_left_out(blow.row))
 
   <div class="labels error-labels">
     <strong class="late">"{session.scale.reach}+ late"</strong>
@@ -89,14 +99,21 @@ view ErrorChart() {
     <rect class="clean" y={@top} width={plots.width} height={plots.height - 2 * @top}/>
     <path class="beat" d="M0 {@middle}H{plots.width}"/>
     if session.filter != Filter {} { <path class="dots others" d={@everyone}/> }
-    <g class.chosen={session.filter != Filter {}}>
-      for shade in Tone.all {
-        blows = session.selected.filter(blow => tone(blow.error()) == shade)
-        <path class="dots {shade.name}" d={dots(blows.filter(blow => not blow.is_stumble()))}/>
-        <path class="dots stumbles {shade.name}" d={dots(blows.filter(blow => blow.is_stumble()))}/>
-      }
-    </g>
+    if changes_switch.scope == :changes_only {
+      <g class="faded"><Dots selected={session.filter.select(@left_out)}/></g>
+    }
+    <Dots selected={session.selected}/>
   </Plot>
+}
+
+view Dots(selected: [Blow]) {
+  <g class.chosen={session.filter != Filter {}}>
+    for shade in Tone.all {
+      blows = selected.filter(blow => tone(blow.error()) == shade)
+      <path class="dots {shade.name}" d={dots(blows.filter(blow => not blow.is_stumble()))}/>
+      <path class="dots stumbles {shade.name}" d={dots(blows.filter(blow => blow.is_stumble()))}/>
+    }
+  </g>
 }
 
 fn dots(blows: [Blow]) -> Text {

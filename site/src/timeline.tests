@@ -1,5 +1,5 @@
 import test_tabs { BrowserTab, css, open_tab, role, wait }
-import ./helpers { known_strikes, open_with, style_of, wobbly_strikes }
+import ./helpers { known_strikes, open_with, plain_hunt, rung_with, style_of, wobbly_strikes }
 import ./rows { Strike }
 
 with test_tabs
@@ -90,4 +90,23 @@ test "filtering moves neither the beat nor any strike's dot" {
 test "the timeline says what a zigzag in the pace means" {
   expect open_with(known_strikes())
     .has_text(css(".panel:has(.timeline) .hint"), "A zigzag in the pace means")
+}
+
+// There are 20 rows, which are 60 units wide, and the changes are rows 5 to 15.
+test "the rows that are left out are drawn where they were, but faded" {
+  set_time_limit(120s)
+  rounds = List.filled(4, "123456"[..])
+  tab = open_with(rung_with(rounds + plain_hunt + rounds, (row, place, _) => {
+    if place == 3 and row is 3 | 9 | 16 { 60 } else { 0 }
+  }))
+
+  pace = path(tab, ".pace-line")
+  expect path(tab, ".stumbles.late") == "M145 20h0M505 20h0M925 20h0"
+    and tab.count(css(".faded")) == 0
+  tab.click("Changes only")
+  expect path(tab, ".faded .stumbles.late") == "M145 20h0M925 20h0"
+  expect path(tab, ".errors > g > .stumbles.late") == "M505 20h0"
+  expect path(tab, ".pace-line.faded") == pace
+  expect path(tab, ".pace-line:not(.faded)")
+    == "M270 80h0{List.filled_by(10, at => "L{330 + 60 * at} 80").join("")}"
 }
