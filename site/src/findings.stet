@@ -3,26 +3,27 @@ import ./habits { Habit, is_strongest }
 import ./nights { Night }
 import ./ringers { Ringer }
 import ./rows { every_bell }
+import ./scopes { Scope }
 import ./summaries { Summary, summarize }
 import ./suspects { Suspect, may_be_the_bell }
 
-// `overall` is none if none of their strikes was judged. The habit's situation names no bell.
+// `overall` is none if none of their strikes counts. The habit's situation names no bell.
 pub data Finding { key name: Text, overall: Summary?, habit: Habit?, may_be_the_bell: Bool }
 
 pub data Findings { ringers: List<Finding>, suspects: List<Suspect>, unnamed_strikes: Int }
 
-pub fn Findings.new(night: Night) -> Findings {
-  spec everyone = ringers.band_of(night)
+pub fn Findings.new(night: Night, scope: Scope) -> Findings {
+  spec everyone = ringers.band_of(night, scope)
   claim result.suspects == suspects.find(everyone)
   claim result.ringers.size == everyone.size
   claim every at, ringer in everyone { is_about(result.ringers[at], ringer, result.suspects) }
 
-  band = ringers.band_of(night)
+  band = ringers.band_of(night, scope)
   found = suspects.find(band)
   Findings {
     ringers: band.map(ringer => finding_for(ringer, found)),
     suspects: found,
-    unnamed_strikes: ringers.unnamed_strikes(night),
+    unnamed_strikes: ringers.unnamed_strikes(night, scope),
   }
 }
 

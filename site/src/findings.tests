@@ -6,14 +6,16 @@ import ./rows { Bell, Strike }
 import ./touches { Fault, Touch }
 
 fn suspects_in(night: Night) -> List<Text> {
-  Findings(night).suspects.map(suspect => {
+  Findings(night, :every_row).suspects.map(suspect => {
     witnesses = suspect.witnesses.map(witness => "{witness.name} {witness.summary.lean()}")
     "{suspect.bell} {suspect.side.name} at {suspect.stroke.name}: {witnesses.join(", ")}"
   })
 }
 
 fn marked_in(night: Night) -> List<Text> {
-  Findings(night).ringers.filter(finding => finding.may_be_the_bell).map(finding => finding.name)
+  Findings(night, :every_row).ringers
+    .filter(finding => finding.may_be_the_bell)
+    .map(finding => finding.name)
 }
 
 fn is_clear(night: Night) -> Bool {
@@ -105,8 +107,8 @@ test "a habit is marked if half of its strikes were on a suspect bell and stroke
 }
 
 test "a bell that's suspect on the other side doesn't excuse a habit" {
-  suspect = Findings(night_of(odd_four())).suspects[0]
-  dan = ringers.band_of(night_of(odd_four()))[3]
+  suspect = Findings(night_of(odd_four()), :every_row).suspects[0]
+  dan = ringers.band_of(night_of(odd_four()), :every_row)[3]
   habit = dan.habit() else panic("Dan has a habit")
   expect may_be_the_bell(habit, dan.blows, [suspect])
   expect not may_be_the_bell(habit, dan.blows, [Suspect { ..suspect, side: :early }])
@@ -137,7 +139,7 @@ fn moving_round(seed: Int) -> Night {
 
 test "a habit that shows eight times in a touch is found over six, and nobody else is blamed" {
   set_time_limit(120s)
-  nights = List.filled_by(100, seed => Findings(moving_round(seed)))
+  nights = List.filled_by(100, seed => Findings(moving_round(seed), :every_row))
   sizes = nights.filter_map(night => {
     habit = try night.ringers[1].habit
     if habit.situation == Filter { place: 1 } and habit.summary.count == 48 {
@@ -189,14 +191,14 @@ test "every judged strike is counted once, for its ringer or as having no name" 
       .flat_map(touch => touch)
   )
 
-  found = Findings(night)
+  found = Findings(night, :every_row)
   expect found.ringers.map(finding => finding.name)
     == band.filter(name => drawn.any(touch => touch.ringers().has(name)))
   for finding in found.ringers {
     ropes = drawn.map(touch => touch.ringers().count(name => name == finding.name))
     expect finding.overall?.count
       == List.filled_by(drawn.size, at => ropes[at] * drawn[at].rows_judged()).sum()
-    expect ringers.turns(finding.name, night, Filter {}).size == ropes.sum()
+    expect ringers.turns(finding.name, night, :every_row, Filter {}).size == ropes.sum()
   }
 
   expect found.unnamed_strikes + found.ringers.sum(finding => finding.overall?.count else 0)

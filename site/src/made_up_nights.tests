@@ -42,7 +42,7 @@ pub fn night_of(night: [Text]) -> Night {
 
 // Each habit, as whose it is, its situation, its size, and so many times in so many.
 pub fn habits_in(night: Night) -> List<(Text, Filter, Int, Int, Int)> {
-  band_of(night).filter_map(ringer => {
+  band_of(night, :every_row).filter_map(ringer => {
     habit = try ringer.habit()
     (ringer.name, habit.situation, habit.summary.lean(), habit.agreeing(), habit.summary.count)
   })

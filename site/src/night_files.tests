@@ -3,7 +3,9 @@ import ./rows { Strike }
 import ./touches { Touch, late }
 
 fn rows_of(night: Night) -> List<(Text, Int, Int)> {
-  night.touches.map(touch => (touch.recording.name, touch.rows_judged(), touch.rows_set_aside()))
+  night.touches.map(
+    touch => (touch.recording.name, touch.rows_judged(:every_row), touch.rows_set_aside(:every_row))
+  )
 }
 
 fn is_faultless(touch: nights.Touch) -> Bool {
@@ -32,7 +34,7 @@ fn mixed(longer: [Text], shorter: [Text]) -> List<Text> {
 test "an evening on six and eight keeps its rows, even with its lines mixed together" {
   night = night_of(each(six() + eight(), mixed(six(), eight())))
   expect rows_of(night) == [("Six", 120, 0), ("Eight", 39, 1)]
-  expect (night.rows_judged(), night.rows_set_aside()) == (159, 1)
+  expect (night.rows_judged(:every_row), night.rows_set_aside(:every_row)) == (159, 1)
   expect night.touches.all(is_faultless) and reopened(night) == night
 }
 
@@ -59,7 +61,8 @@ test "a touch that can't be judged is kept with its reason, and so is an empty f
   ])
   expect rows_of(night)[2..] == [("Three", 0, 10), ("b.csv", 0, 0)]
   expect night.touches[2].outcome == :refused(:bad_rows(:too_few_bells), [1, 2, 3])
-  expect (night.rows_judged(), night.rows_set_aside()) == (159, 11) and reopened(night) == night
+  expect (night.rows_judged(:every_row), night.rows_set_aside(:every_row)) == (159, 11)
+    and reopened(night) == night
 }
 
 expect night_of(three("A") + three("B")) fails Refused {
@@ -111,7 +114,7 @@ test "the limit on touches covers all the files together" {
     text: lone_file_of(lines("", rounds(2))),
   })
 
-  expect read(files[..100]).rows_judged() == 200
+  expect read(files[..100]).rows_judged(:every_row) == 200
   expect read(files) fails Refused { file: none, why: "A night can have up to 100 touches." }
 }
 

@@ -1,7 +1,8 @@
 // A night of several touches, and the way from it to each one's dashboard and back.
 import icons { Icon }
+import ./changes_switch { ChangesSwitch }
 import ./filters { Filter }
-import ./overview { NightOverview }
+import ./overview { NightLeftOut, NightOverview }
 import ./practices
 import ./ringer_list { RingerList }
 import ./session
@@ -28,12 +29,15 @@ fn go_back() {
 }
 
 pub view NightPage() {
+  <ChangesSwitch>
+    <NightLeftOut night={practices.opened.night} scope={changes_switch.scope}/>
+  </ChangesSwitch>
   <div class="heading">
     <hgroup>
       <h2>{practices.opened.title}</h2>
       <p>{practices.opened.note}</p>
     </hgroup>
-    <NightOverview night={practices.opened.night}/>
+    <NightOverview night={practices.opened.night} scope={changes_switch.scope}/>
   </div>
   <div class="night">
     <TouchTable/>

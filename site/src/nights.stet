@@ -2,6 +2,7 @@
 import ./analysis { Analysis, Blow, CannotJudge }
 import ./recording { BadTimes, Recording, Times }
 import ./rows { Bell, Practice, most_rows }
+import ./scopes { Scope, counted }
 
 pub const most_touches = 100
 
@@ -52,21 +53,38 @@ pub fn Touch.bells(self) -> List<Bell> {
   }
 }
 
-// The strikes that were judged.
-pub fn Touch.blows(self) -> [Blow] {
-  if @outcome is :judged(analysis) { analysis.blows[..] } else { [] }
+// The judged strikes that count.
+pub spec fn counted_in(touch: Touch, scope: Scope) -> [Blow] {
+  if touch.outcome is :judged(analysis) { counted(analysis, scope) } else { [] }
+}
+
+pub fn Touch.blows(self, scope: Scope) -> List<Blow> {
+  claim result == counted_in(self, scope)
+
+  if @outcome is :judged(analysis) { scope.select(analysis) } else { [] }
 }
 
 pub fn Touch.ringer_of(self, bell: Bell) -> read Text? { @recording.ringers.get(bell) }
 
-pub fn Touch.rows_judged(self) -> Int {
-  if @outcome is :judged(analysis) { analysis.rows.size } else { 0 }
+pub fn Touch.rows_judged(self, scope: Scope) -> Int {
+  if @outcome is :judged(analysis) { scope.rows_judged(analysis) } else { 0 }
 }
 
-pub fn Touch.rows_set_aside(self) -> Int {
-  claim result >= 0 and result + @rows_judged() == @recording.row_count()
+pub fn Touch.rows_left_out(self, scope: Scope) -> Int {
+  claim if scope == :every_row { result == 0 }
 
-  if @outcome is :judged(analysis) { analysis.practice.broken.size } else { @recording.row_count() }
+  if @outcome is :judged(analysis) { scope.rows_left_out(analysis) } else { 0 }
+}
+
+pub fn Touch.rows_set_aside(self, scope: Scope) -> Int {
+  claim result >= 0
+    and result + @rows_judged(scope) + @rows_left_out(scope) == @recording.row_count()
+
+  if @outcome is :judged(analysis) {
+    scope.rows_set_aside(analysis)
+  } else {
+    @recording.row_count()
+  }
 }
 
 pub type Night { pub readonly touches: List<Touch> }
@@ -112,10 +130,19 @@ pub fn Night.first_judged(self) -> Int {
   @touches.find_where(touch => touch.is_judged()) else panic("a night has a judged touch")
 }
 
-pub fn Night.rows_judged(self) -> Int { @touches.sum(touch => touch.rows_judged()) }
+pub fn Night.rows_judged(self, scope: Scope) -> Int {
+  @touches.sum(touch => touch.rows_judged(scope))
+}
 
-pub fn Night.rows_set_aside(self) -> Int {
-  claim result + @rows_judged() == @touches.sum(touch => touch.recording.row_count())
+pub fn Night.rows_left_out(self, scope: Scope) -> Int {
+  claim if scope == :every_row { result == 0 }
 
-  @touches.sum(touch => touch.rows_set_aside())
+  @touches.sum(touch => touch.rows_left_out(scope))
+}
+
+pub fn Night.rows_set_aside(self, scope: Scope) -> Int {
+  claim result + @rows_judged(scope) + @rows_left_out(scope)
+    == @touches.sum(touch => touch.recording.row_count())
+
+  @touches.sum(touch => touch.rows_set_aside(scope))
 }

@@ -7,18 +7,18 @@ fn touch_of(times: Times) -> Touch { Touch(Recording { name: "A", times, ringers
 test "a touch is judged as its strikes are alone" {
   touch = touch_of(:usable(known_strikes()))
   expect touch.outcome == :judged(judged(known_strikes()))
-  expect (touch.rows_judged(), touch.rows_set_aside()) == (118, 2)
+  expect (touch.rows_judged(:every_row), touch.rows_set_aside(:every_row)) == (118, 2)
 }
 
 test "a touch that can't be judged has every row set aside, with those that it skips" {
   few = touch_of(:usable(rung(["123", "", "123"])))
   expect few.outcome == :refused(:bad_rows(:too_few_bells), [1, 2, 3])
-  expect (few.rows_judged(), few.rows_set_aside()) == (0, 3)
+  expect (few.rows_judged(:every_row), few.rows_set_aside(:every_row)) == (0, 3)
 
   entries = [Entry { row: 9, bell: 1, time_ms: 0.2 }, Entry { row: 5, bell: 1, time_ms: 0.0 }]
   fast = touch_of(:unusable(:too_fast, entries))
-  expect (fast.rows_judged(), fast.rows_set_aside()) == (0, 5)
-  expect touch_of(:unusable(:no_strikes, [])).rows_set_aside() == 0
+  expect (fast.rows_judged(:every_row), fast.rows_set_aside(:every_row)) == (0, 5)
+  expect touch_of(:unusable(:no_strikes, [])).rows_set_aside(:every_row) == 0
 }
 
 fn night_of(touches: [List<Strike>]) -> Night {
@@ -27,7 +27,7 @@ fn night_of(touches: [List<Strike>]) -> Night {
 
 test "a night counts the rows of every touch, and needs just one that can be judged" {
   night = night_of([rung(["123", "123"]), known_strikes(), rung(["1234", "124", "1234"])])
-  expect (night.rows_judged(), night.rows_set_aside()) == (120, 5)
+  expect (night.rows_judged(:every_row), night.rows_set_aside(:every_row)) == (120, 5)
   expect night_of([rung(["123"]), rung(["1234", "1235"])]) fails Refusal.nothing_to_judge(
     "A",
     :bad_rows(:too_few_bells),
@@ -35,7 +35,7 @@ test "a night counts the rows of every touch, and needs just one that can be jud
 }
 
 test "a night may have 100 touches, and no more" {
-  expect night_of(List.filled(100, rung(["123456", "123456"]))).rows_judged() == 200
+  expect night_of(List.filled(100, rung(["123456", "123456"]))).rows_judged(:every_row) == 200
   expect night_of(List.filled(101, rung(["123456", "123456"]))) fails Refusal.too_many_touches
 }
 
@@ -47,6 +47,6 @@ fn ends(last: Int) -> List<Strike> {
 
 test "a night may have 100,000 rows, and no more, counting those that are skipped" {
   night = night_of([ends(50_000), ends(50_000)])
-  expect (night.rows_judged(), night.rows_set_aside()) == (4, 99_996)
+  expect (night.rows_judged(:every_row), night.rows_set_aside(:every_row)) == (4, 99_996)
   expect night_of([ends(50_000), ends(50_001)]) fails Refusal.too_many_rows
 }

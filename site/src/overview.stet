@@ -68,13 +68,23 @@ pub view LeftOut(analysis: Analysis, scope: Scope) {
   }
 }
 
-pub view NightOverview(night: Night) {
+pub view NightLeftOut(night: Night, scope: Scope) {
+  live broken = night.rows_set_aside(:every_row) - night.rows_set_aside(scope)
+
+  {words.left_out(night.rows_left_out(scope), @broken)}
+}
+
+pub view NightOverview(night: Night, scope: Scope) {
+  live extent = if scope == :every_row { "all night" } else { "apart from those left out" }
+
   <dl class="overview">
     <Figure name="Touches" value="{night.touches.size}">
       "{night.touches.count(touch => touch.is_judged())} judged"
     </Figure>
-    <Figure name="Rows judged" value={night.rows_judged().with_commas()}>"all night"</Figure>
-    <Figure name="Rows set aside" value={night.rows_set_aside().with_commas()}>"all night"</Figure>
+    <Figure name="Rows judged" value={night.rows_judged(scope).with_commas()}>{@extent}</Figure>
+    <Figure name="Rows set aside" value={night.rows_set_aside(scope).with_commas()}>
+      {@extent}
+    </Figure>
   </dl>
 }
 

@@ -1,5 +1,6 @@
 // Names each ringer's most consistent habit of the night. Choosing one shows it touch by touch.
 import icons { Icon }
+import ./changes_switch
 import ./filters { Filter }
 import ./findings { Finding }
 import ./habit_list { HabitStory }
@@ -50,7 +51,7 @@ view Ringer(finding: Finding, nth: Int) {
 
 view Turns(finding: Finding) {
   live situation = finding.habit?.situation else Filter {}
-  live turns = ringers.turns(finding.name, practices.opened.night, @situation)
+  live turns = ringers.turns(finding.name, practices.opened.night, changes_switch.scope, @situation)
   live scale = Scale.around(@turns.filter_map(turn => turn.summary?.errors))
 
   <div class="turns">

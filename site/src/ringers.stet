@@ -3,40 +3,43 @@ import extra/text_order
 import ./analysis { Blow }
 import ./filters { Filter }
 import ./habits { Habit, is_strongest, strongest_in }
-import ./nights { Night, Touch }
+import ./nights { Night, Touch, counted_in }
 import ./rows { Bell, every_bell }
+import ./scopes { Scope }
 import ./summaries { Summary, summarize }
 
-// `blows` is all of their judged strikes.
+// `blows` is all of their judged strikes that count.
 pub data Ringer { name: Text, blows: List<Blow> }
 
-pub fn band_of(night: Night) -> List<Ringer> {
+pub fn band_of(night: Night, scope: Scope) -> List<Ringer> {
   claim result.map(ringer => ringer.name) == names(night)
 
   // A strike counts for whoever rang that bell in that touch, and nobody else.
-  claim every ringer in result { ringer.blows == rung_by(ringer.name, night) }
+  claim every ringer in result { ringer.blows == rung_by(ringer.name, night, scope) }
 
-  names(night).map(name => Ringer { name, blows: blows_of(name, night) })
+  names(night).map(name => Ringer { name, blows: blows_of(name, night, scope) })
 }
 
 // The judged strikes of whichever bells had this ringer in each touch.
-spec fn rung_by(name: Str, night: Night) -> [Blow] {
-  night.touches.flat_map(touch => touch.blows().filter(blow => touch.ringer_of(blow.bell) == name))
+spec fn rung_by(name: Str, night: Night, scope: Scope) -> [Blow] {
+  night.touches.flat_map(
+    touch => counted_in(touch, scope).filter(blow => touch.ringer_of(blow.bell) == name)
+  )
 }
 
-fn blows_of(name: Str, night: Night) -> List<Blow> {
-  claim result == rung_by(name, night)
+fn blows_of(name: Str, night: Night, scope: Scope) -> List<Blow> {
+  claim result == rung_by(name, night, scope)
 
-  night.touches.flat_map(touch => blows_in(touch, name))
+  night.touches.flat_map(touch => blows_in(touch, name, scope))
 }
 
-fn blows_in(touch: Touch, name: Str) -> List<Blow> {
-  claim result == touch.blows().filter(blow => touch.ringer_of(blow.bell) == name)
+fn blows_in(touch: Touch, name: Str, scope: Scope) -> List<Blow> {
+  claim result == counted_in(touch, scope).filter(blow => touch.ringer_of(blow.bell) == name)
 
   // Each touch may have a band of its own, so those that they sat out aren't searched.
   bells = bells_of(name, touch)
   if bells.is_empty() { return [] }
-  touch.blows().filter(blow => bells.has(blow.bell))
+  touch.blows(scope).filter(blow => bells.has(blow.bell))
 }
 
 // A ringer may have two, as on handbells.
@@ -70,8 +73,8 @@ fn names_in(touch: Touch) -> List<Text> {
   every_bell.filter_map(bell => copy touch.ringer_of(bell))
 }
 
-pub fn unnamed_strikes(night: Night) -> Int {
-  night.touches.sum(touch => touch.blows().count(blow => touch.ringer_of(blow.bell) is none))
+pub fn unnamed_strikes(night: Night, scope: Scope) -> Int {
+  night.touches.sum(touch => touch.blows(scope).count(blow => touch.ringer_of(blow.bell) is none))
 }
 
 // Its situation names no bell. A place or a bell that they never met has no strikes, so trying all
@@ -86,13 +89,13 @@ pub fn Ringer.habit(self) -> Habit? {
 // picks out the strikes that `summary` describes, and there may be none.
 pub data Turn { touch: Int, bell: Bell, filter: Filter, summary: Summary? }
 
-pub fn turns(name: Str, night: Night, situation: Filter) -> List<Turn> {
+pub fn turns(name: Str, night: Night, scope: Scope, situation: Filter) -> List<Turn> {
   // There's one for just each touch and bell that they rang.
   claim every turn in result {
     0 <= turn.touch < night.touches.size
       and night.touches[turn.touch].ringer_of(turn.bell) == name
       and turn.filter == Filter { ..situation, bell: turn.bell }
-      and turn.summary == summarize(turn.filter.select(night.touches[turn.touch].blows()))
+      and turn.summary == summarize(turn.filter.select(night.touches[turn.touch].blows(scope)))
   }
 
   claim every at, touch in night.touches {
@@ -107,7 +110,12 @@ pub fn turns(name: Str, night: Night, situation: Filter) -> List<Turn> {
   for at, touch in night.touches {
     for bell in bells_of(name, touch) {
       filter = Filter { ..situation, bell }
-      found.push(Turn { touch: at, bell, filter, summary: summarize(filter.select(touch.blows())) })
+      found.push(Turn {
+        touch: at,
+        bell,
+        filter,
+        summary: summarize(filter.select(touch.blows(scope))),
+      })
     }
   }
 
@@ -115,8 +123,8 @@ pub fn turns(name: Str, night: Night, situation: Filter) -> List<Turn> {
 }
 
 // Nobody answers for a strike that another ringer made, or that has no name, or that wasn't judged.
-pub proof fn nobody_takes_anothers_strike(night: Night, ringer: Ringer, blow: Blow) {
-  require band_of(night).has(ringer) and ringer.blows.has(blow)
+pub proof fn nobody_takes_anothers_strike(night: Night, scope: Scope, ringer: Ringer, blow: Blow) {
+  require band_of(night, scope).has(ringer) and ringer.blows.has(blow)
   claim any touch in night.touches {
     touch.outcome is :judged(analysis)
       and analysis.blows.has(blow)

@@ -6,13 +6,15 @@ import ./samples { Sample }
 import ./touches { late }
 
 fn turns_of(name: Str, night: Night, situation: Filter) -> List<(Int, Int, Int?, Int?)> {
-  turns(name, night, situation)
+  turns(name, night, :every_row, situation)
     .map(turn => (turn.touch, Int(turn.bell), turn.summary?.lean(), turn.summary?.count))
 }
 
 test "nobody has a habit on a faultless night" {
   night = night_of(six() + eight())
-  expect names(night) == band and habits_in(night).is_empty() and unnamed_strikes(night) == 0
+  expect names(night) == band
+    and habits_in(night).is_empty()
+    and unnamed_strikes(night, :every_row) == 0
 }
 
 test "a habit that's too brief in each touch shows over the night, on any bell" {
@@ -28,7 +30,7 @@ test "a habit that's too brief in each touch shows over the night, on any bell" 
 
 test "strikes with no name count for nobody, not even whoever rang that bell before" {
   night = night_of(ben_moves(in_second: []))
-  expect habits_in(night).is_empty() and unnamed_strikes(night) == 72
+  expect habits_in(night).is_empty() and unnamed_strikes(night, :every_row) == 72
 }
 
 test "a habit isn't passed on to whoever takes that rope, and a place wins a tie" {
@@ -52,7 +54,7 @@ test "a ringer who keeps to one bell has the habit that the bell has" {
   night = Night([each(Sample.all).recording()])
   :judged(analysis) = night.touches[0].outcome else panic("every sample can be judged")
   for bell, name in night.touches[0].recording.ringers {
-    expect Ringer { name, blows: blows_of(name, night) }.habit()
+    expect Ringer { name, blows: blows_of(name, night, :every_row) }.habit()
       == strongest_habit(analysis, bell).map(habit => {
         Habit { ..habit, situation: Filter { ..habit.situation, bell: none } }
       })
@@ -64,5 +66,5 @@ test "a ringer may have two bells, or only a touch that wasn't judged" {
   expect names(night) == ["Al", "al", "Ann", "Ben", "Cat", "Émile", "Zoë"]
   expect turns_of("al", night, Filter {}) == [(0, 1, 0, 4), (0, 2, 0, 4)]
   expect turns_of("Ann", night, Filter {}) == [(1, 1, none, none)]
-  expect blows_of("al", night).size == 8 and unnamed_strikes(night) == 4
+  expect blows_of("al", night, :every_row).size == 8 and unnamed_strikes(night, :every_row) == 4
 }

@@ -18,7 +18,10 @@ pub live span = Span(practices.analysis)
 
 // Until someone moves the close-up, it goes to wherever the selected strikes are roughest.
 pub var chosen_start: Int? = none
-pub live passage_start = @chosen_start else passages.roughest_in(@selected, practices.analysis, changes_switch.scope, @span)
+
+pub live passage_start = @chosen_start
+  else passages.roughest_in(@selected, practices.analysis, changes_switch.scope, @span)
+
 pub live passage = passages.lines(practices.analysis, @passage_start)
 
 pub fn is_left_out(row: Int) -> Bool { not changes_switch.scope.keeps(practices.analysis, row) }
@@ -41,7 +44,7 @@ pub var touch_order = ""
 
 pub fn order_touches(sort: Str) { @touch_order = sort }
 
-pub live findings = Findings(practices.opened.night)
+pub live findings = Findings(practices.opened.night, changes_switch.scope)
 
 pub var chosen_ringer: Text? = none
 

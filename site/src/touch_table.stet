@@ -1,22 +1,26 @@
 // Lists the night's touches with their figures. Choosing one opens its dashboard.
 import fields
 import extra/data_table
+import ./changes_switch
 import ./filters { Filter }
 import ./night_page
 import ./nights { Touch }
 import ./overview { end_paces }
 import ./practices
+import ./scopes { Scope }
 import ./session
 import ./summaries { summarize }
 import ./words
 
-// A touch that wasn't judged has a reason in place of its last four figures.
+// A touch that wasn't judged has a reason in place of its last four figures, and one with no
+// changes has neither.
 data Entry {
   number: Int,
   name: Text,
   bells: Text,
   judged: Int,
   set_aside: Int,
+  left_out: Int,
   reason: Text? = none,
   clean_percent: Int? = none,
   typical_miss: Int? = none,
@@ -26,20 +30,21 @@ data Entry {
 
 Entry is fields.Fields
 
-fn entry_for(touch: Touch, number: Int) -> Entry {
+fn entry_for(touch: Touch, number: Int, scope: Scope) -> Entry {
   entry = Entry {
     number,
     name: touch.recording.name,
     bells: words.bells(touch.bells()),
-    judged: touch.rows_judged(),
-    set_aside: touch.rows_set_aside(),
+    judged: touch.rows_judged(scope),
+    set_aside: touch.rows_set_aside(scope),
+    left_out: touch.rows_left_out(scope),
   }
 
   match touch.outcome {
     :refused(reason, _) => Entry { ..entry, reason: words.reason(reason) }
     :judged(analysis) => {
-      summary = summarize(analysis.blows) else panic("an analysis has strikes")
-      (first_pace, last_pace) = end_paces(analysis, :every_row)
+      summary = summarize(scope.select(analysis)) else return entry
+      (first_pace, last_pace) = end_paces(analysis, scope)
       clean_percent = summary.clean_percent()
       Entry { ..entry, clean_percent, typical_miss: summary.typical_miss, first_pace, last_pace }
     }
@@ -48,15 +53,17 @@ fn entry_for(touch: Touch, number: Int) -> Entry {
 
 // This outlasts the view, so that coming back from a touch doesn't sum up the night again.
 live entries = List.filled_by(practices.opened.night.touches.size, at => {
-  entry_for(practices.opened.night.touches[at], at + 1)
+  entry_for(practices.opened.night.touches[at], at + 1, changes_switch.scope)
 })
 
 pub view TouchTable() {
+  live is_every_row = changes_switch.scope == :every_row
   live columns = [
     data_table.column("name", "Touch", cell_class: "wrap"),
     data_table.column("bells", "Bells"),
     data_table.column("judged", "Rows judged"),
     data_table.column("set_aside", "Set aside"),
+    data_table.column("left_out", "Left out", hidden: @is_every_row),
     data_table.column("clean_percent", "Clean strikes"),
     data_table.column("typical_miss", "Typical miss"),
     data_table.column("first_pace", "Pace"),
@@ -95,6 +102,7 @@ view Name(entry: Entry) {
     >
       {entry.name}
     </button>
+    if entry.clean_percent is none { <small>"No changes"</small> }
   }
 }
 
@@ -103,6 +111,7 @@ fn figure(entry: Entry, field: Str) -> Text? {
     "bells" => if entry.bells.is_empty() { none } else { entry.bells }
     "judged" => entry.judged.with_commas()
     "set_aside" => entry.set_aside.with_commas()
+    "left_out" => entry.left_out.with_commas()
     "clean_percent" => "{try entry.clean_percent}%"
     "typical_miss" => "{try entry.typical_miss} ms"
     "first_pace" => "{try entry.first_pace} → {try entry.last_pace} ms"
