@@ -3,13 +3,12 @@
   flex-wrap: wrap;
   align-items: center;
   gap: 0 0.75rem;
-  margin-block: -0.4rem;
+  margin-block: -0.3rem -0.5rem;
 }
 
 label {
-  min-height: 2rem;
-  align-items: center;
   margin: 0;
+  padding-block: 0.45rem;
   font-weight: 600;
 }
 

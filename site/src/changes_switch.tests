@@ -1,4 +1,4 @@
-import test_tabs { BrowserTab, css, open_tab }
+import test_tabs { BrowserTab, css, open_blank_tab, open_tab }
 import ./filters { Filter }
 import ./helpers { choose_file, judged }
 import ./made_up_nights { dragging, lines, lone_file_of, rounds, swapped }
@@ -154,4 +154,24 @@ test "the keyboard works the switch, which stays on from one practice to the nex
   tab.click("The runaway")
   expect tab.is_checked("Changes only")
   expect text_of(tab, ".left-out") == "9 rows left out. The changes are rows 7 to 173."
+}
+
+test "on a phone the switch is on the first screen, and a tap works it" {
+  set_time_limit(120s)
+  tab = open_blank_tab()
+  tab.add_touch_screen()
+  tab.resize(360, 800)
+  tab.visit("/")
+  tab.tap(each("Tuesday practice", "A whole night"))
+  label = tab.bounding_box(css(".changes-switch label"))
+  expect label.height >= 32.0 and label.y + label.height < 800.0
+  tab.tap(css(".changes-switch label"))
+  expect tab.is_checked("Changes only") and not tab.overflows_horizontally(css("html"))
+}
+
+test "the help explains the switch" {
+  set_time_limit(120s)
+  tab = open_tab("/")
+  tab.click("How it works")
+  expect tab.has_text(css("dialog"), "The “Changes only” switch leaves out every row before")
 }

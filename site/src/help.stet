@@ -39,6 +39,14 @@ view Help(on.close) {
       "A habit needs {fewest_strikes} strikes, a usual error of {least_lean_ms} ms, and three strikes in four on the same side. "
       "It also has to stand out from that ringer’s ordinary scatter."
     </p>
+    <h3>"Changes only"</h3>
+    <p>
+      "A touch starts and ends in rounds, with the bells in rising order of number, and those can hide how people strike in the changes. "
+      "The “Changes only” switch leaves out every row before the first complete row that isn’t rounds, and after the last. "
+      "Rounds in between stay in, and two bells that cross by mistake count as a change. "
+      "The habits, charts and figures then describe just the changes, for a touch and for the night, and a touch with no changes is left out whole. "
+      "The timeline and the close-up show the other rows faded. The beat and the pause still come from every complete row, and Download gives every row."
+    </p>
     <h3>"Your own ringing"</h3>
     <p>
       "The practices here are made up. To look at another, open or drop a CSV file with a line for each strike. "

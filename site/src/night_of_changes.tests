@@ -1,4 +1,4 @@
-import test_tabs { BrowserTab, css }
+import test_tabs { BrowserTab, css, open_tab }
 import ./filters { Filter }
 import ./made_up_nights { dragging, lines, open_night, rounds, swapped }
 import ./rows { Bell }
@@ -91,4 +91,15 @@ test "the table, the totals and the unnamed strikes follow the switch, and every
   expect table_of(tab)[0].starts_with("C ")
   tab.click("Changes only")
   expect table_of(tab) == table and tab.texts(css(".overview .value")) == totals
+}
+
+test "the table has room for its extra column on a laptop" {
+  set_time_limit(120s)
+  tab = open_tab("/")
+  tab.resize(each(900, 1220, 1250, 1280), 800)
+  tab.click("A whole night")
+  tab.click("Changes only")
+  (panel, pace) =
+    (tab.bounding_box(css("#touches")), tab.bounding_box(css("tr:first-child td:last-child")))
+  expect pace.x + pace.width <= panel.x + panel.width
 }

@@ -1,7 +1,8 @@
 import ./changes { Changes }
+import ./habits { strongest_habit }
 import ./helpers { judged, rung }
 import ./rows { Strike }
-import ./touches { bob_minor }
+import ./touches { Fault, Touch, bob_minor }
 
 fn tally(scope: Scope, analysis: Analysis) -> (Int, Int, Int) {
   (scope.rows_judged(analysis), scope.rows_set_aside(analysis), scope.rows_left_out(analysis))
@@ -86,4 +87,25 @@ test "the switch keeps what's left once both ends are trimmed by hand" (
   expect tally(:changes_only, analysis)
     == (kept.size / 4, left.size - kept.size / 4, drawn.size - left.size)
   expect Scope.every_row.select(analysis) == analysis.blows
+}
+
+// These are the figures that README.md gives.
+test "a treble who leads early once the changes start is named when the rounds are left out" {
+  set_time_limit(120s)
+  at_lead = Filter { bell: 1, place: 1 }
+  faults: List<Fault> = [Fault { bell: 1, ms: -60, situation: at_lead }]
+  touch = Touch { ..bob_minor, scatter: 15.0, faults, spell: (21, 139) }
+  drawn = List.filled_by(100, seed => judged(touch.ring(seed)))
+  named = Scope.all.map(scope => {
+    drawn.count(analysis => strongest_habit(analysis, 1, scope: scope)?.situation == at_lead)
+  })
+
+  // Scatter alone gives a few steady ringers a habit, in a place where they have just ten strikes.
+  blamed = Scope.all.map(scope => drawn.count(analysis => {
+    analysis.practice.bells[1..].any(
+      bell => strongest_habit(analysis, bell, scope: scope) is not none
+    )
+  }))
+
+  expect named == [4, 100] and blamed == [6, 3]
 }

@@ -103,5 +103,5 @@ path {
 }
 
 .faded {
-  opacity: 0.3;
+  opacity: 0.4;
 }

@@ -2,6 +2,13 @@ section :global(tr) {
   --row-background: var(--card);
 }
 
+/* With the column of rows left out, the headings have to wrap on a laptop. */
+section :global(th button) {
+  line-height: 1.2;
+  text-align: inherit;
+  white-space: normal;
+}
+
 button,
 strong {
   font-weight: 600;
