@@ -22,6 +22,7 @@ fn is_rounds(row: Row) -> Bool {
 }
 
 pub fn find(complete: [Row]) -> Changes? {
+  claim (result is not none) == complete.any(row => is_change(row))
   claim every number: Int {
     (result is some(found) and found.first <= number <= found.last)
       == is_in_changes(number, complete)

@@ -1,6 +1,7 @@
 // Follows each ringer through a night, on whichever bells they rang.
 import extra/text_order
 import ./analysis { Blow }
+import ./changes { is_in_changes }
 import ./filters { Filter }
 import ./habits { Habit, is_strongest, strongest_in }
 import ./nights { Night, Touch, counted_in }
@@ -122,13 +123,28 @@ pub fn turns(name: Str, night: Night, scope: Scope, situation: Filter) -> List<T
   found
 }
 
-// Nobody answers for a strike that another ringer made, or that has no name, or that wasn't judged.
+// Nobody answers for a strike that another ringer made, or that has no name, or that wasn't judged
+// or was left out.
 pub proof fn nobody_takes_anothers_strike(night: Night, scope: Scope, ringer: Ringer, blow: Blow) {
   require band_of(night, scope).has(ringer) and ringer.blows.has(blow)
   claim any touch in night.touches {
     touch.outcome is :judged(analysis)
       and analysis.blows.has(blow)
+      and (scope == :every_row or is_in_changes(blow.row, analysis.practice.complete))
       and touch.recording.ringers.get(blow.bell) == ringer.name
+  }
+
+  prove rung_by(ringer.name, night, scope).has(blow)
+  prove any touch in night.touches {
+    counted_in(touch, scope).has(blow) and touch.ringer_of(blow.bell) == ringer.name
+  }
+
+  prove every touch in night.touches {
+    if counted_in(touch, scope).has(blow) {
+      touch.outcome is :judged(analysis)
+        and analysis.blows.has(blow)
+        and (scope == :every_row or is_in_changes(blow.row, analysis.practice.complete))
+    }
   }
 }
 
