@@ -75,11 +75,7 @@ pub proof fn no_change_is_left_out(
   claim Scope.changes_only.select(analysis).has(blow)
 
   row = analysis.practice.complete[at]
-  prove row.strikes[first].bell > row.strikes[second].bell
-  prove not row.strikes.is_sorted_by(strike => strike.bell)
   prove is_change(row)
-  prove blow.row == row.number
-  prove is_in_changes(blow.row, analysis.practice.complete)
   prove analysis.blows.has(blow)
 }
 
