@@ -65,14 +65,20 @@ test "a ringer's name keeps its accents, in each encoding that a spreadsheet sav
   set_time_limit(120s)
   (before, after) = ("row,bell,time_ms,ringer\n1,1,0,Si", "\n1,2,200,\n1,3,400,\n1,4,600,")
   text = "{before}ân O’Hare{after}"
-  var utf16: List<u8> = [0xff, 0xfe]
-  for char in text.chars { utf16.put_le16(u16(Int(char))) }
+  var little_endian: List<u8> = [0xff, 0xfe], big_endian: List<u8> = [0xfe, 0xff]
+  for char in text.chars {
+    little_endian.put_le16(u16(Int(char)))
+    big_endian.put_be16(u16(Int(char)))
+  }
+
   windows_1252 = concat([before, [0xe2], "n O", [0x92], "Hare", after])
 
   tab = open_tab("/")
-  tab.add_file("names.csv", "text/csv", each(concat(["\u{feff}", text]), windows_1252, utf16))
+  bytes = each(concat([text]), concat(["\u{feff}", text]), windows_1252, little_endian, big_endian)
+  tab.add_file("names.csv", "text/csv", bytes)
   tab.drop_files(css("h1"), ["names.csv"])
   expect tab.texts(css(".who"))[0] == "Siân O’Hare"
+  expect tab.texts(css(".overview .value"))[4] == "1"
 }
 
 test "a file that's marked as UTF-8 opens even if a name in it is damaged" {
