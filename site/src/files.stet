@@ -48,8 +48,13 @@ pub action open(chosen: List<File>) {
 // A spreadsheet marks its UTF-16, and often its UTF-8. Its other files are usually Windows-1252.
 fn decode(bytes: [u8]) -> Text {
   if bytes.starts_with("\u{feff}") or bytes.utf8() is not none { return bytes.utf8_lossy() }
-  TextDecoder(if bytes.starts_with([0xff, 0xfe]) { "utf-16le" } else { "windows-1252" })
-    .decode(bytes)
+  encoding = match bytes {
+    [0xff, 0xfe, ..] => "utf-16le"
+    [0xfe, 0xff, ..] => "utf-16be"
+    else => "windows-1252"
+  }
+
+  TextDecoder(encoding).decode(bytes)
 }
 
 fn refuse(name: Str, reason: Str) {
