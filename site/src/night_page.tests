@@ -149,3 +149,22 @@ test "a download that's too large to open again says so" {
     "Your night.csv is larger than 50 MB, so it can’t be opened here. Keep your own files too."
   )
 }
+
+test "a file that's dropped below a short night is opened, or refused with its reason" {
+  set_time_limit(120s)
+  tab = open_night(six() + lines("Short", rounds(40)))
+  tab.resize(1920, 1000)
+
+  // A test can't choose where a drop lands. But this step fails unless the drop zone is there.
+  tab.point_at(css(".drop-zone"), 960.0, each(400.0, 900.0, 995.0))
+  tab.add_file("bad.csv", "text/csv", "row,bell,time_ms\n1,1,soon".bytes)
+  tab.drop_files(css(".drop-zone"), ["bad.csv"])
+  expect tab.is_visible(
+    "Couldn’t open bad.csv. On line 2, the time should be a number of milliseconds."
+  )
+  expect tab.texts(css(".heading h2")) == ["night.csv"]
+
+  tab.add_file("good.csv", "text/csv", lone_file_of(eight()).bytes)
+  tab.drop_files(css(".drop-zone"), ["good.csv"])
+  expect tab.texts(css(".heading h2")) == ["good.csv"]
+}
