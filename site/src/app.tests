@@ -1,6 +1,7 @@
 import test_tabs { BrowserTab, css, open_tab }
 import ./bands { Band }
 import ./helpers { choose_file, open_with }
+import ./made_up_nights { file_of, lines, rounds }
 import ./samples { Sample }
 import ./touches { Touch }
 
@@ -90,12 +91,32 @@ test "every practice fits a phone and a small laptop" {
   }
 }
 
+fn drop_zone_fills(tab: BrowserTab, width: Int, height: Int) -> Bool {
+  tab.resize(width, height)
+  (zone, whole) = (tab.bounding_box(css(".drop-zone")), tab.bounding_box(css("html")))
+  zone == whole and zone.height >= F64(height)
+}
+
+test "the drop zone fills the window on every kind of page, however little is on it" {
+  set_time_limit(120s)
+  (width, height) = each((390, 800), (1920, 1000), (2160, 3840))
+  tab = open_tab("/")
+  expect drop_zone_fills(tab, width, height)
+
+  // A night, one of its touches, and then each with no changes to show.
+  choose_file(tab, "night.csv", file_of(lines("A", rounds(2)) + lines("B", rounds(2))))
+  for control in ["A", "Changes only", "Back to the night", "Changes only"] {
+    expect drop_zone_fills(tab, width, height)
+    tab.click(control)
+  }
+}
+
 test "at 1280 wide the masthead's buttons keep to one line, even with a file open" {
   set_time_limit(120s)
   tab = open_with(Touch {}.ring())
   tab.resize(1280, 800)
-  lines = ["Tuesday practice", "Your file", "How it works"].map(name => tab.bounding_box(name).y)
-  expect lines.all(y => (y - lines[0]).abs() < 2.0)
+  tops = ["Tuesday practice", "Your file", "How it works"].map(name => tab.bounding_box(name).y)
+  expect tops.all(y => (y - tops[0]).abs() < 2.0)
 }
 
 test "on sixteen bells the close-up can be read, and the whole habit list shows" {
