@@ -41,8 +41,11 @@ main {
   gap: 1rem;
 }
 
+/* It's the drop zone, so it has to fill the window however little is on it. */
 .page {
   --side: 19rem;
+
+  min-height: 100dvh;
 }
 
 .heading h2 {
