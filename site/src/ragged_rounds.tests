@@ -3,6 +3,7 @@ import ./analysis { Analysis }
 import ./habits { strongest_habit }
 import ./helpers { judged }
 import ./overview { end_paces }
+import ./quartiles { median }
 import ./rows { Strike }
 import ./scopes { Scope }
 import ./touches { Touch, bob_minor, late }
@@ -48,4 +49,49 @@ test "someone is seldom named in a steady course, after long rounds with half of
 
   practices = List.filled_by(100, seed => judged(touch.ring(seed: seed)))
   expect practices.count(analysis => is_anyone_named(analysis)) <= 5
+}
+
+type BellCount = Int where 4 <= it <= 16
+type RowCount = Int where 1 <= it <= 100
+type Repeats = Int where 1 <= it <= 30
+type Hurry = Int where -20 <= it <= 20
+
+// No two bells are so far out that they cross, which would be a change.
+type Miss = Int where -90 <= it <= 90
+
+test "however ragged the rounds, well-struck changes read as they do between steady ones" (
+  bell_count: BellCount,
+  lengths: (RowCount, RowCount, RowCount),
+  repeats: Repeats?,
+  hurry: Hurry?,
+  misses: List<(Miss, Miss)>,
+  seed: u16,
+) {
+  set_time_limit(120s)
+  if misses.is_empty() { return }
+  (opening_rounds, length, closing_rounds) = lengths
+  steady = Touch {
+    bell_count,
+    working: bell_count,
+    row_count: opening_rounds + length + closing_rounds,
+    opening_rounds,
+    closing_rounds,
+    repeats: repeats else 1,
+    hurry: hurry else 0,
+    scatter: 5.0,
+  }.ring(seed: seed)
+
+  ragged = steady.map(strike => {
+    if opening_rounds < strike.row <= opening_rounds + length { return strike }
+    (at_hand, at_back) = misses[strike.bell % misses.size]
+    Strike { ..strike, time: strike.time + (if strike.row % 2 == 1 { at_hand } else { at_back }) }
+  })
+
+  analysis = judged(ragged)
+  (found, due) = (Scope.changes_only.select(analysis), Scope.changes_only.select(judged(steady)))
+  expect not is_anyone_named(analysis) and not found.any(blow => blow.is_stumble())
+
+  // The rounds still have a say in the pause, which can move a beat by about the scatter.
+  moves = List.filled_by(found.size, at => (found[at].due - due[at].due).abs())
+  expect median(moves) <= 5
 }

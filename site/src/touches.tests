@@ -11,14 +11,15 @@ pub data Fault { bell: Bell, ms: Int, situation: Filter = Filter {} }
 // The first `working` bells ring Plain Bob, and the rest stay behind, so with none it's rounds. The
 // pace changes evenly at every strike, and each gap at backstroke is `hurry` ms shorter than that.
 // `scatter` is a standard deviation. The faults last from the first row of `spell` to its last.
-// The method starts after `opening_rounds` rows, and the last `closing_rounds` repeat the row
-// before.
+// The method starts after `opening_rounds` rows, and the last `closing_rounds` are rounds again.
+// Each of its rows is rung `repeats` times, as in call changes.
 pub data Touch {
   bell_count: Int = 6,
   working: Int = 0,
   row_count: Int = 60,
   opening_rounds: Int = 1,
   closing_rounds: Int = 0,
+  repeats: Int = 1,
   first_pace: Int = 280,
   last_pace: Int = 280,
   hurry: Int = 0,
@@ -50,8 +51,14 @@ fn Touch.rows(self) -> List<List<Bell>> {
   var rows = List<List<Bell>>(), row: List<Bell> = List.filled_by(@bell_count, at => at + 1)
   for number in 1..=@row_count {
     rows.push(row)
-    change = number - @opening_rounds + 1
-    if @working == 0 or change < 1 or number >= @row_count - @closing_rounds { continue }
+    if number >= @row_count - @closing_rounds {
+      row.sort()
+      continue
+    }
+
+    done = number - @opening_rounds
+    if @working == 0 or done < 0 or done % @repeats != 0 { continue }
+    change = done / @repeats + 1
     staying = if change % (2 * @working) == 0 { 2 } else { 1 - change % 2 }
     for at in staying..@working - 1 by 2 { row.swap(at, at + 1) }
   }
@@ -106,6 +113,8 @@ test "a touch is rung at the times, and in the order, that a ringer would expect
     == [0, 280, 560, 840, 1180, 1460, 1680, 1960, 2240, 2520, 2860, 3140, 3640]
   expect Touch { working: 5 }.rows()[10] == [1, 3, 5, 2, 4, 6]
   expect Touch { working: 6 }.rows()[12] == [1, 3, 5, 2, 6, 4]
+  expect Touch { bell_count: 4, working: 4, row_count: 5, repeats: 2, closing_rounds: 1 }.rows()
+    == [[1, 2, 3, 4], [2, 1, 4, 3], [2, 1, 4, 3], [2, 4, 1, 3], [1, 2, 3, 4]]
 }
 
 test "a touch that hurries its backstrokes has a handstroke's pause" {
