@@ -3,7 +3,9 @@
 //
 // One row can't show that. With a little scatter, two late bells at the back look just like a
 // slower pace. But a late bell takes no longer than the others to come round again, so this takes a
-// rough beat from that, and looks over the whole practice for the bells that agree about it.
+// rough beat from that, and looks over each part of the touch for the bells that agree about
+// it.
+import ./parts { Part }
 import ./quartiles { closest_majority, median, median_slope, quartiles }
 import ./rough_lilt { more_at_hand }
 import ./rows { Bell, Row, Stroke, bell_before, customary_pause, span, stroke_of }
@@ -24,6 +26,9 @@ pub const strikes_in_spell = 9
 // This many rows give the lilt well enough to measure leans by, so a peal needn't be read twice.
 const rows_for_lilt = 600
 
+// A part that's too short to be measured alone is measured with this many rows on either side.
+const rows_borrowed = 40
+
 // A strike, and how late it was for the rough beat. `at` counts complete rows, and `index` the
 // strikes of its row, both from 0. `lurch_us` is how late it could seem with no fault of its own,
 // if the band's change of speed around that row came all at once.
@@ -36,6 +41,32 @@ pub fn Reading.less(self, late_us: Int) -> Reading {
 // For each strike of each complete row, how many milliseconds late its bell usually is in that
 // situation, or in that spell. It's 0 unless the lean is clear, and hasn't lapsed.
 pub fn measure(complete: [Row]) -> List<List<Int>> {
+  parts.find(complete).flat_map(part => {
+    if part.is_short() { borrowed(complete, part) } else { leans_in(complete[part.from..part.to]) }
+  })
+}
+
+// The rows nearby may have been rung quite differently. So a row takes their leans only if allowing
+// for them makes it more even.
+fn borrowed(complete: [Row], part: Part) -> List<List<Int>> {
+  first = max(part.from - rows_borrowed, 0)
+  nearby = leans_in(complete[first..min(part.to + rows_borrowed, complete.size)])
+  List.filled_by(part.to - part.from, nth => {
+    (row, leans) = (complete[part.from + nth], nearby[part.from + nth - first])
+    no_leans = List.filled(leans.size, 0)
+    if roughness(row, leans) < roughness(row, no_leans) { leans } else { no_leans }
+  })
+}
+
+// How far a row's gaps are from being equal, once these leans are taken off.
+fn roughness(row: Row, leans: [Int]) -> Int {
+  times = List.filled_by(leans.size, index => row.strikes[index].time - leans[index])
+  gaps = List.filled_by(times.size - 1, at => times[at + 1] - times[at])
+  usual = median(gaps)
+  gaps.sum(gap => (gap - usual).abs())
+}
+
+fn leans_in(complete: [Row]) -> List<List<Int>> {
   // It takes one reading to find the band's lilt, and another to allow for it.
   middle = complete[max(complete.size - rows_for_lilt, 0) / 2..].first_items(rows_for_lilt)
   lilt_us = rough_lilt.measure(read_strokes(middle, 0))
@@ -199,7 +230,7 @@ data Lean { ms: Int, readings: List<Reading> }
 // differ most come last.
 fn clear_leans(own: [Reading]) -> List<Lean> {
   spread_us = quartiles(errors(own)).spread()
-  usual_ms = clear_lean(own, spread_us)?.ms else 0
+  usual_ms = clear_lean(own, max(spread_us, least_scatter_us))?.ms else 0
   rest = own.map(reading => reading.less(usual_ms * 1000))
   by_place = rest.group_by(reading => reading.index).values()
   by_bell_before = rest.group_by(reading => reading.after).values()

@@ -65,3 +65,15 @@ test "a spell is found even among leans of slightly different sizes" {
   fault = Fault { bell: 3, ms: -89, situation: Filter { stroke: :back } }
   expect leans_around_spell(touch, fault, 5, 20)[4..24] == List.filled(20, [0, 0, 0, 0, 0])
 }
+
+test "a part that's too short to show a lean has its neighbor's, in just the rows that bear it out" {
+  touch = Touch {
+    working: 6,
+    opening_rounds: 4,
+    closing_rounds: 4,
+    faults: [Fault { bell: 6, ms: 60 }],
+    spell: (1, 58),
+  }
+
+  expect measure(Practice(touch.ring()).complete) == touch.true_errors()
+}

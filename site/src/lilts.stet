@@ -2,10 +2,12 @@
 //
 // The time that the bells take to come round gives only the mean of the two strokes' paces, so a
 // beat that's steadied by the rows on either side has to allow for the difference.
+import ./parts { Part }
 import ./quartiles { median }
 import ./rows { Row, stroke_of }
 
-// A lilt can come and go, so each row's is measured over this many rows around it.
+// A lilt can come and go, so each row's is measured over this many rows around it. They're all in
+// its own part of the touch, unless that's short.
 const rows_measured = 41
 
 // With fewer steps than this, one change of speed could pass for a lilt.
@@ -19,11 +21,14 @@ pub fn measure(complete: [Row], paces_us: [Int]) -> List<Int> {
   // A band that keeps one pace has no lilt.
   claim if paces_us.all(pace_us => pace_us == paces_us[0]) { result.all(lilt_us => lilt_us == 0) }
 
+  long_parts = parts.find(complete).filter(part => not part.is_short())
   List.filled_by(complete.size, at => {
-    first = max(min(at - rows_measured / 2, complete.size - rows_measured), 0)
+    within = long_parts.first_where(part => part.from <= at < part.to)
+      else Part { from: 0, to: complete.size }
+    first = max(min(at - rows_measured / 2, within.to - rows_measured), within.from)
     stroke = stroke_of(complete[at].number)
     var steps_in = List<Int>(), steps_out = List<Int>()
-    for to in first + 1..min(first + rows_measured, complete.size) {
+    for to in first + 1..min(first + rows_measured, within.to) {
       invariant if paces_us.all(pace_us => pace_us == paces_us[0]) {
         steps_in.all(step_us => step_us == 0)
       }

@@ -257,7 +257,7 @@ test "strays in every row can pass for a lean, most of all if every bell takes a
     misread_among_strays(Touch { bell_count: 5, working: 5, row_count: 24 }, 1),
     misread_among_strays(Touch { bell_count: 4, row_count: 24 }, 4),
     misread_among_strays(Touch { bell_count: 6, row_count: 24 }, 6),
-  ] == [(5, 1), (82, 38), (0, 0)]
+  ] == [(0, 0), (75, 38), (0, 0)]
 }
 
 test "with every row at one stroke broken, a lilt can pass habits on to steady ringers" {
@@ -291,7 +291,7 @@ fn lead_in_lilt(row_count: Int, first: Int, last: Int) -> Int {
 
 test "a lilt is only partly allowed for in a spell of twenty rows or fewer" {
   set_time_limit(120s)
-  expect [10, 20, 22, 40].map(spell => lead_in_lilt(120, 41, 40 + spell)) == [14, 9, 4, 1]
+  expect [10, 20, 22, 40].map(spell => lead_in_lilt(120, 41, 40 + spell)) == [14, 8, 4, 1]
 }
 
 test "a lilt is allowed for in a practice of seven rows, but not of six" {

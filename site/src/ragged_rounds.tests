@@ -91,7 +91,8 @@ test "however ragged the rounds, well-struck changes read as they do between ste
   (found, due) = (Scope.changes_only.select(analysis), Scope.changes_only.select(judged(steady)))
   expect not is_anyone_named(analysis) and not found.any(blow => blow.is_stumble())
 
-  // The rounds still have a say in the pause, which can move a beat by about the scatter.
+  // The rounds still have a say in the pause, and in the pace of the row beside them. That can
+  // move a beat by about the scatter, or by twice that if there are only a few changes.
   moves = List.filled_by(found.size, at => (found[at].due - due[at].due).abs())
-  expect median(moves) <= 5
+  expect median(moves) <= (if length < 10 { 10 } else { 5 })
 }

@@ -22,7 +22,7 @@ test "the made-up night shows its odd-struck bell, its habits and its learner's 
 
   // Ollie was made to be 80, 65, 50, 35 and then 20 ms late.
   tab.click(css("#ringer-5"))
-  expect tab.texts(css(".turn strong")) == [82, 63, 49, 34, 18].map(ms => "{ms} ms late")
+  expect tab.texts(css(".turn strong")) == [81, 64, 48, 35, 17].map(ms => "{ms} ms late")
 }
 
 test "the made-up night downloads as a file that reopens the same" {
