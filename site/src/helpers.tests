@@ -1,5 +1,7 @@
 import test_tabs { BrowserTab, css, open_tab }
 import ./analysis { Analysis }
+import ./filters { Filter }
+import ./habits { strongest_habit }
 import ./rows { Practice, Strike }
 
 // Each row is written as its bells in order, such as "2143". They strike 200 ms apart, with a pause
@@ -22,6 +24,14 @@ pub fn rung(rows: [Str]) -> List<Strike> { rung_with(rows, (_, _, _) => 0) }
 
 pub fn judged(strikes: [Strike]) -> Analysis {
   Analysis(Practice(strikes)) catch _ { panic("the test's practice can't be judged") }
+}
+
+// Each habit, as its situation, its size, and so many times in so many.
+pub fn habits_of(analysis: Analysis) -> List<(Filter, Int, Int, Int)> {
+  analysis.practice.bells.filter_map(bell => {
+    habit = try strongest_habit(analysis, bell)
+    (habit.situation, habit.summary.lean(), habit.agreeing(), habit.summary.count)
+  })
 }
 
 // Plain hunt on six, in which every bell visits every place twice.

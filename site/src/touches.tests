@@ -12,7 +12,8 @@ pub data Fault { bell: Bell, ms: Int, situation: Filter = Filter {} }
 // pace changes evenly at every strike, and each gap at backstroke is `hurry` ms shorter than that.
 // `scatter` is a standard deviation. The faults last from the first row of `spell` to its last.
 // The method starts after `opening_rounds` rows, and the last `closing_rounds` are rounds again.
-// Each of its rows is rung `repeats` times, as in call changes.
+// Each of its rows is rung `repeats` times, as in call changes. Each backstroke row begins
+// `backstroke_gap` ms late, and the ringing goes on from there.
 pub data Touch {
   bell_count: Int = 6,
   working: Int = 0,
@@ -24,6 +25,7 @@ pub data Touch {
   last_pace: Int = 280,
   hurry: Int = 0,
   pause: Int = 100,
+  backstroke_gap: Int = 0,
   scatter: F64 = 0.0,
   faults: List<Fault> = [],
   spell: (Int, Int) = (1, most_rows),
@@ -95,6 +97,7 @@ pub fn Touch.ring(self, seed: Int = 0) -> List<Strike> {
     for index, bell in bells {
       beats = if index == 0 and at % 2 == 0 { 1.0 + F64(@pause) / 100.0 } else { 1.0 }
       clock += @pace_at(strikes.size) * beats
+      if index == 0 and at % 2 == 1 { clock += F64(@backstroke_gap) }
       time = (clock + rng.normal() * @scatter).round().to_int_clamped() + errors[at][index]
       strikes.push(Strike { row: at + 1, bell, time })
     }
