@@ -4,7 +4,9 @@ import ./habits { strongest_habit }
 import ./helpers { habits_of, judged }
 import ./overview { end_paces }
 import ./quartiles { median }
-import ./touches { Fault, Touch }
+import ./rows { Strike }
+import ./steady_ringers { DrawnTouch, worst_misreading }
+import ./touches { Fault, Touch, late }
 
 const third_at_back = Filter { bell: 3, stroke: :back }
 
@@ -32,4 +34,92 @@ test "in a band that scatters and leaves a gap, an early bell is named, and the 
     .map(habit => habit.summary.lean())
   expect sizes.size >= 95 and -70 <= median(sizes) <= -50
   expect practices.count(analysis => habits_of(analysis).any(habit => habit.0.bell != 3)) <= 5
+}
+
+test "on few bells, no gap changes the habit of one bell that's out, in rounds or call changes" {
+  set_time_limit(120s)
+  (bell_count, gap) = (each(4..=6), each(-30, 30, 60))
+  band = Touch { bell_count, working: each(0, bell_count - 1), repeats: 20 }
+  for bell in 1..=bell_count {
+    for ms in [-60, -30, 30, 60] {
+      for situation in [
+        Filter { bell },
+        Filter { bell, stroke: :hand },
+        Filter { bell, stroke: :back },
+      ] {
+        touch = Touch { ..band, backstroke_gap: gap, faults: [Fault { bell, ms, situation }] }
+        analysis = judged(touch.ring())
+        expect habits_of(analysis).map(habit => (habit.0, habit.1)) == [(situation, ms)]
+        expect worst_misreading(analysis, touch) == 0
+      }
+    }
+  }
+}
+
+test "a few backstrokes that begin far out don't shift the blame either" {
+  touch = Touch {
+    bell_count: 4,
+    hurry: 12,
+    backstroke_gap: 4,
+    faults: [Fault { bell: 2, ms: -20 }],
+  }
+
+  shifts = [0, -18, 0, -53, 0, 30, 0, 19, 0, 57, 0, 36]
+  expect habits_of(judged(shifted(touch.ring(), shifts))) == [(Filter { bell: 2 }, -20, 60, 60)]
+}
+
+test "a gap is found even when the bells that are out carry their habits from place to place" {
+  at_hand = Filter { stroke: :hand }
+  touch = each(
+    Touch { bell_count: 5, working: 4, backstroke_gap: -18, faults: late([1, 2], 20) },
+    Touch { bell_count: 12, working: 11, backstroke_gap: -74, faults: late([1, 2, 3, 4, 5], -50) },
+    Touch {
+      bell_count: 9,
+      working: 8,
+      hurry: -15,
+      backstroke_gap: 44,
+      faults: late([3, 4], -40) + [2, 5].map(bell => Fault { bell, ms: -38, situation: at_hand }),
+    },
+    Touch {
+      bell_count: 5,
+      working: 4,
+      backstroke_gap: 16,
+      faults: late([2], -20) + [Fault { bell: 1, ms: -71, situation: Filter { place: 1 } }],
+    },
+    Touch {
+      bell_count: 5,
+      working: 4,
+      backstroke_gap: 21,
+      faults: [1, 2].map(bell => Fault { bell, ms: -21, situation: Filter { after: 3 } }),
+    },
+  )
+  expect worst_misreading(judged(touch.ring()), touch) <= 1
+}
+
+// Each of the first rows begins early or late by its own amount, and the ringing goes on from
+// there.
+fn shifted(strikes: [Strike], shifts: [Int]) -> List<Strike> {
+  strikes.map(strike => Strike {
+    ..strike,
+    time: strike.time + shifts.first_items(strike.row).sum(),
+  })
+}
+
+type Gap = Int where -100 <= it <= 100
+type Shift = Int where -60 <= it <= 60
+
+test "whichever few bells are out, rows that begin early or late get nobody else blamed" (
+  drawn: DrawnTouch,
+  backstroke_gap: Gap,
+  shifts: List<Shift>,
+) {
+  set_time_limit(120s)
+  touch = Touch { ..drawn.touch(), backstroke_gap }
+  if touch.has_rival_beat() { return }
+  analysis = judged(shifted(touch.ring(), shifts.map(ms => ms)))
+  expect worst_misreading(analysis, touch) <= 3
+  for bell in touch.blameless() {
+    expect strongest_habit(analysis, bell) is none
+    expect not analysis.blows.any(blow => blow.bell == bell and blow.is_stumble())
+  }
 }

@@ -197,7 +197,7 @@ type When = always | stroke(Stroke) | place(Pick) | after(Pick)
 data DrawnFault { bell: Pick, is_early: Bool, size: Miss, when: When }
 
 // Any band in which more than half of the bells keep the beat, with either stroke the quicker.
-data DrawnTouch {
+pub data DrawnTouch {
   bell_count: BellCount,
   pattern: Pattern,
   first_pace: Pace,
@@ -207,7 +207,7 @@ data DrawnTouch {
   faults: List<DrawnFault>,
 }
 
-fn DrawnTouch.touch(self) -> Touch {
+pub fn DrawnTouch.touch(self) -> Touch {
   var faults = List<Fault>()
   for drawn in @faults.first_items((@bell_count - 1) / 2) {
     var bell = drawn.bell % @bell_count + 1
@@ -246,7 +246,7 @@ fn DrawnTouch.touch(self) -> Touch {
 type RowPick = Int where 1 <= it <= 60
 
 // The furthest that any bell's usual error, at either stroke, is from the one that it rang with.
-fn worst_misreading(analysis: Analysis, touch: Touch) -> Int {
+pub fn worst_misreading(analysis: Analysis, touch: Touch) -> Int {
   truth = touch.true_errors()
   var worst = 0
   for _, blows in analysis.blows.group_by(blow => (blow.bell, blow.stroke())) {

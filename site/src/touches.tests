@@ -90,6 +90,27 @@ pub fn Touch.true_errors(self) -> List<List<Int>> {
   errors
 }
 
+// Whether, at some stroke, the bells that are out always line up with a true one to make a second
+// majority. The times can't then tell which of the two kept the beat.
+pub fn Touch.has_rival_beat(self) -> Bool {
+  errors = @true_errors()
+  [0, 1].any(first => {
+    at_stroke = errors[first..].chunks(2).list().map(pull => pull[0])
+    at_stroke.all(row => has_slanting_majority(row))
+  })
+}
+
+fn has_slanting_majority(errors: [Int]) -> Bool {
+  any to in 1..errors.size {
+    any from in 0..to {
+      (rise, run) = (errors[to] - errors[from], to - from)
+      misses =
+        List.filled_by(errors.size, at => (errors[at] - errors[from]) * run - rise * (at - from))
+      rise != 0 and 2 * misses.count(miss => miss.abs() <= 4 * run) > errors.size
+    }
+  }
+}
+
 pub fn Touch.ring(self, seed: Int = 0) -> List<Strike> {
   errors = @true_errors()
   var rng = random.new(seed), strikes = List<Strike>(), clock = 0.0
