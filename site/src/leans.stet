@@ -5,11 +5,14 @@
 // slower pace. But a late bell takes no longer than the others to come round again, so this takes a
 // rough beat from that, and looks over each part of the touch for the bells that agree about
 // it.
+import ./gait { Gait, more_at_hand }
+import ./heard { HeardRow, as_heard }
 import ./parts { Part }
+import ./places { OwnLeans }
 import ./quartiles { closest_majority, median, median_slope, quartiles }
-import ./rough_lilt { more_at_hand }
-import ./rows { Bell, Row, Stroke, bell_before, customary_pause, span, stroke_of }
+import ./rows { Bell, Row, Stroke, customary_pause, span, stroke_of }
 import ./spells { passing_leans }
+import ./swings { does_pace_swing }
 
 // Each stroke is measured apart, so this is half of the strikes that a habit needs.
 const fewest_strikes = 5
@@ -23,10 +26,13 @@ const least_scatter_us = 2000
 // A lean comes or goes wherever it does so for most of this many strikes running.
 pub const strikes_in_spell = 9
 
-// This many rows give the lilt well enough to measure leans by, so a peal needn't be read twice.
-const rows_for_lilt = 600
+// This many rows give the gait well enough to measure leans by, so a peal needn't be read twice.
+const rows_for_gait = 600
 
-// A part that's too short to be measured alone is measured with this many rows on either side.
+// The pace of each whole pull is checked against this many before it, and as many after.
+const marks_each_side = 4
+
+// A part that can't be measured alone is measured with this many rows on either side.
 const rows_borrowed = 40
 
 // A strike, and how late it was for the rough beat. `at` counts complete rows, and `index` the
@@ -41,37 +47,44 @@ pub fn Reading.less(self, late_us: Int) -> Reading {
 // For each strike of each complete row, how many milliseconds late its bell usually is in that
 // situation, or in that spell. It's 0 unless the lean is clear, and hasn't lapsed.
 pub fn measure(complete: [Row]) -> List<List<Int>> {
+  rows = as_heard(complete)
   parts.find(complete).flat_map(part => {
-    if part.is_short() { borrowed(complete, part) } else { leans_in(complete[part.from..part.to]) }
+    // In rounds, a pace that swings looks just like bells that lean. Beside changes it doesn't.
+    own = rows[part.from..part.to]
+    needs_others = part.is_short() or (not part.is_changes and does_pace_swing(own))
+    if needs_others and own.size < rows.size { borrowed(rows, part) } else { leans_in(own) }
   })
 }
 
 // The rows nearby may have been rung quite differently. So a row takes their leans only if allowing
 // for them makes it more even.
-fn borrowed(complete: [Row], part: Part) -> List<List<Int>> {
+fn borrowed(rows: [HeardRow], part: Part) -> List<List<Int>> {
   first = max(part.from - rows_borrowed, 0)
-  nearby = leans_in(complete[first..min(part.to + rows_borrowed, complete.size)])
+  nearby = leans_in(rows[first..min(part.to + rows_borrowed, rows.size)])
   List.filled_by(part.to - part.from, nth => {
-    (row, leans) = (complete[part.from + nth], nearby[part.from + nth - first])
-    no_leans = List.filled(leans.size, 0)
-    if roughness(row, leans) < roughness(row, no_leans) { leans } else { no_leans }
+    (row, leans) = (rows[part.from + nth], nearby[part.from + nth - first])
+    if roughness(row.less(leans)) < roughness(row) { leans } else { List.filled(leans.size, 0) }
   })
 }
 
-// How far a row's gaps are from being equal, once these leans are taken off.
-fn roughness(row: Row, leans: [Int]) -> Int {
-  times = List.filled_by(leans.size, index => row.strikes[index].time - leans[index])
-  gaps = List.filled_by(times.size - 1, at => times[at + 1] - times[at])
-  usual = median(gaps)
-  gaps.sum(gap => (gap - usual).abs())
+// How far a row's gaps are from being equal.
+fn roughness(row: HeardRow) -> Int {
+  usual = median(row.gaps())
+  row.gaps().sum(gap => (gap - usual).abs())
 }
 
-fn leans_in(complete: [Row]) -> List<List<Int>> {
-  // It takes one reading to find the band's lilt, and another to allow for it.
-  middle = complete[max(complete.size - rows_for_lilt, 0) / 2..].first_items(rows_for_lilt)
-  lilt_us = rough_lilt.measure(read_strokes(middle, 0))
-  var leans = complete.map(row => List.filled(row.strikes.size, 0))
-  var by_stroke = read_strokes(complete, lilt_us).map(rough => {
+fn leans_in(rows: [HeardRow]) -> List<List<Int>> {
+  // It takes one reading to find the band's gait, and another to allow for it.
+  middle = rows[max(rows.size - rows_for_gait, 0) / 2..].first_items(rows_for_gait)
+  first_reading = read_strokes(middle, Gait {})
+
+  // A gap could make any straight stretch of a swing in the pace pass for the beat. Bells that
+  // carry their leans from place to place can blur into a swing, so it has to outlast taking those
+  // off.
+  swings = does_pace_swing(middle) and does_pace_swing(OwnLeans(first_reading).taken_off(middle))
+  usual = gait.measure(first_reading, not swings)
+  var leans = rows.map(row => List.filled(row.strikes.size, 0))
+  var by_stroke = read_strokes(rows, usual).map(rough => {
     if rough.is_empty() { return [] }
     leveled(rough, steady_bells(rough)).group_by(reading => reading.bell).values()
   })
@@ -101,38 +114,57 @@ fn leans_in(complete: [Row]) -> List<List<Int>> {
   leans
 }
 
-// The band's pace as it reached a strike, counting from the first strike of row 1.
-data Mark { strike: Int, pace_us: Int }
+// The band's pace as it reached a strike, counting from the first strike of row 1. `pace_us` is
+// from how long the bells took to come round, and `within_us` from the gaps within the two rows.
+data Mark { strike: Int, pace_us: Int, within_us: Int }
 
 // No pause comes between a handstroke and its backstroke, so those pairs give the pace alone. If
 // hardly any is whole, every row is paired with the next, and the pause is taken as customary.
-fn pace_marks(complete: [Row], lilt_us: Int) -> List<Mark> {
+fn pace_marks(complete: [HeardRow], usual: Gait) -> List<Mark> {
   var whole_pulls = List<Mark>(), all = List<Mark>()
   for at in 1..complete.size {
     (from, to) = (complete[at - 1], complete[at])
     is_whole_pull = stroke_of(from.number) == :hand and to.number == from.number + 1
-    mark = mark_between(from, to, if is_whole_pull { lilt_us } else { 0 })
+    mark = mark_between(from, to, if is_whole_pull { usual } else { Gait {} })
     all.push(mark)
     if is_whole_pull { whole_pulls.push(mark) }
   }
 
-  if whole_pulls.size >= fewest_strikes { whole_pulls } else { all }
+  if whole_pulls.size >= fewest_strikes { steadied(whole_pulls) } else { all }
 }
 
-// The pace at which most bells came round from one complete row to the other. A lilt can be taken
+// A backstroke that begins early or late puts one mark out, but neither the marks around it nor the
+// gaps within its rows. Faults bias those gaps, so only the way that they change is used, and they
+// have to differ from the mark by more than they usually do from each other.
+fn steadied(marks: [Mark]) -> List<Mark> {
+  bias_us = median(marks.map(mark => mark.pace_us - mark.within_us))
+  scatter_us = median(steps(marks.map(mark => mark.within_us)))
+  List.filled_by(marks.size, at => {
+    (mark, reach) = (marks[at], min(marks_each_side, min(at, marks.size - 1 - at)))
+    nearby_us = median(marks[at - reach..=at + reach].map(other => other.pace_us))
+    pace_us = median([mark.pace_us, nearby_us, mark.within_us + bias_us])
+    if (pace_us - mark.pace_us).abs() > scatter_us { Mark { ..mark, pace_us } } else { mark }
+  })
+}
+
+// The pace at which most bells came round from one complete row to the other. A gait can be taken
 // off only if the two are a whole pull.
-fn mark_between(from: Row, to: Row, lilt_us: Int) -> Mark {
+fn mark_between(from: HeardRow, to: HeardRow, usual: Gait) -> Mark {
   bell_count = from.strikes.size
   hundredths = span(from.number, to.number, bell_count, customary_pause)
   paces = List.filled_by(bell_count, index => {
     strike = from.strikes[index]
     next = to.strikes.find_where(other => other.bell == strike.bell) else panic("it's complete")
-    lap_us =
-      (to.strikes[next].time - strike.time) * 1000 - lilt_us * more_at_hand(index, next, bell_count)
+    by_gait_us = usual.gap_us + usual.lilt_us * more_at_hand(index, next, bell_count)
+    lap_us = (to.strikes[next].time - strike.time) * 1000 - by_gait_us
     lap_us * 100 / (hundredths + (next - index) * 100)
   })
 
-  Mark { strike: (from.number + to.number - 1) * bell_count / 2, pace_us: median(paces) }
+  Mark {
+    strike: (from.number + to.number - 1) * bell_count / 2,
+    pace_us: median(paces),
+    within_us: (median(from.gaps()) + median(to.gaps())) * 1000 / 2,
+  }
 }
 
 // The pace changes evenly from each mark to the next.
@@ -146,21 +178,21 @@ fn pace_at(marks: [Mark], strike: Int) -> Int {
 }
 
 // The handstroke rows and then the backstroke rows, with none at a stroke that has too few to show
-// a lean. The rough beat adds `lilt_us` to each handstroke gap, and takes it off at backstroke.
-fn read_strokes(complete: [Row], lilt_us: Int) -> List<List<List<Reading>>> {
-  marks = pace_marks(complete, lilt_us)
+// a lean. The rough beat adds the lilt to each handstroke gap, and takes it off at backstroke.
+fn read_strokes(complete: [HeardRow], usual: Gait) -> List<List<List<Reading>>> {
+  marks = pace_marks(complete, usual)
   Stroke.all.map(stroke => {
     at_stroke =
       List.filled_by(complete.size, at => at).filter(at => stroke_of(complete[at].number) == stroke)
     if at_stroke.size < fewest_strikes { return [] }
-    extra_us = if stroke == :hand { lilt_us } else { -lilt_us }
+    extra_us = if stroke == :hand { usual.lilt_us } else { -usual.lilt_us }
     at_stroke.map(at => read_roughly(complete, at, marks, extra_us))
   })
 }
 
 // The rough beat goes at the pace of the marks plus `extra_us`, and starts where the row's bells
 // have it start.
-fn read_roughly(complete: [Row], at: Int, marks: [Mark], extra_us: Int) -> List<Reading> {
+fn read_roughly(complete: [HeardRow], at: Int, marks: [Mark], extra_us: Int) -> List<Reading> {
   row = complete[at]
   bell_count = row.strikes.size
   lead = (row.number - 1) * bell_count
@@ -182,7 +214,7 @@ fn read_roughly(complete: [Row], at: Int, marks: [Mark], extra_us: Int) -> List<
     at,
     index,
     bell: row.strikes[index].bell,
-    after: bell_before(complete, at, index),
+    after: row.strikes[index].after,
     error_us: starts[index] - start_us,
     lurch_us: change_us * ((2 * index - bell_count + 1).abs() + 3) / 2,
   })
@@ -203,8 +235,8 @@ fn steady_bells(rough: [List<Reading>]) -> List<Bell> {
   ranked.sorted()[..=ranked.size / 2].map(((_, bell)) => bell)
 }
 
-// Moves the rough beat onto the steady bells. It's tilted to fit them too, since the lilt is only
-// rough, and a band may leave a gap before its backstrokes.
+// Moves the rough beat onto the steady bells. It's tilted to fit them too, since the gait is only
+// rough.
 fn leveled(rough: [List<Reading>], steady: [Bell]) -> List<Reading> {
   keeping = rough.map(row => row.filter(reading => steady.has(reading.bell)))
   tilt_us =

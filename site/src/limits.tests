@@ -102,14 +102,14 @@ test "luck passes for a habit now and then in a very short practice" {
   set_time_limit(120s)
   touch = Touch { row_count: 24, scatter: 15.0 }
   practices = List.filled_by(1000, seed => judged(touch.ring(seed: seed)))
-  expect practices.count(analysis => not named_bells(analysis).is_empty()) == 26
+  expect practices.count(analysis => not named_bells(analysis).is_empty()) == 18
 }
 
 test "when the band waits for a slow bell in rounds, others can be named instead" {
   (slow, named, errors) = each<(Int, List<Bell>, List<Int>)>(
     (1, [], [0, 0, 0, 0, 0, 0]),
     (2, [1], [-60, 0, 0, 0, 0, 0]),
-    (3, [3, 4], [4, -10, 37, 23, 10, -4]),
+    (3, [1, 2], [-60, -60, 0, 0, 0, 0]),
     (4, [4, 5, 6], [0, 0, 0, 60, 60, 60]),
     (5, [5, 6], [0, 0, 0, 0, 60, 60]),
     (6, [6], [0, 0, 0, 0, 0, 60]),
@@ -127,9 +127,9 @@ test "a small habit reads small only while it's hard to tell from the scatter" {
   (ms, scatter, row_count, reading) = each(
     (10, 0.0, 60, 10),
     (30, 15.0, 60, 29),
-    (20, 15.0, 60, 17),
+    (20, 15.0, 60, 16),
     (10, 15.0, 60, 1),
-    (10, 15.0, 600, 9),
+    (10, 15.0, 600, 10),
   )
   touch = Touch { row_count, scatter, faults: late([5, 6], ms) }
   readings = List.filled_by(
@@ -161,9 +161,9 @@ const tiring = Touch { scatter: 15.0, spell: (19, 42) }
 test "a habit that lasts for a spell reads small only while it's hard to tell from the scatter" {
   set_time_limit(120s)
   (ms, readings, blamed) = each<(Int, List<Int>, Int)>(
-    (60, [0, 0, 0, -1, 57, 57], 0),
+    (60, [0, 0, 0, -1, 57, 56], 0),
     (30, [0, -1, -3, -6, 17, 13], 1),
-    (20, [0, -1, -2, -5, 7, 4], 1),
+    (20, [0, -1, -2, -5, 7, 4], 0),
   )
   expect read_in_spell(Touch { ..tiring, faults: late_at(:hand, [5, 6], ms) }) == (readings, blamed)
 }
@@ -172,27 +172,27 @@ test "a spell pulls the beat if it's short, mirrored at the other stroke or has 
   set_time_limit(120s)
   faults = late_at(:hand, [5, 6], 60)
   (touch, readings, blamed) = each<(Touch, List<Int>, Int)>(
-    (Touch { ..tiring, faults, spell: (19, 26) }, [-1, -3, -10, -14, 40, 35], 0),
+    (Touch { ..tiring, faults, spell: (19, 26) }, [-1, -4, -10, -14, 39, 34], 0),
     (
       Touch { ..tiring, faults: faults + late_at(:back, [5, 6], -60) },
-      [2, -3, -11, -23, 25, 13],
-      1,
+      [2, -3, -11, -23, 25, 14],
+      0,
     ),
     (
       Touch { ..tiring, faults: late_at(:hand, [1, 2, 3], -60), bell_count: 7 },
-      [-27, -36, -39, 12, 7, 1, 0],
-      0,
+      [-31, -37, -42, 11, 6, 1, 0],
+      1,
     ),
   )
   expect read_in_spell(touch) == (readings, blamed)
 }
 
-test "spells of different bells that fill half of a practice can leave a small false lean" {
+test "spells of different bells that fill half of a practice leave no false lean" {
   first = Touch { row_count: 120, faults: late([5, 6], 60), spell: (21, 50) }
   second = Touch { row_count: 120, faults: late([1, 2], -60), spell: (51, 80) }
   analysis = judged(first.ring()[..50 * 6] + second.ring()[50 * 6..])
   expect analysis.rows[50..80].map(row => row.blows.map(blow => blow.error()))
-    == List.filled(30, [-52, -52, 8, 8, 8, 8])
+    == List.filled(30, [-60, -60, 0, 0, 0, 0])
 }
 
 test "a habit that's mended for under ten rows is still partly read into them" {
@@ -212,7 +212,7 @@ test "a habit that's mended for under ten rows is still partly read into them" {
   expect median(errors) == reading
 }
 
-test "two small habits at one end of five bells can pass for a lilt" {
+test "two small habits at one end of five bells don't pass for a lilt in 200 practices" {
   set_time_limit(120s)
   touch = Touch {
     bell_count: 5,
@@ -228,7 +228,7 @@ test "two small habits at one end of five bells can pass for a lilt" {
     usual_error(judged(touch.ring(seed: seed)), Filter { bell: 1, stroke: :hand }) < 10
   })
 
-  expect missed == [141]
+  expect missed.is_empty()
 }
 
 // In each row but the first and last, one of the first few bells strays by up to 130 ms. Of 1,000
@@ -257,7 +257,7 @@ test "strays in every row can pass for a lean, most of all if every bell takes a
     misread_among_strays(Touch { bell_count: 5, working: 5, row_count: 24 }, 1),
     misread_among_strays(Touch { bell_count: 4, row_count: 24 }, 4),
     misread_among_strays(Touch { bell_count: 6, row_count: 24 }, 6),
-  ] == [(0, 0), (75, 38), (0, 0)]
+  ] == [(0, 0), (65, 51), (0, 0)]
 }
 
 test "with every row at one stroke broken, a lilt can pass habits on to steady ringers" {
@@ -291,7 +291,7 @@ fn lead_in_lilt(row_count: Int, first: Int, last: Int) -> Int {
 
 test "a lilt is only partly allowed for in a spell of twenty rows or fewer" {
   set_time_limit(120s)
-  expect [10, 20, 22, 40].map(spell => lead_in_lilt(120, 41, 40 + spell)) == [14, 8, 4, 1]
+  expect [10, 20, 22, 40].map(spell => lead_in_lilt(120, 41, 40 + spell)) == [14, 9, 4, 1]
 }
 
 test "a lilt is allowed for in a practice of seven rows, but not of six" {

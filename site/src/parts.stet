@@ -7,7 +7,7 @@ import ./rows { Row }
 const fewest_rows = 10
 
 // The complete rows from the index `from` up to, but not including, `to`.
-pub data Part { from: Int, to: Int }
+pub data Part { from: Int, to: Int, is_changes: Bool = false }
 
 pub fn Part.is_short(self) -> Bool { @to - @from < fewest_rows }
 
@@ -22,7 +22,9 @@ pub fn find(complete: [Row]) -> List<Part> {
     (0, 0)
   }
 
-  [Part { from: 0, to: from }, Part { from, to }, Part { from: to, to: complete.size }].filter(
-    part => part.from < part.to
-  )
+  [
+    Part { from: 0, to: from },
+    Part { from, to, is_changes: true },
+    Part { from: to, to: complete.size },
+  ].filter(part => part.from < part.to)
 }

@@ -1,0 +1,28 @@
+// A complete row as its leans are measured. Some may have been taken off its times already, which
+// can move those outside the practice.
+import ./rows { Bell, Row, RowNumber, bell_before }
+
+pub data Heard { bell: Bell, after: Bell?, time: Int }
+pub data HeardRow { number: RowNumber, strikes: List<Heard> }
+
+pub fn as_heard(complete: [Row]) -> List<HeardRow> {
+  List.filled_by(complete.size, at => HeardRow {
+    number: complete[at].number,
+    strikes: List.filled_by(complete[at].strikes.size, index => {
+      strike = complete[at].strikes[index]
+      Heard { bell: strike.bell, after: bell_before(complete, at, index), time: strike.time }
+    }),
+  })
+}
+
+pub fn HeardRow.less(self, leans: [Int]) -> HeardRow {
+  strikes = List.filled_by(@strikes.size, at => {
+    Heard { ..@strikes[at], time: @strikes[at].time - leans[at] }
+  })
+
+  HeardRow { number: @number, strikes }
+}
+
+pub fn HeardRow.gaps(self) -> List<Int> {
+  List.filled_by(@strikes.size - 1, at => @strikes[at + 1].time - @strikes[at].time)
+}

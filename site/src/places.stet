@@ -1,0 +1,47 @@
+// Parts what goes with a place in the row from what goes with the bell that's in it.
+import ./heard { HeardRow }
+import ./leans { Reading, errors }
+import ./quartiles { mean }
+import ./rows { Bell, stroke_of }
+
+// In a short touch, bells that are out may fill most of a place and seem to be its fault. Each pass
+// gives more of that back to them.
+const passes = 8
+
+// For each stroke, how many milliseconds later each bell usually is than others in the same places.
+// It's 0 for a bell that has its place to itself, as in rounds.
+pub data OwnLeans { by_stroke: List<Map<Bell, Int>> }
+
+pub fn OwnLeans.new(rough: [List<List<Reading>>]) -> OwnLeans {
+  OwnLeans { by_stroke: rough.map(at_stroke => own_leans(at_stroke)) }
+}
+
+fn own_leans(rough: [List<Reading>]) -> Map<Bell, Int> {
+  // Every row has each bell and each place once, so its mean is the same whatever their order.
+  readings = rough.flat_map(row => {
+    mean_us = mean(errors(row))
+    row.map(reading => reading.less(mean_us))
+  })
+
+  by_place = readings.group_by(reading => reading.index).values()
+  by_bell = readings.group_by(reading => reading.bell)
+  var own_us = Map.of(by_bell.keys(), bell => (bell, 0))
+  for _ in 0..passes {
+    usual_us =
+      by_place.map(here => mean(here.map(reading => reading.error_us - own_us[reading.bell])))
+    for bell, own in by_bell {
+      own_us[bell] = mean(own.map(reading => reading.error_us - usual_us[reading.index]))
+    }
+  }
+
+  Map.of(by_bell.keys(), bell => (bell, (own_us[bell] + 500).floor_div(1000)))
+}
+
+// The rows with just what goes with each place left in them. A stroke that had too few rows to be
+// read is left as it was.
+pub fn OwnLeans.taken_off(self, rows: [HeardRow]) -> List<HeardRow> {
+  rows.map(row => {
+    by_bell = @by_stroke[Int(stroke_of(row.number))]
+    if by_bell.is_empty() { row } else { row.less(row.strikes.map(strike => by_bell[strike.bell])) }
+  })
+}
