@@ -52,17 +52,16 @@ pub fn Touch.blameless(self) -> List<Bell> {
 fn Touch.rows(self) -> List<List<Bell>> {
   var rows = List<List<Bell>>(), row: List<Bell> = List.filled_by(@bell_count, at => at + 1)
   for number in 1..=@row_count {
-    rows.push(row)
-    if number >= @row_count - @closing_rounds {
+    done = number - 1 - @opening_rounds
+    if number > @row_count - @closing_rounds {
       row.sort()
-      continue
+    } else if @working > 0 and done >= 0 and done % @repeats == 0 {
+      change = done / @repeats + 1
+      staying = if change % (2 * @working) == 0 { 2 } else { 1 - change % 2 }
+      for at in staying..@working - 1 by 2 { row.swap(at, at + 1) }
     }
 
-    done = number - @opening_rounds
-    if @working == 0 or done < 0 or done % @repeats != 0 { continue }
-    change = done / @repeats + 1
-    staying = if change % (2 * @working) == 0 { 2 } else { 1 - change % 2 }
-    for at in staying..@working - 1 by 2 { row.swap(at, at + 1) }
+    rows.push(row)
   }
 
   rows

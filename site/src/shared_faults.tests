@@ -1,0 +1,86 @@
+// A fault that goes with a place is shown in that place, while most places keep the beat.
+import test_tabs { css }
+import ./analysis { Analysis }
+import ./filters { Filter }
+import ./helpers { habits_of, judged, open_with }
+import ./rows { Stroke }
+import ./touches { Fault, Touch, usual_error }
+
+// Whoever is in one of these places is `ms` late.
+fn sharing(touch: Touch, places: [Int], ms: Int, stroke: Stroke? = none) -> Touch {
+  faults = places.flat_map(place => {
+    List.filled_by(touch.bell_count, at => Fault {
+      bell: at + 1,
+      ms,
+      situation: Filter { place, stroke },
+    })
+  })
+
+  Touch { ..touch, faults: touch.faults + faults }
+}
+
+// Plain Bob from its first change, at 250 ms from bell to bell.
+fn plain_bob(bell_count: Int) -> Touch {
+  Touch {
+    bell_count,
+    working: bell_count,
+    row_count: 120,
+    opening_rounds: 0,
+    first_pace: 250,
+    last_pace: 250,
+  }
+}
+
+fn bars(analysis: Analysis) -> List<Int> {
+  List.filled_by(analysis.practice.bells.size, at => usual_error(analysis, Filter {
+    place: at + 1,
+  }))
+}
+
+fn stumbles(analysis: Analysis) -> Int { analysis.blows.count(blow => blow.is_stumble()) }
+
+test "when whoever leads in Doubles is early, the page says so of each ringer" with test_tabs {
+  set_time_limit(120s)
+  strikes = sharing(plain_bob(5), [1], -60).ring()
+  expect strikes[..5].map(strike => strike.bell) == [2, 1, 4, 3, 5]
+  tab = open_with(strikes)
+  expect tab.texts(css(".story")) == ["Ann", "Bob", "Cy", "Dot", "Eve"].map(name => {
+    "{name} Early when leading Usually by 60 ms · 24 times in 24"
+  })
+
+  expect tab.texts(css(".overview .value")) == ["80%", "0 ms", "250 → 250 ms", "1.0 beats", "120"]
+  expect tab.is_visible("120 stumbles over 50 ms")
+  expect tab.attribute("when leading", "data-tip")
+    == "120 strikes, usually 60 ms early, 120 stumbles"
+  for place in ["2nd", "3rd", "4th", "5th"] {
+    expect tab.attribute("in {place} place", "data-tip")
+      == "120 strikes, usually on the beat, 0 stumbles"
+  }
+}
+
+const late_at_the_back = sharing(plain_bob(6), [5, 6], 60)
+
+fn is_at_the_back(situation: Filter) -> Bool { situation.place is some(5 | 6) }
+
+test "when the last two places in Minor are late, each ringer is late in one of them" {
+  analysis = judged(late_at_the_back.ring())
+  expect habits_of(analysis).map(habit => (is_at_the_back(habit.0), habit.1, habit.2, habit.3))
+    == List.filled(6, (true, 60, 20, 20))
+  expect bars(analysis) == [0, 0, 0, 0, 60, 60] and stumbles(analysis) == 240
+}
+
+test "in a band that scatters, they're nearly always named there, and seldom anywhere else" {
+  set_time_limit(120s)
+  touch = Touch { ..late_at_the_back, scatter: 10.0 }
+  named = List.filled_by(100, seed => habits_of(judged(touch.ring(seed: seed))))
+  expect named.count(all => all.count(habit => is_at_the_back(habit.0) and habit.1 > 0) == 6) >= 90
+  expect named.count(all => all.any(habit => not is_at_the_back(habit.0))) <= 5
+}
+
+test "the first two places in Major read early, in the rounds and in the changes" {
+  major = Touch { ..plain_bob(8), row_count: 136, opening_rounds: 20, closing_rounds: 4 }
+  analysis = judged(sharing(major, [1, 2], -60).ring())
+  expect bars(analysis) == [-60, -60, 0, 0, 0, 0, 0, 0] and stumbles(analysis) == 272
+  expect habits_of(analysis).map(habit => (habit.0.place is some(1 | 2), habit.1))
+    == List.filled(8, (true, -60))
+}
