@@ -3,7 +3,9 @@ import test_tabs { css }
 import ./analysis { Analysis }
 import ./filters { Filter }
 import ./helpers { habits_of, judged, open_with }
+import ./quartiles { median }
 import ./rows { Stroke }
+import ./steady_ringers { DrawnTouch, worst_misreading }
 import ./touches { Fault, Touch, usual_error }
 
 // Whoever is in one of these places is `ms` late.
@@ -83,4 +85,78 @@ test "the first two places in Major read early, in the rounds and in the changes
   expect bars(analysis) == [-60, -60, 0, 0, 0, 0, 0, 0] and stumbles(analysis) == 272
   expect habits_of(analysis).map(habit => (habit.0.place is some(1 | 2), habit.1))
     == List.filled(8, (true, -60))
+}
+
+type Pick = Int where 0 <= it < 16
+type Miss = Int where 20 <= it <= 100
+type Repeats = Int where 1 <= it <= 4
+data DrawnPlace { pick: Pick, is_early: Bool, size: Miss, stroke: Stroke? }
+
+// A band in changes, with some places out and perhaps some bells too, but under half in all.
+data DrawnSharing { band: DrawnTouch, places: List<DrawnPlace>, repeats: Repeats }
+
+fn DrawnSharing.touch(self) -> Touch {
+  band = @band.touch()
+  most = (band.bell_count - 1) / 2
+  places = @places.first_items(most)
+  var touch = Touch {
+    ..band,
+    working: max(band.working, band.bell_count - 1),
+    repeats: @repeats,
+    row_count: 120,
+    faults: band.faults.first_items(most - places.size),
+  }
+
+  for drawn in places {
+    ms = if drawn.is_early { -drawn.size } else { drawn.size }
+    touch = sharing(touch, [drawn.pick % band.bell_count + 1], ms, stroke: drawn.stroke)
+  }
+
+  touch
+}
+
+// Two gaps running that are both long, or both short, may be a change of speed.
+fn could_be_speed(drawn: DrawnSharing) -> Bool {
+  shared = DrawnSharing { ..drawn, band: DrawnTouch { ..drawn.band, faults: [] } }.touch()
+  shared.true_errors()[..2].any(row => any at in 2..row.size {
+    (row[at] - row[at - 1]) * (row[at - 1] - row[at - 2]) > 0
+  }) or shared.has_rival_beat()
+}
+
+// The furthest that the usual error in any place, at either stroke, is from the one that was rung.
+fn worst_in_a_place(analysis: Analysis, touch: Touch) -> Int {
+  truth = touch.true_errors()
+  var worst = 0
+  for _, blows in analysis.blows.group_by(blow => (blow.place, blow.stroke())) {
+    misreadings = blows.map(blow => blow.error() - truth[blow.row - 1][blow.place - 1])
+    worst = max(worst, median(misreadings).abs())
+  }
+
+  worst
+}
+
+test "whichever few places are out, each reads as it was rung, and no true strike is blamed" (
+  drawn: DrawnSharing,
+) {
+  set_time_limit(120s)
+  if could_be_speed(drawn) { return }
+  touch = drawn.touch()
+  (analysis, truth) = (judged(touch.ring()), touch.true_errors())
+  expect worst_in_a_place(analysis, touch) <= 3 and worst_misreading(analysis, touch) <= 3
+
+  struck_truly = analysis.blows.filter(blow => truth[blow.row - 1][blow.place - 1] == 0)
+  expect not struck_truly.any(blow => blow.is_stumble())
+  for (situation, _, _, count) in habits_of(analysis) {
+    expect 2 * situation.select(struck_truly).size <= count
+  }
+}
+
+test "whichever few places are out in a band that scatters, each reads close to its size" (
+  drawn: DrawnSharing,
+  seed: u16,
+) {
+  set_time_limit(120s)
+  if could_be_speed(drawn) { return }
+  touch = Touch { ..drawn.touch(), row_count: 240, scatter: 10.0 }
+  expect worst_in_a_place(judged(touch.ring(seed: seed)), touch) <= 10
 }
