@@ -26,3 +26,12 @@ pub fn HeardRow.less(self, leans: [Int]) -> HeardRow {
 pub fn HeardRow.gaps(self) -> List<Int> {
   List.filled_by(@strikes.size - 1, at => @strikes[at + 1].time - @strikes[at].time)
 }
+
+// The same times, with each bell named for its place.
+pub fn HeardRow.as_rounds(self) -> HeardRow {
+  strikes = List.filled_by(@strikes.size, at => {
+    Heard { bell: at + 1, after: none, time: @strikes[at].time }
+  })
+
+  HeardRow { number: @number, strikes }
+}

@@ -30,6 +30,7 @@ view Help(on.close) {
       "There’s no metronome. Each row’s beat sits where most of its bells struck, at a pace that’s steadied by the rows on either side. "
       "So a band can speed up together without blame, as “The runaway” does, or ring one stroke quicker than the other. "
       "A ringer who’s usually early or late doesn’t pull the beat along, so long as more than half of the bells keep to it. "
+      "Nor does a fault that everyone has in one place, such as leading early, so long as most places keep to it. "
       "A strike that’s more than {stumble_ms} ms from the beat is a stumble. "
       "The beat is fitted once, to every complete row, and filtering never moves it."
     </p>

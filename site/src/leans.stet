@@ -9,10 +9,10 @@ import ./gait { Gait, more_at_hand }
 import ./heard { HeardRow, as_heard }
 import ./parts { Part }
 import ./places { OwnLeans }
-import ./quartiles { closest_majority, median, median_slope, quartiles }
+import ./quartiles { closest_majority, mean, median, median_slope, quartiles }
 import ./rows { Bell, Row, Stroke, customary_pause, span, stroke_of }
 import ./spells { passing_leans }
-import ./swings { does_pace_swing }
+import ./swings { spacing_of }
 
 // Each stroke is measured apart, so this is half of the strikes that a habit needs.
 const fewest_strikes = 5
@@ -22,6 +22,9 @@ const least_evidence = 3.5
 
 // Times are rounded to the millisecond, so even faultless ringing can seem to scatter this much.
 const least_scatter_us = 2000
+
+// A place that's out by no more than this isn't worth measuring apart.
+const least_shared_us = 5000
 
 // A lean comes or goes wherever it does so for most of this many strikes running.
 pub const strikes_in_spell = 9
@@ -51,7 +54,7 @@ pub fn measure(complete: [Row]) -> List<List<Int>> {
   parts.find(complete).flat_map(part => {
     // In rounds, a pace that swings looks just like bells that lean. Beside changes it doesn't.
     own = rows[part.from..part.to]
-    needs_others = part.is_short() or (not part.is_changes and does_pace_swing(own))
+    needs_others = part.is_short() or (not part.is_changes and spacing_of(own) == :swinging)
     if needs_others and own.size < rows.size { borrowed(rows, part) } else { leans_in(own) }
   })
 }
@@ -73,22 +76,105 @@ fn roughness(row: HeardRow) -> Int {
   row.gaps().sum(gap => (gap - usual).abs())
 }
 
+// When every bell takes its turn at a fault in one place, no majority of them is steady. But most
+// of the places are. So those are measured first, as if each were a bell in rounds.
 fn leans_in(rows: [HeardRow]) -> List<List<Int>> {
-  // It takes one reading to find the band's gait, and another to allow for it.
-  middle = rows[max(rows.size - rows_for_gait, 0) / 2..].first_items(rows_for_gait)
+  by_stroke = read_closely(rows)
+  shared = (if by_stroke.any(read => read.leans_by_place()) { leans_of_places(rows) } else { none })
+    else return leans_of_bells(rows, by_stroke)
+
+  rest = List.filled_by(rows.size, at => rows[at].less(shared[at]))
+  var leans = leans_of_bells(rest, read_closely(rest))
+  for at, row in shared {
+    for index, ms in row { leans[at][index] += ms }
+  }
+
+  // If just some of the bells share a fault, their own leans may explain it with fewer strikes.
+  alone = leans_of_bells(rows, read_with(rows, Gait {}))
+  if is_simpler(rows, alone, leans) { alone } else { leans }
+}
+
+// Whether these leans make the rows as even as the others do, and leave one more strike on the beat
+// in every five rows. Scatter alone seldom gives that.
+fn is_simpler(rows: [HeardRow], leans: [List<Int>], others: [List<Int>]) -> Bool {
+  var spared = 0, rougher = 0
+  for at, row in rows {
+    spared += on_beat(leans[at]) - on_beat(others[at])
+    rougher += roughness(row.less(leans[at])) - roughness(row.less(others[at]))
+  }
+
+  5 * spared > rows.size and rougher <= 0
+}
+
+fn is_slight(lean_ms: Int) -> Bool { lean_ms.abs() * 1000 <= least_shared_us }
+
+fn on_beat(leans: [Int]) -> Int { leans.count(ms => is_slight(ms)) }
+
+// It's none unless most places keep the beat, and the rest aren't just a change of speed. One
+// that's out has to be shared, too. A bell that never moves, such as a cover, answers for its own
+// place.
+fn leans_of_places(rows: [HeardRow]) -> List<List<Int>>? {
+  own = OwnLeans(read_strokes(middle_of(rows), Gait {}))
+  as_rounds = own.taken_off(rows).map(row => row.as_rounds())
+  if spacing_of(as_rounds) != :faulty { return none }
+
+  leans = leans_of_bells(as_rounds, read_closely(as_rounds))
+    .map(row => row.map(ms => if is_slight(ms) { 0 } else { ms }))
+  keeping = leans.count(row => 2 * on_beat(row) > row.size)
+  is_any_shared = any index in 0..rows[0].strikes.size {
+    leans.any(row => row[index] != 0)
+      and rows.any(row => row.strikes[index].bell != rows[0].strikes[index].bell)
+  }
+
+  if 2 * keeping > leans.size and is_any_shared { leans } else { none }
+}
+
+fn middle_of(rows: [HeardRow]) -> [HeardRow] {
+  rows[max(rows.size - rows_for_gait, 0) / 2..].first_items(rows_for_gait)
+}
+
+// The strikes at one stroke, against the beat of the bells that are steadiest there.
+data Leveled { steady: List<Bell>, readings: List<Reading> }
+
+// Whether even the steady bells, taken together, are out in some place. This goes by means, so that
+// a fault which lasts for just a spell shows too.
+fn Leveled.leans_by_place(self) -> Bool {
+  by_place = @readings.group_by(reading => reading.index)
+  is_one_order = by_place.all((_, here) => here.all(reading => reading.bell == here[0].bell))
+  not is_one_order and by_place.any((_, here) => {
+    errors_us = errors(here.filter(reading => @steady.has(reading.bell)))
+    if errors_us.size < fewest_strikes { return false }
+    usual_us = mean(errors_us)
+    scatter_us = mean(errors_us.map(error_us => (error_us - usual_us).abs())) * 5 / 4
+    luck_us = F64(scatter_us) / F64(errors_us.size).sqrt()
+    usual_us.abs() > least_shared_us and F64(usual_us.abs()) > least_evidence * luck_us
+  })
+}
+
+// It takes one reading to find the band's gait, and another to allow for it.
+fn read_closely(rows: [HeardRow]) -> List<Leveled> {
+  middle = middle_of(rows)
   first_reading = read_strokes(middle, Gait {})
 
   // A gap could make any straight stretch of a swing in the pace pass for the beat. Bells that
   // carry their leans from place to place can blur into a swing, so it has to outlast taking those
   // off.
-  swings = does_pace_swing(middle) and does_pace_swing(OwnLeans(first_reading).taken_off(middle))
-  usual = gait.measure(first_reading, not swings)
-  var leans = rows.map(row => List.filled(row.strikes.size, 0))
-  var by_stroke = read_strokes(rows, usual).map(rough => {
-    if rough.is_empty() { return [] }
-    leveled(rough, steady_bells(rough)).group_by(reading => reading.bell).values()
-  })
+  swings = spacing_of(middle) == :swinging
+    and spacing_of(OwnLeans(first_reading).taken_off(middle)) == :swinging
+  read_with(rows, gait.measure(first_reading, not swings))
+}
 
+fn read_with(rows: [HeardRow], usual: Gait) -> List<Leveled> {
+  read_strokes(rows, usual).map(rough => {
+    if rough.is_empty() { return Leveled { steady: [], readings: [] } }
+    steady = steady_bells(rough)
+    Leveled { readings: leveled(rough, steady), steady }
+  })
+}
+
+fn leans_of_bells(rows: [HeardRow], read: [Leveled]) -> List<List<Int>> {
+  var leans = rows.map(row => List.filled(row.strikes.size, 0))
+  var by_stroke = read.map(stroke => stroke.readings.group_by(reading => reading.bell).values())
   for edit by_bell in by_stroke {
     for edit own in by_bell {
       for lean in clear_leans(own) {

@@ -98,6 +98,24 @@ test "a swing that's quickest or slowest between the rows can make the end bells
   expect harm_done([analysis]) == (81, 120)
 }
 
+test "a pace that swings in the changes isn't taken for a fault that goes with a place" {
+  (bell_count, swing_ms, phase, named, worst) = each(
+    (6, 30.0, 0.0, 0, 11),
+    (8, 30.0, 0.0, 0, 14),
+    (12, 10.0, 0.0, 0, 9),
+    (6, 30.0, 0.5, 6, 35),
+    (8, 20.0, 0.5, 1, 50),
+  )
+  order = Touch { bell_count, working: bell_count, row_count: 120 }.ring()
+  swung = in_step(bell_count, 120, at => {
+    250 + (swing_ms * (3.1416 * (F64(at) / F64(bell_count) + phase)).sin()).round().to_int_clamped()
+  })
+
+  analysis =
+    judged(List.filled_by(order.size, at => Strike { ..order[at], time: swung.blows[at].time }))
+  expect named_bells(analysis).size == named and harm_done([analysis]) == (worst, 0)
+}
+
 test "luck passes for a habit now and then in a very short practice" {
   set_time_limit(120s)
   touch = Touch { row_count: 24, scatter: 15.0 }

@@ -1,7 +1,7 @@
 // Parts what goes with a place in the row from what goes with the bell that's in it.
 import ./heard { HeardRow }
 import ./leans { Reading, errors }
-import ./quartiles { mean }
+import ./quartiles { mean, median }
 import ./rows { Bell, stroke_of }
 
 // In a short touch, bells that are out may fill most of a place and seem to be its fault. Each pass
@@ -32,6 +32,13 @@ fn own_leans(rough: [List<Reading>]) -> Map<Bell, Int> {
     for bell, own in by_bell {
       own_us[bell] = mean(own.map(reading => reading.error_us - usual_us[reading.index]))
     }
+  }
+
+  // Those are from the mean of the bells that move, and should be from the most of them.
+  moving = by_bell.filter((_, own) => own.any(reading => reading.index != own[0].index)).keys()
+  if not moving.is_empty() {
+    agreed_us = median(moving.map(bell => own_us[bell]))
+    for bell in moving { own_us[bell] -= agreed_us }
   }
 
   Map.of(by_bell.keys(), bell => (bell, (own_us[bell] + 500).floor_div(1000)))

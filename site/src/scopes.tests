@@ -107,5 +107,5 @@ test "a treble who leads early once the changes start is named when the rounds a
     )
   }))
 
-  expect named == [4, 100] and blamed == [3, 5]
+  expect named == [6, 100] and blamed == [3, 5]
 }

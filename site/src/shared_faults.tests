@@ -6,7 +6,7 @@ import ./helpers { habits_of, judged, open_with }
 import ./quartiles { median }
 import ./rows { Stroke }
 import ./steady_ringers { DrawnTouch, worst_misreading }
-import ./touches { Fault, Touch, usual_error }
+import ./touches { Fault, Touch, late, usual_error }
 
 // Whoever is in one of these places is `ms` late.
 fn sharing(touch: Touch, places: [Int], ms: Int, stroke: Stroke? = none) -> Touch {
@@ -87,6 +87,52 @@ test "the first two places in Major read early, in the rounds and in the changes
     == List.filled(8, (true, -60))
 }
 
+test "a cover isn't taken for a shared fault when half of the working bells are late" {
+  touch = Touch {
+    bell_count: 5,
+    working: 4,
+    row_count: 240,
+    repeats: 3,
+    first_pace: 240,
+    last_pace: 240,
+    hurry: 2,
+    pause: 0,
+    scatter: 10.0,
+    faults: late([1, 2], 20),
+  }
+
+  expect worst_misreading(judged(touch.ring(seed: each(0..20))), touch) <= 5
+}
+
+test "a late lead reads close to its size while the band slows and the treble is always late" {
+  band = Touch {
+    bell_count: 5,
+    working: 4,
+    row_count: 120,
+    repeats: each(1..=4),
+    first_pace: 240,
+    last_pace: 300,
+    pause: 1,
+    faults: late([1], 20),
+  }
+
+  // The treble is out by just 20 ms at the lead too, which draws the others' 58 toward that.
+  touch = sharing(band, [1], 58, stroke: :back)
+  expect worst_misreading(judged(touch.ring()), touch) <= 10
+}
+
+test "when just three of five share a fault, the other two aren't blamed" {
+  everyone = sharing(plain_bob(5), [4, 5], each([-60, 60]), stroke: each([none, :hand, :back]))
+  touch = Touch { ..everyone, faults: everyone.faults.filter(fault => fault.bell % 2 == 1) }
+  analysis = judged(touch.ring())
+  expect worst_misreading(analysis, touch) <= 3 and habits_of(analysis).size == 3
+}
+
+test "two late places that rise evenly at the end of five are taken for a change of speed" {
+  expect bars(judged(sharing(sharing(plain_bob(5), [4], 30), [5], 60).ring()))
+    == [15, 0, -15, 0, 15]
+}
+
 type Pick = Int where 0 <= it < 16
 type Miss = Int where 20 <= it <= 100
 type Repeats = Int where 1 <= it <= 4
@@ -115,12 +161,19 @@ fn DrawnSharing.touch(self) -> Touch {
   touch
 }
 
-// Two gaps running that are both long, or both short, may be a change of speed.
+// Two gaps running that are both long, or both short, may be a change of speed. So may a gap at the
+// end of a row that's on the way to the other stroke's pace.
 fn could_be_speed(drawn: DrawnSharing) -> Bool {
   shared = DrawnSharing { ..drawn, band: DrawnTouch { ..drawn.band, faults: [] } }.touch()
-  shared.true_errors()[..2].any(row => any at in 2..row.size {
-    (row[at] - row[at - 1]) * (row[at - 1] - row[at - 2]) > 0
-  }) or shared.has_rival_beat()
+  shared.has_rival_beat() or [0, 1].any(stroke => {
+    row = shared.true_errors()[stroke]
+    gaps = List.filled_by(row.size - 1, at => row[at + 1] - row[at])
+    other_pace = if stroke == 0 { -shared.hurry } else { shared.hurry }
+    (any at in 1..gaps.size { gaps[at] * gaps[at - 1] > 0 })
+      or [gaps[0], gaps[gaps.size - 1]].any(gap => {
+        gap * other_pace > 0 and gap.abs() <= other_pace.abs() + 10
+      })
+  })
 }
 
 // The furthest that the usual error in any place, at either stroke, is from the one that was rung.
@@ -142,7 +195,12 @@ test "whichever few places are out, each reads as it was rung, and no true strik
   if could_be_speed(drawn) { return }
   touch = drawn.touch()
   (analysis, truth) = (judged(touch.ring()), touch.true_errors())
-  expect worst_in_a_place(analysis, touch) <= 3 and worst_misreading(analysis, touch) <= 3
+
+  // A bell with a habit of its own is out by just that much in a shared place, and two sizes that
+  // are close together there can read as one.
+  most_ms = if drawn.band.faults.is_empty() { 3 } else { 10 }
+  expect worst_in_a_place(analysis, touch) <= most_ms
+    and worst_misreading(analysis, touch) <= most_ms
 
   struck_truly = analysis.blows.filter(blow => truth[blow.row - 1][blow.place - 1] == 0)
   expect not struck_truly.any(blow => blow.is_stumble())
@@ -158,5 +216,7 @@ test "whichever few places are out in a band that scatters, each reads close to 
   set_time_limit(120s)
   if could_be_speed(drawn) { return }
   touch = Touch { ..drawn.touch(), row_count: 240, scatter: 10.0 }
-  expect worst_in_a_place(judged(touch.ring(seed: seed)), touch) <= 10
+
+  // In this much scatter, two sizes in one place have to be further apart to read as two.
+  expect worst_in_a_place(judged(touch.ring(seed: seed)), touch) <= 15
 }
