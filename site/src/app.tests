@@ -3,7 +3,7 @@ import ./bands { Band }
 import ./helpers { choose_file, open_with }
 import ./made_up_nights { file_of, lines, rounds }
 import ./samples { Sample }
-import ./touches { Touch }
+import ./made_up_ringing { Ringing }
 
 with test_tabs
 
@@ -113,7 +113,7 @@ test "the drop zone fills the window on every kind of page, however little is on
 
 test "at 1280 wide the masthead's buttons keep to one line, even with a file open" {
   set_time_limit(120s)
-  tab = open_with(Touch {}.ring())
+  tab = open_with(Ringing {}.ring())
   tab.resize(1280, 800)
   tops = ["Tuesday practice", "Your file", "How it works"].map(name => tab.bounding_box(name).y)
   expect tops.all(y => (y - tops[0]).abs() < 2.0)
@@ -121,7 +121,7 @@ test "at 1280 wide the masthead's buttons keep to one line, even with a file ope
 
 test "on sixteen bells the close-up can be read, and the whole habit list shows" {
   set_time_limit(120s)
-  tab = open_with(Touch { bell_count: 16 }.ring())
+  tab = open_with(Ringing { bell_count: 16 }.ring())
   tab.resize(each(360, 1100, 1280), 800)
   expect tab.bounding_box(css("#disc-0 circle")).width >= 18.0
   expect not tab.overflows_horizontally(css("html"))

@@ -2,11 +2,11 @@
 import ./analysis { Analysis }
 import ./helpers { judged }
 import ./rows { Strike }
-import ./touches { Touch }
+import ./made_up_ringing { Ringing }
 
 // Faultless rounds on six, 250 ms apart, from time 0.
 fn rounds(row_count: Int) -> List<Strike> {
-  strikes = Touch { row_count, first_pace: 250, last_pace: 250 }.ring()
+  strikes = Ringing { row_count, first_pace: 250, last_pace: 250 }.ring()
   strikes.map(strike => Strike { ..strike, time: strike.time - strikes[0].time })
 }
 
@@ -95,7 +95,7 @@ test "times that are far out cost just their own rows, and get nobody marked" (
   wrong_times: List<WrongTime>,
 ) {
   working = if is_in_changes { bell_count } else { 0 }
-  rung = Touch { bell_count, working, row_count }.ring()
+  rung = Ringing { bell_count, working, row_count }.ring()
   var strikes = rung.map(strike => Strike { ..strike, time: strike.time + 80_000_000 })
   var spoiled = Set<Int>()
   for wrong in wrong_times.first_items(min(row_count, bell_count) - 1) {
@@ -119,7 +119,7 @@ test "bells that are heard once or twice cost just their own rows, and get nobod
   row_count: ShortFile,
   strays: List<Stray>,
 ) {
-  var strikes = Touch { bell_count, row_count }.ring(), spoiled = Set<Int>()
+  var strikes = Ringing { bell_count, row_count }.ring(), spoiled = Set<Int>()
   for nth, stray in strays.first_items(min(row_count - 1, 8)) {
     before = strikes[Int(stray.row) % row_count * bell_count + Int(stray.after) % bell_count]
     strikes.push(Strike { row: before.row, bell: 13 + nth / 2, time: before.time + 100 })

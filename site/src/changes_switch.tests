@@ -3,7 +3,7 @@ import ./filters { Filter }
 import ./helpers { choose_file, judged }
 import ./made_up_nights { dragging, lines, lone_file_of, rounds, swapped }
 import ./rows { Strike }
-import ./touches { Fault, Touch, bob_minor, late }
+import ./made_up_ringing { Fault, Ringing, bob_minor, late }
 
 with test_tabs
 
@@ -50,7 +50,7 @@ test "a broken row is counted as set aside, whether it's in the changes or left 
 test "a habit that the rounds hide is named, and the switch and the filter leave each other alone" {
   set_time_limit(120s)
   faults: List<Fault> = [Fault { bell: 4, ms: 60, situation: Filter { place: 4 } }]
-  tab = open_touch(Touch { ..bob_minor, faults, spell: (21, 139) }.ring())
+  tab = open_touch(Ringing { ..bob_minor, faults, spell: (21, 139) }.ring())
   square = "Bell 4 in 4th place"
   expect habits_shown(tab).is_empty() and tab.texts(square) == ["0"]
   tab.click("Changes only")
@@ -72,7 +72,7 @@ test "a habit that the rounds hide is named, and the switch and the filter leave
 
 test "stumbles in the opening rounds don't count" {
   set_time_limit(120s)
-  tab = open_touch(Touch { ..bob_minor, faults: late([2], 60), spell: (1, 20) }.ring())
+  tab = open_touch(Ringing { ..bob_minor, faults: late([2], 60), spell: (1, 20) }.ring())
   expect tab.texts(css(".overview dd"))[..2] == ["97%", "20 stumbles over 50 ms"]
   tab.click("Changes only")
   expect tab.texts(css(".overview dd"))[..2] == ["100%", "0 stumbles over 50 ms"]
@@ -80,7 +80,7 @@ test "stumbles in the opening rounds don't count" {
 
 test "rough rounds set neither the typical miss nor the charts' scale" {
   set_time_limit(120s)
-  changes = Touch { ..bob_minor, row_count: 52, opening_rounds: 40, closing_rounds: 0 }.ring()
+  changes = Ringing { ..bob_minor, row_count: 52, opening_rounds: 40, closing_rounds: 0 }.ring()
   tab = open_touch(changes.map(strike => {
     error = [30, -30, 0, 0, -30, 30][strike.bell - 1] * (if strike.row % 4 < 2 { 1 } else { -1 })
     Strike { ..strike, time: strike.time + (if strike.row <= 40 { error } else { 0 }) }

@@ -3,7 +3,7 @@ import ./made_up_nights { band, dragging, habits_in, lines, night_of, odd_four, 
 import ./quartiles { median }
 import ./recording { Recording }
 import ./rows { Bell, Strike }
-import ./touches { Fault, Touch }
+import ./made_up_ringing { Fault, Ringing }
 
 fn suspects_in(night: Night) -> List<Text> {
   Findings(night, :every_row).suspects.map(suspect => {
@@ -120,7 +120,7 @@ fn moving_round(seed: Int) -> Night {
   Night(List.filled_by(6, at => {
     bell = (1 + at) % 6 + 1
     faults: List<Fault> = [Fault { bell, ms: -60, situation: Filter { place: 1 } }]
-    touch = Touch {
+    ringing = Ringing {
       working: 6,
       row_count: 48,
       first_pace: 250,
@@ -131,7 +131,7 @@ fn moving_round(seed: Int) -> Night {
 
     Recording {
       name: "{at}",
-      times: :usable(touch.ring(6 * seed + at)),
+      times: :usable(ringing.ring(6 * seed + at)),
       ringers: Map.of([0, 1, 2, 3, 4, 5], nth => (Bell((nth + at) % 6 + 1), copy band[nth])),
     }
   }))

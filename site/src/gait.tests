@@ -1,6 +1,6 @@
 import ./filters { Filter }
 import ./helpers { judged }
-import ./touches { Fault, Touch, late, usual_error }
+import ./made_up_ringing { Fault, Ringing, late, usual_error }
 
 // These lie so near a tilted beat that scatter decides, and drawn bands seldom come that close.
 test "small habits in the front two of five bells very seldom pass for a lilt" {
@@ -9,7 +9,7 @@ test "small habits in the front two of five bells very seldom pass for a lilt" {
   misread = List.filled_by(1000, seed => seed).count(seed => {
     (side, size) = ([-1, 1][seed % 2], 21 + seed / 2 % 8)
     faults = late([1], size * side) + [Fault { bell: 2, ms: 20 * side, situation: at_hand }]
-    strikes = Touch { bell_count: 5, row_count: 240, scatter: 10.0, faults }.ring(seed: seed)
+    strikes = Ringing { bell_count: 5, row_count: 240, scatter: 10.0, faults }.ring(seed: seed)
     usual_error(judged(strikes), at_hand.narrowed(:bell(1))) * side < 10
   })
 

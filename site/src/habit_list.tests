@@ -1,7 +1,7 @@
 import test_tabs { css, open_tab, wait }
 import ./helpers { known_strikes, open_with, plain_hunt, rung_with, wobbly_strikes }
 import ./rows { Strike }
-import ./touches { Touch }
+import ./made_up_ringing { Ringing }
 
 with test_tabs
 
@@ -30,8 +30,8 @@ test "when the back bells drag, the page blames just them, and shows the others'
 }
 
 test "when the whole band hurries its backstrokes, the page blames nobody, and shows their pause" {
-  touch = Touch { bell_count: 8, working: 8, row_count: 224, hurry: 20, scatter: 15.0 }
-  tab = open_with(touch.ring())
+  ringing = Ringing { bell_count: 8, working: 8, row_count: 224, hurry: 20, scatter: 15.0 }
+  tab = open_with(ringing.ring())
   expect tab.texts(css(".what")) == List.filled(8, "No clear habit")
   expect tab.texts(css(".overview .value"))[3] == "1.0 beats"
 }

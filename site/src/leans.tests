@@ -1,10 +1,10 @@
 import ./filters { Filter }
 import ./rows { Practice, Strike }
-import ./touches { Fault, Touch }
+import ./made_up_ringing { Fault, Ringing }
 
 // The leans that are measured for each row of rounds on six, when the 6 is 60 ms late at first.
 fn leans_with_late_tenor(row_count: Int, last_late_row: Int) -> List<List<Int>> {
-  strikes = Touch { row_count }.ring().map(strike => {
+  strikes = Ringing { row_count }.ring().map(strike => {
     is_late = strike.bell == 6 and strike.row <= last_late_row
     Strike { ..strike, time: strike.time + (if is_late { 60 } else { 0 }) }
   })
@@ -27,8 +27,8 @@ test "a lean is allowed for just where it lasts, if that's five strikes at its s
 }
 
 // The leans that are measured when the fault is there in all but one spell of rows.
-fn leans_around_spell(touch: Touch, fault: Fault, first: Int, length: Int) -> List<List<Int>> {
-  (faulty, mended) = (Touch { ..touch, faults: [fault] }.ring(), touch.ring())
+fn leans_around_spell(ringing: Ringing, fault: Fault, first: Int, length: Int) -> List<List<Int>> {
+  (faulty, mended) = (Ringing { ..ringing, faults: [fault] }.ring(), ringing.ring())
   strikes = faulty.filter(strike => not first <= strike.row < first + length)
     + mended.filter(strike => first <= strike.row < first + length)
   measure(Practice(strikes).complete)
@@ -48,26 +48,31 @@ test "no lean is allowed for in a spell when the ringer doesn't have it" (
   first: SpellStart,
   length: SpellLength,
 ) {
-  touch = Touch { bell_count, working: if is_in_changes { bell_count } else { 0 }, row_count: 120 }
+  ringing = Ringing {
+    bell_count,
+    working: if is_in_changes { bell_count } else { 0 },
+    row_count: 120,
+  }
+
   fault = Fault {
     bell: pick % bell_count + 1,
     ms: each(-size, size),
     situation: each(Filter {}, Filter { stroke: :back }),
   }
 
-  leans = leans_around_spell(touch, fault, first, length)
+  leans = leans_around_spell(ringing, fault, first, length)
   expect leans[first - 1..].first_items(length) == List.filled(length, List.filled(bell_count, 0))
   expect leans.any(row => row.has(fault.ms))
 }
 
 test "a spell is found even among leans of slightly different sizes" {
-  touch = Touch { bell_count: 5, working: 5, row_count: 120 }
+  ringing = Ringing { bell_count: 5, working: 5, row_count: 120 }
   fault = Fault { bell: 3, ms: -89, situation: Filter { stroke: :back } }
-  expect leans_around_spell(touch, fault, 5, 20)[4..24] == List.filled(20, [0, 0, 0, 0, 0])
+  expect leans_around_spell(ringing, fault, 5, 20)[4..24] == List.filled(20, [0, 0, 0, 0, 0])
 }
 
 test "a part that's too short to show a lean has its neighbor's, in just the rows that bear it out" {
-  touch = Touch {
+  ringing = Ringing {
     working: 6,
     opening_rounds: 4,
     closing_rounds: 4,
@@ -75,5 +80,5 @@ test "a part that's too short to show a lean has its neighbor's, in just the row
     spell: (1, 58),
   }
 
-  expect measure(Practice(touch.ring()).complete) == touch.true_errors()
+  expect measure(Practice(ringing.ring()).complete) == ringing.true_errors()
 }

@@ -7,7 +7,7 @@ import ./habits { strongest_habit }
 import ./helpers { judged }
 import ./quartiles { median }
 import ./rows { Bell, Strike, Stroke }
-import ./touches { Fault, Touch, late, usual_error }
+import ./made_up_ringing { Fault, Ringing, late, usual_error }
 
 // Rounds in perfect step, in which `pace` gives the milliseconds that lead up to each strike.
 fn in_step(bell_count: Int, row_count: Int, pace: fn(Int) -> Int) -> Analysis {
@@ -21,8 +21,8 @@ fn in_step(bell_count: Int, row_count: Int, pace: fn(Int) -> Int) -> Analysis {
 }
 
 // The worst error in any of the practices, and their stumbles in all.
-fn harm_done(practices: [Analysis]) -> (Int, Int) {
-  blows = practices.flat_map(analysis => analysis.blows)
+fn harm_done(analyses: [Analysis]) -> (Int, Int) {
+  blows = analyses.flat_map(analysis => analysis.blows)
   (blows.map(blow => blow.error().abs()).max() else 0, blows.count(blow => blow.is_stumble()))
 }
 
@@ -54,11 +54,11 @@ test "two changes of speed in one row can be marked, even if they go the same wa
 
 test "a sudden gain in each of twelve rows running leaves small errors, and no stumble" {
   (bell_count, worst) = each((8, 15), (12, 20))
-  practices = List.filled_by(bell_count, index => {
+  analyses = List.filled_by(bell_count, index => {
     in_step(bell_count, 16, at => 420 - 20 * ((at - index) / bell_count - 1).clamp(0, 12))
   })
 
-  expect harm_done(practices) == (worst, 0)
+  expect harm_done(analyses) == (worst, 0)
 }
 
 test "a change of speed at the very first or last gap is marked as one stray bell" {
@@ -106,7 +106,7 @@ test "a pace that swings in the changes isn't taken for a fault that goes with a
     (6, 30.0, 0.5, 6, 35),
     (8, 20.0, 0.5, 1, 50),
   )
-  order = Touch { bell_count, working: bell_count, row_count: 120 }.ring()
+  order = Ringing { bell_count, working: bell_count, row_count: 120 }.ring()
   swung = in_step(bell_count, 120, at => {
     250 + (swing_ms * (3.1416 * (F64(at) / F64(bell_count) + phase)).sin()).round().to_int_clamped()
   })
@@ -118,9 +118,9 @@ test "a pace that swings in the changes isn't taken for a fault that goes with a
 
 test "luck passes for a habit now and then in a very short practice" {
   set_time_limit(120s)
-  touch = Touch { row_count: 24, scatter: 15.0 }
-  practices = List.filled_by(1000, seed => judged(touch.ring(seed: seed)))
-  expect practices.count(analysis => not named_bells(analysis).is_empty()) == 18
+  ringing = Ringing { row_count: 24, scatter: 15.0 }
+  analyses = List.filled_by(1000, seed => judged(ringing.ring(seed: seed)))
+  expect analyses.count(analysis => not named_bells(analysis).is_empty()) == 18
 }
 
 test "when the band waits for a slow bell in rounds, others can be named instead" {
@@ -132,7 +132,7 @@ test "when the band waits for a slow bell in rounds, others can be named instead
     (5, [5, 6], [0, 0, 0, 0, 60, 60]),
     (6, [6], [0, 0, 0, 0, 0, 60]),
   )
-  analysis = judged(Touch {}.ring().map(strike => {
+  analysis = judged(Ringing {}.ring().map(strike => {
     waits = if strike.bell >= slow { strike.row } else { strike.row - 1 }
     Strike { ..strike, time: strike.time + waits * 60 }
   }))
@@ -149,32 +149,32 @@ test "a small habit reads small only while it's hard to tell from the scatter" {
     (10, 15.0, 60, 1),
     (10, 15.0, 600, 10),
   )
-  touch = Touch { row_count, scatter, faults: late([5, 6], ms) }
+  ringing = Ringing { row_count, scatter, faults: late([5, 6], ms) }
   readings = List.filled_by(
     24_000 / row_count,
-    seed => usual_error(judged(touch.ring(seed: seed)), Filter { bell: 6 }),
+    seed => usual_error(judged(ringing.ring(seed: seed)), Filter { bell: 6 }),
   )
   expect median(readings) == reading
 }
 
 // Each bell's usual reading over the handstrokes of the spell, and in how many of 200 practices a
 // steady bell is named.
-fn read_in_spell(touch: Touch) -> (List<Int>, Int) {
-  practices = List.filled_by(200, seed => judged(touch.ring(seed: seed)))
-  readings = practices[0].practice.bells.map(bell => median(practices.map(analysis => {
+fn read_in_spell(ringing: Ringing) -> (List<Int>, Int) {
+  analyses = List.filled_by(200, seed => judged(ringing.ring(seed: seed)))
+  readings = analyses[0].practice.bells.map(bell => median(analyses.map(analysis => {
     own = Filter { bell, stroke: :hand }.select(analysis.blows)
-    median(own.filter(blow => touch.is_in_spell(blow.row)).map(blow => blow.error()))
+    median(own.filter(blow => ringing.is_in_spell(blow.row)).map(blow => blow.error()))
   })))
 
-  blameless = touch.blameless()
-  (readings, practices.count(analysis => named_bells(analysis).any(bell => blameless.has(bell))))
+  blameless = ringing.blameless()
+  (readings, analyses.count(analysis => named_bells(analysis).any(bell => blameless.has(bell))))
 }
 
 fn late_at(stroke: Stroke, bells: [Bell], ms: Int) -> List<Fault> {
   bells.map(bell => Fault { bell, ms, situation: Filter { stroke } })
 }
 
-const tiring = Touch { scatter: 15.0, spell: (19, 42) }
+const tiring = Ringing { scatter: 15.0, spell: (19, 42) }
 
 test "a habit that lasts for a spell reads small only while it's hard to tell from the scatter" {
   set_time_limit(120s)
@@ -183,31 +183,32 @@ test "a habit that lasts for a spell reads small only while it's hard to tell fr
     (30, [0, -1, -3, -6, 17, 13], 1),
     (20, [0, -1, -2, -5, 7, 4], 0),
   )
-  expect read_in_spell(Touch { ..tiring, faults: late_at(:hand, [5, 6], ms) }) == (readings, blamed)
+  expect read_in_spell(Ringing { ..tiring, faults: late_at(:hand, [5, 6], ms) })
+    == (readings, blamed)
 }
 
 test "a spell pulls the beat if it's short, mirrored at the other stroke or has a bare majority" {
   set_time_limit(120s)
   faults = late_at(:hand, [5, 6], 60)
-  (touch, readings, blamed) = each<(Touch, List<Int>, Int)>(
-    (Touch { ..tiring, faults, spell: (19, 26) }, [-1, -4, -10, -14, 39, 34], 0),
+  (ringing, readings, blamed) = each<(Ringing, List<Int>, Int)>(
+    (Ringing { ..tiring, faults, spell: (19, 26) }, [-1, -4, -10, -14, 39, 34], 0),
     (
-      Touch { ..tiring, faults: faults + late_at(:back, [5, 6], -60) },
+      Ringing { ..tiring, faults: faults + late_at(:back, [5, 6], -60) },
       [2, -3, -11, -23, 25, 14],
       0,
     ),
     (
-      Touch { ..tiring, faults: late_at(:hand, [1, 2, 3], -60), bell_count: 7 },
+      Ringing { ..tiring, faults: late_at(:hand, [1, 2, 3], -60), bell_count: 7 },
       [-31, -37, -42, 11, 6, 1, 0],
       1,
     ),
   )
-  expect read_in_spell(touch) == (readings, blamed)
+  expect read_in_spell(ringing) == (readings, blamed)
 }
 
 test "spells of different bells that fill half of a practice leave no false lean" {
-  first = Touch { row_count: 120, faults: late([5, 6], 60), spell: (21, 50) }
-  second = Touch { row_count: 120, faults: late([1, 2], -60), spell: (51, 80) }
+  first = Ringing { row_count: 120, faults: late([5, 6], 60), spell: (21, 50) }
+  second = Ringing { row_count: 120, faults: late([1, 2], -60), spell: (51, 80) }
   analysis = judged(first.ring()[..50 * 6] + second.ring()[50 * 6..])
   expect analysis.rows[50..80].map(row => row.blows.map(blow => blow.error()))
     == List.filled(30, [-60, -60, 0, 0, 0, 0])
@@ -217,7 +218,7 @@ test "a habit that's mended for under ten rows is still partly read into them" {
   set_time_limit(120s)
   (mended_rows, reading) = each((8, 26), (20, 0))
   errors = List.filled_by(50, seed => seed).flat_map(seed => {
-    strikes = Touch { row_count: 120, scatter: 15.0 }.ring(seed: seed).map(strike => {
+    strikes = Ringing { row_count: 120, scatter: 15.0 }.ring(seed: seed).map(strike => {
       is_late = strike.bell >= 5 and strike.row <= 120 - mended_rows
       Strike { ..strike, time: strike.time + (if is_late { 60 } else { 0 }) }
     })
@@ -232,7 +233,7 @@ test "a habit that's mended for under ten rows is still partly read into them" {
 
 test "two small habits at one end of five bells don't pass for a lilt in 200 practices" {
   set_time_limit(120s)
-  touch = Touch {
+  ringing = Ringing {
     bell_count: 5,
     row_count: 240,
     first_pace: 240,
@@ -243,7 +244,7 @@ test "two small habits at one end of five bells don't pass for a lilt in 200 pra
   }
 
   missed = List.filled_by(200, seed => seed).filter(seed => {
-    usual_error(judged(touch.ring(seed: seed)), Filter { bell: 1, stroke: :hand }) < 10
+    usual_error(judged(ringing.ring(seed: seed)), Filter { bell: 1, stroke: :hand }) < 10
   })
 
   expect missed.is_empty()
@@ -251,11 +252,11 @@ test "two small habits at one end of five bells don't pass for a lilt in 200 pra
 
 // In each row but the first and last, one of the first few bells strays by up to 130 ms. Of 1,000
 // such practices, this gives how many have a strike that's misread, and the worst misreading.
-fn misread_among_strays(touch: Touch, straying: Int) -> (Int, Int) {
-  rung = touch.ring()
+fn misread_among_strays(ringing: Ringing, straying: Int) -> (Int, Int) {
+  rung = ringing.ring()
   misreadings = List.filled_by(1000, seed => {
     var rng = random.new(seed), heard = copy rung
-    for row in 2..touch.row_count {
+    for row in 2..ringing.row_count {
       bell = 1 + rng.below(straying)
       at = rung.find_where(strike => strike.row == row and strike.bell == bell)
         else panic("it was rung")
@@ -272,29 +273,29 @@ fn misread_among_strays(touch: Touch, straying: Int) -> (Int, Int) {
 test "strays in every row can pass for a lean, most of all if every bell takes a turn" {
   set_time_limit(120s)
   expect [
-    misread_among_strays(Touch { bell_count: 5, working: 5, row_count: 24 }, 1),
-    misread_among_strays(Touch { bell_count: 4, row_count: 24 }, 4),
-    misread_among_strays(Touch { bell_count: 6, row_count: 24 }, 6),
+    misread_among_strays(Ringing { bell_count: 5, working: 5, row_count: 24 }, 1),
+    misread_among_strays(Ringing { bell_count: 4, row_count: 24 }, 4),
+    misread_among_strays(Ringing { bell_count: 6, row_count: 24 }, 6),
   ] == [(0, 0), (65, 51), (0, 0)]
 }
 
 test "with every row at one stroke broken, a lilt can pass habits on to steady ringers" {
   set_time_limit(120s)
   (hurry, broken, blamed) = each((15, 1, 69), (-15, 0, 61), (15, 0, 0), (-15, 1, 0))
-  touch = Touch { row_count: 120, hurry, scatter: 15.0, faults: late([5, 6], 30) }
-  practices = List.filled_by(100, seed => {
-    judged(touch.ring(seed: seed).filter(strike => strike.bell != 1 or strike.row % 2 != broken))
+  ringing = Ringing { row_count: 120, hurry, scatter: 15.0, faults: late([5, 6], 30) }
+  analyses = List.filled_by(100, seed => {
+    judged(ringing.ring(seed: seed).filter(strike => strike.bell != 1 or strike.row % 2 != broken))
   })
 
-  expect practices.count(analysis => named_bells(analysis).any(bell => bell < 5)) == blamed
+  expect analyses.count(analysis => named_bells(analysis).any(bell => bell < 5)) == blamed
 }
 
 // How late the backstroke leads read in these rows, when just those take 20 ms off each backstroke
 // gap.
 fn lead_in_lilt(row_count: Int, first: Int, last: Int) -> Int {
-  touch = Touch { bell_count: 8, working: 8, row_count, scatter: 15.0 }
+  ringing = Ringing { bell_count: 8, working: 8, row_count, scatter: 15.0 }
   errors = List.filled_by(50, seed => seed).flat_map(seed => {
-    var strikes = touch.ring(seed: seed), gained = 0
+    var strikes = ringing.ring(seed: seed), gained = 0
     for edit strike in strikes {
       if strike.row % 2 == 0 and first <= strike.row <= last { gained += 20 }
       strike.time -= gained
@@ -317,13 +318,13 @@ test "a lilt is allowed for in a practice of seven rows, but not of six" {
 }
 
 test "a bell that's so far out that it changes places makes a different row, and both are marked" {
-  analysis = judged(Touch { faults: late([3], 330) }.ring())
+  analysis = judged(Ringing { faults: late([3], 330) }.ring())
   expect analysis.rows[0].blows.map(blow => blow.bell) == [1, 2, 4, 3, 5, 6]
   expect usual_errors(analysis) == [0, 0, 50, 280, 0, 0]
 }
 
 test "one time that's too near to leave a long silence can make every bell in its row stumble" {
-  var strikes = Touch {}.ring()
+  var strikes = Ringing {}.ring()
   strikes[63].time += 2560
   analysis = judged(strikes)
   expect analysis.rows[10].blows.map(blow => blow.error()) == [-83, -112, -140, 112, 83, 1775]

@@ -1,6 +1,6 @@
 import ./made_up_nights { eight, file_of, lines, lone_file_of, night_of, rounds, six, three }
 import ./rows { Strike }
-import ./touches { Touch, late }
+import ./made_up_ringing { Ringing, late }
 
 fn rows_of(night: Night) -> List<(Text, Int, Int)> {
   night.touches.map(
@@ -71,8 +71,8 @@ expect night_of(three("A") + three("B")) fails Refused {
 }
 
 test "each touch keeps its own pace and pause, and follows on from no other" {
-  slow = Touch { first_pace: 300, last_pace: 300, faults: late([5, 6], 60) }
-  quick = Touch { first_pace: 200, last_pace: 200, pause: 0 }
+  slow = Ringing { first_pace: 300, last_pace: 300, faults: late([5, 6], 60) }
+  quick = Ringing { first_pace: 200, last_pace: 200, pause: 0 }
   night = night_of(lines("A", slow.ring()) + lines("B", quick.ring()))
   [:judged(a), :judged(b)] =
     night.touches.map(touch => touch.outcome) else panic("both can be judged")
@@ -86,7 +86,7 @@ type Pace = Int where 150 <= it <= 400
 data Drawn { bell_count: BellCount, row_count: RowCount, pace: Pace, seed: u8 }
 
 fn Drawn.strikes(self) -> List<Strike> {
-  Touch {
+  Ringing {
     bell_count: @bell_count,
     working: @bell_count,
     row_count: @row_count,

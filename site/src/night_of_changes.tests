@@ -2,7 +2,7 @@ import test_tabs { BrowserTab, css, open_tab }
 import ./filters { Filter }
 import ./made_up_nights { dragging, lines, open_night, rounds, swapped }
 import ./rows { Bell }
-import ./touches { Fault, Touch, bob_minor, late }
+import ./made_up_ringing { Fault, Ringing, bob_minor, late }
 
 with test_tabs
 
@@ -16,8 +16,8 @@ fn table_of(tab: BrowserTab) -> List<Text> {
     .map(cells => cells.join(" | "))
 }
 
-fn bob_with(bell: Bell, ms: Int, situation: Filter) -> Touch {
-  Touch { ..bob_minor, faults: [Fault { bell, ms, situation }] }
+fn bob_with(bell: Bell, ms: Int, situation: Filter) -> Ringing {
+  Ringing { ..bob_minor, faults: [Fault { bell, ms, situation }] }
 }
 
 test "a ringer's habit and lines are those of the changes, and a line opens with the switch on" {
@@ -66,7 +66,7 @@ test "a touch with no changes says so, and makes no bell suspect" {
 
 test "the table, the totals and the unnamed strikes follow the switch, and every row is counted" {
   set_time_limit(120s)
-  rough = Touch { ..bob_minor, faults: late([2], 60), spell: (1, 20) }.ring()
+  rough = Ringing { ..bob_minor, faults: late([2], 60), spell: (1, 20) }.ring()
   tab = open_night(
     lines("A", rough.filter(strike => strike.bell != 3 or strike.row is not (50 | 143)), ["Ann"])
       + lines("B", dragging(4), ["Zoe"])

@@ -6,7 +6,7 @@ import ./overview { end_paces }
 import ./quartiles { median }
 import ./rows { Strike }
 import ./scopes { Scope }
-import ./touches { Touch, bob_minor, late }
+import ./made_up_ringing { Ringing, bob_minor, late }
 
 fn is_anyone_named(analysis: Analysis) -> Bool {
   analysis.practice.bells.any(
@@ -38,7 +38,7 @@ test "nobody is blamed for well-struck Queens after ragged rounds" {
 
 test "someone is seldom named in a steady course, after long rounds with half of the bells late" {
   set_time_limit(120s)
-  touch = Touch {
+  ringing = Ringing {
     ..bob_minor,
     row_count: 164,
     opening_rounds: 100,
@@ -47,8 +47,8 @@ test "someone is seldom named in a steady course, after long rounds with half of
     spell: (1, 100),
   }
 
-  practices = List.filled_by(100, seed => judged(touch.ring(seed: seed)))
-  expect practices.count(analysis => is_anyone_named(analysis)) <= 5
+  analyses = List.filled_by(100, seed => judged(ringing.ring(seed: seed)))
+  expect analyses.count(analysis => is_anyone_named(analysis)) <= 5
 }
 
 type BellCount = Int where 4 <= it <= 16
@@ -70,7 +70,7 @@ test "however ragged the rounds, well-struck changes read as they do between ste
   set_time_limit(120s)
   if misses.is_empty() { return }
   (opening_rounds, length, closing_rounds) = lengths
-  steady = Touch {
+  steady = Ringing {
     bell_count,
     working: bell_count,
     row_count: opening_rounds + length + closing_rounds,

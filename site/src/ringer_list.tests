@@ -3,7 +3,7 @@ import ./helpers { choose_file }
 import ./made_up_nights {
   ben_moves, eight, file_of, lines, odd_four, open_night, rounds, six, swapped, three,
 }
-import ./touches { late }
+import ./made_up_ringing { late }
 
 with test_tabs
 

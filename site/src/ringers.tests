@@ -3,7 +3,7 @@ import ./made_up_nights {
   band, ben_moves, eight, habits_in, lines, night_of, rounds, six, swapped, three,
 }
 import ./samples { Sample }
-import ./touches { late }
+import ./made_up_ringing { late }
 
 fn turns_of(name: Str, night: Night, situation: Filter) -> List<(Int, Int, Int?, Int?)> {
   turns(name, night, :every_row, situation)
@@ -34,8 +34,8 @@ test "strikes with no name count for nobody, not even whoever rang that bell bef
 }
 
 test "a habit isn't passed on to whoever takes that rope, and a place wins a tie" {
-  slow = touches.Touch { first_pace: 300, last_pace: 300, faults: late([5, 6], 60) }
-  quick = touches.Touch { first_pace: 200, last_pace: 200, pause: 0 }
+  slow = made_up_ringing.Ringing { first_pace: 300, last_pace: 300, faults: late([5, 6], 60) }
+  quick = made_up_ringing.Ringing { first_pace: 200, last_pace: 200, pause: 0 }
   night = night_of(lines("A", slow.ring()) + lines("B", quick.ring(), band[..6].reversed()))
   expect habits_in(night)
     == [("Eve", Filter { place: 5 }, 60, 60, 60), ("Fay", Filter { place: 6 }, 60, 60, 60)]

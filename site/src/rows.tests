@@ -1,5 +1,5 @@
 import ./helpers { rung, rung_with }
-import ./touches { Touch }
+import ./made_up_ringing { Ringing }
 
 fn numbers(rows: [Row]) -> List<RowNumber> { rows.map(row => row.number) }
 
@@ -113,7 +113,7 @@ test "mistyped bells break just their own rows, so long as most rows have none" 
   row_count: RowCount,
   slips: List<Slip>,
 ) {
-  var strikes = Touch { bell_count, row_count }.ring(), spoiled = Set<RowNumber>()
+  var strikes = Ringing { bell_count, row_count }.ring(), spoiled = Set<RowNumber>()
   for slip in slips.first_items((row_count - 1) / 2) {
     edit strike = strikes[Int(slip.row) % row_count * bell_count + Int(slip.bell) % bell_count]
     strike.bell = slip.typed

@@ -2,7 +2,7 @@ import ./changes { Changes }
 import ./habits { strongest_habit }
 import ./helpers { judged, rung }
 import ./rows { Strike }
-import ./touches { Fault, Touch, bob_minor }
+import ./made_up_ringing { Fault, Ringing, bob_minor }
 
 fn tally(scope: Scope, analysis: Analysis) -> (Int, Int, Int) {
   (scope.rows_judged(analysis), scope.rows_set_aside(analysis), scope.rows_left_out(analysis))
@@ -94,8 +94,8 @@ test "a treble who leads early once the changes start is named when the rounds a
   set_time_limit(120s)
   at_lead = Filter { bell: 1, place: 1 }
   faults: List<Fault> = [Fault { bell: 1, ms: -60, situation: at_lead }]
-  touch = Touch { ..bob_minor, scatter: 15.0, faults, spell: (21, 139) }
-  drawn = List.filled_by(100, seed => judged(touch.ring(seed)))
+  ringing = Ringing { ..bob_minor, scatter: 15.0, faults, spell: (21, 139) }
+  drawn = List.filled_by(100, seed => judged(ringing.ring(seed)))
   named = Scope.all.map(scope => {
     drawn.count(analysis => strongest_habit(analysis, 1, scope: scope)?.situation == at_lead)
   })

@@ -5,25 +5,25 @@ import ./filters { Filter }
 import ./helpers { habits_of, judged, open_with }
 import ./quartiles { median }
 import ./rows { Stroke }
-import ./steady_ringers { DrawnTouch, worst_misreading }
-import ./touches { Fault, Touch, late, usual_error }
+import ./steady_ringers { DrawnRinging, worst_misreading }
+import ./made_up_ringing { Fault, Ringing, late, usual_error }
 
 // Whoever is in one of these places is `ms` late.
-fn sharing(touch: Touch, places: [Int], ms: Int, stroke: Stroke? = none) -> Touch {
+fn sharing(ringing: Ringing, places: [Int], ms: Int, stroke: Stroke? = none) -> Ringing {
   faults = places.flat_map(place => {
-    List.filled_by(touch.bell_count, at => Fault {
+    List.filled_by(ringing.bell_count, at => Fault {
       bell: at + 1,
       ms,
       situation: Filter { place, stroke },
     })
   })
 
-  Touch { ..touch, faults: touch.faults + faults }
+  Ringing { ..ringing, faults: ringing.faults + faults }
 }
 
 // Plain Bob from its first change, at 250 ms from bell to bell.
-fn plain_bob(bell_count: Int) -> Touch {
-  Touch {
+fn plain_bob(bell_count: Int) -> Ringing {
+  Ringing {
     bell_count,
     working: bell_count,
     row_count: 120,
@@ -73,14 +73,14 @@ test "when the last two places in Minor are late, each ringer is late in one of 
 
 test "in a band that scatters, they're nearly always named there, and seldom anywhere else" {
   set_time_limit(120s)
-  touch = Touch { ..late_at_the_back, scatter: 10.0 }
-  named = List.filled_by(100, seed => habits_of(judged(touch.ring(seed: seed))))
+  ringing = Ringing { ..late_at_the_back, scatter: 10.0 }
+  named = List.filled_by(100, seed => habits_of(judged(ringing.ring(seed: seed))))
   expect named.count(all => all.count(habit => is_at_the_back(habit.0) and habit.1 > 0) == 6) >= 90
   expect named.count(all => all.any(habit => not is_at_the_back(habit.0))) <= 5
 }
 
 test "the first two places in Major read early, in the rounds and in the changes" {
-  major = Touch { ..plain_bob(8), row_count: 136, opening_rounds: 20, closing_rounds: 4 }
+  major = Ringing { ..plain_bob(8), row_count: 136, opening_rounds: 20, closing_rounds: 4 }
   analysis = judged(sharing(major, [1, 2], -60).ring())
   expect bars(analysis) == [-60, -60, 0, 0, 0, 0, 0, 0] and stumbles(analysis) == 272
   expect habits_of(analysis).map(habit => (habit.0.place is some(1 | 2), habit.1))
@@ -88,7 +88,7 @@ test "the first two places in Major read early, in the rounds and in the changes
 }
 
 test "a cover isn't taken for a shared fault when half of the working bells are late" {
-  touch = Touch {
+  ringing = Ringing {
     bell_count: 5,
     working: 4,
     row_count: 240,
@@ -101,11 +101,11 @@ test "a cover isn't taken for a shared fault when half of the working bells are 
     faults: late([1, 2], 20),
   }
 
-  expect worst_misreading(judged(touch.ring(seed: each(0..20))), touch) <= 5
+  expect worst_misreading(judged(ringing.ring(seed: each(0..20))), ringing) <= 5
 }
 
 test "a late lead reads close to its size while the band slows and the treble is always late" {
-  band = Touch {
+  band = Ringing {
     bell_count: 5,
     working: 4,
     row_count: 120,
@@ -117,15 +117,15 @@ test "a late lead reads close to its size while the band slows and the treble is
   }
 
   // The treble is out by just 20 ms at the lead too, which draws the others' 58 toward that.
-  touch = sharing(band, [1], 58, stroke: :back)
-  expect worst_misreading(judged(touch.ring()), touch) <= 10
+  ringing = sharing(band, [1], 58, stroke: :back)
+  expect worst_misreading(judged(ringing.ring()), ringing) <= 10
 }
 
 test "when just three of five share a fault, the other two aren't blamed" {
   everyone = sharing(plain_bob(5), [4, 5], each([-60, 60]), stroke: each([none, :hand, :back]))
-  touch = Touch { ..everyone, faults: everyone.faults.filter(fault => fault.bell % 2 == 1) }
-  analysis = judged(touch.ring())
-  expect worst_misreading(analysis, touch) <= 3 and habits_of(analysis).size == 3
+  ringing = Ringing { ..everyone, faults: everyone.faults.filter(fault => fault.bell % 2 == 1) }
+  analysis = judged(ringing.ring())
+  expect worst_misreading(analysis, ringing) <= 3 and habits_of(analysis).size == 3
 }
 
 test "two late places that rise evenly at the end of five are taken for a change of speed" {
@@ -139,13 +139,13 @@ type Repeats = Int where 1 <= it <= 4
 data DrawnPlace { pick: Pick, is_early: Bool, size: Miss, stroke: Stroke? }
 
 // A band in changes, with some places out and perhaps some bells too, but under half in all.
-data DrawnSharing { band: DrawnTouch, places: List<DrawnPlace>, repeats: Repeats }
+data DrawnSharing { band: DrawnRinging, places: List<DrawnPlace>, repeats: Repeats }
 
-fn DrawnSharing.touch(self) -> Touch {
-  band = @band.touch()
+fn DrawnSharing.ringing(self) -> Ringing {
+  band = @band.ringing()
   most = (band.bell_count - 1) / 2
   places = @places.first_items(most)
-  var touch = Touch {
+  var ringing = Ringing {
     ..band,
     working: max(band.working, band.bell_count - 1),
     repeats: @repeats,
@@ -155,16 +155,16 @@ fn DrawnSharing.touch(self) -> Touch {
 
   for drawn in places {
     ms = if drawn.is_early { -drawn.size } else { drawn.size }
-    touch = sharing(touch, [drawn.pick % band.bell_count + 1], ms, stroke: drawn.stroke)
+    ringing = sharing(ringing, [drawn.pick % band.bell_count + 1], ms, stroke: drawn.stroke)
   }
 
-  touch
+  ringing
 }
 
 // Two gaps running that are both long, or both short, may be a change of speed. So may a gap at the
 // end of a row that's on the way to the other stroke's pace.
 fn could_be_speed(drawn: DrawnSharing) -> Bool {
-  shared = DrawnSharing { ..drawn, band: DrawnTouch { ..drawn.band, faults: [] } }.touch()
+  shared = DrawnSharing { ..drawn, band: DrawnRinging { ..drawn.band, faults: [] } }.ringing()
   shared.has_rival_beat() or [0, 1].any(stroke => {
     row = shared.true_errors()[stroke]
     gaps = List.filled_by(row.size - 1, at => row[at + 1] - row[at])
@@ -177,8 +177,8 @@ fn could_be_speed(drawn: DrawnSharing) -> Bool {
 }
 
 // The furthest that the usual error in any place, at either stroke, is from the one that was rung.
-fn worst_in_a_place(analysis: Analysis, touch: Touch) -> Int {
-  truth = touch.true_errors()
+fn worst_in_a_place(analysis: Analysis, ringing: Ringing) -> Int {
+  truth = ringing.true_errors()
   var worst = 0
   for _, blows in analysis.blows.group_by(blow => (blow.place, blow.stroke())) {
     misreadings = blows.map(blow => blow.error() - truth[blow.row - 1][blow.place - 1])
@@ -193,14 +193,14 @@ test "whichever few places are out, each reads as it was rung, and no true strik
 ) {
   set_time_limit(120s)
   if could_be_speed(drawn) { return }
-  touch = drawn.touch()
-  (analysis, truth) = (judged(touch.ring()), touch.true_errors())
+  ringing = drawn.ringing()
+  (analysis, truth) = (judged(ringing.ring()), ringing.true_errors())
 
   // A bell with a habit of its own is out by just that much in a shared place, and two sizes that
   // are close together there can read as one.
   most_ms = if drawn.band.faults.is_empty() { 3 } else { 10 }
-  expect worst_in_a_place(analysis, touch) <= most_ms
-    and worst_misreading(analysis, touch) <= most_ms
+  expect worst_in_a_place(analysis, ringing) <= most_ms
+    and worst_misreading(analysis, ringing) <= most_ms
 
   struck_truly = analysis.blows.filter(blow => truth[blow.row - 1][blow.place - 1] == 0)
   expect not struck_truly.any(blow => blow.is_stumble())
@@ -215,8 +215,8 @@ test "whichever few places are out in a band that scatters, each reads close to 
 ) {
   set_time_limit(120s)
   if could_be_speed(drawn) { return }
-  touch = Touch { ..drawn.touch(), row_count: 240, scatter: 10.0 }
+  ringing = Ringing { ..drawn.ringing(), row_count: 240, scatter: 10.0 }
 
   // In this much scatter, two sizes in one place have to be further apart to read as two.
-  expect worst_in_a_place(judged(touch.ring(seed: seed)), touch) <= 15
+  expect worst_in_a_place(judged(ringing.ring(seed: seed)), ringing) <= 15
 }

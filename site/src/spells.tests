@@ -1,30 +1,30 @@
 import ./helpers { judged }
 import ./leans
 import ./rows { Practice, Strike }
-import ./touches { Touch, late }
+import ./made_up_ringing { Ringing, late }
 
 fn leans_of(strikes: [Strike]) -> List<List<Int>> { leans.measure(Practice(strikes).complete) }
 
 test "a short spell is found in a long practice, whichever bells were the steadiest before" {
-  touch = Touch {
+  ringing = Ringing {
     row_count: 600,
     faults: late(each([1, 2], [3, 4], [5, 6]), 60),
     spell: (301, 324),
   }
 
-  expect leans_of(touch.ring()) == touch.true_errors()
+  expect leans_of(ringing.ring()) == ringing.true_errors()
 }
 
 test "ringers may tire in turn, so that no majority is steady throughout" {
-  first = Touch { row_count: 120, faults: late([5, 6], 60), spell: (27, 50) }
-  second = Touch { row_count: 120, faults: late([1, 2], -60), spell: (51, 74) }
+  first = Ringing { row_count: 120, faults: late([5, 6], 60), spell: (27, 50) }
+  second = Ringing { row_count: 120, faults: late([1, 2], -60), spell: (51, 74) }
   strikes = first.ring()[..50 * 6] + second.ring()[50 * 6..]
   expect judged(strikes).rows.map(row => row.blows.map(blow => blow.error()))
     == first.true_errors()[..50] + second.true_errors()[50..]
 }
 
 test "a habit that grows for a spell is allowed for at both of its sizes" {
-  strikes = Touch { faults: late([5, 6], 60), spell: (19, 42) }.ring().map(strike => {
+  strikes = Ringing { faults: late([5, 6], 60), spell: (19, 42) }.ring().map(strike => {
     Strike { ..strike, time: strike.time + (if strike.bell >= 5 { 30 } else { 0 }) }
   })
 
@@ -34,10 +34,10 @@ test "a habit that grows for a spell is allowed for at both of its sizes" {
 
 // The band keeps in step, and `extra` gives what it adds to the gap before each strike of the
 // spell.
-fn repaced(touch: Touch, extra: fn(Int) -> Int) -> List<Strike> {
-  var strikes = touch.ring(), added = 0
+fn repaced(ringing: Ringing, extra: fn(Int) -> Int) -> List<Strike> {
+  var strikes = ringing.ring(), added = 0
   for at in 0..strikes.size {
-    if touch.is_in_spell(strikes[at].row) { added += extra(at) }
+    if ringing.is_in_spell(strikes[at].row) { added += extra(at) }
     strikes[at].time += added
   }
 
@@ -57,8 +57,8 @@ test "a pace that the band keeps at one stroke for a spell isn't taken for tired
   length: SpellLength,
 ) {
   working = if is_in_changes { bell_count } else { 0 }
-  touch = Touch { bell_count, working, row_count: 120, spell: (first, first + length - 1) }
-  strikes = repaced(touch, at => -hurry * (at / bell_count % 2))
+  ringing = Ringing { bell_count, working, row_count: 120, spell: (first, first + length - 1) }
+  strikes = repaced(ringing, at => -hurry * (at / bell_count % 2))
   expect judged(strikes).blows.all(blow => blow.error() == 0)
 
   // In changes a bell may meet some situation mostly in the spell, as in the next test.
@@ -67,8 +67,8 @@ test "a pace that the band keeps at one stroke for a spell isn't taken for tired
 }
 
 test "a situation that comes up mostly in a spell of lilt can seem to lean, and nobody is marked" {
-  touch = Touch { bell_count: 13, working: 13, row_count: 120, spell: (52, 101) }
-  strikes = repaced(touch, at => 40 * (at / 13 % 2))
+  ringing = Ringing { bell_count: 13, working: 13, row_count: 120, spell: (52, 101) }
+  strikes = repaced(ringing, at => 40 * (at / 13 % 2))
   expect leans_of(strikes).flat_map(row => row.map(lean => lean.abs())).max() == 23
   expect judged(strikes).blows.all(blow => blow.error() == 0)
 }
@@ -76,7 +76,7 @@ test "a situation that comes up mostly in a spell of lilt can seem to lean, and 
 test "a pace that swings within every whole pull of a spell makes nobody stumble" {
   (bell_count, swing_ms) = each((6, 30.0), (8, 30.0), (12, 10.0))
   phase = F64(each(0..8)) / 4.0
-  strikes = repaced(Touch { bell_count, row_count: 120, spell: (41, 70) }, at => {
+  strikes = repaced(Ringing { bell_count, row_count: 120, spell: (41, 70) }, at => {
     (swing_ms * (3.1416 * (F64(at) / F64(bell_count) + phase)).sin()).round().to_int_clamped()
   })
 

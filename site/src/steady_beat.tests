@@ -2,25 +2,25 @@ import ./helpers { judged }
 import ./leans
 import ./rows { Practice, Strike }
 import ./scales { tone }
-import ./touches { Touch, late }
+import ./made_up_ringing { Ringing, late }
 
-// The beat of a Touch with nothing changed, whose clock starts with a pause.
-fn touch_beat(bell_count: BellCount) -> SteadyBeat {
+// The beat of a Ringing with nothing changed, whose clock starts with a pause.
+fn default_beat(bell_count: BellCount) -> SteadyBeat {
   SteadyBeat { bell_count, start: 560, pace: 280, pause: 100, pause_ms: 280 }
 }
 
 // A claim about a steady beat would say nothing if no real practice counted as keeping one.
 test "a band with habits, strays and broken rows keeps a steady beat, if most of its bells do" {
-  var strikes = Touch { working: each(0, 6), faults: late([6], 60) }.ring()
+  var strikes = Ringing { working: each(0, 6), faults: late([6], 60) }.ring()
   strikes[each(120..132)].time -= 70
   strikes.retain(strike => strike.bell != 1 or not 30 <= strike.row <= 32)
   complete = Practice(strikes).complete
-  claim touch_beat(6).is_kept(complete, leans.measure(complete))
+  claim default_beat(6).is_kept(complete, leans.measure(complete))
 }
 
 test "a bare majority isn't enough to keep a steady beat" {
-  complete = Practice(Touch { bell_count: 5, faults: late([4, 5], 60) }.ring()).complete
-  claim not touch_beat(5).is_kept(complete, leans.measure(complete))
+  complete = Practice(Ringing { bell_count: 5, faults: late([4, 5], 60) }.ring()).complete
+  claim not default_beat(5).is_kept(complete, leans.measure(complete))
 }
 
 type Bells = Int where 4 <= it <= 16
@@ -38,7 +38,7 @@ test "bells that stray take all of the blame, while the steady ones outnumber th
   strays: List<Stray>,
 ) {
   working = if is_in_changes { bell_count } else { 0 }
-  rung = Touch { bell_count, working, row_count: 24 }.ring()
+  rung = Ringing { bell_count, working, row_count: 24 }.ring()
   var truth = List.filled(rung.size, 0)
   for stray in strays {
     bell = (first_straying + stray.pick % (bell_count / 2 - 1)) % bell_count + 1
@@ -59,7 +59,7 @@ test "bells that stray take all of the blame, while the steady ones outnumber th
 test "one uneven gap makes no error larger than itself, and none in another row" {
   (bell_count, ms) = (each(4..=16), each(-60, 60))
   (row, index, is_made_up) = (each(11, 12), each(1..bell_count), each(false, true))
-  var strikes = Touch { bell_count, row_count: 24 }.ring()
+  var strikes = Ringing { bell_count, row_count: 24 }.ring()
   for edit strike in strikes[(row - 1) * bell_count + index..] {
     if strike.row == row or not is_made_up { strike.time += ms }
   }

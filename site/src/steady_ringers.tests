@@ -5,20 +5,20 @@ import ./habits { strongest_habit }
 import ./helpers { judged }
 import ./quartiles { median }
 import ./rows { Strike, Stroke }
-import ./touches { Fault, Touch, late, usual_error }
+import ./made_up_ringing { Fault, Ringing, late, usual_error }
 
 test "in rounds, just the bells that are out are named, at the size of their errors" {
-  touch = each(
-    Touch { faults: late([5, 6], 60) },
-    Touch { faults: late([1], -50) + late([6], 50) },
-    Touch { bell_count: 4, faults: late([4], 60) },
-    Touch { bell_count: 8, faults: late([6, 7, 8], 60) },
-    Touch { first_pace: 300, last_pace: 240, faults: late([5, 6], 60) },
-    Touch { first_pace: 300, last_pace: 240 },
+  ringing = each(
+    Ringing { faults: late([5, 6], 60) },
+    Ringing { faults: late([1], -50) + late([6], 50) },
+    Ringing { bell_count: 4, faults: late([4], 60) },
+    Ringing { bell_count: 8, faults: late([6, 7, 8], 60) },
+    Ringing { first_pace: 300, last_pace: 240, faults: late([5, 6], 60) },
+    Ringing { first_pace: 300, last_pace: 240 },
   )
-  analysis = judged(touch.ring())
+  analysis = judged(ringing.ring())
   for bell in analysis.practice.bells {
-    truth = touch.faults.first_where(fault => fault.bell == bell)?.ms else 0
+    truth = ringing.faults.first_where(fault => fault.bell == bell)?.ms else 0
     habit = strongest_habit(analysis, bell)?.situation
     expect habit == (if truth == 0 { none } else { some(Filter { bell }) })
     expect (usual_error(analysis, Filter { bell }) - truth).abs() <= 3
@@ -26,34 +26,34 @@ test "in rounds, just the bells that are out are named, at the size of their err
   }
 
   expect 95 < analysis.pause < 105
-  if touch.first_pace == 280 {
+  if ringing.first_pace == 280 {
     expect analysis.rows.all(row => (row.pace_us - 280_000).abs() <= 1000)
   }
 }
 
 test "two bells that are always 60 ms late nearly always stumble" {
-  expect judged(Touch { faults: late([5, 6], 60) }.ring()).blows.count(blow => blow.is_stumble())
+  expect judged(Ringing { faults: late([5, 6], 60) }.ring()).blows.count(blow => blow.is_stumble())
     >= 110
 }
 
 test "in a band that scatters, the late bells are always named, and the others seldom" {
   set_time_limit(120s)
-  touch = each(
-    Touch { working: 5, row_count: 120, scatter: 15.0, faults: late([6], 60) },
-    Touch { working: 6, row_count: 120, scatter: 15.0, faults: late([5, 6], 60) },
-    Touch { scatter: 15.0, faults: late([5, 6], 60) },
+  ringing = each(
+    Ringing { working: 5, row_count: 120, scatter: 15.0, faults: late([6], 60) },
+    Ringing { working: 6, row_count: 120, scatter: 15.0, faults: late([5, 6], 60) },
+    Ringing { scatter: 15.0, faults: late([5, 6], 60) },
   )
-  practices = List.filled_by(100, seed => judged(touch.ring(seed: seed)))
-  for Fault { bell, .. } in touch.faults {
-    expect practices.all(analysis => (strongest_habit(analysis, bell)?.summary.lean() else 0) > 0)
-    expect 50 <= median(practices.map(analysis => usual_error(analysis, Filter { bell }))) <= 70
+  analyses = List.filled_by(100, seed => judged(ringing.ring(seed: seed)))
+  for Fault { bell, .. } in ringing.faults {
+    expect analyses.all(analysis => (strongest_habit(analysis, bell)?.summary.lean() else 0) > 0)
+    expect 50 <= median(analyses.map(analysis => usual_error(analysis, Filter { bell }))) <= 70
   }
 
-  blameless = touch.blameless()
+  blameless = ringing.blameless()
   blamed =
-    practices.count(analysis => blameless.any(bell => strongest_habit(analysis, bell) is not none))
+    analyses.count(analysis => blameless.any(bell => strongest_habit(analysis, bell) is not none))
   expect blamed <= 10
-  expect 95 <= median(practices.map(analysis => analysis.pause)) <= 105
+  expect 95 <= median(analyses.map(analysis => analysis.pause)) <= 105
 }
 
 test "two bells that are early at the front and late at the back don't pass that on" {
@@ -62,21 +62,21 @@ test "two bells that are early at the front and late at the back don't pass that
     Fault { bell, ms, situation: Filter { place } }
   }))
 
-  touch = Touch { working: 6, row_count: 120, scatter: 15.0, faults }
-  practices = List.filled_by(100, seed => judged(touch.ring(seed: seed)))
-  blameless = touch.blameless()
+  ringing = Ringing { working: 6, row_count: 120, scatter: 15.0, faults }
+  analyses = List.filled_by(100, seed => judged(ringing.ring(seed: seed)))
+  blameless = ringing.blameless()
   blamed =
-    practices.count(analysis => blameless.any(bell => strongest_habit(analysis, bell) is not none))
+    analyses.count(analysis => blameless.any(bell => strongest_habit(analysis, bell) is not none))
   expect blamed <= 10
 
-  leads = practices.map(analysis => usual_error(analysis, Filter { bell: 3, place: 1 }))
+  leads = analyses.map(analysis => usual_error(analysis, Filter { bell: 3, place: 1 }))
   expect -63 <= median(leads) <= -57
 }
 
 test "bells that drag for most of a practice, and then mend it, read as on the beat" {
   set_time_limit(120s)
   mended = List.filled_by(20, seed => seed).flat_map(seed => {
-    strikes = Touch { row_count: 120, scatter: 15.0 }.ring(seed: seed).map(strike => {
+    strikes = Ringing { row_count: 120, scatter: 15.0 }.ring(seed: seed).map(strike => {
       is_late = strike.bell >= 5 and strike.row <= 100
       Strike { ..strike, time: strike.time + (if is_late { 60 } else { 0 }) }
     })
@@ -94,31 +94,31 @@ test "two bells that tire for a spell read as late there, and the others as stea
   (row_count, spell) = each((60, (19, 42)), (120, (41, 90)))
   at_hand = Filter { stroke: :hand }
   faults = [5, 6].map(bell => Fault { bell, ms: 60, situation: at_hand })
-  touch = Touch { row_count, first_pace: 260, last_pace: 260, scatter: 15.0, faults, spell }
-  practices = List.filled_by(100, seed => judged(touch.ring(seed: seed)))
-  readings = [1, 2, 3, 4, 5, 6].map(bell => median(practices.map(analysis => {
+  ringing = Ringing { row_count, first_pace: 260, last_pace: 260, scatter: 15.0, faults, spell }
+  analyses = List.filled_by(100, seed => judged(ringing.ring(seed: seed)))
+  readings = [1, 2, 3, 4, 5, 6].map(bell => median(analyses.map(analysis => {
     blows = at_hand.narrowed(:bell(bell)).select(analysis.blows)
-    median(blows.filter(blow => touch.is_in_spell(blow.row)).map(blow => blow.error()))
+    median(blows.filter(blow => ringing.is_in_spell(blow.row)).map(blow => blow.error()))
   })))
 
   expect 35 <= readings[4] <= 65 and 27 <= readings[5] <= 65
   expect readings[..4].all(ms => ms.abs() <= 18)
-  blameless = touch.blameless()
+  blameless = ringing.blameless()
   blamed =
-    practices.count(analysis => blameless.any(bell => strongest_habit(analysis, bell) is not none))
+    analyses.count(analysis => blameless.any(bell => strongest_habit(analysis, bell) is not none))
   expect blamed <= 5
 }
 
 test "the late bells are found even when every row at one stroke is broken" {
-  touch = Touch { row_count: 120, scatter: 15.0, faults: late([5, 6], 60) }
+  ringing = Ringing { row_count: 120, scatter: 15.0, faults: late([5, 6], 60) }
   broken = each(0, 1)
   heard =
-    touch.ring(seed: each(0..5)).filter(strike => strike.bell != 1 or strike.row % 2 != broken)
-  expect worst_misreading(judged(heard), touch) <= 10
+    ringing.ring(seed: each(0..5)).filter(strike => strike.bell != 1 or strike.row % 2 != broken)
+  expect worst_misreading(judged(heard), ringing) <= 10
 }
 
 test "a gradual change of speed doesn't hide small habits at the ends of a long row" {
-  touch = Touch {
+  ringing = Ringing {
     bell_count: 13,
     first_pace: 240,
     last_pace: 291,
@@ -126,23 +126,23 @@ test "a gradual change of speed doesn't hide small habits at the ends of a long 
     faults: late([1, 2, 13], 20),
   }
 
-  expect worst_misreading(judged(touch.ring()), touch) <= 3
+  expect worst_misreading(judged(ringing.ring()), ringing) <= 3
 }
 
 test "two bells in five that are out aren't taken for a quicker stroke, or hidden by one" {
   (at_hand, at_back) = (Filter { stroke: :hand }, Filter { stroke: :back })
-  touch = each(
-    Touch { faults: late([5], 20) + [Fault { bell: 3, ms: 20, situation: at_back }] },
-    Touch { working: 4, faults: late([1], -20) + late([2], 85) },
-    Touch { working: 4, faults: [1, 2].map(bell => Fault { bell, ms: 20, situation: at_hand }) },
+  ringing = each(
+    Ringing { faults: late([5], 20) + [Fault { bell: 3, ms: 20, situation: at_back }] },
+    Ringing { working: 4, faults: late([1], -20) + late([2], 85) },
+    Ringing { working: 4, faults: [1, 2].map(bell => Fault { bell, ms: 20, situation: at_hand }) },
   )
-  rung = Touch { ..touch, bell_count: 5, hurry: each(-12, 0, 4, 12) }
+  rung = Ringing { ..ringing, bell_count: 5, hurry: each(-12, 0, 4, 12) }
   heard = rung.ring().filter(strike => strike.bell != 1 or not 2 <= strike.row <= 4)
   expect worst_misreading(judged(each(rung.ring(), heard)), rung) <= 3
 }
 
 test "two bells in five that nearly line up with a third aren't taken for a quicker stroke" {
-  touch = Touch {
+  ringing = Ringing {
     bell_count: 5,
     row_count: 240,
     first_pace: 240,
@@ -152,7 +152,7 @@ test "two bells in five that nearly line up with a third aren't taken for a quic
     faults: late([1], 23) + [Fault { bell: 2, ms: 20, situation: Filter { stroke: :hand } }],
   }
 
-  expect worst_misreading(judged(touch.ring(seed: 116)), touch) <= 10
+  expect worst_misreading(judged(ringing.ring(seed: 116)), ringing) <= 10
 }
 
 test "bells that are out at one stroke, in a band that hurries one and gains speed, read truly" {
@@ -160,7 +160,7 @@ test "bells that are out at one stroke, in a band that hurries one and gains spe
     Fault { bell, ms, situation: Filter { stroke: :hand } }
   })
 
-  touch = Touch {
+  ringing = Ringing {
     bell_count: 11,
     working: 11,
     first_pace: 300,
@@ -170,12 +170,12 @@ test "bells that are out at one stroke, in a band that hurries one and gains spe
     faults,
   }
 
-  expect worst_misreading(judged(touch.ring()), touch) <= 3
+  expect worst_misreading(judged(ringing.ring()), ringing) <= 3
 }
 
 test "a band that leaves a gap before its backstrokes is seldom given a habit for it" {
   blamed = List.filled_by(50, seed => seed).count(seed => {
-    strikes = Touch { scatter: 15.0 }.ring(seed: seed)
+    strikes = Ringing { scatter: 15.0 }.ring(seed: seed)
     analysis =
       judged(strikes.map(strike => Strike { ..strike, time: strike.time + strike.row / 2 * 60 }))
     analysis.practice.bells.any(bell => strongest_habit(analysis, bell) is not none)
@@ -197,7 +197,7 @@ type When = always | stroke(Stroke) | place(Pick) | after(Pick)
 data DrawnFault { bell: Pick, is_early: Bool, size: Miss, when: When }
 
 // Any band in which more than half of the bells keep the beat, with either stroke the quicker.
-pub data DrawnTouch {
+pub data DrawnRinging {
   bell_count: BellCount,
   pattern: Pattern,
   first_pace: Pace,
@@ -207,7 +207,7 @@ pub data DrawnTouch {
   faults: List<DrawnFault>,
 }
 
-pub fn DrawnTouch.touch(self) -> Touch {
+pub fn DrawnRinging.ringing(self) -> Ringing {
   var faults = List<Fault>()
   for drawn in @faults.first_items((@bell_count - 1) / 2) {
     var bell = drawn.bell % @bell_count + 1
@@ -232,7 +232,7 @@ pub fn DrawnTouch.touch(self) -> Touch {
     :covered => @bell_count - 1
   }
 
-  Touch {
+  Ringing {
     bell_count: @bell_count,
     working,
     first_pace: @first_pace,
@@ -246,8 +246,8 @@ pub fn DrawnTouch.touch(self) -> Touch {
 type RowPick = Int where 1 <= it <= 60
 
 // The furthest that any bell's usual error, at either stroke, is from the one that it rang with.
-pub fn worst_misreading(analysis: Analysis, touch: Touch) -> Int {
-  truth = touch.true_errors()
+pub fn worst_misreading(analysis: Analysis, ringing: Ringing) -> Int {
+  truth = ringing.true_errors()
   var worst = 0
   for _, blows in analysis.blows.group_by(blow => (blow.bell, blow.stroke())) {
     misreadings = blows.map(blow => blow.error() - truth[blow.row - 1][blow.place - 1])
@@ -258,47 +258,47 @@ pub fn worst_misreading(analysis: Analysis, touch: Touch) -> Int {
 }
 
 test "whichever few bells are out, the others are blameless, and set the pace and the pause" (
-  drawn: DrawnTouch,
+  drawn: DrawnRinging,
   broken: List<RowPick>,
 ) {
-  touch = drawn.touch()
+  ringing = drawn.ringing()
   heard =
-    touch.ring().filter(strike => strike.bell != 1 or not broken.first_items(10).has(strike.row))
+    ringing.ring().filter(strike => strike.bell != 1 or not broken.first_items(10).has(strike.row))
   analysis = judged(heard)
-  expect worst_misreading(analysis, touch) <= 3
-  for bell in touch.blameless() {
+  expect worst_misreading(analysis, ringing) <= 3
+  for bell in ringing.blameless() {
     expect strongest_habit(analysis, bell) is none
     expect not analysis.blows.any(blow => blow.bell == bell and blow.is_stumble())
   }
 
-  expect (analysis.pause - touch.pause).abs() <= 3
+  expect (analysis.pause - ringing.pause).abs() <= 3
   pace_misses = analysis.rows.map(row => {
-    middle = (row.number - 1) * touch.bell_count + touch.bell_count / 2
-    (row.pace_us - (touch.pace_at(middle) * 1000.0).to_int_clamped()).abs()
+    middle = (row.number - 1) * ringing.bell_count + ringing.bell_count / 2
+    (row.pace_us - (ringing.pace_at(middle) * 1000.0).to_int_clamped()).abs()
   })
 
   expect median(pace_misses) <= 1000
 }
 
 test "whichever few bells are out in a band that scatters, each usually reads as it was rung" (
-  drawn: DrawnTouch,
+  drawn: DrawnRinging,
   seed: u16,
 ) {
-  touch = Touch { ..drawn.touch(), row_count: 240, scatter: 10.0 }
-  analysis = judged(touch.ring(seed: seed))
-  expect worst_misreading(analysis, touch) <= 10
-  expect (analysis.pause - touch.pause).abs() <= 8
+  ringing = Ringing { ..drawn.ringing(), row_count: 240, scatter: 10.0 }
+  analysis = judged(ringing.ring(seed: seed))
+  expect worst_misreading(analysis, ringing) <= 10
+  expect (analysis.pause - ringing.pause).abs() <= 8
 }
 
 // A tilted beat favors no bell in changes, so this goes by place. A bell's habit may be a place's
 // too, which is why it's the misreadings that are compared.
 test "in a band that scatters, no place reads early or late for the pace of its stroke" (
-  drawn: DrawnTouch,
+  drawn: DrawnRinging,
   seed: u16,
 ) {
-  touch = Touch { ..drawn.touch(), row_count: 240, scatter: 10.0 }
-  truth = touch.true_errors()
-  for _, blows in judged(touch.ring(seed: seed)).blows
+  ringing = Ringing { ..drawn.ringing(), row_count: 240, scatter: 10.0 }
+  truth = ringing.true_errors()
+  for _, blows in judged(ringing.ring(seed: seed)).blows
       .group_by(blow => (blow.place, blow.stroke())) {
     expect median(blows.map(blow => blow.error() - truth[blow.row - 1][blow.place - 1])).abs() <= 10
   }
@@ -331,9 +331,9 @@ test "however many habits a few bells have, each usually reads as it was rung" (
     .flat_map(ringer => ringer.faults(bell_count, goes_by_place))
 
   // In more scatter than this, two habits of nearly one size can't be told apart.
-  touch = Touch { bell_count, working: bell_count, row_count: 240, scatter: 5.0, faults }
-  truth = touch.true_errors()
-  for (_, ms), blows in judged(touch.ring(seed: seed)).blows
+  ringing = Ringing { bell_count, working: bell_count, row_count: 240, scatter: 5.0, faults }
+  truth = ringing.true_errors()
+  for (_, ms), blows in judged(ringing.ring(seed: seed)).blows
       .group_by(blow => (blow.bell, truth[blow.row - 1][blow.place - 1])) {
     // Scatter alone can move the median of a few strikes.
     expect blows.size < 30 or (median(blows.map(blow => blow.error())) - ms).abs() <= 10
@@ -345,7 +345,7 @@ type SpellStart = Int where 1 <= it <= 100
 type SpellLength = Int where 20 <= it <= 60
 
 test "when up to a third of the bells are plainly out for a spell, each usually reads there as it was rung" (
-  drawn: DrawnTouch,
+  drawn: DrawnRinging,
   size: PlainMiss,
   stroke: Stroke?,
   first: SpellStart,
@@ -353,12 +353,12 @@ test "when up to a third of the bells are plainly out for a spell, each usually 
   seed: u16,
 ) {
   set_time_limit(120s)
-  band = drawn.touch()
+  band = drawn.ringing()
   faults = band.faults.first_items(band.bell_count / 3).map(fault => {
     Fault { ..fault, ms: fault.ms.sign() * size, situation: Filter { stroke } }
   })
 
-  touch = Touch {
+  ringing = Ringing {
     ..band,
     row_count: 120,
     scatter: 10.0,
@@ -366,25 +366,25 @@ test "when up to a third of the bells are plainly out for a spell, each usually 
     spell: (first, first + length - 1),
   }
 
-  truth = touch.true_errors()
+  truth = ringing.true_errors()
 
   // One spell has too few strikes to outweigh the scatter.
   blows = List
-    .filled_by(5, nth => judged(touch.ring(seed: Int(seed) * 5 + nth)).blows)
-    .flat_map(all => all.filter(blow => touch.is_in_spell(blow.row)))
+    .filled_by(5, nth => judged(ringing.ring(seed: Int(seed) * 5 + nth)).blows)
+    .flat_map(all => all.filter(blow => ringing.is_in_spell(blow.row)))
   for _, own in blows.group_by(blow => (blow.bell, blow.stroke())) {
     expect median(own.map(blow => blow.error() - truth[blow.row - 1][blow.place - 1])).abs() <= 15
   }
 }
 
 test "whichever few bells are out for a spell, the others are blameless" (
-  drawn: DrawnTouch,
+  drawn: DrawnRinging,
   first: SpellStart,
   length: SpellLength,
 ) {
-  touch = Touch { ..drawn.touch(), row_count: 120, spell: (first, first + length - 1) }
-  analysis = judged(touch.ring())
-  for bell in touch.blameless() {
+  ringing = Ringing { ..drawn.ringing(), row_count: 120, spell: (first, first + length - 1) }
+  analysis = judged(ringing.ring())
+  for bell in ringing.blameless() {
     expect strongest_habit(analysis, bell) is none
     expect not analysis.blows.any(blow => blow.bell == bell and blow.is_stumble())
   }

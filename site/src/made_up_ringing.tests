@@ -14,7 +14,7 @@ pub data Fault { bell: Bell, ms: Int, situation: Filter = Filter {} }
 // The method starts after `opening_rounds` rows, and the last `closing_rounds` are rounds again.
 // Each of its rows is rung `repeats` times, as in call changes. Each backstroke row begins
 // `backstroke_gap` ms late, and the ringing goes on from there.
-pub data Touch {
+pub data Ringing {
   bell_count: Int = 6,
   working: Int = 0,
   row_count: Int = 60,
@@ -32,7 +32,7 @@ pub data Touch {
 }
 
 // Twenty rows of rounds, two plain courses in rows 21 to 140, and four more of rounds.
-pub const bob_minor = Touch {
+pub const bob_minor = Ringing {
   working: 6,
   row_count: 144,
   opening_rounds: 20,
@@ -41,15 +41,15 @@ pub const bob_minor = Touch {
   last_pace: 250,
 }
 
-pub fn Touch.is_in_spell(self, row: Int) -> Bool { @spell.0 <= row <= @spell.1 }
+pub fn Ringing.is_in_spell(self, row: Int) -> Bool { @spell.0 <= row <= @spell.1 }
 
 pub fn late(bells: [Bell], ms: Int) -> List<Fault> { bells.map(bell => Fault { bell, ms }) }
 
-pub fn Touch.blameless(self) -> List<Bell> {
+pub fn Ringing.blameless(self) -> List<Bell> {
   @rows()[0].filter(bell => @faults.all(fault => fault.bell != bell))
 }
 
-fn Touch.rows(self) -> List<List<Bell>> {
+fn Ringing.rows(self) -> List<List<Bell>> {
   var rows = List<List<Bell>>(), row: List<Bell> = List.filled_by(@bell_count, at => at + 1)
   for number in 1..=@row_count {
     done = number - 1 - @opening_rounds
@@ -67,14 +67,14 @@ fn Touch.rows(self) -> List<List<Bell>> {
   rows
 }
 
-pub fn Touch.pace_at(self, strike: Int) -> F64 {
+pub fn Ringing.pace_at(self, strike: Int) -> F64 {
   is_backstroke = strike / @bell_count % 2 == 1
   F64(if is_backstroke { @first_pace - @hurry } else { @first_pace })
     + F64((@last_pace - @first_pace) * strike) / F64(@row_count * @bell_count)
 }
 
 // The error with which each strike is rung, row by row, before any scatter.
-pub fn Touch.true_errors(self) -> List<List<Int>> {
+pub fn Ringing.true_errors(self) -> List<List<Int>> {
   var errors = List<List<Int>>(), after: Bell? = none
   for at, bells in @rows() {
     errors.push([])
@@ -91,7 +91,7 @@ pub fn Touch.true_errors(self) -> List<List<Int>> {
 
 // Whether, at some stroke, the bells that are out always line up with a true one to make a second
 // majority. The times can't then tell which of the two kept the beat.
-pub fn Touch.has_rival_beat(self) -> Bool {
+pub fn Ringing.has_rival_beat(self) -> Bool {
   errors = @true_errors()
   [0, 1].any(first => {
     at_stroke = errors[first..].chunks(2).list().map(pull => pull[0])
@@ -110,7 +110,7 @@ fn has_slanting_majority(errors: [Int]) -> Bool {
   }
 }
 
-pub fn Touch.ring(self, seed: Int = 0) -> List<Strike> {
+pub fn Ringing.ring(self, seed: Int = 0) -> List<Strike> {
   errors = @true_errors()
   var rng = random.new(seed), strikes = List<Strike>(), clock = 0.0
   for at, bells in @rows() {
@@ -130,18 +130,18 @@ pub fn usual_error(analysis: Analysis, filter: Filter) -> Int {
   summarize(filter.select(analysis.blows))?.lean() else panic("the situation never came up")
 }
 
-test "a touch is rung at the times, and in the order, that a ringer would expect" {
-  strikes = Touch { faults: late([5, 6], 60) }.ring()
+test "made-up ringing comes at the times, and in the order, that a ringer would expect" {
+  strikes = Ringing { faults: late([5, 6], 60) }.ring()
   expect strikes[..13].map(strike => strike.time - strikes[0].time)
     == [0, 280, 560, 840, 1180, 1460, 1680, 1960, 2240, 2520, 2860, 3140, 3640]
-  expect Touch { working: 5 }.rows()[10] == [1, 3, 5, 2, 4, 6]
-  expect Touch { working: 6 }.rows()[12] == [1, 3, 5, 2, 6, 4]
-  expect Touch { bell_count: 4, working: 4, row_count: 5, repeats: 2, closing_rounds: 1 }.rows()
+  expect Ringing { working: 5 }.rows()[10] == [1, 3, 5, 2, 4, 6]
+  expect Ringing { working: 6 }.rows()[12] == [1, 3, 5, 2, 6, 4]
+  expect Ringing { bell_count: 4, working: 4, row_count: 5, repeats: 2, closing_rounds: 1 }.rows()
     == [[1, 2, 3, 4], [2, 1, 4, 3], [2, 1, 4, 3], [2, 4, 1, 3], [1, 2, 3, 4]]
 }
 
-test "a touch that hurries its backstrokes has a handstroke's pause" {
-  strikes = Touch { bell_count: 8, hurry: 10 }.ring()
+test "made-up ringing that hurries its backstrokes has a handstroke's pause" {
+  strikes = Ringing { bell_count: 8, hurry: 10 }.ring()
   expect [1, 7, 8, 9, 15, 16].map(at => strikes[at].time - strikes[0].time)
     == [280, 1960, 2230, 2500, 4120, 4680]
 }
