@@ -1,9 +1,9 @@
 import test_tabs { BrowserTab, css, open_tab }
 import ./bands { Band }
 import ./helpers { choose_file, open_with }
-import ./made_up_nights { file_of, lines, rounds }
+import ./made_up_nights { file_of, lines }
 import ./samples { Sample }
-import ./made_up_ringing { Ringing }
+import ./made_up_ringing { Ringing, rounds }
 
 with test_tabs
 

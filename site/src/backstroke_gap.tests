@@ -1,11 +1,12 @@
 // A whole row that begins early or late together is nobody's error, and doesn't change who's named.
+import ./drawn_ringing { DrawnRinging }
 import ./filters { Filter }
 import ./habits { strongest_habit }
 import ./helpers { habits_of, judged }
 import ./overview { end_paces }
 import ./quartiles { median }
 import ./rows { Strike }
-import ./steady_ringers { DrawnRinging, worst_misreading }
+import ./steady_ringers { worst_misreading }
 import ./made_up_ringing { Fault, Ringing, late }
 
 const third_at_back = Filter { bell: 3, stroke: :back }
@@ -22,6 +23,12 @@ test "after a gap before each backstroke, just the bell that's late is named" {
   expect not analysis.blows.any(blow => blow.is_stumble())
   expect end_paces(analysis, :every_row) == (250, 250) and analysis.pause == 100
   expect habits_of(judged(rounds_with_gap(bell_count, gap, 0).ring())).is_empty()
+}
+
+test "a band that leaves a gap before its backstrokes is seldom given a habit for it" {
+  ringing = Ringing { scatter: 15.0, backstroke_gap: 60 }
+  analyses = List.filled_by(50, seed => judged(ringing.ring(seed: seed)))
+  expect analyses.count(analysis => not habits_of(analysis).is_empty()) <= 5
 }
 
 test "in a band that scatters and leaves a gap, an early bell is named, and the others seldom" {

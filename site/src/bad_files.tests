@@ -2,13 +2,7 @@
 import ./analysis { Analysis }
 import ./helpers { judged }
 import ./rows { Strike }
-import ./made_up_ringing { Ringing }
-
-// Faultless rounds on six, 250 ms apart, from time 0.
-fn rounds(row_count: Int) -> List<Strike> {
-  strikes = Ringing { row_count, first_pace: 250, last_pace: 250 }.ring()
-  strikes.map(strike => Strike { ..strike, time: strike.time - strikes[0].time })
-}
+import ./made_up_ringing { Ringing, rounds }
 
 fn retimed(strikes: [Strike], wrong: Strike) -> List<Strike> {
   strikes.map(strike => if (strike.row, strike.bell) == (wrong.row, wrong.bell) {

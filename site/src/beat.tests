@@ -1,19 +1,6 @@
 import random
+import ./made_up_ringing { in_step }
 import ./rows { Strike, longest_silence_ms }
-
-// Rounds, in which `pace` gives the milliseconds that lead up to each strike of the practice.
-fn rounds(bell_count: Int, row_count: Int, pause: Int, pace: fn(Int) -> F64) -> List<Strike> {
-  var strikes = List<Strike>(), time = 1000.0
-  for row in 1..=row_count {
-    for bell in 1..=bell_count {
-      beats = if bell == 1 and row % 2 == 1 { 1.0 + F64(pause) / 100.0 } else { 1.0 }
-      time += pace(strikes.size) * beats
-      strikes.push(Strike { row, bell, time: time.round().to_int_clamped() })
-    }
-  }
-
-  strikes
-}
 
 fn errors(strikes: [Strike]) -> List<Int> {
   practice = Practice(strikes)
@@ -44,18 +31,18 @@ type Hurry = Int where -40 <= it <= 40
 
 test "a band's own pause is measured, and is no fault" {
   pause = each(0, 80, 100, 150)
-  strikes = rounds(each(5, 8), 10, pause, _ => 200.0)
+  strikes = in_step(each(5, 8), 10, _ => 200.0, pause: pause)
   expect fit(Practice(strikes)).pause == pause
   expect worst_error(strikes) == 0
 }
 
 test "the pause is the customary one until a handstroke has followed a backstroke" {
-  expect fit(Practice(rounds(6, 2, 30, _ => 200.0))).pause == 100
+  expect fit(Practice(in_step(6, 2, _ => 200.0, pause: 30))).pause == 100
 }
 
 test "each row may be at any speed" (bell_count: BellCount, paces: List<Pace>) {
   if paces.is_empty() { return }
-  strikes = rounds(bell_count, paces.size, 100, at => F64(paces[at / bell_count]))
+  strikes = in_step(bell_count, paces.size, at => F64(paces[at / bell_count]))
   expect worst_error(strikes) == 0
   expect fit(Practice(strikes)).beats.map(beat => beat.mean_pace_us(bell_count))
     == paces.map(pace => pace * 1000)
@@ -63,7 +50,7 @@ test "each row may be at any speed" (bell_count: BellCount, paces: List<Pace>) {
 
 test "a band that gains a third in speed, a little at every strike, stays on the beat" {
   bell_count = each(4..=16)
-  strikes = rounds(bell_count, 40, 100, at => 240.0 - 60.0 * F64(at) / F64(bell_count * 40))
+  strikes = in_step(bell_count, 40, at => 240.0 - 60.0 * F64(at) / F64(bell_count * 40))
 
   // The times are rounded, and a row's beat is straight where the ringing curves slightly.
   expect worst_error(strikes) <= 4
@@ -72,7 +59,7 @@ test "a band that gains a third in speed, a little at every strike, stays on the
 test "a sudden change of speed is no fault, even in the middle of a row" {
   bell_count = each(4, 6, 8, 12)
   (lurch_at, new_pace) = (bell_count * 4 + each(0..24), each(150.0, 180.0, 230.0))
-  strikes = rounds(bell_count, 12, 100, at => if at < lurch_at { 200.0 } else { new_pace })
+  strikes = in_step(bell_count, 12, at => if at < lurch_at { 200.0 } else { new_pace })
   expect worst_error(strikes) == 0
 }
 
@@ -82,7 +69,7 @@ fn hurried(at: Int, bell_count: Int, hurry: Int) -> F64 { F64(at / bell_count % 
 test "a sudden change of speed is no fault in a band that rings one stroke quicker" {
   (bell_count, hurry) = (each(4, 6, 8, 12), each(-15, 30))
   (lurch_at, new_pace) = (bell_count * 4 + each(0..24), each(150.0, 230.0))
-  strikes = rounds(bell_count, 12, 100, at => {
+  strikes = in_step(bell_count, 12, at => {
     (if at < lurch_at { 200.0 } else { new_pace }) - hurried(at, bell_count, hurry)
   })
 
@@ -102,7 +89,7 @@ test "sudden changes of speed in row after row are no fault, if they all go the 
   hurry: Hurry?,
 ) {
   first_row = each(10, 11)
-  strikes = rounds(bell_count, 30, 100, at => {
+  strikes = in_step(bell_count, 30, at => {
     var changed = 0
     for later, lurch in [lurches.0, lurches.1, lurches.2] {
       if at >= (first_row + later) * bell_count + lurch.pick % bell_count { changed += lurch.ms }
@@ -118,7 +105,7 @@ test "sudden changes of speed in row after row are no fault, if they all go the 
 test "a stray strike near a sudden change of speed makes nobody else stumble" {
   bell_count = each(6, 8, 12)
   lurch_at = bell_count * 10 + each(0..bell_count)
-  var strikes = rounds(bell_count, 24, 100, at => if at < lurch_at { 280.0 } else { 240.0 })
+  var strikes = in_step(bell_count, 24, at => if at < lurch_at { 280.0 } else { 240.0 })
   stray = bell_count * 9 + each(0..bell_count * 3)
   strikes[stray].time += each(-70, 70)
   for at, error in errors(strikes) { expect at == stray or error.abs() <= 50 }
@@ -127,13 +114,13 @@ test "a stray strike near a sudden change of speed makes nobody else stumble" {
 test "a sudden change in the first or last row is no fault, given two gaps at each pace" {
   bell_count = each(6, 8, 12)
   lurch_at = each(0, 3) * bell_count + each(3..=bell_count - 2)
-  strikes = rounds(bell_count, 4, 100, at => if at < lurch_at { 200.0 } else { 160.0 })
+  strikes = in_step(bell_count, 4, at => if at < lurch_at { 200.0 } else { 160.0 })
   expect worst_error(strikes) == 0
 }
 
 // Touches of twelve rows of rounds, between which the band stands for five minutes.
 fn with_stands(bell_count: Int, touch_count: Int, pace: fn(Int) -> F64) -> List<Strike> {
-  rounds(bell_count, 12 * touch_count, 100, pace).map(strike => {
+  in_step(bell_count, 12 * touch_count, pace).map(strike => {
     Strike { ..strike, time: strike.time + (strike.row - 1) / 12 * 300_000 }
   })
 }
@@ -160,7 +147,7 @@ test "a touch is judged as it would be alone, whatever was rung before or after 
   (touches, length) = ([drawn.0, drawn.1, drawn.2], 12 * bell_count)
   together = with_stands(bell_count, 3, at => touches[at / length].pace_at(at % length, bell_count))
   expect errors(together) == touches.flat_map(touch => {
-    errors(rounds(bell_count, 12, 100, at => touch.pace_at(at, bell_count)))
+    errors(in_step(bell_count, 12, at => touch.pace_at(at, bell_count)))
   })
 }
 
@@ -171,7 +158,7 @@ test "a band that gains speed by fits and starts never stumbles" (
   gains: List<Gain>,
 ) {
   // Each gap is up to 3 ms shorter than the one before, from very slow to very fast.
-  strikes = rounds(bell_count, 8, 100, at => F64(420 - gains.repeat(at).first_items(at).sum()))
+  strikes = in_step(bell_count, 8, at => F64(420 - gains.repeat(at).first_items(at).sum()))
   expect worst_error(strikes) <= 50
 }
 
@@ -179,30 +166,30 @@ test "a band that loses speed by fits and starts never stumbles" (
   bell_count: BellCount,
   losses: List<Gain>,
 ) {
-  strikes = rounds(bell_count, 8, 100, at => F64(130 + losses.repeat(at).first_items(at).sum()))
+  strikes = in_step(bell_count, 8, at => F64(130 + losses.repeat(at).first_items(at).sum()))
   expect worst_error(strikes) <= 50
 }
 
 test "a band that's gaining speed fast doesn't give its first row the pace of its second" {
   gains: List<Int> = [0, 1, 2, 3, 3, 2, 3, 1, 0, 0]
-  strikes = rounds(12, 8, 100, at => F64(420 - gains.repeat(at).first_items(at).sum()))
+  strikes = in_step(12, 8, at => F64(420 - gains.repeat(at).first_items(at).sum()))
   expect worst_error(strikes) <= 50
 }
 
 test "a band that trebles its speed in eight rows doesn't stumble" {
-  expect worst_error(rounds(each(4..=12), 8, 100, at => F64(420 - 3 * at))) <= 50
+  expect worst_error(in_step(each(4..=12), 8, at => F64(420 - 3 * at))) <= 50
 }
 
 test "a sudden change of speed makes a slightly rough band look little rougher" {
   lurch_at = 48 + each(0..24)
-  strikes = rounds(12, 10, 100, at => if at < lurch_at { 200.0 } else { 175.0 })
-  steady = worst_error(roughened(rounds(12, 10, 100, _ => 200.0), 6.0))
+  strikes = in_step(12, 10, at => if at < lurch_at { 200.0 } else { 175.0 })
+  steady = worst_error(roughened(in_step(12, 10, _ => 200.0), 6.0))
   expect worst_error(roughened(strikes, 6.0)) <= steady + 12
 }
 
 test "speeding up makes a rough band look no rougher" {
-  steady = errors(roughened(rounds(8, 100, 100, _ => 220.0), 20.0))
-  hurried = errors(roughened(rounds(8, 100, 100, at => 220.0 - F64(at / 80) * 6.0), 20.0))
+  steady = errors(roughened(in_step(8, 100, _ => 220.0), 20.0))
+  hurried = errors(roughened(in_step(8, 100, at => 220.0 - F64(at / 80) * 6.0), 20.0))
   expect (hurried.sum(error => error.abs()) - steady.sum(error => error.abs())).abs() < 800 / 4
 }
 
@@ -212,8 +199,8 @@ test "hurrying a stroke makes a rough band look no rougher, even if it comes and
   spells: (Hurry, Hurry, Hurry),
 ) {
   hurries = [spells.0, spells.1, spells.2]
-  even = rounds(bell_count, 120, 100, _ => 220.0)
-  uneven = rounds(bell_count, 120, 100, at => {
+  even = in_step(bell_count, 120, _ => 220.0)
+  uneven = in_step(bell_count, 120, at => {
     220.0 - hurried(at, bell_count, hurries[at / bell_count / 40])
   })
 
@@ -229,8 +216,7 @@ test "a band that speeds up at the same point again and again doesn't stumble" {
   (bell_count, rows_apart) = (each(6, 9, 12), each(2, 4))
   period = bell_count * rows_apart
   lurch_at = each(0..period)
-  strikes =
-    rounds(bell_count, 11 * rows_apart, 100, at => F64(420 - 25 * ((at + lurch_at) / period)))
+  strikes = in_step(bell_count, 11 * rows_apart, at => F64(420 - 25 * ((at + lurch_at) / period)))
   expect worst_error(strikes) <= 50
 }
 
@@ -250,7 +236,7 @@ fn moves(from: [Strike], to: [Strike]) -> List<Int> {
 test "dragging bells take all the blame in a short practice, or in part of a long one" {
   bell_count = each(4, 6, 8, 12)
   (row_count, last_dragged) = each((1, 1), (4, 4), (60, 10), (60, 30), (60, 50))
-  even = rounds(bell_count, row_count, 100, _ => 200.0)
+  even = in_step(bell_count, row_count, _ => 200.0)
   strikes = dragged(even, bell_count / 2 + 2, row => row <= last_dragged)
   expect errors(strikes) == moves(even, strikes)
   expect fit(Practice(strikes)).pause == 100
@@ -258,7 +244,7 @@ test "dragging bells take all the blame in a short practice, or in part of a lon
 
 test "dragging bells take all the blame, and no more, through a sudden change of speed" {
   lurch_at = 240 + each(0..16)
-  even = rounds(8, 60, 100, at => if at < lurch_at { 280.0 } else { 230.0 })
+  even = in_step(8, 60, at => if at < lurch_at { 280.0 } else { 230.0 })
   strikes = dragged(even, 6, _ => true)
   expect errors(strikes) == moves(even, strikes)
 }
@@ -266,20 +252,20 @@ test "dragging bells take all the blame, and no more, through a sudden change of
 test "an evenly spaced row is faultless at its own speed, among rows that drag" {
   pace = each(150.0, 200.0, 260.0)
   strikes =
-    dragged(rounds(5, 40, 100, at => if at / 5 == 20 { pace } else { 200.0 }), 4, row => row != 21)
+    dragged(in_step(5, 40, at => if at / 5 == 20 { pace } else { 200.0 }), 4, row => row != 21)
   expect errors(strikes)[95..110] == [0, 0, 0, 60, 60, 0, 0, 0, 0, 0, 0, 0, 0, 60, 60]
 }
 
 test "one stray strike takes all the blame, wherever it is in the row" {
   bell_count = each(5, 6, 8, 12)
-  var strikes = rounds(bell_count, 4, 100, _ => 200.0)
+  var strikes = in_step(bell_count, 4, _ => 200.0)
   (stray, error) = (each(0..strikes.size), each(-90, 60))
   strikes[stray].time += error
   expect errors(strikes) == List.filled_by(strikes.size, at => if at == stray { error } else { 0 })
 }
 
 test "a first or last row that nearly fits a second beat takes the band's" {
-  var strikes = rounds(5, 6, 100, _ => 200.0)
+  var strikes = in_step(5, 6, _ => 200.0)
   lead = each(0, 25)
   strikes[lead + 2].time += 26
   strikes[lead + 3].time += 52
@@ -287,7 +273,7 @@ test "a first or last row that nearly fits a second beat takes the band's" {
 }
 
 test "a row whose ends are both spread out doesn't tilt the beat" {
-  var strikes = rounds(8, 5, 100, _ => 200.0)
+  var strikes = in_step(8, 5, _ => 200.0)
   strikes[16].time -= 60
   strikes[23].time += 60
   expect errors(strikes)[16..24] == [-60, 0, 0, 0, 0, 0, 0, 60]
@@ -311,7 +297,7 @@ test "the pace from row to row is the mean of the two strokes' paces" {
 }
 
 test "strikes that all have the same time don't stop the fit" {
-  expect worst_error(rounds(4, 4, 100, _ => 0.0)) == 0
+  expect worst_error(in_step(4, 4, _ => 0.0)) == 0
 }
 
 type Wild = first | soon | last

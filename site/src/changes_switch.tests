@@ -1,9 +1,9 @@
 import test_tabs { BrowserTab, css, open_blank_tab, open_tab }
 import ./filters { Filter }
 import ./helpers { choose_file, judged }
-import ./made_up_nights { dragging, lines, lone_file_of, rounds, swapped }
+import ./made_up_nights { dragging, lines, lone_file_of, swapped }
 import ./rows { Strike }
-import ./made_up_ringing { Fault, Ringing, bob_minor, late }
+import ./made_up_ringing { Fault, Ringing, bob_minor, late, rounds }
 
 with test_tabs
 

@@ -1,7 +1,6 @@
 import test_tabs { css, open_tab, wait }
 import ./helpers { known_strikes, open_with, plain_hunt, rung_with, wobbly_strikes }
-import ./rows { Strike }
-import ./made_up_ringing { Ringing }
+import ./made_up_ringing { Ringing, in_step }
 
 with test_tabs
 
@@ -37,17 +36,8 @@ test "when the whole band hurries its backstrokes, the page blames nobody, and s
 }
 
 test "two changes of speed a row apart give nobody a stumble or a habit" {
-  var strikes = List<Strike>(), time = 0
-  for at in 0..160 {
-    pace = if at < 84 { 260 } else if at < 92 { 220 } else { 180 }
-    if at > 0 {
-      time += if at % 16 == 0 { 2 * pace } else { pace }
-    }
-
-    strikes.push(Strike { row: at / 8 + 1, bell: at % 8 + 1, time })
-  }
-
-  expect strikes[80..96].map(strike => strike.time) == [
+  strikes = in_step(8, 20, at => if at < 84 { 260.0 } else if at < 92 { 220.0 } else { 180.0 })
+  expect strikes[80..96].map(strike => strike.time - strikes[0].time) == [
     22100, 22360, 22620, 22880, 23100, 23320, 23540, 23760,
     23980, 24200, 24420, 24640, 24820, 25000, 25180, 25360,
   ]

@@ -7,18 +7,7 @@ import ./habits { strongest_habit }
 import ./helpers { judged }
 import ./quartiles { median }
 import ./rows { Bell, Strike, Stroke }
-import ./made_up_ringing { Fault, Ringing, late, usual_error }
-
-// Rounds in perfect step, in which `pace` gives the milliseconds that lead up to each strike.
-fn in_step(bell_count: Int, row_count: Int, pace: fn(Int) -> Int) -> Analysis {
-  var strikes = List<Strike>(), time = 0
-  for at in 0..bell_count * row_count {
-    time += pace(at) * (if at % (2 * bell_count) == 0 { 2 } else { 1 })
-    strikes.push(Strike { row: at / bell_count + 1, bell: at % bell_count + 1, time })
-  }
-
-  judged(strikes)
-}
+import ./made_up_ringing { Fault, Ringing, in_step, late, usual_error }
 
 // The worst error in any of the practices, and their stumbles in all.
 fn harm_done(analyses: [Analysis]) -> (Int, Int) {
@@ -31,11 +20,9 @@ fn changing_twice(bell_count: Int, rows: (Int, Int), changes_ms: (Int, Int)) -> 
   List.filled_by(bell_count * bell_count, pick => {
     first = (rows.0 - 1) * bell_count + pick / bell_count
     second = (rows.1 - 1) * bell_count + pick % bell_count
-    in_step(
-      bell_count,
-      24,
-      at => 260 + Int(at >= first) * changes_ms.0 + Int(at >= second) * changes_ms.1,
-    )
+    judged(in_step(bell_count, 24, at => {
+      F64(260 + Int(at >= first) * changes_ms.0 + Int(at >= second) * changes_ms.1)
+    }))
   })
 }
 
@@ -55,7 +42,9 @@ test "two changes of speed in one row can be marked, even if they go the same wa
 test "a sudden gain in each of twelve rows running leaves small errors, and no stumble" {
   (bell_count, worst) = each((8, 15), (12, 20))
   analyses = List.filled_by(bell_count, index => {
-    in_step(bell_count, 16, at => 420 - 20 * ((at - index) / bell_count - 1).clamp(0, 12))
+    judged(
+      in_step(bell_count, 16, at => F64(420 - 20 * ((at - index) / bell_count - 1).clamp(0, 12)))
+    )
   })
 
   expect harm_done(analyses) == (worst, 0)
@@ -63,7 +52,7 @@ test "a sudden gain in each of twelve rows running leaves small errors, and no s
 
 test "a change of speed at the very first or last gap is marked as one stray bell" {
   (from, stray, error) = each((2, 0, -40), (79, 79, -40))
-  analysis = in_step(8, 10, at => if at < from { 260 } else { 220 })
+  analysis = judged(in_step(8, 10, at => if at < from { 260.0 } else { 220.0 }))
   expect analysis.blows.map(blow => blow.error())
     == List.filled_by(80, at => if at == stray { error } else { 0 })
 }
@@ -83,18 +72,15 @@ test "a pace that swings to and fro within every whole pull can give the end bel
     (8, 30.0, [1, 8]),
     (12, 10.0, [1, 12]),
   )
-  analysis = in_step(bell_count, 120, at => {
-    250 + (swing_ms * (3.1416 * F64(at) / F64(bell_count)).sin()).round().to_int_clamped()
-  })
+  analysis = judged(in_step(bell_count, 120, at => {
+    250.0 + (swing_ms * (3.1416 * F64(at) / F64(bell_count)).sin()).round()
+  }))
 
   expect named_bells(analysis) == named and harm_done([analysis]).1 == 0
 }
 
 test "a swing that's quickest or slowest between the rows can make the end bells stumble" {
-  analysis = in_step(6, 120, at => {
-    250 + (30.0 * (3.1416 * F64(at) / 6.0).cos()).round().to_int_clamped()
-  })
-
+  analysis = judged(in_step(6, 120, at => 250.0 + (30.0 * (3.1416 * F64(at) / 6.0).cos()).round()))
   expect harm_done([analysis]) == (81, 120)
 }
 
@@ -108,11 +94,10 @@ test "a pace that swings in the changes isn't taken for a fault that goes with a
   )
   order = Ringing { bell_count, working: bell_count, row_count: 120 }.ring()
   swung = in_step(bell_count, 120, at => {
-    250 + (swing_ms * (3.1416 * (F64(at) / F64(bell_count) + phase)).sin()).round().to_int_clamped()
+    250.0 + (swing_ms * (3.1416 * (F64(at) / F64(bell_count) + phase)).sin()).round()
   })
 
-  analysis =
-    judged(List.filled_by(order.size, at => Strike { ..order[at], time: swung.blows[at].time }))
+  analysis = judged(List.filled_by(order.size, at => Strike { ..order[at], time: swung[at].time }))
   expect named_bells(analysis).size == named and harm_done([analysis]) == (worst, 0)
 }
 

@@ -6,7 +6,7 @@ import ./night_files { NamedFile }
 import ./nights { Night }
 import ./ringers { band_of }
 import ./rows { Bell, Strike }
-import ./made_up_ringing { Fault, Ringing }
+import ./made_up_ringing { Fault, rounds }
 
 pub const band: List<Text> = ["Ann", "Ben", "Cat", "Dan", "Eve", "Fay", "Gus", "Hal"]
 
@@ -15,11 +15,6 @@ pub fn swapped(bell: Int, other: Int) -> List<Text> {
   var ringers = copy band
   ringers.swap(bell - 1, other - 1)
   ringers
-}
-
-// Rounds at 250 ms from bell to bell, with a pause of one beat.
-pub fn rounds(row_count: Int, bell_count: Int = 6, faults: List<Fault> = []) -> List<Strike> {
-  Ringing { bell_count, row_count, first_pace: 250, last_pace: 250, faults }.ring()
 }
 
 // A touch's clock starts at its first strike. `ringers` starts with whoever has the 1.

@@ -126,6 +126,31 @@ pub fn Ringing.ring(self, seed: Int = 0) -> List<Strike> {
   strikes
 }
 
+// Rounds at 250 ms from bell to bell, with a pause of one beat. The first strike is at time 0.
+pub fn rounds(row_count: Int, bell_count: Int = 6, faults: List<Fault> = []) -> List<Strike> {
+  strikes = Ringing { bell_count, row_count, first_pace: 250, last_pace: 250, faults }.ring()
+  strikes.map(strike => Strike { ..strike, time: strike.time - strikes[0].time })
+}
+
+// Rounds in perfect step, in which `pace` gives the milliseconds that lead up to each strike.
+pub fn in_step(
+  bell_count: Int,
+  row_count: Int,
+  pace: fn(Int) -> F64,
+  pause: Int = 100,
+) -> List<Strike> {
+  var strikes = List<Strike>(), time = 1000.0
+  for row in 1..=row_count {
+    for bell in 1..=bell_count {
+      beats = if bell == 1 and row % 2 == 1 { 1.0 + F64(pause) / 100.0 } else { 1.0 }
+      time += pace(strikes.size) * beats
+      strikes.push(Strike { row, bell, time: time.round().to_int_clamped() })
+    }
+  }
+
+  strikes
+}
+
 pub fn usual_error(analysis: Analysis, filter: Filter) -> Int {
   summarize(filter.select(analysis.blows))?.lean() else panic("the situation never came up")
 }

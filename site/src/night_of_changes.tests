@@ -1,8 +1,8 @@
 import test_tabs { BrowserTab, css, open_tab }
 import ./filters { Filter }
-import ./made_up_nights { dragging, lines, open_night, rounds, swapped }
+import ./made_up_nights { dragging, lines, open_night, swapped }
 import ./rows { Bell }
-import ./made_up_ringing { Fault, Ringing, bob_minor, late }
+import ./made_up_ringing { Fault, Ringing, bob_minor, late, rounds }
 
 with test_tabs
 

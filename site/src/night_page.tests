@@ -1,8 +1,7 @@
 import test_tabs { BrowserTab, css, open_tab }
 import ./helpers { choose_file, known_strikes }
-import ./made_up_nights {
-  drop, eight, file_of, lines, lone_file_of, open_night, rounds, six, three,
-}
+import ./made_up_nights { drop, eight, file_of, lines, lone_file_of, open_night, six, three }
+import ./made_up_ringing { rounds }
 import ./rows { Strike }
 
 with test_tabs

@@ -1,9 +1,9 @@
 import test_tabs { BrowserTab, css }
 import ./helpers { choose_file }
 import ./made_up_nights {
-  ben_moves, eight, file_of, lines, odd_four, open_night, rounds, six, swapped, three,
+  ben_moves, eight, file_of, lines, odd_four, open_night, six, swapped, three,
 }
-import ./made_up_ringing { late }
+import ./made_up_ringing { late, rounds }
 
 with test_tabs
 

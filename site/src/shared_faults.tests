@@ -1,11 +1,12 @@
 // A fault that goes with a place is shown in that place, while most places keep the beat.
 import test_tabs { css }
 import ./analysis { Analysis }
+import ./drawn_ringing { DrawnRinging }
 import ./filters { Filter }
 import ./helpers { habits_of, judged, open_with }
 import ./quartiles { median }
 import ./rows { Stroke }
-import ./steady_ringers { DrawnRinging, worst_misreading }
+import ./steady_ringers { worst_misreading }
 import ./made_up_ringing { Fault, Ringing, late, usual_error }
 
 // Whoever is in one of these places is `ms` late.

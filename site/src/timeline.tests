@@ -1,6 +1,6 @@
 import test_tabs { BrowserTab, css, open_tab, role, wait }
 import ./helpers { known_strikes, open_with, plain_hunt, rung_with, style_of, wobbly_strikes }
-import ./rows { Strike }
+import ./made_up_ringing { in_step }
 
 with test_tabs
 
@@ -55,16 +55,9 @@ test "the keyboard can find out the count in each of the histogram's bins" {
 }
 
 test "a band that speeds up is drawn speeding up, and is faultless" {
-  var strikes = List<Strike>(), time = 0
-  for at, pace in [250, 250, 250, 250, 220, 220, 180, 180, 180, 180] {
-    if at % 2 == 0 { time += pace }
-    for bell in 1..=6 {
-      time += pace
-      if at != 2 or bell != 1 { strikes.push(Strike { row: at + 1, bell, time }) }
-    }
-  }
-
-  tab = open_with(strikes)
+  paces = [250, 250, 250, 250, 220, 220, 180, 180, 180, 180]
+  strikes = in_step(6, 10, at => F64(paces[at / 6]))
+  tab = open_with(strikes.filter(strike => (strike.row, strike.bell) != (3, 1)))
   expect tab.texts(css(".pace-labels span")) == ["170 ms", "260 ms"]
   expect path(tab, ".pace-line")
     == "M60 142h0L180 142M420 142h0L540 88L660 88L780 17L900 17L1020 17L1140 17"
