@@ -2,11 +2,11 @@
 import ./drawn_ringing { DrawnRinging }
 import ./filters { Filter }
 import ./habits { strongest_habit }
-import ./helpers { habits_of, judged }
+import ./helpers { judged }
+import ./measures { habits_of, worst_misreading, wrongly_blamed }
 import ./overview { end_paces }
 import ./quartiles { median }
 import ./rows { Strike }
-import ./steady_ringers { worst_misreading }
 import ./made_up_ringing { Fault, Ringing, late }
 
 const third_at_back = Filter { bell: 3, stroke: :back }
@@ -28,7 +28,7 @@ test "after a gap before each backstroke, just the bell that's late is named" {
 test "a band that leaves a gap before its backstrokes is seldom given a habit for it" {
   ringing = Ringing { scatter: 15.0, backstroke_gap: 60 }
   analyses = List.filled_by(50, seed => judged(ringing.ring(seed: seed)))
-  expect analyses.count(analysis => not habits_of(analysis).is_empty()) <= 5
+  expect wrongly_blamed(analyses, ringing) <= 5
 }
 
 test "in a band that scatters and leaves a gap, an early bell is named, and the others seldom" {
@@ -40,7 +40,7 @@ test "in a band that scatters and leaves a gap, an early bell is named, and the 
     .filter(habit => habit.situation == third_at_back)
     .map(habit => habit.summary.lean())
   expect sizes.size >= 95 and -70 <= median(sizes) <= -50
-  expect analyses.count(analysis => habits_of(analysis).any(habit => habit.0.bell != 3)) <= 5
+  expect wrongly_blamed(analyses, ringing) <= 5
 }
 
 test "on few bells, no gap changes the habit of one bell that's out, in rounds or call changes" {

@@ -1,6 +1,6 @@
 import test_tabs { BrowserTab, css, open_blank_tab, open_tab }
 import ./filters { Filter }
-import ./helpers { choose_file, judged }
+import ./helpers { choose_file, habits_shown, judged }
 import ./made_up_nights { dragging, lines, lone_file_of, swapped }
 import ./rows { Strike }
 import ./made_up_ringing { Fault, Ringing, bob_minor, late, rounds }
@@ -14,10 +14,6 @@ fn open_touch(strikes: [Strike]) -> BrowserTab {
 }
 
 fn text_of(tab: BrowserTab, selector: Str) -> Text { tab.texts(css(selector)).join(" | ") }
-
-fn habits_shown(tab: BrowserTab) -> List<Text> {
-  tab.texts(css(".story")).filter(text => not text.contains("No clear habit"))
-}
 
 test "the switch starts off, leaves out the rounds at each end, and doesn't change a download" {
   set_time_limit(120s)

@@ -1,6 +1,7 @@
 import ./filters { Filter }
 import ./helpers { judged }
-import ./made_up_ringing { Fault, Ringing, late, usual_error }
+import ./made_up_ringing { Fault, Ringing, late }
+import ./measures { usual_error }
 
 // These lie so near a tilted beat that scatter decides, and drawn bands seldom come that close.
 test "small habits in the front two of five bells very seldom pass for a lilt" {

@@ -1,10 +1,7 @@
 import ./bands { Band, Ringer }
 import ./helpers { judged, plain_hunt, rung_with }
+import ./measures { habits_of }
 import ./samples { Sample }
-
-fn habits_of(analysis: Analysis) -> List<Filter?> {
-  analysis.practice.bells.map(bell => strongest_habit(analysis, bell)?.situation)
-}
 
 // Rings plain hunt this many times over, and moves only the 4, by its row and its place.
 fn habit_of_the_four(repeats: Int, error: fn(Int, Int) -> Int) -> Habit? {
@@ -19,12 +16,12 @@ fn habit_of_the_four(repeats: Int, error: fn(Int, Int) -> Int) -> Habit? {
 
 test "every habit that was planted in a sample is found, and no other" {
   sample = each(Sample.all)
-  var planted = List<Filter?>()
+  var planted = List<Filter>()
   for at, ringer in sample.band().ringers {
-    planted.push(if ringer.lean == 0.0 { none } else { ringer.situation.narrowed(:bell(at + 1)) })
+    if ringer.lean != 0.0 { planted.push(ringer.situation.narrowed(:bell(at + 1))) }
   }
 
-  expect habits_of(judged(sample.strikes())) == planted
+  expect habits_of(judged(sample.strikes())).map(habit => habit.0) == planted
 }
 
 test "ringers who only scatter are very seldom given a habit" {
@@ -32,8 +29,7 @@ test "ringers who only scatter are very seldom given a habit" {
   var accused = 0
   for seed in 0..25 {
     ringers = List.filled_by(8, at => Ringer { name: "", scatter: 10.0 + 5.0 * F64(at) })
-    accused += habits_of(judged(Band { ..band, ringers }.ring(seed)))
-      .count(habit => habit is not none)
+    accused += habits_of(judged(Band { ..band, ringers }.ring(seed))).size
   }
 
   // That's 200 ringers.

@@ -1,7 +1,5 @@
 import test_tabs { BrowserTab, css, open_tab }
 import ./analysis { Analysis }
-import ./filters { Filter }
-import ./habits { strongest_habit }
 import ./rows { Practice, Strike }
 
 // Each row is written as its bells in order, such as "2143". They strike 200 ms apart, with a pause
@@ -24,14 +22,6 @@ pub fn rung(rows: [Str]) -> List<Strike> { rung_with(rows, (_, _, _) => 0) }
 
 pub fn judged(strikes: [Strike]) -> Analysis {
   Analysis(Practice(strikes)) catch _ { panic("the test's practice can't be judged") }
-}
-
-// Each habit, as its situation, its size, and so many times in so many.
-pub fn habits_of(analysis: Analysis) -> List<(Filter, Int, Int, Int)> {
-  analysis.practice.bells.filter_map(bell => {
-    habit = try strongest_habit(analysis, bell)
-    (habit.situation, habit.summary.lean(), habit.agreeing(), habit.summary.count)
-  })
 }
 
 // Plain hunt on six, in which every bell visits every place twice.
@@ -84,4 +74,17 @@ pub fn style_of(tab: BrowserTab, selector: Str, property: Str) -> Text {
   style = tab.attribute(css(selector), "style") else panic("the element has no style")
   (_, some(rest)) = style.cut_text("{property}:") else panic("the style has no such property")
   rest.cut(';').0.trim()
+}
+
+// What a dashboard or a night's page says of each ringer, apart from those with no clear habit.
+pub fn habits_shown(tab: BrowserTab) -> List<Text> {
+  tab.texts(css(".habits .story, #ringers .ringer"))
+    .filter(text => not text.contains("No clear habit"))
+}
+
+// Each line of the night's table.
+pub fn table_of(tab: BrowserTab) -> List<Text> {
+  tab.texts(css("#touches td"))
+    .chunks(tab.count(css("#touches th")))
+    .map(cells => cells.join(" | "))
 }

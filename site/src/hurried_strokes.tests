@@ -3,9 +3,10 @@ import ./analysis { Analysis }
 import ./filters { Filter }
 import ./habits { strongest_habit }
 import ./helpers { judged }
+import ./measures { usual_error, wrongly_blamed }
 import ./quartiles { median }
 import ./rows { Stroke }
-import ./made_up_ringing { Fault, Ringing, late, usual_error }
+import ./made_up_ringing { Fault, Ringing, late }
 
 const major = Ringing { bell_count: 8, working: 8, row_count: 224, hurry: 10 }
 
@@ -20,12 +21,6 @@ const maximus = Ringing {
 
 fn hundred_analyses(ringing: Ringing) -> List<Analysis> {
   List.filled_by(100, seed => judged(Ringing { ..ringing, scatter: 15.0 }.ring(seed: seed)))
-}
-
-// In how many of the practices a bell that has no habit is given one.
-fn wrongly_blamed(analyses: [Analysis], ringing: Ringing) -> Int {
-  blameless = ringing.blameless()
-  analyses.count(analysis => blameless.any(bell => strongest_habit(analysis, bell) is not none))
 }
 
 test "a band that rings one stroke quicker is seldom given a habit, and its rows aren't tilted" {

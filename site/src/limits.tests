@@ -3,11 +3,11 @@
 import random
 import ./analysis { Analysis }
 import ./filters { Filter }
-import ./habits { strongest_habit }
 import ./helpers { judged }
+import ./measures { named_bells, usual_error, wrongly_blamed }
 import ./quartiles { median }
 import ./rows { Bell, Strike, Stroke }
-import ./made_up_ringing { Fault, Ringing, in_step, late, usual_error }
+import ./made_up_ringing { Fault, Ringing, in_step, late }
 
 // The worst error in any of the practices, and their stumbles in all.
 fn harm_done(analyses: [Analysis]) -> (Int, Int) {
@@ -57,10 +57,6 @@ test "a change of speed at the very first or last gap is marked as one stray bel
     == List.filled_by(80, at => if at == stray { error } else { 0 })
 }
 
-fn named_bells(analysis: Analysis) -> List<Bell> {
-  analysis.practice.bells.filter(bell => strongest_habit(analysis, bell) is not none)
-}
-
 fn usual_errors(analysis: Analysis) -> List<Int> {
   analysis.practice.bells.map(bell => usual_error(analysis, Filter { bell }))
 }
@@ -105,7 +101,7 @@ test "luck passes for a habit now and then in a very short practice" {
   set_time_limit(120s)
   ringing = Ringing { row_count: 24, scatter: 15.0 }
   analyses = List.filled_by(1000, seed => judged(ringing.ring(seed: seed)))
-  expect analyses.count(analysis => not named_bells(analysis).is_empty()) == 18
+  expect wrongly_blamed(analyses, ringing) == 18
 }
 
 test "when the band waits for a slow bell in rounds, others can be named instead" {
@@ -151,8 +147,7 @@ fn read_in_spell(ringing: Ringing) -> (List<Int>, Int) {
     median(own.filter(blow => ringing.is_in_spell(blow.row)).map(blow => blow.error()))
   })))
 
-  blameless = ringing.blameless()
-  (readings, analyses.count(analysis => named_bells(analysis).any(bell => blameless.has(bell))))
+  (readings, wrongly_blamed(analyses, ringing))
 }
 
 fn late_at(stroke: Stroke, bells: [Bell], ms: Int) -> List<Fault> {
@@ -272,7 +267,7 @@ test "with every row at one stroke broken, a lilt can pass habits on to steady r
     judged(ringing.ring(seed: seed).filter(strike => strike.bell != 1 or strike.row % 2 != broken))
   })
 
-  expect analyses.count(analysis => named_bells(analysis).any(bell => bell < 5)) == blamed
+  expect wrongly_blamed(analyses, ringing) == blamed
 }
 
 // How late the backstroke leads read in these rows, when just those take 20 ms off each backstroke

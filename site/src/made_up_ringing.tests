@@ -1,9 +1,8 @@
 // Made-up ringing whose true beat and errors are known, for the tests of the fit.
 import random
-import ./analysis { Analysis, Blow }
+import ./analysis { Blow }
 import ./filters { Filter }
 import ./rows { Bell, Strike, most_rows }
-import ./summaries { summarize }
 
 // A bell strikes `ms` late in one situation.
 pub data Fault { bell: Bell, ms: Int, situation: Filter = Filter {} }
@@ -149,10 +148,6 @@ pub fn in_step(
   }
 
   strikes
-}
-
-pub fn usual_error(analysis: Analysis, filter: Filter) -> Int {
-  summarize(filter.select(analysis.blows))?.lean() else panic("the situation never came up")
 }
 
 test "made-up ringing comes at the times, and in the order, that a ringer would expect" {

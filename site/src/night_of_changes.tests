@@ -1,20 +1,11 @@
-import test_tabs { BrowserTab, css, open_tab }
+import test_tabs { css, open_tab }
 import ./filters { Filter }
+import ./helpers { habits_shown, table_of }
 import ./made_up_nights { dragging, lines, open_night, swapped }
 import ./rows { Bell }
 import ./made_up_ringing { Fault, Ringing, bob_minor, late, rounds }
 
 with test_tabs
-
-fn habits_shown(tab: BrowserTab) -> List<Text> {
-  tab.texts(css("#ringers .ringer")).filter(text => not text.contains("No clear habit"))
-}
-
-fn table_of(tab: BrowserTab) -> List<Text> {
-  tab.texts(css("#touches td"))
-    .chunks(tab.count(css("#touches th")))
-    .map(cells => cells.join(" | "))
-}
 
 fn bob_with(bell: Bell, ms: Int, situation: Filter) -> Ringing {
   Ringing { ..bob_minor, faults: [Fault { bell, ms, situation }] }

@@ -1,14 +1,10 @@
 import test_tabs { BrowserTab, css, open_tab }
-import ./helpers { choose_file, known_strikes }
+import ./helpers { choose_file, known_strikes, table_of }
 import ./made_up_nights { drop, eight, file_of, lines, lone_file_of, open_night, six, three }
 import ./made_up_ringing { rounds }
 import ./rows { Strike }
 
 with test_tabs
-
-fn table_of(tab: BrowserTab) -> List<Text> {
-  tab.texts(css("#touches td")).chunks(7).map(cells => cells.join(" | "))
-}
 
 fn totals(tab: BrowserTab) -> List<Text> { tab.texts(css(".overview .value"))[..3] }
 

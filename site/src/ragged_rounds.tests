@@ -1,7 +1,7 @@
 // Well-struck changes read as well struck, however ragged the rounds before or after them.
 import ./analysis { Analysis }
-import ./habits { strongest_habit }
 import ./helpers { judged }
+import ./measures { named_bells }
 import ./overview { end_paces }
 import ./quartiles { median }
 import ./rows { Strike }
@@ -9,9 +9,7 @@ import ./scopes { Scope }
 import ./made_up_ringing { Ringing, bob_minor, late }
 
 fn is_anyone_named(analysis: Analysis) -> Bool {
-  analysis.practice.bells.any(
-    bell => strongest_habit(analysis, bell, scope: :changes_only) is not none
-  )
+  not named_bells(analysis, scope: :changes_only).is_empty()
 }
 
 // Four bells of six are 60 ms out in forty rounds, and then all ring Queens to within 11 ms.

@@ -1,15 +1,11 @@
-import test_tabs { BrowserTab, css }
-import ./helpers { choose_file }
+import test_tabs { css }
+import ./helpers { choose_file, habits_shown }
 import ./made_up_nights {
   ben_moves, eight, file_of, lines, odd_four, open_night, six, swapped, three,
 }
 import ./made_up_ringing { late, rounds }
 
 with test_tabs
-
-fn habits_shown(tab: BrowserTab) -> List<Text> {
-  tab.texts(css("#ringers .ringer")).filter(text => not text.contains("No clear habit"))
-}
 
 test "a ringer's habit is followed from bell to bell, and each line opens just its strikes" {
   set_time_limit(120s)

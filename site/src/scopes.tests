@@ -1,6 +1,7 @@
 import ./changes { Changes }
 import ./habits { strongest_habit }
 import ./helpers { judged, rung }
+import ./measures { wrongly_blamed }
 import ./rows { Strike }
 import ./made_up_ringing { Fault, Ringing, bob_minor }
 
@@ -101,11 +102,6 @@ test "a treble who leads early once the changes start is named when the rounds a
   })
 
   // Scatter alone gives a few steady ringers a habit, in a place where they have just ten strikes.
-  blamed = Scope.all.map(scope => drawn.count(analysis => {
-    analysis.practice.bells[1..].any(
-      bell => strongest_habit(analysis, bell, scope: scope) is not none
-    )
-  }))
-
+  blamed = Scope.all.map(scope => wrongly_blamed(drawn, ringing, scope: scope))
   expect named == [6, 100] and blamed == [3, 5]
 }

@@ -3,11 +3,10 @@ import test_tabs { css }
 import ./analysis { Analysis }
 import ./drawn_ringing { DrawnRinging }
 import ./filters { Filter }
-import ./helpers { habits_of, judged, open_with }
-import ./quartiles { median }
+import ./helpers { judged, open_with }
+import ./measures { habits_of, usual_error, worst_misreading }
 import ./rows { Stroke }
-import ./steady_ringers { worst_misreading }
-import ./made_up_ringing { Fault, Ringing, late, usual_error }
+import ./made_up_ringing { Fault, Ringing, late }
 
 // Whoever is in one of these places is `ms` late.
 fn sharing(ringing: Ringing, places: [Int], ms: Int, stroke: Stroke? = none) -> Ringing {
@@ -177,18 +176,6 @@ fn could_be_speed(drawn: DrawnSharing) -> Bool {
   })
 }
 
-// The furthest that the usual error in any place, at either stroke, is from the one that was rung.
-fn worst_in_a_place(analysis: Analysis, ringing: Ringing) -> Int {
-  truth = ringing.true_errors()
-  var worst = 0
-  for _, blows in analysis.blows.group_by(blow => (blow.place, blow.stroke())) {
-    misreadings = blows.map(blow => blow.error() - truth[blow.row - 1][blow.place - 1])
-    worst = max(worst, median(misreadings).abs())
-  }
-
-  worst
-}
-
 test "whichever few places are out, each reads as it was rung, and no true strike is blamed" (
   drawn: DrawnSharing,
 ) {
@@ -200,7 +187,7 @@ test "whichever few places are out, each reads as it was rung, and no true strik
   // A bell with a habit of its own is out by just that much in a shared place, and two sizes that
   // are close together there can read as one.
   most_ms = if drawn.band.faults.is_empty() { 3 } else { 10 }
-  expect worst_in_a_place(analysis, ringing) <= most_ms
+  expect worst_misreading(analysis, ringing, per: :place) <= most_ms
     and worst_misreading(analysis, ringing) <= most_ms
 
   struck_truly = analysis.blows.filter(blow => truth[blow.row - 1][blow.place - 1] == 0)
@@ -219,5 +206,5 @@ test "whichever few places are out in a band that scatters, each reads close to 
   ringing = Ringing { ..drawn.ringing(), row_count: 240, scatter: 10.0 }
 
   // In this much scatter, two sizes in one place have to be further apart to read as two.
-  expect worst_in_a_place(judged(ringing.ring(seed: seed)), ringing) <= 15
+  expect worst_misreading(judged(ringing.ring(seed: seed)), ringing, per: :place) <= 15
 }

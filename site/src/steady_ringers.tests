@@ -1,12 +1,13 @@
 // While most of the band keeps the beat, a ringer who keeps it isn't blamed for another's habit.
-import ./analysis { Analysis }
+import ./analysis
 import ./drawn_ringing { DrawnRinging }
 import ./filters { Filter }
 import ./habits { strongest_habit }
 import ./helpers { judged }
+import ./measures { usual_error, worst_misreading, wrongly_blamed }
 import ./quartiles { median }
 import ./rows { Strike, Stroke }
-import ./made_up_ringing { Fault, Ringing, late, usual_error }
+import ./made_up_ringing { Fault, Ringing, late }
 
 test "in rounds, just the bells that are out are named, at the size of their errors" {
   ringing = each(
@@ -50,10 +51,7 @@ test "in a band that scatters, the late bells are always named, and the others s
     expect 50 <= median(analyses.map(analysis => usual_error(analysis, Filter { bell }))) <= 70
   }
 
-  blameless = ringing.blameless()
-  blamed =
-    analyses.count(analysis => blameless.any(bell => strongest_habit(analysis, bell) is not none))
-  expect blamed <= 10
+  expect wrongly_blamed(analyses, ringing) <= 10
   expect 95 <= median(analyses.map(analysis => analysis.pause)) <= 105
 }
 
@@ -65,10 +63,7 @@ test "two bells that are early at the front and late at the back don't pass that
 
   ringing = Ringing { working: 6, row_count: 120, scatter: 15.0, faults }
   analyses = List.filled_by(100, seed => judged(ringing.ring(seed: seed)))
-  blameless = ringing.blameless()
-  blamed =
-    analyses.count(analysis => blameless.any(bell => strongest_habit(analysis, bell) is not none))
-  expect blamed <= 10
+  expect wrongly_blamed(analyses, ringing) <= 10
 
   leads = analyses.map(analysis => usual_error(analysis, Filter { bell: 3, place: 1 }))
   expect -63 <= median(leads) <= -57
@@ -104,10 +99,7 @@ test "two bells that tire for a spell read as late there, and the others as stea
 
   expect 35 <= readings[4] <= 65 and 27 <= readings[5] <= 65
   expect readings[..4].all(ms => ms.abs() <= 18)
-  blameless = ringing.blameless()
-  blamed =
-    analyses.count(analysis => blameless.any(bell => strongest_habit(analysis, bell) is not none))
-  expect blamed <= 5
+  expect wrongly_blamed(analyses, ringing) <= 5
 }
 
 test "the late bells are found even when every row at one stroke is broken" {
@@ -179,18 +171,6 @@ type Miss = Int where 20 <= it <= 100
 type Pick = Int where 0 <= it < 16
 type RowPick = Int where 1 <= it <= 60
 
-// The furthest that any bell's usual error, at either stroke, is from the one that it rang with.
-pub fn worst_misreading(analysis: Analysis, ringing: Ringing) -> Int {
-  truth = ringing.true_errors()
-  var worst = 0
-  for _, blows in analysis.blows.group_by(blow => (blow.bell, blow.stroke())) {
-    misreadings = blows.map(blow => blow.error() - truth[blow.row - 1][blow.place - 1])
-    worst = max(worst, median(misreadings).abs())
-  }
-
-  worst
-}
-
 test "whichever few bells are out, the others are blameless, and set the pace and the pause" (
   drawn: DrawnRinging,
   broken: List<RowPick>,
@@ -231,11 +211,7 @@ test "in a band that scatters, no place reads early or late for the pace of its 
   seed: u16,
 ) {
   ringing = Ringing { ..drawn.ringing(), row_count: 240, scatter: 10.0 }
-  truth = ringing.true_errors()
-  for _, blows in judged(ringing.ring(seed: seed)).blows
-      .group_by(blow => (blow.place, blow.stroke())) {
-    expect median(blows.map(blow => blow.error() - truth[blow.row - 1][blow.place - 1])).abs() <= 10
-  }
+  expect worst_misreading(judged(ringing.ring(seed: seed)), ringing, per: :place) <= 10
 }
 
 data DrawnLean { is_early: Bool, size: Miss }
