@@ -74,6 +74,20 @@ test "stumbles in the opening rounds don't count" {
   expect tab.texts(css(".overview dd"))[..2] == ["100%", "0 stumbles over 50 ms"]
 }
 
+test "a bell that's late in the opening rounds and early in the changes is named as early" {
+  set_time_limit(120s)
+  ringing = Ringing { ..bob_minor, row_count: 152, closing_rounds: 12 }
+  opening = Ringing { ..ringing, faults: late([6], 60) }.ring()[..20 * 6]
+  rest = Ringing { ..ringing, faults: late([6], -40), spell: (21, 139) }.ring()[20 * 6..]
+  tab = open_touch(opening + rest)
+  expect tab.is_visible("20 stumbles over 50 ms")
+  expect habits_shown(tab) == ["Fay Early throughout Usually by 40 ms · 119 times in 152"]
+  tab.click("Changes only")
+  expect text_of(tab, ".left-out") == "33 rows left out. The changes are rows 21 to 139."
+  expect tab.is_visible("0 stumbles over 50 ms")
+  expect habits_shown(tab) == ["Fay Early throughout Usually by 40 ms · 119 times in 119"]
+}
+
 test "rough rounds set neither the typical miss nor the charts' scale" {
   set_time_limit(120s)
   changes = Ringing { ..bob_minor, row_count: 52, opening_rounds: 40, closing_rounds: 0 }.ring()
@@ -122,6 +136,17 @@ test "a touch with no changes opens, says so and lists its ringers" {
   expect tab.texts(css(".what")) == List.filled(6, "No strikes in changes")
   tab.click("Changes only")
   expect tab.texts(css("main")) == today
+}
+
+test "changes that are all broken read as no changes" {
+  set_time_limit(120s)
+  tab = open_touch(
+    bob_minor.ring().filter(strike => strike.bell != 3 or not 21 <= strike.row <= 139)
+  )
+  expect tab.texts(css(".overview dd")).last_items(2) == ["25", "119 set aside"]
+  tab.click("Changes only")
+  expect tab.is_visible("No changes")
+  expect text_of(tab, ".left-out") == "144 rows left out, including 119 set aside."
 }
 
 test "one row can be all of the changes" {

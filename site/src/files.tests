@@ -40,6 +40,35 @@ test "a file that can't be used is explained, and leaves the practice as it was"
   expect tab.texts(css(".heading h2")) == ["Tuesday practice"]
 }
 
+const one_row = "row,bell,time_ms\n1,1,0\n1,2,250\n1,3,500\n1,4,750\n"
+
+test "a file that's nearly right is refused, and what was open stays open" {
+  set_time_limit(120s)
+  (text, reason) = each(
+    ("{one_row} ", "Line 6 can’t be read as CSV, with one cell for each heading."),
+    (
+      one_row.replace("1,1,0", "1.0,1,0"),
+      "On line 2, the row should be a number from 1 to 100,000.",
+    ),
+  )
+  tab = open_tab("/")
+  choose_file(tab, "good.csv", one_row)
+  choose_file(tab, "bad.csv", text)
+  expect tab.is_visible("Couldn’t open bad.csv. {reason}")
+  expect tab.texts(css(".heading h2")) == ["good.csv"]
+}
+
+test "a file may have 50,000,000 bytes, and no more" {
+  set_time_limit(120s)
+  largest = one_row + "\n".repeat(50_000_000 - one_row.size)
+  tab = open_tab("/")
+  choose_file(tab, "largest.csv", largest)
+  expect tab.texts(css(".heading h2")) == ["largest.csv"]
+  choose_file(tab, "larger.csv", largest + "\n")
+  expect tab.is_visible("Couldn’t open larger.csv. It’s larger than 50 MB.")
+  expect tab.texts(css(".heading h2")) == ["largest.csv"]
+}
+
 test "a file that has no row left for its silences is refused, in words that are true of it" {
   set_time_limit(120s)
   slow = rung(List.filled(10, "123456"[..]))

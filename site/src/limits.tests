@@ -4,10 +4,11 @@ import random
 import ./analysis { Analysis }
 import ./filters { Filter }
 import ./helpers { judged }
-import ./measures { named_bells, usual_error, wrongly_blamed }
+import ./measures { habits_of, named_bells, usual_error, wrongly_blamed }
 import ./quartiles { median }
 import ./rows { Bell, Strike, Stroke }
-import ./made_up_ringing { Fault, Ringing, in_step, late }
+import ./made_up_ringing { Fault, Ringing, bob_minor, in_step, late, rounds }
+import ./words
 
 // The worst error in any of the practices, and their stumbles in all.
 fn harm_done(analyses: [Analysis]) -> (Int, Int) {
@@ -312,4 +313,25 @@ test "one time that's too near to leave a long silence can make every bell in it
 
   strikes[63].time += 1
   expect harm_done([judged(strikes)]) == (0, 0)
+}
+
+test "a file whose odd rows are backstrokes is judged with its strokes swapped, and no pause" {
+  at_back = Filter { bell: 3, stroke: :back }
+  strikes = rounds(61, faults: [Fault { bell: 3, ms: 60, situation: at_back }])[6..]
+  analysis = judged(strikes.map(strike => Strike { ..strike, row: strike.row - 1 }))
+  expect habits_of(analysis) == [(Filter { bell: 3, stroke: :hand }, 60, 30, 30)]
+  expect words.beats(analysis.pause) == "0.0 beats"
+}
+
+test "a ringer who clips the pause isn't named if the band follows" {
+  var strikes = Ringing { ..bob_minor, row_count: 120, opening_rounds: 0, closing_rounds: 0 }.ring()
+  var clipped = 0
+  for at in 0..strikes.size {
+    if at % 12 == 0 and strikes[at].bell == 3 { clipped += 200 }
+    strikes[at].time -= clipped
+  }
+
+  analysis = judged(strikes)
+  expect clipped == 2000 and habits_of(analysis).is_empty() and harm_done([analysis]) == (0, 0)
+  expect analysis.pause == 100
 }

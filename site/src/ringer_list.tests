@@ -1,7 +1,7 @@
 import test_tabs { css }
 import ./helpers { choose_file, habits_shown }
 import ./made_up_nights {
-  ben_moves, eight, file_of, lines, odd_four, open_night, six, swapped, three,
+  ben_moves, dragging, eight, file_of, lines, odd_four, open_night, six, swapped, three,
 }
 import ./made_up_ringing { late, rounds }
 
@@ -86,4 +86,18 @@ test "a suspect bell is listed with its ringers, whose habits are marked and sti
   choose_file(tab, "cleared.csv", file_of(odd_four() + lines("C", rounds(20), swapped(4, 5))))
   expect habits_shown(tab) == ["Cat {story}", "Dan {story}"]
     and tab.is_visible("No bell is suspect.")
+}
+
+test "two spellings of one ringer's name can make a bell suspect" {
+  set_time_limit(120s)
+  first = lines("A", dragging(4), ["", "", "", "Dan"])
+  tab = open_night(first + lines("B", dragging(4), ["", "", "", "dan"]))
+  story = "Late at backstroke Usually by 40 ms"
+  expect habits_shown(tab)
+    == ["Dan", "dan"].map(name => "{name} {story} · 20 times in 20 may be the bell")
+  expect tab.texts(css("#suspects h4")) == ["The 4 is suspect at backstroke"]
+
+  choose_file(tab, "mended.csv", file_of(first + lines("B", dragging(4), ["", "", "", "Dan"])))
+  expect habits_shown(tab) == ["Dan {story} · 40 times in 40"]
+  expect tab.is_visible("No bell is suspect.")
 }

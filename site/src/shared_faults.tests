@@ -3,7 +3,8 @@ import test_tabs { css }
 import ./analysis { Analysis }
 import ./drawn_ringing { DrawnRinging }
 import ./filters { Filter }
-import ./helpers { judged, open_with }
+import ./helpers { habits_shown, judged, open_with }
+import ./made_up_nights { lines, open_night }
 import ./measures { habits_of, usual_error, worst_misreading }
 import ./rows { Stroke }
 import ./made_up_ringing { Fault, Ringing, late }
@@ -58,6 +59,28 @@ test "when whoever leads in Doubles is early, the page says so of each ringer" w
     expect tab.attribute("in {place} place", "data-tip")
       == "120 strikes, usually on the beat, 0 stumbles"
   }
+}
+
+test "a fault that's shared all night is each ringer's, and makes no bell suspect" with test_tabs {
+  set_time_limit(120s)
+  strikes = sharing(plain_bob(5), [1], -60).ring()
+  names: List<Text> = ["Ann", "Ben", "Cat", "Dan", "Eve"]
+  tab = open_night(lines("A", strikes, names) + lines("B", strikes, names.reversed()))
+  story = "Early when leading Usually by 60 ms"
+  expect habits_shown(tab) == names.map(name => "{name} {story} · 48 times in 48")
+  expect tab.is_visible("No bell is suspect.")
+
+  // Each touch ends with the 1 leading rounds.
+  tab.click("Changes only")
+  expect tab.texts(css(".left-out")) == ["2 rows left out."]
+  expect habits_shown(tab) == [
+    "Ann {story} · 47 times in 47",
+    "Ben {story} · 48 times in 48",
+    "Cat {story} · 48 times in 48",
+    "Dan {story} · 48 times in 48",
+    "Eve {story} · 47 times in 47",
+  ]
+  expect tab.is_visible("No bell is suspect.")
 }
 
 const late_at_the_back = sharing(plain_bob(6), [5, 6], 60)
