@@ -6,8 +6,7 @@ import ./helpers { judged }
 import ./measures { habits_of, worst_misreading, wrongly_blamed }
 import ./overview { end_paces }
 import ./quartiles { median }
-import ./rows { Strike }
-import ./made_up_ringing { Fault, Ringing, late }
+import ./made_up_ringing { Fault, Ringing, late, shifted }
 
 const third_at_back = Filter { bell: 3, stroke: :back }
 
@@ -106,15 +105,6 @@ test "a gap is found even when the bells that are out carry their habits from pl
     },
   )
   expect worst_misreading(judged(ringing.ring()), ringing) <= 1
-}
-
-// Each of the first rows begins early or late by its own amount, and the ringing goes on from
-// there.
-fn shifted(strikes: [Strike], shifts: [Int]) -> List<Strike> {
-  strikes.map(strike => Strike {
-    ..strike,
-    time: strike.time + shifts.first_items(strike.row).sum(),
-  })
 }
 
 type Gap = Int where -100 <= it <= 100

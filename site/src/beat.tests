@@ -1,5 +1,4 @@
-import random
-import ./made_up_ringing { in_step }
+import ./made_up_ringing { in_step, roughened }
 import ./rows { Strike, longest_silence_ms }
 
 fn errors(strikes: [Strike]) -> List<Int> {
@@ -16,14 +15,6 @@ fn errors(strikes: [Strike]) -> List<Int> {
 fn worst_error(strikes: [Strike]) -> Int { errors(strikes).map(error => error.abs()).max() else 0 }
 
 fn total_miss(strikes: [Strike]) -> Int { errors(strikes).sum(error => error.abs()) }
-
-// Moves each strike by a random amount, which is the same for the same strike on every call.
-fn roughened(strikes: [Strike], spread: F64, seed: Int = 7) -> List<Strike> {
-  var rng = random.new(seed)
-  strikes.map(strike => {
-    Strike { ..strike, time: strike.time + (rng.normal() * spread).round().to_int_clamped() }
-  })
-}
 
 type BellCount = Int where 4 <= it <= 12
 type Pace = Int where 120 <= it <= 400

@@ -16,3 +16,22 @@ test "small habits in the front two of five bells very seldom pass for a lilt" {
 
   expect misread <= 5
 }
+
+test "two small habits at one end of five bells don't pass for a lilt in 200 practices" {
+  set_time_limit(120s)
+  ringing = Ringing {
+    bell_count: 5,
+    row_count: 240,
+    first_pace: 240,
+    last_pace: 240,
+    pause: 0,
+    scatter: 10.0,
+    faults: late([1], 23) + [Fault { bell: 2, ms: 20, situation: Filter { stroke: :hand } }],
+  }
+
+  missed = List.filled_by(200, seed => seed).filter(seed => {
+    usual_error(judged(ringing.ring(seed: seed)), Filter { bell: 1, stroke: :hand }) < 10
+  })
+
+  expect missed.is_empty()
+}

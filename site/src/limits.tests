@@ -1,13 +1,13 @@
-// Where README.md admits that the fit falls short, these say by just how much. They're exact, so
-// that no change can make one worse unnoticed. If a change makes one better, mend README.md too.
+// The limits of the fit that README.md lists, and how large each is. The figures are exact, so that
+// no change can make one worse unnoticed. If a change makes one better, mend README.md too.
 import random
 import ./analysis { Analysis }
 import ./filters { Filter }
 import ./helpers { judged }
-import ./measures { habits_of, named_bells, usual_error, wrongly_blamed }
+import ./measures { habits_of, named_bells, usual_error, worst_misreading, wrongly_blamed }
 import ./quartiles { median }
 import ./rows { Bell, Strike, Stroke }
-import ./made_up_ringing { Fault, Ringing, bob_minor, in_step, late, rounds }
+import ./made_up_ringing { Fault, Ringing, bob_minor, in_step, late, roughened, rounds, shifted }
 import ./words
 
 // The worst error in any of the practices, and their stumbles in all.
@@ -81,7 +81,18 @@ test "a swing that's quickest or slowest between the rows can make the end bells
   expect harm_done([analysis]) == (81, 120)
 }
 
-test "a pace that swings in the changes isn't taken for a fault that goes with a place" {
+// 120 rows of Plain Bob, at a pace that swings this far either way in every whole pull. `phase` is
+// how far into a swing each handstroke row begins, in rows.
+fn swinging_changes(bell_count: Int, swing_ms: F64, phase: F64) -> List<Strike> {
+  order = Ringing { bell_count, working: bell_count, row_count: 120 }.ring()
+  swung = in_step(bell_count, 120, at => {
+    250.0 + (swing_ms * (3.1416 * (F64(at) / F64(bell_count) + phase)).sin()).round()
+  })
+
+  List.filled_by(order.size, at => Strike { ..order[at], time: swung[at].time })
+}
+
+test "a pace that swings in the changes can get steady ringers named, even on eight" {
   (bell_count, swing_ms, phase, named, worst) = each(
     (6, 30.0, 0.0, 0, 11),
     (8, 30.0, 0.0, 0, 14),
@@ -89,13 +100,33 @@ test "a pace that swings in the changes isn't taken for a fault that goes with a
     (6, 30.0, 0.5, 6, 35),
     (8, 20.0, 0.5, 1, 50),
   )
-  order = Ringing { bell_count, working: bell_count, row_count: 120 }.ring()
-  swung = in_step(bell_count, 120, at => {
-    250.0 + (swing_ms * (3.1416 * (F64(at) / F64(bell_count) + phase)).sin()).round()
+  analysis = judged(swinging_changes(bell_count, swing_ms, phase))
+  expect named_bells(analysis).size == named and harm_done([analysis]) == (worst, 0)
+}
+
+test "a swing in the changes that gets nobody named can do so in a band that scatters" {
+  set_time_limit(120s)
+  strikes = swinging_changes(6, 30.0, 0.0)
+  analyses = List.filled_by(100, seed => judged(roughened(strikes, 10.0, seed: seed)))
+  expect analyses.count(analysis => not named_bells(analysis).is_empty()) == 26
+}
+
+test "on four to six bells, rows that each begin up to 150 ms out are now and then misread" {
+  set_time_limit(120s)
+  (bell_count, misread) = each((4, 21), (5, 46), (6, 1))
+  wrong = List.filled_by(500, seed => seed).count(seed => {
+    var rng = random.new(seed)
+    faults = List.filled_by((bell_count - 1) / 2, _ => Fault {
+      bell: 1 + rng.below(bell_count),
+      ms: [-60, -30, 30, 60][rng.below(4)],
+    })
+
+    ringing = Ringing { bell_count, faults }
+    shifts = List.filled_by(ringing.row_count, _ => rng.below(301) - 150)
+    worst_misreading(judged(shifted(ringing.ring(), shifts)), ringing) > 3
   })
 
-  analysis = judged(List.filled_by(order.size, at => Strike { ..order[at], time: swung[at].time }))
-  expect named_bells(analysis).size == named and harm_done([analysis]) == (worst, 0)
+  expect wrong == misread
 }
 
 test "luck passes for a habit now and then in a very short practice" {
@@ -187,14 +218,6 @@ test "a spell pulls the beat if it's short, mirrored at the other stroke or has 
   expect read_in_spell(ringing) == (readings, blamed)
 }
 
-test "spells of different bells that fill half of a practice leave no false lean" {
-  first = Ringing { row_count: 120, faults: late([5, 6], 60), spell: (21, 50) }
-  second = Ringing { row_count: 120, faults: late([1, 2], -60), spell: (51, 80) }
-  analysis = judged(first.ring()[..50 * 6] + second.ring()[50 * 6..])
-  expect analysis.rows[50..80].map(row => row.blows.map(blow => blow.error()))
-    == List.filled(30, [-60, -60, 0, 0, 0, 0])
-}
-
 test "a habit that's mended for under ten rows is still partly read into them" {
   set_time_limit(120s)
   (mended_rows, reading) = each((8, 26), (20, 0))
@@ -210,25 +233,6 @@ test "a habit that's mended for under ten rows is still partly read into them" {
   })
 
   expect median(errors) == reading
-}
-
-test "two small habits at one end of five bells don't pass for a lilt in 200 practices" {
-  set_time_limit(120s)
-  ringing = Ringing {
-    bell_count: 5,
-    row_count: 240,
-    first_pace: 240,
-    last_pace: 240,
-    pause: 0,
-    scatter: 10.0,
-    faults: late([1], 23) + [Fault { bell: 2, ms: 20, situation: Filter { stroke: :hand } }],
-  }
-
-  missed = List.filled_by(200, seed => seed).filter(seed => {
-    usual_error(judged(ringing.ring(seed: seed)), Filter { bell: 1, stroke: :hand }) < 10
-  })
-
-  expect missed.is_empty()
 }
 
 // In each row but the first and last, one of the first few bells strays by up to 130 ms. Of 1,000
@@ -334,4 +338,28 @@ test "a ringer who clips the pause isn't named if the band follows" {
   analysis = judged(strikes)
   expect clipped == 2000 and habits_of(analysis).is_empty() and harm_done([analysis]) == (0, 0)
   expect analysis.pause == 100
+}
+
+test "a pause that can't be measured is taken as one beat, which can shift the blame" {
+  set_time_limit(120s)
+  (pause, blamed) = each((0, 100), (100, 0))
+  ringing = Ringing { first_pace: 250, last_pace: 250, pause, scatter: 10.0, faults: late([3], 60) }
+
+  // The treble is never heard at backstroke, so no complete row leads into a handstroke.
+  analyses = List.filled_by(100, seed => {
+    judged(ringing.ring(seed: seed).filter(strike => strike.bell != 1 or strike.row % 2 == 1))
+  })
+
+  expect analyses.all(analysis => analysis.pause == 100)
+  expect wrongly_blamed(analyses, ringing) == blamed
+}
+
+test "times that are rounded to whole seconds are judged, and give faultless ringers habits" {
+  strikes =
+    rounds(60).map(strike => Strike { ..strike, time: (strike.time + 500).round_down(1000) })
+  expect named_bells(judged(strikes)) == [1, 5]
+}
+
+test "bells that all strike at once are faultless" {
+  expect harm_done([judged(in_step(6, 30, at => if at < 120 { 250.0 } else { 3.0 }))]) == (0, 0)
 }

@@ -150,6 +150,23 @@ pub fn in_step(
   strikes
 }
 
+// Moves each strike by a random amount, which is the same for the same strike on every call.
+pub fn roughened(strikes: [Strike], spread: F64, seed: Int = 7) -> List<Strike> {
+  var rng = random.new(seed)
+  strikes.map(strike => {
+    Strike { ..strike, time: strike.time + (rng.normal() * spread).round().to_int_clamped() }
+  })
+}
+
+// Each of the first rows begins early or late by its own amount, and the ringing goes on from
+// there.
+pub fn shifted(strikes: [Strike], shifts: [Int]) -> List<Strike> {
+  strikes.map(strike => Strike {
+    ..strike,
+    time: strike.time + shifts.first_items(strike.row).sum(),
+  })
+}
+
 test "made-up ringing comes at the times, and in the order, that a ringer would expect" {
   strikes = Ringing { faults: late([5, 6], 60) }.ring()
   expect strikes[..13].map(strike => strike.time - strikes[0].time)

@@ -23,6 +23,14 @@ test "ringers may tire in turn, so that no majority is steady throughout" {
     == first.true_errors()[..50] + second.true_errors()[50..]
 }
 
+test "spells of different bells that fill half of a practice leave no false lean" {
+  first = Ringing { row_count: 120, faults: late([5, 6], 60), spell: (21, 50) }
+  second = Ringing { row_count: 120, faults: late([1, 2], -60), spell: (51, 80) }
+  analysis = judged(first.ring()[..50 * 6] + second.ring()[50 * 6..])
+  expect analysis.rows[50..80].map(row => row.blows.map(blow => blow.error()))
+    == List.filled(30, [-60, -60, 0, 0, 0, 0])
+}
+
 test "a habit that grows for a spell is allowed for at both of its sizes" {
   strikes = Ringing { faults: late([5, 6], 60), spell: (19, 42) }.ring().map(strike => {
     Strike { ..strike, time: strike.time + (if strike.bell >= 5 { 30 } else { 0 }) }

@@ -1,7 +1,6 @@
 import ./helpers { judged }
 import ./leans
 import ./rows { Practice, Strike }
-import ./scales { tone }
 import ./made_up_ringing { Ringing, late }
 
 // The beat of a Ringing with nothing changed, whose clock starts with a pause.
@@ -29,8 +28,7 @@ type Miss = Int where -130 <= it <= 130
 type InnerRow = Int where 2 <= it <= 23
 data Stray { row: InnerRow, pick: Pick, ms: Miss }
 
-// The proof takes it as given that no steady bell is thought to lean, and this doesn't. For a band
-// in which every bell strays, see limits.tests.
+// The proof takes it as given that no steady bell is thought to lean, and this doesn't.
 test "bells that stray take all of the blame, while the steady ones outnumber them by two" (
   bell_count: Bells,
   is_in_changes: Bool,
@@ -48,12 +46,7 @@ test "bells that stray take all of the blame, while the steady ones outnumber th
   }
 
   heard = List.filled_by(rung.size, at => Strike { ..rung[at], time: rung[at].time + truth[at] })
-  for at, blow in judged(heard).blows {
-    // In changes, strays can sway the rough lilt, as limits.tests shows. Even so, nobody who's on
-    // the beat is drawn as early or late.
-    misreading = blow.error() - truth[at]
-    expect if is_in_changes { tone(misreading) == :on_beat } else { misreading == 0 }
-  }
+  expect judged(heard).blows.map(blow => blow.error()) == truth
 }
 
 test "one uneven gap makes no error larger than itself, and none in another row" {
