@@ -8,7 +8,9 @@
 import ./leans
 import ./lilts
 import ./quartiles { common_is_between_quartiles, is_on_line, median, median_slope, quartiles }
-import ./rows { Practice, Row, RowNumber, customary_pause, longest_practice_ms, span, stroke_of }
+import ./rows {
+  Practice, Row, RowNumber, customary_pause, longest_practice_ms, nearest_ms, span, stroke_of,
+}
 import ./steady_beat { SteadyBeat }
 
 part proofs/beat
@@ -23,7 +25,7 @@ fn Beat.due_us(self, index: Int) -> Int {
 }
 
 // When the bell with this index in the row is due, to the nearest millisecond.
-pub fn Beat.due(self, index: Int) -> Int { (@due_us(index) + 500).floor_div(1000) }
+pub fn Beat.due(self, index: Int) -> Int { nearest_ms(@due_us(index)) }
 
 pub fn Beat.mean_pace_us(self, bell_count: Int) -> Int {
   require bell_count >= 2

@@ -10,7 +10,7 @@ import ./heard { HeardRow, as_heard }
 import ./parts { Part }
 import ./places { OwnLeans }
 import ./quartiles { closest_majority, mean, median, median_slope, quartiles }
-import ./rows { Bell, Row, Stroke, customary_pause, span, stroke_of }
+import ./rows { Bell, Row, Stroke, customary_pause, nearest_ms, span, stroke_of }
 import ./spells { passing_leans }
 import ./swings { spacing_of }
 
@@ -193,7 +193,7 @@ fn leans_of_bells(rows: [HeardRow], read: [Leveled]) -> List<List<Int>> {
 
   for stroke, by_bell in by_stroke {
     for (reading, lean_us) in passing_leans(by_bell, by_stroke[1 - stroke]) {
-      leans[reading.at][reading.index] += (lean_us + 500).floor_div(1000)
+      leans[reading.at][reading.index] += nearest_ms(lean_us)
     }
   }
 
@@ -382,7 +382,7 @@ fn clear_lean(readings: [Reading], scatter_us: Int) -> Lean? {
   luck_us = F64(max(usual.spread(), scatter_us)) / F64(readings.size).sqrt()
   if F64(usual.median.abs()) <= least_evidence * luck_us { return none }
   if could_be_lurch(readings, usual.median) { return none }
-  Lean { ms: (usual.median + 500).floor_div(1000), readings }
+  Lean { ms: nearest_ms(usual.median), readings }
 }
 
 // A band that gains speed at the same point again and again isn't leaning.

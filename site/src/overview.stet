@@ -2,6 +2,7 @@
 import ./analysis { Analysis, stumble_ms }
 import ./nights { Night }
 import ./quartiles { median }
+import ./rows { nearest_ms }
 import ./scopes { Scope }
 import ./summaries { summarize }
 import ./words
@@ -20,8 +21,8 @@ pub fn end_paces(analysis: Analysis, scope: Scope) -> (Int, Int) {
   })
 
   (
-    words.pace_ms(median(paces.first_items(rows_at_each_end))),
-    words.pace_ms(median(paces.last_items(rows_at_each_end))),
+    nearest_ms(median(paces.first_items(rows_at_each_end))),
+    nearest_ms(median(paces.last_items(rows_at_each_end))),
   )
 }
 

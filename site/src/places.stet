@@ -2,7 +2,7 @@
 import ./heard { HeardRow }
 import ./leans { Reading, errors }
 import ./quartiles { mean, median }
-import ./rows { Bell, stroke_of }
+import ./rows { Bell, nearest_ms, stroke_of }
 
 // In a short touch, bells that are out may fill most of a place and seem to be its fault. Each pass
 // gives more of that back to them.
@@ -41,7 +41,7 @@ fn own_leans(rough: [List<Reading>]) -> Map<Bell, Int> {
     for bell in moving { own_us[bell] -= agreed_us }
   }
 
-  Map.of(by_bell.keys(), bell => (bell, (own_us[bell] + 500).floor_div(1000)))
+  Map.of(by_bell.keys(), bell => (bell, nearest_ms(own_us[bell])))
 }
 
 // The rows with just what goes with each place left in them. A stroke that had too few rows to be

@@ -1,8 +1,7 @@
 // Works out the shapes of the histogram and the timeline.
 import ./analysis { Analysis, Blow, JudgedRow }
-import ./rows { RowNumber }
+import ./rows { RowNumber, nearest_ms }
 import ./scales { Scale }
-import ./words
 
 pub const bins_each_side = 10
 
@@ -68,7 +67,7 @@ pub data PaceRange { quickest: Int, slowest: Int } where quickest < slowest
 
 // There's always some room to spare, so that a steady band's line looks steady.
 pub fn PaceRange.new(analysis: Analysis) -> PaceRange {
-  paces = analysis.rows.map(row => words.pace_ms(row.pace_us))
+  paces = analysis.rows.map(row => nearest_ms(row.pace_us))
   PaceRange {
     quickest: ((paces.min() else panic("an analysis has rows")) - 5).round_down(10),
     slowest: ((paces.max() else panic("an analysis has rows")) + 5).round_up(10),

@@ -17,6 +17,9 @@ pub type RowNumber = Int where 1 <= it <= most_rows
 // Milliseconds since the practice began.
 pub type Time = Int where 0 <= it <= longest_practice_ms
 
+// The fit works in microseconds, so that rounding doesn't build up. A half rounds up.
+pub fn nearest_ms(us: Int) -> Int { (us + 500).floor_div(1000) }
+
 pub table Stroke | word: Str {
   hand           | "handstroke"
   back           | "backstroke"

@@ -3,6 +3,7 @@ import ./made_up_ringing { Ringing }
 
 fn numbers(rows: [Row]) -> List<RowNumber> { rows.map(row => row.number) }
 
+expect [203_499, 203_500, -500, -501].map(nearest_ms) == [203, 204, 0, -1]
 expect stroke_of(1) == :hand and stroke_of(2) == :back and stroke_of(3) == :hand
 
 test "a row with a bell missing or repeated is set aside, even if it's the right length" {

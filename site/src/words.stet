@@ -17,8 +17,6 @@ pub fn bells(band: [Bell]) -> Text {
   "{band.size} ({runs.join(", ")})"
 }
 
-pub fn pace_ms(pace_us: Int) -> Int { (pace_us + 500).floor_div(1000) }
-
 pub fn beats(hundredths: Int) -> Text { "{(F64(hundredths) / 100.0).to_fixed(1)} beats" }
 
 pub fn ordinal(place: Int) -> Text {
@@ -111,4 +109,4 @@ pub fn verdict(summary: Summary?) -> Text {
 expect [-3, 0, 12].map(signed) == ["−3", "0", "+12"]
 expect [2, 3, 11, 12].map(ordinal) == ["2nd", "3rd", "11th", "12th"]
 expect bells([1, 2, 3, 5, 15, 16]) == "6 (1–3, 5, 15–16)"
-expect pace_ms(203_500) == 204 and beats(86) == "0.9 beats"
+expect beats(86) == "0.9 beats"
