@@ -5,9 +5,13 @@
 // gap passes for a slower pace, and so does the same at both strokes. This takes the simplest
 // account of the ringing, counting against it a lilt, a gap and each bell that it leaves out of
 // step. It goes by means, since they add up the same way however the bells change places.
-import ./leans { Reading, errors }
+import ./heard { HeardRow, middle_of }
+import ./own_leans { OwnLeans }
 import ./quartiles { closest_majority, mean, median }
+import ./readings { ByStroke, Reading, RoughRow, errors }
+import ./rough_beat { Gait, more_at_hand }
 import ./rows { Bell }
+import ./swings { spacing_of }
 
 // A misfit is the square of how far a bell is from a beat, and luck usually gives 100. This much
 // means that the bell is out of step, and being further out makes that no less likely.
@@ -31,14 +35,22 @@ const least_luck_us = 600
 // This many of each stroke's best tilts are tried with those of the other.
 const tilts_tried = 4
 
-// `lilt_us` is how much slower than the mean the handstrokes go. `gap_us` is how late the whole of
-// a backstroke row begins.
-pub data Gait { lilt_us: Int = 0, gap_us: Int = 0 }
+// Its lilt and its gap are both 0 unless some whole pull was heard.
+pub fn measure(rows: [HeardRow]) -> Gait {
+  middle = middle_of(rows)
+  rough = rough_beat.read(middle, Gait {})
 
-// Both are 0 unless some whole pull was heard.
-pub fn measure(by_stroke: [List<List<Reading>>], allows_gap: Bool) -> Gait {
-  if by_stroke.any(rows => rows.is_empty()) { return Gait {} }
-  (hands, backs) = (ordinary_rows(by_stroke[0]), ordinary_rows(by_stroke[1]))
+  // A gap could make any straight stretch of a swing in the pace pass for the beat. Bells that
+  // carry their leans from place to place can blur into a swing, so it has to outlast taking those
+  // off.
+  is_swinging =
+    spacing_of(middle) == :swinging and spacing_of(OwnLeans(rough).taken_off(middle)) == :swinging
+  simplest(rough, not is_swinging)
+}
+
+fn simplest(rough: ByStroke<List<RoughRow>>, allows_gap: Bool) -> Gait {
+  if rough.hand.is_empty() or rough.back.is_empty() { return Gait {} }
+  (hands, backs) = (ordinary_rows(rough.hand), ordinary_rows(rough.back))
   laps = usual_laps(hands, backs)
   if laps.is_empty() { return Gait {} }
   (at_hand, at_back) = (courses(hands), courses(backs))
@@ -125,15 +137,10 @@ fn cost(gait: Gait, laps: [Lap], at_hand: [Course], at_back: [Course]) -> i128? 
 }
 
 // Leaves out the rows that are over twice as rough as usual, since one of them could sway a mean.
-fn ordinary_rows(rows: [List<Reading>]) -> List<List<Reading>> {
+fn ordinary_rows(rows: [RoughRow]) -> List<RoughRow> {
   misses_us = rows.map(row => row.sum(reading => reading.error_us.abs()))
   most_us = 2 * median(misses_us)
   List.filled_by(rows.size, at => at).filter(at => misses_us[at] <= most_us).map(at => rows[at])
-}
-
-// How many more handstroke gaps than backstroke gaps lie between two strikes of a whole pull.
-pub fn more_at_hand(hand_index: Int, back_index: Int, bell_count: Int) -> Int {
-  (bell_count - 1 - hand_index) - (back_index + 1)
 }
 
 // A bell's way round from handstroke to backstroke. `late_us` is how much longer it took than the
@@ -141,7 +148,7 @@ pub fn more_at_hand(hand_index: Int, back_index: Int, bell_count: Int) -> Int {
 data Lap { bell: Bell, late_us: Int, more_at_hand: Int }
 
 // One for each bell, in order of number.
-fn usual_laps(hands: [List<Reading>], backs: [List<Reading>]) -> List<Lap> {
+fn usual_laps(hands: [RoughRow], backs: [RoughRow]) -> List<Lap> {
   var laps = List<Lap>()
   for hand in hands {
     back = backs.get(backs.partition_point(row => row[0].at < hand[0].at)) else break
@@ -185,7 +192,7 @@ fn Course.aslant(self, tilt_us: Int) -> i128 { squared(@slope_us - tilt_us) * @w
 // One for each bell, in order of number. A habit that shows in just some rows moves their means,
 // and so every bell's course. So the rows are then lined up by where most bells are on those
 // courses.
-fn courses(rows: [List<Reading>]) -> List<Course> {
+fn courses(rows: [RoughRow]) -> List<Course> {
   rough = courses_from(rows, row => mean(errors(row)))
   lined_up = courses_from(rows, row => {
     median(row.map(reading => reading.error_us - rough[reading.bell].late_at(reading.index)))
@@ -194,7 +201,7 @@ fn courses(rows: [List<Reading>]) -> List<Course> {
   lined_up.keys().sorted().map(bell => lined_up[bell])
 }
 
-fn courses_from(rows: [List<Reading>], level: fn([Reading]) -> Int) -> Map<Bell, Course> {
+fn courses_from(rows: [RoughRow], level: fn([Reading]) -> Int) -> Map<Bell, Course> {
   var points = Map<Bell, List<(Int, Int)>>()
   for row in rows {
     level_us = level(row)

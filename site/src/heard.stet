@@ -35,3 +35,10 @@ pub fn HeardRow.as_rounds(self) -> HeardRow {
 
   HeardRow { number: @number, strikes }
 }
+
+// This many rows show how a band usually rings, so a peal needn't be read twice.
+const rows_sampled = 600
+
+pub fn middle_of(rows: [HeardRow]) -> [HeardRow] {
+  rows[max(rows.size - rows_sampled, 0) / 2..].first_items(rows_sampled)
+}

@@ -90,6 +90,11 @@ pub fn mean(values: [Int]) -> Int {
   Int(values.sum(value => i128(value)) / values.size)
 }
 
+// How far each value is from the next.
+pub fn steps(values: [Int]) -> List<Int> {
+  List.filled_by(values.size - 1, at => (values[at + 1] - values[at]).abs())
+}
+
 // The bare majority of the values that lie closest together.
 pub fn closest_majority(values: [Int]) -> List<Int> {
   sorted = values.sorted()

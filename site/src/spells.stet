@@ -3,8 +3,11 @@
 // Left in, those pull each row's beat toward them, and at one stroke they pass for a lilt. So this
 // goes through the practice a few rows at a time, looking for bells that stand clear of a majority
 // which still keeps together. It needn't be the same majority throughout.
-import ./leans { Reading, could_be_lurch, errors, luck_in_spell, strikes_in_spell }
-import ./quartiles { closest_majority, mean, median }
+import ./quartiles { closest_majority, mean, median, steps }
+import ./readings { Reading, could_be_lurch, errors }
+
+// A lean comes or goes wherever it does so for most of this many strikes running.
+pub const strikes_in_spell = 9
 
 // Every spell is tried, so a lean has to be this many times what luck usually gives.
 const least_evidence = 4.0
@@ -57,6 +60,12 @@ pub fn passing_leans(own: [List<Reading>], other: [List<Reading>]) -> List<(Read
   }
 
   found
+}
+
+// How far luck moves the median of a spell of these errors. A lean that comes or goes would widen
+// their spread, so this goes by the usual step, which is smaller by √2.
+pub fn luck_in_spell(errors_us: [Int]) -> F64 {
+  F64(median(steps(errors_us))) * (2.0 / F64(strikes_in_spell)).sqrt()
 }
 
 // The least that counts as a lean for this bell, and the most that the majority may spread.

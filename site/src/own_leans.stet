@@ -1,7 +1,8 @@
-// Parts what goes with a place in the row from what goes with the bell that's in it.
+// Roughly how much of a lean each bell carries with it from place to place. With that taken off,
+// what's left of a row's unevenness goes with its places, or with the band's pace.
 import ./heard { HeardRow }
-import ./leans { Reading, errors }
 import ./quartiles { mean, median }
+import ./readings { ByStroke, RoughRow, errors }
 import ./rows { Bell, nearest_ms, stroke_of }
 
 // In a short touch, bells that are out may fill most of a place and seem to be its fault. Each pass
@@ -10,13 +11,15 @@ const passes = 8
 
 // For each stroke, how many milliseconds later each bell usually is than others in the same places.
 // It's 0 for a bell that has its place to itself, as in rounds.
-pub data OwnLeans { by_stroke: List<Map<Bell, Int>> }
+pub data OwnLeans { by_stroke: ByStroke<Map<Bell, Int>> }
 
-pub fn OwnLeans.new(rough: [List<List<Reading>>]) -> OwnLeans {
-  OwnLeans { by_stroke: rough.map(at_stroke => own_leans(at_stroke)) }
+pub fn OwnLeans.new(rough: ByStroke<List<RoughRow>>) -> OwnLeans {
+  OwnLeans {
+    by_stroke: ByStroke { hand: at_one_stroke(rough.hand), back: at_one_stroke(rough.back) },
+  }
 }
 
-fn own_leans(rough: [List<Reading>]) -> Map<Bell, Int> {
+fn at_one_stroke(rough: [RoughRow]) -> Map<Bell, Int> {
   // Every row has each bell and each place once, so its mean is the same whatever their order.
   readings = rough.flat_map(row => {
     mean_us = mean(errors(row))
@@ -48,7 +51,7 @@ fn own_leans(rough: [List<Reading>]) -> Map<Bell, Int> {
 // read is left as it was.
 pub fn OwnLeans.taken_off(self, rows: [HeardRow]) -> List<HeardRow> {
   rows.map(row => {
-    by_bell = @by_stroke[Int(stroke_of(row.number))]
+    by_bell = @by_stroke.at(stroke_of(row.number))
     if by_bell.is_empty() { row } else { row.less(row.strikes.map(strike => by_bell[strike.bell])) }
   })
 }
