@@ -1,5 +1,6 @@
 // A complete row as its leans are measured. Some may have been taken off its times already, which
 // can move those outside the practice.
+import ./quartiles { median }
 import ./rows { Bell, Row, RowNumber, bell_before }
 
 pub data Heard { bell: Bell, after: Bell?, time: Int }
@@ -25,6 +26,12 @@ pub fn HeardRow.less(self, leans: [Int]) -> HeardRow {
 
 pub fn HeardRow.gaps(self) -> List<Int> {
   List.filled_by(@strikes.size - 1, at => @strikes[at + 1].time - @strikes[at].time)
+}
+
+// How far its gaps are from being equal.
+pub fn HeardRow.roughness(self) -> Int {
+  usual = median(@gaps())
+  @gaps().sum(gap => (gap - usual).abs())
 }
 
 // The same times, with each bell named for its place.
