@@ -109,9 +109,9 @@ test "a sudden change in the first or last row is no fault, given two gaps at ea
   expect worst_error(strikes) == 0
 }
 
-// Touches of twelve rows of rounds, between which the band stands for five minutes.
-fn with_stands(bell_count: Int, touch_count: Int, pace: fn(Int) -> F64) -> List<Strike> {
-  in_step(bell_count, 12 * touch_count, pace).map(strike => {
+// Stretches of twelve rows of rounds, between which the band stands for five minutes.
+fn with_stands(bell_count: Int, stretch_count: Int, pace: fn(Int) -> F64) -> List<Strike> {
+  in_step(bell_count, 12 * stretch_count, pace).map(strike => {
     Strike { ..strike, time: strike.time + (strike.row - 1) / 12 * 300_000 }
   })
 }
@@ -121,24 +121,25 @@ test "a band that pulls off slowly after a stand, and speeds up in that row, is 
   expect worst_error(strikes) == 0
 }
 
-type TouchRow = Int where 0 <= it < 12
+type StretchRow = Int where 0 <= it < 12
 
-// A touch in perfect step, with one sudden change of speed.
-data LurchingTouch { pace: Pace, row: TouchRow, lurch: Lurch, is_gaining: Bool }
+// A stretch in perfect step, with one sudden change of speed.
+data LurchingStretch { pace: Pace, row: StretchRow, lurch: Lurch, is_gaining: Bool }
 
-fn LurchingTouch.pace_at(self, at: Int, bell_count: Int) -> F64 {
+fn LurchingStretch.pace_at(self, at: Int, bell_count: Int) -> F64 {
   if at < @row * bell_count + @lurch.pick % bell_count { return F64(@pace) }
   F64(if @is_gaining { @pace - @lurch.ms } else { @pace + @lurch.ms })
 }
 
-test "a touch is judged as it would be alone, whatever was rung before or after a stand" (
+test "a stretch is judged as it would be alone, whatever was rung before or after a stand" (
   bell_count: BellCount,
-  drawn: (LurchingTouch, LurchingTouch, LurchingTouch),
+  drawn: (LurchingStretch, LurchingStretch, LurchingStretch),
 ) {
-  (touches, length) = ([drawn.0, drawn.1, drawn.2], 12 * bell_count)
-  together = with_stands(bell_count, 3, at => touches[at / length].pace_at(at % length, bell_count))
-  expect errors(together) == touches.flat_map(touch => {
-    errors(in_step(bell_count, 12, at => touch.pace_at(at, bell_count)))
+  (stretches, length) = ([drawn.0, drawn.1, drawn.2], 12 * bell_count)
+  together =
+    with_stands(bell_count, 3, at => stretches[at / length].pace_at(at % length, bell_count))
+  expect errors(together) == stretches.flat_map(stretch => {
+    errors(in_step(bell_count, 12, at => stretch.pace_at(at, bell_count)))
   })
 }
 

@@ -1,5 +1,49 @@
-// The counting behind the claims about a beat that most of the band keeps.
+// The lemmas behind the claims of beat.fit, and the spec functions that only its helpers need.
 part of beat
+
+// The time from one strike to a later one is the sum of the gaps between them.
+proof fn gaps_add_up(times: [Instant], from: Int, to: Int) {
+  require 0 <= from <= to < times.size
+  claim times[to] - times[from] >= (to - from) * shortest_gap(times)
+  claim times[to] - times[from] <= (to - from) * longest_gap(times)
+
+  if from < to {
+    gaps_add_up(times, from, to - 1)
+    prove shortest_gap(times) <= gaps(times)[to - 1] <= longest_gap(times)
+  }
+}
+
+// At any pace that the row bears out, two of its strikes nearly agree about when it started.
+proof fn starts_agree(times: [Instant], pace_us: Int, a: Int, b: Int) {
+  require 0 <= a < times.size and 0 <= b < times.size
+  require shortest_gap(times) * 1000 <= pace_us <= longest_gap(times) * 1000
+  claim (times[a] - times[b]) * 1000 - (a - b) * pace_us <= unevenness(times) * 1000
+
+  gaps_add_up(times, min(a, b), max(a, b))
+}
+
+spec fn is_on(beat: Beat, times: [Instant], at: Int) -> Bool {
+  0 <= at < times.size and times[at] * 1000 == beat.start_us + at * beat.pace_us
+}
+
+// How many of a row's strikes before this index fall exactly on an even beat.
+spec fn count_on(beat: Beat, times: [Instant], end: Int) -> Int {
+  range_list(0, end).count(at => is_on(beat, times, at))
+}
+
+// Whether the beat is an even one, which more than half of the row's strikes fall exactly on.
+spec fn is_kept(beat: Beat, times: [Instant]) -> Bool {
+  beat.bend == 0 and beat.change_us == 0 and 2 * count_on(beat, times, times.size) > times.size
+}
+
+// Whether a shape, which starts at 0, goes at the beat's pace all the way.
+spec fn goes_like(shape: Beat, beat: Beat) -> Bool {
+  shape.start_us == 0 and shape.pace_us == beat.pace_us and shape.change_us == 0
+}
+
+spec fn pairs_on(beat: Beat, times: [Instant], end: Int) -> Int {
+  count_on(beat, times, end) * (count_on(beat, times, end) - 1) / 2
+}
 
 // More than half of the strikes make more than a quarter of the pairs.
 proof fn most_pairs(keeping: Int, all: Int) {
@@ -8,7 +52,7 @@ proof fn most_pairs(keeping: Int, all: Int) {
 }
 
 spec fn is_well_kept(beat: Beat, times: [Instant]) -> Bool {
-  is_kept(beat, times) and 2 * on_beat(beat, times, times.size) >= times.size + 2
+  is_kept(beat, times) and 2 * count_on(beat, times, times.size) >= times.size + 2
 }
 
 spec fn keeps(steady: SteadyBeat, number: RowNumber, times: [Instant]) -> Bool {
