@@ -1,9 +1,9 @@
-// Judges every strike of a practice against the beat. That happens once, before any filtering, and
+// Judges every strike of a touch against the beat. That happens once, before any filtering, and
 // no other file can make or change an Analysis.
 import ./beat { Beat, times_of, unevenness }
 import ./changes { Changes }
 import ./leans
-import ./rows { Bell, Practice, Row, RowNumber, Stroke, Time, bell_before, stroke_of }
+import ./rows { Bell, Row, RowNumber, Stroke, Time, TouchRows, bell_before, stroke_of }
 import ./steady_beat { SteadyBeat }
 
 // With fewer bells than this, a row has too few strikes to tell a stray one from the beat.
@@ -26,7 +26,7 @@ pub fn Blow.is_stumble(self) -> Bool { @error().abs() > stumble_ms }
 pub data JudgedRow { key number: RowNumber, pace_us: Int, blows: List<Blow> }
 
 pub type Analysis {
-  pub readonly practice: Practice,
+  pub readonly touch_rows: TouchRows,
   // The band's usual pause before a handstroke, in hundredths of a beat.
   pub readonly pause: Int,
   pub readonly rows: List<JudgedRow>,
@@ -35,10 +35,12 @@ pub type Analysis {
   pub readonly changes: Changes?,
 }
   // The complete rows are the ones that are judged, and each is judged fairly.
-  claim @rows.size == @practice.complete.size and @rows.size > 0
-  claim every at, row in @practice.complete { is_judged_fairly(@rows[at], row, @practice.complete) }
+  claim @rows.size == @touch_rows.complete.size and @rows.size > 0
+  claim every at, row in @touch_rows.complete {
+    is_judged_fairly(@rows[at], row, @touch_rows.complete)
+  }
   claim @blows == @rows.flat_map(row => row.blows)
-  claim @changes == changes.find(@practice.complete)
+  claim @changes == changes.find(@touch_rows.complete)
 
 spec fn is_judged_fairly(judged: JudgedRow, row: Row, complete: [Row]) -> Bool {
   judged.number == row.number
@@ -73,12 +75,12 @@ spec fn is_judged_by(judged: JudgedRow, steady: SteadyBeat) -> Bool {
 
 pub type CannotJudge = too_few_bells | no_row_with_each_bell | long_silences
 
-pub fn Analysis.new(take practice: Practice) -> Analysis {
-  claim succeeds == (practice.bells.size >= fewest_bells and practice.complete.size > 0)
-  claim if succeeds { result.practice == practice }
+pub fn Analysis.new(take touch_rows: TouchRows) -> Analysis {
+  claim succeeds == (touch_rows.bells.size >= fewest_bells and touch_rows.complete.size > 0)
+  claim if succeeds { result.touch_rows == touch_rows }
 
-  // The reason for a refusal is true of the practice.
-  spec given = old practice
+  // The reason for a refusal is true of the touch.
+  spec given = old touch_rows
   spec has_row_with_each_bell = given.broken.any(row => row.has_each_once(given.bells))
   claim if fails :too_few_bells { given.bells.size < fewest_bells }
   claim if fails :no_row_with_each_bell { given.complete.is_empty() and not has_row_with_each_bell }
@@ -87,27 +89,27 @@ pub fn Analysis.new(take practice: Practice) -> Analysis {
   // While most of the band keeps one steady beat, each strike is judged against just that beat. So
   // a ringer who keeps it has no error, and one who doesn't has all of their own and no more.
   claim every steady: SteadyBeat {
-    if succeeds and steady.is_kept(practice.complete, leans.measure(practice.complete)) {
+    if succeeds and steady.is_kept(touch_rows.complete, leans.measure(touch_rows.complete)) {
       result.pause == steady.pause
         and every at in 1..result.rows.size - 1 { is_judged_by(result.rows[at], steady) }
     }
   }
 
-  if practice.bells.size < fewest_bells { fail CannotJudge.too_few_bells }
-  if practice.complete.is_empty() {
-    if practice.broken.any(row => row.has_each_once(practice.bells)) {
+  if touch_rows.bells.size < fewest_bells { fail CannotJudge.too_few_bells }
+  if touch_rows.complete.is_empty() {
+    if touch_rows.broken.any(row => row.has_each_once(touch_rows.bells)) {
       fail CannotJudge.long_silences
     }
 
     fail CannotJudge.no_row_with_each_bell
   }
 
-  rhythm = beat.fit(practice)
+  rhythm = beat.fit(touch_rows)
   rows =
-    List.filled_by(practice.complete.size, at => judge(practice.complete, at, rhythm.beats[at]))
+    List.filled_by(touch_rows.complete.size, at => judge(touch_rows.complete, at, rhythm.beats[at]))
   Analysis {
-    changes: changes.find(practice.complete),
-    practice,
+    changes: changes.find(touch_rows.complete),
+    touch_rows,
     pause: rhythm.pause,
     blows: rows.flat_map(row => row.blows),
     rows,
@@ -142,6 +144,6 @@ pub proof fn even_rows_are_faultless(analysis: Analysis, at: Int, gap: Int) {
 
   claim every blow in analysis.rows[at].blows { blow.error() == 0 and not blow.is_stumble() }
 
-  times = times_of(analysis.practice.complete[at])
+  times = times_of(analysis.touch_rows.complete[at])
   prove unevenness(times) == 0
 }

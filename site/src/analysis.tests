@@ -43,5 +43,5 @@ test "a stumble is more than 50 ms from the beat, either way" {
   expect stumbles == [true, false, false, false, true]
 }
 
-expect Analysis(Practice(rung(["123", "213"]))) fails CannotJudge.too_few_bells
-expect Analysis(Practice(rung(["123", "234"]))) fails CannotJudge.no_row_with_each_bell
+expect Analysis(TouchRows(rung(["123", "213"]))) fails CannotJudge.too_few_bells
+expect Analysis(TouchRows(rung(["123", "234"]))) fails CannotJudge.no_row_with_each_bell

@@ -13,7 +13,7 @@ fn retimed(strikes: [Strike], wrong: Strike) -> List<Strike> {
 }
 
 fn set_aside(analysis: Analysis) -> List<Int> {
-  analysis.practice.broken.map(row => Int(row.number))
+  analysis.touch_rows.broken.map(row => Int(row.number))
 }
 
 fn is_faultless(analysis: Analysis) -> Bool { analysis.blows.all(blow => blow.error() == 0) }
@@ -61,18 +61,18 @@ fn with_seven(strikes: [Strike], rows: [Int]) -> List<Strike> {
 test "a stray bell in a short file sets aside just the rows that it's heard in" {
   (row_count, rows) = each<(Int, List<Int>)>((10, [2]), (20, [2, 9]))
   analysis = judged(with_seven(rounds(row_count), rows))
-  bells = analysis.practice.bells
+  bells = analysis.touch_rows.bells
   expect bells == [1, 2, 3, 4, 5, 6] and set_aside(analysis) == rows and is_faultless(analysis)
-  expect analysis.practice.broken.all(row => row.faults(bells) == [:stranger(7)])
+  expect analysis.touch_rows.broken.all(row => row.faults(bells) == [:stranger(7)])
 }
 
 test "a bell that's heard in just three rows, or in just half of them, is still in the band" {
   (row_count, last_heard) = each((20, 3), (4, 2))
-  practice = judged(
+  touch_rows = judged(
     rounds(row_count).filter(strike => strike.bell != 3 or strike.row <= last_heard)
-  ).practice
-  expect practice.bells == [1, 2, 3, 4, 5, 6] and practice.broken.size == row_count - last_heard
-  expect practice.broken.all(row => row.faults(practice.bells) == [:missing(3)])
+  ).touch_rows
+  expect touch_rows.bells == [1, 2, 3, 4, 5, 6] and touch_rows.broken.size == row_count - last_heard
+  expect touch_rows.broken.all(row => row.faults(touch_rows.bells) == [:missing(3)])
 }
 
 type BellCount = Int where 4 <= it <= 16
@@ -121,6 +121,6 @@ test "bells that are heard once or twice cost just their own rows, and get nobod
   }
 
   analysis = judged(strikes)
-  expect analysis.practice.bells == List.filled_by(bell_count, at => at + 1)
+  expect analysis.touch_rows.bells == List.filled_by(bell_count, at => at + 1)
   expect Set.of(set_aside(analysis)) == spoiled and is_faultless(analysis)
 }

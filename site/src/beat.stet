@@ -13,7 +13,7 @@ import ./leans
 import ./lilts
 import ./quartiles { common_is_between_quartiles, is_on_line, median, median_slope, quartiles }
 import ./rows {
-  Practice, Row, RowNumber, customary_pause, longest_practice_ms, nearest_ms, span, stroke_of,
+  Row, RowNumber, TouchRows, customary_pause, longest_touch_ms, nearest_ms, span, stroke_of,
 }
 import ./steady_beat { SteadyBeat }
 
@@ -26,64 +26,64 @@ part proofs/beat
 // `beats` has one for each complete row, and `pause` is the band's usual one before a handstroke.
 pub data Rhythm { pause: Int, beats: List<Beat> }
 
-// A strike's time, in milliseconds. Taking off its lean can move it outside the practice, and in a
+// A strike's time, in milliseconds. Taking off its lean can move it outside the touch, and in a
 // file of wild times far outside.
-pub type Instant = Int where -10_000 * longest_practice_ms <= it <= 10_000 * longest_practice_ms
+pub type Instant = Int where -10_000 * longest_touch_ms <= it <= 10_000 * longest_touch_ms
 
-pub fn fit(practice: Practice) -> Rhythm {
-  require practice.bells.size >= 2
-  claim result.beats.size == practice.complete.size
-  claim every at, row in practice.complete { is_fair(result.beats[at], times_of(row)) }
+pub fn fit(touch_rows: TouchRows) -> Rhythm {
+  require touch_rows.bells.size >= 2
+  claim result.beats.size == touch_rows.complete.size
+  claim every at, row in touch_rows.complete { is_fair(result.beats[at], times_of(row)) }
 
   // Who takes the blame: a steady beat that most of the band keeps is the one that's fitted. The
   // first and last rows are left out, since stray bells there can pass for a change of speed.
   claim every steady: SteadyBeat {
-    if steady.is_kept(practice.complete, leans.measure(practice.complete)) {
-      result.pause == steady.pause and every at in 1..practice.complete.size - 1 {
-        result.beats[at] == beat_in_row(steady, practice.complete[at].number)
+    if steady.is_kept(touch_rows.complete, leans.measure(touch_rows.complete)) {
+      result.pause == steady.pause and every at in 1..touch_rows.complete.size - 1 {
+        result.beats[at] == beat_in_row(steady, touch_rows.complete[at].number)
       }
     }
   }
 
-  usual = leans.measure(practice.complete)
+  usual = leans.measure(touch_rows.complete)
   unleaned =
-    List.filled_by(usual.size, at => without_leans(times_of(practice.complete[at]), usual[at]))
+    List.filled_by(usual.size, at => without_leans(times_of(touch_rows.complete[at]), usual[at]))
   prove every steady: SteadyBeat {
-    if steady.is_kept(practice.complete, usual) {
-      every at, row in practice.complete {
+    if steady.is_kept(touch_rows.complete, usual) {
+      every at, row in touch_rows.complete {
         keeps(steady, row.number, unleaned[at]) and keeps(steady, row.number, times_of(row))
       }
     }
   } by {
-    prove every at, row in practice.complete {
+    prove every at, row in touch_rows.complete {
       keeps(steady, row.number, unleaned[at]) and keeps(steady, row.number, times_of(row))
     } by {
       kept_with_or_without_leans(steady, row, usual[at], times_of(row), unleaned[at])
     }
   }
 
-  unparted = outlines_of(practice.complete, unleaned)
-  pause = usual_pause(unparted, practice.bells.size)
-  outlines = parted_at_stands(unparted, practice.bells.size, pause)
+  unparted = outlines_of(touch_rows.complete, unleaned)
+  pause = usual_pause(unparted, touch_rows.bells.size)
+  outlines = parted_at_stands(unparted, touch_rows.bells.size, pause)
   prove every steady: SteadyBeat {
-    if steady.is_kept(practice.complete, usual) {
-      are_steady(outlines, steady, practice.bells.size, pause)
+    if steady.is_kept(touch_rows.complete, usual) {
+      are_steady(outlines, steady, touch_rows.bells.size, pause)
     }
   }
 
   even = List.filled_by(outlines.size, at => {
     has_leans = usual[at].any(lean => lean != 0)
-    even_beat(unleaned[at], outlines, at, practice.bells.size, pause, has_leans)
+    even_beat(unleaned[at], outlines, at, touch_rows.bells.size, pause, has_leans)
   })
 
   prove every steady: SteadyBeat {
-    if steady.is_kept(practice.complete, usual) {
-      every at, row in practice.complete { even[at] == beat_in_row(steady, row.number) }
+    if steady.is_kept(touch_rows.complete, usual) {
+      every at, row in touch_rows.complete { even[at] == beat_in_row(steady, row.number) }
     }
   }
 
-  beats = List.filled_by(practice.complete.size, at => {
-    borne_out(bent_beat(unleaned[at], even, outlines, at), times_of(practice.complete[at]))
+  beats = List.filled_by(touch_rows.complete.size, at => {
+    borne_out(bent_beat(unleaned[at], even, outlines, at), times_of(touch_rows.complete[at]))
   })
 
   Rhythm { pause, beats }

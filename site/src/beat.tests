@@ -2,10 +2,10 @@ import ./made_up_ringing { in_step, roughened }
 import ./rows { Strike, longest_silence_ms }
 
 fn errors(strikes: [Strike]) -> List<Int> {
-  practice = Practice(strikes)
-  beats = fit(practice).beats
+  touch_rows = TouchRows(strikes)
+  beats = fit(touch_rows).beats
   var found = List<Int>()
-  for at, row in practice.complete {
+  for at, row in touch_rows.complete {
     for index, strike in row.strikes { found.push(strike.time - beats[at].due(index)) }
   }
 
@@ -23,19 +23,19 @@ type Hurry = Int where -40 <= it <= 40
 test "a band's own pause is measured, and is no fault" {
   pause = each(0, 80, 100, 150)
   strikes = in_step(each(5, 8), 10, _ => 200.0, pause: pause)
-  expect fit(Practice(strikes)).pause == pause
+  expect fit(TouchRows(strikes)).pause == pause
   expect worst_error(strikes) == 0
 }
 
 test "the pause is the customary one until a handstroke has followed a backstroke" {
-  expect fit(Practice(in_step(6, 2, _ => 200.0, pause: 30))).pause == 100
+  expect fit(TouchRows(in_step(6, 2, _ => 200.0, pause: 30))).pause == 100
 }
 
 test "each row may be at any speed" (bell_count: BellCount, paces: List<Pace>) {
   if paces.is_empty() { return }
   strikes = in_step(bell_count, paces.size, at => F64(paces[at / bell_count]))
   expect worst_error(strikes) == 0
-  expect fit(Practice(strikes)).beats.map(beat => beat.mean_pace_us(bell_count))
+  expect fit(TouchRows(strikes)).beats.map(beat => beat.mean_pace_us(bell_count))
     == paces.map(pace => pace * 1000)
 }
 
@@ -196,7 +196,7 @@ test "hurrying a stroke makes a rough band look no rougher, even if it comes and
     220.0 - hurried(at, bell_count, hurries[at / bell_count / 40])
   })
 
-  // Luck can give a lean to either band, so it takes several practices to compare them.
+  // Luck can give a lean to either band, so it takes several touches to compare them.
   extra = List.filled_by(5, seed => {
     total_miss(roughened(uneven, 15.0, seed: seed)) - total_miss(roughened(even, 15.0, seed: seed))
   })
@@ -225,13 +225,13 @@ fn moves(from: [Strike], to: [Strike]) -> List<Int> {
   List.filled_by(from.size, at => to[at].time - from[at].time)
 }
 
-test "dragging bells take all the blame in a short practice, or in part of a long one" {
+test "dragging bells take all the blame in a short touch, or in part of a long one" {
   bell_count = each(4, 6, 8, 12)
   (row_count, last_dragged) = each((1, 1), (4, 4), (60, 10), (60, 30), (60, 50))
   even = in_step(bell_count, row_count, _ => 200.0)
   strikes = dragged(even, bell_count / 2 + 2, row => row <= last_dragged)
   expect errors(strikes) == moves(even, strikes)
-  expect fit(Practice(strikes)).pause == 100
+  expect fit(TouchRows(strikes)).pause == 100
 }
 
 test "dragging bells take all the blame, and no more, through a sudden change of speed" {
@@ -298,7 +298,7 @@ fn wild_strikes(bell_count: Int, times: [Wild]) -> List<Strike> {
   List.filled_by(bell_count * 24, at => Strike {
     row: at / bell_count + 1,
     bell: at % bell_count + 1,
-    time: [0, 200, longest_practice_ms][Int(times[at % times.size])],
+    time: [0, 200, longest_touch_ms][Int(times[at % times.size])],
   })
 }
 
@@ -307,7 +307,7 @@ fn wild_rows(bell_count: Int, times: [Wild]) -> List<Strike> {
   var strikes = wild_strikes(bell_count, times), clock = 0
   for edit strike in strikes {
     clock = if strike.bell == 1 {
-      min(strike.time, longest_practice_ms - bell_count * longest_silence_ms)
+      min(strike.time, longest_touch_ms - bell_count * longest_silence_ms)
     } else {
       clock + min(strike.time, longest_silence_ms)
     }
@@ -327,7 +327,7 @@ test "wild times don't stop the fit, even when they recur as if they were habits
 
   strikes = wild_strikes(bell_count, times)
   unbroken = strikes.chunks(bell_count).list().count(row => {
-    row.count(strike => strike.time == longest_practice_ms) % bell_count == 0
+    row.count(strike => strike.time == longest_touch_ms) % bell_count == 0
   })
 
   expect errors(strikes).size == bell_count * unbroken

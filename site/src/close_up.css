@@ -94,12 +94,12 @@ text {
   fill: var(--card);
 }
 
-.is-left-out circle {
+.is-filtered-out circle {
   fill: var(--card);
   stroke: var(--border);
 }
 
-.is-left-out text {
+.is-filtered-out text {
   fill: var(--muted-foreground);
   font-weight: 400;
 }

@@ -56,12 +56,12 @@ fn full_width(bell_count: Int) -> F64 { margin + beat_width * F64(bell_count) }
 
 // Up to eight bells shrink to fit a phone. More would be too small to read, so they scroll instead.
 fn readable_width() -> F64 {
-  bell_count = practices.analysis.practice.bells.size
+  bell_count = practices.analysis.touch_rows.bells.size
   if bell_count <= 8 { 0.0 } else { (0.85 * full_width(bell_count)).round() }
 }
 
 view Rows() {
-  live bell_count = practices.analysis.practice.bells.size
+  live bell_count = practices.analysis.touch_rows.bells.size
   live width = full_width(@bell_count)
   live height = session.passage.size * row_height
   live blows = session.passage.flat_map(line => if line is :judged(row) { row.blows } else { [] })
@@ -99,7 +99,7 @@ view Row(line: Line, width: F64, shown: [Blow]) {
     :set_aside(row) => {
       <rect class="set-aside" x={margin} y="-11" width={width - margin} height="22" rx="5"/>
       <text class="reason" x={(margin + width) / 2.0}>
-        "Set aside: {reason(row.faults(practices.analysis.practice.bells))}"
+        "Set aside: {reason(row.faults(practices.analysis.touch_rows.bells))}"
       </text>
     }
   }
@@ -120,7 +120,7 @@ view Disc(blow: Blow, x: F64, stop: Stop) {
     class.is-sounding={
       listening.sounding is some(note) and note.row == blow.row and note.bell == blow.bell
     }
-    class.is-left-out={not session.filter.matches(blow)}
+    class.is-filtered-out={not session.filter.matches(blow)}
     transform="translate({x} 0)"
     role="img"
     aria-label={@tip}

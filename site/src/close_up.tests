@@ -23,7 +23,7 @@ test "the chosen bell has its blue line, which breaks at a row that's set aside"
   tab.click("bell 1")
   expect tab.attribute(css(".blue-line"), "d")
     == "M148 15L204 45L260 75L316 105L372 135L372 165M260 225L204 255L148 285L92 315L92 345"
-  expect tab.texts(css(".disc:not(.is-left-out)")) == List.filled(11, "1")
+  expect tab.texts(css(".disc:not(.is-filtered-out)")) == List.filled(11, "1")
 }
 
 test "the close-up goes to the filter's roughest rows, until it's moved by hand" {

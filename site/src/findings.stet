@@ -13,15 +13,15 @@ pub data Finding { key name: Text, overall: Summary?, habit: Habit?, may_be_the_
 pub data Findings { ringers: List<Finding>, suspects: List<Suspect>, unnamed_strikes: Int }
 
 pub fn Findings.new(night: Night, scope: Scope) -> Findings {
-  spec everyone = ringers.band_of(night, scope)
+  spec everyone = ringers.named_ringers(night, scope)
   claim result.suspects == suspects.find(everyone)
   claim result.ringers.size == everyone.size
   claim every at, ringer in everyone { is_about(result.ringers[at], ringer, result.suspects) }
 
-  band = ringers.band_of(night, scope)
-  found = suspects.find(band)
+  named = ringers.named_ringers(night, scope)
+  found = suspects.find(named)
   Findings {
-    ringers: band.map(ringer => finding_for(ringer, found)),
+    ringers: named.map(ringer => finding_for(ringer, found)),
     suspects: found,
     unnamed_strikes: ringers.unnamed_strikes(night, scope),
   }

@@ -108,7 +108,7 @@ test "a habit is marked if half of its strikes were on a suspect bell and stroke
 
 test "a bell that's suspect on the other side doesn't excuse a habit" {
   suspect = Findings(night_of(odd_four()), :every_row).suspects[0]
-  dan = ringers.band_of(night_of(odd_four()), :every_row)[3]
+  dan = ringers.named_ringers(night_of(odd_four()), :every_row)[3]
   habit = dan.habit() else panic("Dan has a habit")
   expect may_be_the_bell(habit, dan.blows, [suspect])
   expect not may_be_the_bell(habit, dan.blows, [Suspect { ..suspect, side: :early }])

@@ -17,7 +17,7 @@ test "small habits in the front two of five bells very seldom pass for a lilt" {
   expect misread <= 5
 }
 
-test "two small habits at one end of five bells don't pass for a lilt in 200 practices" {
+test "two small habits at one end of five bells don't pass for a lilt in 200 touches" {
   set_time_limit(120s)
   ringing = Ringing {
     bell_count: 5,

@@ -1,4 +1,4 @@
-// A map of the whole practice, with a square for each bell in each situation.
+// A map of the whole touch, with a square for each bell in each situation.
 import ./changes_switch
 import ./filters { Facet, Filter }
 import ./habits { fewest_strikes }
@@ -34,7 +34,7 @@ pub view Grid() {
 }
 
 view Block(facet: Facet, title: Str) {
-  live bells = practices.analysis.practice.bells
+  live bells = practices.analysis.touch_rows.bells
   live choices = facet.choices(@bells)
 
   <div class="block grid-{facet.name}" style.flex-grow="{@choices.size + 1}">

@@ -26,7 +26,7 @@ test "a square's color is as strong as its error, either way" {
   expect style_of(tab, "[aria-label='Bell 2 when leading'].early", "--strength") == "44%"
 }
 
-test "a square replaces the filter with its own, and the grid goes on showing the whole practice" {
+test "a square replaces the filter with its own, and the grid goes on showing the whole touch" {
   tab = open_with(known_strikes())
   squares = tab.texts(css(".square"))
   tab.click("at backstroke")

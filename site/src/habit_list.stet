@@ -21,12 +21,12 @@ pub view HabitList() {
 
   <section
     class="panel habits"
-    class.is-short={practices.analysis.practice.bells.size <= most_in_view}
+    class.is-short={practices.analysis.touch_rows.bells.size <= most_in_view}
   >
     <h3>"Each ringer’s habit"</h3>
     <p class="hint">"The most consistent in {@extent}."</p>
     <ul>
-      for bell in practices.analysis.practice.bells {
+      for bell in practices.analysis.touch_rows.bells {
         <li><Ringer bell={bell}/></li>
       }
     </ul>

@@ -103,9 +103,9 @@ pub fn strongest_habit(analysis: Analysis, bell: Bell, scope: Scope = :every_row
       and habit.agreeing() * 4 >= habit.summary.count * 3
   }
 
-  claim is_strongest(result, blows_of(analysis, bell, scope), bell, analysis.practice.bells)
+  claim is_strongest(result, blows_of(analysis, bell, scope), bell, analysis.touch_rows.bells)
 
-  strongest_in(blows_of(analysis, bell, scope), bell, analysis.practice.bells)
+  strongest_in(blows_of(analysis, bell, scope), bell, analysis.touch_rows.bells)
 }
 
 // If any situation stands out, a habit is named, and none that stands out is stronger.
@@ -221,7 +221,7 @@ pub proof fn a_plain_habit_is_not_missed(
   overall: Summary,
   least_ms: Int,
 ) {
-  require is_tried(plain.situation, bell, analysis.practice.bells)
+  require is_tried(plain.situation, bell, analysis.touch_rows.bells)
 
   spec strikes = plain.situation.select(blows_of(analysis, bell, scope))
 

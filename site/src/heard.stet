@@ -1,5 +1,5 @@
 // A complete row as its leans are measured. Some may have been taken off its times already, which
-// can move those outside the practice.
+// can move those outside the touch.
 import ./quartiles { median }
 import ./rows { Bell, Row, RowNumber, bell_before }
 

@@ -1,6 +1,6 @@
 import test_tabs { BrowserTab, css, open_tab }
 import ./analysis { Analysis }
-import ./rows { Practice, Strike }
+import ./rows { Strike, TouchRows }
 
 // Each row is written as its bells in order, such as "2143". They strike 200 ms apart, with a pause
 // of one beat before each handstroke, and `error` moves a strike by its row, place and bell.
@@ -21,7 +21,7 @@ pub fn rung_with(rows: [Str], error: fn(Int, Int, Int) -> Int) -> List<Strike> {
 pub fn rung(rows: [Str]) -> List<Strike> { rung_with(rows, (_, _, _) => 0) }
 
 pub fn judged(strikes: [Strike]) -> Analysis {
-  Analysis(Practice(strikes)) catch _ { panic("the test's practice can't be judged") }
+  Analysis(TouchRows(strikes)) catch _ { panic("the test's touch can't be judged") }
 }
 
 // Plain hunt on six, in which every bell visits every place twice.

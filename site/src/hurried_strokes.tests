@@ -101,7 +101,7 @@ test "one wild strike doesn't upset the pace of a stroke, or the habits behind i
     == [0, 0, 0, 0, 30, 30]
 }
 
-test "the pace of a stroke doesn't hide small habits in a long practice either" {
+test "the pace of a stroke doesn't hide small habits in a long touch either" {
   ringing = Ringing {
     row_count: each(601, 2000),
     hurry: each(-15, 15),

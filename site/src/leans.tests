@@ -1,5 +1,5 @@
 import ./filters { Filter }
-import ./rows { Practice, Strike }
+import ./rows { Strike, TouchRows }
 import ./made_up_ringing { Fault, Ringing }
 
 // The leans that are measured for each row of rounds on six, when the 6 is 60 ms late at first.
@@ -9,7 +9,7 @@ fn leans_with_late_tenor(row_count: Int, last_late_row: Int) -> List<List<Int>> 
     Strike { ..strike, time: strike.time + (if is_late { 60 } else { 0 }) }
   })
 
-  measure(Practice(strikes).complete)
+  measure(TouchRows(strikes).complete)
 }
 
 test "a lean needs five strikes at its stroke" {
@@ -31,7 +31,7 @@ fn leans_around_spell(ringing: Ringing, fault: Fault, first: Int, length: Int) -
   (faulty, mended) = (Ringing { ..ringing, faults: [fault] }.ring(), ringing.ring())
   strikes = faulty.filter(strike => not first <= strike.row < first + length)
     + mended.filter(strike => first <= strike.row < first + length)
-  measure(Practice(strikes).complete)
+  measure(TouchRows(strikes).complete)
 }
 
 type BellCount = Int where 4 <= it <= 16
@@ -80,5 +80,5 @@ test "a part that's too short to show a lean has its neighbor's, in just the row
     spell: (1, 58),
   }
 
-  expect measure(Practice(ringing.ring()).complete) == ringing.true_errors()
+  expect measure(TouchRows(ringing.ring()).complete) == ringing.true_errors()
 }

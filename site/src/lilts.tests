@@ -1,9 +1,9 @@
-import ./rows { Practice }
+import ./rows { TouchRows }
 import ./made_up_ringing { Ringing }
 
 // The lilt of each of 200 rows, when the backstrokes in these are 20 ms a bell the quicker.
 fn lilts_with_spell(first: Int, last: Int) -> List<Int> {
-  complete = Practice(Ringing { row_count: 200 }.ring()).complete
+  complete = TouchRows(Ringing { row_count: 200 }.ring()).complete
   measure(complete, complete.map(row => {
     if first <= row.number <= last and row.number % 2 == 0 { 260_000 } else { 280_000 }
   }))

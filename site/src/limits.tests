@@ -10,13 +10,13 @@ import ./rows { Bell, Strike, Stroke }
 import ./made_up_ringing { Fault, Ringing, bob_minor, in_step, late, roughened, rounds, shifted }
 import ./words
 
-// The worst error in any of the practices, and their stumbles in all.
+// The worst error in any of the touches, and their stumbles in all.
 fn harm_done(analyses: [Analysis]) -> (Int, Int) {
   blows = analyses.flat_map(analysis => analysis.blows)
   (blows.map(blow => blow.error().abs()).max() else 0, blows.count(blow => blow.is_stumble()))
 }
 
-// A practice for each pair of strikes, in these two rows, at which the gaps could change.
+// A touch for each pair of strikes, in these two rows, at which the gaps could change.
 fn changing_twice(bell_count: Int, rows: (Int, Int), changes_ms: (Int, Int)) -> List<Analysis> {
   List.filled_by(bell_count * bell_count, pick => {
     first = (rows.0 - 1) * bell_count + pick / bell_count
@@ -59,7 +59,7 @@ test "a change of speed at the very first or last gap is marked as one stray bel
 }
 
 fn usual_errors(analysis: Analysis) -> List<Int> {
-  analysis.practice.bells.map(bell => usual_error(analysis, Filter { bell }))
+  analysis.touch_rows.bells.map(bell => usual_error(analysis, Filter { bell }))
 }
 
 test "a pace that swings to and fro within every whole pull can give the end bells habits" {
@@ -129,7 +129,7 @@ test "on four to six bells, rows that each begin up to 150 ms out are now and th
   expect wrong == misread
 }
 
-test "luck passes for a habit now and then in a very short practice" {
+test "luck passes for a habit now and then in a very short touch" {
   set_time_limit(120s)
   ringing = Ringing { row_count: 24, scatter: 15.0 }
   analyses = List.filled_by(1000, seed => judged(ringing.ring(seed: seed)))
@@ -170,11 +170,11 @@ test "a small habit reads small only while it's hard to tell from the scatter" {
   expect median(readings) == reading
 }
 
-// Each bell's usual reading over the handstrokes of the spell, and in how many of 200 practices a
+// Each bell's usual reading over the handstrokes of the spell, and in how many of 200 touches a
 // steady bell is named.
 fn read_in_spell(ringing: Ringing) -> (List<Int>, Int) {
   analyses = List.filled_by(200, seed => judged(ringing.ring(seed: seed)))
-  readings = analyses[0].practice.bells.map(bell => median(analyses.map(analysis => {
+  readings = analyses[0].touch_rows.bells.map(bell => median(analyses.map(analysis => {
     own = Filter { bell, stroke: :hand }.select(analysis.blows)
     median(own.filter(blow => ringing.is_in_spell(blow.row)).map(blow => blow.error()))
   })))
@@ -236,7 +236,7 @@ test "a habit that's mended for under ten rows is still partly read into them" {
 }
 
 // In each row but the first and last, one of the first few bells strays by up to 130 ms. Of 1,000
-// such practices, this gives how many have a strike that's misread, and the worst misreading.
+// such touches, this gives how many have a strike that's misread, and the worst misreading.
 fn misread_among_strays(ringing: Ringing, straying: Int) -> (Int, Int) {
   rung = ringing.ring()
   misreadings = List.filled_by(1000, seed => {
@@ -298,7 +298,7 @@ test "a lilt is only partly allowed for in a spell of twenty rows or fewer" {
   expect [10, 20, 22, 40].map(spell => lead_in_lilt(120, 41, 40 + spell)) == [14, 9, 4, 1]
 }
 
-test "a lilt is allowed for in a practice of seven rows, but not of six" {
+test "a lilt is allowed for in a touch of seven rows, but not of six" {
   expect [6, 7].map(row_count => lead_in_lilt(row_count, 1, row_count)) == [8, 0]
 }
 

@@ -15,7 +15,7 @@ action play(version: Version) {
   restart if running
 
   notes = score.notes(session.passage, version)
-  bell_sound.ring(notes, practices.analysis.practice.bells.max() else panic("a band has bells"))
+  bell_sound.ring(notes, practices.analysis.touch_rows.bells.max() else panic("a band has bells"))
   (@playing, @sounding) = (version, none)
   start = Clock.monotonic() + bell_sound.lead_in
   for note in notes {

@@ -4,7 +4,7 @@ import ./filters { Filter }
 import ./helpers { choose_file }
 import ./night_files { NamedFile }
 import ./nights { Night }
-import ./ringers { band_of }
+import ./ringers { named_ringers }
 import ./rows { Bell, Strike }
 import ./made_up_ringing { Fault, rounds }
 
@@ -37,7 +37,7 @@ pub fn night_of(night: [Text]) -> Night {
 
 // Each habit, as whose it is, its situation, its size, and so many times in so many.
 pub fn habits_in(night: Night) -> List<(Text, Filter, Int, Int, Int)> {
-  band_of(night, :every_row).filter_map(ringer => {
+  named_ringers(night, :every_row).filter_map(ringer => {
     habit = try ringer.habit()
     (ringer.name, habit.situation, habit.summary.lean(), habit.agreeing(), habit.summary.count)
   })

@@ -10,14 +10,16 @@ import ./summaries { summarize }
 
 // Each habit, as its situation, its size, and so many times in so many.
 pub fn habits_of(analysis: Analysis) -> List<(Filter, Int, Int, Int)> {
-  analysis.practice.bells.filter_map(bell => {
+  analysis.touch_rows.bells.filter_map(bell => {
     habit = try strongest_habit(analysis, bell)
     (habit.situation, habit.summary.lean(), habit.agreeing(), habit.summary.count)
   })
 }
 
 pub fn named_bells(analysis: Analysis, scope: Scope = :every_row) -> List<Bell> {
-  analysis.practice.bells.filter(bell => strongest_habit(analysis, bell, scope: scope) is not none)
+  analysis.touch_rows.bells.filter(
+    bell => strongest_habit(analysis, bell, scope: scope) is not none
+  )
 }
 
 // In how many of the touches a bell that was rung with no fault is given a habit.

@@ -1,7 +1,7 @@
 // A night is one touch or several, and each is judged by itself.
 import ./analysis { Analysis, Blow, CannotJudge }
 import ./recording { BadTimes, Recording, Times }
-import ./rows { Bell, Practice, most_rows }
+import ./rows { Bell, TouchRows, most_rows }
 import ./scopes { Scope, counted }
 
 pub const most_touches = 100
@@ -16,7 +16,7 @@ pub type Touch { pub readonly recording: Recording, pub readonly outcome: Outcom
   claim @outcome == judge(@recording.times)
   // Every row is either judged, or set aside and counted.
   claim if @outcome is :judged(analysis) {
-    analysis.rows.size + analysis.practice.broken.size == @recording.row_count()
+    analysis.rows.size + analysis.touch_rows.broken.size == @recording.row_count()
   }
 
 pub fn Touch.new(take recording: Recording) -> Touch {
@@ -27,19 +27,19 @@ pub fn Touch.new(take recording: Recording) -> Touch {
 
 fn judge(times: Times) -> Outcome {
   claim if result is :judged(analysis) {
-    times is :usable(strikes) and analysis == Analysis(Practice(strikes))
+    times is :usable(strikes) and analysis == Analysis(TouchRows(strikes))
   }
 
-  claim if times is :usable(strikes) and Analysis(Practice(strikes)) returns alone {
+  claim if times is :usable(strikes) and Analysis(TouchRows(strikes)) returns alone {
     result == :judged(alone)
   }
 
   match times {
     :unusable(fault, _) => :refused(:bad_times(fault), bells: [])
     :usable(strikes) => {
-      practice = Practice(strikes)
-      bells = copy practice.bells
-      :judged(Analysis(practice) catch reason { return :refused(:bad_rows(reason), bells) })
+      touch_rows = TouchRows(strikes)
+      bells = copy touch_rows.bells
+      :judged(Analysis(touch_rows) catch reason { return :refused(:bad_rows(reason), bells) })
     }
   }
 }
@@ -48,7 +48,7 @@ pub fn Touch.is_judged(self) -> Bool { @outcome is :judged(_) }
 
 pub fn Touch.bells(self) -> List<Bell> {
   match @outcome {
-    :judged(analysis) => analysis.practice.bells
+    :judged(analysis) => analysis.touch_rows.bells
     :refused(_, bells) => bells
   }
 }

@@ -57,7 +57,7 @@ view Figures(analysis: Analysis, scope: Scope) {
 }
 
 pub view LeftOut(analysis: Analysis, scope: Scope) {
-  live broken = analysis.practice.broken.size - scope.rows_set_aside(analysis)
+  live broken = analysis.touch_rows.broken.size - scope.rows_set_aside(analysis)
 
   {words.left_out(scope.rows_left_out(analysis), @broken)}
   if analysis.changes is some(found) {

@@ -1,8 +1,8 @@
 import ./helpers { rung }
-import ./rows { Practice }
+import ./rows { TouchRows }
 
 fn parts_of(rows: [Str]) -> List<(Int, Int)> {
-  find(Practice(rung(rows)).complete).map(part => (part.from, part.to))
+  find(TouchRows(rung(rows)).complete).map(part => (part.from, part.to))
 }
 
 expect parts_of(["1234", "1234"]) == [(0, 2)]

@@ -8,7 +8,7 @@ pub const length = 12
 
 pub fn last_start(span: Span) -> Int { max(span.last - length + 1, span.first) }
 
-// A passage starts at handstroke, unless it's pressed against an end of the practice.
+// A passage starts at handstroke, unless it's pressed against an end of the touch.
 pub fn start_near(row: Int, span: Span) -> Int {
   claim span.first <= result <= span.last
   claim result == span.first or result + length - 1 <= span.last
@@ -18,7 +18,7 @@ pub fn start_near(row: Int, span: Span) -> Int {
   max(if row % 2 == 0 { row - 1 } else { row }, span.first)
 }
 
-// Paging either way moves on, until it reaches that end of the practice, and skips no row.
+// Paging either way moves on, until it reaches that end of the touch, and skips no row.
 pub fn earlier(start: Int, span: Span) -> Int {
   require span.first <= start <= last_start(span)
   claim start - length <= result and (result < start or start == span.first)
@@ -66,7 +66,7 @@ pub fn Line.number(self) -> Int {
 
 pub fn lines(analysis: Analysis, start: Int) -> List<Line> {
   judged = analysis.rows.filter(row => start <= row.number < start + length)
-  broken = analysis.practice.broken.filter(row => start <= row.number < start + length)
+  broken = analysis.touch_rows.broken.filter(row => start <= row.number < start + length)
   (judged.map(row => Line.judged(row)) + broken.map(row => Line.set_aside(row))).sorted_by(
     line => line.number()
   )

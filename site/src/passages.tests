@@ -1,6 +1,6 @@
 import ./helpers { judged, known_strikes, plain_hunt, rung, rung_with }
 
-test "a passage starts at handstroke, and stays within the practice" {
+test "a passage starts at handstroke, and stays within the touch" {
   span = Span { first: 2, last: 41 }
   expect [-5, 2, 3, 4, 29, 30, 99].map(row => start_near(row, span)) == [2, 2, 3, 3, 29, 30, 30]
   expect start_near(4, Span { first: 1, last: 5 }) == 1

@@ -30,7 +30,7 @@ pub const height = 160
 pub data Span { first: RowNumber, last: RowNumber } where first <= last
 
 pub fn Span.new(analysis: Analysis) -> Span {
-  numbers = (analysis.practice.complete + analysis.practice.broken).map(row => row.number)
+  numbers = (analysis.touch_rows.complete + analysis.touch_rows.broken).map(row => row.number)
   Span {
     first: numbers.min() else panic("an analysis has rows"),
     last: numbers.max() else panic("an analysis has rows"),

@@ -1,4 +1,5 @@
-// Which practice is open, and which of its touches. Only this file can change those, and app.stet
+// Which practice is open, and which of its touches. A practice is whatever the page has open, and
+// is held as a night even if it's a lone touch. Only this file can change those, and app.stet
 // claims which of the page's controls may ask it to. So keep anything to do with the filter out of
 // here.
 import ./nights { Night }

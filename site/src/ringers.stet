@@ -12,7 +12,7 @@ import ./summaries { Summary, summarize }
 // `blows` is all of their judged strikes that count.
 pub data Ringer { name: Text, blows: List<Blow> }
 
-pub fn band_of(night: Night, scope: Scope) -> List<Ringer> {
+pub fn named_ringers(night: Night, scope: Scope) -> List<Ringer> {
   claim result.map(ringer => ringer.name) == names(night)
 
   // A strike counts for whoever rang that bell in that touch, and nobody else.
@@ -126,11 +126,11 @@ pub fn turns(name: Str, night: Night, scope: Scope, situation: Filter) -> List<T
 // Nobody answers for a strike that another ringer made, or that has no name, or that wasn't judged
 // or was left out.
 pub proof fn nobody_takes_anothers_strike(night: Night, scope: Scope, ringer: Ringer, blow: Blow) {
-  require band_of(night, scope).has(ringer) and ringer.blows.has(blow)
+  require named_ringers(night, scope).has(ringer) and ringer.blows.has(blow)
   claim any touch in night.touches {
     touch.outcome is :judged(analysis)
       and analysis.blows.has(blow)
-      and (scope == :every_row or is_in_changes(blow.row, analysis.practice.complete))
+      and (scope == :every_row or is_in_changes(blow.row, analysis.touch_rows.complete))
       and touch.recording.ringers.get(blow.bell) == ringer.name
   }
 
@@ -143,7 +143,7 @@ pub proof fn nobody_takes_anothers_strike(night: Night, scope: Scope, ringer: Ri
     if counted_in(touch, scope).has(blow) {
       touch.outcome is :judged(analysis)
         and analysis.blows.has(blow)
-        and (scope == :every_row or is_in_changes(blow.row, analysis.practice.complete))
+        and (scope == :every_row or is_in_changes(blow.row, analysis.touch_rows.complete))
     }
   }
 }

@@ -1,10 +1,10 @@
-// Sorts a practice's strikes into rows, and sets aside the rows that are broken.
+// Sorts a touch's strikes into rows, and sets aside the rows that are broken.
 
 pub const most_bells = 16
 pub const most_rows = 100_000
 
 // The longest performances on record took about a day, so this allows two.
-pub const longest_practice_ms = 48 * 60 * 60 * 1000
+pub const longest_touch_ms = 48 * 60 * 60 * 1000
 
 // A longer silence within a row means that one of its times is wrong.
 pub const longest_silence_ms = 2000
@@ -14,8 +14,8 @@ pub type Bell = Int where 1 <= it <= most_bells
 pub const every_bell: List<Bell> = List.filled_by(most_bells, at => at + 1)
 pub type RowNumber = Int where 1 <= it <= most_rows
 
-// Milliseconds since the practice began.
-pub type Time = Int where 0 <= it <= longest_practice_ms
+// Milliseconds since the touch began.
+pub type Time = Int where 0 <= it <= longest_touch_ms
 
 // The fit works in microseconds, so that rounding doesn't build up. A half rounds up.
 pub fn nearest_ms(us: Int) -> Int { (us + 500).floor_div(1000) }
@@ -95,7 +95,8 @@ fn Row.is_complete(self, bells: [Bell]) -> Bool {
   @has_each_once(bells) and @long_silence() is none
 }
 
-pub type Practice {
+// One touch's rows, sorted into those that can be judged and those that are set aside.
+pub type TouchRows {
   pub readonly bells: List<Bell>,
   pub readonly complete: List<Row>,
   pub readonly broken: List<Row>,
@@ -112,7 +113,7 @@ pub type Practice {
   claim every row in @complete { row.strikes.is_sorted_by(strike => strike.time) }
   claim every row in @broken { row.strikes.is_sorted_by(strike => strike.time) }
 
-pub fn Practice.new(strikes: [Strike]) -> Practice {
+pub fn TouchRows.new(strikes: [Strike]) -> TouchRows {
   // Every row is either kept or set aside, and never both.
   claim is_permutation(result.complete + result.broken, gather(strikes))
 
@@ -120,7 +121,7 @@ pub fn Practice.new(strikes: [Strike]) -> Practice {
   spec numbers = strikes.map(strike => strike.row)
   claim result.complete.size + result.broken.size
     == (numbers.max() else 0) - (numbers.min() else 1) + 1
-  claim result.bells == band_of(gather(strikes))
+  claim result.bells == bells_in_band(gather(strikes))
 
   // However the band is found, a stray can't join it, and a bell that most rows have isn't left
   // out.
@@ -130,8 +131,8 @@ pub fn Practice.new(strikes: [Strike]) -> Practice {
   }
 
   rows = gather(strikes)
-  bells = band_of(rows)
-  Practice {
+  bells = bells_in_band(rows)
+  TouchRows {
     bells,
     complete: rows.filter(row => row.is_complete(bells)),
     broken: rows.filter(row => not row.is_complete(bells)),
@@ -180,7 +181,7 @@ const fewest_rows_for_bell = 3
 // which is often missed is still looked for in every row. But a mistyped number may be heard that
 // often too, and then no row holds each bell once. In that case it's the bells that are heard in
 // most rows, if some row holds those. A row's silences make no difference here.
-fn band_of(rows: [Row]) -> List<Bell> {
+fn bells_in_band(rows: [Row]) -> List<Bell> {
   spec often = bells_heard_in(:enough, rows)
   spec mostly = bells_heard_in(:most, rows)
   spec only_most_make_a_row = rows.any(row => holds_each_once(row, mostly))

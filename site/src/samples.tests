@@ -3,7 +3,7 @@ import ./summaries { summarize }
 
 test "the rows that are set aside are those with a mishap" {
   broken =
-    Sample.all.map(sample => judged(sample.strikes()).practice.broken.map(row => Int(row.number)))
+    Sample.all.map(sample => judged(sample.strikes()).touch_rows.broken.map(row => Int(row.number)))
   expect broken == [[41, 118, 119, 187], [23, 24, 57, 88, 89, 90, 141, 166], [], [204]]
 }
 

@@ -7,7 +7,7 @@ import ./filters { Filter }
 pub type Scope = every_row | changes_only
 
 pub fn Scope.keeps(self, analysis: Analysis, row: Int) -> Bool {
-  claim result == (self == :every_row or is_in_changes(row, analysis.practice.complete))
+  claim result == (self == :every_row or is_in_changes(row, analysis.touch_rows.complete))
 
   self == :every_row or (analysis.changes is some(found) and found.first <= row <= found.last)
 }
@@ -15,7 +15,7 @@ pub fn Scope.keeps(self, analysis: Analysis, row: Int) -> Bool {
 // The strikes that count.
 pub spec fn counted(analysis: Analysis, scope: Scope) -> [Blow] {
   analysis.blows.filter(
-    blow => scope == :every_row or is_in_changes(blow.row, analysis.practice.complete)
+    blow => scope == :every_row or is_in_changes(blow.row, analysis.touch_rows.complete)
   )
 }
 
@@ -27,7 +27,7 @@ pub fn Scope.select(self, analysis: Analysis, filter: Filter = Filter {}) -> Lis
 }
 
 pub fn Scope.keeps_any(self, analysis: Analysis) -> Bool {
-  claim result == (self == :every_row or analysis.practice.complete.any(row => is_change(row)))
+  claim result == (self == :every_row or analysis.touch_rows.complete.any(row => is_change(row)))
 
   self == :every_row or analysis.changes is not none
 }
@@ -35,28 +35,28 @@ pub fn Scope.keeps_any(self, analysis: Analysis) -> Bool {
 pub fn Scope.rows_judged(self, analysis: Analysis) -> Int {
   claim if self == :every_row { result == analysis.rows.size }
 
-  analysis.practice.complete.count(row => @keeps(analysis, row.number))
+  analysis.touch_rows.complete.count(row => @keeps(analysis, row.number))
 }
 
 pub fn Scope.rows_set_aside(self, analysis: Analysis) -> Int {
-  claim if self == :every_row { result == analysis.practice.broken.size }
+  claim if self == :every_row { result == analysis.touch_rows.broken.size }
 
-  analysis.practice.broken.count(row => @keeps(analysis, row.number))
+  analysis.touch_rows.broken.count(row => @keeps(analysis, row.number))
 }
 
 // Whether they're complete or broken.
 pub fn Scope.rows_left_out(self, analysis: Analysis) -> Int {
   claim if self == :changes_only {
-    result == (analysis.practice.complete + analysis.practice.broken).count(
-      row => not is_in_changes(row.number, analysis.practice.complete)
+    result == (analysis.touch_rows.complete + analysis.touch_rows.broken).count(
+      row => not is_in_changes(row.number, analysis.touch_rows.complete)
     )
   }
 
   claim result + @rows_judged(analysis) + @rows_set_aside(analysis)
-    == analysis.rows.size + analysis.practice.broken.size
+    == analysis.rows.size + analysis.touch_rows.broken.size
 
-  analysis.practice.complete.count(row => not @keeps(analysis, row.number))
-    + analysis.practice.broken.count(row => not @keeps(analysis, row.number))
+  analysis.touch_rows.complete.count(row => not @keeps(analysis, row.number))
+    + analysis.touch_rows.broken.count(row => not @keeps(analysis, row.number))
 }
 
 // No fault in the method is hidden: wherever a bell is heard before one with a lower number, every
@@ -74,7 +74,7 @@ pub proof fn no_change_is_left_out(
   require analysis.rows[at].blows.has(blow)
   claim Scope.changes_only.select(analysis).has(blow)
 
-  row = analysis.practice.complete[at]
+  row = analysis.touch_rows.complete[at]
   prove is_change(row)
   prove analysis.blows.has(blow)
 }
@@ -85,7 +85,7 @@ pub proof fn rounds_at_either_end_never_count(analysis: Analysis, blow: Blow) {
   require Scope.changes_only.select(analysis).has(blow)
 
   spec changed =
-    analysis.practice.complete.filter(row => not row.strikes.is_sorted_by(strike => strike.bell))
+    analysis.touch_rows.complete.filter(row => not row.strikes.is_sorted_by(strike => strike.bell))
   claim analysis.blows.has(blow)
   claim changed.any(row => row.number <= blow.row) and changed.any(row => row.number >= blow.row)
 }

@@ -18,7 +18,7 @@ fn entry_for(row: Row) -> Entry {
   Entry {
     row: row.number,
     heard: if row.strikes.size > most_bells_shown { "{bells} …" } else { bells },
-    reason: row.faults(practices.analysis.practice.bells).map(words.fault).join(", "),
+    reason: row.faults(practices.analysis.touch_rows.bells).map(words.fault).join(", "),
   }
 }
 
@@ -28,7 +28,7 @@ fn show_close_up(row: Int) {
 }
 
 pub view SetAside() {
-  live entries = practices.analysis.practice.broken.map(entry_for)
+  live entries = practices.analysis.touch_rows.broken.map(entry_for)
   live columns = [
     data_table.column("row", "Row", width: 76),
     data_table.column("heard", "Bells heard", sortable: false, width: 156),

@@ -37,7 +37,7 @@ test "a silence is given as a reason, beside any others" {
   expect tab.texts(css("#set-aside .hint"))[0].contains("with no silence of over 2 seconds")
 }
 
-test "a practice with no broken row says so" {
+test "a touch with no broken row says so" {
   tab = open_tab("/")
   expect not tab.is_visible("Every row was complete.")
   tab.click("The runaway")

@@ -35,7 +35,7 @@ fn plain_bob(bell_count: Int) -> Ringing {
 }
 
 fn bars(analysis: Analysis) -> List<Int> {
-  List.filled_by(analysis.practice.bells.size, at => usual_error(analysis, Filter {
+  List.filled_by(analysis.touch_rows.bells.size, at => usual_error(analysis, Filter {
     place: at + 1,
   }))
 }

@@ -1,7 +1,7 @@
 // Finds the leans that last for just a spell, as when ringers tire.
 //
 // Left in, those pull each row's beat toward them, and at one stroke they pass for a lilt. So this
-// goes through the practice a few rows at a time, looking for bells that stand clear of a majority
+// goes through the touch a few rows at a time, looking for bells that stand clear of a majority
 // which still keeps together. It needn't be the same majority throughout.
 import ./quartiles { closest_majority, mean, median, steps }
 import ./readings { Reading, could_be_lurch, errors }

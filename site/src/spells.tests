@@ -1,11 +1,11 @@
 import ./helpers { judged }
 import ./leans
-import ./rows { Practice, Strike }
+import ./rows { Strike, TouchRows }
 import ./made_up_ringing { Ringing, late }
 
-fn leans_of(strikes: [Strike]) -> List<List<Int>> { leans.measure(Practice(strikes).complete) }
+fn leans_of(strikes: [Strike]) -> List<List<Int>> { leans.measure(TouchRows(strikes).complete) }
 
-test "a short spell is found in a long practice, whichever bells were the steadiest before" {
+test "a short spell is found in a long touch, whichever bells were the steadiest before" {
   ringing = Ringing {
     row_count: 600,
     faults: late(each([1, 2], [3, 4], [5, 6]), 60),
@@ -23,7 +23,7 @@ test "ringers may tire in turn, so that no majority is steady throughout" {
     == first.true_errors()[..50] + second.true_errors()[50..]
 }
 
-test "spells of different bells that fill half of a practice leave no false lean" {
+test "spells of different bells that fill half of a touch leave no false lean" {
   first = Ringing { row_count: 120, faults: late([5, 6], 60), spell: (21, 50) }
   second = Ringing { row_count: 120, faults: late([1, 2], -60), spell: (51, 80) }
   analysis = judged(first.ring()[..50 * 6] + second.ring()[50 * 6..])

@@ -1,6 +1,6 @@
 import ./helpers { judged }
 import ./leans
-import ./rows { Practice, Strike }
+import ./rows { Strike, TouchRows }
 import ./made_up_ringing { Ringing, late }
 
 // The beat of a Ringing with nothing changed, whose clock starts with a pause.
@@ -8,17 +8,17 @@ fn default_beat(bell_count: BellCount) -> SteadyBeat {
   SteadyBeat { bell_count, start: 560, pace: 280, pause: 100, pause_ms: 280 }
 }
 
-// A claim about a steady beat would say nothing if no real practice counted as keeping one.
+// A claim about a steady beat would say nothing if no real touch counted as keeping one.
 test "a band with habits, strays and broken rows keeps a steady beat, if most of its bells do" {
   var strikes = Ringing { working: each(0, 6), faults: late([6], 60) }.ring()
   strikes[each(120..132)].time -= 70
   strikes.retain(strike => strike.bell != 1 or not 30 <= strike.row <= 32)
-  complete = Practice(strikes).complete
+  complete = TouchRows(strikes).complete
   claim default_beat(6).is_kept(complete, leans.measure(complete))
 }
 
 test "a bare majority isn't enough to keep a steady beat" {
-  complete = Practice(Ringing { bell_count: 5, faults: late([4, 5], 60) }.ring()).complete
+  complete = TouchRows(Ringing { bell_count: 5, faults: late([4, 5], 60) }.ring()).complete
   claim not default_beat(5).is_kept(complete, leans.measure(complete))
 }
 

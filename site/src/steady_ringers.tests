@@ -19,7 +19,7 @@ test "in rounds, just the bells that are out are named, at the size of their err
     Ringing { first_pace: 300, last_pace: 240 },
   )
   analysis = judged(ringing.ring())
-  for bell in analysis.practice.bells {
+  for bell in analysis.touch_rows.bells {
     truth = ringing.faults.first_where(fault => fault.bell == bell)?.ms else 0
     habit = strongest_habit(analysis, bell)?.situation
     expect habit == (if truth == 0 { none } else { some(Filter { bell }) })
@@ -69,7 +69,7 @@ test "two bells that are early at the front and late at the back don't pass that
   expect -63 <= median(leads) <= -57
 }
 
-test "bells that drag for most of a practice, and then mend it, read as on the beat" {
+test "bells that drag for most of a touch, and then mend it, read as on the beat" {
   set_time_limit(120s)
   mended = List.filled_by(20, seed => seed).flat_map(seed => {
     strikes = Ringing { row_count: 120, scatter: 15.0 }.ring(seed: seed).map(strike => {

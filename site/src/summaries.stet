@@ -62,14 +62,14 @@ pub data Group { choice: Choice, summary: Summary? }
 // A group for each choice of a facet. It keeps to the rest of the filter, so each group shows just
 // what the page would if that one were chosen.
 pub fn break_down(analysis: Analysis, scope: Scope, filter: Filter, facet: Facet) -> List<Group> {
-  claim result.map(group => group.choice) == facet.choices(analysis.practice.bells)
+  claim result.map(group => group.choice) == facet.choices(analysis.touch_rows.bells)
   claim every group in result {
     group.summary == summarize(
       counted(analysis, scope).filter(blow => filter.narrowed(group.choice).matches(blow))
     )
   }
 
-  facet.choices(analysis.practice.bells).map(choice => Group {
+  facet.choices(analysis.touch_rows.bells).map(choice => Group {
     choice,
     summary: summarize(scope.select(analysis, filter.narrowed(choice))),
   })

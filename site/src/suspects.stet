@@ -20,54 +20,54 @@ spec fn leans_to(side: Side, summary: Summary) -> Bool {
   }
 }
 
-spec fn is_suspect(suspect: Suspect, band: [Ringer]) -> Bool {
-  suspect.witnesses == witnesses(suspect.bell, suspect.stroke, band)
+spec fn is_suspect(suspect: Suspect, everyone: [Ringer]) -> Bool {
+  suspect.witnesses == witnesses(suspect.bell, suspect.stroke, everyone)
     and suspect.witnesses.size >= 2
     and every witness in suspect.witnesses { leans_to(suspect.side, witness.summary) }
 }
 
-pub fn find(band: [Ringer]) -> List<Suspect> {
-  claim every suspect: Suspect { result.has(suspect) == is_suspect(suspect, band) }
+pub fn find(everyone: [Ringer]) -> List<Suspect> {
+  claim every suspect: Suspect { result.has(suspect) == is_suspect(suspect, everyone) }
 
-  every_bell.flat_map(bell => suspects_on(bell, band))
+  every_bell.flat_map(bell => suspects_on(bell, everyone))
 }
 
-fn suspects_on(bell: Bell, band: [Ringer]) -> List<Suspect> {
+fn suspects_on(bell: Bell, everyone: [Ringer]) -> List<Suspect> {
   claim every suspect: Suspect {
-    result.has(suspect) == (suspect.bell == bell and is_suspect(suspect, band))
+    result.has(suspect) == (suspect.bell == bell and is_suspect(suspect, everyone))
   }
 
   var found = List<Suspect>()
-  if suspect_at(bell, :hand, band) is some(suspect) { found.push(suspect) }
-  if suspect_at(bell, :back, band) is some(suspect) { found.push(suspect) }
+  if suspect_at(bell, :hand, everyone) is some(suspect) { found.push(suspect) }
+  if suspect_at(bell, :back, everyone) is some(suspect) { found.push(suspect) }
   found
 }
 
-fn suspect_at(bell: Bell, stroke: Stroke, band: [Ringer]) -> Suspect? {
+fn suspect_at(bell: Bell, stroke: Stroke, everyone: [Ringer]) -> Suspect? {
   claim every suspect: Suspect {
     (result == suspect)
-      == (suspect.bell == bell and suspect.stroke == stroke and is_suspect(suspect, band))
+      == (suspect.bell == bell and suspect.stroke == stroke and is_suspect(suspect, everyone))
   }
 
-  found = witnesses(bell, stroke, band)
+  found = witnesses(bell, stroke, everyone)
   if found.size < 2 { return none }
   side = side_of(found[0].summary)
   if not found.all(witness => is_out(side, witness.summary)) { return none }
   Suspect { bell, stroke, side, witnesses: found }
 }
 
-fn witnesses(bell: Bell, stroke: Stroke, band: [Ringer]) -> List<Witness> {
+fn witnesses(bell: Bell, stroke: Stroke, everyone: [Ringer]) -> List<Witness> {
   spec there = Filter { bell, stroke }
-  claim result.size == band.count(ringer => there.select(ringer.blows).size >= 10)
+  claim result.size == everyone.count(ringer => there.select(ringer.blows).size >= 10)
   claim every witness: Witness {
-    result.has(witness) == any ringer in band {
+    result.has(witness) == any ringer in everyone {
       ringer.name == witness.name
         and witness.summary == summarize(there.select(ringer.blows))
         and witness.summary.count >= 10
     }
   }
 
-  band.filter_map(ringer => {
+  everyone.filter_map(ringer => {
     summary = try summarize(Filter { bell, stroke }.select(ringer.blows))
     if summary.count >= fewest_strikes { Witness { name: ringer.name, summary } } else { none }
   })
@@ -110,12 +110,12 @@ pub fn may_be_the_bell(habit: Habit, own: [Blow], suspects: [Suspect]) -> Bool {
 
 // A bell isn't blamed if anyone has shown, over ten strikes, that it can be struck on the beat.
 pub proof fn a_true_ringer_clears_a_bell(
-  band: [Ringer],
+  everyone: [Ringer],
   ringer: Ringer,
   suspect: Suspect,
   summary: Summary,
 ) {
-  require band.has(ringer) and find(band).has(suspect)
+  require everyone.has(ringer) and find(everyone).has(suspect)
   require summary
     == summarize(Filter { bell: suspect.bell, stroke: suspect.stroke }.select(ringer.blows))
   claim summary.count < 10 or summary.lean().abs() >= 15

@@ -1,6 +1,6 @@
 import ./heard { as_heard }
 import ./helpers { rung_with }
-import ./rows { Practice }
+import ./rows { TouchRows }
 
 // Twenty rows on six, in which each place is this late at handstroke, and this late at backstroke.
 fn spacing_with(at_hand: [Int], at_back: [Int]) -> Spacing {
@@ -8,7 +8,7 @@ fn spacing_with(at_hand: [Int], at_back: [Int]) -> Spacing {
     if row % 2 == 1 { at_hand[place - 1] } else { at_back[place - 1] }
   })
 
-  spacing_of(as_heard(Practice(strikes).complete))
+  spacing_of(as_heard(TouchRows(strikes).complete))
 }
 
 test spacing_with {

@@ -1,4 +1,4 @@
-// The practice from start to finish: the beat that was fitted, and each strike's error against it.
+// The touch from start to finish: the beat that was fitted, and each strike's error against it.
 import ./analysis { Blow, stumble_ms }
 import ./changes_switch
 import ./filters { Filter }
@@ -117,7 +117,7 @@ view Dots(selected: [Blow]) {
 }
 
 fn dots(blows: [Blow]) -> Text {
-  plots.dots(blows, practices.analysis.practice.bells.size, session.span, session.scale)
+  plots.dots(blows, practices.analysis.touch_rows.bells.size, session.span, session.scale)
 }
 
 view Plot(children: view(), ...svg) {

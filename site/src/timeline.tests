@@ -8,7 +8,7 @@ fn path(tab: BrowserTab, selector: Str) -> Text {
   tab.attribute(css(selector), "d") else panic("that's no path")
 }
 
-// The known practice has 120 rows, which are 10 units wide, and each millisecond is a unit high.
+// The known touch has 120 rows, which are 10 units wide, and each millisecond is a unit high.
 test "each selected strike is drawn at its own row, place and error" {
   tab = open_with(known_strikes())
   expect path(tab, ".stumbles.early") == List.filled_by(10, at => "M{at * 120 + 1} 150h0").join("")
@@ -22,7 +22,7 @@ test "each selected strike is drawn at its own row, place and error" {
     and tab.attribute(css(".clean"), "height") == "100"
 }
 
-test "a rougher practice gets a wider scale, which no filter changes" {
+test "a rougher touch gets a wider scale, which no filter changes" {
   tab = open_with(wobbly_strikes())
   expect tab.texts(css(".overview .value"))[..2] == ["100%", "30 ms"]
   tab.click("bell 3")
