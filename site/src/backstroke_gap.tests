@@ -35,7 +35,7 @@ test "in a band that scatters and leaves a gap, an early bell is named, and the 
   ringing = Ringing { ..rounds_with_gap(6, 60, -60), scatter: 10.0 }
   analyses = List.filled_by(100, seed => judged(ringing.ring(seed: seed)))
   sizes = analyses
-    .filter_map(analysis => strongest_habit(analysis, 3))
+    .filter_map(analysis => strongest_habit(analysis, 3, :every_row))
     .filter(habit => habit.situation == third_at_back)
     .map(habit => habit.summary.lean())
   expect sizes.size >= 95 and -70 <= median(sizes) <= -50
@@ -121,7 +121,7 @@ test "whichever few bells are out, rows that begin early or late get nobody else
   analysis = judged(shifted(ringing.ring(), shifts.map(ms => ms)))
   expect worst_misreading(analysis, ringing) <= 3
   for bell in ringing.blameless() {
-    expect strongest_habit(analysis, bell) is none
+    expect strongest_habit(analysis, bell, :every_row) is none
     expect not analysis.blows.any(blow => blow.bell == bell and blow.is_stumble())
   }
 }

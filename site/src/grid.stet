@@ -1,12 +1,11 @@
 // A map of the whole touch, with a square for each bell in each situation.
 import ./changes_switch
 import ./filters { Facet, Filter }
-import ./habits { fewest_strikes }
 import ./practices
 import ./rows { Bell }
 import ./scales { tone }
 import ./session
-import ./summaries { Group, break_down }
+import ./summaries { Group, break_down, fewest_strikes }
 import ./words
 
 pub view Grid() {

@@ -34,7 +34,7 @@ pub view HabitList() {
 }
 
 view Ringer(bell: Bell) {
-  live habit = strongest_habit(practices.analysis, bell, scope: changes_switch.scope)
+  live habit = strongest_habit(practices.analysis, bell, changes_switch.scope)
   live situation = @habit?.situation else Filter { bell }
   live lean = @habit?.summary.lean() else 0
 
@@ -60,7 +60,7 @@ pub view HabitStory(who: Str, habit: Habit?, typical_miss: Int?) {
     if habit is some(named) {
       <span class="what">{describe(named)}</span>
       <small>
-        "Usually by {named.summary.lean().abs()} ms · {named.agreeing()} times in {named.summary.count}"
+        "Usually by {named.summary.lean().abs()} ms · {named.summary.agreeing()} times in {named.summary.count}"
       </small>
     } else if typical_miss is some(ms) {
       <span class="what">"No clear habit"</span>
@@ -82,8 +82,7 @@ fn show(situation: Filter) {
 }
 
 fn describe(habit: Habit) -> Text {
-  side = if habit.summary.lean() < 0 { "Early" } else { "Late" }
-  "{side} {words.situation(habit.situation) else "throughout"}"
+  "{habit.summary.side().title} {words.situation(habit.situation) else "throughout"}"
 }
 
 fn typical_miss(bell: Bell) -> Int? {

@@ -3,40 +3,34 @@ import ./analysis { Analysis, Blow }
 import ./filters { Filter }
 import ./rows { Bell }
 import ./scopes { Scope, counted }
-import ./summaries { Summary, summarize }
-
-pub const fewest_strikes = 10
-pub const least_lean_ms = 15
+import ./summaries { Summary, fewest_strikes, summarize }
 
 // `situation` selects, from one ringer's strikes, just those that `summary` describes. Within a
 // touch it names their bell too.
 pub data Habit { situation: Filter, summary: Summary }
 
-// How many of the strikes fell on the side that they lean to.
-pub fn Habit.agreeing(self) -> Int {
-  if @summary.lean() < 0 { @summary.early } else { @summary.late }
-}
-
 // How hard the habit would be to put down to chance. It grows with the size of the lean, with the
 // number of strikes, and with how few of them went the other way.
-fn Habit.evidence(self) -> Int {
+fn Habit.weight(self) -> Int {
   require @summary.count > 0
   claim if @summary.lean() != 0 { result == weight(@summary) }
 
   // A lean of over ten seconds is a slip of the pen, and its square could overflow.
   lean = min(@summary.lean().abs(), 10_000)
-  margin = 2 * @agreeing() - @summary.count
-  lean * margin / @summary.count * lean * margin
+  majority = 2 * @summary.agreeing() - @summary.count
+
+  // Dividing partway keeps the product small. It also rounds, which can settle a near tie.
+  lean * majority / @summary.count * lean * majority
 }
 
 // A narrower situation has to earn its extra words. Otherwise a ringer who's always early at the
 // lead would be told so only of whichever stroke happened to look worse.
-fn Habit.merit(self) -> Int {
+fn Habit.weight_per_choice(self) -> Int {
   require @summary.count > 0
   claim if @summary.lean() != 0 { result == weight_per_choice(self) }
 
   // The ringer counts as one choice, whether or not they kept to one bell.
-  @evidence() / (1 + Filter { ..@situation, bell: none }.choices().size)
+  @weight() / (1 + Filter { ..@situation, bell: none }.choices().size)
 }
 
 // Among the many situations that are tried, a few will lean by luck, and more so for a ringer who
@@ -46,10 +40,12 @@ fn Habit.is_convincing(self, bell_spread: Int) -> Bool {
   // because a few strikes can lie close together by luck.
   spread = min(bell_spread, 3 * @summary.errors.spread())
   @summary.count >= fewest_strikes
-    and @summary.lean().abs() >= least_lean_ms
-    and @agreeing() * 4 >= @summary.count * 3
-    and @evidence() >= 9 * min(spread, 10_000) * min(spread, 10_000)
+    and @summary.is_clearly_out()
+    and @weight() >= 9 * min(spread, 10_000) * min(spread, 10_000)
 }
+
+// The spec functions from here on give the rule again, for the claims. They share no code with the
+// methods above, so that one slip can't change both.
 
 // A ringer is tried at either stroke or both, and within that in any one place or after any one
 // bell.
@@ -94,15 +90,7 @@ spec fn stands_out(summary: Summary, overall: Summary) -> Bool {
     and weight(summary) >= 9 * spread * spread
 }
 
-pub fn strongest_habit(analysis: Analysis, bell: Bell, scope: Scope = :every_row) -> Habit? {
-  claim if result is some(habit) {
-    habit.situation.bell == bell
-      and habit.summary == summarize(habit.situation.select(blows_of(analysis, bell, scope)))
-      and habit.summary.count >= 10
-      and habit.summary.lean().abs() >= 15
-      and habit.agreeing() * 4 >= habit.summary.count * 3
-  }
-
+pub fn strongest_habit(analysis: Analysis, bell: Bell, scope: Scope) -> Habit? {
   claim is_strongest(result, blows_of(analysis, bell, scope), bell, analysis.touch_rows.bells)
 
   strongest_in(blows_of(analysis, bell, scope), bell, analysis.touch_rows.bells)
@@ -150,8 +138,8 @@ fn strongest(candidates: [Habit], overall: Summary) -> Habit? {
   }
 
   convincing = candidates.filter(habit => habit.is_convincing(overall.errors.spread()))
-  prove every habit in convincing { habit.merit() == weight_per_choice(habit) }
-  convincing.max_by(habit => habit.merit())
+  prove every habit in convincing { habit.weight_per_choice() == weight_per_choice(habit) }
+  convincing.max_by(habit => habit.weight_per_choice())
 }
 
 fn blows_of(analysis: Analysis, bell: Bell, scope: Scope) -> List<Blow> {
@@ -195,16 +183,17 @@ fn within(base: Filter, bells: [Bell]) -> List<Filter> {
 
 // What the list says of a ringer is true of their own strikes, counted afresh.
 pub proof fn a_named_habit_is_real(analysis: Analysis, bell: Bell, scope: Scope, habit: Habit) {
-  require strongest_habit(analysis, bell, scope: scope) == habit
+  require strongest_habit(analysis, bell, scope) == habit
 
   spec strikes = habit.situation.select(blows_of(analysis, bell, scope))
   spec usual_ms = habit.summary.lean()
   claim strikes.size == habit.summary.count and strikes.size >= 10 and usual_ms.abs() >= 15
+  claim habit.situation.bell == bell and 4 * habit.summary.agreeing() >= 3 * strikes.size
   claim if usual_ms > 0 {
-    habit.agreeing() == strikes.count(blow => blow.time > blow.due)
+    habit.summary.agreeing() == strikes.count(blow => blow.time > blow.due)
       and 2 * strikes.count(blow => blow.time - blow.due >= usual_ms) >= strikes.size
   } else {
-    habit.agreeing() == strikes.count(blow => blow.time < blow.due)
+    habit.summary.agreeing() == strikes.count(blow => blow.time < blow.due)
       and 2 * strikes.count(blow => blow.time - blow.due <= usual_ms) >= strikes.size
   }
 }
@@ -232,7 +221,7 @@ pub proof fn a_plain_habit_is_not_missed(
   require strikes.all(blow => blow.time - blow.due >= least_ms)
     or strikes.all(blow => blow.due - blow.time >= least_ms)
 
-  claim if strongest_habit(analysis, bell, scope: scope) returns named { named is not none }
+  claim if strongest_habit(analysis, bell, scope) returns named { named is not none }
 
   prove plain.summary.lean().abs() >= least_ms
   prove if strikes.all(blow => blow.time - blow.due >= least_ms) {

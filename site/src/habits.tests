@@ -1,6 +1,7 @@
 import ./bands { Band, Ringer }
 import ./helpers { judged, plain_hunt, rung_with }
 import ./measures { habits_of }
+import ./quartiles { Quartiles }
 import ./samples { Sample }
 
 // Rings plain hunt this many times over, and moves only the 4, by its row and its place.
@@ -11,7 +12,7 @@ fn habit_of_the_four(repeats: Int, error: fn(Int, Int) -> Int) -> Habit? {
     0
   })
 
-  strongest_habit(judged(strikes), 4)
+  strongest_habit(judged(strikes), 4, :every_row)
 }
 
 test "every habit that was planted in a sample is found, and no other" {
@@ -47,7 +48,7 @@ test "a habit needs ten strikes, and a lean of 15 ms" {
 test "a habit is counted on the side that it leans to" {
   habit =
     habit_of_the_four(5, (row, _) => if row % 20 == 0 { 10 } else { -30 }) else panic("it has one")
-  expect (habit.summary.lean(), habit.agreeing(), habit.summary.count) == (-30, 57, 60)
+  expect (habit.summary.lean(), habit.summary.agreeing(), habit.summary.count) == (-30, 57, 60)
 }
 
 test "big errors that go both ways are no habit" {
@@ -83,5 +84,19 @@ test "of two habits that are equally steady, the larger is named" {
 
 test "of two situations that hold the same strikes, the simpler is named" {
   strikes = rung_with(List.filled(40, "123456"[..]), (_, _, bell) => if bell == 3 { 30 } else { 0 })
-  expect strongest_habit(judged(strikes), 3)?.situation == Filter { bell: 3 }
+  expect strongest_habit(judged(strikes), 3, :every_row)?.situation == Filter { bell: 3 }
+}
+
+// It's 16 ms late in this place, and no strike is far from that.
+fn late_in(place: Int, late: Int, count: Int) -> Habit {
+  errors = Quartiles { low: 16, median: 16, high: 16 }
+  summary = Summary { count, early: 0, late, stumbles: 0, errors, typical_miss: 16 }
+  Habit { situation: Filter { place }, summary }
+}
+
+test "a habit's weight is rounded, which can settle a near tie" {
+  // Unrounded, the first would weigh 1638.4.
+  (first, second) = (late_in(1, 9, 10), late_in(2, 13, 16))
+  expect (first.weight(), second.weight()) == (1536, 1600)
+  expect strongest([first, second], first.summary) == second
 }

@@ -2,8 +2,8 @@
 import icons { Icon }
 import widgets/dialog
 import ./analysis { stumble_ms }
-import ./habits { fewest_strikes, least_lean_ms }
 import ./nights { most_touches }
+import ./summaries { fewest_strikes, least_lean_ms }
 
 pub view HelpButton() {
   var is_open = false

@@ -64,7 +64,9 @@ test "a ringer who's out in one place or at one stroke is named, and isn't taken
   analyses = hundred_analyses(ringing)
   expect wrongly_blamed(analyses, ringing) <= 10
   for fault in ringing.faults {
-    sizes = analyses.filter_map(analysis => strongest_habit(analysis, fault.bell)?.summary.lean())
+    sizes = analyses.filter_map(
+      analysis => strongest_habit(analysis, fault.bell, :every_row)?.summary.lean()
+    )
     expect sizes.size == 100 and sizes.all(size => size * fault.ms > 0)
     expect 40 <= median(sizes).abs() <= 60
   }

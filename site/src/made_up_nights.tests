@@ -39,7 +39,13 @@ pub fn night_of(night: [Text]) -> Night {
 pub fn habits_in(night: Night) -> List<(Text, Filter, Int, Int, Int)> {
   named_ringers(night, :every_row).filter_map(ringer => {
     habit = try ringer.habit()
-    (ringer.name, habit.situation, habit.summary.lean(), habit.agreeing(), habit.summary.count)
+    (
+      ringer.name,
+      habit.situation,
+      habit.summary.lean(),
+      habit.summary.agreeing(),
+      habit.summary.count,
+    )
   })
 }
 

@@ -11,22 +11,20 @@ import ./summaries { summarize }
 // Each habit, as its situation, its size, and so many times in so many.
 pub fn habits_of(analysis: Analysis) -> List<(Filter, Int, Int, Int)> {
   analysis.touch_rows.bells.filter_map(bell => {
-    habit = try strongest_habit(analysis, bell)
-    (habit.situation, habit.summary.lean(), habit.agreeing(), habit.summary.count)
+    habit = try strongest_habit(analysis, bell, :every_row)
+    (habit.situation, habit.summary.lean(), habit.summary.agreeing(), habit.summary.count)
   })
 }
 
 pub fn named_bells(analysis: Analysis, scope: Scope = :every_row) -> List<Bell> {
-  analysis.touch_rows.bells.filter(
-    bell => strongest_habit(analysis, bell, scope: scope) is not none
-  )
+  analysis.touch_rows.bells.filter(bell => strongest_habit(analysis, bell, scope) is not none)
 }
 
 // In how many of the touches a bell that was rung with no fault is given a habit.
 pub fn wrongly_blamed(analyses: [Analysis], ringing: Ringing, scope: Scope = :every_row) -> Int {
   blameless = ringing.blameless()
   analyses.count(analysis => {
-    blameless.any(bell => strongest_habit(analysis, bell, scope: scope) is not none)
+    blameless.any(bell => strongest_habit(analysis, bell, scope) is not none)
   })
 }
 

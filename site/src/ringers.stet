@@ -155,12 +155,12 @@ pub proof fn a_nights_habit_is_real(ringer: Ringer, habit: Habit) {
   spec strikes = habit.situation.select(ringer.blows)
   spec usual_ms = habit.summary.lean()
   claim strikes.size == habit.summary.count and strikes.size >= 10 and usual_ms.abs() >= 15
-  claim 4 * habit.agreeing() >= 3 * strikes.size
+  claim 4 * habit.summary.agreeing() >= 3 * strikes.size
   claim if usual_ms > 0 {
-    habit.agreeing() == strikes.count(blow => blow.time > blow.due)
+    habit.summary.agreeing() == strikes.count(blow => blow.time > blow.due)
       and 2 * strikes.count(blow => blow.time - blow.due >= usual_ms) >= strikes.size
   } else {
-    habit.agreeing() == strikes.count(blow => blow.time < blow.due)
+    habit.summary.agreeing() == strikes.count(blow => blow.time < blow.due)
       and 2 * strikes.count(blow => blow.time - blow.due <= usual_ms) >= strikes.size
   }
 }

@@ -19,7 +19,7 @@ test "a habit that's too brief in each touch shows over the night, on any bell" 
   night = night_of(ben_moves())
   for touch in night.touches {
     :judged(analysis) = touch.outcome else panic("both can be judged")
-    expect touch.bells().all(bell => strongest_habit(analysis, bell) is none)
+    expect touch.bells().all(bell => strongest_habit(analysis, bell, :every_row) is none)
   }
 
   expect habits_in(night) == [("Ben", Filter { stroke: :hand }, 60, 12, 12)]
@@ -53,7 +53,7 @@ test "a ringer who keeps to one bell has the habit that the bell has" {
   :judged(analysis) = night.touches[0].outcome else panic("every sample can be judged")
   for bell, name in night.touches[0].recording.ringers {
     expect Ringer { name, blows: blows_of(name, night, :every_row) }.habit()
-      == strongest_habit(analysis, bell).map(habit => {
+      == strongest_habit(analysis, bell, :every_row).map(habit => {
         Habit { ..habit, situation: Filter { ..habit.situation, bell: none } }
       })
   }

@@ -98,7 +98,7 @@ test "a treble who leads early once the changes start is named when the rounds a
   ringing = Ringing { ..bob_minor, scatter: 15.0, faults, spell: (21, 139) }
   drawn = List.filled_by(100, seed => judged(ringing.ring(seed)))
   named = Scope.all.map(scope => {
-    drawn.count(analysis => strongest_habit(analysis, 1, scope: scope)?.situation == at_lead)
+    drawn.count(analysis => strongest_habit(analysis, 1, scope)?.situation == at_lead)
   })
 
   // Scatter alone gives a few steady ringers a habit, in a place where they have just ten strikes.

@@ -21,7 +21,7 @@ test "in rounds, just the bells that are out are named, at the size of their err
   analysis = judged(ringing.ring())
   for bell in analysis.touch_rows.bells {
     truth = ringing.faults.first_where(fault => fault.bell == bell)?.ms else 0
-    habit = strongest_habit(analysis, bell)?.situation
+    habit = strongest_habit(analysis, bell, :every_row)?.situation
     expect habit == (if truth == 0 { none } else { some(Filter { bell }) })
     expect (usual_error(analysis, Filter { bell }) - truth).abs() <= 3
     expect truth != 0 or not analysis.blows.any(blow => blow.bell == bell and blow.is_stumble())
@@ -47,7 +47,9 @@ test "in a band that scatters, the late bells are always named, and the others s
   )
   analyses = List.filled_by(100, seed => judged(ringing.ring(seed: seed)))
   for Fault { bell, .. } in ringing.faults {
-    expect analyses.all(analysis => (strongest_habit(analysis, bell)?.summary.lean() else 0) > 0)
+    expect analyses.all(
+      analysis => (strongest_habit(analysis, bell, :every_row)?.summary.lean() else 0) > 0
+    )
     expect 50 <= median(analyses.map(analysis => usual_error(analysis, Filter { bell }))) <= 70
   }
 
@@ -181,7 +183,7 @@ test "whichever few bells are out, the others are blameless, and set the pace an
   analysis = judged(heard)
   expect worst_misreading(analysis, ringing) <= 3
   for bell in ringing.blameless() {
-    expect strongest_habit(analysis, bell) is none
+    expect strongest_habit(analysis, bell, :every_row) is none
     expect not analysis.blows.any(blow => blow.bell == bell and blow.is_stumble())
   }
 
@@ -295,7 +297,7 @@ test "whichever few bells are out for a spell, the others are blameless" (
   ringing = Ringing { ..drawn.ringing(), row_count: 120, spell: (first, first + length - 1) }
   analysis = judged(ringing.ring())
   for bell in ringing.blameless() {
-    expect strongest_habit(analysis, bell) is none
+    expect strongest_habit(analysis, bell, :every_row) is none
     expect not analysis.blows.any(blow => blow.bell == bell and blow.is_stumble())
   }
 }

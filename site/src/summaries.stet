@@ -4,6 +4,15 @@ import ./filters { Choice, Facet, Filter }
 import ./quartiles { Quartiles, are_quartiles, is_median, median, quartiles }
 import ./scopes { Scope, counted }
 
+// It takes this many strikes to say how a ringer does in some situation, and a lean of this much.
+pub const fewest_strikes = 10
+pub const least_lean_ms = 15
+
+pub table Side | title: Str {
+  early        | "Early"
+  late         | "Late"
+}
+
 // How some strikes went. `errors` is in milliseconds, and `typical_miss` is their median distance
 // from the beat in either direction.
 pub data Summary {
@@ -17,6 +26,23 @@ pub data Summary {
 
 // How early or late the strikes usually are.
 pub fn Summary.lean(self) -> Int { @errors.median }
+
+pub fn Summary.side(self) -> Side {
+  if @lean() < 0 { :early } else { :late }
+}
+
+// How many of the strikes fell on the side that they lean to.
+pub fn Summary.agreeing(self) -> Int {
+  match @side() {
+    :early => @early
+    :late => @late
+  }
+}
+
+// A ringer's habit and a suspect bell both need strikes that are clearly out on one side.
+pub fn Summary.is_clearly_out(self) -> Bool {
+  @lean().abs() >= least_lean_ms and @agreeing() * 4 >= @count * 3
+}
 
 // Rounds down, so that 100 always means all of them.
 pub fn Summary.clean_percent(self) -> Int { (@count - @stumbles) * 100 / @count }

@@ -1,6 +1,6 @@
 // Lists each bell and stroke that may be odd-struck, with the ringers who make it seem so.
-import ./habits { fewest_strikes }
 import ./session
+import ./summaries { fewest_strikes }
 import ./words
 
 pub view SuspectList() {

@@ -1,12 +1,10 @@
 // Finds the bells that seem to be odd-struck, since everyone who rang them was out in the same way.
 import ./analysis { Blow }
 import ./filters { Filter }
-import ./habits { Habit, fewest_strikes, least_lean_ms }
+import ./habits { Habit }
 import ./ringers { Ringer }
 import ./rows { Bell, Stroke, every_bell }
-import ./summaries { Summary, summarize }
-
-pub type Side = early | late
+import ./summaries { Side, Summary, fewest_strikes, summarize }
 
 // A ringer who has enough strikes on a bell at a stroke to say how it goes.
 pub data Witness { name: Text, summary: Summary }
@@ -51,7 +49,7 @@ fn suspect_at(bell: Bell, stroke: Stroke, everyone: [Ringer]) -> Suspect? {
 
   found = witnesses(bell, stroke, everyone)
   if found.size < 2 { return none }
-  side = side_of(found[0].summary)
+  side = found[0].summary.side()
   if not found.all(witness => is_out(side, witness.summary)) { return none }
   Suspect { bell, stroke, side, witnesses: found }
 }
@@ -73,17 +71,10 @@ fn witnesses(bell: Bell, stroke: Stroke, everyone: [Ringer]) -> List<Witness> {
   })
 }
 
-fn side_of(summary: Summary) -> Side {
-  if summary.lean() < 0 { :early } else { :late }
-}
-
 fn is_out(side: Side, summary: Summary) -> Bool {
   claim result == leans_to(side, summary)
 
-  agreeing = if side == :early { summary.early } else { summary.late }
-  side_of(summary) == side
-    and summary.lean().abs() >= least_lean_ms
-    and agreeing * 4 >= summary.count * 3
+  summary.side() == side and summary.is_clearly_out()
 }
 
 spec fn is_explained(blow: Blow, habit: Habit, suspects: [Suspect]) -> Bool {
@@ -99,7 +90,7 @@ pub fn may_be_the_bell(habit: Habit, own: [Blow], suspects: [Suspect]) -> Bool {
   spec strikes = habit.situation.select(own)
   claim result == (2 * strikes.count(blow => is_explained(blow, habit, suspects)) >= strikes.size)
 
-  side = side_of(habit.summary)
+  side = habit.summary.side()
   blows = habit.situation.select(own)
   explained = blows.count(blow => suspects.any(suspect => {
     suspect.bell == blow.bell and suspect.stroke == blow.stroke() and suspect.side == side
