@@ -4,9 +4,9 @@ import ./filters { Filter }
 import ./habits { strongest_habit }
 import ./helpers { judged }
 import ./measures { habits_of, worst_misreading, wrongly_blamed }
-import ./overview { end_paces }
 import ./quartiles { median }
 import ./made_up_ringing { Fault, Ringing, late, shifted }
+import ./summaries { end_paces }
 
 const third_at_back = Filter { bell: 3, stroke: :back }
 

@@ -3,6 +3,10 @@ import icons { Icon }
 import ./session
 import ./words
 
+// On a narrow screen the bar and its charts come below the habits, where a new filter would go
+// unseen. The width is the one at which style.css stacks the dashboard.
+pub fn is_far_down() -> Bool { Window.matches_media("(max-width: 66rem)") }
+
 pub view FilterBar() {
   live choices = session.filter.choices()
 

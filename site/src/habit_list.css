@@ -42,31 +42,6 @@ li {
   clip-path: path("M20 0Q32 1 33 17Q33 29 40 34V36H24Q20 43 16 36H0V34Q7 29 7 17Q8 1 20 0Z");
 }
 
-.story {
-  display: grid;
-  line-height: 1.3;
-}
-
-.who {
-  overflow: hidden;
-  font-size: 0.8rem;
-  text-overflow: ellipsis;
-}
-
-.what {
-  color: var(--tone);
-  font-weight: 600;
-}
-
-.on_beat .what {
-  color: var(--muted-foreground);
-}
-
-small {
-  color: var(--muted-foreground);
-  font-size: 0.75rem;
-}
-
 /* Beside the charts, a short list stays in view, so that a habit can be chosen from anywhere. A
    long one scrolls with the page, so that none of it is cut off. */
 @media (width > 66rem) {

@@ -1,13 +1,14 @@
 // Names each ringer's most consistent habit. Clicking one filters the charts to it.
 import ./changes_switch
+import ./filter_bar
 import ./filters { Filter }
-import ./habits { Habit, strongest_habit }
+import ./habit_story { HabitStory }
+import ./habits { strongest_habit }
 import ./practices
 import ./rows { Bell }
 import ./scales { tone }
 import ./session
 import ./summaries { summarize }
-import ./words
 
 // A laptop's window has room for about this many ringers.
 const most_in_view = 10
@@ -53,36 +54,9 @@ view Ringer(bell: Bell) {
   </button>
 }
 
-// `typical_miss` is shown if there's no habit. A ringer with no strikes that count has neither.
-pub view HabitStory(who: Str, habit: Habit?, typical_miss: Int?) {
-  <span class="story {tone(habit?.summary.lean() else 0).name}">
-    <span class="who">{who}</span>
-    if habit is some(named) {
-      <span class="what">{describe(named)}</span>
-      <small>
-        "Usually by {named.summary.lean().abs()} ms · {named.summary.agreeing()} times in {named.summary.count}"
-      </small>
-    } else if typical_miss is some(ms) {
-      <span class="what">"No clear habit"</span>
-      <small>"Typical miss {ms} ms"</small>
-    } else if changes_switch.scope == :changes_only {
-      <span class="what">"No strikes in changes"</span>
-    } else {
-      <span class="what">"No judged strikes"</span>
-    }
-  </span>
-}
-
-// On a narrow screen the charts are below the list, where a change would go unseen.
 fn show(situation: Filter) {
   session.toggle_filter(situation)
-  if session.filter == situation and Window.matches_media("(max-width: 66rem)") {
-    Window.scroll_to("filter-bar")
-  }
-}
-
-fn describe(habit: Habit) -> Text {
-  "{habit.summary.side().title} {words.situation(habit.situation) else "throughout"}"
+  if session.filter == situation and filter_bar.is_far_down() { Window.scroll_to("filter-bar") }
 }
 
 fn typical_miss(bell: Bell) -> Int? {

@@ -104,35 +104,8 @@ section {
   background: linear-gradient(var(--input), var(--input)) center / 1px 100% no-repeat;
 }
 
-.bar,
-.whisker {
-  position: absolute;
-  top: 50%;
-  translate: 0 -50%;
-}
-
-.bar {
-  height: 0.85rem;
-  border-radius: 2px;
-  background: var(--tone);
-}
-
-.whisker {
-  height: 0.4rem;
-  border-inline: 1px solid;
-  background: linear-gradient(currentColor, currentColor) center / 100% 1px no-repeat;
-  opacity: 0.6;
-}
-
 .hint {
   margin: 0.5rem 0 0;
-}
-
-@media (prefers-reduced-motion: no-preference) {
-  .bar,
-  .whisker {
-    transition: left 0.25s, right 0.25s, background-color 0.25s;
-  }
 }
 
 @media (pointer: coarse) {

@@ -1,10 +1,9 @@
 // Four bar charts of how early or late the strikes are. Clicking a bar filters all the others.
+import ./bar { Bar }
 import ./changes_switch
 import ./filters { Choice, Facet }
 import ./histogram { Histogram }
 import ./practices
-import ./quartiles { Quartiles }
-import ./scales { Scale, tone }
 import ./session
 import ./summaries { Group, break_down }
 import ./words
@@ -65,17 +64,4 @@ fn ringer_of(choice: Choice) -> Text {
   :bell(bell) = choice else return ""
   name = practices.ringers.get(bell) else return ""
   " {name}"
-}
-
-pub view Bar(errors: Quartiles, scale: Scale) {
-  <span
-    class="bar {tone(errors.median).name}"
-    style.left="{scale.across(min(errors.median, 0))}%"
-    style.right="{100.0 - scale.across(max(errors.median, 0))}%"
-  ></span>
-  <span
-    class="whisker"
-    style.left="{scale.across(errors.low)}%"
-    style.right="{100.0 - scale.across(errors.high)}%"
-  ></span>
 }

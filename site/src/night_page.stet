@@ -1,6 +1,7 @@
 // A night of several touches, and the way from it to each one's dashboard and back.
 import icons { Icon }
 import ./changes_switch { ChangesSwitch }
+import ./filter_bar
 import ./filters { Filter }
 import ./overview { NightLeftOut, NightOverview }
 import ./practices
@@ -14,11 +15,10 @@ var opened_from: Text = ""
 
 pub fn open_touch(at: Int, filter: Filter, from: Str) {
   practices.show_touch(at)
-  session.toggle_filter(filter)
+  session.set_filter(filter)
   @opened_from = from
 
-  // On a narrow screen the charts are far down the page, where a filter would go unseen.
-  is_out_of_sight = filter != Filter {} and Window.matches_media("(max-width: 66rem)")
+  is_out_of_sight = filter != Filter {} and filter_bar.is_far_down()
   Window.scroll_to(if is_out_of_sight { "filter-bar" } else { "top" })
   Window.focus(if is_out_of_sight { "filter-bar" } else { "back" })
 }

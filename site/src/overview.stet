@@ -1,30 +1,9 @@
 // The figures for a whole touch or a whole night, which no filter changes.
 import ./analysis { Analysis, stumble_ms }
 import ./nights { Night }
-import ./quartiles { median }
-import ./rows { nearest_ms }
 import ./scopes { Scope }
-import ./summaries { summarize }
+import ./summaries { end_paces, summarize }
 import ./words
-
-// The pace at each end is the median of this many rows, since one row's is a little unsteady.
-const rows_at_each_end = 6
-
-// In milliseconds, at the start and at the finish.
-pub fn end_paces(analysis: Analysis, scope: Scope) -> (Int, Int) {
-  require scope.keeps_any(analysis)
-
-  paces = analysis.rows.filter_map(row => if scope.keeps(analysis, row.number) {
-    row.pace_us
-  } else {
-    none
-  })
-
-  (
-    nearest_ms(median(paces.first_items(rows_at_each_end))),
-    nearest_ms(median(paces.last_items(rows_at_each_end))),
-  )
-}
 
 pub view Overview(analysis: Analysis, scope: Scope) {
   if scope.keeps_any(analysis) {

@@ -2,11 +2,11 @@
 import ./analysis { Analysis }
 import ./helpers { judged }
 import ./measures { named_bells }
-import ./overview { end_paces }
 import ./quartiles { median }
 import ./rows { Strike }
 import ./scopes { Scope }
 import ./made_up_ringing { Ringing, bob_minor, late }
+import ./summaries { end_paces }
 
 fn is_anyone_named(analysis: Analysis) -> Bool {
   not named_bells(analysis, scope: :changes_only).is_empty()

@@ -1,10 +1,10 @@
 // Names each ringer's most consistent habit of the night. Choosing one shows it touch by touch.
 import icons { Icon }
+import ./bar { Bar }
 import ./changes_switch
 import ./filters { Filter }
 import ./findings { Finding }
-import ./habit_list { HabitStory }
-import ./lean_charts { Bar }
+import ./habit_story { HabitStory }
 import ./night_page
 import ./practices
 import ./ringers { Turn }

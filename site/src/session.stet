@@ -33,6 +33,8 @@ pub fn toggle_filter(situation: Filter) {
   @filter = if @filter == situation { Filter {} } else { situation }
 }
 
+pub fn set_filter(situation: Filter) { @filter = situation }
+
 pub fn clear_filter() { @filter = Filter {} }
 
 pub fn move_passage(row: Int) { @chosen_start = passages.start_near(row, @span) }

@@ -2,6 +2,7 @@
 import ./analysis { Analysis, Blow }
 import ./filters { Choice, Facet, Filter }
 import ./quartiles { Quartiles, are_quartiles, is_median, median, quartiles }
+import ./rows { nearest_ms }
 import ./scopes { Scope, counted }
 
 // It takes this many strikes to say how a ringer does in some situation, and a lean of this much.
@@ -99,4 +100,23 @@ pub fn break_down(analysis: Analysis, scope: Scope, filter: Filter, facet: Facet
     choice,
     summary: summarize(scope.select(analysis, filter.narrowed(choice))),
   })
+}
+
+// The pace at each end is the median of this many rows, since one row's is a little unsteady.
+const rows_at_each_end = 6
+
+// In milliseconds, at the start and at the finish.
+pub fn end_paces(analysis: Analysis, scope: Scope) -> (Int, Int) {
+  require scope.keeps_any(analysis)
+
+  paces = analysis.rows.filter_map(row => if scope.keeps(analysis, row.number) {
+    row.pace_us
+  } else {
+    none
+  })
+
+  (
+    nearest_ms(median(paces.first_items(rows_at_each_end))),
+    nearest_ms(median(paces.last_items(rows_at_each_end))),
+  )
 }

@@ -5,11 +5,10 @@ import ./changes_switch
 import ./filters { Filter }
 import ./night_page
 import ./nights { Touch }
-import ./overview { end_paces }
 import ./practices
 import ./scopes { Scope }
 import ./session
-import ./summaries { summarize }
+import ./summaries { end_paces, summarize }
 import ./words
 
 // A touch that wasn't judged has a reason in place of its last four figures, and one with no
@@ -22,6 +21,7 @@ data Entry {
   set_aside: Int,
   left_out: Int,
   reason: Text? = none,
+  has_no_changes: Bool = false,
   clean_percent: Int? = none,
   typical_miss: Int? = none,
   first_pace: Int? = none,
@@ -42,8 +42,9 @@ fn entry_for(touch: Touch, number: Int, scope: Scope) -> Entry {
 
   match touch.outcome {
     :refused(reason, _) => Entry { ..entry, reason: words.reason(reason) }
+    :judged(analysis) if not scope.keeps_any(analysis) => Entry { ..entry, has_no_changes: true }
     :judged(analysis) => {
-      summary = summarize(scope.select(analysis)) else return entry
+      summary = summarize(scope.select(analysis)) else panic("some strikes count")
       (first_pace, last_pace) = end_paces(analysis, scope)
       clean_percent = summary.clean_percent()
       Entry { ..entry, clean_percent, typical_miss: summary.typical_miss, first_pace, last_pace }
@@ -102,7 +103,7 @@ view Name(entry: Entry) {
     >
       {entry.name}
     </button>
-    if entry.clean_percent is none { <small>"No changes"</small> }
+    if entry.has_no_changes { <small>"No changes"</small> }
   }
 }
 
