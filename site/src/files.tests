@@ -1,5 +1,5 @@
 import test_tabs { css, open_tab }
-import ./helpers { as_csv, choose_file, known_strikes, open_with, rung }
+import ./helpers { as_csv, choose_file, habits_shown, known_strikes, open_with, rung }
 import ./rows { Strike }
 
 with test_tabs
@@ -141,4 +141,19 @@ test "a file opens with sixteen bells, a row numbered 100,000 and two days of ri
   expect tab.count(css(".ringer")) == 16
   expect tab.texts(css(".row-numbers span")) == ["Row 99999", "Row 100000"]
   expect tab.is_visible("0 stumbles over 50 ms") and tab.is_visible("0 set aside")
+}
+
+const example: Str = embed "../../example.csv"
+
+test "the README's example reads as the README says, and so do its first nine lines" {
+  set_time_limit(120s)
+  tab = open_tab("/")
+  choose_file(tab, "example.csv", example)
+  expect tab.texts(css(".who")) == ["Ann", "Ben", "Cat", "Dan"]
+  expect habits_shown(tab) == ["Cat Late at backstroke Usually by 60 ms · 10 times in 10"]
+  expect tab.texts(css(".overview .value")) == ["87%", "0 ms", "250 → 250 ms", "1.0 beats", "20"]
+  expect tab.is_visible("10 stumbles over 50 ms")
+
+  choose_file(tab, "short.csv", example.lines()[..9].join("\n"))
+  expect tab.is_visible("1 stumble over 50 ms") and habits_shown(tab).is_empty()
 }

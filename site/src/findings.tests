@@ -156,7 +156,7 @@ test "a habit that shows eight times in a touch is found over six, and nobody el
 
   expect sizes.size >= 95 and 45 <= median(sizes) <= 65 and wrong <= 5
 
-  // These are the figures that README.md gives.
+  // README.md gives this size as a limit.
   expect (sizes.size, median(sizes), wrong) == (100, 49, 0)
 }
 

@@ -90,7 +90,7 @@ test "the switch keeps what's left once both ends are trimmed by hand" (
   expect Scope.every_row.select(analysis) == analysis.blows
 }
 
-// These are the figures that README.md gives.
+// README.md gives these figures as limits.
 test "a treble who leads early once the changes start is named when the rounds are left out" {
   set_time_limit(120s)
   at_lead = Filter { bell: 1, place: 1 }
