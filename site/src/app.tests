@@ -2,8 +2,8 @@ import test_tabs { BrowserTab, css, open_tab }
 import ./bands { Band }
 import ./helpers { choose_file, open_with }
 import ./made_up_nights { file_of, lines }
-import ./samples { Sample }
 import ./made_up_ringing { Ringing, rounds }
+import ./samples { Sample }
 
 with test_tabs
 

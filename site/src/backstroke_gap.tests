@@ -3,9 +3,9 @@ import ./drawn_ringing { DrawnRinging }
 import ./filters { Filter }
 import ./habits { strongest_habit }
 import ./helpers { judged }
+import ./made_up_ringing { Fault, Ringing, late, shifted }
 import ./measures { habits_of, worst_misreading, wrongly_blamed }
 import ./quartiles { median }
-import ./made_up_ringing { Fault, Ringing, late, shifted }
 import ./summaries { end_paces }
 
 const third_at_back = Filter { bell: 3, stroke: :back }

@@ -1,8 +1,8 @@
 // A slip in a file costs just the row that it's in, and gets nobody marked.
 import ./analysis { Analysis }
 import ./helpers { judged }
-import ./rows { Strike }
 import ./made_up_ringing { Ringing, rounds }
+import ./rows { Strike }
 
 fn retimed(strikes: [Strike], wrong: Strike) -> List<Strike> {
   strikes.map(strike => if (strike.row, strike.bell) == (wrong.row, wrong.bell) {

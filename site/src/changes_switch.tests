@@ -2,8 +2,8 @@ import test_tabs { BrowserTab, css, open_blank_tab, open_tab }
 import ./filters { Filter }
 import ./helpers { choose_file, habits_shown, judged }
 import ./made_up_nights { dragging, lines, lone_file_of, swapped }
-import ./rows { Strike }
 import ./made_up_ringing { Fault, Ringing, bob_minor, late, rounds }
+import ./rows { Strike }
 
 with test_tabs
 

@@ -1,9 +1,9 @@
 import ./filters { Filter }
 import ./made_up_nights { band, dragging, habits_in, lines, night_of, odd_four, swapped }
+import ./made_up_ringing { Fault, Ringing, rounds }
 import ./quartiles { median }
 import ./recording { Recording }
 import ./rows { Bell, Strike }
-import ./made_up_ringing { Fault, Ringing, rounds }
 
 fn suspects_in(night: Night) -> List<Text> {
   Findings(night, :every_row).suspects.map(suspect => {

@@ -3,10 +3,10 @@ import ./analysis { Analysis }
 import ./filters { Filter }
 import ./habits { strongest_habit }
 import ./helpers { judged }
+import ./made_up_ringing { Fault, Ringing, late }
 import ./measures { usual_error, wrongly_blamed }
 import ./quartiles { median }
 import ./rows { Stroke }
-import ./made_up_ringing { Fault, Ringing, late }
 
 const major = Ringing { bell_count: 8, working: 8, row_count: 224, hurry: 10 }
 

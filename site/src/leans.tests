@@ -1,6 +1,6 @@
 import ./filters { Filter }
-import ./rows { Strike, TouchRows }
 import ./made_up_ringing { Fault, Ringing }
+import ./rows { Strike, TouchRows }
 
 // The leans that are measured for each row of rounds on six, when the 6 is 60 ms late at first.
 fn leans_with_late_tenor(row_count: Int, last_late_row: Int) -> List<List<Int>> {

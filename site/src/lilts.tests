@@ -1,5 +1,5 @@
-import ./rows { TouchRows }
 import ./made_up_ringing { Ringing }
+import ./rows { TouchRows }
 
 // The lilt of each of 200 rows, when the backstrokes in these are 20 ms a bell the quicker.
 fn lilts_with_spell(first: Int, last: Int) -> List<Int> {

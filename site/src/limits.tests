@@ -4,10 +4,10 @@ import random
 import ./analysis { Analysis }
 import ./filters { Filter }
 import ./helpers { judged }
+import ./made_up_ringing { Fault, Ringing, bob_minor, in_step, late, roughened, rounds, shifted }
 import ./measures { habits_of, named_bells, usual_error, worst_misreading, wrongly_blamed }
 import ./quartiles { median }
 import ./rows { Bell, Strike, Stroke }
-import ./made_up_ringing { Fault, Ringing, bob_minor, in_step, late, roughened, rounds, shifted }
 import ./words
 
 // The worst error in any of the touches, and their stumbles in all.

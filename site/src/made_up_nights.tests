@@ -2,11 +2,11 @@
 import test_tabs { BrowserTab, css, open_tab }
 import ./filters { Filter }
 import ./helpers { choose_file }
+import ./made_up_ringing { Fault, rounds }
 import ./night_files { NamedFile }
 import ./nights { Night }
 import ./ringers { named_ringers }
 import ./rows { Bell, Strike }
-import ./made_up_ringing { Fault, rounds }
 
 pub const band: List<Text> = ["Ann", "Ben", "Cat", "Dan", "Eve", "Fay", "Gus", "Hal"]
 

@@ -1,6 +1,6 @@
 import ./made_up_nights { eight, file_of, lines, lone_file_of, night_of, six, three }
-import ./rows { Strike }
 import ./made_up_ringing { Ringing, late, rounds }
+import ./rows { Strike }
 
 fn rows_of(night: Night) -> List<(Text, Int, Int)> {
   night.touches.map(

@@ -2,8 +2,8 @@ import test_tabs { css, open_tab }
 import ./filters { Filter }
 import ./helpers { habits_shown, table_of }
 import ./made_up_nights { dragging, lines, open_night, swapped }
-import ./rows { Bell }
 import ./made_up_ringing { Fault, Ringing, bob_minor, late, rounds }
+import ./rows { Bell }
 
 with test_tabs
 

@@ -1,11 +1,11 @@
 // Well-struck changes read as well struck, however ragged the rounds before or after them.
 import ./analysis { Analysis }
 import ./helpers { judged }
+import ./made_up_ringing { Ringing, bob_minor, late }
 import ./measures { named_bells }
 import ./quartiles { median }
 import ./rows { Strike }
 import ./scopes { Scope }
-import ./made_up_ringing { Ringing, bob_minor, late }
 import ./summaries { end_paces }
 
 fn is_anyone_named(analysis: Analysis) -> Bool {

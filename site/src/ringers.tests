@@ -1,7 +1,7 @@
 import ./habits { strongest_habit }
 import ./made_up_nights { band, ben_moves, eight, habits_in, lines, night_of, six, swapped, three }
-import ./samples { Sample }
 import ./made_up_ringing { late, rounds }
+import ./samples { Sample }
 
 fn turns_of(name: Str, night: Night, situation: Filter) -> List<(Int, Int, Int?, Int?)> {
   turns(name, night, :every_row, situation)

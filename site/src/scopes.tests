@@ -1,9 +1,9 @@
 import ./changes { Changes }
 import ./habits { strongest_habit }
 import ./helpers { judged, rung }
+import ./made_up_ringing { Fault, Ringing, bob_minor }
 import ./measures { wrongly_blamed }
 import ./rows { Strike }
-import ./made_up_ringing { Fault, Ringing, bob_minor }
 
 fn tally(scope: Scope, analysis: Analysis) -> (Int, Int, Int) {
   (scope.rows_judged(analysis), scope.rows_set_aside(analysis), scope.rows_left_out(analysis))

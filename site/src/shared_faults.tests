@@ -5,9 +5,9 @@ import ./drawn_ringing { DrawnRinging }
 import ./filters { Filter }
 import ./helpers { habits_shown, judged, open_with }
 import ./made_up_nights { lines, open_night }
+import ./made_up_ringing { Fault, Ringing, late }
 import ./measures { habits_of, usual_error, worst_misreading }
 import ./rows { Stroke }
-import ./made_up_ringing { Fault, Ringing, late }
 
 // Whoever is in one of these places is `ms` late.
 fn sharing(ringing: Ringing, places: [Int], ms: Int, stroke: Stroke? = none) -> Ringing {

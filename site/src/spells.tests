@@ -1,7 +1,7 @@
 import ./helpers { judged }
 import ./leans
-import ./rows { Strike, TouchRows }
 import ./made_up_ringing { Ringing, late }
+import ./rows { Strike, TouchRows }
 
 fn leans_of(strikes: [Strike]) -> List<List<Int>> { leans.measure(TouchRows(strikes).complete) }
 

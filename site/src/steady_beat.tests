@@ -1,7 +1,7 @@
 import ./helpers { judged }
 import ./leans
-import ./rows { Strike, TouchRows }
 import ./made_up_ringing { Ringing, late }
+import ./rows { Strike, TouchRows }
 
 // The beat of a Ringing with nothing changed, whose clock starts with a pause.
 fn default_beat(bell_count: BellCount) -> SteadyBeat {

@@ -1,13 +1,12 @@
 // While most of the band keeps the beat, a ringer who keeps it isn't blamed for another's habit.
-import ./analysis
 import ./drawn_ringing { DrawnRinging }
 import ./filters { Filter }
 import ./habits { strongest_habit }
 import ./helpers { judged }
+import ./made_up_ringing { Fault, Ringing, late }
 import ./measures { usual_error, worst_misreading, wrongly_blamed }
 import ./quartiles { median }
 import ./rows { Strike, Stroke }
-import ./made_up_ringing { Fault, Ringing, late }
 
 test "in rounds, just the bells that are out are named, at the size of their errors" {
   ringing = each(
